@@ -1,0 +1,147 @@
+// Where a file keeps the value for each place on the map.
+//
+// The map's rows are counted from the north. Its columns are counted eastward, and go all the way
+// round the world, so that column 0 follows the last.
+
+// GRIB counts points in 32 bits.
+pub type Count = Int where 1 <= it < 1 << 32
+pub type Index = Int where 0 <= it < 1 << 32
+
+// The order in which a file visits its points. A line is a run of points that are stored together:
+// a row, or a column if the file goes by columns.
+pub data Scan {
+  westward: Bool = false,
+  northward: Bool = false,
+  by_columns: Bool = false,
+  alternating: Bool = false,  // Every second line runs backward.
+}
+
+// Reads the top four bits of a GRIB scanning mode (flag table 3.4).
+pub fn Scan.from_mode(mode: u8) -> Scan {
+  Scan {
+    westward: (mode & 0x80) != 0,
+    northward: (mode & 0x40) != 0,
+    by_columns: (mode & 0x20) != 0,
+    alternating: (mode & 0x10) != 0,
+  }
+}
+
+pub fn Scan.mode(self) -> u8 {
+  u8(
+    0x80 * Int(@westward)
+      + 0x40 * Int(@northward)
+      + 0x20 * Int(@by_columns)
+      + 0x10 * Int(@alternating)
+  )
+}
+
+pub const all_scans: List<Scan> = List.filled_by(16, flags => Scan.from_mode(u8(flags << 4)))
+
+pub data Layout {
+  rows: Count,
+  columns: Count,              // The number of different longitudes.
+  first_column: Index = 0,     // The map's column that the file starts at.
+  repeats_edge: Bool = false,  // The file ends with its first column again.
+  scan: Scan = Scan {},
+} where first_column < columns, rows * (columns + Int(repeats_edge)) < 1 << 32
+
+pub fn Layout.stored_columns(self) -> Int { @columns + Int(@repeats_edge) }
+
+pub fn Layout.stored_size(self) -> Int { @rows * @stored_columns() }
+
+// Returns how many rows the file visits before this row of the map.
+pub fn Layout.stored_row(self, row: Int) -> Int {
+  require 0 <= row < @rows
+
+  if @scan.northward { @rows - 1 - row } else { row }
+}
+
+// Returns how many columns the file visits before this column of the map.
+pub fn Layout.stored_column(self, column: Int) -> Int {
+  require 0 <= column < @columns
+
+  distance = if @scan.westward { @first_column - column } else { column - @first_column }
+  if distance < 0 { distance + @columns } else { distance }
+}
+
+pub fn Layout.is_backward(self, line: Int) -> Bool { @scan.alternating and line % 2 == 1 }
+
+// Returns the position of a value by its row and column, both counted in the file's own order.
+fn Layout.stored_position(self, row: Int, column: Int) -> Int {
+  require 0 <= row < @rows, 0 <= column < @stored_columns()
+
+  (line, step, line_size) = if @scan.by_columns {
+    (column, row, @rows)
+  } else {
+    (row, column, @stored_columns())
+  }
+
+  line * line_size + if @is_backward(line) { line_size - 1 - step } else { step }
+}
+
+// Returns the position in the file of the value for a place on the map.
+pub fn Layout.position(self, row: Int, column: Int) -> Int {
+  require 0 <= row < @rows, 0 <= column < @columns
+
+  // The scan is at that very place when it stores that value, so no two places share one.
+  claim 0 <= result < @stored_size()
+  claim @scanned_row(result) == row and @scanned_column(result) == column
+
+  @stored_position(@stored_row(row), @stored_column(column))
+}
+
+// How far a scan has moved along its line, in the direction of the first line, after `steps` steps.
+spec fn Layout.along_line(self, steps: Int, line_size: Int) -> Int {
+  require line_size > 0
+
+  is_returning = @scan.alternating and (steps / line_size) % 2 == 1
+  if is_returning { line_size - 1 - steps % line_size } else { steps % line_size }
+}
+
+// The row of the map that a scan has reached after `steps` steps.
+spec fn Layout.scanned_row(self, steps: Int) -> Int {
+  moved = if @scan.by_columns {
+    @along_line(steps, @rows)
+  } else {
+    steps / (@columns + Int(@repeats_edge))
+  }
+
+  if @scan.northward { @rows - 1 - moved } else { moved }
+}
+
+// The column of the map that a scan has reached after `steps` steps.
+spec fn Layout.scanned_column(self, steps: Int) -> Int {
+  moved = if @scan.by_columns {
+    steps / @rows
+  } else {
+    @along_line(steps, @columns + Int(@repeats_edge))
+  }
+
+  (if @scan.westward { @first_column + @columns - moved } else { @first_column + moved }) % @columns
+}
+
+// Returns the first row of the map in which the two copies of a repeated edge column differ.
+pub fn Layout.edge_conflict<T: Equal>(self, stored: [T]) -> Int? {
+  require stored.size == @stored_size()
+
+  if not @repeats_edge { return none }
+  for row in 0..@rows {
+    first = @stored_position(@stored_row(row), 0)
+    repeat = @stored_position(@stored_row(row), @columns)
+    if stored[first] != stored[repeat] { return row }
+  }
+
+  none
+}
+
+// A rectangle of the map. It may run past the last column, and on from column 0.
+pub data Window { top: Index, rows: Count, left: Index, columns: Count }
+
+pub fn Layout.whole_map(self) -> Window {
+  Window { top: 0, rows: @rows, left: 0, columns: @columns }
+}
+
+// Whether the window lies on the map, without going round far enough to overlap itself.
+pub fn Layout.contains(self, window: Window) -> Bool {
+  window.top + window.rows <= @rows and window.left < @columns and window.columns <= @columns
+}
