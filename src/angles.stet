@@ -1,0 +1,33 @@
+// Angles are whole millionths of a degree, as they are in GRIB.
+
+pub const degree = 1_000_000
+pub const pole = 90 * degree
+pub const full_turn = 360 * degree
+
+// Two angles are the same if they're this close, since each may have been rounded or cut short.
+// That's about 22 cm on the ground.
+pub const tolerance = 2
+
+pub type Latitude = Int where -pole <= it <= pole
+pub type Longitude = Int where 0 <= it < full_turn  // East of Greenwich.
+
+type Degrees = Decimal(6)
+
+// Returns how far `to` lies to the east of `from`.
+pub fn eastward(from: Int, to: Int) -> Longitude { (to - from).floor_mod(full_turn) }
+
+pub fn is_close(a: Int, b: Int) -> Bool { (a - b).abs() <= tolerance }
+
+pub fn is_same_meridian(a: Int, b: Int) -> Bool { min(eastward(a, b), eastward(b, a)) <= tolerance }
+
+pub fn parse(degrees: Str) -> Int? { Degrees.read(degrees)?.units }
+
+pub fn text(angle: Int) -> Text { Degrees.units(angle).text().without_trailing_zeros() }
+
+pub fn latitude_text(latitude: Latitude) -> Text {
+  if latitude < 0 { "{text(-latitude)}S" } else { "{text(latitude)}N" }
+}
+
+pub fn longitude_text(longitude: Longitude) -> Text {
+  if longitude > full_turn / 2 { "{text(full_turn - longitude)}W" } else { "{text(longitude)}E" }
+}

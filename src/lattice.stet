@@ -1,0 +1,122 @@
+// The latitudes and longitudes of a world grid's points.
+import ./angles { Latitude, Longitude, full_turn, tolerance }
+import ./layout { Window }
+import ./region { Region }
+
+type Span = Int where 1 <= it <= full_turn
+type Steps = Int where 1 <= it <= full_turn
+pub type Side = Int where 2 <= it <= full_turn
+
+// Evenly spaced marks, of which `steps` cover `span`. Each is rounded by itself, so that a spacing
+// such as 1/12 of a degree doesn't drift.
+data Axis { span: Span, steps: Steps }
+
+fn Axis.offset(self, mark: Int) -> Int {
+  require 0 <= mark <= 2 * @steps
+
+  (mark * @span + @steps / 2) / @steps
+}
+
+fn Axis.marks_below(self, limit: Int) -> Int {
+  require -full_turn <= limit <= 2 * full_turn
+  claim every mark in 0..=2 * @steps { (mark < result) == (@offset(mark) < limit) }
+
+  if limit <= 0 { 0 } else { (limit * @steps - @steps / 2).ceil_div(@span) }
+}
+
+// The columns go all the way round the world, starting at `origin`.
+pub data Lattice { rows: Side, columns: Side, north: Latitude, south: Latitude, origin: Longitude }
+  where south < north
+
+fn Lattice.southward(self) -> Axis { Axis { span: @north - @south, steps: @rows - 1 } }
+
+fn Lattice.eastward(self) -> Axis { Axis { span: full_turn, steps: @columns } }
+
+pub fn Lattice.latitude(self, row: Int) -> Latitude {
+  require 0 <= row < @rows
+
+  @north - @southward().offset(row)
+}
+
+pub fn Lattice.longitude(self, column: Int) -> Longitude {
+  require 0 <= column < @columns
+
+  (@origin + @eastward().offset(column)) % full_turn
+}
+
+pub fn Lattice.row_spacing(self) -> Int { @southward().offset(1) }
+
+pub fn Lattice.column_spacing(self) -> Int { @eastward().offset(1) }
+
+pub fn Lattice.row_at(self, latitude: Latitude) -> Int? {
+  claim if result is some(row) { 0 <= row < @rows and -2 <= @latitude(row) - latitude <= 2 }
+
+  row = @southward().marks_below(@north - latitude - tolerance)
+  if row < @rows and angles.is_close(@latitude(row), latitude) { row } else { none }
+}
+
+pub fn Lattice.column_at(self, longitude: Longitude) -> Int? {
+  claim if result is some(column) {
+    0 <= column < @columns and (@longitude(column) - longitude + 2).floor_mod(360_000_000) <= 4
+  }
+
+  column = @eastward().marks_below(angles.eastward(@origin, longitude - tolerance)) % @columns
+  if angles.is_same_meridian(@longitude(column), longitude) { column } else { none }
+}
+
+// Returns the first row in the region, and the one after its last.
+fn Lattice.rows_in(self, region: Region) -> (Int, Int) {
+  claim every row in 0..@rows {
+    (result.0 <= row < result.1) == (region.south <= @latitude(row) <= region.north)
+  }
+
+  top = @southward().marks_below(@north - region.north)
+  (top, min(@southward().marks_below(@north - region.south + 1), @rows))
+}
+
+// Returns the region's westernmost column, and how many columns it has.
+fn Lattice.columns_in(self, region: Region) -> (Int, Int) {
+  claim 0 <= result.0 < @columns and result.1 <= @columns
+  claim every column in 0..@columns {
+    ((column - result.0).floor_mod(@columns) < result.1)
+      == ((@longitude(column) - region.west).floor_mod(360_000_000) <= region.width)
+  }
+
+  west = angles.eastward(@origin, region.west)
+  first = @eastward().marks_below(west)
+  end = @eastward().marks_below(west + region.width + 1)
+  prove 0 <= first <= @columns
+  prove every column in 0..@columns {
+    ((column - first % @columns).floor_mod(@columns) < end - first)
+      == ((@longitude(column) - region.west).floor_mod(full_turn) <= region.width)
+  } by {
+    unrolled(self, region.west, first, column)
+  }
+
+  // In a region that goes all the way round, the two borders are one meridian.
+  (first % @columns, min(end - first, @columns))
+}
+
+// A column before the region's first is reached on the second turn round the world.
+proof fn unrolled(lattice: Lattice, border: Longitude, first: Int, column: Int) {
+  require 0 <= first <= lattice.columns, 0 <= column < lattice.columns
+  require (column < first)
+    == (lattice.eastward().offset(column) < angles.eastward(lattice.origin, border))
+
+  spec mark = if column < first { column + lattice.columns } else { column }
+  claim (column - first % lattice.columns).floor_mod(lattice.columns) == mark - first
+  claim (lattice.longitude(column) - border).floor_mod(full_turn)
+    == lattice.eastward().offset(mark) - angles.eastward(lattice.origin, border)
+
+  prove 0 <= lattice.eastward().offset(column) < full_turn
+  prove lattice.eastward().offset(column + lattice.columns)
+    == lattice.eastward().offset(column) + full_turn
+}
+
+// Returns the points in a region, or none if it has none.
+pub fn Lattice.window(self, region: Region) -> Window? {
+  (top, bottom) = @rows_in(region)
+  (left, columns) = @columns_in(region)
+  if bottom <= top or columns <= 0 { return none }
+  Window { top, rows: bottom - top, left, columns }
+}
