@@ -1,0 +1,220 @@
+// What a field says about its own points: GRIB2's section 3, with template 3.0.
+import ./angles { Latitude, degree, full_turn }
+import ./lattice { Lattice, Side }
+import ./layout { Index, Layout, Scan, Window }
+import ./refusal { Refusal }
+
+// Offsets in the section. The standard's octet numbers are one higher.
+const source_at = 5
+const points_at = 6
+const row_list_at = 10
+const template_at = 12
+const columns_at = 30
+const rows_at = 34
+const basic_angle_at = 38
+const subdivisions_at = 42
+const first_latitude_at = 46
+const first_longitude_at = 50
+const flags_at = 54
+const last_latitude_at = 55
+const last_longitude_at = 59
+const column_spacing_at = 63
+const row_spacing_at = 67
+const scanning_mode_at = 71
+const section_size = 72
+
+const has_column_spacing: u8 = 0x20
+const has_row_spacing: u8 = 0x10
+const staggered_modes: u8 = 0x0f
+const sign_bit: u32 = 1 << 31
+const missing: u32 = 0xffff_ffff
+
+// The layout's rows and columns are those of the lattice.
+pub data Grid { lattice: Lattice, layout: Layout }
+  where lattice.rows == layout.rows, lattice.columns == layout.columns, layout.first_column == 0
+
+pub fn read(section: [u8]) -> Grid {
+  check_kind(section)
+  scan = Scan.from_mode(section[scanning_mode_at])
+  stored_columns = Side.of(section.load_be32(columns_at)) else fail Refusal.not_global
+  row_count = section.load_be32(rows_at)
+  rows = Side.of(row_count) else fail Refusal.unsupported("a row count of {row_count}")
+  if rows * stored_columns != section.load_be32(points_at) {
+    fail Refusal.damaged("the number of points isn't rows times columns")
+  }
+
+  (north, south) = read_latitudes(section, scan, rows, stored_columns)
+  repeats_edge = is_edge_repeated(section, scan, rows, stored_columns)
+  columns = Side.of(stored_columns - Int(repeats_edge)) else fail Refusal.not_global
+  origin = angles.eastward(0, read_angle(section, first_longitude_at))
+  Grid {
+    lattice: Lattice { rows, columns, north, south, origin },
+    layout: Layout { rows, columns, repeats_edge, scan },
+  }
+}
+
+// Refuses all but a regular grid of latitudes and longitudes.
+fn check_kind(section: [u8]) {
+  template = section.be16(template_at) else fail Refusal.damaged("section 3 is too short")
+  if section[source_at] != 0 {
+    fail Refusal.unsupported("a grid that's defined outside the file")
+  }
+
+  if template != 0 {
+    fail Refusal.needs_interpolation(
+      "grid template 3.{template} isn't a regular latitude-longitude grid"
+    )
+  }
+
+  if section[row_list_at] != 0 {
+    fail Refusal.needs_interpolation("its rows differ in length")
+  }
+
+  if section.size != section_size { fail Refusal.damaged("section 3 has the wrong size") }
+  if (section[scanning_mode_at] & staggered_modes) != 0 {
+    fail Refusal.needs_interpolation("its points are staggered")
+  }
+}
+
+// An alternating scan of an even number of lines ends on the side where it began. Some writers give
+// that as the last point, and others the opposite corner.
+fn ends_on_first_side(scan: Scan, lines: Int) -> Bool { scan.alternating and lines % 2 == 0 }
+
+// Returns the latitudes of the northernmost and southernmost rows.
+fn read_latitudes(
+  section: [u8],
+  scan: Scan,
+  rows: Side,
+  stored_columns: Side,
+) -> (Latitude, Latitude) {
+  first = read_angle(section, first_latitude_at)
+  last = read_angle(section, last_latitude_at)
+  var height = if scan.northward { last - first } else { first - last }
+  if read_spacing(section, row_spacing_at, has_row_spacing) is some(spacing) {
+    if height == 0 and scan.by_columns and ends_on_first_side(scan, stored_columns) {
+      height = spacing * (rows - 1)
+    }
+
+    if not angles.is_close(spacing, height.abs() / (rows - 1)) {
+      fail Refusal.damaged("the row spacing doesn't match the first and last latitudes")
+    }
+  }
+
+  if height <= 0 {
+    fail Refusal.damaged("the latitudes don't run the way the scanning mode says")
+  }
+
+  top = if scan.northward { first + height } else { first }
+  (some(north), some(south)) = (Latitude.of(top), Latitude.of(top - height))
+    else fail Refusal.damaged("a row lies beyond a pole")
+  (north, south)
+}
+
+// Fails unless the columns go round the world, and end either on the first or a step short of it.
+fn is_edge_repeated(section: [u8], scan: Scan, rows: Side, stored_columns: Side) -> Bool {
+  first = read_angle(section, first_longitude_at)
+  last = read_angle(section, last_longitude_at)
+  spacing = read_spacing(section, column_spacing_at, has_column_spacing)
+  ends_at_first = angles.is_same_meridian(first, last)
+  if ends_at_first and allows_columns(spacing, stored_columns - 1) { return true }
+
+  step = (if scan.westward { -full_turn } else { full_turn }) / stored_columns
+  returns_to_first = ends_at_first and not scan.by_columns and ends_on_first_side(scan, rows)
+  closes = returns_to_first or angles.is_same_meridian(first, last + step)
+  if not closes or not allows_columns(spacing, stored_columns) { fail Refusal.not_global }
+  false
+}
+
+fn allows_columns(spacing: Int?, columns: Int) -> Bool {
+  if spacing is some(step) { angles.is_close(step, full_turn / columns) } else { true }
+}
+
+fn read_spacing(section: [u8], at: Int, flag: u8) -> Int? {
+  if (section[flags_at] & flag) == 0 or section.load_be32(at) == missing { return none }
+  read_angle(section, at)
+}
+
+// An angle has a sign bit, and counts millionths of a degree unless the section names a unit.
+fn read_angle(section: [u8], at: Int) -> Int {
+  stored = section.load_be32(at)
+  count = Int(stored & ~sign_bit)
+  basic_angle = section.load_be32(basic_angle_at)
+  subdivisions = section.load_be32(subdivisions_at)
+  size = if basic_angle == 0 or basic_angle == missing {
+    some(count)
+  } else {
+    parts = if subdivisions == 0 or subdivisions == missing { degree } else { Int(subdivisions) }
+    count.mul_div(Int(basic_angle) * degree, parts, :half_up)
+  }
+
+  match size {
+    some(angle) if angle <= 2 * full_turn => if (stored & sign_bit) == 0 { angle } else { -angle }
+    else => fail Refusal.damaged("an angle is missing, or is more than two turns")
+  }
+}
+
+// Where a field lies on a reference lattice. The layout's row 0 is the reference's row `top`.
+pub data Placement { top: Index, layout: Layout }
+
+// Fails unless the grid's points are those of some neighboring rows of the reference.
+pub fn Grid.place_on(self, reference: Lattice) -> Placement {
+  claim if succeeds {
+    result.layout == Layout { ..@layout, first_column: result.layout.first_column }
+      and @lattice.columns == reference.columns
+      and result.top + @lattice.rows <= reference.rows
+      and -2 <= reference.latitude(result.top) - @lattice.north <= 2
+      and -2 <= reference.latitude(result.top + @lattice.rows - 1) - @lattice.south <= 2
+      and (reference.longitude(result.layout.first_column) - @lattice.origin + 2).floor_mod(
+        360_000_000
+      ) <= 4
+  }
+
+  if @lattice.columns != reference.columns {
+    fail Refusal.needs_interpolation(
+      "it has {@lattice.columns} longitudes and the mask has {reference.columns}"
+    )
+  }
+
+  first_column = reference.column_at(@lattice.origin) else fail Refusal.needs_interpolation(
+    "the mask has no column at {angles.longitude_text(@lattice.origin)}"
+  )
+  top = find_row(reference, @lattice.north)
+  rows = find_row(reference, @lattice.south) - top + 1
+  if rows != @lattice.rows {
+    fail Refusal.needs_interpolation("it has {@lattice.rows} rows where the mask has {rows}")
+  }
+
+  Placement { top, layout: Layout { ..@layout, first_column } }
+}
+
+fn find_row(reference: Lattice, latitude: Latitude) -> Int {
+  reference.row_at(latitude)
+    else fail Refusal.needs_interpolation("the mask has no row at {angles.latitude_text(latitude)}")
+}
+
+// Returns a section for a window of the lattice, in the map's order. It keeps the original's shape
+// of the Earth, and its flag for wind components.
+pub fn describe(original: [u8], lattice: Lattice, window: Window) -> List<u8> {
+  var section = copy original
+  section.store_be32(points_at, u32(window.rows * window.columns))
+  section.store_be32(columns_at, u32(window.columns))
+  section.store_be32(rows_at, u32(window.rows))
+  section.store_be32(basic_angle_at, 0)
+  section.store_be32(subdivisions_at, missing)
+  section[flags_at] |= has_column_spacing | has_row_spacing
+  section[scanning_mode_at] = Scan {}.mode()
+
+  right = (window.left + window.columns - 1) % lattice.columns
+  for (at, angle) in [
+    (first_latitude_at, Int(lattice.latitude(window.top))),
+    (first_longitude_at, lattice.longitude(window.left)),
+    (last_latitude_at, lattice.latitude(window.top + window.rows - 1)),
+    (last_longitude_at, lattice.longitude(right)),
+    (column_spacing_at, lattice.column_spacing()),
+    (row_spacing_at, lattice.row_spacing()),
+  ] {
+    section.store_be32(at, if angle < 0 { u32(-angle) | sign_bit } else { u32(angle) })
+  }
+
+  section
+}

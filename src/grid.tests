@@ -1,0 +1,67 @@
+import ./samples { Header }
+
+const reference = Lattice {
+  rows: 7,
+  columns: 12,
+  north: 90 * degree,
+  south: -90 * degree,
+  origin: 0,
+}
+
+// The top row, the first column, and whether the edge is repeated.
+fn place(header: Header) -> (Int, Int, Bool) {
+  placement = read(header.section()).place_on(reference)
+  (placement.top, placement.layout.first_column, placement.layout.repeats_edge)
+}
+
+test "a grid may start anywhere, and run either way" {
+  expect place(Header {}) == (0, 0, false)
+  expect place(Header { first: (90, -180), last: (-90, 150) }) == (0, 6, false)
+  expect place(Header { first: (90, 180), last: (-90, 510) }) == (0, 6, false)
+  expect place(Header { first: (-90, 330), last: (90, 0), mode: 0xc0 }) == (0, 11, false)
+  expect place(Header { rows: 4, first: (60, 0), last: (-30, 330) }) == (1, 0, false)
+  expect place(Header { spacing: none }) == (0, 0, false)
+  expect place(Header { scale: 12, unit: (1, 12) }) == (0, 0, false)
+}
+
+test "a repeated edge is noticed" {
+  expect place(Header { columns: 13, last: (-90, each(0, 360)) }) == (0, 0, true)
+  expect place(Header { columns: 13, first: (90, -180), last: (-90, 180), spacing: none })
+    == (0, 6, true)
+}
+
+test "an alternating scan may give its true last point" {
+  expect place(Header { rows: 6, last: (-60, each(0, 330)), mode: 0x10 }) == (0, 0, false)
+  expect place(Header { rows: 6, columns: 13, last: (-60, 0), mode: 0x10 }) == (0, 0, true)
+  expect place(Header { last: (each(90, -90), 330), mode: 0x30 }) == (0, 0, false)
+  expect place(Header { last: (-90, 0), mode: 0x10 }) fails :not_global
+}
+
+test "a grid whose points aren't the mask's is refused" {
+  for header in [
+    Header { first: (90, 15), last: (-90, 345) },
+    Header { rows: 6, first: (75, 0), last: (-75, 330) },
+    Header { rows: 4, spacing: none },
+    Header { columns: 6, rows: 4, last: (-90, 300), spacing: 60 },
+    Header { template: 40 },
+    Header { mode: 0x08 },
+  ] {
+    expect place(header) fails :needs_interpolation(_)
+  }
+
+  expect place(Header { columns: 11, last: (-90, 300) }) fails :not_global
+}
+
+test "a description that contradicts itself is refused" {
+  expect place(Header { mode: 0x40 }) fails :damaged(_)
+  expect place(Header { mode: 0x80 }) fails :not_global
+  expect place(Header { spacing: 20 }) fails :damaged(_)
+  expect place(Header { first: (120, 0), last: (-60, 330) }) fails :damaged(_)
+  expect place(Header { unit: (4_000_000_000, 1) }) fails :damaged(_)
+}
+
+test "describes a window across Greenwich" {
+  original = Header { mode: 0xf0, spacing: none, unit: (1, 12) }.section()
+  expect describe(original, reference, Window { top: 2, rows: 3, left: 11, columns: 4 })
+    == Header { columns: 4, rows: 3, first: (30, 330), last: (-30, 60) }.section()
+}
