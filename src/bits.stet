@@ -115,6 +115,8 @@ fn spread(byte: u8) -> u64 {
 
 fn gather(flags: u64) -> u8 { u8((flags *% diagonal) >> 56) }
 
+pub simd fn count_flags(flags: [u8]) -> Int { flags.count(flag => flag != 0) }
+
 // Calls `visit` with the start and end of each run of ones. Each flag has to be 0 or 1.
 pub inline fn each_run(flags: [u8], visit: fn(Int, Int)) {
   var start = flags.find_or_end(1)

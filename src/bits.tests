@@ -1,14 +1,4 @@
-fn plain_pack(codes: [u64], width: Int) -> List<u8> {
-  var packed = List.filled((codes.size * width + 7) / 8, u8(0))
-  for i, code in codes {
-    for bit in 0..width {
-      at = i * width + bit
-      packed[at / 8] |= u8((code >> (width - 1 - bit)) & 1) << (7 - at % 8)
-    }
-  }
-
-  packed
-}
+import ./samples { plain_pack }
 
 fn check_width<T: Code>(words: [u64], width: Width) {
   codes = words.map(word => if width == 0 { u64(0) } else { word >> (64 - width) })

@@ -1,6 +1,4 @@
-fn section(number: u8, body: [u8]) -> List<u8> {
-  concat([u32(5 + body.size).be_bytes(), [number], body])
-}
+import ./samples { section }
 
 fn framed(sections: [u8]) -> List<u8> {
   concat(["GRIB", [0, 0, 2, 2], u64(20 + sections.size).be_bytes(), sections, "7777"])

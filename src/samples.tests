@@ -13,7 +13,7 @@ pub data Header {
   unit: (u32, u32) = (0, 0xffff_ffff),
 }
 
-fn section(number: u8, body: [u8]) -> List<u8> {
+pub fn section(number: u8, body: [u8]) -> List<u8> {
   concat([u32(5 + body.size).be_bytes(), [number], body])
 }
 
@@ -42,4 +42,50 @@ pub fn Header.section(self) -> List<u8> {
     spacing,
     [@mode],
   ]))
+}
+
+// A field whose codes are in the file's order. A gap is none.
+pub data Sample {
+  header: Header = Header {},
+  codes: List<u64?>,
+  width: u8 = 12,
+  is_float: Bool = false,
+  decimal_scale: u8 = 0,
+  discipline: u8 = 0,
+}
+
+pub fn plain_pack(codes: [u64], width: Int) -> List<u8> {
+  var packed = List.filled((codes.size * width + 7) / 8, u8(0))
+  for i, code in codes {
+    for bit in 0..width {
+      at = i * width + bit
+      packed[at / 8] |= u8((code >> (width - 1 - bit)) & 1) << (7 - at % 8)
+    }
+  }
+
+  packed
+}
+
+pub fn Sample.message(self) -> List<u8> {
+  present = @codes.filter_map(code => code)
+  template: List<u8> = if @is_float {
+    [0, 4, @width / 32]
+  } else {
+    [0, 0, 0, 0, 0, 0, 0, 0, 0, @decimal_scale, @width, 0]
+  }
+
+  flags = @codes.map(code => u64(Int(code is not none)))
+  bitmap: List<u8> = if present.size == @codes.size {
+    [255]
+  } else {
+    concat([[0], plain_pack(flags, 1)])
+  }
+
+  sections = section(1, "who made it when")
+    + @header.section()
+    + section(4, "what it measures")
+    + section(5, concat([u32(present.size).be_bytes(), template]))
+    + section(6, bitmap)
+    + section(7, plain_pack(present, @width))
+  concat(["GRIB", [0, 0, @discipline, 2], u64(20 + sections.size).be_bytes(), sections, "7777"])
 }

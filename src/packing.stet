@@ -1,0 +1,66 @@
+// How a field's codes stand for numbers: GRIB2's section 5.
+import ./bits { Width }
+import ./refusal { Refusal }
+
+// Offsets in the section. The standard's octet numbers are one higher.
+const count_at = 5
+const template_at = 9
+const precision_at = 11
+const reference_at = 11
+const binary_scale_at = 15
+const decimal_scale_at = 17
+const width_at = 19
+
+// Simple packing stores (value * divisor - reference) / step.
+data Scale { reference: F64, step: F64, divisor: F64 }
+
+type Encoding = scaled(Scale) | float32 | float64
+
+pub type Packing { pub readonly count: u32, pub readonly width: Width, encoding: Encoding }
+
+pub fn Packing.read(section: [u8]) -> Packing {
+  template = section.be16(template_at) else fail Refusal.damaged("section 5 is too short")
+  count = section.load_be32(count_at)
+  match template {
+    0 if section.size > width_at => {
+      width = Width.of(section[width_at])
+        else fail Refusal.unsupported("packing in {section[width_at]} bits")
+      Packing { count, width, encoding: :scaled(read_scale(section)) }
+    }
+    4 if section.size > precision_at => match section[precision_at] {
+      1 => Packing { count, width: 32, encoding: :float32 }
+      2 => Packing { count, width: 64, encoding: :float64 }
+      else => fail Refusal.unsupported("a float of neither 32 nor 64 bits")
+    }
+    0 | 4 => fail Refusal.damaged("section 5 is too short")
+    else => fail Refusal.unsupported("packing template 5.{template}")
+  }
+}
+
+fn read_scale(section: [u8]) -> Scale {
+  Scale {
+    reference: F32.from_bits(section.load_be32(reference_at)),
+    step: F64(2).powi(signed(section.load_be16(binary_scale_at))),
+    divisor: F64(10).powi(signed(section.load_be16(decimal_scale_at))),
+  }
+}
+
+// GRIB has a sign bit, and not two's complement.
+fn signed(stored: u16) -> Int {
+  if stored < 0x8000 { stored } else { 0x8000 - Int(stored) }
+}
+
+pub fn Packing.number(self, code: u64) -> F64 {
+  match @encoding {
+    :scaled(scale) => (scale.reference + F64(code) * scale.step) / scale.divisor
+    :float32 => F32.from_bits(u32(code))
+    :float64 => F64.from_bits(code)
+  }
+}
+
+// Returns a section that packs another number of values in the same way.
+pub fn with_count(section: [u8], count: u32) -> List<u8> {
+  var changed = copy section
+  changed.store_be32(count_at, count)
+  changed
+}

@@ -1,0 +1,17 @@
+import ./samples { section }
+
+fn packing(template: [u8]) -> Packing { Packing.read(section(5, concat([[0, 0, 0, 9], template]))) }
+
+test "codes stand for the numbers that the standard says" {
+  // The reference is 1.5, the binary scale -1 and the decimal scale 1.
+  expect packing([0, 0, 0x3f, 0xc0, 0, 0, 0x80, 1, 0, 1, 12, 0]).number(7) == 0.5
+  expect packing([0, 4, 1]).number(0xc020_0000) == -2.5
+  expect packing([0, 4, 2]).number(0x3ff8 << 48) == 1.5
+}
+
+test "other packings are refused" {
+  expect packing([0, 40]) fails :unsupported("packing template 5.40")
+  expect packing([0, 4, 3]) fails :unsupported(_)
+  expect packing([0, 0, 0, 0, 0, 0, 0, 0, 0, 0, 60, 0]) fails :unsupported("packing in 60 bits")
+  expect packing([0, 0, 0]) fails :damaged(_)
+}
