@@ -1,5 +1,14 @@
-// Why a file can't be aligned. Each case has the details, in words for the user.
-pub type Refusal = damaged(Text) | unsupported(Text) | not_global | needs_interpolation(Text)
+import ./angles { Latitude }
+
+// Why a file can't be used. A case's text has the details, in words for the user.
+pub type Refusal =
+  | damaged(Text)
+  | unsupported(Text)
+  | not_global
+  | needs_interpolation(Text)
+  | edge_conflict(Latitude)
+  | outside_region
+  | not_a_mask(Text)
 
 Refusal is Shown {
   fn text(self) -> Text {
@@ -8,6 +17,10 @@ Refusal is Shown {
       :unsupported(feature) => "{feature} isn't supported"
       :not_global => "its columns don't go evenly round the world"
       :needs_interpolation(details) => "it would need interpolation, since {details}"
+      :edge_conflict(latitude) =>
+        "the copies of its edge column differ at {angles.latitude_text(latitude)}"
+      :outside_region => "it has no point in the region"
+      :not_a_mask(details) => "it isn't a land mask, since {details}"
     }
   }
 }

@@ -1,4 +1,5 @@
 // Builds GRIB2 for the tests, straight from the standard and with none of the program's code.
+import sim
 
 // A grid's description. By default it has points every 30 degrees, and counts in whole degrees.
 pub data Header {
@@ -52,6 +53,7 @@ pub data Sample {
   is_float: Bool = false,
   decimal_scale: u8 = 0,
   discipline: u8 = 0,
+  forces_bitmap: Bool = false,
 }
 
 pub fn plain_pack(codes: [u64], width: Int) -> List<u8> {
@@ -75,7 +77,7 @@ pub fn Sample.message(self) -> List<u8> {
   }
 
   flags = @codes.map(code => u64(Int(code is not none)))
-  bitmap: List<u8> = if present.size == @codes.size {
+  bitmap: List<u8> = if present.size == @codes.size and not @forces_bitmap {
     [255]
   } else {
     concat([[0], plain_pack(flags, 1)])
@@ -88,4 +90,103 @@ pub fn Sample.message(self) -> List<u8> {
     + section(6, bitmap)
     + section(7, plain_pack(present, @width))
   concat(["GRIB", [0, 0, @discipline, 2], u64(20 + sections.size).be_bytes(), sections, "7777"])
+}
+
+// A rough Earth, with a point every 10 degrees from 90N and 180W.
+const earth = [
+  "....................................",
+  "........###.#####..#................",
+  "..######..##.###....##..###########.",
+  "..#######..#.#.....##############.#.",
+  "......#######.....###############...",
+  "......#####.......#.#.#########.#...",
+  ".......####......##############.....",
+  "........#........#####.#..#.#.......",
+  "...........#.....#######..#.........",
+  "...........###.....####.....#.#.....",
+  "...........####.....###.............",
+  "...........####.....##........###...",
+  "...........##.......##........####..",
+  "...........##......................#",
+  "...........#........................",
+  "....................................",
+  "...........#...........##########...",
+  "....########....###################.",
+  "####################################",
+]
+
+pub fn is_land(latitude: Int, longitude: Int) -> Bool {
+  earth[(90 - latitude) / 10][(longitude + 180).floor_mod(360) / 10] == '#'
+}
+
+// A different code for each point of that grid.
+pub fn label(latitude: Int, longitude: Int) -> u64 {
+  u64((90 - latitude) / 10 * 36 + longitude.floor_mod(360) / 10)
+}
+
+// One way to store that grid.
+pub data Order {
+  mode: u8 = 0,
+  start: Int = 0,
+  repeats_edge: Bool = false,
+  north: Int = 90,
+  south: Int = -90,
+}
+
+pub fn Order.header(self) -> Header {
+  columns = 36 + Int(@repeats_edge)
+  (first, last) = if (@mode & 0x40) == 0 { (@north, @south) } else { (@south, @north) }
+  end = @start + (columns - 1) * if (@mode & 0x80) == 0 { 10 } else { -10 }
+  Header {
+    columns,
+    rows: (@north - @south) / 10 + 1,
+    first: (first, @start),
+    last: (last, end),
+    spacing: 10,
+    mode: @mode,
+  }
+}
+
+// Walks over the grid in this order, and stores the code for each latitude and longitude.
+pub fn Order.sample(self, code_at: fn(Int, Int) -> u64?) -> Sample {
+  header = @header()
+  var (latitude, longitude) = header.first
+  var east = if (@mode & 0x80) == 0 { 10 } else { -10 }
+  var north = if (@mode & 0x40) == 0 { -10 } else { 10 }
+  by_rows = (@mode & 0x20) == 0
+  turns_round = (@mode & 0x10) != 0
+
+  var codes = List<u64?>()
+  for done in 1..=header.rows * header.columns {
+    codes.push(code_at(latitude, longitude))
+    if by_rows and done % header.columns == 0 {
+      latitude += north
+      if turns_round { east = -east } else { longitude = header.first.1 }
+    } else if by_rows {
+      longitude += east
+    } else if done % header.rows == 0 {
+      longitude += east
+      if turns_round { north = -north } else { latitude = header.first.0 }
+    } else {
+      latitude += north
+    }
+  }
+
+  Sample { header, codes }
+}
+
+pub fn Order.mask(self) -> List<u8> {
+  @sample((latitude, longitude) => u64(Int(is_land(latitude, longitude)))).message()
+}
+
+pub fn land_label(latitude: Int, longitude: Int) -> u64? {
+  if is_land(latitude, longitude) { label(latitude, longitude) } else { none }
+}
+
+pub fn any_order() -> Order {
+  Order {
+    mode: u8(16 * Sim.below(16)),
+    start: 10 * Sim.below(54) - 180,
+    repeats_edge: Sim.below(2) == 1,
+  }
 }

@@ -1,0 +1,69 @@
+import sim
+import ./samples { Header, Order, Sample, any_order, label, land_label }
+
+fn aligned(sample: Sample, area: Str = "90,0,-90,360", mask_order: Order = Order {}) -> List<u8> {
+  message = sample.message()
+  align(
+    grib.fields(message)[0],
+    Mask.read(mask_order.mask()),
+    Region.read(area) else panic("that's a region"),
+  )
+}
+
+// The cutout whose first point is at this latitude and longitude.
+fn cutout(north: Int, west: Int, rows: Int, columns: Int, code_at: fn(Int, Int) -> u64?) -> Sample {
+  last = (north - 10 * (rows - 1), (west + 10 * (columns - 1)).floor_mod(360))
+  Sample {
+    header: Header { columns, rows, first: (north, west.floor_mod(360)), last, spacing: 10 },
+    codes: List.filled_by(
+      rows * columns,
+      i => code_at(north - i / columns * 10, west + i % columns * 10),
+    ),
+  }
+}
+
+test "every value lands at its own place, in any order and region" (has_gaps: Bool) {
+  order = any_order()
+  width = u8(sim.one_of([10, 16, 24, 32, 41]))
+  north = 90 - 10 * Sim.below(19)
+  west = 10 * Sim.below(36) - 180
+  rows = 1 + Sim.below((north + 100) / 10)
+  columns = 1 + Sim.below(36)
+  area = "{north},{west},{north - 10 * (rows - 1)},{(west + 10 * columns + 175) % 360 - 180}"
+
+  input = order.sample((y, x) => if has_gaps { land_label(y, x) } else { label(y, x) })
+  expected = cutout(north, west, rows, columns, (y, x) => if has_gaps {
+    land_label(y, x)
+  } else {
+    label(y, x)
+  })
+
+  expect aligned(Sample { ..input, width }, area, any_order())
+    == Sample { ..expected, width, forces_bitmap: has_gaps }.message()
+}
+
+test "all sixteen orders give one output, with the edge column once" {
+  order = Order { mode: u8(16 * each(0..16)), start: -180, repeats_edge: each(false, true) }
+  expect aligned(order.sample(label)) == Order {}.sample(label).message()
+}
+
+test "floats keep every bit, even NaNs and negative zero" {
+  (width, top) = each((32, 0x7f80), (32, 0x8000), (64, 0xfff0), (64, 0x8000))
+  high = u64(top) << (width - 16)
+  input = Order { mode: 0xf0, start: 70 }.sample((y, x) => high | label(y, x))
+  expected = Order {}.sample((y, x) => high | label(y, x))
+  expect aligned(Sample { ..input, width: u8(width), is_float: true })
+    == Sample { ..expected, width: u8(width), is_float: true }.message()
+}
+
+test "a field that stops short of the poles keeps its own rows" {
+  input = Order { mode: 0x50, start: -180, north: 70, south: -60 }.sample(land_label)
+  expect aligned(input) == cutout(70, 0, 14, 36, land_label).message()
+  expect aligned(input, "-70,0,-90,360") fails Refusal.outside_region
+  expect aligned(input, "9,1,1,9") fails Refusal.outside_region
+}
+
+test "two values for one place are refused" {
+  input = Order { repeats_edge: true }.sample((y, x) => u64(Int(y == -20 and x == 360)))
+  expect aligned(input) fails Refusal.edge_conflict(-20_000_000)
+}

@@ -1,0 +1,44 @@
+// The reference land mask. Its points are those of every output, and its description is trusted.
+import ./arrange
+import ./grib
+import ./grid { Grid }
+import ./lattice { Lattice }
+import ./packing { Packing }
+import ./refusal { Refusal }
+import ./values
+
+// A mask may give the fraction of each cell that's land.
+const min_land_fraction = 0.5
+
+pub type Mask {
+  pub readonly lattice: Lattice,
+  land: List<u8>,  // In the map's order, 1 for land and 0 for sea.
+}
+
+pub fn Mask.read(file: [u8]) -> Mask {
+  if grib.message_size(file) < file.size {
+    fail Refusal.not_a_mask("it goes on after its first message")
+  }
+
+  [field] = grib.fields(file) else fail Refusal.not_a_mask("it has several fields")
+
+  // Such a field could claim billions of points in a few bytes, so it's never unpacked.
+  is_constant = field.bitmap is none and Packing.read(field.representation).width == 0
+  if is_constant { fail Refusal.not_a_mask("it has no coastline") }
+
+  Grid { lattice, layout } = grid.read(field.grid)
+  fractions = values.read<u64>(field, layout.stored_size())
+  var stored =
+    fractions.codes.map(code => u8(Int(fractions.packing.number(code) >= min_land_fraction)))
+  if fractions.present is some(present) {
+    for i, flag in present { stored[i] &= flag }
+  }
+
+  if layout.edge_conflict(stored) is some(row) { fail Refusal.edge_conflict(lattice.latitude(row)) }
+  if not (stored.has(0) and stored.has(1)) { fail Refusal.not_a_mask("it has no coastline") }
+  Mask { lattice, land: arrange.to_map(stored, layout, layout.whole_map()) }
+}
+
+pub fn Mask.land_in_rows(self, top: Int, rows: Int) -> [u8] {
+  @land[top * @lattice.columns..(top + rows) * @lattice.columns]
+}

@@ -1,0 +1,23 @@
+import ./samples { Order, Sample, is_land }
+
+fn land(sample: Sample) -> List<u8> { Mask.read(sample.message()).land }
+
+test "a mask may be in any order, have fractions, or leave out the sea" {
+  expected = Mask.read(Order {}.mask()).land
+  expect expected == List.filled_by(19 * 36, i => u8(Int(is_land(90 - i / 36 * 10, i % 36 * 10))))
+  expect Mask.read(Order { mode: 0xf0, repeats_edge: true }.mask()).land == expected
+
+  percents = Order {}.sample((north, east) => if is_land(north, east) { 50 } else { 49 })
+  expect land(Sample { ..percents, decimal_scale: 2 }) == expected
+  expect land(Order {}.sample((north, east) => if is_land(north, east) { 1 } else { none }))
+    == expected
+}
+
+test "a mask is one field with both land and sea" {
+  level = u64(each(0, 1))
+  flat = Order {}.sample((_, _) => level)
+  expect land(flat) fails :not_a_mask("it has no coastline")
+  expect land(Sample { ..flat, width: 0 }) fails :not_a_mask("it has no coastline")
+  expect Mask.read(Order {}.mask() + Order {}.mask()) fails :not_a_mask(_)
+  expect land(Order { repeats_edge: true }.sample((_, east) => u64(east))) fails :edge_conflict(_)
+}
