@@ -1,0 +1,81 @@
+import random
+import ./samples { Order, any_order, is_land }
+
+const land: List<u8> = List.filled_by(19 * 36, i => u8(Int(is_land(90 - i / 36 * 10, i % 36 * 10))))
+
+fn layout_of(order: Order) -> Layout {
+  Layout {
+    rows: 19,
+    columns: 36,
+    first_column: order.start.floor_mod(360) / 10,
+    repeats_edge: order.repeats_edge,
+    scan: Scan.from_mode(order.mode),
+  }
+}
+
+fn judged(
+  actual: Order,
+  described: Order,
+  is_land_product: Bool,
+  has_value: fn(Int, Int) -> Bool,
+) -> Verdict {
+  sample = actual.sample((y, x) => if has_value(y, x.floor_mod(360)) { 1 } else { none })
+  judge(
+    sample.codes.map(code => u8(Int(code is not none))),
+    layout_of(described),
+    land,
+    is_land_product,
+  )
+}
+
+type Cover = all_land | all_sea | no_antarctica | land_and_sea_ice | crops
+
+fn Cover.has_value(self, latitude: Int, longitude: Int) -> Bool {
+  on_land = is_land(latitude, longitude)
+  match self {
+    :all_land => on_land
+    :all_sea => not on_land
+    :no_antarctica => on_land and latitude > -60
+    :land_and_sea_ice => on_land or latitude.abs() >= 80
+    :crops => on_land and -40 <= latitude <= 50 and (latitude + longitude) % 30 != 0
+  }
+}
+
+test "a true description is accepted, and a false one is corrected" (cover: Cover) {
+  actual = any_order()
+  expect judged(actual, actual, cover is :crops, (y, x) => cover.has_value(y, x)) == :agrees
+
+  described = Order { ..any_order(), repeats_edge: actual.repeats_edge }
+  if layout_of(described) == layout_of(actual) { return }
+  verdict = judged(actual, described, cover is :crops, (y, x) => cover.has_value(y, x))
+  expect verdict is :contradicts(found) and found.better.layout == layout_of(actual)
+}
+
+test "a description that's just one column out is caught" {
+  cover = each(Cover.all)
+  actual = Order { start: each(-10, 10) }
+  verdict = judged(actual, Order {}, cover is :crops, (y, x) => cover.has_value(y, x))
+  expect verdict is :contradicts(found) and found.better.layout == layout_of(actual)
+}
+
+test "coasts that are drawn about half a column away are accepted" {
+  shifted_rows = each(0, 10)
+  verdict = judged(
+    Order {},
+    Order {},
+    false,
+    (y, x) => is_land(y, if y.abs() % 20 == shifted_rows { x + 10 } else { x }),
+  )
+  expect verdict == :agrees
+}
+
+test "gaps that aren't coasts say nothing" (seed: u16, is_land_product: Bool) {
+  var rng = random.new(seed)
+  expect judged(Order {}, Order {}, is_land_product, (_, _) => rng.below(3) == 0) == :no_coastline
+  expect judged(Order {}, Order {}, is_land_product, (_, _) => seed % 2 == 0) == :no_coastline
+}
+
+test "neither Arctic ice nor one island is moved onto a continent" {
+  expect judged(Order {}, Order {}, false, (y, x) => y >= 60 and not is_land(y, x)) == :no_coastline
+  expect judged(Order {}, Order {}, true, (y, x) => y == 20 and x == 200) == :no_coastline
+}
