@@ -1,16 +1,26 @@
 // Takes one field from a file's orientation to the common one.
+import ./angles
 import ./bits { Code }
+import ./coast { Contradiction, Verdict }
 import ./grib { Field }
 import ./grid { Placement }
+import ./lattice { Lattice }
 import ./layout { Window }
 import ./mask { Mask }
 import ./packing { Packing }
 import ./refusal { Refusal }
 import ./region { Region }
-import ./values
+import ./values { Values }
 
-// Returns a message that has the field's points in the region.
-pub fn align(field: Field, mask: Mask, region: Region) -> List<u8> {
+// GRIB's discipline for soil, vegetation and the like (code table 0.0).
+const land_surface_products = 2
+
+pub data Aligned {
+  message: List<u8>,   // The field's points in the region.
+  is_confirmed: Bool,  // It has coastlines, and they agree with its description.
+}
+
+pub fn align(field: Field, mask: Mask, region: Region) -> Aligned {
   match Packing.read(field.representation).width {
     0..=16 => align_as<u16>(field, mask, region)
     17..=32 => align_as<u32>(field, mask, region)
@@ -18,10 +28,16 @@ pub fn align(field: Field, mask: Mask, region: Region) -> List<u8> {
   }
 }
 
-fn align_as<T: Code>(field: Field, mask: Mask, region: Region) -> List<u8> {
+fn align_as<T: Code>(field: Field, mask: Mask, region: Region) -> Aligned {
   // This comes first, so that no field that's larger than the mask is unpacked.
   placement = grid.read(field.grid).place_on(mask.lattice)
   stored = values.read<T>(field, placement.layout.stored_size())
+
+  // A wrong description can also make the edges differ, and naming a better one is more help.
+  verdict = judge(stored, field.discipline == land_surface_products, placement, mask)
+  if verdict is :contradicts(found) {
+    fail Refusal.wrong_orientation(explain(found, placement.top, mask.lattice))
+  }
 
   if stored.edge_conflict(placement.layout) is some(row) {
     fail Refusal.edge_conflict(mask.lattice.latitude(placement.top + row))
@@ -31,7 +47,32 @@ fn align_as<T: Code>(field: Field, mask: Mask, region: Region) -> List<u8> {
   window = covered_part(wanted, placement) else fail Refusal.outside_region
   description = grid.describe(field.grid, mask.lattice, window)
   aligned = stored.to_map(placement.layout, Window { ..window, top: window.top - placement.top })
-  aligned.message(Field { ..field, grid: description })
+  Aligned {
+    message: aligned.message(Field { ..field, grid: description }),
+    is_confirmed: verdict is :agrees,
+  }
+}
+
+fn judge<T: Code>(
+  stored: Values<T>,
+  is_land_product: Bool,
+  placement: Placement,
+  mask: Mask,
+) -> Verdict {
+  land = mask.land_in_rows(placement.top, placement.layout.rows)
+  footprint = stored.present else return :no_coastline
+  coast.judge(footprint, placement.layout, land, is_land_product)
+}
+
+// Names the better orientation as a GRIB description would: by its first point and scanning mode.
+fn explain(found: Contradiction, top: Int, lattice: Lattice) -> Text {
+  better = found.better.layout
+  first_row = top + if better.scan.northward { better.rows - 1 } else { 0 }
+  latitude = angles.latitude_text(lattice.latitude(first_row))
+  longitude = angles.longitude_text(lattice.longitude(better.first_column))
+  "It fits better starting at {latitude} {longitude} and running {better.scan}. "
+    + "Points on the wrong side of a coast would fall from {found.described.mismatches} "
+    + "to {found.better.mismatches}."
 }
 
 // Leaves out the rows that the field doesn't have, since many stop short of the poles.

@@ -7,7 +7,7 @@ fn aligned(sample: Sample, area: Str = "90,0,-90,360", mask_order: Order = Order
     grib.fields(message)[0],
     Mask.read(mask_order.mask()),
     Region.read(area) else panic("that's a region"),
-  )
+  ).message
 }
 
 // The cutout whose first point is at this latitude and longitude.
@@ -66,4 +66,10 @@ test "a field that stops short of the poles keeps its own rows" {
 test "two values for one place are refused" {
   input = Order { repeats_edge: true }.sample((y, x) => u64(Int(y == -20 and x == 360)))
   expect aligned(input) fails Refusal.edge_conflict(-20_000_000)
+}
+
+test "a transposed field is held back, and not refused for its edges" {
+  input = Order { mode: 0x20, repeats_edge: true }.sample(land_label)
+  header = Order { repeats_edge: true }.header()
+  expect aligned(Sample { ..input, header }) fails Refusal.wrong_orientation(_)
 }

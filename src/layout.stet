@@ -35,6 +35,16 @@ pub fn Scan.mode(self) -> u8 {
   )
 }
 
+Scan is Shown {
+  fn text(self) -> Text {
+    across = if @westward { "east to west" } else { "west to east" }
+    down = if @northward { "south to north" } else { "north to south" }
+    line = if @by_columns { "column" } else { "row" }
+    turns = if @alternating { ", with every other {line} reversed" } else { "" }
+    "{across} and {down}, {line} by {line}{turns} (scanning mode {@mode()})"
+  }
+}
+
 pub const all_scans: List<Scan> = List.filled_by(16, flags => Scan.from_mode(u8(flags << 4)))
 
 pub data Layout {

@@ -34,6 +34,10 @@ table Outcome | exit_code: u8 | label: Str {
   failed      | 4             | "failed"
 }
 
+fn outcome_of(refusal: Refusal) -> Outcome {
+  if refusal is :wrong_orientation(_) { :held_back } else { :refused }
+}
+
 const could_not_start: u8 = 2
 
 // Fields are numbered from 1, through the whole file.
@@ -86,13 +90,15 @@ fn read_message(file: io.File, at: Int, file_size: Int) -> List<u8> {
 // Aligns a message at a time, so that a file needn't fit in memory. Returns a summary.
 fn align_fields(file: io.File, mask: Mask, region: Region, add: fn([u8]) fails io.Error) -> Text {
   size = file.size()
-  var at = 0, fields = 0
+  var at = 0, fields = 0, confirmed = 0
   {
     if size == 0 { fail Refusal.damaged("the file is empty") }
     while at < size {
       message = read_message(file, at, size)
       for field in grib.fields(message) {
-        add(align(field, mask, region))
+        aligned = align(field, mask, region)
+        add(aligned.message)
+        confirmed += Int(aligned.is_confirmed)
         fields += 1
       }
 
@@ -102,7 +108,7 @@ fn align_fields(file: io.File, mask: Mask, region: Region, add: fn([u8]) fails i
     fail RejectedField { number: fields + 1, refusal }
   }
 
-  fields.with_noun("field", "fields")
+  "{fields.with_noun("field", "fields")}, {confirmed} confirmed by coastlines"
 }
 
 // Writes the output only if every field can be aligned. Returns what happened, and the details.
@@ -115,7 +121,7 @@ fn align_file(input: Path, output: Path, mask: Mask, region: Region) -> (Outcome
     })
   } catch e {
     return match e {
-      RejectedField(field) => (:refused, "field {field.number}: {field.refusal}")
+      RejectedField(field) => (outcome_of(field.refusal), "field {field.number}: {field.refusal}")
       io.Error(error) => (:failed, error.unquoted())
     }
   }

@@ -20,7 +20,7 @@ fn with_tool(scene: fn()) {
 test "writes every field of a file" with scenarios {
   with_tool(() => {
     expect run_command("-m mask -o out -r 90,0,-90,360 in/a")
-      == CommandResult { stdout: "in/a: written: 2 fields\n" }
+      == CommandResult { stdout: "in/a: written: 2 fields, 1 confirmed by coastlines\n" }
     expect read_file_bytes("out/a") == two_fields(Order {})
   })
 }
@@ -51,6 +51,30 @@ test "one bad field keeps its file from being written, but not the others" with 
       "in/notes: refused: field 1: it isn't valid GRIB2: a message doesn't begin with GRIB",
     ]
     expect read_file_bytes("out/b") is none and read_file_bytes("out/a") is not none
+  })
+}
+
+test "a file is held back whole if one field's coastlines contradict it" with scenarios {
+  with_tool(() => {
+    soil = Order { mode: 0x50, start: -170, south: -60 }.sample(land_label)
+    mislabeled = Sample { ..soil, header: Order { south: -60 }.header() }
+    write_file("in/a", Order {}.sample(label).message() + mislabeled.message())
+    write_file("out/a", "an earlier output")
+    var wrong_points = 0
+    for i, code in (Order { south: -60 }).sample(land_label).codes {
+      wrong_points += Int((code is none) != (soil.codes[i] is none))
+    }
+
+    // The whole world is checked, even for a region that has no coast.
+    expect run_command("-m mask -o out -r 0,-150,-20,-130 in/a") == CommandResult {
+      exit_code: 1,
+      stdout: "in/a: held back: field 2: its coastlines contradict its description. It fits "
+        + "better starting at 60S 170W and running west to east and south to north, row by row, "
+        + "with every other row reversed (scanning mode 80). Points on the wrong side of a coast "
+        + "would fall from {wrong_points} to 0.\n",
+    }
+
+    expect read_file_bytes("out/a") == "an earlier output".bytes
   })
 }
 

@@ -7,6 +7,7 @@ pub type Refusal =
   | not_global
   | needs_interpolation(Text)
   | edge_conflict(Latitude)
+  | wrong_orientation(Text)
   | outside_region
   | not_a_mask(Text)
 
@@ -19,6 +20,7 @@ Refusal is Shown {
       :needs_interpolation(details) => "it would need interpolation, since {details}"
       :edge_conflict(latitude) =>
         "the copies of its edge column differ at {angles.latitude_text(latitude)}"
+      :wrong_orientation(details) => "its coastlines contradict its description. {details}"
       :outside_region => "it has no point in the region"
       :not_a_mask(details) => "it isn't a land mask, since {details}"
     }
