@@ -1,5 +1,5 @@
 import sim
-import ./samples { Header, Order, Sample, any_order, label, land_label }
+import ./samples { Header, Order, Sample, any_order, is_land, label, land_label }
 
 fn aligned(sample: Sample, area: Str = "90,0,-90,360", mask_order: Order = Order {}) -> List<u8> {
   message = sample.message()
@@ -72,4 +72,17 @@ test "a transposed field is held back, and not refused for its edges" {
   input = Order { mode: 0x20, repeats_edge: true }.sample(land_label)
   header = Order { repeats_edge: true }.header()
   expect aligned(Sample { ..input, header }) fails Refusal.wrong_orientation(_)
+}
+
+test "the sea may be marked by NaN, or in a land product by any one number" {
+  (width, is_float, discipline, sea) = each(
+    (32, true, 0, u64(0xffc0_0000)),
+    (64, true, 0, u64(0x7ff0_0000_0000_0001)),
+    (14, false, 2, u64(9999)),
+    (14, false, 2, u64(0)),
+  )
+  filled = Order { start: 180 }.sample((y, x) => if is_land(y, x) { label(y, x) } else { sea })
+  input = Sample { ..filled, width: u8(width), is_float, discipline: u8(discipline) }
+  expect aligned(input) succeeds
+  expect aligned(Sample { ..input, header: Order {}.header() }) fails Refusal.wrong_orientation(_)
 }

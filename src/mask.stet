@@ -28,12 +28,7 @@ pub fn Mask.read(file: [u8]) -> Mask {
 
   Grid { lattice, layout } = grid.read(field.grid)
   fractions = values.read<u64>(field, layout.stored_size())
-  var stored =
-    fractions.codes.map(code => u8(Int(fractions.packing.number(code) >= min_land_fraction)))
-  if fractions.present is some(present) {
-    for i, flag in present { stored[i] &= flag }
-  }
-
+  stored = fractions.flags_where(code => fractions.packing.number(code) >= min_land_fraction)
   if layout.edge_conflict(stored) is some(row) { fail Refusal.edge_conflict(lattice.latitude(row)) }
   if not (stored.has(0) and stored.has(1)) { fail Refusal.not_a_mask("it has no coastline") }
   Mask { lattice, land: arrange.to_map(stored, layout, layout.whole_map()) }

@@ -58,6 +58,8 @@ pub fn Packing.number(self, code: u64) -> F64 {
   }
 }
 
+pub fn Packing.is_float(self) -> Bool { @encoding is :float32 | :float64 }
+
 // Returns a section that packs another number of values in the same way.
 pub fn with_count(section: [u8], count: u32) -> List<u8> {
   var changed = copy section
