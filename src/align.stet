@@ -3,7 +3,7 @@ import ./angles
 import ./bits { Code }
 import ./coast { Contradiction, Verdict }
 import ./grib { Field }
-import ./grid { Placement }
+import ./grid { Grid, Placement }
 import ./lattice { Lattice }
 import ./layout { Window }
 import ./mask { Mask }
@@ -29,16 +29,14 @@ pub fn align(field: Field, mask: Mask, region: Region) -> Aligned {
 }
 
 fn align_as<T: Code>(field: Field, mask: Mask, region: Region) -> Aligned {
-  // This comes first, so that no field that's larger than the mask is unpacked.
-  placement = grid.read(field.grid).place_on(mask.lattice)
-  stored = values.read<T>(field, placement.layout.stored_size())
-
-  // A wrong description can also make the edges differ, and naming a better one is more help.
-  verdict = judge(stored, field.discipline == land_surface_products, placement, mask)
-  if verdict is :contradicts(found) {
-    fail Refusal.wrong_orientation(explain(found, placement.top, mask.lattice))
+  described = grid.read(field.grid) catch Refusal(refusal) {
+    // A description that contradicts itself is never used, but the coastlines may say what's wrong.
+    if grid.read_by_corners(field.grid) is some(guess) { _ = read_checked<T>(field, guess, mask) }
+    fail refusal
   }
 
+  // A wrong description can also make the edges differ, so the coastlines are checked first.
+  Checked { stored, placement, is_confirmed } = read_checked<T>(field, described, mask)
   if stored.edge_conflict(placement.layout) is some(row) {
     fail Refusal.edge_conflict(mask.lattice.latitude(placement.top + row))
   }
@@ -47,10 +45,22 @@ fn align_as<T: Code>(field: Field, mask: Mask, region: Region) -> Aligned {
   window = covered_part(wanted, placement) else fail Refusal.outside_region
   description = grid.describe(field.grid, mask.lattice, window)
   aligned = stored.to_map(placement.layout, Window { ..window, top: window.top - placement.top })
-  Aligned {
-    message: aligned.message(Field { ..field, grid: description }),
-    is_confirmed: verdict is :agrees,
+  Aligned { message: aligned.message(Field { ..field, grid: description }), is_confirmed }
+}
+
+data Checked<T> { stored: Values<T>, placement: Placement, is_confirmed: Bool }
+
+// Fails unless the field has the mask's points, and no coastline against its description.
+fn read_checked<T: Code>(field: Field, described: Grid, mask: Mask) -> Checked<T> {
+  // This comes first, so that no field that's larger than the mask is unpacked.
+  placement = described.place_on(mask.lattice)
+  stored = values.read<T>(field, placement.layout.stored_size())
+  verdict = judge(stored, field.discipline == land_surface_products, placement, mask)
+  if verdict is :contradicts(found) {
+    fail Refusal.wrong_orientation(explain(found, placement.top, mask.lattice))
   }
+
+  Checked { stored, placement, is_confirmed: verdict is :agrees }
 }
 
 fn judge<T: Code>(

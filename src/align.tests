@@ -86,3 +86,15 @@ test "the sea may be marked by NaN, or in a land product by any one number" {
   expect aligned(input) succeeds
   expect aligned(Sample { ..input, header: Order {}.header() }) fails Refusal.wrong_orientation(_)
 }
+
+test "a scanning mode that contradicts the corners is corrected by the coastlines, or refused" {
+  mode = u8(each(0x40, 0x80, 0xc0))
+  header = Header { ..Order {}.header(), mode }
+  expect aligned(Sample { ..Order {}.sample(land_label), header }) fails Refusal.wrong_orientation(
+    _
+  )
+  expect aligned(Sample { ..Order {}.sample(label), header }) fails Refusal.damaged(_)
+    | Refusal.not_global
+  expect aligned(Sample { ..Order { mode }.sample(land_label), header }) fails Refusal.damaged(_)
+    | Refusal.not_global
+}

@@ -35,7 +35,26 @@ pub data Grid { lattice: Lattice, layout: Layout }
 
 pub fn read(section: [u8]) -> Grid {
   check_kind(section)
+  read_with_scan(section, Scan.from_mode(section[scanning_mode_at]))
+}
+
+// For a description whose corners and scanning mode disagree on which way it runs. Returns the grid
+// that the corners describe, if there is one, but with the scanning mode's directions.
+pub fn read_by_corners(section: [u8]) -> Grid? {
+  check_kind(section) catch Refusal(_) { return none }
   scan = Scan.from_mode(section[scanning_mode_at])
+  for (westward, northward) in [(false, false), (false, true), (true, false), (true, true)] {
+    found = read_with_scan(section, Scan { ..scan, westward, northward }) catch Refusal(_) {
+      continue
+    }
+
+    return Grid { ..found, layout: Layout { ..found.layout, scan } }
+  }
+
+  none
+}
+
+fn read_with_scan(section: [u8], scan: Scan) -> Grid {
   stored_columns = Side.of(section.load_be32(columns_at)) else fail Refusal.not_global
   row_count = section.load_be32(rows_at)
   rows = Side.of(row_count) else fail Refusal.unsupported("a row count of {row_count}")

@@ -16,7 +16,7 @@ Refusal is Shown {
     match self {
       :damaged(details) => "it isn't valid GRIB2: {details}"
       :unsupported(feature) => "{feature} isn't supported"
-      :not_global => "its columns don't go evenly round the world"
+      :not_global => "as described, its columns don't go evenly round the world"
       :needs_interpolation(details) => "it would need interpolation, since {details}"
       :edge_conflict(latitude) =>
         "the copies of its edge column differ at {angles.latitude_text(latitude)}"
