@@ -1,4 +1,28 @@
 #!/bin/sh
 set -e
 
-"$PROGRAM" --help | grep -q 'usage: gridalign'
+# Runs README.md's examples through the built program.
+python3 "$(dirname "$0")/../demo/make_samples.py" .
+
+code=0
+"$PROGRAM" --mask mask.grib2 --out aligned air.grib2 soil.grib2 mislabeled.grib2 coarse.grib2 \
+  > report || code=$?
+test "$code" = 3
+test "$(echo aligned/*)" = 'aligned/air.grib2 aligned/soil.grib2'
+grep -q '^mislabeled.grib2: held back: .* 90S 20E .*(scanning mode 80)' report
+grep -q '^coarse.grib2: refused: .* would need interpolation' report
+
+# Aligning an output changes nothing, and it gives the same cutout as its input.
+"$PROGRAM" --mask mask.grib2 --out again aligned/air.grib2 aligned/soil.grib2
+cmp aligned/air.grib2 again/air.grib2
+cmp aligned/soil.grib2 again/soil.grib2
+"$PROGRAM" --mask mask.grib2 --out pacific --region 70,110,-50,-120 soil.grib2
+"$PROGRAM" --mask mask.grib2 --out again --region 70,110,-50,240 aligned/soil.grib2
+cmp pacific/soil.grib2 again/soil.grib2
+
+# A link doesn't hide that an output would replace its input.
+ln -s aligned links
+code=0
+"$PROGRAM" --mask mask.grib2 --out aligned links/soil.grib2 2> report || code=$?
+test "$code" = 2
+grep -q 'would replace an input' report
