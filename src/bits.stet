@@ -5,6 +5,9 @@
 type ShortWidth = Int where 1 <= it <= 56
 pub type Width = Int where 0 <= it <= 56 or it == 64
 
+// How many codes share one such load or store.
+type Group = Int where 1 <= it <= 4
+
 // An integer type that holds one packed value. The narrower it is, the more fit in a vector.
 pub trait Code: Plain + Equal {
   // Keeps the low bits.
@@ -41,23 +44,37 @@ pub simd fn unpack<T: Code>(packed: [u8], count: Size, width: Width) -> List<T> 
     16 => for i in 0..count { codes.push(T.from_word(packed.load_be16(2 * i))) }
     32 => for i in 0..count { codes.push(T.from_word(packed.load_be32(4 * i))) }
     64 => for i in 0..count { codes.push(T.from_word(packed.load_be64(8 * i))) }
-    else => unpack_unaligned(packed, count, width, edit codes)
+    _ if width <= 14 => unpack_groups(packed, count, width, 4, edit codes)
+    _ if width <= 28 => unpack_groups(packed, count, width, 2, edit codes)
+    else => unpack_groups(packed, count, width, 1, edit codes)
   }
 
   codes
 }
 
-inline fn unpack_unaligned<T: Code>(
+// Takes `group` codes from each load.
+inline fn unpack_groups<T: Code>(
   packed: [u8],
   count: Size,
   width: ShortWidth,
+  group: Group,
   edit codes: List<T>,
 ) {
-  for i in 0..count {
+  require group * width <= 56
+
+  codes.grow_to(count.round_up(group), T.from_word(0))
+  for i in 0..count by group {
     at = i * width / 8
     word = packed.be64(at) else packed[at..].load_le64_padded().swap_bytes()
-    codes.push(T.from_word((word <<% (i * width % 8)) >> (64 - width)))
+    var unread = word <<% (i * width % 8)
+    edit slots = codes[i..i + group]
+    for k in 0..group {
+      slots[k] = T.from_word(unread >> (64 - width))
+      unread = unread <<% width
+    }
   }
+
+  codes.truncate(count)
 }
 
 // Each code has to fit in `width` bits.
@@ -70,18 +87,32 @@ pub simd fn pack<T: Code>(codes: [T], width: Width) -> List<u8> {
     16 => for i, code in codes { packed.store_be16(2 * i, u16.wrap(code.word())) }
     32 => for i, code in codes { packed.store_be32(4 * i, u32.wrap(code.word())) }
     64 => for i, code in codes { packed.store_be64(8 * i, code.word()) }
-    else => pack_unaligned(codes, width, edit packed)
+    _ if width <= 14 => pack_groups(codes, width, 4, edit packed)
+    _ if width <= 28 => pack_groups(codes, width, 2, edit packed)
+    else => pack_groups(codes, width, 1, edit packed)
   }
 
   packed.truncate(size)
   packed
 }
 
-// Stores a whole word for every code, which is quicker than a branch on whether one is full.
-inline fn pack_unaligned<T: Code>(codes: [T], width: ShortWidth, edit packed: [u8]) {
+// Stores a whole word for every `group` codes, which is quicker than a branch on whether one is
+// full.
+inline fn pack_groups<T: Code>(codes: [T], width: ShortWidth, group: Group, edit packed: [u8]) {
+  require group * width <= 56
+
   var recent = u64(0)
-  for i, code in codes {
-    recent = (recent <<% width) | code.word()
+  grouped = codes.size.round_down(group)
+  for i in 0..grouped by group {
+    members = codes[i..i + group]
+    var joined = u64(0)
+    for k in 0..group { joined = (joined <<% width) | members[k].word() }
+    recent = (recent <<% (group * width)) | joined
+    packed.store_be64(i * width / 8, recent <<% (64 - group * width - i * width % 8))
+  }
+
+  for i in grouped..codes.size {
+    recent = (recent <<% width) | codes[i].word()
     packed.store_be64(i * width / 8, recent <<% (64 - width - i * width % 8))
   }
 }
