@@ -92,12 +92,13 @@ simd fn correlation(first: [u8], second: [u8]) -> F64 {
 
 // Takes a footprint's best correlation with each surface.
 fn surface_of(on_land: F64, at_sea: F64, is_land_product: Bool) -> Surface? {
-  if is_land_product {
-    return if on_land >= min_land_product_correlation { :land } else { none }
+  // The oceans, turned over, look a little like the continents, so the sea is ruled out first.
+  if at_sea > on_land {
+    return if at_sea >= min_correlation { :sea } else { none }
   }
 
-  if max(on_land, at_sea) < min_correlation { return none }
-  if on_land >= at_sea { :land } else { :sea }
+  needed = if is_land_product { min_land_product_correlation } else { min_correlation }
+  if on_land >= needed { :land } else { none }
 }
 
 fn decide(described: Fit, best: Fit, crossings: Int) -> Verdict {

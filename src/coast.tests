@@ -79,3 +79,7 @@ test "neither Arctic ice nor one island is moved onto a continent" {
   expect judged(Order {}, Order {}, false, (y, x) => y >= 60 and not is_land(y, x)) == :no_coastline
   expect judged(Order {}, Order {}, true, (y, x) => y == 20 and x == 200) == :no_coastline
 }
+
+test "a land product that's given only over water isn't moved onto the land" {
+  expect judged(Order {}, Order {}, true, (y, x) => not is_land(y, x)) == :agrees
+}
