@@ -1,4 +1,5 @@
 import sim
+import ./region { world }
 import ./samples { Header, Order, Sample, any_order, is_land, label, land_label }
 
 fn aligned(sample: Sample, area: Str = "90,0,-90,360", mask_order: Order = Order {}) -> List<u8> {
@@ -97,4 +98,16 @@ test "a scanning mode that contradicts the corners is corrected by the coastline
     | Refusal.not_global
   expect aligned(Sample { ..Order { mode }.sample(land_label), header }) fails Refusal.damaged(_)
     | Refusal.not_global
+}
+
+test "a damaged byte is refused or aligned, in a field or a mask" (new_byte: u8, is_float: Bool) {
+  mask = Mask.read(Order {}.mask())
+  var message =
+    Sample { ..any_order().sample(land_label), width: 32, is_float, discipline: 2 }.message()
+  message[Sim.below(170)] = new_byte  // That reaches into the bitmap.
+
+  _ = Mask.read(message) catch Refusal(_) {}
+  fields = grib.fields(message) catch Refusal(_) { return }
+  output = align(fields[0], mask, world) catch Refusal(_) { return }
+  expect grib.fields(output.message).size == 1
 }
