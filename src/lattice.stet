@@ -115,6 +115,21 @@ proof fn unrolled(lattice: Lattice, border: Longitude, first: Int, column: Int) 
 
 // Returns the points in a region, or none if it has none.
 pub fn Lattice.window(self, region: Region) -> Window? {
+  // The window has every point in the region and no other, and has no column twice.
+  claim if result is some(window) {
+    window.columns <= @columns and window.top + window.rows <= @rows
+  }
+
+  claim every row in 0..@rows {
+    every column in 0..@columns {
+      (result is some(window)
+          and window.top <= row < window.top + window.rows
+          and (column - window.left).floor_mod(@columns) < window.columns)
+        == (region.south <= @latitude(row) <= region.north
+          and (@longitude(column) - region.west).floor_mod(360_000_000) <= region.width)
+    }
+  }
+
   (top, bottom) = @rows_in(region)
   (left, columns) = @columns_in(region)
   if bottom <= top or columns <= 0 { return none }

@@ -100,6 +100,15 @@ pub fn Layout.position(self, row: Int, column: Int) -> Int {
   @stored_position(@stored_row(row), @stored_column(column))
 }
 
+// Every stored value belongs to some place on the map, apart from those of a repeated edge column.
+pub proof fn no_value_is_left_out(layout: Layout, steps: Int) {
+  require 0 <= steps < layout.stored_size()
+  require layout.columns_moved(steps) < layout.columns
+  claim 0 <= layout.scanned_row(steps) < layout.rows
+  claim 0 <= layout.scanned_column(steps) < layout.columns
+  claim layout.position(layout.scanned_row(steps), layout.scanned_column(steps)) == steps
+}
+
 // How far a scan has moved along its line, in the direction of the first line, after `steps` steps.
 spec fn Layout.along_line(self, steps: Int, line_size: Int) -> Int {
   require line_size > 0
@@ -119,14 +128,13 @@ spec fn Layout.scanned_row(self, steps: Int) -> Int {
   if @scan.northward { @rows - 1 - moved } else { moved }
 }
 
+spec fn Layout.columns_moved(self, steps: Int) -> Int {
+  if @scan.by_columns { steps / @rows } else { @along_line(steps, @columns + Int(@repeats_edge)) }
+}
+
 // The column of the map that a scan has reached after `steps` steps.
 spec fn Layout.scanned_column(self, steps: Int) -> Int {
-  moved = if @scan.by_columns {
-    steps / @rows
-  } else {
-    @along_line(steps, @columns + Int(@repeats_edge))
-  }
-
+  moved = @columns_moved(steps)
   (if @scan.westward { @first_column + @columns - moved } else { @first_column + moved }) % @columns
 }
 
