@@ -8,17 +8,22 @@ pub const full_turn = 360 * degree
 // That's about 22 cm on the ground.
 pub const tolerance = 2
 
+// A file's angles are within two turns of 0, and this also holds their differences.
+pub type Angle = Int where -4 * full_turn <= it <= 4 * full_turn
+
 pub type Latitude = Int where -pole <= it <= pole
 pub type Longitude = Int where 0 <= it < full_turn  // East of Greenwich.
 
 type Degrees = Decimal(6)
 
 // Returns how far `to` lies to the east of `from`.
-pub fn eastward(from: Int, to: Int) -> Longitude { (to - from).floor_mod(full_turn) }
+pub fn eastward(from: Angle, to: Angle) -> Longitude { (to - from).floor_mod(full_turn) }
 
-pub fn is_close(a: Int, b: Int) -> Bool { (a - b).abs() <= tolerance }
+pub fn is_close(a: Angle, b: Angle) -> Bool { (a - b).abs() <= tolerance }
 
-pub fn is_same_meridian(a: Int, b: Int) -> Bool { min(eastward(a, b), eastward(b, a)) <= tolerance }
+pub fn is_same_meridian(a: Angle, b: Angle) -> Bool {
+  min(eastward(a, b), eastward(b, a)) <= tolerance
+}
 
 pub fn parse(degrees: Str) -> Int? { Degrees.read(degrees)?.units }
 
