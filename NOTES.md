@@ -1,9 +1,9 @@
 # Notes
 
 ## Open questions
-- **Which file format?** SPEC.md names none. The command reads and writes GRIB2, whose scanning modes are just the orders that SPEC.md lists.
-- **What would need interpolation?** The mask's points are taken as the common grid, so a grid with other points is refused.
-- **Which fields exist only on land?** Nobody tells the command, so it goes by where a field has values.
+- **Which file format?** SPEC.md names none. The command reads and writes GRIB2, whose scanning modes are just the orders that SPEC.md lists. Does the service get compressed packings? They're refused.
+- **What would need interpolation?** The mask's points are taken as the common grid, so a grid with other points is refused. So is one that's finer than the mask or reaches beyond it, since values would be lost. Each resolution needs its own mask.
+- **Which fields exist only on land?** Nobody tells the command, so it goes by where a field has values. The thresholds below were chosen without real data. A field that's too sparse to reach them is written unconfirmed. Should it be held back?
 
 ## Rules that must always hold
 1. Every value comes out bit for bit as it went in, at its own latitude and longitude, and a gap stays a gap.
@@ -13,3 +13,18 @@
 5. A grid that would need interpolation is refused, never nudged into place.
 6. A cutout has just the points in my region, from west to east, even across the date line.
 7. An output is whole or isn't written, and never replaces an input.
+
+## Other rules
+- Gaps count as coastlines if, in their best orientation, they correlate with the mask by 0.6, or by 0.25 in a land-surface product whose values are on land.
+- A field that exists only at sea is checked too.
+- A roll of one column isn't a better orientation if it doesn't fit exactly, and mends no more points than a quarter of the places where the mask's rows cross a coast.
+- Of orientations that fit equally well, the described one wins, and then the one with the fewest changes to the scanning mode.
+- The whole field is checked, even for a cutout.
+- The first field that's held back or refused stops its whole file, and an earlier output of that name stays as it was. Other files go on.
+- A field is refused if the two copies of its edge column differ in any bit or gap, or if it has no point in the region.
+- A field whose scanning mode contradicts its corners is never written. It's held back if its coastlines name a better orientation, and otherwise refused.
+- Coordinates within two millionths of a degree are the same. Outputs have the mask's, in millionths, with longitudes from 0 up to 360.
+- A field that stops short of the poles keeps its own rows, and isn't padded.
+- Each field is written as a message of its own, with its other metadata and its packing unchanged.
+- A file with any bytes before, between or after its messages is refused, since they could be a damaged field.
+- No file is tried if two inputs have the same name, or an output would replace an input or the mask.
