@@ -108,7 +108,6 @@ proof fn unrolled(lattice: Lattice, border: Longitude, first: Int, column: Int) 
   claim (lattice.longitude(column) - border).floor_mod(full_turn)
     == lattice.eastward().offset(mark) - angles.eastward(lattice.origin, border)
 
-  prove 0 <= lattice.eastward().offset(column) < full_turn
   prove lattice.eastward().offset(column + lattice.columns)
     == lattice.eastward().offset(column) + full_turn
 }
