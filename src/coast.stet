@@ -27,8 +27,10 @@ type Surface = land | sea
 // A footprint in one scan order, at every roll from the layout's first column.
 data Trial { layout: Layout, comparison: Comparison }
 
-// `land` is the mask, in the map's order.
+// `land` is the mask, in the map's order. Each flag has to be 0 or 1.
 pub fn judge(footprint: [u8], described: Layout, land: [u8], is_land_product: Bool) -> Verdict {
+  require footprint.size == described.stored_size(), land.size == described.rows * described.columns
+
   if not (footprint.has(0) and footprint.has(1)) { return :no_coastline }
   if on_map(footprint, described) == land { return :agrees }
 

@@ -214,6 +214,8 @@ fn find_row(reference: Lattice, latitude: Latitude) -> Int {
 // Returns a section for a window of the lattice, in the map's order. It keeps the original's shape
 // of the Earth, and its flag for wind components.
 pub fn describe(original: [u8], lattice: Lattice, window: Window) -> List<u8> {
+  require original.size == section_size
+
   var section = copy original
   section.store_be32(points_at, u32(window.rows * window.columns))
   section.store_be32(columns_at, u32(window.columns))
