@@ -116,6 +116,7 @@ fn align_file(input: Path, output: Path, mask: Mask, region: Region) -> (Outcome
   var summary = ""
   {
     file = io.open(input)
+    if file.stat().kind is not :file { fail file.error(:not_file) }
     io.save_with(output, add => {
       summary = file.fail_if_changed(() => align_fields(file, mask, region, add))
     })
