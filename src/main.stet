@@ -116,7 +116,11 @@ fn align_file(input: Path, output: Path, mask: Mask, region: Region) -> (Outcome
   var summary = ""
   {
     file = io.open(input)
-    if file.stat().kind is not :file { fail file.error(:not_file) }
+    kind = file.stat().kind
+    if kind is not :file {
+      fail file.error(if kind is :folder { :is_folder } else { :not_file })
+    }
+
     io.save_with(output, add => {
       summary = file.fail_if_changed(() => align_fields(file, mask, region, add))
     })

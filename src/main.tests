@@ -92,7 +92,8 @@ test "missing files and a bad mask" with scenarios {
       == CommandResult { exit_code: 4, stdout: "x: failed: x: no such file or folder\n" }
     expect run_command("-m x -o out in/a")
       == CommandResult { exit_code: 2, stderr: "gridalign: x: no such file or folder\n" }
-    expect run_command("-m mask -o out in/").exit_code == 4
+    of_folder = run_command("-m mask -o out in/")
+    expect of_folder.exit_code == 4 and of_folder.stdout.contains("folder")
     expect run_command("-m in/notes -o out in/a").exit_code == 2
     expect run_command("-m mask -o out -r 1,2,3,4 in/a").exit_code == 2
   })
