@@ -123,3 +123,70 @@ test "whatever fails, an output is whole or isn't written" with scenarios {
 test "two runs at once act as if one ran after the other" with scenarios {
   with_tool(() => check_concurrent("-m mask -o out in/a", "-m mask -o out -r 50,0,0,50 in/a"))
 }
+
+// Maps of 72 columns from Greenwich, by 8 rows from 70N to the equator.
+const strip_land: List<Text> = [
+  "........................................................................",
+  "........................................................................",
+  "..............................................................##########",
+  "........#########..............................................#######..",
+  "........#########..........#######..............................#####...",
+  "........########............#####...............................#####...",
+  ".............................###........................................",
+  ".............................##.........................................",
+]
+
+// The east of each continent, and one point beyond its coast.
+const strip_crop: List<Text> = [
+  "........................................................................",
+  "#...................................................................####",
+  "#..........#######..................................................####",
+  "#..........#######..........#######.................................####",
+  "...........#######..........#######.................................###.",
+  "...........#######..........#######.................................##..",
+  "...........######...........######..................................##..",
+  "............................#####.......................................",
+]
+
+fn strip_header(start: Int, mode: u8 = 0x20) -> Header {
+  (first, last) = if (mode & 0x40) == 0 { (70, 0) } else { (0, 70) }
+  Header {
+    columns: 72,
+    rows: 8,
+    first: (first, start),
+    last: (last, start + 355),
+    spacing: none,
+    mode,
+  }
+}
+
+fn strip_code(map: [Text], row: Int, column: Int) -> u64? {
+  if map[row][column] == '#' { u64(72 * row + column) } else { none }
+}
+
+// A land product that's stored column by column from 70N 0E, whatever its header says.
+fn strip_field(map: [Text], header: Header) -> List<u8> {
+  codes = List.filled_by(8 * 72, i => strip_code(map, i % 8, i / 8))
+  Sample { header, codes, discipline: 2 }.message()
+}
+
+fn run_on_strip(field: [u8]) -> CommandResult {
+  land = List.filled_by(8 * 72, i => some(u64(Int(strip_land[i % 8][i / 8] == '#'))))
+  write_file("mask", Sample { header: strip_header(0), codes: land }.message())
+  write_file("crop", field)
+  run_command("-m mask -o out crop")
+}
+
+test "a crop that reaches a point beyond the coast is written and confirmed" with scenarios {
+  with_tool(() => {
+    expect run_on_strip(strip_field(strip_crop, strip_header(0)))
+      == CommandResult { stdout: "crop: written: 1 field, 1 confirmed by coastlines\n" }
+
+    // Only the values are compared, since a Header can't give two different spacings.
+    codes = List.filled_by(8 * 72, i => strip_code(strip_crop, i / 72, (i + 36) % 72))
+    expected = Sample { header: strip_header(180, mode: 0), codes }.message()
+    written = read_file_bytes("out/crop") else panic("it was written")
+    after_grid = expected.find_bytes("what it measures") else panic("that's section 4")
+    expect written[after_grid..] == expected[after_grid..]
+  })
+}

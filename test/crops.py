@@ -1,0 +1,62 @@
+#!/usr/bin/env python3
+"""Runs the built program on quarter-degree fields that reach a point beyond the mask's coasts."""
+import subprocess
+import sys
+from array import array
+from os import environ
+from pathlib import Path
+
+sys.dont_write_bytecode = True
+sys.path.insert(0, str(Path(__file__).resolve().parent.parent / "demo"))
+from make_samples import LAND_COVER, SOIL_MOISTURE, land_map, message, scanned, world_section
+
+PER_DEGREE = 4
+COLUMNS = 360 * PER_DEGREE
+FARMS = [(55, 250, 28, 290), (58, 60, 8, 135), (-5, 294, -40, 326)]  # North, west, south and east.
+CONFIRMED = "grid: written: 1 field, 1 confirmed by coastlines\n"
+
+land = land_map(PER_DEGREE)
+values = [array("H", range(row, row + COLUMNS)) for row in range(len(land))]
+Path("mask").write_bytes(message(LAND_COVER, world_section(PER_DEGREE), scanned(land)))
+
+
+def widened(rows):
+    """Adds the eight points around each."""
+    wide = []
+    for row in range(len(rows)):
+        band = [max(column) for column in zip(*rows[max(row - 1, 0):row + 2])]
+        wide.append(array("B", map(max, band[-1:] + band[:-1], band, band[1:] + band[:1])))
+    return wide
+
+
+def within(boxes, rows):
+    kept = [array("B", bytes(COLUMNS)) for _ in rows]
+    for north, west, south, east in boxes:
+        columns = slice(west * PER_DEGREE, east * PER_DEGREE + 1)
+        for row in range((90 - north) * PER_DEGREE, (90 - south) * PER_DEGREE + 1):
+            kept[row][columns] = rows[row][columns]
+    return kept
+
+
+def field(present, start, described_start):
+    grid = world_section(PER_DEGREE, start=described_start)
+    return message(SOIL_MOISTURE, grid, scanned(values, start=start), scanned(present, start=start))
+
+
+def align(contents):
+    """Returns the exit code, the report, and the output if there is one."""
+    output = Path("out/grid")
+    output.unlink(missing_ok=True)
+    Path("grid").write_bytes(contents)
+    command = [environ["PROGRAM"], "-m", "mask", "-o", "out", "grid"]
+    result = subprocess.run(command, capture_output=True, text=True)
+    return result.returncode, result.stdout, output.read_bytes() if output.exists() else None
+
+
+wide_land = widened(land)
+crop = within(FARMS, wide_land)
+
+for present in [crop, wide_land]:
+    code, report, output = align(field(present, 0, 0))
+    assert (code, report) == (0, CONFIRMED), report
+    assert output == field(present, 180, 180)
