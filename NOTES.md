@@ -9,7 +9,7 @@
 1. Every value comes out bit for bit as it went in, at its own latitude and longitude, and a gap stays a gap.
 2. No place is left out or written twice, even if the file repeats its edge column.
 3. A file whose coastlines contradict its description is never written, and I'm told the orientation that fits.
-4. A file that's described correctly isn't held back.
+4. A file that's described correctly isn't held back, within the limit that README.md gives. A correct land field with no value offshore isn't held back over its starting longitude, unless another start puts every value on land.
 5. A grid that would need interpolation is refused, never nudged into place.
 6. A cutout has just the points in my region, from west to east, even across the date line.
 7. An output is whole or isn't written, and never replaces an input.
@@ -17,6 +17,8 @@
 ## Other rules
 - Gaps count as coastlines if, in their best orientation, they correlate with the mask by 0.6, or by 0.25 in a land-surface product whose values are on land.
 - A field that exists only at sea is checked too.
+- A value is offshore if the mask has no land at its point or at any of the eight around it. Columns wrap round the world. Rows stop at the mask's first and last, so land counts even in a row that the field doesn't have.
+- For a field on land, however its gaps are marked, a description stands if it has the scanning mode that fits best and leaves no value offshore. That doesn't apply if another start in that mode puts every value on land.
 - A roll of one column isn't a better orientation if it doesn't fit exactly, and mends no more points than a quarter of the places where the mask's rows cross a coast.
 - Of orientations that fit equally well, the described one wins, and then the one with the fewest changes to the scanning mode.
 - The whole field is checked, even for a cutout.

@@ -3,10 +3,16 @@
 // A footprint has a flag for each of a field's points, in the file's order, which is 1 where
 // there's a value. It's laid on the mask in every scan order and at every roll. A mismatch is a
 // point that then falls on the wrong side of a coast.
+//
+// Many fields have values one point beyond the mask's coast. If such a field covers only part of
+// the land, sliding it inland mends mismatches, so their count alone can't settle where it starts.
+// A value is offshore if there's no land at its point or at any of the eight around it.
 import parallel
 import ./arrange
 import ./bits
+import ./grid { Placement }
 import ./layout { Layout, Scan, all_scans }
+import ./mask { Mask }
 import ./overlap { Comparison }
 
 // How well a footprint has to correlate with the land or the sea before its gaps count as coasts.
@@ -27,10 +33,23 @@ type Surface = land | sea
 // A footprint in one scan order, at every roll from the layout's first column.
 data Trial { layout: Layout, comparison: Comparison }
 
-// `land` is the mask, in the map's order. Each flag has to be 0 or 1.
-pub fn judge(footprint: [u8], described: Layout, land: [u8], is_land_product: Bool) -> Verdict {
-  require footprint.size == described.stored_size(), land.size == described.rows * described.columns
+// How a field on land meets the shore, in the scan order that fits best.
+data Shore {
+  // The starts that leave no value offshore, going east from the described one.
+  inshore: List<Fit> = [],
+  // How many points of land the field has too few values to cover. A start has no more mismatches
+  // than this just when it puts every value on land.
+  spare_land: Size = 0,
+}
 
+// Each flag has to be 0 or 1.
+pub fn judge(footprint: [u8], placement: Placement, mask: Mask, is_land_product: Bool) -> Verdict {
+  require footprint.size == placement.layout.stored_size()
+  require placement.layout.columns == mask.lattice.columns
+  require placement.top + placement.layout.rows <= mask.lattice.rows
+
+  described = placement.layout
+  land = mask.land_in_rows(placement.top, described.rows)
   if not (footprint.has(0) and footprint.has(1)) { return :no_coastline }
   if on_map(footprint, described) == land { return :agrees }
 
@@ -41,7 +60,18 @@ pub fn judge(footprint: [u8], described: Layout, land: [u8], is_land_product: Bo
   on_land = correlation(on_map(footprint, best_fit(trials, :land).layout), land)
   at_sea = -correlation(on_map(footprint, best_fit(trials, :sea).layout), land)
   surface = surface_of(on_land, at_sea, is_land_product) else return :no_coastline
-  decide(trials[0].fit(0, surface), best_fit(trials, surface), trials[0].comparison.crossings)
+  (as_described, best) = (trials[0].fit(0, surface), best_fit(trials, surface))
+
+  // The shore takes time to survey, and makes no difference to a description that fits best.
+  shore = if surface is :land and best.mismatches < as_described.mismatches {
+    trial = trials.first_where(trial => trial.layout.scan == best.layout.scan)
+      else panic("the best fit is from a trial")
+    survey(footprint, trial, land, mask.near_land_in_rows(placement.top, described.rows))
+  } else {
+    Shore {}
+  }
+
+  decide(as_described, best, trials[0].comparison.crossings, shore)
 }
 
 fn on_map(footprint: [u8], layout: Layout) -> List<u8> {
@@ -75,6 +105,20 @@ fn best_fit(trials: [Trial], surface: Surface) -> Fit {
   best
 }
 
+fn survey(footprint: [u8], trial: Trial, land: [u8], near_land: [u8]) -> Shore {
+  map = on_map(footprint, trial.layout)
+  values = bits.count_flags(map)
+
+  // If every value is near land, the two maps differ only at the points that are left over.
+  left_over = bits.count_flags(near_land) - values
+  var inshore = List<Fit>()
+  for roll, mismatches in overlap.compare(map, near_land, trial.layout.columns).mismatches {
+    if mismatches == left_over { inshore.push(trial.fit(roll, :land)) }
+  }
+
+  Shore { inshore, spare_land: max(bits.count_flags(land) - values, 0) }
+}
+
 // Pearson's correlation of two maps of flags, or 0 if either is the same everywhere.
 simd fn correlation(first: [u8], second: [u8]) -> F64 {
   require first.size == second.size
@@ -103,7 +147,7 @@ fn surface_of(on_land: F64, at_sea: F64, is_land_product: Bool) -> Surface? {
   if on_land >= needed { :land } else { none }
 }
 
-fn decide(described: Fit, best: Fit, crossings: Int) -> Verdict {
+fn decide(described: Fit, best: Fit, crossings: Int, shore: Shore) -> Verdict {
   // A field is only held back for an orientation that fits better, so never if it fits exactly.
   claim if result is :contradicts(found) {
     found.better == best and best.mismatches < described.mismatches
@@ -117,13 +161,26 @@ fn decide(described: Fit, best: Fit, crossings: Int) -> Verdict {
     result is :contradicts(_)
   }
 
+  // A description that leaves no value offshore stands, unless another start has all on land.
+  claim if described.layout.scan == best.layout.scan
+      and shore.inshore.has(described)
+      and best.mismatches > shore.spare_land {
+    result is :agrees
+  }
+
   // A description that's one column out costs a mismatch wherever a row crosses a coast. A roll
   // that gains far less only shows that the field's maker drew the coasts a little differently.
   gain = described.mismatches - best.mismatches
   is_coastal_noise = is_one_column_apart(described.layout, best.layout)
     and best.mismatches > 0
     and gain <= crossings / 4
-  if gain <= 0 or is_coastal_noise {
+
+  // A start that puts every value on land leaves no doubt, so the shore is only asked otherwise.
+  candidates = shore.inshore.filter(fit => {
+    best.mismatches > shore.spare_land and fit.layout.scan == best.layout.scan
+  })
+
+  if gain <= 0 or is_coastal_noise or candidates.has(described) {
     :agrees
   } else {
     :contradicts(Contradiction { described, better: best })

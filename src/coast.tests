@@ -1,8 +1,6 @@
 import random
 import ./samples { Order, any_order, is_land }
 
-const land: List<u8> = List.filled_by(19 * 36, i => u8(Int(is_land(90 - i / 36 * 10, i % 36 * 10))))
-
 fn layout_of(order: Order) -> Layout {
   Layout {
     rows: 19,
@@ -22,8 +20,8 @@ fn judged(
   sample = actual.sample((y, x) => if has_value(y, x.floor_mod(360)) { 1 } else { none })
   judge(
     sample.codes.map(code => u8(Int(code is not none))),
-    layout_of(described),
-    land,
+    Placement { top: 0, layout: layout_of(described) },
+    Mask.read(Order {}.mask()),
     is_land_product,
   )
 }

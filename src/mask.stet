@@ -37,3 +37,26 @@ pub fn Mask.read(file: [u8]) -> Mask {
 pub fn Mask.land_in_rows(self, top: Int, rows: Int) -> [u8] {
   @land[top * @lattice.columns..(top + rows) * @lattice.columns]
 }
+
+// The same, with a 1 wherever there's land at the point or at one of the eight around it. That land
+// may be in a row just outside those asked for.
+pub simd fn Mask.near_land_in_rows(self, top: Int, rows: Int) -> List<u8> {
+  columns = @lattice.columns
+  var near = List.filled(rows * columns, u8(0))
+
+  // Three rows laid over each other, with the column from the far side of the world at each end.
+  var band = List.filled(columns + 2, u8(0))
+  for row in top..top + rows {
+    above = @land_in_rows(max(row - 1, 0), 1)
+    level = @land_in_rows(row, 1)
+    below = @land_in_rows(min(row + 1, @lattice.rows - 1), 1)
+    for i in 0..columns { band[i + 1] = above[i] | level[i] | below[i] }
+    band[0] = band[columns]
+    band[columns + 1] = band[1]
+
+    edit near_row = near[(row - top) * columns..(row - top + 1) * columns]
+    for i in 0..columns { near_row[i] = band[i] | band[i + 1] | band[i + 2] }
+  }
+
+  near
+}

@@ -21,3 +21,13 @@ test "a mask is one field with both land and sea" {
   expect Mask.read(Order {}.mask() + Order {}.mask()) fails :not_a_mask(_)
   expect land(Order { repeats_edge: true }.sample((_, east) => u64(east))) fails :edge_conflict(_)
 }
+
+test "the points near an island wrap round the world, and stop only at the mask's own rows" {
+  (north, east) = (each(90, 80, 0, -90), each(0, 10, 350))
+  (top, rows) = each((0, 19), (1, 8), (10, 8))
+  mask = Mask.read(Order {}.sample((y, x) => u64(Int(y == north and x == east))).message())
+  expect mask.near_land_in_rows(top, rows) == List.filled_by(rows * 36, i => {
+    (y, x) = (90 - (top + i / 36) * 10, i % 36 * 10)
+    u8(Int((y - north).abs() <= 10 and (x - east).abs() is 0 | 10 | 350))
+  })
+}
