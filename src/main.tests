@@ -177,6 +177,12 @@ fn run_on_strip(field: [u8]) -> CommandResult {
   run_command("-m mask -o out crop")
 }
 
+fn sent_to_greenwich(before: Int, after: Int) -> Text {
+  "crop: held back: field 1: its coastlines contradict its description. It fits better starting at "
+    + "70N 0E and running west to east and north to south, column by column (scanning mode 32). "
+    + "Points on the wrong side of a coast would fall from {before} to {after}."
+}
+
 test "a crop that reaches a point beyond the coast is written and confirmed" with scenarios {
   with_tool(() => {
     expect run_on_strip(strip_field(strip_crop, strip_header(0)))
@@ -188,5 +194,14 @@ test "a crop that reaches a point beyond the coast is written and confirmed" wit
     written = read_file_bytes("out/crop") else panic("it was written")
     after_grid = expected.find_bytes("what it measures") else panic("that's section 4")
     expect written[after_grid..] == expected[after_grid..]
+  })
+}
+
+test "a misplaced crop is sent to the start that leaves no value offshore" with scenarios {
+  (start, mode, wrong_points) = each((180, 0x20, 120), (0, 0x60, 100), (15, 0x20, 128))
+  with_tool(() => {
+    result = run_on_strip(strip_field(strip_crop, strip_header(start, u8(mode))))
+    expect result.exit_code == 1 and read_file_bytes("out/crop") is none
+    expect result.stdout.starts_with(sent_to_greenwich(wrong_points, 76))
   })
 }

@@ -60,3 +60,6 @@ for present in [crop, wide_land]:
     code, report, output = align(field(present, 0, 0))
     assert (code, report) == (0, CONFIRMED), report
     assert output == field(present, 180, 180)
+
+    code, report, output = align(field(present, 0, 180))
+    assert code == 1 and "starting at 90N 0E " in report and output is None, report
