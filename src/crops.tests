@@ -48,9 +48,12 @@ fn any_crop() -> Crop {
   order = Order { ..any_order(), north, south }
 
   // A filler is only recognized if most points have it.
-  inside = order.sample((y, x) => u64(Int(values.has(y, x)))).codes
-  can_fill = 2 * inside.count(code => code == 0) > inside.size
-  Crop { land, values, order, gaps: Gaps.all[Sim.below(2 + Int(can_fill))] }
+  Crop { land, values, order, gaps: Gaps.all[Sim.below(2 + Int(is_mostly_gaps(values, order)))] }
+}
+
+fn is_mostly_gaps(values: Area, order: Order) -> Bool {
+  flags = order.sample((y, x) => u64(Int(values.has(y, x)))).codes
+  2 * flags.count(flag => flag == 0) > flags.size
 }
 
 fn Crop.stored(self, order: Order) -> Sample {
@@ -60,7 +63,7 @@ fn Crop.stored(self, order: Order) -> Sample {
     :filler => 9999
   }
 
-  sample = order.sample((y, x) => if @values.has(y, x) { label(y, x) } else { gap })
+  sample = order.sample((y, x) => if @values.has(y, x) { 1 + label(y, x) } else { gap })
   Sample { ..sample, width: 32, is_float: @gaps is :nans, discipline: 2 }
 }
 
@@ -92,5 +95,163 @@ test "a true start with no value offshore stands, unless another has all on land
   if outcome is :held_back(report) and report.contains("(scanning mode {crop.order.mode})") {
     expect crop.values_at_sea(0) > 0
     expect List.filled_by(36, roll => crop.values_at_sea(10 * roll)).has(0)
+  }
+}
+
+// The true order, or one that's a few columns out, or any other.
+fn Crop.any_description(self) -> Order {
+  match Sim.below(4) {
+    0 => Order { ..@order, start: @order.start + 10 * (Sim.below(7) - 3) }
+    1 => Order { ..@order, start: 10 * Sim.below(36) }
+    2 => Order { ..@order, mode: u8(16 * Sim.below(16)) }
+    else => Order { ..@order, mode: u8(16 * Sim.below(16)), start: 10 * Sim.below(36) }
+  }
+}
+
+// Returns the description that a report asks for.
+fn relabeled(described: Order, report: Str) -> Order {
+  words = report.words().list()
+  [_, _, _, _, _, _, longitude, ..] = words else panic("it names a start")
+  degrees = longitude.trim_suffix("E").trim_suffix("W").to_int() else panic("that's a longitude")
+  mode = words[(words.find("mode") else panic("it names a mode")) + 1].trim_suffix(").")
+  Order {
+    ..described,
+    mode: u8(mode.to_int() else panic("that's a mode")),
+    start: if longitude.ends_with("W") { -degrees } else { degrees },
+  }
+}
+
+test "a field that's relabeled as its report says isn't held back again" (_run: u16) {
+  crop = any_crop()
+  described = crop.any_description()
+  :held_back(report) = crop.outcome(described) else return
+  expect crop.outcome(relabeled(described, report)) is not :held_back(_)
+}
+
+test "a field that matches the mask exactly is never written where it fits worse" (_run: u16) {
+  drawn = any_crop()
+  gaps = if is_mostly_gaps(drawn.land, drawn.order) { drawn.gaps } else { :bitmap }
+  crop = Crop { ..drawn, values: drawn.land, gaps }
+  described = crop.any_description()
+  if crop.outcome(described) is :confirmed | :unconfirmed {
+    expect described.sample((y, x) => u64(Int(crop.land.has(y, x)))).codes
+      == crop.order.sample((y, x) => u64(Int(crop.land.has(y, x)))).codes
+  }
+}
+
+// The rest is a plain model of NOTES.md, which counts each point in each orientation.
+
+data Tally { mode: u8, start: Int, on_land: Int, at_sea: Int, offshore: Int, bare_land: Int }
+
+fn Tally.wrong(self) -> Int { @at_sea + @bare_land }
+
+// Returns every orientation, in the order that settles ties. The described one is first.
+fn Crop.tallies(self, described: Order) -> List<Tally> {
+  has_value = @order.sample((y, x) => u64(Int(@values.has(y, x)))).codes
+  near_land = Area.where_true((y, x) => @land.is_near(y, x))
+  modes = List.filled_by(16, i => u8(16 * i))
+
+  var tallies = List<Tally>()
+  for mode in modes.sorted_by(mode => (mode ^ described.mode).count_ones()) {
+    order = Order { ..described, mode, start: 0 }
+    places = order.sample((y, x) => if x.abs() == 360 { none } else { label(y, x) }).codes
+    for roll in 0..36 {
+      start = (described.start + 10 * roll).floor_mod(360)
+      var tally = Tally { mode, start, on_land: 0, at_sea: 0, offshore: 0, bare_land: 0 }
+      for i, place in places {
+        at = Int(place else continue)
+        moved = at / 36 * 36 + (at + start / 10) % 36
+        if has_value[i] == 0 {
+          tally.bare_land += Int(@land.points[moved])
+        } else if @land.points[moved] {
+          tally.on_land += 1
+        } else {
+          tally.at_sea += 1
+          tally.offshore += Int(not near_land.points[moved])
+        }
+      }
+
+      tallies.push(tally)
+    }
+  }
+
+  tallies
+}
+
+fn Tally.correlation(self, points: Int) -> F64 {
+  (values, land) = (@on_land + @at_sea, @on_land + @bare_land)
+  spread = values * (points - values) * land * (points - land)
+  if spread == 0 { 0.0 } else { F64(@on_land * points - values * land) / F64(spread).sqrt() }
+}
+
+type Ruling = stands | no_coastline | move(before: Int, to: Tally, after: Int)
+
+fn Crop.ruling(self, described: Order) -> Ruling {
+  tallies = @tallies(described)
+  points = 36 * described.header().rows
+  as_land = tallies.min_by(tally => tally.wrong()) else panic("there are some")
+  as_sea = tallies.min_by(tally => -tally.wrong()) else panic("there are some")
+  is_at_sea = -as_sea.correlation(points) > as_land.correlation(points)
+  best = if is_at_sea { as_sea } else { as_land }
+  if best.correlation(points).abs() < if is_at_sea { 0.6 } else { 0.25 } { return :no_coastline }
+
+  (given, starts) = (tallies[0], tallies.filter(tally => tally.mode == best.mode))
+  (before, fewest) = if is_at_sea {
+    (points - given.wrong(), points - best.wrong())
+  } else {
+    (given.wrong(), best.wrong())
+  }
+
+  crossings = Area
+    .where_true((y, x) => {
+      described.south <= y <= described.north and @land.has(y, x) != @land.has(y, x + 10)
+    }).points
+    .count(is_crossing => is_crossing)
+  is_next_column = given.mode == best.mode and (given.start - best.start).abs() is 10 | 350
+  if before == fewest { return :stands }
+  if is_next_column and fewest > 0 and 4 * (before - fewest) <= crossings { return :stands }
+  if is_at_sea { return :move(before, best, fewest) }
+
+  if given.mode == best.mode and given.offshore == 0 and starts.all(start => start.at_sea > 0) {
+    return :stands
+  }
+
+  inshore = starts.filter(start => start.wrong() < before and start.offshore == 0)
+  named = inshore.min_by(start => start.wrong()) else best
+  :move(before, named, named.wrong())
+}
+
+// Whether the description gives two different values to one place.
+fn Crop.has_edge_conflict(self, described: Order) -> Bool {
+  codes = @stored(@order).codes
+  var seen = Map<u64?, u64?>()
+  for i, place in described.sample(label).codes {
+    if seen.get_or_insert(place, codes[i]) != codes[i] { return true }
+  }
+
+  false
+}
+
+test "each verdict, and each start that's named, is the plain model's" (_run: u16) {
+  set_time_limit(120s)
+  crop = any_crop()
+  described = crop.any_description()
+  outcome = crop.outcome(described)
+  is_refused = crop.has_edge_conflict(described)
+  match crop.ruling(described) {
+    :stands => expect outcome == if is_refused { :refused } else { :confirmed }
+
+    // The program next looks for a filler. If the gaps are in the majority, it finds just those.
+    :no_coastline => if is_mostly_gaps(crop.values, crop.order) {
+      expect outcome == if is_refused { :refused } else { :unconfirmed }
+    }
+
+    :move(before, to, after) => {
+      expect outcome is :held_back(_)
+      :held_back(report) = outcome else return
+      named = relabeled(described, report)
+      expect (named.mode, named.start.floor_mod(360)) == (to.mode, to.start)
+      expect report.contains("would fall from {before} to {after}.")
+    }
   }
 }
