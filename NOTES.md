@@ -13,14 +13,17 @@
 5. A grid that would need interpolation is refused, never nudged into place.
 6. A cutout has just the points in my region, from west to east, even across the date line.
 7. An output is whole or isn't written, and never replaces an input.
+8. A field that I relabel just as its report says isn't held back again.
+9. A field whose gaps match the mask exactly in some orientation is never written in one that fits worse.
 
 ## Other rules
 - Gaps count as coastlines if, in their best orientation, they correlate with the mask by 0.6, or by 0.25 in a land-surface product whose values are on land.
 - A field that exists only at sea is checked too.
 - A value is offshore if the mask has no land at its point or at any of the eight around it. Columns wrap round the world. Rows stop at the mask's first and last, so land counts even in a row that the field doesn't have.
 - For a field on land, however its gaps are marked, a description stands if it has the scanning mode that fits best and leaves no value offshore. That doesn't apply if another start in that mode puts every value on land.
+- When a field on land is held back, the report names the start with the fewest wrong points of those in the best scanning mode that leave no value offshore and have fewer than the description. If there's none, it names the orientation with the fewest of all.
 - A roll of one column isn't a better orientation if it doesn't fit exactly, and mends no more points than a quarter of the places where the mask's rows cross a coast.
-- Of orientations that fit equally well, the described one wins, and then the one with the fewest changes to the scanning mode.
+- Of orientations that fit equally well, the described one wins, and then the one with the fewest changes to the scanning mode, and then the first start going east from the described one.
 - The whole field is checked, even for a cutout.
 - The first field that's held back or refused stops its whole file, and an earlier output of that name stays as it was. Other files go on.
 - A field is refused if the two copies of its edge column differ in any bit or gap, or if it has no point in the region.

@@ -150,7 +150,25 @@ fn surface_of(on_land: F64, at_sea: F64, is_land_product: Bool) -> Surface? {
 fn decide(described: Fit, best: Fit, crossings: Int, shore: Shore) -> Verdict {
   // A field is only held back for an orientation that fits better, so never if it fits exactly.
   claim if result is :contradicts(found) {
-    found.better == best and best.mismatches < described.mismatches
+    found.described == described
+      and found.better.mismatches < described.mismatches
+      and best.mismatches < described.mismatches
+      and found.better.layout.scan == best.layout.scan
+  }
+
+  // Of the starts that fit better and leave no value offshore, the best is named. If there's none,
+  // or the best of all has every value on land, that one is.
+  spec improvements = shore.inshore.filter(fit => {
+    fit.layout.scan == best.layout.scan and fit.mismatches < described.mismatches
+  })
+
+  claim if result is :contradicts(found) {
+    if improvements.is_empty() or best.mismatches <= shore.spare_land {
+      found.better == best
+    } else {
+      improvements.has(found.better)
+        and every fit in improvements { found.better.mismatches <= fit.mismatches }
+    }
   }
 
   // A description that's off, however slightly, isn't accepted beside one that fits exactly.
@@ -180,11 +198,14 @@ fn decide(described: Fit, best: Fit, crossings: Int, shore: Shore) -> Verdict {
     best.mismatches > shore.spare_land and fit.layout.scan == best.layout.scan
   })
 
-  if gain <= 0 or is_coastal_noise or candidates.has(described) {
-    :agrees
-  } else {
-    :contradicts(Contradiction { described, better: best })
+  if gain <= 0 or is_coastal_noise or candidates.has(described) { return :agrees }
+
+  better = match candidates.min_by(fit => fit.mismatches) {
+    some(fit) if fit.mismatches < described.mismatches => fit
+    else => best
   }
+
+  :contradicts(Contradiction { described, better })
 }
 
 fn is_one_column_apart(first: Layout, second: Layout) -> Bool {
