@@ -22,6 +22,7 @@
 - A value is offshore if the mask has no land at its point or at any of the eight around it. Columns wrap round the world. Rows stop at the mask's first and last, so land counts even in a row that the field doesn't have.
 - For a field on land, however its gaps are marked, a description stands if it has the scanning mode that fits best and leaves no value offshore. That doesn't apply if another start in that mode puts every value on land.
 - When a field on land is held back, the report names the start with the fewest wrong points of those in the best scanning mode that leave no value offshore and have fewer than the description. If there's none, it names the orientation with the fewest of all.
+- A report's second count is that of the orientation named. Unless it's 0, the line ends by saying that the longitude may be a few columns out, for a field at sea too.
 - A roll of one column isn't a better orientation if it doesn't fit exactly, and mends no more points than a quarter of the places where the mask's rows cross a coast.
 - Of orientations that fit equally well, the described one wins, and then the one with the fewest changes to the scanning mode, and then the first start going east from the described one.
 - The whole field is checked, even for a cutout.

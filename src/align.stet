@@ -85,9 +85,15 @@ fn explain(found: Contradiction, top: Int, lattice: Lattice) -> Text {
   first_row = top + if better.scan.northward { better.rows - 1 } else { 0 }
   latitude = angles.latitude_text(lattice.latitude(first_row))
   longitude = angles.longitude_text(lattice.longitude(better.first_column))
+  caveat = if found.better.mismatches == 0 {
+    ""
+  } else {
+    " The fit isn't exact, so that longitude may be a few columns out."
+  }
+
   "It fits better starting at {latitude} {longitude} and running {better.scan}. "
     + "Points on the wrong side of a coast would fall from {found.described.mismatches} "
-    + "to {found.better.mismatches}."
+    + "to {found.better.mismatches}.{caveat}"
 }
 
 // Leaves out the rows that the field doesn't have, since many stop short of the poles.

@@ -251,7 +251,8 @@ test "each verdict, and each start that's named, is the plain model's" (_run: u1
       :held_back(report) = outcome else return
       named = relabeled(described, report)
       expect (named.mode, named.start.floor_mod(360)) == (to.mode, to.start)
-      expect report.contains("would fall from {before} to {after}.")
+      caveat = " The fit isn't exact, so that longitude may be a few columns out."
+      expect report.ends_with("would fall from {before} to {after}.{caveat.repeat(Int(after > 0))}")
     }
   }
 }

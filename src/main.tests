@@ -154,7 +154,7 @@ fn strip_header(start: Int, mode: u8 = 0x20) -> Header {
     columns: 72,
     rows: 8,
     first: (first, start),
-    last: (last, start + 355),
+    last: (last, (start + 355) % 360),
     spacing: none,
     mode,
   }
@@ -183,6 +183,8 @@ fn sent_to_greenwich(before: Int, after: Int) -> Text {
     + "Points on the wrong side of a coast would fall from {before} to {after}."
 }
 
+const caveat = "The fit isn't exact, so that longitude may be a few columns out."
+
 test "a crop that reaches a point beyond the coast is written and confirmed" with scenarios {
   with_tool(() => {
     expect run_on_strip(strip_field(strip_crop, strip_header(0)))
@@ -200,8 +202,48 @@ test "a crop that reaches a point beyond the coast is written and confirmed" wit
 test "a misplaced crop is sent to the start that leaves no value offshore" with scenarios {
   (start, mode, wrong_points) = each((180, 0x20, 120), (0, 0x60, 100), (15, 0x20, 128))
   with_tool(() => {
-    result = run_on_strip(strip_field(strip_crop, strip_header(start, u8(mode))))
-    expect result.exit_code == 1 and read_file_bytes("out/crop") is none
-    expect result.stdout.starts_with(sent_to_greenwich(wrong_points, 76))
+    expect run_on_strip(strip_field(strip_crop, strip_header(start, u8(mode))))
+      == CommandResult { exit_code: 1, stdout: "{sent_to_greenwich(wrong_points, 76)} {caveat}\n" }
+    expect read_file_bytes("out/crop") is none
+  })
+}
+
+test "a start with no value offshore gives way to one with every value on land" with scenarios {
+  inland_crop: List<Text> = [
+    "........................................................................",
+    "........................................................................",
+    "....................................................................####",
+    "...........######...................................................##..",
+    "...........######...........######..................................#...",
+    "...........#####............#####...................................#...",
+    ".............................###........................................",
+    ".............................##.........................................",
+  ]
+
+  with_tool(() => {
+    expect run_on_strip(strip_field(inland_crop, strip_header(355)))
+      == CommandResult { exit_code: 1, stdout: "{sent_to_greenwich(35, 29)} {caveat}\n" }
+    expect run_on_strip(strip_field(strip_land, strip_header(5)))
+      == CommandResult { exit_code: 1, stdout: "{sent_to_greenwich(22, 0)}\n" }
+    expect read_file_bytes("out/crop") is none
+  })
+}
+
+test "if every start leaves a value offshore, the one that fits best is named" with scenarios {
+  var with_island = strip_land
+  with_island[4] = "........#########..........#######...........#..................#####..."
+  with_tool(() => {
+    expect run_on_strip(strip_field(with_island, strip_header(355)))
+      == CommandResult { exit_code: 1, stdout: "{sent_to_greenwich(23, 1)} {caveat}\n" }
+    expect read_file_bytes("out/crop") is none
+  })
+}
+
+test "a field at sea is also told when its fit isn't exact" with scenarios {
+  var sea = strip_land.map(row => row.replace("#", " ").replace(".", "#"))
+  sea[0] = " " + sea[0][1..]
+  with_tool(() => {
+    expect run_on_strip(strip_field(sea, strip_header(5)))
+      == CommandResult { exit_code: 1, stdout: "{sent_to_greenwich(23, 1)} {caveat}\n" }
   })
 }
