@@ -208,6 +208,24 @@ fn decide(described: Fit, best: Fit, crossings: Int, shore: Shore) -> Verdict {
   :contradicts(Contradiction { described, better })
 }
 
+// A field that's relabeled as it was told isn't held back again. Its counts are then the same, but
+// ties go to the new description, so the best fit and the order of the starts may differ.
+pub proof fn relabeled_field_stands(
+  described: Fit,
+  best: Fit,
+  crossings: Int,
+  shore: Shore,
+  new_best: Fit,
+  new_shore: Shore,
+) {
+  require new_best.mismatches == best.mismatches, new_best.layout.scan == best.layout.scan
+  require new_shore.spare_land == shore.spare_land
+  require every fit in shore.inshore { new_shore.inshore.has(fit) }
+  claim if decide(described, best, crossings, shore) is :contradicts(found) {
+    decide(found.better, new_best, crossings, new_shore) is :agrees
+  }
+}
+
 fn is_one_column_apart(first: Layout, second: Layout) -> Bool {
   distance = (first.first_column - second.first_column).abs()
   first.scan == second.scan and (distance == 1 or distance == first.columns - 1)
