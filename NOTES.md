@@ -3,7 +3,7 @@
 ## Open questions
 - **Which file format?** SPEC.md names none. The command reads and writes GRIB2, whose scanning modes are just the orders that SPEC.md lists. Does the service get compressed packings? They're refused.
 - **What would need interpolation?** The mask's points are taken as the common grid, so a grid with other points is refused. So is one that's finer than the mask or reaches beyond it, since values would be lost. Each resolution needs its own mask.
-- **Which fields exist only on land?** Nobody tells the command, so it goes by where a field has values. The thresholds below were chosen without real data. A field that's too sparse to reach them is written unconfirmed. Should it be held back?
+- **Which fields exist only on land?** Nobody tells the command, so it goes by where a field has values. The thresholds below were chosen without real data. A land field in a narrow band of rows can, once turned, be more like the sea than it is like the land. It's then judged as a field at sea, so it can be held back though it's correct and has no value offshore. The same bytes could be a mislabeled field at sea, so rule 3 wins over rule 4. Should a land-surface product always be taken to be on land?
 
 ## Rules that must always hold
 1. Every value comes out bit for bit as it went in, at its own latitude and longitude, and a gap stays a gap.

@@ -93,15 +93,41 @@ test "a true start with no value offshore stands, unless another has all on land
   outcome = crop.outcome(crop.order)
   expect outcome is not :refused
   if outcome is :held_back(report) and report.contains("(scanning mode {crop.order.mode})") {
+    // The rule doesn't cover a field that's more like the sea than the land. See the next test.
+    if is_more_like_sea(crop.tallies(crop.order), crop.order) { return }
+
     expect crop.values_at_sea(0) > 0
     expect List.filled_by(36, roll => crop.values_at_sea(10 * roll)).has(0)
   }
 }
 
+// These bytes could as well be a mislabeled field at sea, whose verdict mustn't change.
+test "a land field that's more like the sea, when it's turned, is judged as one at sea" {
+  // A # is a value on land, and a v is one at sea. The first row is 90N.
+  map = [
+    "vvvvvvvvvvvv#####v..vvv............v",
+    "#################v..v#v............v",
+    "#################v..v#v............v",
+    "vv###v###########vv.v#v............v",
+    ".v###v############vvv#v.............",
+  ]
+
+  crop = Crop {
+    land: Area.where_true((y, x) => y >= 50 and map[(90 - y) / 10][x / 10] == '#'),
+    values: Area.where_true((y, x) => y >= 50 and map[(90 - y) / 10][x / 10] != '.'),
+    order: Order { start: 180, south: 50 },
+    gaps: :bitmap,
+  }
+
+  expect crop.outcome(crop.order) is :held_back(report)
+    and report.contains("starting at 90N 0E")
+    and report.contains("from 141 to 29.")
+}
+
 // The true order, or one that's a few columns out, or any other.
 fn Crop.any_description(self) -> Order {
   match Sim.below(4) {
-    0 => Order { ..@order, start: @order.start + 10 * (Sim.below(7) - 3) }
+    0 => Order { ..@order, start: (@order.start + 10 * (Sim.below(7) - 3)).floor_mod(360) }
     1 => Order { ..@order, start: 10 * Sim.below(36) }
     2 => Order { ..@order, mode: u8(16 * Sim.below(16)) }
     else => Order { ..@order, mode: u8(16 * Sim.below(16)), start: 10 * Sim.below(36) }
@@ -184,15 +210,26 @@ fn Tally.correlation(self, points: Int) -> F64 {
   if spread == 0 { 0.0 } else { F64(@on_land * points - values * land) / F64(spread).sqrt() }
 }
 
+fn best_on_land(tallies: [Tally]) -> Tally {
+  tallies.min_by(tally => tally.wrong()) else panic("there are some")
+}
+
+fn best_at_sea(tallies: [Tally]) -> Tally {
+  tallies.min_by(tally => -tally.wrong()) else panic("there are some")
+}
+
+fn is_more_like_sea(tallies: [Tally], order: Order) -> Bool {
+  points = 36 * order.header().rows
+  -best_at_sea(tallies).correlation(points) > best_on_land(tallies).correlation(points)
+}
+
 type Ruling = stands | no_coastline | move(before: Int, to: Tally, after: Int)
 
 fn Crop.ruling(self, described: Order) -> Ruling {
   tallies = @tallies(described)
   points = 36 * described.header().rows
-  as_land = tallies.min_by(tally => tally.wrong()) else panic("there are some")
-  as_sea = tallies.min_by(tally => -tally.wrong()) else panic("there are some")
-  is_at_sea = -as_sea.correlation(points) > as_land.correlation(points)
-  best = if is_at_sea { as_sea } else { as_land }
+  is_at_sea = is_more_like_sea(tallies, described)
+  best = if is_at_sea { best_at_sea(tallies) } else { best_on_land(tallies) }
   if best.correlation(points).abs() < if is_at_sea { 0.6 } else { 0.25 } { return :no_coastline }
 
   (given, starts) = (tallies[0], tallies.filter(tally => tally.mode == best.mode))
