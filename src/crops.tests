@@ -1,4 +1,5 @@
 // Draws masks, and land fields whose coasts differ from theirs, and checks what's said of each.
+import random
 import sim
 import ./align { align }
 import ./grib
@@ -269,9 +270,7 @@ fn Crop.has_edge_conflict(self, described: Order) -> Bool {
   false
 }
 
-test "each verdict, and each start that's named, is the plain model's" (_run: u16) {
-  set_time_limit(120s)
-  crop = any_crop()
+fn check_against_model(crop: Crop) {
   described = crop.any_description()
   outcome = crop.outcome(described)
   is_refused = crop.has_edge_conflict(described)
@@ -292,4 +291,17 @@ test "each verdict, and each start that's named, is the plain model's" (_run: u1
       expect report.ends_with("would fall from {before} to {after}.{caveat.repeat(Int(after > 0))}")
     }
   }
+}
+
+test "each verdict, and each start that's named, is the plain model's" (_run: u16) {
+  set_time_limit(120s)
+  check_against_model(any_crop())
+}
+
+test "a field at sea gets no allowance, even among islands where nothing is offshore" (seed: u16) {
+  set_time_limit(120s)
+  var rng = random.new(seed)
+  land = Area.where_true((y, x) => (y % 30 == 0 and x % 30 == 0) or rng.below(3) == 0)
+  values = Area.where_true((y, x) => land.has(y, x) == (rng.below(20) == 0))
+  check_against_model(Crop { land, values, order: any_order(), gaps: :bitmap })
 }
