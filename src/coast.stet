@@ -62,8 +62,8 @@ pub fn judge(footprint: [u8], placement: Placement, mask: Mask, is_land_product:
   surface = surface_of(on_land, at_sea, is_land_product) else return :no_coastline
   (as_described, best) = (trials[0].fit(0, surface), best_fit(trials, surface))
 
-  // The shore takes time to survey, and makes no difference to a description that fits best.
-  shore = if surface is :land and best.mismatches < as_described.mismatches {
+  // The shore takes time to survey, and can't change an exact fit or a description that fits best.
+  shore = if surface is :land and 0 < best.mismatches < as_described.mismatches {
     trial = trials.first_where(trial => trial.layout.scan == best.layout.scan)
       else panic("the best fit is from a trial")
     survey(footprint, trial, land, mask.near_land_in_rows(placement.top, described.rows))
