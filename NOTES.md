@@ -1,15 +1,13 @@
 # Notes
 
 ## Open questions
-- **Which file format?** SPEC.md names none. The command reads and writes GRIB2, whose scanning modes are just the orders that SPEC.md lists. Does the service get compressed packings? They're refused.
-- **What would need interpolation?** The mask's points are taken as the common grid, so a grid with other points is refused. So is one that's finer than the mask or reaches beyond it, since values would be lost. Each resolution needs its own mask.
-- **Which fields exist only on land?** Nobody tells the command, so it goes by where a field has values. The thresholds below were chosen without real data. A land field in a narrow band of rows can, once turned, be more like the sea than it is like the land. It's then judged as a field at sea, so it can be held back though it's correct and has no value offshore. The same bytes could be a mislabeled field at sea, so rule 3 wins over rule 4. Should a land-surface product always be taken to be on land?
+- **Should a land-surface product always be taken to be on land?** The command goes by where a field has values, with thresholds that were chosen without real data. A land field in a narrow band of rows can, once turned, be more like the sea than it is like the land. It's then judged as a field at sea, so it can be held back though it's correct and has no value offshore. The same bytes could be a mislabeled field at sea, so there rule 3 wins over rule 4.
 
 ## Rules that must always hold
 1. Every value comes out bit for bit as it went in, at its own latitude and longitude, and a gap stays a gap.
 2. No place is left out or written twice, even if the file repeats its edge column.
-3. A file whose coastlines contradict its description is never written, and I'm told the orientation that fits.
-4. A file that's described correctly isn't held back, within the limit that README.md gives. A correct land field with no value offshore isn't held back over its starting longitude, unless another start puts every value on land.
+3. A file whose coastlines contradict its description is never written, and I'm told the orientation that fits, within the limit that README.md gives.
+4. A file that's described correctly isn't held back, within the same limit. A correct land field with no value offshore isn't held back over its starting longitude, unless another start puts every value on land.
 5. A grid that would need interpolation is refused, never nudged into place.
 6. A cutout has just the points in my region, from west to east, even across the date line.
 7. An output is whole or isn't written, and never replaces an input.
@@ -17,12 +15,13 @@
 9. A field whose gaps match the mask exactly in some orientation is never written in one that fits worse.
 
 ## Other rules
+- The mask's points are the common grid. A grid that's finer than the mask or reaches beyond it is refused, since values would be lost.
 - Gaps count as coastlines if, in their best orientation, they correlate with the mask by 0.6, or by 0.25 in a land-surface product whose values are on land.
 - A field that exists only at sea is checked too.
 - A value is offshore if the mask has no land at its point or at any of the eight around it. Columns wrap round the world. Rows stop at the mask's first and last, so land counts even in a row that the field doesn't have.
 - For a field on land, however its gaps are marked, a description stands if it has the scanning mode that fits best and leaves no value offshore. That doesn't apply if another start in that mode puts every value on land.
 - When a field on land is held back, the report names the start with the fewest wrong points of those in the best scanning mode that leave no value offshore and have fewer than the description. If there's none, it names the orientation with the fewest of all.
-- A report's second count is that of the orientation named. Unless it's 0, the line ends by saying that the longitude may be a few columns out, for a field at sea too.
+- A report's second count is that of the orientation named. Unless it's 0, the line ends with `The fit isn't exact, so that longitude may be a few columns out.`, for a field at sea too.
 - A roll of one column isn't a better orientation if it doesn't fit exactly, and mends no more points than a quarter of the places where the mask's rows cross a coast.
 - Of orientations that fit equally well, the described one wins, and then the one with the fewest changes to the scanning mode, and then the first start going east from the described one.
 - The whole field is checked, even for a cutout.

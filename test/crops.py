@@ -8,7 +8,8 @@ from pathlib import Path
 
 sys.dont_write_bytecode = True
 sys.path.insert(0, str(Path(__file__).resolve().parent.parent / "demo"))
-from make_samples import LAND_COVER, SOIL_MOISTURE, land_map, message, scanned, world_section
+from make_samples import (LAND_COVER, SOIL_MOISTURE, TEMPERATURE, land_map, message, scanned,
+                          world_section)
 
 PER_DEGREE = 4
 COLUMNS = 360 * PER_DEGREE
@@ -63,3 +64,8 @@ for present in [crop, wide_land]:
 
     code, report, output = align(field(present, 0, 180))
     assert code == 1 and "starting at 90N 0E " in report and output is None, report
+
+# README.md warns that this field is too sparse to show coasts, so its wrong start isn't noticed.
+midlatitudes = scanned(within([(50, 0, -50, 360)], land))
+weather = message(TEMPERATURE, world_section(PER_DEGREE, start=180), scanned(values), midlatitudes)
+assert align(weather)[:2] == (0, "grid: written: 1 field, 0 confirmed by coastlines\n")
