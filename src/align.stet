@@ -80,7 +80,7 @@ fn judge<T: Code>(
 }
 
 // Names the better orientation as a GRIB description would: by its first point and scanning mode.
-fn explain(found: Contradiction, top: Int, lattice: Lattice) -> Text {
+pub fn explain(found: Contradiction, top: Int, lattice: Lattice) -> Text {
   better = found.better.layout
   first_row = top + if better.scan.northward { better.rows - 1 } else { 0 }
   latitude = angles.latitude_text(lattice.latitude(first_row))
@@ -97,7 +97,7 @@ fn explain(found: Contradiction, top: Int, lattice: Lattice) -> Text {
 }
 
 // Leaves out the rows that the field doesn't have, since many stop short of the poles.
-fn covered_part(window: Window, placement: Placement) -> Window? {
+pub fn covered_part(window: Window, placement: Placement) -> Window? {
   top = max(window.top, placement.top)
   bottom = min(window.top + window.rows, placement.top + placement.layout.rows)
   if top < bottom { Window { ..window, top, rows: bottom - top } } else { none }

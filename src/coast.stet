@@ -28,13 +28,13 @@ pub data Contradiction { described: Fit, better: Fit }
 pub type Verdict = agrees | no_coastline | contradicts(Contradiction)
 
 // Where a field has its values.
-type Surface = land | sea
+pub type Surface = land | sea
 
 // A footprint in one scan order, at every roll from the layout's first column.
 data Trial { layout: Layout, comparison: Comparison }
 
 // How a field on land meets the shore, in the scan order that fits best.
-data Shore {
+pub data Shore {
   // The starts that leave no value offshore, going east from the described one.
   inshore: List<Fit> = [],
   // How many points of land the field has too few values to cover. A start has no more mismatches
@@ -137,7 +137,7 @@ simd fn correlation(first: [u8], second: [u8]) -> F64 {
 }
 
 // Takes a footprint's best correlation with each surface.
-fn surface_of(on_land: F64, at_sea: F64, is_land_product: Bool) -> Surface? {
+pub fn surface_of(on_land: F64, at_sea: F64, is_land_product: Bool) -> Surface? {
   // The oceans, turned over, look a little like the continents, so the sea is ruled out first.
   if at_sea > on_land {
     return if at_sea >= min_correlation { :sea } else { none }
@@ -147,7 +147,7 @@ fn surface_of(on_land: F64, at_sea: F64, is_land_product: Bool) -> Surface? {
   if on_land >= needed { :land } else { none }
 }
 
-fn decide(described: Fit, best: Fit, crossings: Int, shore: Shore) -> Verdict {
+pub fn decide(described: Fit, best: Fit, crossings: Int, shore: Shore) -> Verdict {
   // A field is only held back for an orientation that fits better, so never if it fits exactly.
   claim if result is :contradicts(found) {
     found.described == described

@@ -1,0 +1,224 @@
+// A plain version of align.stet, which gives each point a slot and counts every orientation in
+// full.
+import ./align { Aligned, covered_part, explain }
+import ./coast { Fit, Shore, Surface, Verdict, decide, surface_of }
+import ./grib { Field }
+import ./grid { Grid, Placement }
+import ./lattice { Lattice }
+import ./layout { Layout, Window, all_scans }
+import ./packing { Packing }
+import ./refusal { Refusal }
+import ./region { Region }
+import ./samples { plain_pack, section }
+
+pub fn to_map<T: Plain>(stored: [T], layout: Layout, window: Window) -> List<T> {
+  var map = List<T>()
+  for row in window.top..window.top + window.rows {
+    for column in window.left..window.left + window.columns {
+      map.push(stored[layout.position(row, column % layout.columns)])
+    }
+  }
+
+  map
+}
+
+fn code_at(packed: [u8], index: Int, width: Int) -> u64 {
+  var code = u64(0)
+  for at in index * width..(index + 1) * width {
+    code = code << 1 | u64((packed[at / 8] >> (7 - at % 8)) & 1)
+  }
+
+  code
+}
+
+// Returns the code at each point, or none for a gap. The field's sizes have to agree.
+fn codes_of(field: Field, points: Int) -> List<u64?> {
+  width = Packing.read(field.representation).width
+  var codes = List<u64?>(), used = 0
+  for point in 0..points {
+    if field.bitmap is some(bitmap) and code_at(bitmap, point, 1) == 0 {
+      codes.push(none)
+    } else {
+      codes.push(code_at(field.packed, used, width))
+      used += 1
+    }
+  }
+
+  codes
+}
+
+pub data Mask { lattice: Lattice, land: List<Bool> }
+
+pub fn Mask.read(message: [u8]) -> Mask {
+  field = grib.fields(message)[0]
+  Grid { lattice, layout } = grid.read(field.grid)
+  packing = Packing.read(field.representation)
+  stored = codes_of(field, layout.stored_size())
+    .map(code => { code is some(fraction) and packing.number(fraction) >= 0.5 })
+
+  Mask { lattice, land: to_map(stored, layout, layout.whole_map()) }
+}
+
+fn Mask.is_near_land(self, row: Int, column: Int) -> Bool {
+  [row - 1, row, row + 1].any(y => [column - 1, column, column + 1].any(x => {
+    0 <= y < @lattice.rows and @land[y * @lattice.columns + x.floor_mod(@lattice.columns)]
+  }))
+}
+
+// Aligns the first field of a message.
+pub fn align(message: [u8], mask: Mask, region: Region) -> Aligned {
+  field = grib.fields(message)[0]
+  placement = grid.read(field.grid).place_on(mask.lattice)
+  layout = placement.layout
+  codes = codes_of(field, layout.stored_size())
+  verdict = judge_codes(codes, field, placement, mask)
+  if verdict is :contradicts(found) {
+    fail Refusal.wrong_orientation(explain(found, placement.top, mask.lattice))
+  }
+
+  if (layout.edge_conflict(codes.map(code => code else 0)) else layout.edge_conflict(codes))
+      is some(row) {
+    fail Refusal.edge_conflict(mask.lattice.latitude(placement.top + row))
+  }
+
+  wanted = mask.lattice.window(region) else fail Refusal.outside_region
+  window = covered_part(wanted, placement) else fail Refusal.outside_region
+  map = to_map(codes, layout, Window { ..window, top: window.top - placement.top })
+  kept = map.filter_map(code => code)
+  flags = plain_pack(map.map(code => u64(Int(code is not none))), 1)
+  sections = concat([
+    field.identification,
+    field.local_use,
+    grid.describe(field.grid, mask.lattice, window),
+    field.product,
+    packing.with_count(field.representation, u32(kept.size)),
+    if field.bitmap is none { section(6, [255]) } else { section(6, concat([[0], flags])) },
+    section(7, plain_pack(kept, Packing.read(field.representation).width)),
+  ])
+
+  size = u64(20 + sections.size).be_bytes()
+  Aligned {
+    message: concat(["GRIB", [0, 0, field.discipline, 2], size, sections, "7777"]),
+    is_confirmed: verdict is :agrees,
+  }
+}
+
+fn judge_codes(codes: [u64?], field: Field, placement: Placement, mask: Mask) -> Verdict {
+  packing = Packing.read(field.representation)
+  is_land_product = field.discipline == 2
+  footprint = codes.map(code => {
+    code is some(value) and not (packing.is_float() and packing.number(value).is_nan())
+  })
+
+  verdict = judge(footprint, placement, mask, is_land_product)
+  if verdict is not :no_coastline or not is_land_product { return verdict }
+
+  var filler = u64(0), lead = 0
+  for code in codes {
+    if lead == 0 { filler = code else 0 }
+    lead += if (code else 0) == filler { 1 } else { -1 }
+  }
+
+  judge(codes.map(code => code is some(value) and value != filler), placement, mask, true)
+}
+
+// Returns the start and end of each run of set flags.
+fn runs(flags: [Bool]) -> List<(Int, Int)> {
+  var found = List<(Int, Int)>(), start = 0
+  for at in 0..flags.size {
+    if not flags[at] {
+      start = at + 1
+    } else if at + 1 == flags.size or not flags[at + 1] {
+      found.push((start, at + 1))
+    }
+  }
+
+  found
+}
+
+fn ones(flags: [Bool]) -> Int { flags.count(flag => flag) }
+
+// How many flags differ once the first map is rolled east by each number of columns.
+fn mismatches(moving: [Bool], fixed: [Bool], columns: Int) -> List<Int> {
+  // The change in the overlap's slope at each slide from -columns to columns.
+  var bends = List.filled(2 * columns + 1, 0)
+  for at in 0..fixed.size by columns {
+    fixed_runs = runs(fixed[at..at + columns])
+    for (start, end) in runs(moving[at..at + columns]) {
+      for (fixed_start, fixed_end) in fixed_runs {
+        bends[columns + fixed_start - end] += 1
+        bends[columns + fixed_start - start] -= 1
+        bends[columns + fixed_end - end] -= 1
+        bends[columns + fixed_end - start] += 1
+      }
+    }
+  }
+
+  var counts = List.filled(columns, ones(moving) + ones(fixed)), overlap = 0, slope = 0
+  for slide, bend in bends {
+    counts[slide % columns] -= 2 * overlap
+    slope += bend
+    overlap += slope
+  }
+
+  counts
+}
+
+fn correlation(footprint: [Bool], layout: Layout, land: [Bool]) -> F64 {
+  map = to_map(footprint, layout, layout.whole_map())
+  var both = 0
+  for i, flag in map { both += Int(flag and land[i]) }
+  (points, values, land_points) = (F64(map.size), F64(ones(map)), F64(ones(land)))
+  spread = values * (points - values) * land_points * (points - land_points)
+  if spread == 0.0 { 0.0 } else { (F64(both) * points - values * land_points) / spread.sqrt() }
+}
+
+fn best_fit(fits: [Fit]) -> Fit {
+  fits.min_by(fit => fit.mismatches) else panic("there are some")
+}
+
+pub fn judge(
+  footprint: [Bool],
+  placement: Placement,
+  mask: Mask,
+  is_land_product: Bool,
+) -> Verdict {
+  (top, described, columns) = (placement.top, placement.layout, placement.layout.columns)
+  land = mask.land[top * columns..(top + described.rows) * columns]
+  if not (footprint.has(false) and footprint.has(true)) { return :no_coastline }
+  if to_map(footprint, described, described.whole_map()) == land { return :agrees }
+
+  // Every orientation, in the order that settles ties.
+  var on_land = List<Fit>()
+  for scan in all_scans.sorted_by(scan => (scan.mode() ^ described.scan.mode()).count_ones()) {
+    map = to_map(footprint, Layout { ..described, scan }, described.whole_map())
+    for roll, count in mismatches(map, land, columns) {
+      first_column = (described.first_column + roll) % columns
+      on_land.push(Fit { layout: Layout { ..described, scan, first_column }, mismatches: count })
+    }
+  }
+
+  at_sea = on_land.map(fit => Fit { ..fit, mismatches: land.size - fit.mismatches })
+  surface: Surface = surface_of(
+    correlation(footprint, best_fit(on_land).layout, land),
+    -correlation(footprint, best_fit(at_sea).layout, land),
+    is_land_product,
+  ) else return :no_coastline
+  fits = if surface is :land { on_land[..] } else { at_sea[..] }
+  best = best_fit(fits)
+
+  var shore = Shore {}
+  if surface is :land {
+    map = to_map(footprint, Layout { ..described, scan: best.layout.scan }, described.whole_map())
+    near = List.filled_by(land.size, i => mask.is_near_land(top + i / columns, i % columns))
+    starts = fits.filter(fit => fit.layout.scan == best.layout.scan)
+    left_over = ones(near) - ones(map)
+    for roll, count in mismatches(map, near, columns) {
+      if count == left_over { shore.inshore.push(starts[roll]) }
+    }
+
+    shore.spare_land = max(ones(land) - ones(map), 0)
+  }
+
+  decide(fits[0], best, mismatches(land, land, columns)[1], shore)
+}
