@@ -76,6 +76,17 @@ pub fn Layout.stored_column(self, column: Int) -> Int {
 
 pub fn Layout.is_backward(self, line: Int) -> Bool { @scan.alternating and line % 2 == 1 }
 
+// Returns where a stored row's columns start, less the repeated one, which comes first if the row
+// runs backward.
+pub fn Layout.ring_start(self, line: Int) -> Int {
+  require 0 <= line < @rows
+
+  line * @stored_columns() + Int(@is_backward(line) and @repeats_edge)
+}
+
+// Returns the map's column at the west end of the file's rows.
+pub fn Layout.west_column(self) -> Int { (@first_column + Int(@scan.westward)) % @columns }
+
 // Returns the position of a value by its row and column, both counted in the file's own order.
 fn Layout.stored_position(self, row: Int, column: Int) -> Int {
   require 0 <= row < @rows, 0 <= column < @stored_columns()

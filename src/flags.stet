@@ -1,0 +1,68 @@
+// A flag for each of a field's points, packed as a GRIB bitmap is, with the first in the top bit.
+import ./layout { Index }
+
+// How many bytes follow the last flag's, so that a load may run past it.
+const slack = 16
+
+// The bits after the last flag may be anything.
+pub type Flags { pub readonly size: Index, bytes: List<u8> }
+
+// Returns flags that are all clear.
+pub fn Flags.new(size: Index) -> Flags {
+  Flags { size, bytes: List.filled(size.ceil_div(8) + slack, u8(0)) }
+}
+
+pub fn Flags.bitmap(self) -> edit [u8] { @bytes[..@size.ceil_div(8)] }
+
+pub fn Flags.has(self, at: Int) -> Bool { (@bytes[at / 8] & (0x80 >> (at % 8))) != 0 }
+
+// Returns a word whose first `count` bits are set.
+pub fn first_bits(count: Int) -> u64 {
+  if count >= 64 { ~u64(0) } else { ~(~u64(0) >> count) }
+}
+
+// Returns the 64 flags from `at` on.
+pub inline fn Flags.word(self, at: Index) -> u64 {
+  bytes = @bytes[at / 8..at / 8 + 9]
+  (bytes.load_be64(0) <<% (at % 8)) | (u64(bytes[8]) >> (8 - at % 8))
+}
+
+// Returns how many flags are set from `start` up to `end`.
+pub simd fn Flags.count(self, start: Index, end: Index) -> Int {
+  require start <= end <= @size
+
+  // Whole words are counted from the byte that `start` is in.
+  first = start.round_down(8)
+  words = (end - first) / 64
+  bytes = @bytes[first / 8..first / 8 + 8 * words + 8]
+  var ones = 0
+  for i in 0..words { ones += bytes.load_le64(8 * i).count_ones() }
+  last = bytes.load_be64(8 * words) & first_bits((end - first) % 64)
+  ones + last.count_ones() - (bytes.load_be64(0) & first_bits(start % 8)).count_ones()
+}
+
+// Copies `size` flags to the start of `words`, and clears the rest of the last word.
+pub inline fn Flags.copy_to(self, start: Index, size: Index, is_reversed: Bool, edit words: [u64]) {
+  require start + size <= @size, words.size == size.ceil_div(64)
+
+  (whole, rest) = (size / 64, size % 64)
+  first = if is_reversed { start + rest } else { start }
+  shift = first % 8
+  bytes = @bytes[first / 8..first / 8 + 8 * whole + 8]
+  if is_reversed {
+    for i in 0..whole {
+      words[whole - 1 - i] = shifted_word(bytes, i, shift).reverse_bits()
+    }
+
+    if rest > 0 { words[whole] = (@word(start) >> (64 - rest)).reverse_bits() }
+  } else {
+    for i in 0..whole { words[i] = shifted_word(bytes, i, shift) }
+    if rest > 0 { words[whole] = @word(start + 64 * whole) & first_bits(rest) }
+  }
+}
+
+// The second load repeats all but a byte of the first, but unlike a load of one byte, it
+// vectorizes.
+inline fn shifted_word(bytes: [u8], index: Int, shift: Int) -> u64 {
+  (bytes.load_be64(8 * index) <<% shift) | (bytes.load_be64(8 * index + 1) >> (8 - shift))
+}

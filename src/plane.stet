@@ -1,0 +1,119 @@
+// A map of flags, with 64 in a word. Its rows run from north to south, each from west to east.
+import ./flags { Flags, first_bits }
+import ./layout { Count, Layout }
+
+// Each row is a whole number of words, with its first flag in the top bit and zeros after its last.
+pub type Plane { pub readonly rows: Count, pub readonly columns: Count, words: List<u64> }
+
+pub fn Plane.new(rows: Count, columns: Count) -> Plane {
+  Plane { rows, columns, words: List.filled(rows * columns.ceil_div(64), u64(0)) }
+}
+
+pub fn Plane.row(self, row: Int) -> edit [u64] { @words.chunk(row, @columns.ceil_div(64)) }
+
+// Flips and unwinds a field's flags, but doesn't roll them, so the plane's first column is the
+// map's `layout.west_column()`.
+pub simd fn Plane.of(stored: Flags, layout: Layout) -> Plane {
+  require stored.size == layout.stored_size()
+
+  var plane = Plane.new(layout.rows, layout.columns)
+  if layout.scan.by_columns {
+    plane.fill_from_columns(stored, layout)
+  } else {
+    for row in 0..layout.rows {
+      line = layout.stored_row(row)
+      is_reversed = layout.is_backward(line) != layout.scan.westward
+      stored.copy_to(layout.ring_start(line), layout.columns, is_reversed, edit plane.row(row))
+    }
+  }
+
+  plane
+}
+
+// Gathers 64 columns at a time, each from north to south, and transposes them a square at a time.
+simd fn Plane.fill_from_columns(edit self, stored: Flags, layout: Layout) {
+  (across, down) = (@columns.ceil_div(64), @rows.ceil_div(64))
+  var strip = List.filled(64 * down, u64(0)), square = [u64(0); 64]
+  for word in 0..across {
+    for k in 0..64 {
+      column = 64 * word + k
+      if column < @columns {
+        line = if layout.scan.westward { @columns - 1 - column } else { column }
+        is_reversed = layout.is_backward(line) != layout.scan.northward
+        stored.copy_to(line * @rows, @rows, is_reversed, edit strip.chunk(k, down))
+      } else {
+        strip.chunk(k, down).fill(0)
+      }
+    }
+
+    for band in 0..down {
+      for k in 0..64 { square[k] = strip[k * down + band] }
+      transpose(edit square)
+      for k in 0..min(64, @rows - 64 * band) { @words[(64 * band + k) * across + word] = square[k] }
+    }
+  }
+}
+
+inline fn transpose(edit square: [u64; 64]) {
+  swap_corners(edit square, 32, 0x0000_0000_ffff_ffff)
+  swap_corners(edit square, 16, 0x0000_ffff_0000_ffff)
+  swap_corners(edit square, 8, 0x00ff_00ff_00ff_00ff)
+  swap_corners(edit square, 4, 0x0f0f_0f0f_0f0f_0f0f)
+  swap_corners(edit square, 2, 0x3333_3333_3333_3333)
+  swap_corners(edit square, 1, 0x5555_5555_5555_5555)
+}
+
+// In each block of twice this side, swaps the top right quarter with the bottom left.
+inline fn swap_corners(edit square: [u64; 64], side: Int, right_halves: u64) {
+  for block in 0..32 / side {
+    for k in 0..side {
+      upper = 2 * block * side + k
+      difference = (square[upper] ^ (square[upper + side] >> side)) & right_halves
+      square[upper] ^= difference
+      square[upper + side] ^= difference <<% side
+    }
+  }
+}
+
+// Returns the 64 flags of a row from `column` on, with zeros for those beyond its end.
+pub inline fn word_at(row: [u64], column: Size) -> u64 {
+  (index, shift) = (column / 64, column % 64)
+  next = if index + 1 < row.size { row[index + 1] } else { 0 }
+  (row[index] <<% shift) | (next >> 1 >> (63 - shift))
+}
+
+// Returns `count` flags of a row from `column` on, going round the world as often as it takes.
+pub inline fn Plane.ring_word(self, row: [u64], column: Size, count: Int) -> u64 {
+  require column < @columns, 0 < count <= 64
+
+  var word = word_at(row, column), filled = @columns - column
+  while filled < count {
+    word |= row[0] >> filled
+    filled += @columns
+  }
+
+  word & first_bits(count)
+}
+
+pub inline fn count_ones(words: [u64]) -> Int {
+  var ones = 0
+  for word in words { ones += word.count_ones() }
+  ones
+}
+
+// Calls `visit` with the start and end of each run of ones.
+pub inline fn each_run(row: [u64], visit: fn(Int, Int)) {
+  var start = 0, before = u64(0)
+  for i, word in row {
+    var changes = word ^ (word >> 1 | before <<% 63)
+    while changes != 0 {
+      bit = changes.leading_zeros()
+      if (word <<% bit) >> 63 == 1 { start = 64 * i + bit } else { visit(start, 64 * i + bit) }
+      changes ^= u64(1) << (63 - bit)
+    }
+
+    before = word
+  }
+
+  if (before & 1) == 1 { visit(start, 64 * row.size) }
+}

@@ -1,0 +1,34 @@
+import sim
+import ./any
+
+fn flag_at(words: [u64], at: Int) -> Bool { ((words[at / 64] >> (63 - at % 64)) & 1) == 1 }
+
+test "a plane has each flag at its own place, and zeros after each row" (_run: u16) {
+  stored_as = any.grid_layout()
+  choices = any.choices(stored_as.stored_size())
+  map = Plane.of(any.flags_of(choices), stored_as)
+  for row in 0..map.rows {
+    for at in 0..64 * map.row(row).size {
+      column = (stored_as.west_column() + at) % map.columns
+      expect flag_at(map.row(row), at)
+        == (at < map.columns and choices[stored_as.position(row, column)])
+    }
+  }
+}
+
+test "a row's words go round the world, and its runs cover its flags" (size: u8) {
+  choices = any.choices(1 + Int(size))
+  map = Plane.of(any.flags_of(choices), Layout { rows: 1, columns: choices.size })
+  (column, count) = (Sim.below(choices.size), 1 + Sim.below(64))
+  word = map.ring_word(map.row(0), column, count)
+  for at in 0..64 {
+    expect flag_at([word], at) == (at < count and choices[(column + at) % choices.size])
+  }
+
+  var visits = List.filled(choices.size, 0)
+  each_run(map.row(0), (start, end) => {
+    for at in start..end { visits[at] += 1 }
+  })
+
+  expect visits == choices.map(flag => Int(flag))
+}
