@@ -25,9 +25,11 @@ pub fn scan() -> Scan { Scan.from_mode(u8(16 * Sim.below(16))) }
 
 // Its sides are often within one of a whole number of words.
 pub fn grid_layout() -> Layout {
-  [rows, columns] =
-    List.filled_by(2, _ => sim.one_of([1 + Sim.below(40), 63 + Sim.below(3), 1 + Sim.below(150)]))
-      else panic("there are two")
+  [rows, columns] = List.filled_by(2, _ => sim.one_of([
+    1 + Sim.below(40),
+    63 + Sim.below(3),
+    1 + Sim.below(150),
+  ])) else panic("there are two")
   repeats_edge = Sim.below(2) == 0
   Layout { rows, columns, first_column: Sim.below(columns), repeats_edge, scan: scan() }
 }
