@@ -37,6 +37,12 @@ pub simd fn Chart.of(map: Plane) -> Chart {
 
 fn Chart.ring(self, row: Int) -> [u64] { @rings.chunk(row, @ring_size) }
 
+// Returns the 64 flags of a row from `column` on.
+pub inline fn Chart.word(self, row: Int, column: Index) -> u64 {
+  start = row * @ring_size + column / 64
+  shifted(@rings[start], @rings[start + 1], column % 64)
+}
+
 // Returns how many of a plane's flags in a row fall on land, if its first column is at `offset`.
 pub inline fn Chart.overlap(self, row: Int, words: [u64], offset: Index) -> Int {
   start = row * @ring_size + offset / 64
