@@ -70,13 +70,13 @@ fn judge<T: Code>(
   mask: Mask,
 ) -> Verdict {
   if stored.footprint() is some(footprint) {
-    verdict = coast.judge(footprint, placement, mask, is_land_product)
+    verdict = coast.judge(bits.to_flags(footprint), placement, mask, is_land_product)
     if verdict is not :no_coastline { return verdict }
   }
 
   // In other fields, such as rain, a common value says nothing about the sea.
   if not is_land_product { return :no_coastline }
-  coast.judge(stored.footprint_without_filler(), placement, mask, is_land_product)
+  coast.judge(bits.to_flags(stored.footprint_without_filler()), placement, mask, is_land_product)
 }
 
 // Names the better orientation as a GRIB description would: by its first point and scanning mode.

@@ -1,19 +1,18 @@
 // Tests a field's description against the coastlines.
 //
-// A footprint has a flag for each of a field's points, in the file's order, which is 1 where
+// A footprint has a flag for each of a field's points, in the file's order, which is set where
 // there's a value. It's laid on the mask in every scan order and at every roll. A mismatch is a
 // point that then falls on the wrong side of a coast.
 //
 // Many fields have values one point beyond the mask's coast. If such a field covers only part of
 // the land, sliding it inland mends mismatches, so their count alone can't settle where it starts.
 // A value is offshore if there's no land at its point or at any of the eight around it.
-import parallel
-import ./arrange
-import ./bits
+import ./flags { Flags }
 import ./grid { Placement }
-import ./layout { Layout, Scan, all_scans }
+import ./layout { Layout }
 import ./mask { Mask }
-import ./overlap { Comparison }
+import ./search { Fit, Search }
+import ./trial { Surface }
 
 // How well a footprint has to correlate with the land or the sea before its gaps count as coasts.
 // Cloud or polar ice can resemble a turned map by chance. Less is asked of a field that's known to
@@ -21,17 +20,9 @@ import ./overlap { Comparison }
 const min_correlation = 0.6
 const min_land_product_correlation = 0.25
 
-pub data Fit { layout: Layout, mismatches: Size }
-
 pub data Contradiction { described: Fit, better: Fit }
 
 pub type Verdict = agrees | no_coastline | contradicts(Contradiction)
-
-// Where a field has its values.
-pub type Surface = land | sea
-
-// A footprint in one scan order, at every roll from the layout's first column.
-data Trial { layout: Layout, comparison: Comparison }
 
 // How a field on land meets the shore, in the scan order that fits best.
 pub data Shore {
@@ -42,98 +33,40 @@ pub data Shore {
   spare_land: Size = 0,
 }
 
-// Each flag has to be 0 or 1.
-pub fn judge(footprint: [u8], placement: Placement, mask: Mask, is_land_product: Bool) -> Verdict {
+pub fn judge(footprint: Flags, placement: Placement, mask: Mask, is_land_product: Bool) -> Verdict {
   require footprint.size == placement.layout.stored_size()
   require placement.layout.columns == mask.lattice.columns
   require placement.top + placement.layout.rows <= mask.lattice.rows
 
-  described = placement.layout
-  land = mask.land_in_rows(placement.top, described.rows)
-  if not (footprint.has(0) and footprint.has(1)) { return :no_coastline }
-  if on_map(footprint, described) == land { return :agrees }
+  values = footprint.count(0, footprint.size)
+  if values == 0 or values == footprint.size { return :no_coastline }
+  search = Search.new(footprint, placement, mask) else return :agrees
 
-  // A tie goes to the scan that's nearest the description, which is itself the first.
-  scans = all_scans.sorted_by(scan => (scan.mode() ^ described.scan.mode()).count_ones())
-  trials = parallel.map(scans, scan => try_scan(footprint, Layout { ..described, scan }, land))
+  // Neither search has to find a fit that would be too poor to change the surface.
+  needed = needed_on_land(is_land_product)
+  land = search.best(:land, needed)
+  on_land = land?.correlation else -1.0
+  sea = search.best(:sea, if on_land >= needed { on_land } else { min_correlation })
+  surface =
+    surface_of(on_land, sea?.correlation else -1.0, is_land_product) else return :no_coastline
+  best = (if surface is :land { land } else { sea })?.fit else panic("it correlates well")
+  described = search.described_fit(surface)
 
-  on_land = correlation(on_map(footprint, best_fit(trials, :land).layout), land)
-  at_sea = -correlation(on_map(footprint, best_fit(trials, :sea).layout), land)
-  surface = surface_of(on_land, at_sea, is_land_product) else return :no_coastline
-  (as_described, best) = (trials[0].fit(0, surface), best_fit(trials, surface))
-
-  // The shore takes time to survey, and can't change an exact fit or a description that fits best.
-  shore = if surface is :land and 0 < best.mismatches < as_described.mismatches {
-    trial = trials.first_where(trial => trial.layout.scan == best.layout.scan)
-      else panic("the best fit is from a trial")
-    survey(footprint, trial, land, mask.near_land_in_rows(placement.top, described.rows))
+  // The shore takes time to survey, and can't change a fit that has every value on land, or a
+  // description that fits best.
+  spare_land = search.spare_land(best.layout.scan)
+  shore = if surface is :land and spare_land < best.mismatches < described.mismatches {
+    Shore { inshore: search.inshore(best.layout.scan), spare_land }
   } else {
     Shore {}
   }
 
-  decide(as_described, best, trials[0].comparison.crossings, shore)
+  crossings = mask.land.crossings[placement.top..placement.top + placement.layout.rows]
+  decide(described, best, crossings.sum(count => Int(count)), shore)
 }
 
-fn on_map(footprint: [u8], layout: Layout) -> List<u8> {
-  arrange.to_map(footprint, layout, layout.whole_map())
-}
-
-fn try_scan(footprint: [u8], layout: Layout, land: [u8]) -> Trial {
-  Trial { layout, comparison: overlap.compare(on_map(footprint, layout), land, layout.columns) }
-}
-
-fn Trial.fit(self, roll: Int, surface: Surface) -> Fit {
-  against_land = @comparison.mismatches[roll]
-  Fit {
-    layout: Layout { ..@layout, first_column: (@layout.first_column + roll) % @layout.columns },
-    mismatches: match surface {
-      :land => against_land
-      :sea => @layout.rows * @layout.columns - against_land
-    },
-  }
-}
-
-fn best_fit(trials: [Trial], surface: Surface) -> Fit {
-  var best = trials[0].fit(0, surface)
-  for trial in trials {
-    for roll in 0..trial.layout.columns {
-      fit = trial.fit(roll, surface)
-      if fit.mismatches < best.mismatches { best = fit }
-    }
-  }
-
-  best
-}
-
-fn survey(footprint: [u8], trial: Trial, land: [u8], near_land: [u8]) -> Shore {
-  map = on_map(footprint, trial.layout)
-  values = bits.count_flags(map)
-
-  // If every value is near land, the two maps differ only at the points that are left over.
-  left_over = bits.count_flags(near_land) - values
-  var inshore = List<Fit>()
-  for roll, mismatches in overlap.compare(map, near_land, trial.layout.columns).mismatches {
-    if mismatches == left_over { inshore.push(trial.fit(roll, :land)) }
-  }
-
-  Shore { inshore, spare_land: max(bits.count_flags(land) - values, 0) }
-}
-
-// Pearson's correlation of two maps of flags, or 0 if either is the same everywhere.
-simd fn correlation(first: [u8], second: [u8]) -> F64 {
-  require first.size == second.size
-
-  var both = 0
-  for i, flag in first { both += flag & second[i] }
-
-  points = F64(first.size)
-  (first_ones, second_ones) = (F64(bits.count_flags(first)), F64(bits.count_flags(second)))
-  spread = first_ones * (points - first_ones) * second_ones * (points - second_ones)
-  if spread == 0.0 {
-    0.0
-  } else {
-    (F64(both) * points - first_ones * second_ones) / spread.sqrt()
-  }
+fn needed_on_land(is_land_product: Bool) -> F64 {
+  if is_land_product { min_land_product_correlation } else { min_correlation }
 }
 
 // Takes a footprint's best correlation with each surface.
@@ -143,8 +76,7 @@ pub fn surface_of(on_land: F64, at_sea: F64, is_land_product: Bool) -> Surface? 
     return if at_sea >= min_correlation { :sea } else { none }
   }
 
-  needed = if is_land_product { min_land_product_correlation } else { min_correlation }
-  if on_land >= needed { :land } else { none }
+  if on_land >= needed_on_land(is_land_product) { :land } else { none }
 }
 
 pub fn decide(described: Fit, best: Fit, crossings: Int, shore: Shore) -> Verdict {

@@ -1,4 +1,6 @@
 import random
+import ./any
+import ./layout { Scan }
 import ./samples { Order, any_order, is_land }
 
 fn layout_of(order: Order) -> Layout {
@@ -19,7 +21,7 @@ fn judged(
 ) -> Verdict {
   sample = actual.sample((y, x) => if has_value(y, x.floor_mod(360)) { 1 } else { none })
   judge(
-    sample.codes.map(code => u8(Int(code is not none))),
+    any.flags_of(sample.codes.map(code => code is not none)),
     Placement { top: 0, layout: layout_of(described) },
     Mask.read(Order {}.mask()),
     is_land_product,

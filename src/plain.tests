@@ -1,7 +1,7 @@
 // A plain version of align.stet, which gives each point a slot and counts every orientation in
 // full.
 import ./align { Aligned, covered_part, explain }
-import ./coast { Fit, Shore, Surface, Verdict, decide, surface_of }
+import ./coast { Shore, Verdict, decide, surface_of }
 import ./grib { Field }
 import ./grid { Grid, Placement }
 import ./lattice { Lattice }
@@ -10,6 +10,8 @@ import ./packing { Packing }
 import ./refusal { Refusal }
 import ./region { Region }
 import ./samples { plain_pack, section }
+import ./search { Fit }
+import ./trial { Surface }
 
 pub fn to_map<T: Plain>(stored: [T], layout: Layout, window: Window) -> List<T> {
   var map = List<T>()
