@@ -21,7 +21,7 @@ pub data Aligned {
 }
 
 pub fn align(field: Field, mask: Mask, region: Region) -> Aligned {
-  match Packing.read(field.representation).width {
+  match Packing.read(field.representation.read()).width {
     0..=16 => align_as<u16>(field, mask, region)
     17..=32 => align_as<u32>(field, mask, region)
     else => align_as<u64>(field, mask, region)
@@ -29,9 +29,10 @@ pub fn align(field: Field, mask: Mask, region: Region) -> Aligned {
 }
 
 fn align_as<T: Code>(field: Field, mask: Mask, region: Region) -> Aligned {
-  described = grid.read(field.grid) catch Refusal(refusal) {
+  section = field.grid.read()
+  described = grid.read(section) catch Refusal(refusal) {
     // A description that contradicts itself is never used, but the coastlines may say what's wrong.
-    if grid.read_by_corners(field.grid) is some(guess) { _ = read_checked<T>(field, guess, mask) }
+    if grid.read_by_corners(section) is some(guess) { _ = read_checked<T>(field, guess, mask) }
     fail refusal
   }
 
@@ -43,9 +44,9 @@ fn align_as<T: Code>(field: Field, mask: Mask, region: Region) -> Aligned {
 
   wanted = mask.lattice.window(region) else fail Refusal.outside_region
   window = covered_part(wanted, placement) else fail Refusal.outside_region
-  description = grid.describe(field.grid, mask.lattice, window)
+  description = grid.describe(section, mask.lattice, window)
   aligned = stored.to_map(placement.layout, Window { ..window, top: window.top - placement.top })
-  Aligned { message: aligned.message(Field { ..field, grid: description }), is_confirmed }
+  Aligned { message: aligned.message(field, description), is_confirmed }
 }
 
 data Checked<T> { stored: Values<T>, placement: Placement, is_confirmed: Bool }

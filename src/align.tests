@@ -1,12 +1,12 @@
 import sim
 import ./region { world }
+import ./memory
 import ./samples { Header, Order, Sample, any_order, is_land, label, land_label }
 
 fn aligned(sample: Sample, area: Str = "90,0,-90,360", mask_order: Order = Order {}) -> List<u8> {
-  message = sample.message()
-  align(
-    grib.fields(message)[0],
-    Mask.read(mask_order.mask()),
+  memory.aligned(
+    sample.message(),
+    memory.read_mask(mask_order.mask()),
     Region.read(area) else panic("that's a region"),
   ).message
 }
@@ -101,13 +101,12 @@ test "a scanning mode that contradicts the corners is corrected by the coastline
 }
 
 test "a damaged byte is refused or aligned, in a field or a mask" (new_byte: u8, is_float: Bool) {
-  mask = Mask.read(Order {}.mask())
+  mask = memory.read_mask(Order {}.mask())
   var message =
     Sample { ..any_order().sample(land_label), width: 32, is_float, discipline: 2 }.message()
   message[Sim.below(170)] = new_byte  // That reaches into the bitmap.
 
-  _ = Mask.read(message) catch Refusal(_) {}
-  fields = grib.fields(message) catch Refusal(_) { return }
-  output = align(fields[0], mask, world) catch Refusal(_) { return }
-  expect grib.fields(output.message).size == 1
+  _ = memory.read_mask(message) catch Refusal(_) {}
+  output = memory.aligned(message, mask, world) catch Refusal(_) { return }
+  expect memory.fields(output.message).size == 1
 }

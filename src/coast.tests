@@ -1,6 +1,7 @@
 import random
 import ./any
 import ./layout { Scan }
+import ./memory
 import ./samples { Order, any_order, is_land }
 
 fn layout_of(order: Order) -> Layout {
@@ -23,7 +24,7 @@ fn judged(
   judge(
     any.flags_of(sample.codes.map(code => code is not none)),
     Placement { top: 0, layout: layout_of(described) },
-    Mask.read(Order {}.mask()),
+    memory.read_mask(Order {}.mask()),
     is_land_product,
   )
 }

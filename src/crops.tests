@@ -1,11 +1,9 @@
 // Draws masks, and land fields whose coasts differ from theirs, and checks what's said of each.
 import random
 import sim
-import ./align { align }
-import ./grib
-import ./mask { Mask }
 import ./refusal { Refusal }
 import ./region
+import ./memory
 import ./samples { Order, Sample, any_order, is_land, label }
 
 // Some of the points of the ten-degree grid, by their labels.
@@ -71,9 +69,9 @@ fn Crop.stored(self, order: Order) -> Sample {
 type Outcome = confirmed | unconfirmed | held_back(Text) | refused
 
 fn Crop.outcome(self, described: Order) -> Outcome {
-  mask = Mask.read(Order {}.sample((y, x) => u64(Int(@land.has(y, x)))).message())
+  mask = memory.read_mask(Order {}.sample((y, x) => u64(Int(@land.has(y, x)))).message())
   message = Sample { ..@stored(@order), header: described.header() }.message()
-  aligned = align(grib.fields(message)[0], mask, region.world) catch Refusal(refusal) {
+  aligned = memory.aligned(message, mask, region.world) catch Refusal(refusal) {
     return if refusal is :wrong_orientation(report) { :held_back(report) } else { :refused }
   }
 

@@ -1,13 +1,12 @@
 // Draws masks and fields of many sizes, and compares what becomes of them with the plain version.
 import random
 import sim
-import ./align { Aligned, align }
-import ./grib
+import ./align { Aligned }
 import ./layout { Layout, Scan }
-import ./mask { Mask }
 import ./plain
 import ./refusal { Refusal }
 import ./region { Region }
+import ./memory
 import ./samples { Header, Sample }
 
 // A mask whose rows are a degree apart from 90N, and whose first column is at Greenwich.
@@ -156,6 +155,6 @@ test "every output and every report is the plain version's" (seed: u32) {
   var rng = random.new(seed)
   world = any_world()
   (mask, field, area) = (world.mask(), world.any_field(edit rng), world.any_region())
-  expect outcome(() => align(grib.fields(field)[0], Mask.read(mask), area))
+  expect outcome(() => memory.aligned(field, memory.read_mask(mask), area))
     == outcome(() => plain.align(field, plain.Mask.read(mask), area))
 }

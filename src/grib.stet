@@ -2,30 +2,35 @@
 //
 // A message is a header, some sections and "7777". Each section begins with its size and number.
 // Sections 2 to 7, 3 to 7 or 4 to 7 may come again, and each section 7 completes a field.
+import ./input { Extent }
 import ./refusal { Refusal }
 
 must not panic
 
 pub const header_size = 16
 const section_header_size = 5
-const end_mark = "7777"
+const bitmap_header_size = 6
+pub const end_mark = "7777"
 
 // The values of section 6's bitmap indicator.
 const bitmap_follows = 0
 const previous_bitmap = 254
 const no_bitmap = 255
 
-// One grid of values. All but the last two parts are whole sections.
+// Where one grid of values is in the input. All but the last two parts are whole sections.
 pub data Field {
   discipline: u8,
-  identification: [u8] = [],
-  local_use: [u8] = [],
-  grid: [u8] = [],
-  product: [u8] = [],
-  representation: [u8] = [],
-  bitmap: [u8]? = none,  // A bit for each point, which is set if the point has a value.
-  packed: [u8] = [],
+  identification: Extent = Extent {},
+  local_use: Extent = Extent {},
+  grid: Extent = Extent {},
+  product: Extent = Extent {},
+  representation: Extent = Extent {},
+  bitmap: Extent? = none,  // A bit for each point, which is set if the point has a value.
+  packed: Extent = Extent {},
 }
+
+// The input's bytes from some offset on. Any that are beyond its end may be anything.
+pub type Glimpse = [u8; header_size]
 
 // Returns the size of the message that begins with these bytes.
 pub fn message_size(header: [u8]) -> Size {
@@ -41,22 +46,29 @@ pub fn message_size(header: [u8]) -> Size {
 
 pub fn cut_short() -> Refusal { :damaged("a message is cut short") }
 
-pub fn fields(message: [u8]) -> List<Field> {
-  if message_size(message) != message.size or not message.ends_with(end_mark) {
+// `peek` is only asked for offsets inside the message.
+pub fn fields<E>(message: Extent, peek: fn(Size) -> Glimpse fails E) -> List<Field>
+    fails E | Refusal {
+  message_end = Size.of(message.at + message.size) else fail cut_short()
+  header = peek(message.at)
+  if message_size(header.first_items(message.size)) != message.size
+      or not peek(message_end - end_mark.size).starts_with(end_mark) {
     fail Refusal.damaged("a message doesn't end where it says")
   }
 
-  var found = List<Field>(), field = Field { discipline: message[6] }
-  var rest = message[header_size..message.size - end_mark.size]
-  var previous = u8(0), last_bitmap: [u8]? = none
-  while previous != 7 or not rest.is_empty() {
-    size = Int(rest.be32(0) else fail Refusal.damaged("a field has no data section"))
-    if size < section_header_size or size > rest.size {
+  var found = List<Field>(), field = Field { discipline: header[6] }
+  var at: Size = message.at + header_size, previous = u8(0), last_bitmap: Extent? = none
+  end = message_end - end_mark.size
+  while previous != 7 or at < end {
+    if end - at < 4 { fail Refusal.damaged("a field has no data section") }
+    start = peek(at)
+    size = Int(start.load_be32(0))
+    if size < section_header_size or size > end - at {
       fail Refusal.damaged("a section doesn't fit in its message")
     }
 
-    section = rest[..size]
-    number = section[4]
+    section = Extent { at, size }
+    number = start[4]
     if not may_follow(previous, number) {
       fail Refusal.damaged("section {number} follows section {previous}")
     }
@@ -68,13 +80,18 @@ pub fn fields(message: [u8]) -> List<Field> {
       4 => field.product = section
       5 => field.representation = section
       6 => {
-        field.bitmap = bitmap_of(section, last_bitmap)
+        if size < bitmap_header_size { fail Refusal.damaged("section 6 is too short") }
+        body = Extent { at: at + bitmap_header_size, size: size - bitmap_header_size }
+        field.bitmap = bitmap_of(start[5], body, last_bitmap)
         last_bitmap = field.bitmap else last_bitmap
       }
-      else => found.push(Field { ..field, packed: section[section_header_size..] })
+      else => {
+        packed = Extent { at: at + section_header_size, size: size - section_header_size }
+        found.push(Field { ..field, packed })
+      }
     }
 
-    (previous, rest) = (number, rest[size..])
+    (previous, at) = (number, at + size)
   }
 
   found
@@ -88,10 +105,9 @@ fn may_follow(previous: u8, next: u8) -> Bool {
   }
 }
 
-fn bitmap_of(section: [u8], last_bitmap: [u8]?) -> [u8]? {
-  if section.size < 6 { fail Refusal.damaged("section 6 is too short") }
-  match section[5] {
-    grib.bitmap_follows => section[6..]
+fn bitmap_of(indicator: u8, body: Extent, last_bitmap: Extent?) -> Extent? {
+  match indicator {
+    grib.bitmap_follows => body
     grib.previous_bitmap if last_bitmap is none =>
       fail Refusal.damaged("there's no bitmap to reuse")
     grib.previous_bitmap => last_bitmap
@@ -100,36 +116,32 @@ fn bitmap_of(section: [u8], last_bitmap: [u8]?) -> [u8]? {
   }
 }
 
-// Returns a message that has just this field.
-pub fn Field.message(self) -> List<u8> {
-  (indicator, bitmap) = if @bitmap is some(bits) {
-    (bitmap_follows, bits)
-  } else {
-    (no_bitmap, "".bytes)
-  }
-
-  var message = concat(["GRIB", [0, 0, @discipline, 2], [u8(0); 8]])
-  for section in [@identification, @local_use, @grid, @product, @representation] {
-    message.extend(section)
-  }
-
-  begin_section(6, 1 + bitmap.size, edit message)
-  message.push(u8(indicator))
-  message.extend(bitmap)
-
-  begin_section(7, @packed.size, edit message)
-  message.reserve(@packed.size + end_mark.size)
-  message.extend(@packed)
-  message.extend(end_mark)
-  message.store_be64(8, u64(message.size))
-  message
+// Returns the size of a message of one field, given those of sections 1 to 5, the bitmap and the
+// data.
+pub fn size_with(described: Size, bitmap: Size?, packed: Size) -> Int {
+  header_size
+    + described
+    + bitmap_header_size
+    + (bitmap else 0)
+    + section_header_size
+    + packed
+    + end_mark.size
 }
 
-fn begin_section(number: u8, body_size: Int, edit message: List<u8>) {
-  require 0 <= body_size <= 1 << 60
+pub fn header(discipline: u8, size: Size) -> List<u8> {
+  concat(["GRIB", [0, 0, discipline, 2], u64(size).be_bytes()])
+}
 
-  message.put_be32(
-    u32.of(section_header_size + body_size) else fail Refusal.unsupported("a section of 4 GB")
-  )
-  message.push(number)
+// Returns what comes before a bitmap of this size, or stands for none.
+pub fn bitmap_header(size: Size?) -> List<u8> {
+  indicator: u8 = if size is none { no_bitmap } else { bitmap_follows }
+  concat([section_size(bitmap_header_size + (size else 0)), [6, indicator]])
+}
+
+pub fn data_header(size: Size) -> List<u8> {
+  concat([section_size(section_header_size + size), [7]])
+}
+
+fn section_size(size: Int) -> [u8; 4] {
+  (u32.of(size) else fail Refusal.unsupported("a section of 4 GB")).be_bytes()
 }

@@ -1,4 +1,28 @@
+import ./memory
 import ./samples { section }
+
+// Returns a message for each field, which has just that field.
+fn split(message: [u8]) -> List<List<u8>> {
+  memory.fields(message).map(field => {
+    described = [
+      field.identification,
+      field.local_use,
+      field.grid,
+      field.product,
+      field.representation,
+    ].flat_map(extent => copy memory.part(message, extent))
+    bitmap_size = field.bitmap?.size
+    concat([
+      header(field.discipline, size_with(described.size, bitmap_size, field.packed.size)),
+      described,
+      bitmap_header(bitmap_size),
+      memory.part(message, field.bitmap else Extent {}),
+      data_header(field.packed.size),
+      memory.part(message, field.packed),
+      end_mark,
+    ])
+  })
+}
 
 fn framed(sections: [u8]) -> List<u8> {
   concat(["GRIB", [0, 0, 2, 2], u64(20 + sections.size).be_bytes(), sections, "7777"])
@@ -13,7 +37,7 @@ fn field_sections(bitmap: [u8], packed: [u8]) -> List<u8> {
 test "a message of one field is written back as it was" (packed: List<u8>, has_bitmap: Bool) {
   bitmap: List<u8> = if has_bitmap { [0, 0xa5] } else { [255] }
   message = framed(opening() + field_sections(bitmap, packed))
-  expect fields(message).map(field => field.message()) == [message]
+  expect split(message) == [message]
 }
 
 test "later fields share the grid, and may reuse a bitmap" {
@@ -23,7 +47,7 @@ test "later fields share the grid, and may reuse a bitmap" {
       + field_sections([255], "b")
       + field_sections([254], "c")
   )
-  expect fields(message).map(field => field.message()) == [
+  expect split(message) == [
     framed(opening() + field_sections([0, 0xa5], "a")),
     framed(opening() + field_sections([255], "b")),
     framed(opening() + field_sections([0, 0xa5], "c")),
@@ -31,17 +55,17 @@ test "later fields share the grid, and may reuse a bitmap" {
 }
 
 test "a broken message is refused" {
-  expect fields("CDF") fails :damaged("a message doesn't begin with GRIB")
-  expect fields(framed(opening())) fails :damaged("a field has no data section")
-  expect fields(framed(opening() + section(7, ""))) fails :damaged("section 7 follows section 3")
-  expect fields(framed([0, 0, 0, 0, 1])) fails :damaged("a section doesn't fit in its message")
-  expect fields(framed(opening() + field_sections([254], ""))) fails :damaged(
+  expect split("CDF") fails :damaged("a message doesn't begin with GRIB")
+  expect split(framed(opening())) fails :damaged("a field has no data section")
+  expect split(framed(opening() + section(7, ""))) fails :damaged("section 7 follows section 3")
+  expect split(framed([0, 0, 0, 0, 1])) fails :damaged("a section doesn't fit in its message")
+  expect split(framed(opening() + field_sections([254], ""))) fails :damaged(
     "there's no bitmap to reuse"
   )
-  expect fields(framed(opening() + field_sections([7], ""))) fails :unsupported(_)
+  expect split(framed(opening() + field_sections([7], ""))) fails :unsupported(_)
 
   var message = framed(opening() + field_sections([255], "a"))
-  for size in 0..message.size { expect fields(message[..size]) fails :damaged(_) }
+  for size in 0..message.size { expect split(message[..size]) fails :damaged(_) }
   message[7] = 1
-  expect fields(message) fails :unsupported("GRIB edition 1")
+  expect split(message) fails :unsupported("GRIB edition 1")
 }

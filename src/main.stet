@@ -4,8 +4,9 @@ import io
 import printf
 import system
 import ./align { align }
-import ./grib
+import ./input { InMemory, Input, OpenInput }
 import ./mask { Mask }
+import ./messages { Messages }
 import ./refusal { Refusal }
 import ./region { Region, world }
 
@@ -80,29 +81,19 @@ fn check_outputs(options: Options) {
   }
 }
 
-fn read_message(file: io.File, at: Int, file_size: Int) -> List<u8> {
-  header = file.read_exact(at, min(grib.header_size, file_size - at)) else fail file.error(:changed)
-  size = grib.message_size(header)
-  if size > file_size - at { fail grib.cut_short() }
-  file.read_exact(at, size) else fail file.error(:changed)
-}
-
 // Aligns a message at a time, so that a file needn't fit in memory. Returns a summary.
 fn align_fields(file: io.File, mask: Mask, region: Region, add: fn([u8]) fails io.Error) -> Text {
   size = file.size()
-  var at = 0, fields = 0, confirmed = 0
+  var messages = Messages.new(size), fields = 0, confirmed = 0
   {
     if size == 0 { fail Refusal.damaged("the file is empty") }
-    while at < size {
-      message = read_message(file, at, size)
-      for field in grib.fields(message) {
+    while messages.next() is some(found) {
+      for field in found {
         aligned = align(field, mask, region)
         add(aligned.message)
         confirmed += Int(aligned.is_confirmed)
         fields += 1
       }
-
-      at += message.size
     }
   } catch Refusal(refusal) {
     fail RejectedField { number: fields + 1, refusal }
@@ -112,17 +103,19 @@ fn align_fields(file: io.File, mask: Mask, region: Region, add: fn([u8]) fails i
 }
 
 // Writes the output only if every field can be aligned. Returns what happened, and the details.
-fn align_file(input: Path, output: Path, mask: Mask, region: Region) -> (Outcome, Text) {
+fn align_file(path: Path, output: Path, mask: Mask, region: Region) -> (Outcome, Text) {
   var summary = ""
   {
-    file = io.open(input)
+    file = io.open(path)
     kind = file.stat().kind
     if kind is not :file {
       fail file.error(if kind is :folder { :is_folder } else { :not_file })
     }
 
     io.save_with(output, add => {
-      summary = file.fail_if_changed(() => align_fields(file, mask, region, add))
+      with Input = OpenInput.of(file) {
+        summary = file.fail_if_changed(() => align_fields(file, mask, region, add))
+      }
     })
   } catch e {
     return match e {
@@ -134,13 +127,26 @@ fn align_file(input: Path, output: Path, mask: Mask, region: Region) -> (Outcome
   (:written, summary)
 }
 
+fn read_mask(path: Path) -> Mask {
+  {
+    if io.stat(path)?.kind == :file {
+      file = io.open(path)
+      with Input = OpenInput.of(file) { return file.fail_if_changed(() => Mask.read(file.size())) }
+    }
+  } catch io.Error(_) {}
+
+  // This takes a pipe too, starts again if the file is changing, and says why if it can't be read.
+  bytes = io.read(path)
+  with Input = InMemory { bytes } { Mask.read(bytes.size) }
+}
+
 fn stop(message: Str) -> u8 {
   io.report(could_not_start, "gridalign: {system.unquoted_line(message)}")
 }
 
 fn main() -> u8 {
   options = cli.read<Options>("gridalign") catch e { return cli.report(e) }
-  mask = Mask.read(io.read(options.mask.path())) catch e {
+  mask = read_mask(options.mask.path()) catch e {
     return match e {
       Refusal(refusal) => stop("{options.mask.text()}: {refusal}")
       io.Error(error) => stop(error.unquoted())

@@ -3,10 +3,11 @@ import ./arrange
 import ./bits
 import ./blocks { LandBlocks }
 import ./chart { Chart }
-import ./grib
 import ./grid { Grid }
+import ./input { Extent }
 import ./lattice { Lattice }
 import ./layout { Layout }
+import ./messages { Messages }
 import ./packing { Packing }
 import ./plane { Plane }
 import ./refusal { Refusal }
@@ -21,18 +22,20 @@ pub type Mask {
   pub readonly blocks: LandBlocks,
 }
 
-pub fn Mask.read(file: [u8]) -> Mask {
-  if grib.message_size(file) < file.size {
+// Takes the input's size.
+pub fn Mask.read(size: Size) -> Mask {
+  var messages = Messages.new(size)
+  if messages.next_size() < size {
     fail Refusal.not_a_mask("it goes on after its first message")
   }
 
-  [field] = grib.fields(file) else fail Refusal.not_a_mask("it has several fields")
+  [field] = messages.fields(Extent { size }) else fail Refusal.not_a_mask("it has several fields")
 
   // Such a field could claim billions of points in a few bytes, so it's never unpacked.
-  is_constant = field.bitmap is none and Packing.read(field.representation).width == 0
+  is_constant = field.bitmap is none and Packing.read(field.representation.read()).width == 0
   if is_constant { fail Refusal.not_a_mask("it has no coastline") }
 
-  Grid { lattice, layout } = grid.read(field.grid)
+  Grid { lattice, layout } = grid.read(field.grid.read())
   fractions = values.read<u64>(field, layout.stored_size())
   stored = fractions.flags_where(code => fractions.packing.number(code) >= min_land_fraction)
   if layout.edge_conflict(stored) is some(row) { fail Refusal.edge_conflict(lattice.latitude(row)) }

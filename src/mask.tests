@@ -1,15 +1,16 @@
+import ./memory
 import ./samples { Order, Sample, is_land }
 
 fn points(map: Chart) -> List<u8> {
   List.filled_by(map.rows * 36, i => u8(map.word(i / 36, i % 36) >> 63))
 }
 
-fn land(sample: Sample) -> List<u8> { points(Mask.read(sample.message()).land) }
+fn land(sample: Sample) -> List<u8> { points(memory.read_mask(sample.message()).land) }
 
 test "a mask may be in any order, have fractions, or leave out the sea" {
-  expected = points(Mask.read(Order {}.mask()).land)
+  expected = points(memory.read_mask(Order {}.mask()).land)
   expect expected == List.filled_by(19 * 36, i => u8(Int(is_land(90 - i / 36 * 10, i % 36 * 10))))
-  expect points(Mask.read(Order { mode: 0xf0, repeats_edge: true }.mask()).land) == expected
+  expect points(memory.read_mask(Order { mode: 0xf0, repeats_edge: true }.mask()).land) == expected
 
   percents = Order {}.sample((north, east) => if is_land(north, east) { 50 } else { 49 })
   expect land(Sample { ..percents, decimal_scale: 2 }) == expected
@@ -22,14 +23,14 @@ test "a mask is one field with both land and sea" {
   flat = Order {}.sample((_, _) => level)
   expect land(flat) fails :not_a_mask("it has no coastline")
   expect land(Sample { ..flat, width: 0 }) fails :not_a_mask("it has no coastline")
-  expect Mask.read(Order {}.mask() + Order {}.mask()) fails :not_a_mask(_)
+  expect memory.read_mask(Order {}.mask() + Order {}.mask()) fails :not_a_mask(_)
   expect land(Order { repeats_edge: true }.sample((_, east) => u64(east))) fails :edge_conflict(_)
 }
 
 test "the points near an island wrap round the world, and stop only at the mask's own rows" {
   (north, east) = (each(90, 80, 0, -90), each(0, 10, 350))
   (top, rows) = each((0, 19), (1, 8), (10, 8))
-  mask = Mask.read(Order {}.sample((y, x) => u64(Int(y == north and x == east))).message())
+  mask = memory.read_mask(Order {}.sample((y, x) => u64(Int(y == north and x == east))).message())
   expect points(mask.land.widened(top, rows)) == List.filled_by(rows * 36, i => {
     (y, x) = (90 - (top + i / 36) * 10, i % 36 * 10)
     u8(Int((y - north).abs() <= 10 and (x - east).abs() is 0 | 10 | 350))

@@ -2,16 +2,41 @@
 // full.
 import ./align { Aligned, covered_part, explain }
 import ./coast { Shore, Verdict, decide, surface_of }
-import ./grib { Field }
 import ./grid { Grid, Placement }
 import ./lattice { Lattice }
 import ./layout { Layout, Window, all_scans }
 import ./packing { Packing }
 import ./refusal { Refusal }
 import ./region { Region }
+import ./memory
 import ./samples { plain_pack, section }
 import ./search { Fit }
 import ./trial { Surface }
+
+data Field {
+  discipline: u8,
+  identification: [u8],
+  local_use: [u8],
+  grid: [u8],
+  product: [u8],
+  representation: [u8],
+  bitmap: [u8]?,
+  packed: [u8],
+}
+
+fn first_field(message: [u8]) -> Field {
+  found = memory.fields(message)[0]
+  Field {
+    discipline: found.discipline,
+    identification: memory.part(message, found.identification),
+    local_use: memory.part(message, found.local_use),
+    grid: memory.part(message, found.grid),
+    product: memory.part(message, found.product),
+    representation: memory.part(message, found.representation),
+    bitmap: if found.bitmap is some(bitmap) { memory.part(message, bitmap) } else { none },
+    packed: memory.part(message, found.packed),
+  }
+}
 
 pub fn to_map<T: Plain>(stored: [T], layout: Layout, window: Window) -> List<T> {
   var map = List<T>()
@@ -52,7 +77,7 @@ fn codes_of(field: Field, points: Int) -> List<u64?> {
 pub data Mask { lattice: Lattice, land: List<Bool> }
 
 pub fn Mask.read(message: [u8]) -> Mask {
-  field = grib.fields(message)[0]
+  field = first_field(message)
   Grid { lattice, layout } = grid.read(field.grid)
   packing = Packing.read(field.representation)
   stored = codes_of(field, layout.stored_size())
@@ -69,7 +94,7 @@ fn Mask.is_near_land(self, row: Int, column: Int) -> Bool {
 
 // Aligns the first field of a message.
 pub fn align(message: [u8], mask: Mask, region: Region) -> Aligned {
-  field = grib.fields(message)[0]
+  field = first_field(message)
   placement = grid.read(field.grid).place_on(mask.lattice)
   layout = placement.layout
   codes = codes_of(field, layout.stored_size())

@@ -2,6 +2,7 @@
 import ./arrange
 import ./bits { Code }
 import ./grib { Field }
+import ./input { Extent }
 import ./layout { Layout, Window }
 import ./packing { Packing, with_count }
 import ./refusal { Refusal }
@@ -16,11 +17,11 @@ pub type Values<T> {
 }
 
 pub fn read<T: Code>(field: Field, points: Size) -> Values<T> {
-  packing = Packing.read(field.representation)
+  packing = Packing.read(field.representation.read())
   check_size("data", field.packed, bits.packed_size(packing.count, packing.width))
   present = if field.bitmap is some(bitmap) {
     check_size("bitmap", bitmap, bits.packed_size(points, 1))
-    some(bits.unpack_flags(bitmap, points))
+    some(bits.unpack_flags(bitmap.read(), points))
   } else {
     none
   }
@@ -30,7 +31,7 @@ pub fn read<T: Code>(field: Field, points: Size) -> Values<T> {
     fail Refusal.damaged("it has {packing.count} values for {expected} points")
   }
 
-  codes = bits.unpack<T>(field.packed, packing.count, packing.width)
+  codes = bits.unpack<T>(field.packed.read(), packing.count, packing.width)
   Values {
     packing,
     codes: if present is some(flags) { with_gaps(codes, flags) } else { codes },
@@ -38,7 +39,7 @@ pub fn read<T: Code>(field: Field, points: Size) -> Values<T> {
   }
 }
 
-fn check_size(name: Str, bytes: [u8], needed: Int) {
+fn check_size(name: Str, bytes: Extent, needed: Int) {
   if not (needed <= bytes.size <= needed + max_padding) {
     fail Refusal.damaged("its {name} should take {needed} bytes, not {bytes.size}")
   }
@@ -113,11 +114,27 @@ pub fn Values.to_map<T: Code>(self, layout: Layout, window: Window) -> Values<T>
 }
 
 // Returns a message for a field that has these values, and is otherwise like `field`.
-pub fn Values.message<T: Code>(self, field: Field) -> List<u8> {
+pub fn Values.message<T: Code>(self, field: Field, grid: [u8]) -> List<u8> {
   kept = @present.map(flags => without_gaps(@codes, flags))
   codes = if kept is some(some_codes) { some_codes[..] } else { @codes[..] }
-  representation = with_count(field.representation, u32(codes.size))
+  representation = with_count(field.representation.read(), u32(codes.size))
   bitmap = @present.map(flags => bits.pack_flags(flags))
   packed = bits.pack(codes, @packing.width)
-  Field { ..field, representation, bitmap, packed }.message()
+  described = concat([
+    field.identification.read(),
+    field.local_use.read(),
+    grid,
+    field.product.read(),
+    representation,
+  ])
+  bitmap_size = bitmap.map(bytes => bytes.size)
+  concat([
+    grib.header(field.discipline, grib.size_with(described.size, bitmap_size, packed.size)),
+    described,
+    grib.bitmap_header(bitmap_size),
+    bitmap else [],
+    grib.data_header(packed.size),
+    packed,
+    grib.end_mark,
+  ])
 }

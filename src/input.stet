@@ -1,0 +1,70 @@
+// Reads a file a piece at a time, so that not even one field has to fit in memory.
+import io
+import system { Disk, FileId }
+
+pub port Input {
+  // Fills `into` with the bytes from offset `at` on, which the file has to have.
+  read(at: Size, edit into: [u8]) fails io.Error
+}
+
+// Some bytes of the input.
+pub data Extent { at: Size = 0, size: Size = 0 }
+
+pub fn Extent.end(self) -> Int { @at + @size }
+
+pub fn Extent.read(self) -> List<u8> {
+  var bytes = List.filled(@size, u8(0))
+  Input.read(@at, edit bytes)
+  bytes
+}
+
+// Any core can use one, for as long as the file is open.
+pub data OpenInput { id: FileId, name: Text }
+
+pub fn OpenInput.of(file: io.File) -> OpenInput {
+  OpenInput { id: file.handle.id(), name: file.name }
+}
+
+pub OpenInput is Input {
+  fn read(self, at: Size, edit into: [u8]) {
+    match Disk.read_at(@id, at, edit into) {
+      :ok(size) => if size < into.size { fail io.Error { path: @name, reason: :changed } }
+      :failed(reason) => fail io.Error { path: @name, reason }
+    }
+  }
+}
+
+// What came from a pipe, which can't be read out of order.
+pub data InMemory { bytes: [u8] }
+
+pub InMemory is Input {
+  fn read(self, at: Size, edit into: [u8]) { into.copy_from(@bytes[at..at + into.size]) }
+}
+
+// How many bytes of any value follow those asked for, so that a vector load may run past them.
+pub const slack = 64
+
+// Reads a block at a time within some bounds, in whichever direction its caller is going.
+pub type Reader { bounds: Extent, block_size: Size, held: Extent, buffer: List<u8> }
+
+pub fn Reader.new(bounds: Extent, block_size: Size) -> Reader {
+  Reader { bounds, block_size, held: Extent { at: bounds.at }, buffer: List.filled(slack, u8(0)) }
+}
+
+// Returns `size` bytes from an offset within the bounds, and then the slack.
+pub fn Reader.bytes(edit self, offset: Size, size: Size) -> edit [u8] fails io.Error {
+  require offset + size <= @bounds.size
+
+  at = @bounds.at + offset
+  if at < @held.at or at + size > @held.end() {
+    span = max(size, @block_size)
+    start = if at < @held.at { max(at + size - span, @bounds.at) } else { at }
+    end = if at < @held.at { at + size } else { min(at + span, @bounds.end()) }
+    @buffer.grow_to(end - start + slack, 0)
+    @held.size = 0
+    Input.read(start, edit @buffer[..end - start])
+    @held = Extent { at: start, size: end - start }
+  }
+
+  @buffer[at - @held.at..at - @held.at + size + slack]
+}

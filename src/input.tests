@@ -1,0 +1,15 @@
+import sim
+
+test "a reader gives the right bytes in any order, and stays in its bounds" (block_size: u8) {
+  file = List.filled_by(250, i => u8(i))
+  with Input = InMemory { bytes: file } {
+    var reader = Reader.new(Extent { at: 20, size: 200 }, block_size)
+    for _ in 0..20 {
+      offset = Sim.below(201)
+      size = Sim.below(min(201 - offset, 30))
+      bytes = reader.bytes(offset, size)
+      expect bytes.size == size + slack and bytes[..size] == file[20 + offset..20 + offset + size]
+      expect bytes.all(byte => byte == 0 or 20 <= byte < 220)
+    }
+  }
+}
