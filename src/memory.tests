@@ -5,7 +5,17 @@ import ./grib { Field }
 import ./input { Extent, InMemory, Input }
 import ./mask { Mask }
 import ./messages { Messages }
+import ./output { Output }
 import ./region { Region }
+
+pub data Collected { bytes: List<u8> = [] }
+
+pub Collected is Output {
+  fn write(edit self, at: Size, bytes: [u8]) {
+    @bytes.grow_to(at + bytes.size, 0)
+    @bytes[at..at + bytes.size].copy_from(bytes)
+  }
+}
 
 pub fn fields(message: [u8]) -> List<Field> {
   with Input = InMemory { bytes: message } {

@@ -1,0 +1,167 @@
+// Streams of fixed-width numbers, most significant bit first. They're never turned into floats, so
+// nothing can be rounded on the way through.
+import masks
+
+// Up to 56 bits, one 64-bit load or store covers a code wherever in a byte it starts.
+pub type Width = Int where 0 <= it <= 56 or it == 64
+
+// A vector holds this many codes, which take `width` whole bytes. Lists of codes need room for
+// whole vectors, and packed bytes need `input.slack` after them.
+pub const lanes = 8
+
+pub fn packed_size(count: Size, width: Width) -> Int { (count * width).ceil_div(8) }
+
+// The codes whose bits under `mask` lie from `low` to `span` above it, wrapping round to 0.
+pub data Range { mask: u64 = ~u64(0), low: u64, span: u64 }
+
+// An integer type that holds one packed value.
+pub trait Code: Plain + Equal {
+  // Keeps the low bits.
+  from_word(word: u64) -> Self
+  word(self) -> u64
+
+  // The range's numbers are cut to this type's size.
+  is_in(self, range: Range) -> Bool
+
+  // Unpacks `count` codes from bit `start` on. It may change the rest of the last vector.
+  unpack(packed: [u8], start: Size, count: Size, width: Width, edit codes: [Self])
+
+  // Packs whole vectors of codes. It may change the slack after them.
+  pack(codes: [Self], packer: Packer, edit packed: [u8])
+}
+
+// For each 32-bit word of a packed vector, one of the codes in it and how far that's shifted.
+data Term { code: [u32; lanes], shift: [u32; lanes] }
+
+// The first code of a word is shifted left, and the others right.
+pub type Packer { width: Width, first: Term, others: List<Term> }
+
+pub fn Packer.new(width: Width) -> Packer {
+  var terms = List.filled(1 + min(31.ceil_div(max(width, 1)), lanes - 1), Term {
+    code: [0; lanes],
+    shift: [0; lanes],
+  })
+
+  for place, edit term in terms {
+    for word in 0..lanes {
+      code = 32 * word / max(width, 1) + place
+      distance = code * width - 32 * word
+
+      // The next vector overwrites whatever comes after the last code. One bit of each shift to the
+      // right is made beforehand, so that a shift of 31 leaves nothing.
+      term.code[word] = u32(code % lanes)
+      term.shift[word] = u32((if place == 0 { -distance } else { distance - 1 }).clamp(0, 31))
+    }
+  }
+
+  Packer { width, first: terms.remove(0), others: terms }
+}
+
+pub u32 is Code {
+  fn from_word(word: u64) -> u32 { u32.wrap(word) }
+  fn word(self) -> u64 { self }
+
+  fn is_in(self, range: Range) -> Bool {
+    (self & u32.wrap(range.mask)) -% u32.wrap(range.low) <= u32.wrap(range.span)
+  }
+
+  fn unpack(packed: [u8], start: Size, count: Size, width: Width, edit codes: [u32]) {
+    if width == 0 {
+      codes[..count].fill(0)
+    } else {
+      unpack_vectors(packed, start, count, width, edit codes)
+    }
+  }
+
+  fn pack(codes: [u32], packer: Packer, edit packed: [u8]) {
+    if packer.width > 0 { pack_vectors(codes, packer, edit packed) }
+  }
+}
+
+simd fn unpack_vectors(packed: [u8], start: Size, count: Size, width: Int, edit codes: [u32]) {
+  require 1 <= width <= 32
+
+  // Each code lies across two words, which are the same in every vector.
+  var word = [u32(0); lanes], shift = [u32(0); lanes]
+  for k in 0..lanes {
+    bit = u32(start % 8) + u32(k) * u32(width)
+    (word[k], shift[k]) = (bit >> 5, bit & 31)
+  }
+
+  for vector in 0..count.ceil_div(lanes) {
+    at = start / 8 + vector * width
+    bytes = packed[at..at + 4 * lanes + 4]
+    var high = [u32(0); lanes], low = [u32(0); lanes], found = [u32(0); lanes]
+    for k in 0..lanes { high[k] = bytes.load_be32(4 * k) }
+    for k in 0..lanes { low[k] = bytes.load_be32(4 * k + 4) }
+    for k in 0..lanes {
+      found[k] = ((high[Int(word[k] & 7)] <<% Int(shift[k] & 31))
+          | (low[Int(word[k] & 7)] >> 1 >> Int(~shift[k] & 31)))
+        >> (32 - width)
+    }
+
+    edit slots = codes[vector * lanes..vector * lanes + lanes]
+    for k in 0..lanes { slots[k] = found[k] }
+  }
+}
+
+simd fn pack_vectors(codes: [u32], packer: Packer, edit packed: [u8]) {
+  require 1 <= packer.width <= 32
+
+  Packer { width, first, others } = packer
+  for vector in 0..codes.size / lanes {
+    slots = codes[vector * lanes..vector * lanes + lanes]
+    var raised = [u32(0); lanes], halved = [u32(0); lanes], words = [u32(0); lanes]
+    for k in 0..lanes { raised[k] = slots[k] <<% (32 - width) }
+    for k in 0..lanes { halved[k] = raised[k] >> 1 }
+    for k in 0..lanes {
+      words[k] = raised[Int(first.code[k] & 7)] <<% Int(first.shift[k] & 31)
+    }
+
+    for term in others {
+      for k in 0..lanes {
+        words[k] |= halved[Int(term.code[k] & 7)] >> Int(term.shift[k] & 31)
+      }
+    }
+
+    edit bytes = packed[vector * width..vector * width + 4 * lanes]
+    for k in 0..lanes { bytes.store_be32(4 * k, words[k]) }
+  }
+}
+
+// For widths above 32 bits, which are rare.
+pub u64 is Code {
+  fn from_word(word: u64) -> u64 { word }
+  fn word(self) -> u64 { self }
+  fn is_in(self, range: Range) -> Bool { (self & range.mask) -% range.low <= range.span }
+
+  fn unpack(packed: [u8], start: Size, count: Size, width: Width, edit codes: [u64]) {
+    for i in 0..count {
+      at = start + i * width
+      codes[i] = (packed.load_be64(at / 8) <<% (at % 8)) >> (64 - width)
+    }
+  }
+
+  fn pack(codes: [u64], packer: Packer, edit packed: [u8]) {
+    width = packer.width
+    var recent = u64(0)
+    for i, code in codes {
+      recent = (recent <<% 1 <<% (width - 1)) | (code & (~u64(0) >> (64 - width)))
+      packed.store_be64(i * width / 8, recent <<% (64 - width - i * width % 8))
+    }
+  }
+}
+
+pub simd fn copy_reversed<T: Code>(codes: [T], edit reversed: [T]) {
+  require reversed.size == codes.size
+
+  for i in 0..codes.size { reversed[i] = codes[codes.size - 1 - i] }
+}
+
+// Gives each 64 codes a word, with a bit for each that's in the range. The first has the top bit.
+pub simd fn mark<T: Code>(codes: [T], range: Range, edit words: [u64]) {
+  for i in 0..words.size {
+    group = codes[64 * i..64 * i + 64]
+    words[i] = masks.bitmask_x64(k => group[k].is_in(range)).reverse_bits()
+  }
+}

@@ -1,0 +1,96 @@
+// Writes a stream of bits to a file, a block at a time.
+import io
+import system { Disk, FileId }
+import ./input { slack }
+
+pub port Output {
+  write(at: Size, bytes: [u8]) fails io.Error
+}
+
+// Any core can use one, for as long as the file is open.
+pub data OpenOutput { id: FileId, name: Text }
+
+pub OpenOutput is Output {
+  fn write(self, at: Size, bytes: [u8]) fails io.Error {
+    if Disk.write_at(@id, at, bytes) is :failed(reason) { fail io.Error { path: @name, reason } }
+  }
+}
+
+pub type BlockSize = Size where it > 0
+
+// Its writes end at multiples of the block size, which lets the system cache them in large pages.
+pub type Writer {
+  block_size: BlockSize,
+  at: Size,    // Where the buffer goes in the file.
+  bits: Size,  // How much of the buffer is filled. The bits after those may be anything.
+  buffer: List<u8>,
+}
+
+pub fn Writer.new(at: Size, block_size: BlockSize) -> Writer {
+  Writer { block_size, at, bits: 0, buffer: [] }
+}
+
+// Adds whole bytes, after filling the last one with zeros.
+pub fn Writer.add(edit self, bytes: [u8]) {
+  if @bits % 8 > 0 { @buffer[@bits / 8] &= ~(u8(0xff) >> (@bits % 8)) }
+  filled = @bits.ceil_div(8)
+  @buffer.grow_to(filled + bytes.size + 1, 0)
+  @buffer[filled..filled + bytes.size].copy_from(bytes)
+  @bits = 8 * (filled + bytes.size)
+  @write_blocks()
+}
+
+// Adds `count` bits from bit `start` on. The bytes need slack after them.
+pub fn Writer.add_bits(edit self, bytes: [u8], start: Size, count: Size) {
+  @buffer.grow_to((@bits + count) / 8 + 1 + slack, 0)
+  used = @bits % 8
+  if used > 0 {
+    first = u8.wrap((bytes.load_be16(start / 8) <<% (start % 8)) >> (8 + used))
+    @buffer[@bits / 8] = (@buffer[@bits / 8] & ~(u8(0xff) >> used)) | first
+  }
+
+  head = (8 - used) % 8
+  if count > head {
+    (from, size) = (start + head, (count - head).ceil_div(8))
+    copy_shifted(bytes[from / 8..], from % 8, size, edit @buffer[@bits.ceil_div(8)..])
+  }
+
+  @bits += count
+  @write_blocks()
+}
+
+// Copies `size` bytes that start `shift` bits into the first, and may copy up to a vector more.
+simd fn copy_shifted(source: [u8], shift: Int, size: Size, edit target: [u8]) {
+  require 0 <= shift < 8
+
+  // Each byte takes its high bits from one byte and the rest from the next, eight bytes to a lane.
+  high = u64(u8(0xff) <<% shift) * 0x0101_0101_0101_0101
+  for at in 0..size by 32 {
+    bytes = source[at..at + 33]
+    var words = [u64(0); 4]
+    for k in 0..4 {
+      words[k] = ((bytes.load_le64(8 * k) <<% shift) & high)
+        | ((bytes.load_le64(8 * k + 1) >> (8 - shift)) & ~high)
+    }
+
+    edit slots = target[at..at + 32]
+    for k in 0..4 { slots.store_le64(8 * k, words[k]) }
+  }
+}
+
+fn Writer.write_blocks(edit self) {
+  ready = (@at + @bits / 8).round_down(@block_size) - @at
+  if ready <= 0 { return }
+  Output.write(@at, @buffer[..ready])
+  @at += ready
+  @bits -= 8 * ready
+  @buffer.copy_items(ready, 0, @bits.ceil_div(8))
+}
+
+// Writes what's left.
+pub fn Writer.finish(edit self) {
+  @add([])
+  if @bits > 0 { Output.write(@at, @buffer[..@bits / 8]) }
+  @at += @bits / 8
+  @bits = 0
+}
