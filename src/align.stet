@@ -2,15 +2,18 @@
 import ./angles
 import ./bits { Code }
 import ./coast { Contradiction, Verdict }
+import ./footprint
 import ./grib { Field }
 import ./grid { Grid, Placement }
 import ./lattice { Lattice }
 import ./layout { Window }
 import ./mask { Mask }
+import ./output
 import ./packing { Packing }
 import ./refusal { Refusal }
 import ./region { Region }
-import ./values { Values }
+import ./stored { Stored }
+import ./values
 
 // GRIB's discipline for soil, vegetation and the like (code table 0.0).
 const land_surface_products = 2
@@ -32,12 +35,12 @@ fn align_as<T: Code>(field: Field, mask: Mask, region: Region) -> Aligned {
   section = field.grid.read()
   described = grid.read(section) catch Refusal(refusal) {
     // A description that contradicts itself is never used, but the coastlines may say what's wrong.
-    if grid.read_by_corners(section) is some(guess) { _ = read_checked<T>(field, guess, mask) }
+    if grid.read_by_corners(section) is some(guess) { _ = read_checked(field, guess, mask) }
     fail refusal
   }
 
   // A wrong description can also make the edges differ, so the coastlines are checked first.
-  Checked { stored, placement, is_confirmed } = read_checked<T>(field, described, mask)
+  Checked { stored, placement, is_confirmed } = read_checked(field, described, mask)
   if stored.edge_conflict(placement.layout) is some(row) {
     fail Refusal.edge_conflict(mask.lattice.latitude(placement.top + row))
   }
@@ -45,17 +48,18 @@ fn align_as<T: Code>(field: Field, mask: Mask, region: Region) -> Aligned {
   wanted = mask.lattice.window(region) else fail Refusal.outside_region
   window = covered_part(wanted, placement) else fail Refusal.outside_region
   description = grid.describe(section, mask.lattice, window)
-  aligned = stored.to_map(placement.layout, Window { ..window, top: window.top - placement.top })
+  aligned = values.read<T>(field, stored.points)
+    .to_map(placement.layout, Window { ..window, top: window.top - placement.top })
   Aligned { message: aligned.message(field, description), is_confirmed }
 }
 
-data Checked<T> { stored: Values<T>, placement: Placement, is_confirmed: Bool }
+data Checked { stored: Stored, placement: Placement, is_confirmed: Bool }
 
 // Fails unless the field has the mask's points, and no coastline against its description.
-fn read_checked<T: Code>(field: Field, described: Grid, mask: Mask) -> Checked<T> {
+fn read_checked(field: Field, described: Grid, mask: Mask) -> Checked {
   // This comes first, so that no field that's larger than the mask is unpacked.
   placement = described.place_on(mask.lattice)
-  stored = values.read<T>(field, placement.layout.stored_size())
+  stored = Stored.read(field, placement.layout.stored_size())
   verdict = judge(stored, field.discipline == land_surface_products, placement, mask)
   if verdict is :contradicts(found) {
     fail Refusal.wrong_orientation(explain(found, placement.top, mask.lattice))
@@ -64,20 +68,23 @@ fn read_checked<T: Code>(field: Field, described: Grid, mask: Mask) -> Checked<T
   Checked { stored, placement, is_confirmed: verdict is :agrees }
 }
 
-fn judge<T: Code>(
-  stored: Values<T>,
-  is_land_product: Bool,
-  placement: Placement,
-  mask: Mask,
-) -> Verdict {
-  if stored.footprint() is some(footprint) {
-    verdict = coast.judge(bits.to_flags(footprint), placement, mask, is_land_product)
-    if verdict is not :no_coastline { return verdict }
+fn judge(stored: Stored, is_land_product: Bool, placement: Placement, mask: Mask) -> Verdict {
+  verdict: Verdict = if stored.packing.numbers() is some(numbers) {
+    coast.judge(
+      footprint.where_in(stored, numbers, output.block_size),
+      placement,
+      mask,
+      is_land_product,
+    )
+  } else if stored.present is some(present) {
+    coast.judge(present, placement, mask, is_land_product)
+  } else {
+    :no_coastline
   }
 
   // In other fields, such as rain, a common value says nothing about the sea.
-  if not is_land_product { return :no_coastline }
-  coast.judge(bits.to_flags(stored.footprint_without_filler()), placement, mask, is_land_product)
+  if verdict is not :no_coastline or not is_land_product { return verdict }
+  coast.judge(footprint.without_filler(stored, output.block_size), placement, mask, is_land_product)
 }
 
 // Names the better orientation as a GRIB description would: by its first point and scanning mode.

@@ -1,6 +1,5 @@
 // Streams of fixed-width numbers, most significant bit first. They're never turned into floats, so
 // nothing can be rounded on the way through.
-import ./flags { Flags }
 
 // Up to 56 bits, one 64-bit load or store covers a code wherever in a byte it starts.
 type ShortWidth = Int where 1 <= it <= 56
@@ -133,12 +132,6 @@ pub fn pack_flags(flags: [u8]) -> List<u8> {
     packed_size(flags.size, 1),
     i => gather(flags.le64(8 * i) else flags[8 * i..].load_le64_padded()),
   )
-}
-
-pub fn to_flags(bytes: [u8]) -> Flags {
-  var packed = Flags.new(bytes.size)
-  packed.bitmap().copy_from(pack_flags(bytes))
-  packed
 }
 
 // A product with this has copies of a number at every ninth bit.

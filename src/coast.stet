@@ -38,8 +38,7 @@ pub fn judge(footprint: Flags, placement: Placement, mask: Mask, is_land_product
   require placement.layout.columns == mask.lattice.columns
   require placement.top + placement.layout.rows <= mask.lattice.rows
 
-  values = footprint.count(0, footprint.size)
-  if values == 0 or values == footprint.size { return :no_coastline }
+  if footprint.is_uniform() { return :no_coastline }
   search = Search.new(footprint, placement, mask) else return :agrees
 
   // Neither search has to find a fit that would be too poor to change the surface.

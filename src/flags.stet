@@ -27,6 +27,41 @@ pub inline fn Flags.word(self, at: Index) -> u64 {
   (bytes.load_be64(0) <<% (at % 8)) | (u64(bytes[8]) >> (8 - at % 8))
 }
 
+// Sets the 64 flags from `at` on.
+pub fn Flags.set_word(edit self, at: Index, word: u64) {
+  require at % 8 == 0
+
+  @bytes.store_be64(at / 8, word)
+}
+
+// Calls `visit` with the start and end of each run of set flags in a stretch, counted from its
+// start.
+pub inline fn Flags.each_run(self, start: Index, end: Index, visit: fn(Int, Int)) {
+  each_run_in(
+    (end - start).ceil_div(64),
+    i => @word(start + 64 * i) & first_bits(end - start - 64 * i),
+    visit,
+  )
+}
+
+// The same, for any `count` words.
+pub inline fn each_run_in<E>(count: Int, word_at: fn(Int) -> u64, visit: fn(Int, Int) fails E) {
+  var start = 0, before = u64(0)
+  for i in 0..count {
+    word = word_at(i)
+    var changes = word ^ (word >> 1 | before <<% 63)
+    while changes != 0 {
+      bit = changes.leading_zeros()
+      if (word <<% bit) >> 63 == 1 { start = 64 * i + bit } else { visit(start, 64 * i + bit) }
+      changes ^= u64(1) << (63 - bit)
+    }
+
+    before = word
+  }
+
+  if (before & 1) == 1 { visit(start, 64 * count) }
+}
+
 // Returns how many flags are set from `start` up to `end`.
 pub simd fn Flags.count(self, start: Index, end: Index) -> Int {
   require start <= end <= @size
@@ -39,6 +74,11 @@ pub simd fn Flags.count(self, start: Index, end: Index) -> Int {
   for i in 0..words { ones += bytes.load_le64(8 * i).count_ones() }
   last = bytes.load_be64(8 * words) & first_bits((end - first) % 64)
   ones + last.count_ones() - (bytes.load_be64(0) & first_bits(start % 8)).count_ones()
+}
+
+pub fn Flags.is_uniform(self) -> Bool {
+  ones = @count(0, @size)
+  ones == 0 or ones == @size
 }
 
 // Copies `size` flags to the start of `words`, and clears the rest of the last word.

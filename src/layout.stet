@@ -149,15 +149,19 @@ spec fn Layout.scanned_column(self, steps: Int) -> Int {
   (if @scan.westward { @first_column + @columns - moved } else { @first_column + moved }) % @columns
 }
 
-// Returns the first row of the map in which the two copies of a repeated edge column differ.
-pub fn Layout.edge_conflict<T: Equal>(self, stored: [T]) -> Int? {
-  require stored.size == @stored_size()
+// Returns the positions of the two copies of a repeated edge column, in one of the file's rows.
+pub fn Layout.edge_positions(self, row: Int) -> (Int, Int) {
+  require @repeats_edge, 0 <= row < @rows
 
+  (@stored_position(row, 0), @stored_position(row, @columns))
+}
+
+// Returns the first row of the map in which the two copies differ, given what's at each position.
+pub fn Layout.edge_conflict<T: Equal>(self, stored: fn(Int) -> T) -> Int? {
   if not @repeats_edge { return none }
   for row in 0..@rows {
-    first = @stored_position(@stored_row(row), 0)
-    repeat = @stored_position(@stored_row(row), @columns)
-    if stored[first] != stored[repeat] { return row }
+    (first, repeat) = @edge_positions(@stored_row(row))
+    if stored(first) != stored(repeat) { return row }
   }
 
   none

@@ -23,10 +23,10 @@ test "a scan gives back its mode" {
 
 test "a repeated edge has to match in every row" {
   layout = Layout { rows: 2, columns: 2, repeats_edge: true, scan: Scan { northward: true } }
-  expect layout.edge_conflict([1, 2, 1, 3, 4, 3]) is none
-  expect layout.edge_conflict([1, 2, 9, 3, 4, 3]) == 1
+  expect layout.edge_conflict(i => [1, 2, 1, 3, 4, 3][i]) is none
+  expect layout.edge_conflict(i => [1, 2, 9, 3, 4, 3][i]) == 1
 
   by_columns = Layout { ..layout, scan: Scan { by_columns: true } }
-  expect by_columns.edge_conflict([1, 2, 3, 4, 1, 2]) is none
-  expect by_columns.edge_conflict([1, 2, 3, 4, 9, 2]) == 0
+  expect by_columns.edge_conflict(i => [1, 2, 3, 4, 1, 2][i]) is none
+  expect by_columns.edge_conflict(i => [1, 2, 3, 4, 9, 2][i]) == 0
 }

@@ -1,17 +1,16 @@
 // The reference land mask. Its points are those of every output, and its description is trusted.
-import ./arrange
-import ./bits
 import ./blocks { LandBlocks }
 import ./chart { Chart }
+import ./footprint
 import ./grid { Grid }
 import ./input { Extent }
 import ./lattice { Lattice }
-import ./layout { Layout }
 import ./messages { Messages }
+import ./output
 import ./packing { Packing }
 import ./plane { Plane }
 import ./refusal { Refusal }
-import ./values
+import ./stored { Stored }
 
 // A mask may give the fraction of each cell that's land.
 const min_land_fraction = 0.5
@@ -36,15 +35,15 @@ pub fn Mask.read(size: Size) -> Mask {
   if is_constant { fail Refusal.not_a_mask("it has no coastline") }
 
   Grid { lattice, layout } = grid.read(field.grid.read())
-  fractions = values.read<u64>(field, layout.stored_size())
-  stored = fractions.flags_where(code => fractions.packing.number(code) >= min_land_fraction)
-  if layout.edge_conflict(stored) is some(row) { fail Refusal.edge_conflict(lattice.latitude(row)) }
-  if not (stored.has(0) and stored.has(1)) { fail Refusal.not_a_mask("it has no coastline") }
-  land = Chart.of(
-    Plane.of(bits.to_flags(arrange.to_map(stored, layout, layout.whole_map())), Layout {
-      rows: layout.rows,
-      columns: layout.columns,
-    })
-  )
+  fractions = Stored.read(field, layout.stored_size())
+  on_land = fractions.packing.at_least(min_land_fraction)
+    else fail Refusal.not_a_mask("it has no coastline")
+  is_land = footprint.where_in(fractions, on_land, output.block_size)
+  if layout.edge_conflict(position => is_land.has(position)) is some(row) {
+    fail Refusal.edge_conflict(lattice.latitude(row))
+  }
+
+  if is_land.is_uniform() { fail Refusal.not_a_mask("it has no coastline") }
+  land = Chart.of(Plane.of_window(is_land, layout, layout.whole_map()))
   Mask { lattice, blocks: LandBlocks.of(land), land }
 }

@@ -18,6 +18,9 @@ pub OpenOutput is Output {
 
 pub type BlockSize = Size where it > 0
 
+// How many bytes are read or written at a time. A block of each stays in a core's own cache.
+pub const block_size: BlockSize = 256 << 10
+
 // Its writes end at multiples of the block size, which lets the system cache them in large pages.
 pub type Writer {
   block_size: BlockSize,
@@ -26,8 +29,8 @@ pub type Writer {
   buffer: List<u8>,
 }
 
-pub fn Writer.new(at: Size, block_size: BlockSize) -> Writer {
-  Writer { block_size, at, bits: 0, buffer: [] }
+pub fn Writer.new(at: Size, size: BlockSize) -> Writer {
+  Writer { block_size: size, at, bits: 0, buffer: [] }
 }
 
 // Adds whole bytes, after filling the last one with zeros.

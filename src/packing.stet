@@ -1,5 +1,5 @@
 // How a field's codes stand for numbers: GRIB2's section 5.
-import ./bits { Width }
+import ./codes { Range, Width }
 import ./refusal { Refusal }
 
 // Offsets in the section. The standard's octet numbers are one higher.
@@ -59,6 +59,38 @@ pub fn Packing.number(self, code: u64) -> F64 {
 }
 
 pub fn Packing.is_float(self) -> Bool { @encoding is :float32 | :float64 }
+
+// Returns the code of the highest number, which for a float is infinity.
+fn Packing.highest(self) -> u64 {
+  match @encoding {
+    :scaled(_) => if @width == 0 { 0 } else { ~u64(0) >> (64 - @width) }
+    :float32 => 0x7f80_0000
+    :float64 => 0x7ff0_0000_0000_0000
+  }
+}
+
+// Returns the codes that aren't NaNs, or none if no code can be one.
+pub fn Packing.numbers(self) -> Range? {
+  // Without its sign, a NaN is above infinity.
+  if @is_float() {
+    Range { mask: ~(u64(1) << (@width - 1)), low: 0, span: @highest() }
+  } else {
+    none
+  }
+}
+
+// Returns the codes whose numbers are at least some positive one, if there are any. They're a
+// range, since the numbers rise with the codes up to the highest.
+pub fn Packing.at_least(self, least: F64) -> Range? {
+  if not (@number(@highest()) >= least) { return none }
+  var low = u64(0), high = @highest()
+  while low < high {
+    middle = low + (high - low) / 2
+    if @number(middle) >= least { high = middle } else { low = middle + 1 }
+  }
+
+  Range { low, span: @highest() - low }
+}
 
 // Returns a section that packs another number of values in the same way.
 pub fn with_count(section: [u8], count: u32) -> List<u8> {

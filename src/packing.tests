@@ -1,3 +1,4 @@
+import ./codes { Code }
 import ./samples { section }
 
 fn packing(template: [u8]) -> Packing { Packing.read(section(5, concat([[0, 0, 0, 9], template]))) }
@@ -14,4 +15,12 @@ test "other packings are refused" {
   expect packing([0, 4, 3]) fails :unsupported(_)
   expect packing([0, 0, 0, 0, 0, 0, 0, 0, 0, 0, 60, 0]) fails :unsupported("packing in 60 bits")
   expect packing([0, 0, 0]) fails :damaged(_)
+}
+
+test "the codes of at least a half are a range, whatever the scale" (scale: [u8; 8], code: u32) {
+  is_float = scale[7] % 4 == 0
+  tail: List<u8> = if is_float { [4, 1] } else { concat([[0], scale, [32]]) }
+  packing = Packing.read(concat([[u8(0); 10], tail]))
+  expect (packing.at_least(0.5) is some(range) and code.is_in(range))
+    == (packing.number(code) >= 0.5)
 }

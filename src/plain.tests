@@ -103,7 +103,7 @@ pub fn align(message: [u8], mask: Mask, region: Region) -> Aligned {
     fail Refusal.wrong_orientation(explain(found, placement.top, mask.lattice))
   }
 
-  if (layout.edge_conflict(codes.map(code => code else 0)) else layout.edge_conflict(codes))
+  if (layout.edge_conflict(i => codes[i] else 0) else layout.edge_conflict(i => codes[i]))
       is some(row) {
     fail Refusal.edge_conflict(mask.lattice.latitude(placement.top + row))
   }

@@ -1,6 +1,6 @@
 // A map of flags, with 64 in a word. Its rows run from north to south, each from west to east.
 import ./flags { Flags, first_bits }
-import ./layout { Count, Layout }
+import ./layout { Count, Layout, Window }
 
 // Each row is a whole number of words, with its first flag in the top bit and zeros after its last.
 pub type Plane { pub readonly rows: Count, pub readonly columns: Count, words: List<u64> }
@@ -28,6 +28,24 @@ pub simd fn Plane.of(stored: Flags, layout: Layout) -> Plane {
   }
 
   plane
+}
+
+// Returns a field's flags in a window of the map.
+pub fn Plane.of_window(stored: Flags, layout: Layout, window: Window) -> Plane {
+  whole = Plane.of(stored, layout)
+  left = (window.left - layout.west_column()).floor_mod(layout.columns)
+  var part = Plane.new(window.rows, window.columns)
+  for index in 0..window.rows {
+    row = whole.row(window.top + index)
+    var column = left
+    for i, edit word in part.row(index) {
+      if column >= layout.columns { column -= layout.columns }
+      word = whole.ring_word(row, column, min(window.columns - 64 * i, 64))
+      column += 64
+    }
+  }
+
+  part
 }
 
 // Gathers 64 columns at a time, each from north to south, and transposes them a square at a time.
@@ -102,18 +120,6 @@ pub inline fn count_ones(words: [u64]) -> Int {
 }
 
 // Calls `visit` with the start and end of each run of ones.
-pub inline fn each_run(row: [u64], visit: fn(Int, Int)) {
-  var start = 0, before = u64(0)
-  for i, word in row {
-    var changes = word ^ (word >> 1 | before <<% 63)
-    while changes != 0 {
-      bit = changes.leading_zeros()
-      if (word <<% bit) >> 63 == 1 { start = 64 * i + bit } else { visit(start, 64 * i + bit) }
-      changes ^= u64(1) << (63 - bit)
-    }
-
-    before = word
-  }
-
-  if (before & 1) == 1 { visit(start, 64 * row.size) }
+pub inline fn each_run<E>(row: [u64], visit: fn(Int, Int) fails E) {
+  flags.each_run_in(row.size, i => row[i], visit)
 }

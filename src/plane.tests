@@ -1,5 +1,6 @@
 import sim
 import ./any
+import ./plain
 
 fn flag_at(words: [u64], at: Int) -> Bool { ((words[at / 64] >> (63 - at % 64)) & 1) == 1 }
 
@@ -14,6 +15,14 @@ test "a plane has each flag at its own place, and zeros after each row" (_run: u
         == (at < map.columns and choices[stored_as.position(row, column)])
     }
   }
+}
+
+test "a window's plane has just its flags" (_run: u16) {
+  stored_as = any.grid_layout()
+  (choices, window) = (any.choices(stored_as.stored_size()), any.window(stored_as))
+  wanted = any.flags_of(plain.to_map(choices, stored_as, window))
+  expect Plane.of_window(any.flags_of(choices), stored_as, window)
+    == Plane.of(wanted, Layout { rows: window.rows, columns: window.columns })
 }
 
 test "a row's words go round the world, and its runs cover its flags" (size: u8) {

@@ -61,50 +61,6 @@ fn without_gaps<T: Code>(codes: [T], present: [u8]) -> List<T> {
   kept
 }
 
-// Returns a row of the map in which the copies of a repeated edge differ, if only by a gap.
-pub fn Values.edge_conflict<T: Code>(self, layout: Layout) -> Int? {
-  layout.edge_conflict(@codes) else layout.edge_conflict(try @present)
-}
-
-// Returns a flag for each point, which is 1 unless it's a gap or a NaN. It's none if the field has
-// no way to mark either.
-pub simd fn Values.footprint<T: Code>(self) -> List<u8>? {
-  if not @packing.is_float() { return @present }
-
-  // Without its sign, a NaN is above infinity.
-  shift = 65 - @packing.width
-  infinity: u64 = if @packing.width == 32 { 0xff00_0000_0000_0000 } else { 0xffe0_0000_0000_0000 }
-  @flags_where(code => (code.word() <<% shift) <= infinity)
-}
-
-// The same, for a field that fills the sea with one number, such as 0 or 9999.
-pub simd fn Values.footprint_without_filler<T: Code>(self) -> List<u8> {
-  filler = majority(@codes)
-  @flags_where(code => code != filler)
-}
-
-// Returns a flag for each point, which is 1 if it has a value that passes the test.
-pub inline fn Values.flags_where<T: Code>(self, passes: fn(T) -> Bool) -> List<u8> {
-  var flags = @codes.map(code => u8(Int(passes(code))))
-  if @present is some(present) {
-    for i, flag in present { flags[i] &= flag }
-  }
-
-  flags
-}
-
-// Returns the code that over half of the points have, as the sea's does, or any code if none does.
-// This is Boyer and Moore's vote.
-fn majority<T: Code>(codes: [T]) -> T {
-  var leader = codes[0], lead = 0
-  for code in codes {
-    if lead == 0 { leader = code }
-    lead += if code == leader { 1 } else { -1 }
-  }
-
-  leader
-}
-
 pub fn Values.to_map<T: Code>(self, layout: Layout, window: Window) -> Values<T> {
   Values {
     packing: @packing,
