@@ -1,66 +1,110 @@
 // Takes one field from a file's orientation to the common one.
 import ./angles
-import ./bits { Code }
+import ./arrange
 import ./coast { Contradiction, Verdict }
+import ./codes
 import ./footprint
 import ./grib { Field }
 import ./grid { Grid, Placement }
 import ./lattice { Lattice }
 import ./layout { Window }
 import ./mask { Mask }
-import ./output
-import ./packing { Packing }
+import ./output { BlockSize, Writer }
+import ./packing
 import ./refusal { Refusal }
 import ./region { Region }
 import ./stored { Stored }
-import ./values
 
 // GRIB's discipline for soil, vegetation and the like (code table 0.0).
 const land_surface_products = 2
 
 pub data Aligned {
-  message: List<u8>,   // The field's points in the region.
+  size: Size,          // Of the message that was written.
   is_confirmed: Bool,  // It has coastlines, and they agree with its description.
 }
 
-pub fn align(field: Field, mask: Mask, region: Region) -> Aligned {
-  match Packing.read(field.representation.read()).width {
-    0..=16 => align_as<u16>(field, mask, region)
-    17..=32 => align_as<u32>(field, mask, region)
-    else => align_as<u64>(field, mask, region)
-  }
-}
-
-fn align_as<T: Code>(field: Field, mask: Mask, region: Region) -> Aligned {
+// Writes a message with the field's points in the region, at offset `at` of the output. It writes
+// nothing for a field that it refuses.
+pub fn align(field: Field, mask: Mask, region: Region, at: Size, block_size: BlockSize) -> Aligned {
   section = field.grid.read()
   described = grid.read(section) catch Refusal(refusal) {
     // A description that contradicts itself is never used, but the coastlines may say what's wrong.
-    if grid.read_by_corners(section) is some(guess) { _ = read_checked(field, guess, mask) }
+    if grid.read_by_corners(section) is some(guess) {
+      _ = read_checked(field, guess, mask, block_size)
+    }
+
     fail refusal
   }
 
   // A wrong description can also make the edges differ, so the coastlines are checked first.
-  Checked { stored, placement, is_confirmed } = read_checked(field, described, mask)
+  Checked { stored, placement, is_confirmed } = read_checked(field, described, mask, block_size)
   if stored.edge_conflict(placement.layout) is some(row) {
     fail Refusal.edge_conflict(mask.lattice.latitude(placement.top + row))
   }
 
-  wanted = mask.lattice.window(region) else fail Refusal.outside_region
-  window = covered_part(wanted, placement) else fail Refusal.outside_region
-  description = grid.describe(section, mask.lattice, window)
-  aligned = values.read<T>(field, stored.points)
-    .to_map(placement.layout, Window { ..window, top: window.top - placement.top })
-  Aligned { message: aligned.message(field, description), is_confirmed }
+  Cutout { on_mask, on_field, count, bitmap_size, packed_size, size } =
+    plan_cutout(field, stored, placement, mask.lattice, region)
+  var out = Writer.new(at, block_size)
+  out.add(grib.header(field.discipline, size))
+  out.add(field.identification.read())
+  out.add(field.local_use.read())
+  out.add(grid.describe(section, mask.lattice, on_mask))
+  out.add(field.product.read())
+  out.add(packing.with_count(field.representation.read(), u32(count)))
+  out.add(grib.bitmap_header(bitmap_size))
+  if stored.present is some(present) {
+    arrange.add_bitmap(present, placement.layout, on_field, edit out)
+  }
+
+  out.add(grib.data_header(packed_size))
+  arrange.add_values(stored, placement.layout, on_field, block_size, edit out)
+  out.add(grib.end_mark)
+  out.finish()
+  Aligned { size, is_confirmed }
+}
+
+// The part of a field that's written, and the sizes of its message.
+data Cutout {
+  on_mask: Window,
+  on_field: Window,  // The same points, with rows counted from the field's first.
+  count: Size,
+  bitmap_size: Size?,
+  packed_size: Size,
+  size: Size,
+}
+
+fn plan_cutout(
+  field: Field,
+  stored: Stored,
+  placement: Placement,
+  lattice: Lattice,
+  region: Region,
+) -> Cutout {
+  wanted = lattice.window(region) else fail Refusal.outside_region
+  on_mask = covered_part(wanted, placement) else fail Refusal.outside_region
+  on_field = Window { ..on_mask, top: on_mask.top - placement.top }
+  count = arrange.count_values(stored, placement.layout, on_field)
+  bitmap_size = field.bitmap.map(_ => codes.packed_size(on_mask.rows * on_mask.columns, 1))
+  packed_size = codes.packed_size(count, stored.packing.width)
+  sections = [
+    field.identification,
+    field.local_use,
+    field.grid,
+    field.product,
+    field.representation,
+  ]
+  size = grib.size_with(sections.sum(section => section.size), bitmap_size, packed_size)
+  Cutout { on_mask, on_field, count, bitmap_size, packed_size, size }
 }
 
 data Checked { stored: Stored, placement: Placement, is_confirmed: Bool }
 
 // Fails unless the field has the mask's points, and no coastline against its description.
-fn read_checked(field: Field, described: Grid, mask: Mask) -> Checked {
-  // This comes first, so that no field that's larger than the mask is unpacked.
+fn read_checked(field: Field, described: Grid, mask: Mask, block_size: BlockSize) -> Checked {
+  // This comes first, so that no field that's larger than the mask is read.
   placement = described.place_on(mask.lattice)
   stored = Stored.read(field, placement.layout.stored_size())
-  verdict = judge(stored, field.discipline == land_surface_products, placement, mask)
+  verdict = judge(stored, field.discipline == land_surface_products, placement, mask, block_size)
   if verdict is :contradicts(found) {
     fail Refusal.wrong_orientation(explain(found, placement.top, mask.lattice))
   }
@@ -68,14 +112,15 @@ fn read_checked(field: Field, described: Grid, mask: Mask) -> Checked {
   Checked { stored, placement, is_confirmed: verdict is :agrees }
 }
 
-fn judge(stored: Stored, is_land_product: Bool, placement: Placement, mask: Mask) -> Verdict {
+fn judge(
+  stored: Stored,
+  is_land_product: Bool,
+  placement: Placement,
+  mask: Mask,
+  block_size: BlockSize,
+) -> Verdict {
   verdict: Verdict = if stored.packing.numbers() is some(numbers) {
-    coast.judge(
-      footprint.where_in(stored, numbers, output.block_size),
-      placement,
-      mask,
-      is_land_product,
-    )
+    coast.judge(footprint.where_in(stored, numbers, block_size), placement, mask, is_land_product)
   } else if stored.present is some(present) {
     coast.judge(present, placement, mask, is_land_product)
   } else {
@@ -84,7 +129,7 @@ fn judge(stored: Stored, is_land_product: Bool, placement: Placement, mask: Mask
 
   // In other fields, such as rain, a common value says nothing about the sea.
   if verdict is not :no_coastline or not is_land_product { return verdict }
-  coast.judge(footprint.without_filler(stored, output.block_size), placement, mask, is_land_product)
+  coast.judge(footprint.without_filler(stored, block_size), placement, mask, is_land_product)
 }
 
 // Names the better orientation as a GRIB description would: by its first point and scanning mode.

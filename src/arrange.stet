@@ -1,127 +1,219 @@
 // Moves values from a file's order into the map's: rows from the north, each from west to east.
 //
 // Each value is moved straight to its place, so a roll, a flip and a cutout together take one pass.
-import ./layout { Count, Layout, Window }
+// A row that runs the right way isn't even unpacked, but is copied as a stretch of bits.
+import ./codes { Code, Packer, lanes, packed_size }
+import ./flags { Flags }
+import ./input { Reader, slack }
+import ./layout { Count, Index, Layout, Window }
+import ./output { BlockSize, Writer }
+import ./plane { Plane }
+import ./stored { Stored }
 
 // The side of the square that's transposed in vector registers.
 const tile_side = 16
 
-// How many columns are transposed together. Even with bytes, they fill a cache line of each row.
-const strip_columns = 64
+// How many columns are transposed together.
+const strip_columns = 128
 
-pub fn to_map<T: Plain>(stored: [T], layout: Layout, window: Window) -> List<T> {
-  require stored.size == layout.stored_size(), layout.contains(window)
-  tested claim same as plain_to_map
+// A field that's stored by columns is turned in bands of rows, and its input is gone through once
+// for each. A band has up to this many blocks, unless that would take too many bands.
+const band_blocks = 16
+const max_bands = 8
 
-  if layout.scan.by_columns {
-    from_columns(stored, layout, window)
-  } else {
-    from_rows(stored, layout, window)
-  }
-}
+// Skipping this many bytes of each line saves more than a read for each line costs.
+const min_skipped_bytes = 4096
 
-fn plain_to_map<T: Plain>(stored: [T], layout: Layout, window: Window) -> List<T> {
-  require stored.size == layout.stored_size(), layout.contains(window)
-
-  var map = List<T>()
-  for row in window.top..window.top + window.rows {
+// Returns how many values a window has.
+pub fn count_values(values: Stored, stored_as: Layout, window: Window) -> Int {
+  present = values.present else return window.rows * window.columns
+  var count = 0
+  if stored_as.scan.by_columns {
     for column in window.left..window.left + window.columns {
-      map.push(stored[layout.position(row, column % layout.columns)])
+      part = stored_as.column_stretch(column % stored_as.columns, window.top, window.rows)
+      count += present.count(part.start, part.end)
+    }
+  } else {
+    for row in window.top..window.top + window.rows {
+      for part in stored_as.row_stretches(row, window) {
+        count += present.count(part.start, part.end)
+      }
     }
   }
 
-  map
+  count
 }
 
-fn from_rows<T: Plain>(stored: [T], layout: Layout, window: Window) -> List<T> {
-  line_size = layout.stored_columns()
-  left = layout.stored_column(window.left)
+pub fn add_bitmap(present: Flags, stored_as: Layout, window: Window, edit out: Writer) {
+  require present.size == stored_as.stored_size(), stored_as.contains(window)
 
-  var map = List<T>()
-  map.reserve(window.rows * window.columns)
+  map = Plane.of_window(present, stored_as, window)
+  var bytes = List.filled(window.columns.ceil_div(8) + slack + 8, u8(0))
+  for row in 0..window.rows {
+    for i, word in map.row(row) { bytes.store_be64(8 * i, word) }
+    out.add_bits(bytes, 0, window.columns)
+  }
+}
+
+pub fn add_values(
+  values: Stored,
+  stored_as: Layout,
+  window: Window,
+  block_size: BlockSize,
+  edit out: Writer,
+) {
+  require values.points == stored_as.stored_size(), stored_as.contains(window)
+
+  match (values.packing.width, stored_as.scan.by_columns) {
+    (0, _) => {}
+    (1..=32, false) => add_rows<u32>(values, stored_as, window, block_size, edit out)
+    (1..=32, true) => add_columns<u32>(values, stored_as, window, block_size, edit out)
+    (_, false) => add_rows<u64>(values, stored_as, window, block_size, edit out)
+    (_, true) => add_columns<u64>(values, stored_as, window, block_size, edit out)
+  }
+}
+
+// Whether to read just the part of each line that's wanted, given how many points aren't.
+fn is_worth_skipping(values: Stored, points: Index) -> Bool {
+  packed_size(
+    Int(u64(points) * u64(values.packing.count) / u64(values.points)),
+    values.packing.width,
+  ) >= min_skipped_bytes
+}
+
+fn add_rows<T: Code>(
+  values: Stored,
+  stored_as: Layout,
+  window: Window,
+  block_size: BlockSize,
+  edit out: Writer,
+) {
+  width = values.packing.width
+  skips = is_worth_skipping(values, stored_as.columns - window.columns)
+  var reader = values.reader(if skips { 0 } else { block_size })
+  var reverser: Reverser<T>? = none
   for row in window.top..window.top + window.rows {
-    line = layout.stored_row(row)
-    is_backward = layout.is_backward(line)
+    // A roll takes the end of a row before its start, which would make the reader turn round.
+    if not skips {
+      start = stored_as.ring_start(stored_as.stored_row(row))
+      (first, end) = (values.rank(start), values.rank(start + stored_as.columns))
+      values.with_values(edit reader, first, end, (_, _) => {})
+    }
 
-    // A repeated column is left out. In a line that runs backward, it comes first.
-    start = line * line_size + Int(is_backward and layout.repeats_edge)
-    ring = stored[start..start + layout.columns]
-    first = if is_backward { layout.columns - 1 - left } else { left }
-    if is_backward == layout.scan.westward {
-      add_rotated(ring, first, window.columns, edit map)
-    } else {
-      add_rotated_backward(ring, first, window.columns, edit map)
+    for part in stored_as.row_stretches(row, window) {
+      (first, end) = (values.rank(part.start), values.rank(part.end))
+      if first == end { continue }
+      values.with_values(edit reader, first, end, (bytes, bit) => {
+        if part.is_reversed {
+          if reverser is none { reverser = Reverser<T>.new(window.columns, width) }
+          if edit reverser is some(ready) { ready.add(bytes, bit, end - first, edit out) }
+        } else {
+          out.add_bits(bytes, bit, (end - first) * width)
+        }
+      })
     }
   }
-
-  map
 }
 
-// Adds `count` items of a ring, starting with the one at `first`.
-fn add_rotated<T: Plain>(ring: [T], first: Int, count: Int, edit out: List<T>) {
-  before_seam = min(count, ring.size - first)
-  out.extend(ring[first..first + before_seam])
-  out.extend(ring[..count - before_seam])
+// Room to turn some packed values round.
+type Reverser<T> {
+  width: codes.Width,
+  packer: Packer,
+  forward: List<T>,
+  backward: List<T>,
+  packed: List<u8>,
 }
 
-// The same, going round the ring the other way.
-fn add_rotated_backward<T: Plain>(ring: [T], first: Int, count: Int, edit out: List<T>) {
-  before_seam = min(count, first + 1)
-  add_reversed(ring[first + 1 - before_seam..first + 1], edit out)
-  add_reversed(ring.last_items(count - before_seam), edit out)
+fn Reverser.new<T: Code>(most: Count, width: codes.Width) -> Reverser<T> {
+  slots = List.filled(most.round_up(lanes), T.from_word(0))
+  packed = List.filled(packed_size(slots.size, width) + slack, u8(0))
+  Reverser { width, packer: Packer.new(width), forward: slots, backward: slots, packed }
 }
 
-simd fn add_reversed<T: Plain>(items: [T], edit out: List<T>) {
-  for i in 0..items.size { out.push(items[items.size - 1 - i]) }
+fn Reverser.add<T: Code>(edit self, bytes: [u8], start: Size, count: Size, edit out: Writer) {
+  T.unpack(bytes, start, count, @width, edit @forward)
+  codes.copy_reversed(@forward[..count], edit @backward[..count])
+  T.pack(@backward[..count.round_up(lanes)], @packer, edit @packed)
+  out.add_bits(@packed, 0, count * @width)
 }
 
-// Gathers a strip of columns at a time, each from north to south, and transposes it while it's
-// still in the cache.
-fn from_columns<T: Plain>(stored: [T], layout: Layout, window: Window) -> List<T> {
-  var map = List.filled(window.rows * window.columns, stored[0])
-  var strip = List<T>()
-  for left in 0..window.columns by strip_columns {
-    strip.clear()
-    for column in left..min(left + strip_columns, window.columns) {
-      line = layout.stored_column((window.left + column) % layout.columns)
-      if layout.is_backward(line) == layout.scan.northward {
-        start = line * layout.rows + window.top
-        strip.extend(stored[start..start + window.rows])
+// Packs each band with a slot for every point, and leaves out the gaps as its rows are written.
+fn add_columns<T: Code>(
+  values: Stored,
+  stored_as: Layout,
+  window: Window,
+  block_size: BlockSize,
+  edit out: Writer,
+) {
+  width = values.packing.width
+  row_size = packed_size(window.columns.round_up(tile_side), width) + slack
+  bands = min((window.rows * row_size).ceil_div(band_blocks * block_size), max_bands)
+  band_rows = window.rows.ceil_div(bands)
+  skips = is_worth_skipping(values, stored_as.rows - band_rows)
+  var reader = values.reader(if skips { 0 } else { block_size })
+  var band = List.filled(band_rows * row_size, u8(0))
+  present = values.present.map(flags => Plane.of_window(flags, stored_as, window))
+  for top in 0..window.rows by band_rows {
+    part = Window { ..window, top: window.top + top, rows: min(band_rows, window.rows - top) }
+    fill_band<T>(values, stored_as, part, edit reader, edit band, row_size)
+    for row in 0..part.rows {
+      bytes = band.chunk(row, row_size)
+      if present is some(map) {
+        plane.each_run(map.row(top + row), (start, end) => {
+          out.add_bits(bytes, start * width, (end - start) * width)
+        })
       } else {
-        end = (line + 1) * layout.rows - window.top
-        add_reversed(stored[end - window.rows..end], edit strip)
+        out.add_bits(bytes, 0, window.columns * width)
+      }
+    }
+  }
+}
+
+// Unpacks a strip of columns at a time, each from north to south, and transposes it while it's
+// still in the cache.
+fn fill_band<T: Code>(
+  values: Stored,
+  stored_as: Layout,
+  band: Window,
+  edit reader: Reader,
+  edit packed: [u8],
+  row_size: Size,
+) {
+  width = values.packing.width
+  packer = Packer.new(width)
+  height = band.rows.round_up(tile_side) + tile_side
+  most_columns = min(strip_columns, band.columns.round_up(tile_side))
+  var strip = List.filled(most_columns * height, T.from_word(0))
+  var backward = List.filled(height, T.from_word(0))
+  var turned = List.filled(tile_side * most_columns, T.from_word(0))
+  for left in 0..band.columns by strip_columns {
+    columns = min(strip_columns, band.columns - left)
+    for i in 0..columns {
+      part =
+        stored_as.column_stretch((band.left + left + i) % stored_as.columns, band.top, band.rows)
+      if part.is_reversed {
+        values.unpack(edit reader, part.start, part.end, edit backward)
+        codes.copy_reversed(backward[..band.rows], edit strip.chunk(i, height)[..band.rows])
+      } else {
+        values.unpack(edit reader, part.start, part.end, edit strip.chunk(i, height))
       }
     }
 
-    transpose(strip, window.rows, edit map[left..], window.columns)
+    tiled = columns.round_up(tile_side)
+    for top in 0..band.rows by tile_side {
+      transpose(strip[top..], height, edit turned, tiled)
+      for row in top..min(top + tile_side, band.rows) {
+        at = row * row_size + left * width / 8
+        T.pack(turned.chunk(row - top, tiled), packer, edit packed[at..])
+      }
+    }
   }
-
-  map
 }
 
-// Writes each line of `lines` as a column of `out`, whose rows are `stride` items apart.
-simd fn transpose<T: Plain>(lines: [T], line_size: Count, edit out: [T], stride: Count) {
-  line_count = lines.size / line_size
-  if line_count < tile_side or line_size < tile_side {
-    for step in 0..line_size {
-      for line in 0..line_count { out[step * stride + line] = lines[line * line_size + step] }
-    }
-
-    return
-  }
-
-  // The last tile in each direction overlaps the one before it, so that every tile is whole.
-  for next_step in 0..line_size by tile_side {
-    step = min(next_step, line_size - tile_side)
-    for next_line in 0..line_count by tile_side {
-      line = min(next_line, line_count - tile_side)
-      transpose_tile(
-        lines[line * line_size + step..],
-        line_size,
-        edit out[step * stride + line..],
-        stride,
-      )
-    }
+// Writes the first `tile_side` items of some lines as the columns of `out`.
+simd fn transpose<T: Plain>(lines: [T], line_size: Count, edit out: [T], line_count: Count) {
+  for line in 0..line_count by tile_side {
+    transpose_tile(lines[line * line_size..], line_size, edit out[line..], line_count)
   }
 }
 

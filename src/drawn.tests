@@ -1,12 +1,11 @@
 // Draws masks and fields of many sizes, and compares what becomes of them with the plain version.
 import random
 import sim
-import ./align { Aligned }
 import ./layout { Layout, Scan }
 import ./plain
 import ./refusal { Refusal }
 import ./region { Region }
-import ./memory
+import ./memory { Aligned }
 import ./samples { Header, Sample }
 
 // A mask whose rows are a degree apart from 90N, and whose first column is at Greenwich.
@@ -155,6 +154,7 @@ test "every output and every report is the plain version's" (seed: u32) {
   var rng = random.new(seed)
   world = any_world()
   (mask, field, area) = (world.mask(), world.any_field(edit rng), world.any_region())
-  expect outcome(() => memory.aligned(field, memory.read_mask(mask), area))
-    == outcome(() => plain.align(field, plain.Mask.read(mask), area))
+  expect outcome(() => memory.aligned(field, memory.read_mask(mask), area, sim.one_of([
+    1, 50, 4096,
+  ]))) == outcome(() => plain.align(field, plain.Mask.read(mask), area))
 }

@@ -178,3 +178,40 @@ pub fn Layout.whole_map(self) -> Window {
 pub fn Layout.contains(self, window: Window) -> Bool {
   window.top + window.rows <= @rows and window.left < @columns and window.columns <= @columns
 }
+
+// The positions from `start` up to `end`, which the map may have in the opposite order.
+pub data Stretch { start: Index, end: Index, is_reversed: Bool }
+
+// In a file that goes by rows, returns a row's points in a window, from west to east. The second
+// stretch has those beyond the file's seam, if there are any.
+pub fn Layout.row_stretches(self, row: Int, window: Window) -> [Stretch; 2] {
+  require not @scan.by_columns, 0 <= row < @rows, @contains(window)
+
+  line = @stored_row(row)
+  (start, left) = (@ring_start(line), @stored_column(window.left))
+  first = start + if @is_backward(line) { @columns - 1 - left } else { left }
+  end = start + @columns
+  if @is_backward(line) == @scan.westward {
+    before_seam = min(window.columns, end - first)
+    [
+      Stretch { start: first, end: first + before_seam, is_reversed: false },
+      Stretch { start, end: start + window.columns - before_seam, is_reversed: false },
+    ]
+  } else {
+    before_seam = min(window.columns, first + 1 - start)
+    [
+      Stretch { start: first + 1 - before_seam, end: first + 1, is_reversed: true },
+      Stretch { start: end - (window.columns - before_seam), end, is_reversed: true },
+    ]
+  }
+}
+
+// In a file that goes by columns, returns a column's points in some rows, from north to south.
+pub fn Layout.column_stretch(self, column: Int, top: Index, rows: Count) -> Stretch {
+  require @scan.by_columns, 0 <= column < @columns, top + rows <= @rows
+
+  line = @stored_column(column)
+  is_reversed = @is_backward(line) != @scan.northward
+  start = line * @rows + if is_reversed { @rows - top - rows } else { top }
+  Stretch { start, end: start + rows, is_reversed }
+}

@@ -1,5 +1,6 @@
 // gridalign --mask FILE --out FOLDER [--region N,W,S,E] GRID...
 import cli
+import file_changes { SaveOptions }
 import io
 import printf
 import system
@@ -7,6 +8,7 @@ import ./align { align }
 import ./input { InMemory, Input, OpenInput }
 import ./mask { Mask }
 import ./messages { Messages }
+import ./output { OpenOutput, Output }
 import ./refusal { Refusal }
 import ./region { Region, world }
 
@@ -73,7 +75,7 @@ fn check_outputs(options: Options) {
   for file in options.grids {
     name = file_name(file)
     if names.has(name) { fail OutputClash.same_name(name) }
-    if identity("{options.out.path()}/{name}") is some(output) and inputs.has(output) {
+    if identity("{options.out.path()}/{name}") is some(found) and inputs.has(found) {
       fail OutputClash.replaces_input(name)
     }
 
@@ -82,15 +84,15 @@ fn check_outputs(options: Options) {
 }
 
 // Aligns a message at a time, so that a file needn't fit in memory. Returns a summary.
-fn align_fields(file: io.File, mask: Mask, region: Region, add: fn([u8]) fails io.Error) -> Text {
+fn align_fields(file: io.File, mask: Mask, region: Region) -> Text {
   size = file.size()
-  var messages = Messages.new(size), fields = 0, confirmed = 0
+  var messages = Messages.new(size), written = 0, fields = 0, confirmed = 0
   {
     if size == 0 { fail Refusal.damaged("the file is empty") }
     while messages.next() is some(found) {
       for field in found {
-        aligned = align(field, mask, region)
-        add(aligned.message)
+        aligned = align(field, mask, region, written, output.block_size)
+        written += aligned.size
         confirmed += Int(aligned.is_confirmed)
         fields += 1
       }
@@ -103,7 +105,7 @@ fn align_fields(file: io.File, mask: Mask, region: Region, add: fn([u8]) fails i
 }
 
 // Writes the output only if every field can be aligned. Returns what happened, and the details.
-fn align_file(path: Path, output: Path, mask: Mask, region: Region) -> (Outcome, Text) {
+fn align_file(path: Path, folder: Path, name: Str, mask: Mask, region: Region) -> (Outcome, Text) {
   var summary = ""
   {
     file = io.open(path)
@@ -112,10 +114,14 @@ fn align_file(path: Path, output: Path, mask: Mask, region: Region) -> (Outcome,
       fail file.error(if kind is :folder { :is_folder } else { :not_file })
     }
 
-    io.save_with(output, add => {
-      with Input = OpenInput.of(file) {
-        summary = file.fail_if_changed(() => align_fields(file, mask, region, add))
+    out = io.Folder.open_to_edit(folder)
+    file_changes.with_uncommitted_file_in(out, name, SaveOptions { mode: 0o666 }, draft => {
+      with Input = OpenInput.of(file),
+          Output = OpenOutput { id: draft.file, name: out.name_of(name) } {
+        summary = file.fail_if_changed(() => align_fields(file, mask, region))
       }
+
+      draft.commit()
     })
   } catch e {
     return match e {
@@ -159,8 +165,8 @@ fn main() -> u8 {
 
   var exit_code = Outcome.written.exit_code
   for file in options.grids {
-    output: Path = "{options.out.path()}/{file_name(file)}"
-    (outcome, details) = align_file(file.path(), output, mask, options.region)
+    (outcome, details) =
+      align_file(file.path(), options.out.path(), file_name(file), mask, options.region)
     Console.print(printf.replace_control_chars("{file.text()}: {outcome.label}: {details}"))
     exit_code = max(exit_code, outcome.exit_code)
   }

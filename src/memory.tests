@@ -1,11 +1,11 @@
 // Runs the program's parts on bytes, in place of files.
 import io
-import ./align { Aligned, align }
+import ./align { align }
 import ./grib { Field }
 import ./input { Extent, InMemory, Input }
 import ./mask { Mask }
 import ./messages { Messages }
-import ./output { Output }
+import ./output { BlockSize, Output }
 import ./region { Region }
 
 pub data Collected { bytes: List<u8> = [] }
@@ -32,9 +32,17 @@ pub fn read_mask(message: [u8]) -> Mask {
   }
 }
 
-// Aligns one of a message's fields.
-pub fn aligned(message: [u8], land: Mask, area: Region, index: Int = 0) -> Aligned {
-  with Input = InMemory { bytes: message } {
-    align(fields(message)[index], land, area) catch io.Error(_) { panic("memory can't fail") }
+pub data Aligned { message: List<u8>, is_confirmed: Bool }
+
+// Aligns a message's first field. The blocks are small, so that even a small field takes several.
+pub fn aligned(message: [u8], land: Mask, area: Region, block_size: BlockSize = 50) -> Aligned {
+  var file = Collected {}
+  done = with Input = InMemory { bytes: message }, Output = edit file {
+    align(fields(message)[0], land, area, 0, block_size) catch io.Error(_) {
+      panic("memory can't fail")
+    }
   }
+
+  expect done.size == file.bytes.size
+  Aligned { message: file.bytes, is_confirmed: done.is_confirmed }
 }

@@ -1,6 +1,6 @@
 // A plain version of align.stet, which gives each point a slot and counts every orientation in
 // full.
-import ./align { Aligned, covered_part, explain }
+import ./align { covered_part, explain }
 import ./coast { Shore, Verdict, decide, surface_of }
 import ./grid { Grid, Placement }
 import ./lattice { Lattice }
@@ -8,7 +8,7 @@ import ./layout { Layout, Window, all_scans }
 import ./packing { Packing }
 import ./refusal { Refusal }
 import ./region { Region }
-import ./memory
+import ./memory { Aligned }
 import ./samples { plain_pack, section }
 import ./search { Fit }
 import ./trial { Surface }
