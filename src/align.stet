@@ -63,6 +63,18 @@ pub fn align(field: Field, mask: Mask, region: Region, at: Size, block_size: Blo
   Aligned { size, is_confirmed }
 }
 
+// Returns the size of what `align` would write, without checking coastlines or reading a value.
+pub fn output_size(field: Field, lattice: Lattice, region: Region) -> Size {
+  placement = grid.read(field.grid.read()).place_on(lattice)
+  plan_cutout(
+    field,
+    Stored.read(field, placement.layout.stored_size()),
+    placement,
+    lattice,
+    region,
+  ).size
+}
+
 // The part of a field that's written, and the sizes of its message.
 data Cutout {
   on_mask: Window,

@@ -1,16 +1,15 @@
 // gridalign --mask FILE --out FOLDER [--region N,W,S,E] GRID...
 import cli
-import file_changes { SaveOptions }
 import io
 import printf
 import system
-import ./align { align }
+import tasks
+import ./files { RejectedField, Summary, align_file }
 import ./input { InMemory, Input, OpenInput }
 import ./mask { Mask }
-import ./messages { Messages }
-import ./output { OpenOutput, Output }
 import ./refusal { Refusal }
 import ./region { Region, world }
+import ./workers { Jobs, Threads }
 
 // Rolls, flips and unwinds global GRIB2 grids, so that all run north to south and west to east.
 data Options {
@@ -43,8 +42,8 @@ fn outcome_of(refusal: Refusal) -> Outcome {
 
 const could_not_start: u8 = 2
 
-// Fields are numbered from 1, through the whole file.
-type RejectedField { number: Int, refusal: Refusal }
+// Files mostly wait for the disk, which works best with several to save.
+const max_open_files = 16
 
 type OutputClash = same_name(Text) | replaces_input(Text)
 
@@ -83,54 +82,50 @@ fn check_outputs(options: Options) {
   }
 }
 
-// Aligns a message at a time, so that a file needn't fit in memory. Returns a summary.
-fn align_fields(file: io.File, mask: Mask, region: Region) -> Text {
-  size = file.size()
-  var messages = Messages.new(size), written = 0, fields = 0, confirmed = 0
-  {
-    if size == 0 { fail Refusal.damaged("the file is empty") }
-    while messages.next() is some(found) {
-      for field in found {
-        aligned = align(field, mask, region, written, output.block_size)
-        written += aligned.size
-        confirmed += Int(aligned.is_confirmed)
-        fields += 1
-      }
-    }
-  } catch Refusal(refusal) {
-    fail RejectedField { number: fields + 1, refusal }
-  }
-
-  "{fields.with_noun("field", "fields")}, {confirmed} confirmed by coastlines"
-}
-
-// Writes the output only if every field can be aligned. Returns what happened, and the details.
-fn align_file(path: Path, folder: Path, name: Str, mask: Mask, region: Region) -> (Outcome, Text) {
-  var summary = ""
-  {
-    file = io.open(path)
-    kind = file.stat().kind
-    if kind is not :file {
-      fail file.error(if kind is :folder { :is_folder } else { :not_file })
-    }
-
-    out = io.Folder.open_to_edit(folder)
-    file_changes.with_uncommitted_file_in(out, name, SaveOptions { mode: 0o666 }, draft => {
-      with Input = OpenInput.of(file),
-          Output = OpenOutput { id: draft.file, name: out.name_of(name) } {
-        summary = file.fail_if_changed(() => align_fields(file, mask, region))
-      }
-
-      draft.commit()
-    })
-  } catch e {
+// Returns what happened to a file, and the details.
+fn try_file(number: Int, options: Options, mask: Mask) -> (Outcome, Text) {
+  file = options.grids[number]
+  Summary { fields, confirmed } = align_file(
+    number,
+    file.path(),
+    options.out.path(),
+    file_name(file),
+    mask.lattice,
+    options.region,
+  ) catch e {
     return match e {
       RejectedField(field) => (outcome_of(field.refusal), "field {field.number}: {field.refusal}")
       io.Error(error) => (:failed, error.unquoted())
     }
   }
 
-  (:written, summary)
+  (:written, "{fields.with_noun("field", "fields")}, {confirmed} confirmed by coastlines")
+}
+
+// Files end in any order, but their lines are printed in the command line's.
+type Lines { printed: Int = 0, early: Map<Int, Text> = Map() }
+
+shared port Report = Lines { add }
+
+fn Lines.add(edit self, number: Int, take line: Text) {
+  @early[number] = line
+  while @early.swap_remove(@printed) is some(next) {
+    Console.print(printf.replace_control_chars(next))
+    @printed += 1
+  }
+}
+
+// Returns the exit code.
+fn try_files(options: Options, mask: Mask) -> u8 {
+  exit_codes = with Report = Lines {} {
+    tasks.map_index(options.grids.size, max_tasks: max_open_files, number => {
+      (outcome, details) = try_file(number, options, mask)
+      Report.add(number, "{options.grids[number].text()}: {outcome.label}: {details}")
+      outcome.exit_code
+    })
+  }
+
+  exit_codes.max() else panic("there's a grid")
 }
 
 fn read_mask(path: Path) -> Mask {
@@ -163,13 +158,7 @@ fn main() -> u8 {
   io.make_folders(options.out.path()) catch e { return stop(e.unquoted()) }
   check_outputs(options) catch e { return stop("{e}") }
 
-  var exit_code = Outcome.written.exit_code
-  for file in options.grids {
-    (outcome, details) =
-      align_file(file.path(), options.out.path(), file_name(file), mask, options.region)
-    Console.print(printf.replace_control_chars("{file.text()}: {outcome.label}: {details}"))
-    exit_code = max(exit_code, outcome.exit_code)
+  with Jobs = workers.Board.new(), Threads = workers.new_crew() {
+    workers.with_workers(mask, options.region, () => try_files(options, mask))
   }
-
-  exit_code
 }

@@ -78,6 +78,41 @@ test "a file is held back whole if one field's coastlines contradict it" with sc
   })
 }
 
+test "many files and fields at once each keep their own order" with scenarios {
+  set_time_limit(120s)
+  with_tool(() => {
+    // There are more files than are open at once, and one has more fields than are posted at once.
+    counts = List.filled_by(18, i => if i == 0 { 33 } else { 1 + i % 3 })
+    (given, wanted) = (two_fields(twisted), two_fields(Order {}))
+    for i, count in counts { write_file("in/{i}", given.repeat(count)) }
+    names = List.filled_by(counts.size, i => "in/{i}")
+    lines = List.filled_by(counts.size, i => {
+      "in/{i}: written: {2 * counts[i]} fields, {counts[i]} confirmed by coastlines\n"
+    })
+
+    expect run_command("-m mask -o out -r 90,0,-90,360 {names.join(" ")}")
+      == CommandResult { stdout: lines.join("") }
+    for i, count in counts { expect read_file_bytes("out/{i}") == wanted.repeat(count) }
+  })
+}
+
+test "a file's first problem is the one reported, whichever is found first" with scenarios {
+  with_tool(() => {
+    mislabeled = Sample { ..Order { start: 90 }.sample(land_label), header: Order {}.header() }
+    coarse = Sample { codes: List.filled(84, some(u64(1))) }.message()
+    (good, held) = (two_fields(twisted), mislabeled.message())
+    write_file("in/b", good + held + good + coarse)
+    write_file("in/c", good + held + held[..100])
+    write_file("in/d", good + good + held[..100] + held)
+    lines = run_command("-m mask -o out in/b in/c in/d in/a").stdout.lines().map(line => copy line)
+    expect lines[0].starts_with("in/b: held back: field 3: ")
+    expect lines[1].starts_with("in/c: held back: field 3: ")
+    expect lines[2].starts_with("in/d: refused: field 5: it isn't valid GRIB2: ")
+    expect lines[3] == "in/a: written: 2 fields, 1 confirmed by coastlines"
+    for name in ["b", "c", "d"] { expect read_file_bytes("out/{name}") is none }
+  })
+}
+
 test "a file that's empty or cut short is refused" with scenarios {
   with_tool(() => {
     write_file("in/a", two_fields(twisted)[..each(0, 10, 500, 1300)])

@@ -1,6 +1,6 @@
 // Runs the program's parts on bytes, in place of files.
 import io
-import ./align { align }
+import ./align { align, output_size }
 import ./grib { Field }
 import ./input { Extent, InMemory, Input }
 import ./mask { Mask }
@@ -43,6 +43,10 @@ pub fn aligned(message: [u8], land: Mask, area: Region, block_size: BlockSize = 
     }
   }
 
-  expect done.size == file.bytes.size
+  reserved = with Input = InMemory { bytes: message } {
+    output_size(fields(message)[0], land.lattice, area) catch _ { panic("it was just aligned") }
+  }
+
+  expect done.size == file.bytes.size and done.size == reserved
   Aligned { message: file.bytes, is_confirmed: done.is_confirmed }
 }

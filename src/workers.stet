@@ -1,0 +1,136 @@
+// Aligns fields on every core. Each is written straight to its own place in its file's output.
+import cores
+import io
+import tasks
+import ./align { Aligned, align }
+import ./grib { Field }
+import ./input { Input, OpenInput }
+import ./mask { Mask }
+import ./output { OpenOutput, Output }
+import ./refusal { Refusal }
+import ./region { Region }
+
+// Files are numbered as the command line lists them, and fields from 0 through each file.
+pub data Job { file: Int, number: Int, field: Field, from: OpenInput, to: OpenOutput, at: Size }
+
+// A job is dropped if an earlier one of its file goes wrong before it starts.
+pub type JobEnd = written(Aligned) | refused(Refusal) | failed(io.Error) | dropped
+
+type FileJobs {
+  waiting: Deque<Job> = Deque(),
+  running: Int = 0,
+  ended: Map<Int, JobEnd> = Map(),
+  has_gone_wrong: Bool = false,
+}
+
+pub type Board { files: Map<Int, FileJobs> = Map(), is_closed: Bool = false }
+
+pub locked port Jobs = Board { post, next, end, collect, forget, close }
+pub locked port Threads = cores.Crew<Int>
+
+const job_posted = tasks.Notify.new()
+const job_ended = tasks.Notify.new()
+
+fn Board.post(edit self, take job: Job) -> Bool {
+  edit jobs = @files.get_or_insert(job.file, FileJobs {})
+  if jobs.has_gone_wrong { return false }
+  jobs.waiting.push_back(job)
+  job_posted.wake_one()
+  true
+}
+
+pub type Next = job(Job) | closed
+
+// The system lets only one core write to a file at a time, so the cores are spread over the files.
+fn Board.next(edit self) -> Next? {
+  choices = @files.filter_map((file, jobs) => if jobs.waiting.size > 0 {
+    (jobs.running, file)
+  } else {
+    none
+  })
+
+  (_, file) = choices.min() else return if @is_closed { :closed } else { none }
+  edit jobs = try @files.get(file)
+  jobs.running += 1
+  :job(try jobs.waiting.pop_front())
+}
+
+fn Board.end(edit self, file: Int, number: Int, take end: JobEnd) {
+  edit jobs = @files.get(file) else panic("a file isn't forgotten while it has jobs")
+  if end is not :written(_) {
+    jobs.has_gone_wrong = true
+    while jobs.waiting.pop_front() is some(job) { jobs.ended[job.number] = :dropped }
+  }
+
+  jobs.running -= 1
+  jobs.ended[number] = end
+  job_ended.derive(file).wake_all()
+}
+
+fn Board.collect(edit self, file: Int, number: Int) -> JobEnd? {
+  edit jobs = try @files.get(file)
+  jobs.ended.swap_remove(number)
+}
+
+fn Board.forget(edit self, file: Int) { _ = @files.swap_remove(file) }
+
+fn Board.close(edit self) {
+  @is_closed = true
+  job_posted.wake_all()
+}
+
+// More than this would only wait for the disk, and each takes memory.
+const max_threads = 16
+
+pub fn Board.new() -> Board { Board {} }
+
+pub fn new_crew() -> cores.Crew<Int> { cores.Crew<Int>.new(min(cores.count(), max_threads)) }
+
+// Runs `body`, which may post jobs, and has to collect them all.
+pub fn with_workers(mask: Mask, region: Region, body: concurrent fn() -> u8) -> u8 {
+  cores.with_threads(
+    Threads,
+    () => {
+      result = body()
+      Jobs.close()
+      result
+    },
+    _ => work(mask, region),
+  )
+}
+
+fn work(mask: Mask, region: Region) {
+  while job_posted.wait_for_item(() => Jobs.next()) is :ok(:job(job)) {
+    Jobs.end(job.file, job.number, run(job, mask, region))
+  }
+}
+
+fn run(job: Job, mask: Mask, region: Region) -> JobEnd {
+  with Input = job.from, Output = job.to {
+    :written(align(job.field, mask, region, job.at, output.block_size) catch e {
+      return match e {
+        Refusal(refusal) => :refused(refusal)
+        io.Error(error) => :failed(error)
+      }
+    })
+  }
+}
+
+// Returns false, and posts nothing, if one of the file's jobs has gone wrong.
+pub fn post(take job: Job) -> Bool {
+  // A thread is started with each job until there's one for each core, and stays to the end.
+  _ = Threads.start(0)
+  Jobs.post(job)
+}
+
+// Returns how a job ended, or none if it hasn't yet. That's only told once.
+pub fn try_collect(file: Int, number: Int) -> JobEnd? { Jobs.collect(file, number) }
+
+pub fn collect(file: Int, number: Int) -> JobEnd {
+  :ok(end) = job_ended.derive(file).wait_for_item(() => Jobs.collect(file, number))
+    else panic("nothing cancels a file")
+  end
+}
+
+// Call this once all of a file's jobs have been collected.
+pub fn forget(file: Int) { Jobs.forget(file) }
