@@ -2,6 +2,7 @@
 //
 // Each value is moved straight to its place, so a roll, a flip and a cutout together take one pass.
 // A row that runs the right way isn't even unpacked, but is copied as a stretch of bits.
+import cpu/simd512
 import ./codes { Code, Packer, lanes, packed_size }
 import ./flags { Flags }
 import ./input { Reader, slack }
@@ -18,15 +19,18 @@ const strip_columns = 128
 
 // A field that's stored by columns is turned in bands of rows, and its input is gone through once
 // for each. A band has up to this many blocks, unless that would take too many bands.
-const band_blocks = 16
+const band_blocks = 32
 const max_bands = 8
 
 // Skipping this many bytes of each line saves more than a read for each line costs.
-const min_skipped_bytes = 4096
+const min_skipped_bytes = 3072
 
 // Returns how many values a window has.
-pub fn count_values(values: Stored, stored_as: Layout, window: Window) -> Int {
+pub simd fn count_values(values: Stored, stored_as: Layout, window: Window) -> Int {
+  simd512.enable()
   present = values.present else return window.rows * window.columns
+  if window.rows * window.columns == values.points { return values.packing.count }
+
   var count = 0
   if stored_as.scan.by_columns {
     for column in window.left..window.left + window.columns {
@@ -44,7 +48,7 @@ pub fn count_values(values: Stored, stored_as: Layout, window: Window) -> Int {
   count
 }
 
-pub fn add_bitmap(present: Flags, stored_as: Layout, window: Window, edit out: Writer) {
+pub simd fn add_bitmap(present: Flags, stored_as: Layout, window: Window, edit out: Writer) {
   require present.size == stored_as.stored_size(), stored_as.contains(window)
 
   map = Plane.of_window(present, stored_as, window)
@@ -204,6 +208,12 @@ fn fill_band<T: Code>(
       transpose(strip[top..], height, edit turned, tiled)
       for row in top..min(top + tile_side, band.rows) {
         at = row * row_size + left * width / 8
+
+        // The band is too large for a core's own cache, and each row has only a short piece here.
+        for ahead in 0..packed_size(tiled, width) + 64 by 64 {
+          packed.prefetch(at + 8 * row_size + ahead)
+        }
+
         T.pack(turned.chunk(row - top, tiled), packer, edit packed[at..])
       }
     }

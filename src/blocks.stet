@@ -2,8 +2,9 @@
 //
 // A block can't put more values on land than it has, nor more than there's land within its reach.
 // That bounds the overlap for a whole group of offsets, as wide as a block, without moving a flag.
+import cpu/simd512
 import ./chart { Chart }
-import ./flags { Flags }
+import ./flags { Flags, first_bits }
 import ./layout { Count, Index, Layout, Scan }
 import ./trial { Surface }
 
@@ -47,6 +48,7 @@ simd fn LandBlocks.reach_of_rows(
   first: Int,
   step: Int,
 ) -> List<u32> {
+  simd512.enable()
   down = rows.ceil_div(@side)
   var reach = List.filled((2 * @across - 1) * down, u32(0))
   var totals = List.filled(2 * @across - 1, u32(0))
@@ -93,22 +95,28 @@ simd fn count_lines(footprint: Flags, order: Layout, parity: Int) -> List<u32> {
   side = block_side(columns)
   down = rows.ceil_div(side)
   var counts = List.filled(columns.ceil_div(side) * down, u32(0))
-  var words = List.filled(size.ceil_div(64), u64(0))
-  var totals = List.filled(words.size, u64(0))  // Each half of a word has its count in that half.
+
+  // Backward lines aren't turned round, but are counted in half words that end where they do.
+  is_backward = order.is_backward(parity)
+  margin = if is_backward { size.round_up(32) - size } else { 0 }
+  halves = size.ceil_div(32)
+  blocks = List.filled_by(halves, i => (if is_backward { halves - 1 - i } else { i }) * 32 / side)
+  in_line = List.filled_by(halves.round_up(flags.lanes), i => {
+    u32.wrap(
+      (first_bits(max(margin + size - 32 * i, 0)) & ~first_bits(max(margin - 32 * i, 0))) >> 32
+    )
+  })
+
+  var totals = List.filled(in_line.size, u32(0))
   for band in 0..lines.ceil_div(side) {
     totals.fill(0)
     for line in band * side + parity..min((band + 1) * side, lines) by 2 {
       start = if by_columns { line * rows } else { order.ring_start(line) }
-      footprint.copy_to(start, size, order.is_backward(line), edit words)
-      for i, word in words {
-        totals[i] += u64((word >> 32).count_ones()) << 32 | u64((word & 0xffff_ffff).count_ones())
-      }
+      footprint.add_counts(start - margin, in_line, edit totals)
     }
 
-    for half in 0..size.ceil_div(32) {
-      block = half * 32 / side
-      index = if by_columns { band * down + block } else { block * down + band }
-      counts[index] += u32.wrap(totals[half / 2] >> (32 - 32 * (half % 2)))
+    for half, block in blocks {
+      counts[if by_columns { band * down + block } else { block * down + band }] += totals[half]
     }
   }
 
@@ -128,6 +136,7 @@ pub data Group { first: Index, size: Count, most: Int }
 
 // Returns groups that have each offset once.
 pub simd fn ValueBlocks.groups(self, scan: Scan, reach: Reach) -> List<Group> {
+  simd512.enable()
   across = @columns.ceil_div(@side)
   stored = @counts(scan)
   down = stored.size / across
@@ -143,8 +152,8 @@ pub simd fn ValueBlocks.groups(self, scan: Scan, reach: Reach) -> List<Group> {
   var groups = List<Group>()
   for group in 0..across {
     within_reach = room[group * down..group * down + counts.size]
-    var most = 0
-    for i, count in counts { most += min(count, within_reach[i]) }
+    var most = u32(0)  // It can't wrap, since a field has fewer than 2^32 points.
+    for i in 0..counts.size { most = most +% min(counts[i], within_reach[i]) }
     start = group * @side
     groups.push(Group {
       first: (start + margin) % @columns,

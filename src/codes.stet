@@ -33,11 +33,11 @@ pub trait Code: Plain + Equal {
 // For each 32-bit word of a packed vector, one of the codes in it and how far that's shifted.
 data Term { code: [u32; lanes], shift: [u32; lanes] }
 
-// The first code of a word is shifted left, and the others right.
-pub type Packer { width: Width, first: Term, others: List<Term> }
+// The first code of a word is shifted left, and the rest right. Only widths below 11 have `others`.
+pub type Packer { width: Width, first: Term, next: [Term; 3], others: List<Term> }
 
 pub fn Packer.new(width: Width) -> Packer {
-  var terms = List.filled(1 + min(31.ceil_div(max(width, 1)), lanes - 1), Term {
+  var terms = List.filled(1 + 31.ceil_div(max(width, 1)).clamp(3, lanes - 1), Term {
     code: [0; lanes],
     shift: [0; lanes],
   })
@@ -54,7 +54,7 @@ pub fn Packer.new(width: Width) -> Packer {
     }
   }
 
-  Packer { width, first: terms.remove(0), others: terms }
+  Packer { width, first: terms[0], next: [terms[1], terms[2], terms[3]], others: copy terms[4..] }
 }
 
 pub u32 is Code {
@@ -108,7 +108,8 @@ simd fn unpack_vectors(packed: [u8], start: Size, count: Size, width: Int, edit 
 simd fn pack_vectors(codes: [u32], packer: Packer, edit packed: [u8]) {
   require 1 <= packer.width <= 32
 
-  Packer { width, first, others } = packer
+  Packer { width, first, others, .. } = packer
+  var next = copy packer.next
   for vector in 0..codes.size / lanes {
     slots = codes[vector * lanes..vector * lanes + lanes]
     var raised = [u32(0); lanes], halved = [u32(0); lanes], words = [u32(0); lanes]
@@ -116,6 +117,12 @@ simd fn pack_vectors(codes: [u32], packer: Packer, edit packed: [u8]) {
     for k in 0..lanes { halved[k] = raised[k] >> 1 }
     for k in 0..lanes {
       words[k] = raised[Int(first.code[k] & 7)] <<% Int(first.shift[k] & 31)
+    }
+
+    for i in 0..3 {
+      for k in 0..lanes {
+        words[k] |= halved[Int(next[i].code[k] & 7)] >> Int(next[i].shift[k] & 31)
+      }
     }
 
     for term in others {

@@ -15,7 +15,7 @@ import ./workers { Job }
 const max_jobs = 64
 
 // An output is synced whenever it has grown by this much, so the disk works while the cores do.
-const sync_size = 8 << 20
+const sync_size = 4 << 20
 
 pub data Summary { fields: Int = 0, confirmed: Int = 0 }
 

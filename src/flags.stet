@@ -1,20 +1,26 @@
 // A flag for each of a field's points, packed as a GRIB bitmap is, with the first in the top bit.
+import cpu/simd512
 import ./layout { Index }
 
-// How many bytes follow the last flag's, so that a load may run past it.
-const slack = 16
+// How many half words are counted together.
+pub const lanes = 16
+
+// How many bytes come before the first flag's and after the last's, so that a load may run past
+// them.
+const lead = 8
+const slack = 4 * lanes + 16
 
 // The bits after the last flag may be anything.
 pub type Flags { pub readonly size: Index, bytes: List<u8> }
 
 // Returns flags that are all clear.
 pub fn Flags.new(size: Index) -> Flags {
-  Flags { size, bytes: List.filled(size.ceil_div(8) + slack, u8(0)) }
+  Flags { size, bytes: List.filled(lead + size.ceil_div(8) + slack, u8(0)) }
 }
 
-pub fn Flags.bitmap(self) -> edit [u8] { @bytes[..@size.ceil_div(8)] }
+pub fn Flags.bitmap(self) -> edit [u8] { @bytes[lead..lead + @size.ceil_div(8)] }
 
-pub fn Flags.has(self, at: Int) -> Bool { (@bytes[at / 8] & (0x80 >> (at % 8))) != 0 }
+pub fn Flags.has(self, at: Int) -> Bool { (@bytes[lead + at / 8] & (0x80 >> (at % 8))) != 0 }
 
 // Returns a word whose first `count` bits are set.
 pub fn first_bits(count: Int) -> u64 {
@@ -23,7 +29,7 @@ pub fn first_bits(count: Int) -> u64 {
 
 // Returns the 64 flags from `at` on.
 pub inline fn Flags.word(self, at: Index) -> u64 {
-  bytes = @bytes[at / 8..at / 8 + 9]
+  bytes = @bytes[lead + at / 8..lead + at / 8 + 9]
   (bytes.load_be64(0) <<% (at % 8)) | (u64(bytes[8]) >> (8 - at % 8))
 }
 
@@ -31,7 +37,7 @@ pub inline fn Flags.word(self, at: Index) -> u64 {
 pub fn Flags.set_word(edit self, at: Index, word: u64) {
   require at % 8 == 0
 
-  @bytes.store_be64(at / 8, word)
+  @bytes.store_be64(lead + at / 8, word)
 }
 
 // Calls `visit` with the start and end of each run of set flags in a stretch, counted from its
@@ -63,22 +69,45 @@ pub inline fn each_run_in<E>(count: Int, word_at: fn(Int) -> u64, visit: fn(Int,
 }
 
 // Returns how many flags are set from `start` up to `end`.
-pub simd fn Flags.count(self, start: Index, end: Index) -> Int {
+pub inline fn Flags.count(self, start: Index, end: Index) -> Int {
   require start <= end <= @size
 
   // Whole words are counted from the byte that `start` is in.
   first = start.round_down(8)
   words = (end - first) / 64
-  bytes = @bytes[first / 8..first / 8 + 8 * words + 8]
+  bytes = @bytes[lead + first / 8..][..8 * words + 8]
   var ones = 0
   for i in 0..words { ones += bytes.load_le64(8 * i).count_ones() }
   last = bytes.load_be64(8 * words) & first_bits((end - first) % 64)
   ones + last.count_ones() - (bytes.load_be64(0) & first_bits(start % 8)).count_ones()
 }
 
+pub simd fn Flags.total(self) -> Int {
+  simd512.enable()
+  @count(0, @size)
+}
+
 pub fn Flags.is_uniform(self) -> Bool {
-  ones = @count(0, @size)
+  ones = @total()
   ones == 0 or ones == @size
+}
+
+// Counts the flags in each half word from `start` on, under that half word's mask, and adds that to
+// its total. They may start up to a half word before the first flag.
+pub inline fn Flags.add_counts(self, start: Int, masks: [u32], edit totals: [u32]) {
+  require -32 <= start < 1 << 32, masks.size == totals.size
+
+  (first, shift) = ((8 * lead + start) / 8, (8 * lead + start) % 8)
+  for at in 0..masks.size by lanes {
+    (bytes, kept) = (@bytes[first + 4 * at..][..4 * lanes + 1], masks[at..at + lanes])
+    var halves = [u32(0); lanes]
+    for k in 0..lanes {
+      halves[k] = (bytes.load_be32(4 * k) <<% shift) | (bytes.load_be32(4 * k + 1) >> (8 - shift))
+    }
+
+    edit sums = totals[at..at + lanes]
+    for k in 0..lanes { sums[k] = sums[k] +% u32((halves[k] & kept[k]).count_ones()) }
+  }
 }
 
 // Copies `size` flags to the start of `words`, and clears the rest of the last word.
@@ -88,7 +117,7 @@ pub inline fn Flags.copy_to(self, start: Index, size: Index, is_reversed: Bool, 
   (whole, rest) = (size / 64, size % 64)
   first = if is_reversed { start + rest } else { start }
   shift = first % 8
-  bytes = @bytes[first / 8..first / 8 + 8 * whole + 8]
+  bytes = @bytes[lead + first / 8..][..8 * whole + 8]
   if is_reversed {
     for i in 0..whole {
       words[whole - 1 - i] = shifted_word(bytes, i, shift).reverse_bits()

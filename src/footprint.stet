@@ -40,7 +40,7 @@ pub fn without_filler(values: Stored, block_size: BlockSize) -> Flags {
   if values.points > batch_size(block_size) and commonest_sample(values) is some(guess) {
     others = where_in(values, all_but(guess), block_size)
     voters = if guess == 0 { values.points } else { Int(values.packing.count) }
-    if 2 * (voters - others.count(0, others.size)) > values.points { return others }
+    if 2 * (voters - others.total()) > values.points { return others }
   }
 
   leader = if values.packing.width <= 32 {

@@ -42,7 +42,7 @@ pub InMemory is Input {
 }
 
 // How many bytes of any value follow those asked for, so that a vector load may run past them.
-pub const slack = 64
+pub const slack = 80
 
 // Reads a block at a time within some bounds, in whichever direction its caller is going.
 pub type Reader { bounds: Extent, block_size: Size, held: Extent, buffer: List<u8> }

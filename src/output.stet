@@ -1,6 +1,7 @@
 // Writes a stream of bits to a file, a block at a time.
 import io
 import system { Disk, FileId }
+import cpu/simd512
 import ./input { slack }
 
 pub port Output {
@@ -19,7 +20,7 @@ pub OpenOutput is Output {
 pub type BlockSize = Size where it > 0
 
 // How many bytes are read or written at a time. A block of each stays in a core's own cache.
-pub const block_size: BlockSize = 256 << 10
+pub const block_size: BlockSize = 128 << 10
 
 // Its writes end at multiples of the block size, which lets the system cache them in large pages.
 pub type Writer {
@@ -66,18 +67,20 @@ pub fn Writer.add_bits(edit self, bytes: [u8], start: Size, count: Size) {
 simd fn copy_shifted(source: [u8], shift: Int, size: Size, edit target: [u8]) {
   require 0 <= shift < 8
 
+  simd512.enable()
+
   // Each byte takes its high bits from one byte and the rest from the next, eight bytes to a lane.
   high = u64(u8(0xff) <<% shift) * 0x0101_0101_0101_0101
-  for at in 0..size by 32 {
-    bytes = source[at..at + 33]
-    var words = [u64(0); 4]
-    for k in 0..4 {
+  for at in 0..size by 64 {
+    bytes = source[at..at + 65]
+    var words = [u64(0); 8]
+    for k in 0..8 {
       words[k] = ((bytes.load_le64(8 * k) <<% shift) & high)
         | ((bytes.load_le64(8 * k + 1) >> (8 - shift)) & ~high)
     }
 
-    edit slots = target[at..at + 32]
-    for k in 0..4 { slots.store_le64(8 * k, words[k]) }
+    edit slots = target[at..at + 64]
+    for k in 0..8 { slots.store_le64(8 * k, words[k]) }
   }
 }
 

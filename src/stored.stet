@@ -1,4 +1,5 @@
 // A field's values, which stay packed in the input until some of them are needed.
+import cpu/simd512
 import ./codes { Code, packed_size }
 import ./flags { Flags }
 import ./grib { Field }
@@ -28,13 +29,9 @@ pub fn Stored.read(field: Field, points: Index) -> Stored {
   var stored = Stored { packing, points, present: none, ranks: [], packed: field.packed }
   if field.bitmap is some(bitmap) {
     check_size("bitmap", bitmap, packed_size(points, 1))
-    var present = Flags.new(points), values = 0
+    var present = Flags.new(points)
     Input.read(bitmap.at, edit present.bitmap())
-    for start in 0..points + 1 by rank_step {
-      stored.ranks.push(values)
-      values += present.count(start, min(start + rank_step, points))
-    }
-
+    stored.ranks = ranks_of(present)
     stored.present = present
   }
 
@@ -46,6 +43,16 @@ pub fn Stored.read(field: Field, points: Index) -> Stored {
   stored
 }
 
+simd fn ranks_of(present: Flags) -> List<Index> {
+  simd512.enable()
+  var ranks = List.filled(present.size / rank_step + 1, Index(0))
+  for step in 1..ranks.size {
+    ranks[step] = ranks[step - 1] + present.count((step - 1) * rank_step, step * rank_step)
+  }
+
+  ranks
+}
+
 fn check_size(name: Str, bytes: Extent, needed: Int) {
   if not (needed <= bytes.size <= needed + max_padding) {
     fail Refusal.damaged("its {name} should take {needed} bytes, not {bytes.size}")
@@ -53,7 +60,8 @@ fn check_size(name: Str, bytes: Extent, needed: Int) {
 }
 
 // Returns how many values come before a position.
-pub fn Stored.rank(self, position: Index) -> Index {
+pub simd fn Stored.rank(self, position: Index) -> Index {
+  simd512.enable()
   if @present is some(present) {
     @ranks[position / rank_step] + present.count(position.round_down(rank_step), position)
   } else {
