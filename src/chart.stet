@@ -14,25 +14,38 @@ pub type Chart {
 }
 
 pub simd fn Chart.of(map: Plane) -> Chart {
-  words = map.columns.ceil_div(64)
-  var rings = List.filled(map.rows * 2 * words, u64(0))
-  var land = List<Index>(), crossings = List<Index>()
-  for index in 0..map.rows {
-    row = map.row(index)
-    edit ring = rings.chunk(index, 2 * words)
-    ring[..words].copy_from(row)
-    var column = 64 * (words - 1)
-    for edit word in ring[words - 1..] {
-      word = map.ring_word(row, column, 64)
-      column = if column + 64 < map.columns { column + 64 } else { (column + 64) % map.columns }
-    }
+  var chart = Chart.new(map.rows, map.columns)
+  for row in 0..map.rows { chart.set_row(row, map.row(row)) }
+  chart
+}
 
-    // There are two crossings for each point of land that has sea to its east.
-    land.push(count_ones(row))
-    crossings.push(2 * (count_ones(row) - shared_ones(row, ring[..words + 1], 1)))
+fn Chart.new(rows: Count, columns: Count) -> Chart {
+  ring_size = 2 * columns.ceil_div(64)
+  counts = List.filled(rows, Index(0))
+  Chart {
+    rows,
+    columns,
+    ring_size,
+    rings: List.filled(rows * ring_size, u64(0)),
+    land: counts,
+    crossings: counts,
+  }
+}
+
+// Takes a row as a plane has it.
+inline fn Chart.set_row(edit self, index: Int, row: [u64]) {
+  edit ring = @rings.chunk(index, @ring_size)
+  ring[..row.size].copy_from(row)
+  var column = 64 * (row.size - 1)
+  for edit word in ring[row.size - 1..] {
+    word = plane.ring_word(row, @columns, column, 64)
+    column = if column + 64 < @columns { column + 64 } else { (column + 64) % @columns }
   }
 
-  Chart { rows: map.rows, columns: map.columns, ring_size: 2 * words, rings, land, crossings }
+  // There are two crossings for each point of land that has sea to its east.
+  land = count_ones(row)
+  crossings = 2 * (land - shared_ones(row, ring[..row.size + 1], 1))
+  (@land[index], @crossings[index]) = (land, crossings)
 }
 
 fn Chart.ring(self, row: Int) -> [u64] { @rings.chunk(row, @ring_size) }
@@ -74,13 +87,13 @@ pub inline fn Chart.each_run(self, row: Int, visit: fn(Int, Int)) {
 // Returns some of the rows, with land wherever there's some at the point or at one of the eight
 // around it. That land may be in a row just outside those asked for.
 pub simd fn Chart.widened(self, top: Int, rows: Count) -> Chart {
-  var near = Plane.new(rows, @columns), band = List.filled(@ring_size, u64(0))
+  var near = Chart.new(rows, @columns), words = List.filled(@ring_size / 2, u64(0))
+  var band = List.filled(@ring_size, u64(0))
   west = @columns - 1
   for row in top..top + rows {
     (above, level, below) = (@ring(max(row - 1, 0)), @ring(row), @ring(min(row + 1, @rows - 1)))
     for i in 0..band.size { band[i] = above[i] | level[i] | below[i] }
 
-    edit words = near.row(row - top)
     westward = band[west / 64..west / 64 + words.size + 1]
     for i in 0..words.size {
       words[i] = shifted(westward[i], westward[i + 1], west % 64)
@@ -89,7 +102,8 @@ pub simd fn Chart.widened(self, top: Int, rows: Count) -> Chart {
     }
 
     words[words.size - 1] &= flags.first_bits(west % 64 + 1)
+    near.set_row(row - top, words)
   }
 
-  Chart.of(near)
+  near
 }

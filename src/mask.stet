@@ -1,16 +1,18 @@
 // The reference land mask. Its points are those of every output, and its description is trusted.
-import ./blocks { LandBlocks }
+import ./blocks { LandBlocks, Reach }
 import ./chart { Chart }
 import ./footprint
 import ./grid { Grid }
 import ./input { Extent }
 import ./lattice { Lattice }
+import ./layout { Count, Index }
 import ./messages { Messages }
 import ./output
 import ./packing { Packing }
 import ./plane { Plane }
 import ./refusal { Refusal }
 import ./stored { Stored }
+import ./trial { Surface }
 
 // A mask may give the fraction of each cell that's land.
 const min_land_fraction = 0.5
@@ -18,7 +20,8 @@ const min_land_fraction = 0.5
 pub type Mask {
   pub readonly lattice: Lattice,
   pub readonly land: Chart,
-  pub readonly blocks: LandBlocks,
+  blocks: LandBlocks,
+  usual_reach: Reach,  // For a field on land that has every row.
 }
 
 // Takes the input's size.
@@ -45,5 +48,14 @@ pub fn Mask.read(size: Size) -> Mask {
 
   if is_land.is_uniform() { fail Refusal.not_a_mask("it has no coastline") }
   land = Chart.of(Plane.of_window(is_land, layout, layout.whole_map()))
-  Mask { lattice, blocks: LandBlocks.of(land), land }
+  blocks = LandBlocks.of(land)
+  Mask { lattice, land, usual_reach: blocks.reach(0, lattice.rows, :land), blocks }
+}
+
+pub fn Mask.reach(self, top: Index, rows: Count, surface: Surface) -> Reach {
+  if rows == @lattice.rows and surface is :land {
+    @usual_reach
+  } else {
+    @blocks.reach(top, rows, surface)
+  }
 }

@@ -6,7 +6,7 @@ import ./layout { Count, Layout, Window }
 // Each row is a whole number of words, with its first flag in the top bit and zeros after its last.
 pub type Plane { pub readonly rows: Count, pub readonly columns: Count, words: List<u64> }
 
-pub fn Plane.new(rows: Count, columns: Count) -> Plane {
+fn Plane.new(rows: Count, columns: Count) -> Plane {
   Plane { rows, columns, words: List.filled(rows * columns.ceil_div(64), u64(0)) }
 }
 
@@ -34,20 +34,23 @@ pub simd fn Plane.of(stored: Flags, layout: Layout) -> Plane {
 
 // Returns a field's flags in a window of the map.
 pub fn Plane.of_window(stored: Flags, layout: Layout, window: Window) -> Plane {
-  whole = Plane.of(stored, layout)
+  var map = Plane.of(stored, layout), row = List.filled(layout.columns.ceil_div(64), u64(0))
   left = (window.left - layout.west_column()).floor_mod(layout.columns)
-  var part = Plane.new(window.rows, window.columns)
+  size = window.columns.ceil_div(64)
+
+  // This works in place, since each row moves toward the start.
   for index in 0..window.rows {
-    row = whole.row(window.top + index)
+    row.copy_from(map.row(window.top + index))
     var column = left
-    for i, edit word in part.row(index) {
+    for i, edit word in map.words.chunk(index, size) {
       if column >= layout.columns { column -= layout.columns }
-      word = whole.ring_word(row, column, min(window.columns - 64 * i, 64))
+      word = ring_word(row, layout.columns, column, min(window.columns - 64 * i, 64))
       column += 64
     }
   }
 
-  part
+  map.words.truncate(window.rows * size)
+  Plane { rows: window.rows, columns: window.columns, words: take map.words }
 }
 
 // Gathers 64 columns at a time, each from north to south, and transposes them a square at a time.
@@ -96,20 +99,20 @@ inline fn swap_corners(edit square: [u64; 64], side: Int, right_halves: u64) {
 }
 
 // Returns the 64 flags of a row from `column` on, with zeros for those beyond its end.
-pub inline fn word_at(row: [u64], column: Size) -> u64 {
+inline fn word_at(row: [u64], column: Size) -> u64 {
   (index, shift) = (column / 64, column % 64)
   next = if index + 1 < row.size { row[index + 1] } else { 0 }
   (row[index] <<% shift) | (next >> 1 >> (63 - shift))
 }
 
 // Returns `count` flags of a row from `column` on, going round the world as often as it takes.
-pub inline fn Plane.ring_word(self, row: [u64], column: Size, count: Int) -> u64 {
-  require column < @columns, 0 < count <= 64
+pub inline fn ring_word(row: [u64], columns: Count, column: Size, count: Int) -> u64 {
+  require column < columns, 0 < count <= 64
 
-  var word = word_at(row, column), filled = @columns - column
+  var word = word_at(row, column), filled = columns - column
   while filled < count {
     word |= row[0] >> filled
-    filled += @columns
+    filled += columns
   }
 
   word & first_bits(count)

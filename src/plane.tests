@@ -29,7 +29,7 @@ test "a row's words go round the world, and its runs cover its flags" (size: u8)
   choices = any.choices(1 + Int(size))
   map = Plane.of(any.flags_of(choices), Layout { rows: 1, columns: choices.size })
   (column, count) = (Sim.below(choices.size), 1 + Sim.below(64))
-  word = map.ring_word(map.row(0), column, count)
+  word = ring_word(map.row(0), map.columns, column, count)
   for at in 0..64 {
     expect flag_at([word], at) == (at < count and choices[(column + at) % choices.size])
   }

@@ -103,7 +103,7 @@ pub fn Search.best(self, surface: Surface, min_correlation: F64) -> Match? {
     roll: 0,
   }
 
-  reach = @mask.blocks.reach(@top, described.rows, surface)
+  reach = @mask.reach(@top, described.rows, surface)
   candidates = List.filled_by(scans.size, rank => {
     groups = @blocks.groups(scans[rank], reach).sorted_by(group => -group.most)
     Candidate { scan: scans[rank], rank, values: values[rank], groups }
@@ -111,12 +111,7 @@ pub fn Search.best(self, surface: Surface, min_correlation: F64) -> Match? {
 
   for candidate in candidates.sorted_by(candidate => -candidate.groups[0].most) {
     if @hopeful_groups(candidate, surface, best) == 0 { continue }
-    if candidate.rank == 0 {
-      @improve(candidate, @as_described, surface, edit best)
-    } else {
-      turned = Plane.of(@footprint, Layout { ..described, scan: candidate.scan })
-      @improve(candidate, turned, surface, edit best)
-    }
+    @with_plane(candidate.scan, map => @improve(candidate, map, surface, edit best))
   }
 
   Score { mismatches, scan_rank, roll } = best
@@ -126,6 +121,14 @@ pub fn Search.best(self, surface: Surface, min_correlation: F64) -> Match? {
   Match {
     fit: Fit { layout: Layout { ..described, scan: scans[scan_rank], first_column }, mismatches },
     correlation: @correlation(surface, values[scan_rank], on_surface),
+  }
+}
+
+fn Search.with_plane<T: Owned>(self, scan: Scan, use: fn(Plane) -> T) -> T {
+  if scan == @described.layout.scan {
+    use(@as_described)
+  } else {
+    use(Plane.of(@footprint, Layout { ..@described.layout, scan }))
   }
 }
 
@@ -173,8 +176,11 @@ fn Search.improve(self, candidate: Candidate, map: Plane, surface: Surface, edit
 // Returns the starts in this scan order that leave no value offshore, going east from the described
 // one.
 pub fn Search.inshore(self, scan: Scan) -> List<Fit> {
+  @with_plane(scan, map => @inshore_starts(scan, map))
+}
+
+fn Search.inshore_starts(self, scan: Scan, map: Plane) -> List<Fit> {
   turned = Layout { ..@described.layout, scan }
-  map = Plane.of(@footprint, turned)
   near_land = @mask.land.widened(@top, turned.rows)
   (on_shore, on_land) =
     (Trial.new(map, near_land, 0, :land), Trial.new(map, @mask.land, @top, :land))
