@@ -1,5 +1,4 @@
 // A map of flags, with 64 in a word. Its rows run from north to south, each from west to east.
-import cpu/simd512
 import ./flags { Flags, first_bits }
 import ./layout { Count, Layout, Window }
 
@@ -17,7 +16,6 @@ pub fn Plane.row(self, row: Int) -> edit [u64] { @words.chunk(row, @columns.ceil
 pub simd fn Plane.of(stored: Flags, layout: Layout) -> Plane {
   require stored.size == layout.stored_size()
 
-  simd512.enable()
   var plane = Plane.new(layout.rows, layout.columns)
   if layout.scan.by_columns {
     plane.fill_from_columns(stored, layout)

@@ -2,6 +2,7 @@
 //
 // The answer is that of counting the mismatches in every scan order and at every start. But most
 // are ruled out by their blocks, and most of the rest after a few rows.
+import parallel
 import ./blocks { Group, ValueBlocks }
 import ./flags { Flags }
 import ./grid { Placement }
@@ -109,9 +110,20 @@ pub fn Search.best(self, surface: Surface, min_correlation: F64) -> Match? {
     Candidate { scan: scans[rank], rank, values: values[rank], groups }
   })
 
+  var to_sweep = List<Candidate>()
   for candidate in candidates.sorted_by(candidate => -candidate.groups[0].most) {
     if @hopeful_groups(candidate, surface, best) == 0 { continue }
-    @with_plane(candidate.scan, map => @improve(candidate, map, surface, edit best))
+    is_settled = @with_plane(candidate.scan, map => @improve(candidate, map, surface, edit best))
+    if not is_settled { to_sweep.push(candidate) }
+  }
+
+  // The likeliest goes first, since it may rule out the rest. Those go to any cores that are idle.
+  if to_sweep.first() is some(likeliest) {
+    best = min(best, @sweep(likeliest, surface))
+    rest = to_sweep[1..].filter(candidate => @hopeful_groups(candidate, surface, best) > 0)
+    for score in parallel.map(rest, candidate => @sweep(candidate, surface)) {
+      best = min(best, score)
+    }
   }
 
   Score { mismatches, scan_rank, roll } = best
@@ -139,38 +151,55 @@ fn Search.hopeful_groups(self, candidate: Candidate, surface: Surface, best: Sco
   })
 }
 
-fn Search.improve(self, candidate: Candidate, map: Plane, surface: Surface, edit best: Score) {
-  unrolled = Layout { ..@described.layout, scan: candidate.scan }.west_column()
+// Returns how far east of the described start a scan's is, if its west end is at this offset.
+fn Search.roll(self, scan: Scan, offset: Int) -> Int {
+  (offset - Layout { ..@described.layout, scan }.west_column()).floor_mod(@described.layout.columns)
+}
+
+// Tries a candidate's offsets one by one. Returns false if it gave up, since a footprint that fits
+// nowhere well can't be ruled out early, and is quicker to sweep.
+fn Search.improve(
+  self,
+  candidate: Candidate,
+  map: Plane,
+  surface: Surface,
+  edit best: Score,
+) -> Bool {
   trial = Trial.new(map, @mask.land, @top, surface)
   var sweep_work: Int? = none
   for done, group in candidate.groups {
     var work = 0
     for step in scattered(group.size) {
       offset = (group.first + step) % map.columns
-      roll = (offset - unrolled).floor_mod(map.columns)
+      roll = @roll(candidate.scan, offset)
       if trial.mismatches(offset, best.limit_for(candidate.rank, roll), edit work) is some(fewer) {
         best = Score { mismatches: fewer, scan_rank: candidate.rank, roll }
       }
     }
 
     groups_left = @hopeful_groups(candidate, surface, best) - done - 1
-    if groups_left <= 0 { return }
-
-    // A footprint that fits nowhere well can't be ruled out early, and is quicker to sweep.
+    if groups_left <= 0 { break }
     cost = sweep_work else trial.sweep_work()
     sweep_work = cost
-    if work > cost / groups_left { break }
+    if work > cost / groups_left { return false }
   }
 
-  for offset, mismatches in trial.sweep() {
-    score = Score {
-      mismatches,
-      scan_rank: candidate.rank,
-      roll: (offset - unrolled).floor_mod(map.columns),
-    }
+  true
+}
 
-    if score < best { best = score }
-  }
+// Returns a candidate's best score.
+fn Search.sweep(self, candidate: Candidate, surface: Surface) -> Score {
+  counts = @with_plane(candidate.scan, map => Trial.new(map, @mask.land, @top, surface).sweep())
+  List
+      .filled_by(counts.size, offset => {
+        Score {
+          mismatches: counts[offset],
+          scan_rank: candidate.rank,
+          roll: @roll(candidate.scan, offset),
+        }
+      })
+      .min()
+    else panic("there's an offset")
 }
 
 // Returns the starts in this scan order that leave no value offshore, going east from the described

@@ -11,6 +11,11 @@ pub fn Surface.share(self, on_land: Int, points: Int) -> Int {
   if self is :land { on_land } else { points - on_land }
 }
 
+// Work is counted in words compared. Starting on a row, and sweeping a pair of runs, take about as
+// long as these.
+const words_per_row = 32
+const words_per_pair = 6
+
 // A row whose mismatches depend on the offset. At most `room` of its values can be on the surface.
 data Row { index: Index, values: Index, room: Index }
 
@@ -55,7 +60,7 @@ pub fn scattered(count: Size) -> List<Int> {
 }
 
 // Returns the mismatches if the footprint's first column is at `offset`, or none as soon as they're
-// sure to be over `limit`. Adds the number of words that it compared to `work`.
+// sure to be over `limit`. Adds what that cost to `work`.
 pub simd fn Trial.mismatches(self, offset: Index, limit: Int, edit work: Int) -> Int? {
   require offset < @land.columns
 
@@ -68,7 +73,7 @@ pub simd fn Trial.mismatches(self, offset: Index, limit: Int, edit work: Int) ->
     // A value that misses the surface is one mismatch, and the point that it leaves bare is
     // another.
     mismatches += 2 * (row.room - on_surface)
-    words += flags.size
+    words += flags.size + words_per_row
   }
 
   work += words
@@ -118,10 +123,7 @@ pub fn Trial.sweep(self) -> List<Int> {
   on_land.map(count => @fewest + 2 * (room - @surface.share(count, values)))
 }
 
-// About how many words can be compared in the time that a sweep takes for a pair of runs.
-const words_per_pair = 6
-
-// Returns roughly what a sweep would cost, in the unit of `work`.
+// Returns roughly what a sweep would cost.
 pub simd fn Trial.sweep_work(self) -> Int {
   @rows.sum(row => {
     var runs = 0
