@@ -19,13 +19,14 @@ import ./stored { Stored }
 const land_surface_products = 2
 
 pub data Aligned {
-  size: Size,          // Of the message that was written.
+  size: Size,          // Of the message that was added.
   is_confirmed: Bool,  // It has coastlines, and they agree with its description.
 }
 
-// Writes a message with the field's points in the region, at offset `at` of the output. It writes
-// nothing for a field that it refuses.
-pub fn align(field: Field, mask: Mask, region: Region, at: Size, block_size: BlockSize) -> Aligned {
+// Adds a message with the field's points in the region. It adds nothing for a field that it
+// refuses.
+pub fn align(field: Field, mask: Mask, region: Region, edit out: Writer) -> Aligned {
+  block_size = out.block_size
   section = field.grid.read()
   described = grid.read(section) catch Refusal(refusal) {
     // A description that contradicts itself is never used, but the coastlines may say what's wrong.
@@ -44,7 +45,6 @@ pub fn align(field: Field, mask: Mask, region: Region, at: Size, block_size: Blo
 
   Cutout { on_mask, on_field, count, bitmap_size, packed_size, size } =
     plan_cutout(field, stored, placement, mask.lattice, region)
-  var out = Writer.new(at, block_size)
   out.add(grib.header(field.discipline, size))
   out.add(field.identification.read())
   out.add(field.local_use.read())
@@ -57,9 +57,8 @@ pub fn align(field: Field, mask: Mask, region: Region, at: Size, block_size: Blo
   }
 
   out.add(grib.data_header(packed_size))
-  arrange.add_values(stored, placement.layout, on_field, block_size, edit out)
+  arrange.add_values(stored, placement.layout, on_field, edit out)
   out.add(grib.end_mark)
-  out.finish()
   Aligned { size, is_confirmed }
 }
 

@@ -7,7 +7,7 @@ import ./codes { Code, Packer, lanes, packed_size }
 import ./flags { Flags }
 import ./input { Reader, slack }
 import ./layout { Count, Index, Layout, Window }
-import ./output { BlockSize, Writer }
+import ./output { Writer }
 import ./plane { Plane }
 import ./stored { Stored }
 
@@ -59,21 +59,15 @@ pub simd fn add_bitmap(present: Flags, stored_as: Layout, window: Window, edit o
   }
 }
 
-pub fn add_values(
-  values: Stored,
-  stored_as: Layout,
-  window: Window,
-  block_size: BlockSize,
-  edit out: Writer,
-) {
+pub fn add_values(values: Stored, stored_as: Layout, window: Window, edit out: Writer) {
   require values.points == stored_as.stored_size(), stored_as.contains(window)
 
   match (values.packing.width, stored_as.scan.by_columns) {
     (0, _) => {}
-    (1..=32, false) => add_rows<u32>(values, stored_as, window, block_size, edit out)
-    (1..=32, true) => add_columns<u32>(values, stored_as, window, block_size, edit out)
-    (_, false) => add_rows<u64>(values, stored_as, window, block_size, edit out)
-    (_, true) => add_columns<u64>(values, stored_as, window, block_size, edit out)
+    (1..=32, false) => add_rows<u32>(values, stored_as, window, edit out)
+    (1..=32, true) => add_columns<u32>(values, stored_as, window, edit out)
+    (_, false) => add_rows<u64>(values, stored_as, window, edit out)
+    (_, true) => add_columns<u64>(values, stored_as, window, edit out)
   }
 }
 
@@ -85,16 +79,10 @@ fn is_worth_skipping(values: Stored, points: Index) -> Bool {
   ) >= min_skipped_bytes
 }
 
-fn add_rows<T: Code>(
-  values: Stored,
-  stored_as: Layout,
-  window: Window,
-  block_size: BlockSize,
-  edit out: Writer,
-) {
+fn add_rows<T: Code>(values: Stored, stored_as: Layout, window: Window, edit out: Writer) {
   width = values.packing.width
   skips = is_worth_skipping(values, stored_as.columns - window.columns)
-  var reader = values.reader(if skips { 0 } else { block_size })
+  var reader = values.reader(if skips { 0 } else { out.block_size })
   var reverser: Reverser<T>? = none
   for row in window.top..window.top + window.rows {
     // A roll takes the end of a row before its start, which would make the reader turn round.
@@ -142,19 +130,13 @@ fn Reverser.add<T: Code>(edit self, bytes: [u8], start: Size, count: Size, edit 
 }
 
 // Packs each band with a slot for every point, and leaves out the gaps as its rows are written.
-fn add_columns<T: Code>(
-  values: Stored,
-  stored_as: Layout,
-  window: Window,
-  block_size: BlockSize,
-  edit out: Writer,
-) {
+fn add_columns<T: Code>(values: Stored, stored_as: Layout, window: Window, edit out: Writer) {
   width = values.packing.width
   row_size = packed_size(window.columns.round_up(tile_side), width) + slack
-  bands = min((window.rows * row_size).ceil_div(band_blocks * block_size), max_bands)
+  bands = min((window.rows * row_size).ceil_div(band_blocks * out.block_size), max_bands)
   band_rows = window.rows.ceil_div(bands)
   skips = is_worth_skipping(values, stored_as.rows - band_rows)
-  var reader = values.reader(if skips { 0 } else { block_size })
+  var reader = values.reader(if skips { 0 } else { out.block_size })
   var band = List.filled(band_rows * row_size, u8(0))
   present = values.present.map(flags => Plane.of_window(flags, stored_as, window))
   for top in 0..window.rows by band_rows {

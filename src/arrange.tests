@@ -3,7 +3,7 @@ import ./any
 import ./input { InMemory, Input }
 import ./layout { Scan, all_scans }
 import ./memory { Collected }
-import ./output { Output }
+import ./output { BlockSize, Output }
 import ./plain
 import ./samples { Sample, plain_pack }
 
@@ -25,7 +25,7 @@ fn moved(
     var out = Writer.new(0, block_size)
     if values.present is some(present) { add_bitmap(present, stored_as, window, edit out) }
     out.add([])
-    add_values(values, stored_as, window, block_size, edit out)
+    add_values(values, stored_as, window, edit out)
     out.finish()
   }
 

@@ -9,15 +9,17 @@ import ./messages { Messages }
 import ./output { OpenOutput }
 import ./refusal { Refusal }
 import ./region { Region }
-import ./workers { Job }
+import ./workers { Job, Planned, Problem, Summary }
 
-// How many of a file's fields may be posted and not yet collected.
+// How many of a file's jobs may be posted and not yet collected.
 const max_jobs = 64
+
+// A job usually has one field, but small ones share a job, up to either of these.
+const job_bytes = 128 << 10
+const job_fields = 32
 
 // An output is synced whenever it has grown by this much, so the disk works while the cores do.
 const sync_size = 4 << 20
-
-pub data Summary { fields: Int = 0, confirmed: Int = 0 }
 
 // Fields are numbered from 1, through the whole file.
 pub data RejectedField { number: Int, refusal: Refusal }
@@ -58,24 +60,23 @@ pub fn align_file(
   }
 }
 
-type Problem = refused(Refusal) | failed(io.Error)
-
 type Progress {
   file: Int,
   from: OpenInput,
   to: OpenOutput,
+  next_job: List<Planned> = [],
   posted: Int = 0,
-  reserved: Size = 0,             // How much of the output the posted fields take.
-  sizes: Deque<Size?> = Deque(),  // What's reserved for each that's not yet collected.
-  summary: Summary = Summary {},  // Of the fields before the first problem.
+  posted_bytes: Size = 0,  // How much of the output the posted jobs take.
+  collected: Int = 0,
+  summary: Summary = Summary {},  // Of the collected fields before the first problem.
   problem: Problem? = none,
-  unsynced: Int = 0,
+  synced_bytes: Int = 0,
 }
 
 fn align_fields(take start: Progress, size: Size, points: Lattice, region: Region) -> Summary {
   var progress = start, unreadable: Problem? = none
   with Input = copy progress.from {
-    progress.post_fields(size, points, region) catch e {
+    progress.plan_fields(size, points, region) catch e {
       unreadable = match e {
         Refusal(refusal) => :refused(refusal)
         io.Error(error) => :failed(error)
@@ -83,8 +84,9 @@ fn align_fields(take start: Progress, size: Size, points: Lattice, region: Regio
     }
   }
 
-  // A problem with a field that was posted comes before one with what follows it.
-  while not progress.sizes.is_empty() { progress.collect() }
+  // A problem with a field that was planned comes before one with what follows it.
+  if not progress.next_job.is_empty() { _ = progress.post() }
+  while progress.collected < progress.posted { progress.collect() }
   workers.forget(progress.file)
   match progress.problem else unreadable {
     some(:refused(refusal)) => fail RejectedField { number: progress.summary.fields + 1, refusal }
@@ -94,49 +96,51 @@ fn align_fields(take start: Progress, size: Size, points: Lattice, region: Regio
 }
 
 // Works out where each field goes in the output, so that none has to wait for the one before it.
-fn Progress.post_fields(edit self, file_size: Size, points: Lattice, region: Region) {
+fn Progress.plan_fields(edit self, file_size: Size, points: Lattice, region: Region) {
   if file_size == 0 { fail Refusal.damaged("the file is empty") }
   var messages = Messages.new(file_size)
   while messages.next() is some(fields) {
     for field in fields {
-      if @sizes.size == max_jobs { @collect() }
-
       // A field that has no size is still posted, since its coastlines may give a better reason.
       size: Size? = align.output_size(field, points, region) catch Refusal(_) { none }
-      job = Job { file: @file, number: @posted, field, from: @from, to: @to, at: @reserved }
-      if @problem is not none or not workers.post(job) { return }
-      @posted += 1
-      @sizes.push_back(size)
-      @reserved += size else return
+      @next_job.push(Planned { field, size })
+      if size is none { return }
+
+      is_full = @next_job.size == job_fields
+        or field.packed.end() - @next_job[0].field.product.at >= job_bytes
+      if is_full and not @post() { return }
     }
   }
 }
 
-// Waits for the earliest field that's not yet collected.
+// Returns false, and posts nothing, if the file is known to have a problem.
+fn Progress.post(edit self) -> Bool {
+  if @posted - @collected == max_jobs { @collect() }
+  fields = @next_job.take()
+  size = fields.sum(planned => Int(planned.size else 0))
+  job = Job { file: @file, number: @posted, fields, from: @from, to: @to, at: @posted_bytes }
+  if @problem is not none or not workers.post(job) { return false }
+  @posted += 1
+  @posted_bytes += size
+  true
+}
+
+// Waits for the earliest job that's not yet collected.
 fn Progress.collect(edit self) {
-  number = @posted - @sizes.size
-  reserved = @sizes.pop_front() else panic("one was posted")
-  end = workers.try_collect(@file, number) else {
-    if @unsynced >= sync_size and @problem is none { @sync() }
-    workers.collect(@file, number)
+  end = workers.try_collect(@file, @collected) else {
+    if @summary.bytes - @synced_bytes >= sync_size and @problem is none { @sync() }
+    workers.collect(@file, @collected)
   }
 
-  if @problem is not none { return }
-  match end {
-    :written(aligned) if aligned.size == reserved => {
-      @summary.fields += 1
-      @summary.confirmed += Int(aligned.is_confirmed)
-      @unsynced += aligned.size
-    }
-    :written(_) => @problem = :failed(io.Error { path: @from.name, reason: :changed })
-    :refused(refusal) => @problem = :refused(refusal)
-    :failed(error) => @problem = :failed(error)
-    :dropped => panic("an earlier field had a problem")
+  @collected += 1
+  if @problem is none {
+    @summary.add(end.summary)
+    @problem = end.problem
   }
 }
 
 fn Progress.sync(edit self) {
-  @unsynced = 0
+  @synced_bytes = @summary.bytes
   reason = match Disk.sync_yielding(@to.id, false) {
     :done => return
     :failed(reason) => reason

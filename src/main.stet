@@ -4,12 +4,12 @@ import io
 import printf
 import system
 import tasks
-import ./files { RejectedField, Summary, align_file }
+import ./files { RejectedField, align_file }
 import ./input { InMemory, Input, OpenInput }
 import ./mask { Mask }
 import ./refusal { Refusal }
 import ./region { Region, world }
-import ./workers { Jobs, Threads }
+import ./workers { Jobs, Summary, Threads }
 
 // Rolls, flips and unwinds global GRIB2 grids, so that all run north to south and west to east.
 data Options {
@@ -85,7 +85,7 @@ fn check_outputs(options: Options) {
 // Returns what happened to a file, and the details.
 fn try_file(number: Int, options: Options, mask: Mask) -> (Outcome, Text) {
   file = options.grids[number]
-  Summary { fields, confirmed } = align_file(
+  Summary { fields, confirmed, .. } = align_file(
     number,
     file.path(),
     options.out.path(),

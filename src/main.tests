@@ -81,7 +81,7 @@ test "a file is held back whole if one field's coastlines contradict it" with sc
 test "many files and fields at once each keep their own order" with scenarios {
   set_time_limit(120s)
   with_tool(() => {
-    // There are more files than are open at once, and one has more fields than are posted at once.
+    // There are more files than are open at once, and one has enough fields for several jobs.
     counts = List.filled_by(18, i => if i == 0 { 33 } else { 1 + i % 3 })
     (given, wanted) = (two_fields(twisted), two_fields(Order {}))
     for i, count in counts { write_file("in/{i}", given.repeat(count)) }
@@ -103,13 +103,16 @@ test "a file's first problem is the one reported, whichever is found first" with
     (good, held) = (two_fields(twisted), mislabeled.message())
     write_file("in/b", good + held + good + coarse)
     write_file("in/c", good + held + held[..100])
+    write_file("in/e", good.repeat(20) + held + good.repeat(20) + coarse)
     write_file("in/d", good + good + held[..100] + held)
-    lines = run_command("-m mask -o out in/b in/c in/d in/a").stdout.lines().map(line => copy line)
+    lines =
+      run_command("-m mask -o out in/b in/c in/d in/e in/a").stdout.lines().map(line => copy line)
     expect lines[0].starts_with("in/b: held back: field 3: ")
     expect lines[1].starts_with("in/c: held back: field 3: ")
     expect lines[2].starts_with("in/d: refused: field 5: it isn't valid GRIB2: ")
-    expect lines[3] == "in/a: written: 2 fields, 1 confirmed by coastlines"
-    for name in ["b", "c", "d"] { expect read_file_bytes("out/{name}") is none }
+    expect lines[3].starts_with("in/e: held back: field 41: ")
+    expect lines[4] == "in/a: written: 2 fields, 1 confirmed by coastlines"
+    for name in ["b", "c", "d", "e"] { expect read_file_bytes("out/{name}") is none }
   })
 }
 

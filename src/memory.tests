@@ -5,7 +5,7 @@ import ./grib { Field }
 import ./input { Extent, InMemory, Input }
 import ./mask { Mask }
 import ./messages { Messages }
-import ./output { BlockSize, Output }
+import ./output { BlockSize, Output, Writer }
 import ./region { Region }
 
 pub data Collected { bytes: List<u8> = [] }
@@ -38,7 +38,12 @@ pub data Aligned { message: List<u8>, is_confirmed: Bool }
 pub fn aligned(message: [u8], land: Mask, area: Region, block_size: BlockSize = 50) -> Aligned {
   var file = Collected {}
   done = with Input = InMemory { bytes: message }, Output = edit file {
-    align(fields(message)[0], land, area, 0, block_size) catch io.Error(_) {
+    var out = Writer.new(0, block_size)
+    {
+      added = align(fields(message)[0], land, area, edit out)
+      out.finish()
+      added
+    } catch io.Error(_) {
       panic("memory can't fail")
     }
   }

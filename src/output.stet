@@ -24,7 +24,7 @@ pub const block_size: BlockSize = 128 << 10
 
 // Its writes end at multiples of the block size, which lets the system cache them in large pages.
 pub type Writer {
-  block_size: BlockSize,
+  pub readonly block_size: BlockSize,
   at: Size,    // Where the buffer goes in the file.
   bits: Size,  // How much of the buffer is filled. The bits after those may be anything.
   buffer: List<u8>,

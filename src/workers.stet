@@ -6,15 +6,37 @@ import ./align { Aligned, align }
 import ./grib { Field }
 import ./input { Input, OpenInput }
 import ./mask { Mask }
-import ./output { OpenOutput, Output }
+import ./output { OpenOutput, Output, Writer }
 import ./refusal { Refusal }
 import ./region { Region }
 
-// Files are numbered as the command line lists them, and fields from 0 through each file.
-pub data Job { file: Int, number: Int, field: Field, from: OpenInput, to: OpenOutput, at: Size }
+// A field, with the size that it'll have in the output, or none if it's going to be refused.
+pub data Planned { field: Field, size: Size? }
 
-// A job is dropped if an earlier one of its file goes wrong before it starts.
-pub type JobEnd = written(Aligned) | refused(Refusal) | failed(io.Error) | dropped
+// Some fields that follow each other in the output, from offset `at` on. Files are numbered as the
+// command line lists them, and jobs from 0 through each file.
+pub data Job {
+  file: Int,
+  number: Int,
+  fields: List<Planned>,
+  from: OpenInput,
+  to: OpenOutput,
+  at: Size,
+}
+
+pub data Summary { fields: Int = 0, confirmed: Int = 0, bytes: Int = 0 }
+
+pub type Problem = refused(Refusal) | failed(io.Error)
+
+// The summary is of the fields before the problem. A job that follows a problem may be dropped, and
+// then has neither.
+pub data JobEnd { summary: Summary = Summary {}, problem: Problem? = none }
+
+pub fn Summary.add(edit self, more: Summary) {
+  @fields += more.fields
+  @confirmed += more.confirmed
+  @bytes += more.bytes
+}
 
 type FileJobs {
   waiting: Deque<Job> = Deque(),
@@ -57,9 +79,9 @@ fn Board.next(edit self) -> Next? {
 
 fn Board.end(edit self, file: Int, number: Int, take end: JobEnd) {
   edit jobs = @files.get(file) else panic("a file isn't forgotten while it has jobs")
-  if end is not :written(_) {
+  if end.problem is not none {
     jobs.has_gone_wrong = true
-    while jobs.waiting.pop_front() is some(job) { jobs.ended[job.number] = :dropped }
+    while jobs.waiting.pop_front() is some(job) { jobs.ended[job.number] = JobEnd {} }
   }
 
   jobs.running -= 1
@@ -106,14 +128,26 @@ fn work(mask: Mask, region: Region) {
 }
 
 fn run(job: Job, mask: Mask, region: Region) -> JobEnd {
-  with Input = job.from, Output = job.to {
-    :written(align(job.field, mask, region, job.at, output.block_size) catch e {
-      return match e {
+  var summary = Summary {}, out = Writer.new(job.at, output.block_size)
+  problem: Problem? = with Input = job.from, Output = job.to {
+    {
+      for planned in job.fields {
+        Aligned { size, is_confirmed } = align(planned.field, mask, region, edit out)
+        if size != planned.size { fail io.Error { path: job.from.name, reason: :changed } }
+        summary.add(Summary { fields: 1, confirmed: Int(is_confirmed), bytes: size })
+      }
+
+      out.finish()
+      none
+    } catch e {
+      match e {
         Refusal(refusal) => :refused(refusal)
         io.Error(error) => :failed(error)
       }
-    })
+    }
   }
+
+  JobEnd { summary, problem }
 }
 
 // Returns false, and posts nothing, if one of the file's jobs has gone wrong.
