@@ -49,7 +49,7 @@ pub fn cut_short() -> Refusal { :damaged("a message is cut short") }
 // `peek` is only asked for offsets inside the message.
 pub fn fields<E>(message: Extent, peek: fn(Size) -> Glimpse fails E) -> List<Field>
     fails E | Refusal {
-  message_end = Size.of(message.at + message.size) else fail cut_short()
+  message_end = message.end()
   header = peek(message.at)
   if message_size(header.first_items(message.size)) != message.size
       or not peek(message_end - end_mark.size).starts_with(end_mark) {

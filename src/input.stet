@@ -8,7 +8,7 @@ pub port Input {
 }
 
 // Some bytes of the input.
-pub data Extent { at: Size = 0, size: Size = 0 }
+pub data Extent { at: Size = 0, size: Size = 0 } where at + size <= Size.largest()
 
 pub fn Extent.end(self) -> Int { @at + @size }
 
@@ -38,14 +38,22 @@ pub OpenInput is Input {
 pub data InMemory { bytes: [u8] }
 
 pub InMemory is Input {
-  fn read(self, at: Size, edit into: [u8]) { into.copy_from(@bytes[at..at + into.size]) }
+  fn read(self, at: Size, edit into: [u8]) fails io.Error {
+    if into.size > @bytes.size - at { fail io.Error { path: "memory", reason: :invalid } }
+    into.copy_from(@bytes[at..at + into.size])
+  }
 }
 
 // How many bytes of any value follow those asked for, so that a vector load may run past them.
 pub const slack = 80
 
 // Reads a block at a time within some bounds, in whichever direction its caller is going.
-pub type Reader { bounds: Extent, block_size: Size, held: Extent, buffer: List<u8> }
+pub type Reader {
+  pub readonly bounds: Extent,
+  block_size: Size,
+  held: Extent,  // What's in the buffer.
+  buffer: List<u8>,
+} where held.size + slack <= buffer.size
 
 pub fn Reader.new(bounds: Extent, block_size: Size) -> Reader {
   Reader { bounds, block_size, held: Extent { at: bounds.at }, buffer: List.filled(slack, u8(0)) }
@@ -56,15 +64,19 @@ pub fn Reader.bytes(edit self, offset: Size, size: Size) -> edit [u8] fails io.E
   require offset + size <= @bounds.size
 
   at = @bounds.at + offset
-  if at < @held.at or at + size > @held.end() {
-    span = max(size, @block_size)
-    start = if at < @held.at { max(at + size - span, @bounds.at) } else { at }
-    end = if at < @held.at { at + size } else { min(at + span, @bounds.end()) }
-    @buffer.grow_to(end - start + slack, 0)
-    @held.size = 0
-    Input.read(start, edit @buffer[..end - start])
-    @held = Extent { at: start, size: end - start }
-  }
-
+  if at < @held.at or at + size > @held.end() { @fill(at, size) }
   @buffer[at - @held.at..at - @held.at + size + slack]
+}
+
+fn Reader.fill(edit self, at: Size, size: Size) fails io.Error {
+  require @bounds.at <= at, at + size <= @bounds.end()
+  claim if succeeds { @held.at <= at and at + size <= @held.at + @held.size }
+
+  span = max(size, @block_size)
+  start = if at < @held.at { max(at + size - span, @bounds.at) } else { at }
+  end = if at < @held.at { at + size } else { min(at + span, @bounds.end()) }
+  @held.size = 0
+  @buffer.grow_to(end - start + slack, 0)
+  Input.read(start, edit @buffer[..end - start])
+  @held = Extent { at: start, size: end - start }
 }

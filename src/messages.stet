@@ -5,18 +5,18 @@ import ./input { Extent, Reader }
 // This usually covers the end of one message, and the next one as far as its bitmap or data.
 const block_size = 1024
 
-pub type Messages { size: Size, at: Size, reader: Reader }
+pub type Messages { at: Size, reader: Reader }
 
 // Takes the input's size.
 pub fn Messages.new(size: Size) -> Messages {
-  Messages { size, at: 0, reader: Reader.new(Extent { size }, block_size) }
+  Messages { at: 0, reader: Reader.new(Extent { size }, block_size) }
 }
 
 // Returns the next message's fields, or none at the end of the input.
 pub fn Messages.next(edit self) -> List<Field>? {
-  if @at == @size { return none }
+  if @at == @reader.bounds.size { return none }
   size = @next_size()
-  if size > @size - @at { fail grib.cut_short() }
+  if size > @reader.bounds.size - @at { fail grib.cut_short() }
   message = Extent { at: @at, size }
   @at += size
   @fields(message)
@@ -24,7 +24,7 @@ pub fn Messages.next(edit self) -> List<Field>? {
 
 // Returns the size that the next message says it has.
 pub fn Messages.next_size(edit self) -> Size {
-  grib.message_size(@peek(@at).first_items(@size - @at))
+  grib.message_size(@peek(@at).first_items(@reader.bounds.size - @at))
 }
 
 pub fn Messages.fields(edit self, message: Extent) -> List<Field> {
@@ -32,7 +32,8 @@ pub fn Messages.fields(edit self, message: Extent) -> List<Field> {
 }
 
 fn Messages.peek(edit self, at: Size) -> Glimpse {
+  left = Size.of(@reader.bounds.size - at) else fail grib.cut_short()
   var glimpse: Glimpse = [0; grib.header_size]
-  glimpse.copy_from(@reader.bytes(at, min(glimpse.size, @size - at))[..glimpse.size])
+  glimpse.copy_from(@reader.bytes(at, min(glimpse.size, left))[..glimpse.size])
   glimpse
 }
