@@ -182,10 +182,26 @@ pub fn Layout.contains(self, window: Window) -> Bool {
 // The positions from `start` up to `end`, which the map may have in the opposite order.
 pub data Stretch { start: Index, end: Index, is_reversed: Bool }
 
+spec fn Stretch.size(self) -> Int { @end - @start }
+
+// The position of the point that's so many steps along it, in the map's order.
+spec fn Stretch.position(self, step: Int) -> Int {
+  if @is_reversed { @end - 1 - step } else { @start + step }
+}
+
 // In a file that goes by rows, returns a row's points in a window, from west to east. The second
 // stretch has those beyond the file's seam, if there are any.
 pub fn Layout.row_stretches(self, row: Int, window: Window) -> [Stretch; 2] {
   require not @scan.by_columns, 0 <= row < @rows, @contains(window)
+  claim result[0].size() + result[1].size() == window.columns
+  claim every step in 0..window.columns {
+    @position(row, (window.left + step) % @columns)
+      == if step < result[0].size() {
+        result[0].position(step)
+      } else {
+        result[1].position(step - result[0].size())
+      }
+  }
 
   line = @stored_row(row)
   (start, left) = (@ring_start(line), @stored_column(window.left))
@@ -209,6 +225,8 @@ pub fn Layout.row_stretches(self, row: Int, window: Window) -> [Stretch; 2] {
 // In a file that goes by columns, returns a column's points in some rows, from north to south.
 pub fn Layout.column_stretch(self, column: Int, top: Index, rows: Count) -> Stretch {
   require @scan.by_columns, 0 <= column < @columns, top + rows <= @rows
+  claim result.size() == rows
+  claim every step in 0..rows { result.position(step) == @position(top + step, column) }
 
   line = @stored_column(column)
   is_reversed = @is_backward(line) != @scan.northward
