@@ -1,12 +1,13 @@
 // Streams of fixed-width numbers, most significant bit first. They're never turned into floats, so
 // nothing can be rounded on the way through.
 import masks
+import ./input { slack }
 
 // Up to 56 bits, one 64-bit load or store covers a code wherever in a byte it starts.
 pub type Width = Int where 0 <= it <= 56 or it == 64
 
 // A vector holds this many codes, which take `width` whole bytes. Lists of codes need room for
-// whole vectors, and packed bytes need `input.slack` after them.
+// whole vectors, and packed bytes need slack after them.
 pub const lanes = 8
 
 pub fn packed_size(count: Size, width: Width) -> Int { (count * width).ceil_div(8) }
@@ -25,6 +26,7 @@ pub trait Code: Plain + Equal {
 
   // Unpacks `count` codes from bit `start` on. It may change the rest of the last vector.
   unpack(packed: [u8], start: Size, count: Size, width: Width, edit codes: [Self])
+    require (start + count * width).ceil_div(8) + slack <= packed.size
 
   // Packs whole vectors of codes. It may change the slack after them.
   pack(codes: [Self], packer: Packer, edit packed: [u8])

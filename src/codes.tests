@@ -1,4 +1,3 @@
-import ./input { slack }
 import ./samples { plain_pack }
 
 // The codes are unpacked from each of their first nine, so from every place in a byte.
