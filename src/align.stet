@@ -7,7 +7,7 @@ import ./footprint
 import ./grib { Field }
 import ./grid { Grid, Placement }
 import ./lattice { Lattice }
-import ./layout { Window }
+import ./layout { Index, Layout, Window }
 import ./mask { Mask }
 import ./output { BlockSize, Writer }
 import ./packing
@@ -26,6 +26,10 @@ pub data Aligned {
 // Adds a message with the field's points in the region. It adds nothing for a field that it
 // refuses.
 pub fn align(field: Field, mask: Mask, region: Region, edit out: Writer) -> Aligned {
+  // The values and the bitmap are taken from the very points that the output describes.
+  claim before arrange.add_values(_, stored_as, taken, _) { is_described(stored_as, taken) }
+  claim before arrange.add_bitmap(_, stored_as, taken, _) { is_described(stored_as, taken) }
+
   block_size = out.block_size
   section = field.grid.read()
   described = grid.read(section) catch Refusal(refusal) {
@@ -62,6 +66,16 @@ pub fn align(field: Field, mask: Mask, region: Region, edit out: Writer) -> Alig
   Aligned { size, is_confirmed }
 }
 
+// Whether the latest grid to be described is this window of the latest field to be placed.
+spec fn is_described(stored_as: Layout, taken: Window) -> Bool {
+  last Grid.place_on(_, reference) returned placed
+    and last grid.describe(_, points, described) returned _
+    and stored_as == placed.layout
+    and points == reference
+    and (described.top, described.rows) == (placed.top + taken.top, taken.rows)
+    and (described.left, described.columns) == (taken.left, taken.columns)
+}
+
 // Returns the size of what `align` would write, without checking coastlines or reading a value.
 pub fn output_size(field: Field, lattice: Lattice, region: Region) -> Size {
   placement = grid.read(field.grid.read()).place_on(lattice)
@@ -91,6 +105,22 @@ fn plan_cutout(
   lattice: Lattice,
   region: Region,
 ) -> Cutout {
+  // It has just the field's points that are in the region, and is only refused if there are none.
+  claim every row in 0..lattice.rows {
+    every column in 0..lattice.columns {
+      spec is_wanted = region.south <= lattice.latitude(row) <= region.north
+        and (lattice.longitude(column) - region.west).floor_mod(360_000_000) <= region.width
+        and placement.top <= row < placement.top + placement.layout.rows
+      if succeeds {
+        is_wanted
+          == (result.on_mask.top <= row < result.on_mask.top + result.on_mask.rows
+            and (column - result.on_mask.left).floor_mod(lattice.columns) < result.on_mask.columns)
+      } else {
+        not is_wanted
+      }
+    }
+  }
+
   wanted = lattice.window(region) else fail Refusal.outside_region
   on_mask = covered_part(wanted, placement) else fail Refusal.outside_region
   on_field = Window { ..on_mask, top: on_mask.top - placement.top }
@@ -162,6 +192,14 @@ pub fn explain(found: Contradiction, top: Int, lattice: Lattice) -> Text {
 
 // Leaves out the rows that the field doesn't have, since many stop short of the poles.
 pub fn covered_part(window: Window, placement: Placement) -> Window? {
+  claim every row: Index {
+    (result is some(part) and part.top <= row < part.top + part.rows)
+      == (window.top <= row < window.top + window.rows
+        and placement.top <= row < placement.top + placement.layout.rows)
+  }
+
+  claim if result is some(part) { part.left == window.left and part.columns == window.columns }
+
   top = max(window.top, placement.top)
   bottom = min(window.top + window.rows, placement.top + placement.layout.rows)
   if top < bottom { Window { ..window, top, rows: bottom - top } } else { none }

@@ -1,5 +1,5 @@
 // What a field says about its own points: GRIB2's section 3, with template 3.0.
-import ./angles { Latitude, degree, full_turn }
+import ./angles { Angle, Latitude, degree, full_turn }
 import ./lattice { Lattice, Side }
 import ./layout { Index, Layout, Scan, Window }
 import ./refusal { Refusal }
@@ -34,6 +34,21 @@ pub data Grid { lattice: Lattice, layout: Layout }
   where lattice.rows == layout.rows, lattice.columns == layout.columns, layout.first_column == 0
 
 pub fn read(section: [u8]) -> Grid {
+  // The octets are numbered here as in the standard.
+  claim if succeeds {
+    section.size == 72
+      and result.layout.stored_columns() == octets(section, 31)
+      and result.layout.rows == octets(section, 35)
+      and result.layout.scan.mode() == section[71]
+  }
+
+  // If the angles are in millionths, the grid begins exactly at the section's first point.
+  claim if succeeds and section.size == 72 and octets(section, 39) == 0 {
+    angle_in(section, 47)
+        == (if section[71] & 0x40 == 0 { result.lattice.north } else { result.lattice.south })
+      and angle_in(section, 51).floor_mod(360_000_000) == result.lattice.origin
+  }
+
   check_kind(section)
   read_with_scan(section, Scan.from_mode(section[scanning_mode_at]))
 }
@@ -188,6 +203,19 @@ pub fn Grid.place_on(self, reference: Lattice) -> Placement {
       ) <= 4
   }
 
+  // Every grid that has those points is placed.
+  claim every top in 0..=reference.rows - @lattice.rows {
+    every column in 0..reference.columns {
+      if @lattice.columns == reference.columns
+          and -2 <= reference.latitude(top) - @lattice.north <= 2
+          and -2 <= reference.latitude(top + @lattice.rows - 1) - @lattice.south <= 2
+          and (reference.longitude(column) - @lattice.origin + 2).floor_mod(360_000_000) <= 4
+          and reference.has_distinct_rows() {
+        succeeds and result.top == top
+      }
+    }
+  }
+
   if @lattice.columns != reference.columns {
     fail Refusal.needs_interpolation(
       "it has {@lattice.columns} longitudes and the mask has {reference.columns}"
@@ -211,10 +239,42 @@ fn find_row(reference: Lattice, latitude: Latitude) -> Int {
     else fail Refusal.needs_interpolation("the mask has no row at {angles.latitude_text(latitude)}")
 }
 
+// The number in the four octets from this one on.
+spec fn octets(section: [u8], first: Int) -> Int {
+  require 1 <= first <= section.size - 3
+
+  section.load_be32(first - 1)
+}
+
+spec fn angle_in(section: [u8], first: Int) -> Int {
+  require 1 <= first <= section.size - 3
+
+  stored = octets(section, first)
+  if stored < 0x8000_0000 { stored } else { 0x8000_0000 - stored }
+}
+
 // Returns a section for a window of the lattice, in the map's order. It keeps the original's shape
 // of the Earth, and its flag for wind components.
 pub fn describe(original: [u8], lattice: Lattice, window: Window) -> List<u8> {
   require original.size == section_size
+
+  // The octets are numbered here as in the standard. The last column may be past Greenwich.
+  claim result.size == 72
+  claim octets(result, 7) == window.rows * window.columns
+    and octets(result, 31) == window.columns
+    and octets(result, 35) == window.rows
+  claim angle_in(result, 47) == lattice.latitude(window.top)
+    and angle_in(result, 51) == lattice.longitude(window.left)
+    and angle_in(result, 56) == lattice.latitude(window.top + window.rows - 1)
+    and angle_in(result, 60)
+      == lattice.longitude((window.left + window.columns - 1) % lattice.columns)
+  claim 2 * (angle_in(result, 64) * lattice.columns - 360_000_000).abs() <= lattice.columns
+    and angle_in(result, 68) == lattice.north - lattice.latitude(1)
+
+  // The angles are in millionths, both spacings are given, and the scanning mode is 0.
+  claim octets(result, 39) == 0 and octets(result, 43) == 0xffff_ffff
+  claim result[54] == original[54] | 0x30 and result[71] == 0
+  claim every at in 0..30 { 6 <= at < 10 or result[at] == original[at] }
 
   var section = copy original
   section.store_be32(points_at, u32(window.rows * window.columns))
@@ -226,16 +286,21 @@ pub fn describe(original: [u8], lattice: Lattice, window: Window) -> List<u8> {
   section[scanning_mode_at] = Scan {}.mode()
 
   right = (window.left + window.columns - 1) % lattice.columns
-  for (at, angle) in [
-    (first_latitude_at, Int(lattice.latitude(window.top))),
-    (first_longitude_at, lattice.longitude(window.left)),
-    (last_latitude_at, lattice.latitude(window.top + window.rows - 1)),
-    (last_longitude_at, lattice.longitude(right)),
-    (column_spacing_at, lattice.column_spacing()),
-    (row_spacing_at, lattice.row_spacing()),
-  ] {
-    section.store_be32(at, if angle < 0 { u32(-angle) | sign_bit } else { u32(angle) })
+  store_angle(edit section, first_latitude_at, lattice.latitude(window.top))
+  store_angle(edit section, first_longitude_at, lattice.longitude(window.left))
+  store_angle(edit section, last_latitude_at, lattice.latitude(window.top + window.rows - 1))
+  store_angle(edit section, last_longitude_at, lattice.longitude(right))
+  store_angle(edit section, column_spacing_at, lattice.column_spacing())
+  store_angle(edit section, row_spacing_at, lattice.row_spacing())
+  section
+}
+
+fn store_angle(edit section: [u8], at: Size, angle: Angle) {
+  require at + 4 <= section.size
+  claim angle_in(section, at + 1) == angle
+  claim every other in 0..section.size {
+    at <= other < at + 4 or section[other] == (old section)[other]
   }
 
-  section
+  section.store_be32(at, if angle < 0 { u32(-angle) | sign_bit } else { u32(angle) })
 }

@@ -35,11 +35,18 @@ fn Lattice.eastward(self) -> Axis { Axis { span: full_turn, steps: @columns } }
 pub fn Lattice.latitude(self, row: Int) -> Latitude {
   require 0 <= row < @rows
 
+  // It's within half a millionth of a degree of where even spacing puts the row.
+  claim 2 * ((@north - result) * (@rows - 1) - row * (@north - @south)).abs() <= @rows - 1
+
   @north - @southward().offset(row)
 }
 
 pub fn Lattice.longitude(self, column: Int) -> Longitude {
   require 0 <= column < @columns
+
+  // It's within half a millionth of a degree of where even spacing puts the column.
+  spec east = if result < @origin { result + 360_000_000 - @origin } else { result - @origin }
+  claim 2 * (east * @columns - column * 360_000_000).abs() <= @columns
 
   (@origin + @eastward().offset(column)) % full_turn
 }
@@ -48,8 +55,16 @@ pub fn Lattice.row_spacing(self) -> Int { @southward().offset(1) }
 
 pub fn Lattice.column_spacing(self) -> Int { @eastward().offset(1) }
 
+// Its rows are at least five millionths of a degree apart, so no latitude is close to two of them.
+pub spec fn Lattice.has_distinct_rows(self) -> Bool { @north - @south >= 5 * (@rows - 1) }
+
 pub fn Lattice.row_at(self, latitude: Latitude) -> Int? {
   claim if result is some(row) { 0 <= row < @rows and -2 <= @latitude(row) - latitude <= 2 }
+
+  // It finds the row that's close enough, if there is one.
+  claim every near in 0..@rows {
+    if -2 <= @latitude(near) - latitude <= 2 and @has_distinct_rows() { result == near }
+  }
 
   row = @southward().marks_below(@north - latitude - tolerance)
   if row < @rows and angles.is_close(@latitude(row), latitude) { row } else { none }
@@ -60,7 +75,23 @@ pub fn Lattice.column_at(self, longitude: Longitude) -> Int? {
     0 <= column < @columns and (@longitude(column) - longitude + 2).floor_mod(360_000_000) <= 4
   }
 
-  column = @eastward().marks_below(angles.eastward(@origin, longitude - tolerance)) % @columns
+  // It finds a column if any is close enough.
+  claim every near in 0..@columns {
+    if (@longitude(near) - longitude + 2).floor_mod(360_000_000) <= 4 { result is not none }
+  }
+
+  first = @eastward().marks_below(angles.eastward(@origin, longitude - tolerance))
+  column = first % @columns
+  spec border = angles.eastward(0, longitude - tolerance)
+  prove 0 <= first <= @columns
+  proof unrolled(self, border, first, column)
+  prove every near in 0..@columns {
+    (@longitude(column) - border).floor_mod(full_turn)
+      <= (@longitude(near) - border).floor_mod(full_turn)
+  } by {
+    unrolled(self, border, first, near)
+  }
+
   if angles.is_same_meridian(@longitude(column), longitude) { column } else { none }
 }
 
