@@ -30,7 +30,10 @@ pub fn align(field: Field, mask: Mask, region: Region, edit out: Writer) -> Alig
   claim before arrange.add_values(_, stored_as, taken, _) { is_described(stored_as, taken) }
   claim before arrange.add_bitmap(_, stored_as, taken, _) { is_described(stored_as, taken) }
 
-  block_size = out.block_size
+  // The message takes just the room that's reported. That's checked at the end.
+  claim if succeeds { out.end() == (old out).end() + result.size }
+
+  (block_size, start) = (out.block_size, out.end())
   section = field.grid.read()
   described = grid.read(section) catch Refusal(refusal) {
     // A description that contradicts itself is never used, but the coastlines may say what's wrong.
@@ -63,6 +66,7 @@ pub fn align(field: Field, mask: Mask, region: Region, edit out: Writer) -> Alig
   out.add(grib.data_header(packed_size))
   arrange.add_values(stored, placement.layout, on_field, edit out)
   out.add(grib.end_mark)
+  if out.end() != start + size { panic("a message has the size that its header gives") }
   Aligned { size, is_confirmed }
 }
 

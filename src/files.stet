@@ -33,6 +33,8 @@ pub fn align_file(
   points: Lattice,
   region: Region,
 ) -> Summary {
+  claim before file_changes.PendingFile.commit(_) { align_fields returned _ }
+
   file = io.open(path)
   kind = file.stat().kind
   if kind is not :file {
@@ -72,11 +74,28 @@ type Progress {
   problem: Problem? = none,
   synced_bytes: Int = 0,
 }
+  // A problem is never forgotten, and a failed sync is one.
+  claim every method {
+    if @problem is none { old @problem is none and all_syncs_passed() }
+  }
 
 fn align_fields(take start: Progress, size: Size, points: Lattice, region: Region) -> Summary {
-  var progress = start, unreadable: Problem? = none
+  require start.posted == 0, start.posted_bytes == 0
+
+  // The first job is at the start of the output, and each of the others where the one before ends.
+  claim before workers.post(job) { follows_posted(job.number, job.at) }
+
+  // A file is only saved if it was read to its end. That's checked below.
+  claim if succeeds { Messages.next returned none }
+
+  // A failed sync may lose bytes for good, even if the last one then passes.
+  claim if succeeds { all_syncs_passed() }
+
+  var progress = start, unreadable: Problem? = none, is_all_planned = false
   with Input = copy progress.from {
-    progress.plan_fields(size, points, region) catch e {
+    {
+      is_all_planned = progress.plan_fields(size, points, region)
+    } catch e {
       unreadable = match e {
         Refusal(refusal) => :refused(refusal)
         io.Error(error) => :failed(error)
@@ -91,12 +110,24 @@ fn align_fields(take start: Progress, size: Size, points: Lattice, region: Regio
   match progress.problem else unreadable {
     some(:refused(refusal)) => fail RejectedField { number: progress.summary.fields + 1, refusal }
     some(:failed(error)) => fail error
-    none => progress.summary
+    none if is_all_planned and progress.summary.bytes == progress.posted_bytes => progress.summary
+    none => panic("only a problem stops a file or drops a job")
+  }
+}
+
+spec fn all_syncs_passed() -> Bool {
+  every Disk.sync_yielding(_, _) returned answer { answer is :done }
+}
+
+spec fn follows_posted(number: Int, at: Int) -> Bool {
+  (number == 0 and at == 0) or any workers.post(job) returned true {
+    number == job.number + 1 and at == job.at + job.size()
   }
 }
 
 // Works out where each field goes in the output, so that none has to wait for the one before it.
-fn Progress.plan_fields(edit self, file_size: Size, points: Lattice, region: Region) {
+// Returns false if it stopped early, since the file has a problem.
+fn Progress.plan_fields(edit self, file_size: Size, points: Lattice, region: Region) -> Bool {
   if file_size == 0 { fail Refusal.damaged("the file is empty") }
   var messages = Messages.new(file_size)
   while messages.next() is some(fields) {
@@ -104,13 +135,15 @@ fn Progress.plan_fields(edit self, file_size: Size, points: Lattice, region: Reg
       // A field that has no size is still posted, since its coastlines may give a better reason.
       size: Size? = align.output_size(field, points, region) catch Refusal(_) { none }
       @next_job.push(Planned { field, size })
-      if size is none { return }
+      if size is none { return false }
 
       is_full = @next_job.size == job_fields
         or field.packed.end() - @next_job[0].field.product.at >= job_bytes
-      if is_full and not @post() { return }
+      if is_full and not @post() { return false }
     }
   }
+
+  true
 }
 
 // Returns false, and posts nothing, if the file is known to have a problem.

@@ -7,6 +7,7 @@ import tasks
 import ./files { RejectedField, align_file }
 import ./input { InMemory, Input, OpenInput }
 import ./mask { Mask }
+import ./output
 import ./refusal { Refusal }
 import ./region { Region, world }
 import ./workers { Jobs, Summary, Threads }
@@ -146,6 +147,9 @@ fn stop(message: Str) -> u8 {
 }
 
 fn main() -> u8 {
+  claim before align_file(_) { check_outputs returned _ }
+  claim never uses files except [files.read, io.make_folders, align_file, output.Output.write]
+
   options = cli.read<Options>("gridalign") catch e { return cli.report(e) }
   mask = read_mask(options.mask.path()) catch e {
     return match e {

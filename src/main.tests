@@ -1,5 +1,6 @@
 import server/scenarios {
-  CommandResult, check_all_or_nothing, check_concurrent, read_file_bytes, run_command, write_file,
+  CommandResult, check_all_or_nothing, check_concurrent, power_loss, read_file_bytes, run_command,
+  write_file,
 }
 import ./samples { Header, Order, Sample, label, land_label }
 
@@ -156,6 +157,66 @@ test "an output never replaces an input or another output" with scenarios {
 
 test "whatever fails, an output is whole or isn't written" with scenarios {
   with_tool(() => check_all_or_nothing("-m mask -o out in/a"))
+}
+
+// A field with a point every 30 degrees, whose values show which one it is.
+fn numbered_field(number: Int, is_northward: Bool) -> List<u8> {
+  flipped = Header { first: (-90, 0), last: (90, 330), mode: 0x40 }
+  codes =
+    List.filled_by(84, i => some(u64(number + if is_northward { 6 - i / 12 } else { i / 12 })))
+  Sample { header: if is_northward { flipped } else { Header {} }, codes, width: 9 }.message()
+}
+
+fn numbered_fields(file: Int, count: Int, is_northward: Bool) -> List<u8> {
+  List.filled_by(count, i => numbered_field(10 * file + i, is_northward)).join([])
+}
+
+// Takes the number of fields in each file. The first file is refused at its end, once it's written.
+fn check_whole_or_absent(counts: [Int]) {
+  given = List.filled_by(
+    counts.size,
+    i => numbered_fields(i, counts[i], true) + "GRIB".repeat(Int(i == 0)).bytes,
+  )
+  earlier =
+    List.filled_by(counts.size, i => if i % 2 == 0 { some(copy "earlier {i}".bytes) } else { none })
+  scenarios.run(main, autostart: false, files: [("in/notes", ""), ("out/notes", "")], () => {
+    write_file(
+      "mask",
+      Sample { codes: List.filled_by(84, i => some(u64(Int(i % 12 < 5)))) }.message(),
+    )
+    for i, bytes in given {
+      write_file("in/{i}", bytes)
+      if earlier[i] is some(output) { write_file("out/{i}", output) }
+    }
+
+    names = List.filled_by(counts.size, i => "in/{i}")
+    command = "-m mask -o out -r 90,0,-90,360 {names.join(" ")}"
+    report = simulate(() => run_command(command)).stdout
+    power_loss()
+    for i, count in counts {
+      is_whole = i > 0 and read_file_bytes("out/{i}") == numbered_fields(i, count, false)
+      expect is_whole
+        or (read_file_bytes("out/{i}") == earlier[i] and not report.contains("in/{i}: written"))
+      expect read_file_bytes("in/{i}") == given[i]
+    }
+
+    // Running it again finishes the work.
+    expect run_command(command).exit_code == 3
+    for i, count in counts {
+      expect read_file_bytes("out/{i}")
+        == if i == 0 { earlier[0] } else { some(numbered_fields(i, count, false)) }
+    }
+  })
+}
+
+test "whatever fails, files of several jobs are each whole or as they were" with scenarios {
+  set_time_limit(120s)
+  check_whole_or_absent([40, 70, 33])
+}
+
+test "so are more files than are open at once" with scenarios {
+  set_time_limit(120s)
+  check_whole_or_absent(List.filled_by(18, i => if i == 2 { 33 } else { 1 }))
 }
 
 test "two runs at once act as if one ran after the other" with scenarios {

@@ -25,14 +25,28 @@ pub const block_size: BlockSize = 128 << 10
 // Its writes end at multiples of the block size, which lets the system cache them in large pages.
 pub type Writer {
   pub readonly block_size: BlockSize,
-  at: Size,    // Where the buffer goes in the file.
-  bits: Size,  // How much of the buffer is filled. The bits after those may be anything.
+  pub readonly at: Size,  // Where the buffer goes in the file.
+  bits: Size,             // How much of the buffer is filled. The bits after those may be anything.
   buffer: List<u8>,
 }
+  // Each write begins where the one before it ended, so they leave no hole and never overlap.
+  claim every method {
+    before Output.write(at, _) { at == old @at + bytes_written() }
+  }
+  claim every method {
+    if succeeds { @at == old @at + bytes_written() }
+  }
+
+spec fn bytes_written() -> Int { Output.write.calls.sum(call => call.args.bytes.size) }
 
 pub fn Writer.new(at: Size, size: BlockSize) -> Writer {
+  claim result.at == at and result.end() == at
+
   Writer { block_size: size, at, bits: 0, buffer: [] }
 }
+
+// Returns the offset in the file that follows all that's been added.
+pub fn Writer.end(self) -> Int { @at + @bits.ceil_div(8) }
 
 // Adds whole bytes, after filling the last one with zeros.
 pub fn Writer.add(edit self, bytes: [u8]) {
@@ -95,6 +109,8 @@ fn Writer.write_blocks(edit self) {
 
 // Writes what's left.
 pub fn Writer.finish(edit self) {
+  claim if succeeds { @at == (old self).end() and @end() == @at }
+
   @add([])
   if @bits > 0 { Output.write(@at, @buffer[..@bits / 8]) }
   @at += @bits / 8

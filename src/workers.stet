@@ -24,6 +24,9 @@ pub data Job {
   at: Size,
 }
 
+// How much of the output it takes.
+pub spec fn Job.size(self) -> Int { @fields.sum(planned => planned.size else 0) }
+
 pub data Summary { fields: Int = 0, confirmed: Int = 0, bytes: Int = 0 }
 
 pub type Problem = refused(Refusal) | failed(io.Error)
@@ -128,16 +131,12 @@ fn work(mask: Mask, region: Region) {
 }
 
 fn run(job: Job, mask: Mask, region: Region) -> JobEnd {
-  var summary = Summary {}, out = Writer.new(job.at, output.block_size)
+  claim if result.problem is none { write_fields returned _ }
+
+  var summary = Summary {}
   problem: Problem? = with Input = job.from, Output = job.to {
     {
-      for planned in job.fields {
-        Aligned { size, is_confirmed } = align(planned.field, mask, region, edit out)
-        if size != planned.size { fail io.Error { path: job.from.name, reason: :changed } }
-        summary.add(Summary { fields: 1, confirmed: Int(is_confirmed), bytes: size })
-      }
-
-      out.finish()
+      write_fields(job, mask, region, edit summary)
       none
     } catch e {
       match e {
@@ -148,6 +147,34 @@ fn run(job: Job, mask: Mask, region: Region) -> JobEnd {
   }
 
   JobEnd { summary, problem }
+}
+
+fn write_fields(job: Job, mask: Mask, region: Region, edit summary: Summary) {
+  // It writes from the start of the job's part of the output to the very end of that part.
+  claim before Writer.new(at, _) { at == job.at }
+  claim if succeeds {
+    last Writer.finish(out) returned _ and out.at == job.at + job.size()
+  }
+
+  claim if succeeds {
+    summary.fields == (old summary).fields + job.fields.size
+      and summary.bytes == (old summary).bytes + job.size()
+  }
+
+  var out = Writer.new(job.at, output.block_size)
+  for done, planned in job.fields {
+    spec size_done = job.fields[..done].sum(each => each.size else 0)
+
+    invariant out.end() == job.at + size_done
+    invariant summary.fields == (old summary).fields + done
+    invariant summary.bytes == (old summary).bytes + size_done
+
+    Aligned { size, is_confirmed } = align(planned.field, mask, region, edit out)
+    if size != planned.size { fail io.Error { path: job.from.name, reason: :changed } }
+    summary.add(Summary { fields: 1, confirmed: Int(is_confirmed), bytes: size })
+  }
+
+  out.finish()
 }
 
 // Returns false, and posts nothing, if one of the file's jobs has gone wrong.
