@@ -149,6 +149,7 @@ fn stop(message: Str) -> u8 {
 fn main() -> u8 {
   claim before align_file(_) { check_outputs returned _ }
   claim never uses files except [files.read, io.make_folders, align_file, output.Output.write]
+  claim never uses output.Output.write except [output.Writer.write]
 
   options = cli.read<Options>("gridalign") catch e { return cli.report(e) }
   mask = read_mask(options.mask.path()) catch e {
