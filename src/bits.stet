@@ -15,3 +15,40 @@ pub spec fn bits_of(bytes: [u8], start: Int, count: Int) -> List<Bool> {
 
   range_list(0, count).map(i => bit(bytes, start + i))
 }
+
+pub spec fn top_bit(word: u64, at: Int) -> Bool { has_bit(word, 63 - at) }
+
+pub proof fn loaded_bits(bytes: [u8], at: Int) {
+  require 0 <= at <= bytes.size - 8
+  claim every k in 0..64 { top_bit(bytes.load_be64(at), k) == bit(bytes, 8 * at + k) }
+}
+
+pub proof fn byte_order_keeps_ones(bytes: [u8], at: Int) {
+  require 0 <= at <= bytes.size - 8
+  claim bytes.load_le64(at).count_ones() == bytes.load_be64(at).count_ones()
+}
+
+// The first `count` bits of a word, and zeros after them.
+pub spec fn top_part(word: u64, count: Int) -> u64 {
+  require 0 <= count <= 64
+
+  if count == 64 { word } else { word & ~(~u64(0) >> count) }
+}
+
+proof fn one_more_bit(word: u64, count: Int) {
+  require 0 <= count < 64
+  claim top_part(word, count + 1).count_ones()
+    == top_part(word, count).count_ones() + Int(top_bit(word, count))
+}
+
+// A word's ones count whatever its bits stand for.
+pub proof fn counts_bits(word: u64, count: Int, start: Int, is_set: fn(Int) -> Bool) {
+  require 0 <= count <= 64, every k in 0..count { top_bit(word, k) == is_set(start + k) }
+  decreases count
+  claim top_part(word, count).count_ones() == range_list(start, start + count).count(is_set)
+
+  if count > 0 {
+    counts_bits(word, count - 1, start, is_set)
+    one_more_bit(word, count - 1)
+  }
+}

@@ -1,5 +1,6 @@
 // A flag for each of a field's points, packed as a GRIB bitmap is, with the first in the top bit.
 import cpu/simd512
+import ./bits { bit, top_part }
 import ./layout { Index }
 
 // How many half words are counted together.
@@ -13,6 +14,18 @@ const slack = 4 * lanes + 16
 // The bits after the last flag may be anything.
 pub type Flags { pub readonly size: Index, bytes: List<u8> }
 
+pub spec fn Flags.is_set(self, at: Int) -> Bool { bit(@bytes, 8 * lead + at) }
+
+// How many flags are set from `start` up to `end`.
+pub spec fn Flags.ones(self, start: Int, end: Int) -> Int {
+  range_list(start, end).count(at => @is_set(at))
+}
+
+pub proof fn ones_add_up(stored: Flags, start: Int, middle: Int, end: Int) {
+  require start <= middle <= end
+  claim stored.ones(start, end) == stored.ones(start, middle) + stored.ones(middle, end)
+}
+
 // Returns flags that are all clear.
 pub fn Flags.new(size: Index) -> Flags {
   Flags { size, bytes: List.filled(lead + size.ceil_div(8) + slack, u8(0)) }
@@ -20,7 +33,11 @@ pub fn Flags.new(size: Index) -> Flags {
 
 pub fn Flags.bitmap(self) -> edit [u8] { @bytes[lead..lead + @size.ceil_div(8)] }
 
-pub fn Flags.has(self, at: Int) -> Bool { (@bytes[lead + at / 8] & (0x80 >> (at % 8))) != 0 }
+pub fn Flags.has(self, at: Index) -> Bool {
+  claim result == @is_set(at)
+
+  (@bytes[lead + at / 8] & (0x80 >> (at % 8))) != 0
+}
 
 // Returns a word whose first `count` bits are set.
 pub fn first_bits(count: Int) -> u64 {
@@ -71,23 +88,57 @@ pub inline fn each_run_in<E>(count: Int, word_at: fn(Int) -> u64, visit: fn(Int,
 // Returns how many flags are set from `start` up to `end`.
 pub inline fn Flags.count(self, start: Index, end: Index) -> Int {
   require start <= end <= @size
+  claim result == @ones(start, end)
 
   // Whole words are counted from the byte that `start` is in.
   first = start.round_down(8)
   words = (end - first) / 64
   bytes = @bytes[lead + first / 8..][..8 * words + 8]
   var ones = 0
-  for i in 0..words { ones += bytes.load_le64(8 * i).count_ones() }
+  for i in 0..words {
+    invariant ones == @ones(first, first + 64 * i)
+
+    ones += bytes.load_le64(8 * i).count_ones()
+    proof bits.byte_order_keeps_ones(bytes, 8 * i)
+    proof counts_flags(self, bytes, first, i, 64)
+  }
+
+  proof counts_flags(self, bytes, first, words, (end - first) % 64)
+  proof counts_flags(self, bytes, first, 0, start % 8)
+  proof ones_add_up(self, first, start, end)
   last = bytes.load_be64(8 * words) & first_bits((end - first) % 64)
   ones + last.count_ones() - (bytes.load_be64(0) & first_bits(start % 8)).count_ones()
 }
 
+// Counting part of one more word brings the count that much further.
+proof fn counts_flags(stored: Flags, bytes: [u8], first: Int, word: Int, count: Int) {
+  require 0 <= first, first % 8 == 0, 0 <= word, 8 * word + 8 <= bytes.size, 0 <= count <= 64
+  require lead + first / 8 + bytes.size <= stored.bytes.size
+  require bytes == stored.bytes[lead + first / 8..lead + first / 8 + bytes.size]
+  claim stored.ones(first, first + 64 * word + count)
+    == stored.ones(first, first + 64 * word)
+      + top_part(bytes.load_be64(8 * word), count).count_ones()
+
+  bits.loaded_bits(bytes, 8 * word)
+  prove every k in 0..64 {
+    bit(bytes, 64 * word + k) == stored.is_set(first + 64 * word + k)
+  }
+
+  bits.counts_bits(bytes.load_be64(8 * word), count, first + 64 * word, at => stored.is_set(at))
+  ones_add_up(stored, first, first + 64 * word, first + 64 * word + count)
+}
+
 pub simd fn Flags.total(self) -> Int {
+  claim result == @ones(0, @size)
+
   simd512.enable()
   @count(0, @size)
 }
 
 pub fn Flags.is_uniform(self) -> Bool {
+  claim result
+    == ((every at in 0..@size { @is_set(at) }) or (every at in 0..@size { not @is_set(at) }))
+
   ones = @total()
   ones == 0 or ones == @size
 }

@@ -20,10 +20,31 @@ pub type Stored {
   pub readonly points: Index,
   pub readonly present: Flags?,  // The bitmap, if there is one.
   ranks: List<Index>,            // How many values the bitmap has before each step.
-  packed: Extent,
+  pub readonly packed: Extent,
+}
+  claim if @present is some(present) { present.size == @points and are_ranks(@ranks, present) }
+
+spec fn are_ranks(ranks: [Index], present: Flags) -> Bool {
+  ranks.size == present.size / rank_step + 1
+    and every step in 0..ranks.size { ranks[step] == present.ones(0, step * rank_step) }
+}
+
+pub spec fn Stored.is_present(self, position: Int) -> Bool {
+  if @present is some(present) { present.is_set(position) } else { true }
+}
+
+pub spec fn Stored.values_before(self, position: Int) -> Int {
+  if @present is some(present) { present.ones(0, position) } else { position }
 }
 
 pub fn Stored.read(field: Field, points: Index) -> Stored {
+  claim if succeeds {
+    result.points == points
+      and result.packed == field.packed
+      and result.packing.count == result.values_before(points)
+      and (result.present is none) == (field.bitmap is none)
+  }
+
   packing = Packing.read(field.representation.read())
   check_size("data", field.packed, packed_size(packing.count, packing.width))
   var stored = Stored { packing, points, present: none, ranks: [], packed: field.packed }
@@ -44,10 +65,15 @@ pub fn Stored.read(field: Field, points: Index) -> Stored {
 }
 
 simd fn ranks_of(present: Flags) -> List<Index> {
+  claim are_ranks(result, present)
+
   simd512.enable()
   var ranks = List.filled(present.size / rank_step + 1, Index(0))
   for step in 1..ranks.size {
+    invariant every done in 0..step { ranks[done] == present.ones(0, done * rank_step) }
+
     ranks[step] = ranks[step - 1] + present.count((step - 1) * rank_step, step * rank_step)
+    proof flags.ones_add_up(present, 0, (step - 1) * rank_step, step * rank_step)
   }
 
   ranks
@@ -61,6 +87,8 @@ fn check_size(name: Str, bytes: Extent, needed: Int) {
 
 // Returns how many values come before a position.
 pub simd fn Stored.rank(self, position: Index) -> Index {
+  claim result == @values_before(position)
+
   simd512.enable()
   if @present is some(present) {
     @ranks[position / rank_step] + present.count(position.round_down(rank_step), position)
