@@ -3,13 +3,16 @@
 // Each value is moved straight to its place, so a roll, a flip and a cutout together take one pass.
 // A row that runs the right way isn't even unpacked, but is copied as a stretch of bits.
 import cpu/simd512
+import ./bits { bit, bits_of }
 import ./codes { Code, Packer, lanes, packed_size }
 import ./flags { Flags }
 import ./input { Reader, slack }
-import ./layout { Count, Index, Layout, Window }
+import ./layout { Count, Index, Layout, Stretch, Window }
 import ./output { Writer }
 import ./plane { Plane }
 import ./stored { Stored }
+
+part proofs/arrange
 
 // The side of the square that's transposed in vector registers.
 const tile_side = 16
@@ -80,53 +83,140 @@ fn is_worth_skipping(values: Stored, points: Index) -> Bool {
 }
 
 fn add_rows<T: Code>(values: Stored, stored_as: Layout, window: Window, edit out: Writer) {
-  width = values.packing.width
+  claim every file: List<u8> {
+    if succeeds and input.holds(file) {
+      out.stream == old out.stream + values.bits_at(file, stored_as.positions(window, window.rows))
+    }
+  }
+
   skips = is_worth_skipping(values, stored_as.columns - window.columns)
   var reader = values.reader(if skips { 0 } else { out.block_size })
   var reverser: Reverser<T>? = none
-  for row in window.top..window.top + window.rows {
-    // A roll takes the end of a row before its start, which would make the reader turn round.
-    if not skips {
-      start = stored_as.ring_start(stored_as.stored_row(row))
-      (first, end) = (values.rank(start), values.rank(start + stored_as.columns))
-      values.with_values(edit reader, first, end, (_, _) => {})
+  for row in 0..window.rows {
+    invariant reverser is none or reverser?.packer.width == values.packing.width
+    invariant every file: List<u8> {
+      if input.holds(file) {
+        values.is_read_by(reader, file)
+          and out.stream == old out.stream + values.bits_at(file, stored_as.positions(window, row))
+      }
     }
 
-    for part in stored_as.row_stretches(row, window) {
-      (first, end) = (values.rank(part.start), values.rank(part.end))
-      if first == end { continue }
-      values.with_values(edit reader, first, end, (bytes, bit) => {
-        if part.is_reversed {
-          if reverser is none { reverser = Reverser<T>.new(window.columns, width) }
-          if edit reverser is some(ready) { ready.add(bytes, bit, end - first, edit out) }
-        } else {
-          out.add_bits(bytes, bit, (end - first) * width)
-        }
-      })
+    // A roll takes the end of a row before its start, which would make the reader turn round.
+    if not skips {
+      start = stored_as.ring_start(stored_as.stored_row(window.top + row))
+      values.load(edit reader, values.rank(start), values.rank(start + stored_as.columns))
+    }
+
+    [west, east] = stored_as.row_stretches(window.top + row, window)
+    add_stretch(values, west, window.columns, edit reader, edit reverser, edit out)
+    add_stretch(values, east, window.columns, edit reader, edit reverser, edit out)
+    prove every file: List<u8> {
+      values.bits_at(file, stored_as.positions(window, row + 1))
+        == values.bits_at(file, stored_as.positions(window, row))
+          + values.bits_at(file, west.positions())
+          + values.bits_at(file, east.positions())
+    }
+  }
+}
+
+// If it needs a reverser and there's none yet, it makes one for `most` values.
+inline fn add_stretch<T: Code>(
+  values: Stored,
+  part: Stretch,
+  most: Count,
+  edit reader: Reader,
+  edit reverser: Reverser<T>?,
+  edit out: Writer,
+) {
+  proved require part.size() >= 0
+  proved require reverser is none or reverser?.packer.width == values.packing.width
+  claim reverser is none or reverser?.packer.width == values.packing.width
+  claim every file: List<u8> {
+    if succeeds and input.holds(file) and values.is_read_by(old reader, file) {
+      values.is_read_by(reader, file)
+        and out.stream == old out.stream + values.bits_at(file, part.positions())
+    }
+  }
+
+  (first, end, width) = (values.rank(part.start), values.rank(part.end), values.packing.width)
+  proof stored.ranks_rise(values, part.start, part.end)
+  prove every file: List<u8> {
+    values.bits_at(file, part.positions())
+      == if part.is_reversed {
+        backward_bits(file, values.first_bit(part.end), width, end - first)
+      } else {
+        bits_of(file, values.first_bit(part.start), (end - first) * width)
+      }
+  } by {
+    stretch_bits(values, file, part, part.size())
+  }
+
+  if first == end { return }
+  values.load(edit reader, first, end)
+  (bytes, start) = values.loaded(reader, first, end)
+  if part.is_reversed {
+    if reverser is none { reverser = Reverser<T>.new(most, width) }
+    if edit reverser is some(ready) { ready.add(bytes, start, end - first, edit out) }
+    prove every file: List<u8> {
+      if bits.agree(bytes, start, file, values.first_bit(part.start), (end - first) * width) {
+        backward_bits(bytes, start + (end - first) * width, width, end - first)
+          == backward_bits(file, values.first_bit(part.end), width, end - first)
+      }
+    } by {
+      same_backward_bits(
+        bytes,
+        start + (end - first) * width,
+        file,
+        values.first_bit(part.end),
+        width,
+        end - first,
+      )
+    }
+  } else {
+    out.add_bits(bytes, start, (end - first) * width)
+    prove every file: List<u8> {
+      if bits.agree(bytes, start, file, values.first_bit(part.start), (end - first) * width) {
+        bits_of(bytes, start, (end - first) * width)
+          == bits_of(file, values.first_bit(part.start), (end - first) * width)
+      }
     }
   }
 }
 
 // Room to turn some packed values round.
-type Reverser<T> {
-  width: codes.Width,
-  packer: Packer,
-  forward: List<T>,
-  backward: List<T>,
-  packed: List<u8>,
-}
+type Reverser<T> { packer: Packer, forward: List<T>, backward: List<T>, packed: List<u8> }
 
 fn Reverser.new<T: Code>(most: Count, width: codes.Width) -> Reverser<T> {
   slots = List.filled(most.round_up(lanes), T.from_word(0))
   packed = List.filled(packed_size(slots.size, width) + slack, u8(0))
-  Reverser { width, packer: Packer.new(width), forward: slots, backward: slots, packed }
+  Reverser { packer: Packer.new(width), forward: slots, backward: slots, packed }
 }
 
 fn Reverser.add<T: Code>(edit self, bytes: [u8], start: Size, count: Size, edit out: Writer) {
-  T.unpack(bytes, start, count, @width, edit @forward)
+  claim @packer.width == old @packer.width
+  claim out.stream
+    == old out.stream + backward_bits(bytes, start + count * @packer.width, @packer.width, count)
+
+  width = @packer.width
+  T.unpack(bytes, start, count, width, edit @forward)
   codes.copy_reversed(@forward[..count], edit @backward[..count])
   T.pack(@backward[..count.round_up(lanes)], @packer, edit @packed)
-  out.add_bits(@packed, 0, count * @width)
+  prove every i in 0..count {
+    bits_of(@packed, i * width, width)
+      == bits_of(bytes, start + count * width - (i + 1) * width, width)
+  } by {
+    codes.same_code(
+      @packed,
+      i * width,
+      bytes,
+      start + (count - 1 - i) * width,
+      width,
+      @backward[i].word(),
+    )
+  }
+
+  proof packed_backward(@packed, bytes, start + count * width, width, count)
+  out.add_bits(@packed, 0, count * width)
 }
 
 // Packs each band with a slot for every point, and leaves out the gaps as its rows are written.

@@ -16,6 +16,17 @@ pub spec fn bits_of(bytes: [u8], start: Int, count: Int) -> List<Bool> {
   range_list(0, count).map(i => bit(bytes, start + i))
 }
 
+// Whether two streams have the same `count` bits, from a start in each.
+pub spec fn agree(a: [u8], a_start: Int, b: [u8], b_start: Int, count: Int) -> Bool {
+  every at in a_start..a_start + count { bit(a, at) == bit(b, at - a_start + b_start) }
+}
+
+pub proof fn joins(bytes: [u8], start: Int, first: Int, second: Int) {
+  require first >= 0, second >= 0
+  claim bits_of(bytes, start, first + second)
+    == bits_of(bytes, start, first) + bits_of(bytes, start + first, second)
+}
+
 pub spec fn top_bit(word: u64, at: Int) -> Bool { has_bit(word, 63 - at) }
 
 pub proof fn loaded_bits(bytes: [u8], at: Int) {

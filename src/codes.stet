@@ -1,7 +1,7 @@
 // Streams of fixed-width numbers, most significant bit first. They're never turned into floats, so
 // nothing can be rounded on the way through.
 import masks
-import ./bits { bit, top_bit }
+import ./bits { bit, bits_of, top_bit }
 import ./input { slack }
 
 part proofs/codes
@@ -21,6 +21,11 @@ pub spec fn code_bit(code: u64, width: Int, at: Int) -> Bool { has_bit(code, wid
 // Whether the stream has this code from bit `at` on.
 pub spec fn is_code(packed: [u8], at: Int, width: Int, code: u64) -> Bool {
   every k in 0..width { code_bit(code, width, k) == bit(packed, at + k) }
+}
+
+pub proof fn same_code(a: [u8], a_start: Int, b: [u8], b_start: Int, width: Int, code: u64) {
+  require is_code(a, a_start, width, code), is_code(b, b_start, width, code)
+  claim bits_of(a, a_start, width) == bits_of(b, b_start, width)
 }
 
 // Whether a code has only zeros above its width.

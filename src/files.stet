@@ -105,7 +105,12 @@ fn align_fields(take start: Progress, size: Size, points: Lattice, region: Regio
 
   // A problem with a field that was planned comes before one with what follows it.
   if not progress.next_job.is_empty() { _ = progress.post() }
-  while progress.collected < progress.posted { progress.collect() }
+  while progress.collected < progress.posted {
+    invariant if progress.problem is none { all_syncs_passed() }
+
+    progress.collect()
+  }
+
   workers.forget(progress.file)
   match progress.problem else unreadable {
     some(:refused(refusal)) => fail RejectedField { number: progress.summary.fields + 1, refusal }

@@ -7,12 +7,27 @@ pub port Input {
   read(at: Size, edit into: [u8]) fails io.Error
 }
 
+// Whether every read so far has agreed with these contents. A claim that's about every such file
+// holds for the real one, if nothing changes that meanwhile.
+pub spec fn holds(file: [u8]) -> Bool {
+  every Input.read(at, into) returned _ { is_part(into, file, at) }
+}
+
+pub spec fn is_part(bytes: [u8], file: [u8], at: Int) -> Bool {
+  every i in 0..bytes.size { file.get(at + i) == bytes[i] }
+}
+
 // Some bytes of the input.
 pub data Extent { at: Size = 0, size: Size = 0 } where at + size <= Size.largest()
 
 pub fn Extent.end(self) -> Int { @at + @size }
 
 pub fn Extent.read(self) -> List<u8> {
+  claim if succeeds { result.size == @size }
+  claim every file: List<u8> {
+    if succeeds and holds(file) { is_part(result, file, @at) }
+  }
+
   var bytes = List.filled(@size, u8(0))
   Input.read(@at, edit bytes)
   bytes
@@ -55,22 +70,48 @@ pub type Reader {
   buffer: List<u8>,
 } where held.size + slack <= buffer.size
 
+// Whether what it has read is from this file.
+pub spec fn Reader.mirrors(self, file: [u8]) -> Bool {
+  is_part(@buffer[..@held.size], file, @held.at)
+}
+
 pub fn Reader.new(bounds: Extent, block_size: Size) -> Reader {
+  claim result.bounds == bounds
+  claim every file: List<u8> { result.mirrors(file) }
+
   Reader { bounds, block_size, held: Extent { at: bounds.at }, buffer: List.filled(slack, u8(0)) }
 }
 
-// Returns `size` bytes from an offset within the bounds, and then the slack.
-pub fn Reader.bytes(edit self, offset: Size, size: Size) -> edit [u8] fails io.Error {
+// Reads `size` bytes from an offset within the bounds, unless it has them already.
+pub fn Reader.load(edit self, offset: Size, size: Size) fails io.Error {
   require offset + size <= @bounds.size
+  claim @bounds == old @bounds
+  claim every file: List<u8> {
+    if succeeds and holds(file) and (old self).mirrors(file) { @mirrors(file) }
+  }
 
   at = @bounds.at + offset
   if at < @held.at or at + size > @held.end() { @fill(at, size) }
-  @buffer[at - @held.at..at - @held.at + size + slack]
+}
+
+// Returns bytes that were just loaded, and then the slack.
+pub fn Reader.bytes(self, offset: Size, size: Size) -> [u8] {
+  require @held.at <= @bounds.at + offset, @bounds.at + offset + size <= @held.end()
+  claim result.size == size + slack
+  claim every file: List<u8> {
+    if @mirrors(file) { is_part(result[..size], file, @bounds.at + offset) }
+  }
+
+  start = @bounds.at + offset - @held.at
+  @buffer[start..start + size + slack]
 }
 
 fn Reader.fill(edit self, at: Size, size: Size) fails io.Error {
   require @bounds.at <= at, at + size <= @bounds.end()
   claim if succeeds { @held.at <= at and at + size <= @held.at + @held.size }
+  claim every file: List<u8> {
+    if succeeds and holds(file) { @mirrors(file) }
+  }
 
   span = max(size, @block_size)
   start = if at < @held.at { max(at + size - span, @bounds.at) } else { at }

@@ -7,6 +7,7 @@ test "a reader gives the right bytes in any order, and stays in its bounds" (blo
     for _ in 0..20 {
       offset = Sim.below(201)
       size = Sim.below(min(201 - offset, 30))
+      reader.load(offset, size)
       bytes = reader.bytes(offset, size)
       expect bytes.size == size + slack and bytes[..size] == file[20 + offset..20 + offset + size]
       expect bytes.all(byte => byte == 0 or 20 <= byte < 220)

@@ -182,11 +182,44 @@ pub fn Layout.contains(self, window: Window) -> Bool {
 // The positions from `start` up to `end`, which the map may have in the opposite order.
 pub data Stretch { start: Index, end: Index, is_reversed: Bool }
 
-spec fn Stretch.size(self) -> Int { @end - @start }
+pub spec fn Stretch.size(self) -> Int { @end - @start }
 
 // The position of the point that's so many steps along it, in the map's order.
-spec fn Stretch.position(self, step: Int) -> Int {
+pub spec fn Stretch.position(self, step: Int) -> Int {
   if @is_reversed { @end - 1 - step } else { @start + step }
+}
+
+pub spec fn Stretch.positions(self) -> List<Int> {
+  opaque
+
+  claim result.size == max(@size(), 0)
+  claim every step in 0..@size() { result[step] == @position(step) }
+
+  range_list(0, @size()).map(step => @position(step))
+}
+
+// The position of the point that's so many rows and columns from a window's northwest corner.
+pub spec fn Layout.position_in(self, window: Window, row: Int, column: Int) -> Int {
+  if not (0 <= window.top + row < @rows and 0 <= column) { return 0 }
+  @position(window.top + row, (window.left + column) % @columns)
+}
+
+pub spec fn Layout.row_positions(self, window: Window, row: Int) -> List<Int> {
+  opaque
+
+  claim result.size == window.columns
+  claim every column in 0..window.columns { result[column] == @position_in(window, row, column) }
+
+  range_list(0, window.columns).map(column => @position_in(window, row, column))
+}
+
+// The positions of the points in a window's first rows, in the order that an output has them.
+pub spec fn Layout.positions(self, window: Window, rows: Int) -> List<Int> {
+  if rows <= 0 {
+    []
+  } else {
+    @positions(window, rows - 1) + @row_positions(window, rows - 1)
+  }
 }
 
 // In a file that goes by rows, returns a row's points in a window, from west to east. The second
@@ -202,6 +235,9 @@ pub fn Layout.row_stretches(self, row: Int, window: Window) -> [Stretch; 2] {
         result[1].position(step - result[0].size())
       }
   }
+
+  claim result[0].size() >= 0 and result[1].size() >= 0
+  claim result[0].positions() + result[1].positions() == @row_positions(window, row - window.top)
 
   line = @stored_row(row)
   (start, left) = (@ring_start(line), @stored_column(window.left))

@@ -34,6 +34,8 @@ pub fn Messages.fields(edit self, message: Extent) -> List<Field> {
 fn Messages.peek(edit self, at: Size) -> Glimpse {
   left = Size.of(@reader.bounds.size - at) else fail grib.cut_short()
   var glimpse: Glimpse = [0; grib.header_size]
-  glimpse.copy_from(@reader.bytes(at, min(glimpse.size, left))[..glimpse.size])
+  size = min(glimpse.size, left)
+  @reader.load(at, size)
+  glimpse.copy_from(@reader.bytes(at, size)[..glimpse.size])
   glimpse
 }

@@ -1,5 +1,6 @@
 // A field's values, which stay packed in the input until some of them are needed.
 import cpu/simd512
+import ./bits { bits_of }
 import ./codes { Code, packed_size }
 import ./flags { Flags }
 import ./grib { Field }
@@ -35,6 +36,35 @@ pub spec fn Stored.is_present(self, position: Int) -> Bool {
 
 pub spec fn Stored.values_before(self, position: Int) -> Int {
   if @present is some(present) { present.ones(0, position) } else { position }
+}
+
+pub proof fn ranks_rise(values: Stored, start: Int, end: Int) {
+  require 0 <= start <= end
+  claim 0 <= values.values_before(start) <= values.values_before(end)
+  claim if end == start + 1 {
+    values.values_before(end) == values.values_before(start) + Int(values.is_present(start))
+  }
+
+  if values.present is some(present) { flags.ones_add_up(present, 0, start, end) }
+}
+
+// Where in the file the value at a position begins, or the next one if that's a gap.
+pub spec fn Stored.first_bit(self, position: Int) -> Int {
+  8 * @packed.at + @values_before(position) * @packing.width
+}
+
+// A gap has none.
+pub spec fn Stored.value_bits(self, file: [u8], position: Int) -> List<Bool> {
+  if @is_present(position) { bits_of(file, @first_bit(position), @packing.width) } else { [] }
+}
+
+pub spec fn Stored.bits_at(self, file: [u8], positions: [Int]) -> List<Bool> {
+  positions.flat_map(position => @value_bits(file, position))
+}
+
+// Whether it's a reader of these values, in this file.
+pub spec fn Stored.is_read_by(self, reader: Reader, file: [u8]) -> Bool {
+  reader.bounds == @packed and reader.mirrors(file)
 }
 
 pub fn Stored.read(field: Field, points: Index) -> Stored {
@@ -99,18 +129,35 @@ pub simd fn Stored.rank(self, position: Index) -> Index {
 
 pub fn Stored.has(self, position: Index) -> Bool { @present?.has(position) else true }
 
-pub fn Stored.reader(self, block_size: Size) -> Reader { Reader.new(@packed, block_size) }
+pub fn Stored.reader(self, block_size: Size) -> Reader {
+  claim every file: List<u8> { @is_read_by(result, file) }
 
-// Calls `use` with the packed values from rank `first` up to `end`, and the bit that they start at.
-pub inline fn Stored.with_values<E>(
-  self,
-  edit reader: Reader,
-  first: Index,
-  end: Index,
-  use: fn([u8], Size) fails E,
-) {
+  Reader.new(@packed, block_size)
+}
+
+// Has the reader load the values from rank `first` up to `end`.
+pub inline fn Stored.load(self, edit reader: Reader, first: Index, end: Index) {
+  claim every file: List<u8> {
+    if succeeds and input.holds(file) and @is_read_by(old reader, file) {
+      @is_read_by(reader, file)
+    }
+  }
+
+  start = first * @packing.width / 8
+  reader.load(start, packed_size(end, @packing.width) - start)
+}
+
+// Returns values that were just loaded, and the bit that they start at.
+pub inline fn Stored.loaded(self, reader: Reader, first: Index, end: Index) -> ([u8], Size) {
+  spec width = @packing.width
+  claim every file: List<u8> {
+    if @is_read_by(reader, file) {
+      bits.agree(result.0, result.1, file, 8 * @packed.at + first * width, (end - first) * width)
+    }
+  }
+
   start = first * @packing.width
-  use(reader.bytes(start / 8, packed_size(end, @packing.width) - start / 8), start % 8)
+  (reader.bytes(start / 8, packed_size(end, @packing.width) - start / 8), start % 8)
 }
 
 // Unpacks the codes from one position up to another, a slot for each. The slots of gaps, and of the
@@ -123,17 +170,18 @@ pub fn Stored.unpack<T: Code>(
   edit slots: [T],
 ) {
   width = @packing.width
-  @with_values(edit reader, @rank(start), @rank(end), (bytes, first_bit) => {
-    if @present is some(present) {
-      var bit = first_bit
-      present.each_run(start, end, (from, to) => {
-        T.unpack(bytes, bit, to - from, width, edit slots[from..])
-        bit += (to - from) * width
-      })
-    } else {
-      T.unpack(bytes, first_bit, end - start, width, edit slots)
-    }
-  })
+  (first_rank, end_rank) = (@rank(start), @rank(end))
+  @load(edit reader, first_rank, end_rank)
+  (bytes, first_bit) = @loaded(reader, first_rank, end_rank)
+  if @present is some(present) {
+    var at = first_bit
+    present.each_run(start, end, (from, to) => {
+      T.unpack(bytes, at, to - from, width, edit slots[from..])
+      at += (to - from) * width
+    })
+  } else {
+    T.unpack(bytes, first_bit, end - start, width, edit slots)
+  }
 }
 
 // Returns none for a gap.
@@ -142,12 +190,9 @@ pub fn Stored.code_at(self, edit reader: Reader, position: Index) -> u64? {
   (rank, width) = (@rank(position), @packing.width)
   var code = [u64(0)]
   if width > 0 {
-    @with_values(
-      edit reader,
-      rank,
-      rank + 1,
-      (bytes, bit) => u64.unpack(bytes, bit, 1, width, edit code),
-    )
+    @load(edit reader, rank, rank + 1)
+    (bytes, start) = @loaded(reader, rank, rank + 1)
+    u64.unpack(bytes, start, 1, width, edit code)
   }
 
   code[0]
