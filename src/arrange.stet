@@ -3,7 +3,7 @@
 // Each value is moved straight to its place, so a roll, a flip and a cutout together take one pass.
 // A row that runs the right way isn't even unpacked, but is copied as a stretch of bits.
 import cpu/simd512
-import ./bits { bit, bits_of }
+import ./bits { bit, bits_of, word_bit }
 import ./codes { Code, Packer, lanes, packed_size }
 import ./flags { Flags }
 import ./input { Reader, slack }
@@ -53,12 +53,31 @@ pub simd fn count_values(values: Stored, stored_as: Layout, window: Window) -> I
 
 pub simd fn add_bitmap(present: Flags, stored_as: Layout, window: Window, edit out: Writer) {
   require present.size == stored_as.stored_size(), stored_as.contains(window)
+  claim if succeeds {
+    out.stream
+      == old out.stream + stored_as.positions(window, window.rows).map(at => present.is_set(at))
+  }
 
   map = Plane.of_window(present, stored_as, window)
   var bytes = List.filled(window.columns.ceil_div(8) + slack + 8, u8(0))
   for row in 0..window.rows {
-    for i, word in map.row(row) { bytes.store_be64(8 * i, word) }
+    invariant out.stream
+      == old out.stream + stored_as.positions(window, row).map(at => present.is_set(at))
+
+    words = map.row(row)
+    for i, word in words {
+      invariant every at in 0..64 * i { bit(bytes, at) == word_bit(words, at) }
+
+      spec earlier = bytes
+      bytes.store_be64(8 * i, word)
+      proof bits.loaded_bits(bytes, 8 * i)
+      prove every at in 0..64 * i { bit(bytes, at) == bit(earlier, at) }
+      prove every at in 64 * i..64 * i + 64 { bit(bytes, at) == bits.top_bit(word, at - 64 * i) }
+    }
+
     out.add_bits(bytes, 0, window.columns)
+    prove bits_of(bytes, 0, window.columns)
+      == stored_as.row_positions(window, row).map(at => present.is_set(at))
   }
 }
 

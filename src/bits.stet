@@ -1,4 +1,5 @@
-// Words for claims about streams of bits, which GRIB counts from the top bit of the first byte.
+// Streams of bits, and words for claims about them. The first bit is the top one of the first byte
+// or word, as in GRIB.
 
 pub spec fn byte_bit(byte: u8, at: Int) -> Bool { 0 <= at < 8 and (byte >> (7 - at)) & 1 == 1 }
 
@@ -28,6 +29,26 @@ pub proof fn joins(bytes: [u8], start: Int, first: Int, second: Int) {
 }
 
 pub spec fn top_bit(word: u64, at: Int) -> Bool { has_bit(word, 63 - at) }
+
+// It's false beyond either end.
+pub spec fn word_bit(words: [u64], at: Int) -> Bool {
+  0 <= at < 64 * words.size and top_bit(words[at / 64], at % 64)
+}
+
+// Returns the 64 bits that start `shift` bits into the first of two words.
+pub inline fn shifted(word: u64, next: u64, shift: Int) -> u64 {
+  require 0 <= shift < 64
+  claim every k in 0..64 {
+    top_bit(result, k)
+      == if shift + k < 64 { top_bit(word, shift + k) } else { top_bit(next, shift + k - 64) }
+  }
+
+  (word <<% shift) | (next >> 1 >> (63 - shift))
+}
+
+pub proof fn reversed_bits(word: u64) {
+  claim every k in 0..64 { top_bit(word.reverse_bits(), k) == top_bit(word, 63 - k) }
+}
 
 pub proof fn loaded_bits(bytes: [u8], at: Int) {
   require 0 <= at <= bytes.size - 8
@@ -62,4 +83,13 @@ pub proof fn counts_bits(word: u64, count: Int, start: Int, is_set: fn(Int) -> B
     counts_bits(word, count - 1, start, is_set)
     one_more_bit(word, count - 1)
   }
+}
+
+// Counting the ones of one more word brings a count 64 further.
+pub proof fn counts_word(word: u64, index: Int, is_set: fn(Int) -> Bool) {
+  require index >= 0, every k in 0..64 { top_bit(word, k) == is_set(64 * index + k) }
+  claim range_list(0, 64 * (index + 1)).count(is_set)
+    == range_list(0, 64 * index).count(is_set) + word.count_ones()
+
+  counts_bits(word, 64, 64 * index, is_set)
 }

@@ -1,7 +1,9 @@
 // A flag for each of a field's points, packed as a GRIB bitmap is, with the first in the top bit.
 import cpu/simd512
-import ./bits { bit, top_part }
+import ./bits { bit, top_bit, top_part, word_bit }
 import ./layout { Index }
+
+part proofs/flags
 
 // How many half words are counted together.
 pub const lanes = 16
@@ -41,12 +43,24 @@ pub fn Flags.has(self, at: Index) -> Bool {
 
 // Returns a word whose first `count` bits are set.
 pub fn first_bits(count: Int) -> u64 {
+  claim every k in 0..64 { top_bit(result, k) == (k < count) }
+
   if count >= 64 { ~u64(0) } else { ~(~u64(0) >> count) }
+}
+
+// Clears all but a word's first `count` bits.
+pub inline fn first_of(word: u64, count: Int) -> u64 {
+  claim every k in 0..64 { top_bit(result, k) == (k < count and top_bit(word, k)) }
+
+  word & first_bits(count)
 }
 
 // Returns the 64 flags from `at` on.
 pub inline fn Flags.word(self, at: Index) -> u64 {
+  claim every k in 0..64 { top_bit(result, k) == @is_set(at + k) }
+
   bytes = @bytes[lead + at / 8..lead + at / 8 + 9]
+  proof joined_bits(@bytes, lead + at / 8, at % 8)
   (bytes.load_be64(0) <<% (at % 8)) | (u64(bytes[8]) >> (8 - at % 8))
 }
 
@@ -110,24 +124,6 @@ pub inline fn Flags.count(self, start: Index, end: Index) -> Int {
   ones + last.count_ones() - (bytes.load_be64(0) & first_bits(start % 8)).count_ones()
 }
 
-// Counting part of one more word brings the count that much further.
-proof fn counts_flags(stored: Flags, bytes: [u8], first: Int, word: Int, count: Int) {
-  require 0 <= first, first % 8 == 0, 0 <= word, 8 * word + 8 <= bytes.size, 0 <= count <= 64
-  require lead + first / 8 + bytes.size <= stored.bytes.size
-  require bytes == stored.bytes[lead + first / 8..lead + first / 8 + bytes.size]
-  claim stored.ones(first, first + 64 * word + count)
-    == stored.ones(first, first + 64 * word)
-      + top_part(bytes.load_be64(8 * word), count).count_ones()
-
-  bits.loaded_bits(bytes, 8 * word)
-  prove every k in 0..64 {
-    bit(bytes, 64 * word + k) == stored.is_set(first + 64 * word + k)
-  }
-
-  bits.counts_bits(bytes.load_be64(8 * word), count, first + 64 * word, at => stored.is_set(at))
-  ones_add_up(stored, first, first + 64 * word, first + 64 * word + count)
-}
-
 pub simd fn Flags.total(self) -> Int {
   claim result == @ones(0, @size)
 
@@ -164,25 +160,55 @@ pub inline fn Flags.add_counts(self, start: Int, masks: [u32], edit totals: [u32
 // Copies `size` flags to the start of `words`, and clears the rest of the last word.
 pub inline fn Flags.copy_to(self, start: Index, size: Index, is_reversed: Bool, edit words: [u64]) {
   require start + size <= @size, words.size == size.ceil_div(64)
+  claim every at in 0..64 * words.size {
+    word_bit(words, at)
+      == (at < size and @is_set(start + if is_reversed { size - 1 - at } else { at }))
+  }
 
   (whole, rest) = (size / 64, size % 64)
   first = if is_reversed { start + rest } else { start }
   shift = first % 8
   bytes = @bytes[lead + first / 8..][..8 * whole + 8]
+  prove every at in 0..64 * whole { bit(bytes, shift + at) == @is_set(first + at) }
   if is_reversed {
     for i in 0..whole {
-      words[whole - 1 - i] = shifted_word(bytes, i, shift).reverse_bits()
+      invariant every at in 64 * (whole - i)..64 * whole {
+        word_bit(words, at) == @is_set(start + size - 1 - at)
+      }
+
+      word = shifted_word(bytes, i, shift)
+      words[whole - 1 - i] = word.reverse_bits()
+      proof bits.reversed_bits(word)
+      prove every k in 0..64 { top_bit(word, k) == @is_set(first + 64 * i + k) }
     }
 
-    if rest > 0 { words[whole] = (@word(start) >> (64 - rest)).reverse_bits() }
+    if rest > 0 {
+      word = @word(start)
+      words[whole] = (word >> (64 - rest)).reverse_bits()
+      proof reversed_start(word, rest)
+      prove every at in 0..64 * whole { word_bit(words, at) == @is_set(start + size - 1 - at) }
+      prove every at in 64 * whole..64 * whole + 64 {
+        word_bit(words, at) == top_bit(word, size - 1 - at)
+      }
+    }
   } else {
-    for i in 0..whole { words[i] = shifted_word(bytes, i, shift) }
-    if rest > 0 { words[whole] = @word(start + 64 * whole) & first_bits(rest) }
+    for i in 0..whole {
+      invariant every at in 0..64 * i { word_bit(words, at) == @is_set(start + at) }
+
+      words[i] = shifted_word(bytes, i, shift)
+      prove every k in 0..64 { top_bit(words[i], k) == @is_set(first + 64 * i + k) }
+    }
+
+    if rest > 0 { words[whole] = first_of(@word(start + 64 * whole), rest) }
   }
 }
 
 // The second load repeats all but a byte of the first, but unlike a load of one byte, it
 // vectorizes.
-inline fn shifted_word(bytes: [u8], index: Int, shift: Int) -> u64 {
+inline fn shifted_word(bytes: [u8], index: Size, shift: Int) -> u64 {
+  proved require 0 <= shift < 8, 8 * index + 9 <= bytes.size
+  claim every k in 0..64 { top_bit(result, k) == bit(bytes, 64 * index + shift + k) }
+
+  proof overlaid_bits(bytes, 8 * index, shift)
   (bytes.load_be64(8 * index) <<% shift) | (bytes.load_be64(8 * index + 1) >> (8 - shift))
 }

@@ -1,124 +1,386 @@
 // A map of flags, with 64 in a word. Its rows run from north to south, each from west to east.
-import ./flags { Flags, first_bits }
+import ./bits { shifted, top_bit, word_bit }
+import ./flags { Flags, first_of }
 import ./layout { Count, Layout, Window }
+
+part proofs/plane
 
 // Each row is a whole number of words, with its first flag in the top bit and zeros after its last.
 pub type Plane { pub readonly rows: Count, pub readonly columns: Count, words: List<u64> }
+  claim @words.size == @rows * @columns.ceil_div(64)
+  claim every row in 0..@rows {
+    every column in @columns..64 * @columns.ceil_div(64) {
+      not cell(@words, @columns.ceil_div(64), row, column)
+    }
+  }
 
-fn Plane.new(rows: Count, columns: Count) -> Plane {
-  Plane { rows, columns, words: List.filled(rows * columns.ceil_div(64), u64(0)) }
+// A flag of a map whose rows have `across` words.
+pub spec fn cell(words: [u64], across: Int, row: Int, column: Int) -> Bool {
+  0 <= column and top_bit(words.get(row * across + column / 64) else 0, column % 64)
 }
 
-pub fn Plane.row(self, row: Int) -> edit [u64] { @words.chunk(row, @columns.ceil_div(64)) }
+pub spec fn Plane.is_set(self, row: Int, column: Int) -> Bool {
+  column < @columns and cell(@words, @columns.ceil_div(64), row, column)
+}
+
+// Whether some words are just a row of so many flags.
+pub spec fn is_row(words: [u64], columns: Int) -> Bool {
+  words.size == columns.ceil_div(64)
+    and every at in columns..64 * words.size { not word_bit(words, at) }
+}
+
+pub fn Plane.row(self, row: Int) -> [u64] {
+  claim 0 <= row < @rows and is_row(result, @columns)
+  claim every column in 0..64 * result.size { word_bit(result, column) == @is_set(row, column) }
+
+  @words.chunk(row, @columns.ceil_div(64))
+}
+
+// A field's flag at so many columns east of the west end of the file's rows.
+pub spec fn unrolled_flag(stored: Flags, layout: Layout, row: Int, column: Int) -> Bool {
+  opaque
+
+  0 <= row < layout.rows
+    and 0 <= column < layout.columns
+    and stored.is_set(layout.position(row, (layout.west_column() + column) % layout.columns))
+}
+
+// Whether the first rows of a map have a field's flags, as far as some word.
+spec fn has_flags(words: [u64], stored: Flags, layout: Layout, rows: Int, end: Int) -> Bool {
+  every row in 0..rows {
+    every column in 0..64 * end {
+      cell(words, layout.columns.ceil_div(64), row, column)
+        == unrolled_flag(stored, layout, row, column)
+    }
+  }
+}
 
 // Flips and unwinds a field's flags, but doesn't roll them, so the plane's first column is the
 // map's `layout.west_column()`.
 pub simd fn Plane.of(stored: Flags, layout: Layout) -> Plane {
   require stored.size == layout.stored_size()
-
-  var plane = Plane.new(layout.rows, layout.columns)
-  if layout.scan.by_columns {
-    plane.fill_from_columns(stored, layout)
-  } else {
-    for row in 0..layout.rows {
-      line = layout.stored_row(row)
-      is_reversed = layout.is_backward(line) != layout.scan.westward
-      stored.copy_to(layout.ring_start(line), layout.columns, is_reversed, edit plane.row(row))
+  claim result.rows == layout.rows and result.columns == layout.columns
+  claim every row in 0..layout.rows {
+    every column in 0..layout.columns {
+      result.is_set(row, column) == unrolled_flag(stored, layout, row, column)
     }
   }
 
-  plane
+  across = layout.columns.ceil_div(64)
+  var words = List.filled(layout.rows * across, u64(0))
+  if layout.scan.by_columns {
+    fill_from_columns(edit words, stored, layout)
+  } else {
+    for row in 0..layout.rows {
+      invariant has_flags(words, stored, layout, row, across)
+
+      line = layout.stored_row(row)
+      is_reversed = layout.is_backward(line) != layout.scan.westward
+      spec earlier = words
+      stored.copy_to(
+        layout.ring_start(line),
+        layout.columns,
+        is_reversed,
+        edit words.chunk(row, across),
+      )
+      proof keeps_rows(earlier, words, across, row)
+      prove every column in 0..64 * across {
+        cell(words, across, row, column) == unrolled_flag(stored, layout, row, column)
+      } by {
+        if column < layout.columns { unrolled(layout, row, column) }
+        prove cell(words, across, row, column)
+          == word_bit(words[row * across..row * across + across], column)
+      }
+    }
+  }
+
+  Plane { rows: layout.rows, columns: layout.columns, words }
 }
 
 // Returns a field's flags in a window of the map.
 pub fn Plane.of_window(stored: Flags, layout: Layout, window: Window) -> Plane {
-  var map = Plane.of(stored, layout), row = List.filled(layout.columns.ceil_div(64), u64(0))
-  left = (window.left - layout.west_column()).floor_mod(layout.columns)
-  size = window.columns.ceil_div(64)
-
-  // This works in place, since each row moves toward the start.
-  for index in 0..window.rows {
-    row.copy_from(map.row(window.top + index))
-    var column = left
-    for i, edit word in map.words.chunk(index, size) {
-      if column >= layout.columns { column -= layout.columns }
-      word = ring_word(row, layout.columns, column, min(window.columns - 64 * i, 64))
-      column += 64
+  require layout.contains(window)
+  claim result.rows == window.rows and result.columns == window.columns
+  claim every row in 0..window.rows {
+    every column in 0..window.columns {
+      result.is_set(row, column) == stored.is_set(layout.position_in(window, row, column))
     }
   }
 
-  map.words.truncate(window.rows * size)
-  Plane { rows: window.rows, columns: window.columns, words: take map.words }
+  left = (window.left - layout.west_column()).floor_mod(layout.columns)
+  part = Plane.of(stored, layout).cut(Window { ..window, left })
+  prove every column in 0..window.columns {
+    (layout.west_column() + (left + column) % layout.columns) % layout.columns
+      == (window.left + column) % layout.columns
+  }
+
+  part
 }
 
-// Gathers 64 columns at a time, each from north to south, and transposes them a square at a time.
-simd fn Plane.fill_from_columns(edit self, stored: Flags, layout: Layout) {
-  (across, down) = (@columns.ceil_div(64), @rows.ceil_div(64))
-  var strip = List.filled(64 * down, u64(0)), square = [u64(0); 64]
-  for word in 0..across {
-    for k in 0..64 {
-      column = 64 * word + k
-      if column < @columns {
-        line = if layout.scan.westward { @columns - 1 - column } else { column }
-        is_reversed = layout.is_backward(line) != layout.scan.northward
-        stored.copy_to(line * @rows, @rows, is_reversed, edit strip.chunk(k, down))
-      } else {
-        strip.chunk(k, down).fill(0)
+fn Plane.cut(take self, window: Window) -> Plane {
+  require window.top + window.rows <= @rows, window.left < @columns, window.columns <= @columns
+  claim result.rows == window.rows and result.columns == window.columns
+  claim every row in 0..window.rows {
+    every column in 0..window.columns {
+      result.is_set(row, column)
+        == (old self).is_set(window.top + row, (window.left + column) % (old @columns))
+    }
+  }
+
+  spec whole = self
+  (columns, across, size) = (@columns, @columns.ceil_div(64), window.columns.ceil_div(64))
+  var words = take @words, row = List.filled(across, u64(0))
+
+  // This works in place, since each row moves toward the start.
+  for index in 0..window.rows {
+    invariant words.size == whole.words.size
+    invariant every at in index * size..words.size { words[at] == whole.words[at] }
+    invariant every done in 0..index {
+      every column in 0..64 * size {
+        cell(words, size, done, column)
+          == (column < window.columns
+            and whole.is_set(window.top + done, (window.left + column) % columns))
       }
     }
 
+    prove index * size <= (window.top + index) * across
+    row.copy_from(words.chunk(window.top + index, across))
+    prove row == whole.row(window.top + index)
+    spec earlier = words
+    roll_row(row, columns, window, edit words.chunk(index, size))
+    proof keeps_rows(earlier, words, size, index)
+    prove every column in 0..64 * size {
+      cell(words, size, index, column) == word_bit(words[index * size..index * size + size], column)
+    }
+  }
+
+  spec earlier = words
+  prove window.rows * size <= words.size
+  words.truncate(window.rows * size)
+  proof keeps_rows(earlier, words, size, window.rows)
+  Plane { rows: window.rows, columns: window.columns, words }
+}
+
+// Copies a row's flags in a window.
+inline fn roll_row(row: [u64], columns: Count, window: Window, edit words: [u64]) {
+  proved require is_row(row, columns), window.left < columns, window.columns <= columns
+  proved require words.size == window.columns.ceil_div(64)
+  claim every at in 0..64 * words.size {
+    word_bit(words, at) == (at < window.columns and word_bit(row, (window.left + at) % columns))
+  }
+
+  var column = Int(window.left)
+  for i in 0..words.size {
+    invariant column == window.left + 64 * i or column == window.left + 64 * i - columns
+    invariant every at in 0..64 * i {
+      word_bit(words, at) == (at < window.columns and word_bit(row, (window.left + at) % columns))
+    }
+
+    if column >= columns { column -= columns }
+    words[i] = ring_word(row, columns, column, min(window.columns - 64 * i, 64))
+    prove every k in 0..64 {
+      (column + k) % columns == (window.left + 64 * i + k) % columns
+    }
+
+    column += 64
+  }
+}
+
+// Gathers 64 columns at a time, each from north to south, and transposes them a square at a time.
+simd fn fill_from_columns(edit words: [u64], stored: Flags, layout: Layout) {
+  proved require layout.scan.by_columns
+  claim has_flags(words, stored, layout, layout.rows, layout.columns.ceil_div(64))
+
+  (rows, across, down) = (layout.rows, layout.columns.ceil_div(64), layout.rows.ceil_div(64))
+  var strip = List.filled(64 * down, u64(0)), square = [u64(0); 64]
+  for word in 0..across {
+    invariant has_flags(words, stored, layout, rows, word)
+
+    gather_columns(stored, layout, 64 * word, edit strip)
     for band in 0..down {
-      for k in 0..64 { square[k] = strip[k * down + band] }
+      invariant has_flags(words, stored, layout, rows, word)
+      invariant has_flags(words, stored, layout, min(64 * band, rows), word + 1)
+
+      for k in 0..64 {
+        invariant every j in 0..k { square[j] == strip[j * down + band] }
+
+        square[k] = strip[k * down + band]
+      }
+
+      prove every j in 0..64 {
+        every k in 0..64 { top_bit(square[j], k) == cell(strip, down, j, 64 * band + k) }
+      }
+
       transpose(edit square)
-      for k in 0..min(64, @rows - 64 * band) { @words[(64 * band + k) * across + word] = square[k] }
+      for k in 0..min(64, rows - 64 * band) {
+        invariant has_flags(words, stored, layout, rows, word)
+        invariant has_flags(words, stored, layout, 64 * band + k, word + 1)
+
+        spec earlier = words
+        words[(64 * band + k) * across + word] = square[k]
+        proof sets_word(earlier, words, across, 64 * band + k, word, square[k])
+      }
+    }
+  }
+}
+
+// Copies 64 columns, each to a row of the strip.
+inline fn gather_columns(stored: Flags, layout: Layout, first: Size, edit strip: [u64]) {
+  proved require layout.scan.by_columns
+  claim every k in 0..64 {
+    every row in 0..layout.rows {
+      cell(strip, layout.rows.ceil_div(64), k, row) == unrolled_flag(stored, layout, row, first + k)
+    }
+  }
+
+  (rows, down) = (layout.rows, layout.rows.ceil_div(64))
+  for k in 0..64 {
+    invariant every done in 0..k {
+      every row in 0..rows {
+        cell(strip, down, done, row) == unrolled_flag(stored, layout, row, first + done)
+      }
+    }
+
+    column = first + k
+    spec earlier = strip
+    if column < layout.columns {
+      line = if layout.scan.westward { layout.columns - 1 - column } else { column }
+      is_reversed = layout.is_backward(line) != layout.scan.northward
+      stored.copy_to(line * rows, rows, is_reversed, edit strip.chunk(k, down))
+    } else {
+      strip.chunk(k, down).fill(0)
+    }
+
+    proof keeps_rows(earlier, strip, down, k)
+    prove every row in 0..rows {
+      cell(strip, down, k, row) == unrolled_flag(stored, layout, row, column)
+    } by {
+      if column < layout.columns { unrolled(layout, row, column) }
+      prove cell(strip, down, k, row) == word_bit(strip[k * down..k * down + down], row)
     }
   }
 }
 
 inline fn transpose(edit square: [u64; 64]) {
-  swap_corners(edit square, 32, 0x0000_0000_ffff_ffff)
-  swap_corners(edit square, 16, 0x0000_ffff_0000_ffff)
-  swap_corners(edit square, 8, 0x00ff_00ff_00ff_00ff)
-  swap_corners(edit square, 4, 0x0f0f_0f0f_0f0f_0f0f)
-  swap_corners(edit square, 2, 0x3333_3333_3333_3333)
-  swap_corners(edit square, 1, 0x5555_5555_5555_5555)
+  claim every row in 0..64 {
+    every column in 0..64 {
+      top_bit(square[row], column) == top_bit((old square)[column], row)
+    }
+  }
+
+  spec was = square
+  prove is_turned(square, was, 0)
+  swap_corners(edit square, 32, 0x0000_0000_ffff_ffff, proof_only(was))
+  swap_corners(edit square, 16, 0x0000_ffff_0000_ffff, proof_only(was))
+  swap_corners(edit square, 8, 0x00ff_00ff_00ff_00ff, proof_only(was))
+  swap_corners(edit square, 4, 0x0f0f_0f0f_0f0f_0f0f, proof_only(was))
+  swap_corners(edit square, 2, 0x3333_3333_3333_3333, proof_only(was))
+  swap_corners(edit square, 1, 0x5555_5555_5555_5555, proof_only(was))
+  prove every row in 0..64 {
+    every column in 0..64 { with_bit_of(row, column, 63) == column }
+  }
 }
 
-// In each block of twice this side, swaps the top right quarter with the bottom left.
-inline fn swap_corners(edit square: [u64; 64], side: Int, right_halves: u64) {
+// In each block of twice this side, swaps the top right quarter with the bottom left. The larger
+// blocks of what the square `was` have been swapped already.
+inline fn swap_corners(
+  edit square: [u64; 64],
+  side: Int,
+  right_halves: u64,
+  was: ProofOnly<[u64; 64]>,
+) {
+  proved require is_side(side, right_halves), is_turned(square, was, 64 - 2 * side)
+  claim is_turned(square, was, 64 - side)
+
   for block in 0..32 / side {
+    invariant every row in 0..64 {
+      square[row]
+        == if row & ~side < 2 * block * side {
+          swapped_row(old square, side, right_halves, row)
+        } else {
+          (old square)[row]
+        }
+    }
+
     for k in 0..side {
+      invariant every row in 0..64 {
+        square[row]
+          == if row & ~side < 2 * block * side + k {
+            swapped_row(old square, side, right_halves, row)
+          } else {
+            (old square)[row]
+          }
+      }
+
+      proof pairs_rows(side, right_halves, block, k)
       upper = 2 * block * side + k
+      prove square[upper] == (old square)[upper]
+        and square[upper + side] == (old square)[upper + side]
       difference = (square[upper] ^ (square[upper + side] >> side)) & right_halves
       square[upper] ^= difference
       square[upper + side] ^= difference <<% side
+      prove square[upper] == swapped_row(old square, side, right_halves, upper)
+      prove square[upper + side] == swapped_row(old square, side, right_halves, upper + side) by {
+        unfold swapped_row(old square, side, right_halves, upper + side)
+      }
     }
+
+    proof ends_block(side, right_halves, block)
   }
+
+  proof is_swapped(was, old square, square, side, right_halves)
 }
 
 // Returns the 64 flags of a row from `column` on, with zeros for those beyond its end.
 inline fn word_at(row: [u64], column: Size) -> u64 {
-  (index, shift) = (column / 64, column % 64)
-  next = if index + 1 < row.size { row[index + 1] } else { 0 }
-  (row[index] <<% shift) | (next >> 1 >> (63 - shift))
+  claim every k in 0..64 { top_bit(result, k) == word_bit(row, column + k) }
+
+  index = column / 64
+  shifted(row[index], if index + 1 < row.size { row[index + 1] } else { 0 }, column % 64)
 }
 
 // Returns `count` flags of a row from `column` on, going round the world as often as it takes.
 pub inline fn ring_word(row: [u64], columns: Count, column: Size, count: Int) -> u64 {
   require column < columns, 0 < count <= 64
+  proved require is_row(row, columns)
+  claim every k in 0..64 {
+    top_bit(result, k) == (k < count and word_bit(row, (column + k) % columns))
+  }
 
   var word = word_at(row, column), filled = columns - column
   while filled < count {
+    invariant filled > 0 and (column + filled) % columns == 0
+    invariant every k in 0..64 {
+      top_bit(word, k) == (k < filled and word_bit(row, (column + k) % columns))
+    }
+
+    spec earlier = word
     word |= row[0] >> filled
+    prove every k in 0..64 {
+      top_bit(word, k) == (top_bit(earlier, k) or top_bit(row[0], k - filled))
+    }
+
+    prove every k in filled..min(filled + columns, 64) { (column + k) % columns == k - filled } by {
+      wraps(column + filled, k - filled, columns)
+    }
+
     filled += columns
   }
 
-  word & first_bits(count)
+  first_of(word, count)
 }
 
 pub inline fn count_ones(words: [u64]) -> Int {
+  claim result == range_list(0, 64 * words.size).count(at => word_bit(words, at))
+
   var ones = 0
-  for word in words { ones += word.count_ones() }
+  for i, word in words {
+    invariant ones == range_list(0, 64 * i).count(at => word_bit(words, at))
+
+    ones += word.count_ones()
+    proof bits.counts_word(word, i, at => word_bit(words, at))
+  }
+
   ones
 }
 

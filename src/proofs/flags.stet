@@ -1,0 +1,59 @@
+// Why the words that are loaded have the right flags.
+part of flags
+
+// Counting part of one more word brings the count that much further.
+proof fn counts_flags(stored: Flags, bytes: [u8], first: Int, word: Int, count: Int) {
+  require 0 <= first, first % 8 == 0, 0 <= word, 8 * word + 8 <= bytes.size, 0 <= count <= 64
+  require lead + first / 8 + bytes.size <= stored.bytes.size
+  require bytes == stored.bytes[lead + first / 8..lead + first / 8 + bytes.size]
+  claim stored.ones(first, first + 64 * word + count)
+    == stored.ones(first, first + 64 * word)
+      + top_part(bytes.load_be64(8 * word), count).count_ones()
+
+  bits.loaded_bits(bytes, 8 * word)
+  prove every k in 0..64 {
+    bit(bytes, 64 * word + k) == stored.is_set(first + 64 * word + k)
+  }
+
+  bits.counts_bits(bytes.load_be64(8 * word), count, first + 64 * word, at => stored.is_set(at))
+  ones_add_up(stored, first, first + 64 * word, first + 64 * word + count)
+}
+
+proof fn joined_bits(bytes: [u8], at: Int, shift: Int) {
+  require 0 <= at <= bytes.size - 9, 0 <= shift < 8
+
+  spec word = (bytes.load_be64(at) <<% shift) | (u64(bytes[at + 8]) >> (8 - shift))
+  claim every k in 0..64 { top_bit(word, k) == bit(bytes, 8 * at + shift + k) }
+
+  bits.loaded_bits(bytes, at)
+  prove every k in 0..64 {
+    top_bit(word, k)
+      == if shift + k < 64 {
+        top_bit(bytes.load_be64(at), shift + k)
+      } else {
+        bits.byte_bit(bytes[at + 8], shift + k - 64)
+      }
+  }
+}
+
+proof fn overlaid_bits(bytes: [u8], at: Int, shift: Int) {
+  require 0 <= at <= bytes.size - 9, 0 <= shift < 8
+
+  spec word = (bytes.load_be64(at) <<% shift) | (bytes.load_be64(at + 1) >> (8 - shift))
+  claim every k in 0..64 { top_bit(word, k) == bit(bytes, 8 * at + shift + k) }
+
+  bits.loaded_bits(bytes, at)
+  bits.loaded_bits(bytes, at + 1)
+  prove every k in 0..64 {
+    top_bit(word, k)
+      == (top_bit(bytes.load_be64(at), shift + k)
+        or top_bit(bytes.load_be64(at + 1), shift + k - 8))
+  }
+}
+
+proof fn reversed_start(word: u64, count: Int) {
+  require 0 < count < 64
+  claim every k in 0..64 {
+    top_bit((word >> (64 - count)).reverse_bits(), k) == top_bit(word, count - 1 - k)
+  }
+}
