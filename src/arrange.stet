@@ -4,7 +4,7 @@
 // A row that runs the right way isn't even unpacked, but is copied as a stretch of bits.
 import cpu/simd512
 import ./bits { bit, bits_of, word_bit }
-import ./codes { Code, Packer, lanes, packed_size }
+import ./codes { Code, Packer, is_code, lanes, packed_size }
 import ./flags { Flags }
 import ./input { Reader, slack }
 import ./layout { Count, Index, Layout, Stretch, Window }
@@ -83,6 +83,13 @@ pub simd fn add_bitmap(present: Flags, stored_as: Layout, window: Window, edit o
 
 pub fn add_values(values: Stored, stored_as: Layout, window: Window, edit out: Writer) {
   require values.points == stored_as.stored_size(), stored_as.contains(window)
+
+  // It adds each point's own value, bit for bit, row after row of the window, and nothing else.
+  claim every file: List<u8> {
+    if succeeds and input.holds(file) {
+      out.stream == old out.stream + values.bits_at(file, stored_as.positions(window, window.rows))
+    }
+  }
 
   match (values.packing.width, stored_as.scan.by_columns) {
     (0, _) => {}
@@ -240,6 +247,13 @@ fn Reverser.add<T: Code>(edit self, bytes: [u8], start: Size, count: Size, edit 
 
 // Packs each band with a slot for every point, and leaves out the gaps as its rows are written.
 fn add_columns<T: Code>(values: Stored, stored_as: Layout, window: Window, edit out: Writer) {
+  proved require stored_as.contains(window)
+  claim every file: List<u8> {
+    if succeeds and input.holds(file) {
+      out.stream == old out.stream + values.bits_at(file, stored_as.positions(window, window.rows))
+    }
+  }
+
   width = values.packing.width
   row_size = packed_size(window.columns.round_up(tile_side), width) + slack
   bands = min((window.rows * row_size).ceil_div(band_blocks * out.block_size), max_bands)
@@ -249,23 +263,94 @@ fn add_columns<T: Code>(values: Stored, stored_as: Layout, window: Window, edit 
   var band = List.filled(band_rows * row_size, u8(0))
   present = values.present.map(flags => Plane.of_window(flags, stored_as, window))
   for top in 0..window.rows by band_rows {
+    invariant every file: List<u8> {
+      if input.holds(file) {
+        values.is_read_by(reader, file)
+          and out.stream
+            == old out.stream
+              + values.bits_at(file, stored_as.positions(window, min(top, window.rows)))
+      }
+    }
+
     part = Window { ..window, top: window.top + top, rows: min(band_rows, window.rows - top) }
     fill_band<T>(values, stored_as, part, edit reader, edit band, row_size)
     for row in 0..part.rows {
+      invariant every file: List<u8> {
+        if input.holds(file) {
+          values.is_read_by(reader, file)
+            and has_columns(values, file, stored_as, part, band, row_size, part.columns)
+            and out.stream
+              == old out.stream + values.bits_at(file, stored_as.positions(window, top + row))
+        }
+      }
+
       bytes = band.chunk(row, row_size)
+      spec positions = stored_as.row_positions(window, top + row)
+      prove bytes == row_of(band, row_size, row)
+      prove every column in 0..window.columns {
+        positions[column] == stored_as.position_in(part, row, column)
+      }
+
+      prove every file: List<u8> {
+        if input.holds(file) { has_slots(values, file, positions, bytes, 0) }
+      }
+
+      spec earlier = out.stream
       if present is some(map) {
-        plane.each_run(map.row(top + row), (start, end) => {
-          out.add_bits(bytes, start * width, (end - start) * width)
-        })
+        add_present(bytes, map.row(top + row), window.columns, width, edit out)
+        prove every file: List<u8> {
+          if has_slots(values, file, positions, bytes, 0) {
+            out.stream == earlier + values.bits_at(file, positions)
+          }
+        } by {
+          keeps_values(values, file, positions, bytes, map.row(top + row), window.columns)
+        }
       } else {
         out.add_bits(bytes, 0, window.columns * width)
+        prove every file: List<u8> {
+          if has_slots(values, file, positions, bytes, 0) {
+            out.stream == earlier + values.bits_at(file, positions)
+          }
+        } by {
+          keeps_all(values, file, positions, bytes, window.columns)
+        }
+      }
+
+      prove every file: List<u8> {
+        values.bits_at(file, stored_as.positions(window, top + row + 1))
+          == values.bits_at(file, stored_as.positions(window, top + row))
+            + values.bits_at(file, positions)
       }
     }
   }
 }
 
-// Unpacks a strip of columns at a time, each from north to south, and transposes it while it's
-// still in the cache.
+// Adds those of a row's slots that aren't gaps.
+inline fn add_present(
+  slots: [u8],
+  present: [u64],
+  count: Count,
+  width: codes.Width,
+  edit out: Writer,
+) {
+  claim if succeeds {
+    out.stream == old out.stream + kept_bits(slots, present, width, count)
+  }
+
+  var done = 0
+  while done < count {
+    invariant 0 <= done <= count
+      and out.stream == old out.stream + kept_bits(slots, present, width, done)
+
+    start = plane.find(present, true, done, count)
+    end = plane.find(present, false, start, count)
+    if start < end { out.add_bits(slots, start * width, (end - start) * width) }
+    proof keeps_run(slots, present, width, done, start, end)
+    done = end
+  }
+}
+
+// Unpacks a strip of columns at a time, and transposes it while it's still in the cache.
 fn fill_band<T: Code>(
   values: Stored,
   stored_as: Layout,
@@ -274,65 +359,308 @@ fn fill_band<T: Code>(
   edit packed: [u8],
   row_size: Size,
 ) {
-  width = values.packing.width
-  packer = Packer.new(width)
+  claim every file: List<u8> {
+    if succeeds and input.holds(file) and values.is_read_by(old reader, file) {
+      values.is_read_by(reader, file)
+        and has_columns(values, file, stored_as, band, packed, row_size, band.columns)
+    }
+  }
+
+  packer = Packer.new(values.packing.width)
   height = band.rows.round_up(tile_side) + tile_side
   most_columns = min(strip_columns, band.columns.round_up(tile_side))
   var strip = List.filled(most_columns * height, T.from_word(0))
   var backward = List.filled(height, T.from_word(0))
   var turned = List.filled(tile_side * most_columns, T.from_word(0))
   for left in 0..band.columns by strip_columns {
-    columns = min(strip_columns, band.columns - left)
-    for i in 0..columns {
-      part =
-        stored_as.column_stretch((band.left + left + i) % stored_as.columns, band.top, band.rows)
-      if part.is_reversed {
-        values.unpack(edit reader, part.start, part.end, edit backward)
-        codes.copy_reversed(backward[..band.rows], edit strip.chunk(i, height)[..band.rows])
-      } else {
-        values.unpack(edit reader, part.start, part.end, edit strip.chunk(i, height))
+    invariant every file: List<u8> {
+      if input.holds(file) and values.is_read_by(old reader, file) {
+        values.is_read_by(reader, file)
+          and has_columns(values, file, stored_as, band, packed, row_size, min(left, band.columns))
       }
     }
 
-    tiled = columns.round_up(tile_side)
-    for top in 0..band.rows by tile_side {
-      transpose(strip[top..], height, edit turned, tiled)
-      for row in top..min(top + tile_side, band.rows) {
-        at = row * row_size + left * width / 8
-
-        // The band is too large for a core's own cache, and each row has only a short piece here.
-        for ahead in 0..packed_size(tiled, width) + 64 by 64 {
-          packed.prefetch(at + 8 * row_size + ahead)
+    columns = min(strip_columns, band.columns - left)
+    for i in 0..columns {
+      invariant every file: List<u8> {
+        if input.holds(file) and values.is_read_by(old reader, file) {
+          values.is_read_by(reader, file)
+            and has_columns(values, file, stored_as, band, packed, row_size, left)
+            and every done in 0..i {
+              every row in 0..band.rows {
+                values.has_code(
+                  file,
+                  stored_as.position_in(band, row, left + done),
+                  code_in(strip, height, done, row),
+                )
+              }
+            }
         }
-
-        T.pack(turned.chunk(row - top, tiled), packer, edit packed[at..])
       }
+
+      part =
+        stored_as.column_stretch((band.left + left + i) % stored_as.columns, band.top, band.rows)
+      spec earlier = strip
+      unpack_stretch(values, part, edit reader, edit backward, edit strip.chunk(i, height))
+      prove every done in 0..i {
+        every row in 0..band.rows {
+          code_in(strip, height, done, row) == code_in(earlier, height, done, row)
+        }
+      } by {
+        prove 0 <= done * height and done * height + height <= i * height
+      }
+
+      prove every row in 0..band.rows {
+        part.position(row) == stored_as.position_in(band, row, left + i)
+      }
+
+      prove every file: List<u8> {
+        if input.holds(file) and values.is_read_by(old reader, file) {
+          every row in 0..band.rows {
+            values.has_code(file, part.position(row), code_in(strip, height, i, row))
+          }
+        }
+      }
+    }
+
+    spec earlier = packed
+    pack_strip(strip, height, band.rows, left, columns, packer, edit turned, edit packed, row_size)
+    prove every file: List<u8> {
+      every row in 0..band.rows {
+        every column in 0..left + columns {
+          if input.holds(file) and values.is_read_by(old reader, file) {
+            has_slot(
+              values,
+              file,
+              stored_as.position_in(band, row, column),
+              row_of(packed, row_size, row),
+              column,
+            )
+          }
+        }
+      }
+    } by {
+      adds_strip(
+        values,
+        file,
+        stored_as.position_in(band, row, column),
+        row_of(packed, row_size, row),
+        row_of(earlier, row_size, row),
+        left,
+        strip,
+        height,
+        row,
+        columns,
+        column,
+      )
+    }
+  }
+}
+
+// Unpacks a stretch in the map's order, with a slot for each point.
+inline fn unpack_stretch<T: Code>(
+  values: Stored,
+  part: Stretch,
+  edit reader: Reader,
+  edit backward: [T],
+  edit slots: [T],
+) {
+  proved require 0 <= part.size() <= slots.size
+  claim every file: List<u8> {
+    if succeeds and input.holds(file) and values.is_read_by(old reader, file) {
+      values.is_read_by(reader, file) and every step in 0..part.size() {
+        values.has_code(file, part.position(step), slots[step].word())
+      }
+    }
+  }
+
+  if part.is_reversed {
+    size = part.end - part.start
+    values.unpack(edit reader, part.start, part.end, edit backward)
+    codes.copy_reversed(backward[..size], edit slots[..size])
+  } else {
+    values.unpack(edit reader, part.start, part.end, edit slots)
+  }
+}
+
+// Packs a strip's columns into a band's rows, from slot `left` on.
+inline fn pack_strip<T: Code>(
+  strip: [T],
+  height: Count,
+  rows: Count,
+  left: Size,
+  columns: Count,
+  packer: Packer,
+  edit turned: [T],
+  edit packed: [u8],
+  row_size: Size,
+) {
+  proved require left % 8 == 0
+  spec width = packer.width
+  claim every row in 0..rows {
+    has_strip(
+      row_of(packed, row_size, row),
+      row_of(old packed, row_size, row),
+      width,
+      left,
+      strip,
+      height,
+      row,
+      columns,
+    )
+  }
+
+  (tiled, at) = (columns.round_up(tile_side), left / 8 * packer.width)
+  for top in 0..rows by tile_side {
+    invariant every done in 0..rows {
+      if done < top {
+        has_strip(
+          row_of(packed, row_size, done),
+          row_of(old packed, row_size, done),
+          width,
+          left,
+          strip,
+          height,
+          done,
+          columns,
+        )
+      } else {
+        row_of(packed, row_size, done) == row_of(old packed, row_size, done)
+      }
+    }
+
+    transpose(strip[top..], height, edit turned, tiled)
+    for row in top..min(top + tile_side, rows) {
+      invariant every done in 0..rows {
+        if done < row {
+          has_strip(
+            row_of(packed, row_size, done),
+            row_of(old packed, row_size, done),
+            width,
+            left,
+            strip,
+            height,
+            done,
+            columns,
+          )
+        } else {
+          row_of(packed, row_size, done) == row_of(old packed, row_size, done)
+        }
+      }
+
+      // The band is too large for a core's own cache, and each row has only a short piece here.
+      for ahead in 0..packed_size(tiled, packer.width) + 64 by 64 {
+        packed.prefetch((row + 8) * row_size + at + ahead)
+      }
+
+      slots = turned.chunk(row - top, tiled)
+      prove every i in 0..columns { slots[i].word() == code_in(strip, height, i, row) } by {
+        prove code_in(turned, tiled, row - top, i) == code_in(strip[top..], height, i, row - top)
+      }
+
+      spec earlier = packed
+      T.pack(slots, packer, edit packed.chunk(row, row_size)[at..])
+      proof packs_row(earlier, packed, row_size, width, left, strip, height, row, columns)
     }
   }
 }
 
 // Writes the first `tile_side` items of some lines as the columns of `out`.
-simd fn transpose<T: Plain>(lines: [T], line_size: Count, edit out: [T], line_count: Count) {
-  for line in 0..line_count by tile_side {
-    transpose_tile(lines[line * line_size..], line_size, edit out[line..], line_count)
+simd fn transpose<T: Code>(lines: [T], line_size: Count, edit out: [T], line_count: Count) {
+  proved require line_count % tile_side == 0
+  claim every row in 0..tile_side {
+    every line in 0..line_count {
+      code_in(out, line_count, row, line) == code_in(lines, line_size, line, row)
+    }
+  }
+
+  for first in 0..line_count by tile_side {
+    invariant every row in 0..tile_side {
+      every line in 0..first {
+        code_in(out, line_count, row, line) == code_in(lines, line_size, line, row)
+      }
+    }
+
+    spec earlier = out
+    transpose_tile(lines[first * line_size..], line_size, edit out[first..], line_count)
+    prove every row in 0..tile_side {
+      every line in 0..first + tile_side {
+        code_in(out, line_count, row, line) == code_in(lines, line_size, line, row)
+      }
+    } by {
+      if line >= first {
+        prove code_in(out[first..], line_count, row, line - first)
+          == code_in(lines[first * line_size..], line_size, line - first, row)
+      } else {
+        if row > 0 {
+          prove code_in(out[first..], line_count, row - 1, line + line_count - first)
+            == code_in(earlier[first..], line_count, row - 1, line + line_count - first)
+        }
+      }
+    }
   }
 }
 
 // The compiler turns the middle loop into shuffles only while it's apart from the loads and stores.
-inline fn transpose_tile<T: Plain>(from: [T], from_stride: Count, edit to: [T], to_stride: Count) {
+inline fn transpose_tile<T: Code>(from: [T], from_stride: Count, edit to: [T], to_stride: Count) {
   require from.size >= (tile_side - 1) * from_stride + tile_side
   require to.size >= (tile_side - 1) * to_stride + tile_side
+  proved require to_stride >= tile_side
+  claim every row in 0..tile_side {
+    every lane in 0..to_stride {
+      code_in(to, to_stride, row, lane)
+        == if lane < tile_side {
+          code_in(from, from_stride, lane, row)
+        } else {
+          code_in(old to, to_stride, row, lane)
+        }
+    }
+  }
 
   var tile = [[from[0]; tile_side]; tile_side], turned = [[from[0]; tile_side]; tile_side]
   for row in 0..tile_side {
+    invariant every done in 0..row {
+      every k in 0..tile_side { tile[done][k].word() == code_in(from, from_stride, done, k) }
+    }
+
     for lane in 0..tile_side { tile[row][lane] = from[row * from_stride + lane] }
   }
 
   for row in 0..tile_side {
+    invariant every done in 0..row {
+      every k in 0..tile_side { turned[done][k].word() == tile[k][done].word() }
+    }
+
     for lane in 0..tile_side { turned[row][lane] = tile[lane][row] }
   }
 
   for row in 0..tile_side {
-    for lane in 0..tile_side { to[row * to_stride + lane] = turned[row][lane] }
+    invariant every at in row * to_stride..to.size { to[at].word() == (old to)[at].word() }
+    invariant every done in 0..row {
+      every k in 0..to_stride {
+        code_in(to, to_stride, done, k)
+          == if k < tile_side {
+            turned[done][k].word()
+          } else {
+            code_in(old to, to_stride, done, k)
+          }
+      }
+    }
+
+    spec earlier = to
+    for lane in 0..tile_side {
+      invariant every at in 0..to.size {
+        to[at].word()
+          == if 0 <= at - row * to_stride < lane {
+            turned[row][at - row * to_stride].word()
+          } else {
+            earlier[at].word()
+          }
+      }
+
+      to[row * to_stride + lane] = turned[row][lane]
+    }
+
+    prove every done in 0..row { done * to_stride + to_stride <= row * to_stride }
   }
 }

@@ -46,6 +46,21 @@ pub inline fn shifted(word: u64, next: u64, shift: Int) -> u64 {
   (word <<% shift) | (next >> 1 >> (63 - shift))
 }
 
+// Returns where a word's first one is, or 64 if it has none.
+pub inline fn first_one(word: u64) -> Int {
+  claim 0 <= result <= 64 and (result == 64 or top_bit(word, result))
+  claim every k in 0..result { not top_bit(word, k) }
+
+  word.leading_zeros()
+}
+
+// Returns a word with ones wherever this one has the wanted bit.
+pub inline fn matching(word: u64, wanted: Bool) -> u64 {
+  claim every k in 0..64 { top_bit(result, k) == (top_bit(word, k) == wanted) }
+
+  if wanted { word } else { ~word }
+}
+
 pub proof fn reversed_bits(word: u64) {
   claim every k in 0..64 { top_bit(word.reverse_bits(), k) == top_bit(word, 63 - k) }
 }

@@ -71,17 +71,26 @@ pub fn Flags.set_word(edit self, at: Index, word: u64) {
   @bytes.store_be64(lead + at / 8, word)
 }
 
-// Calls `visit` with the start and end of each run of set flags in a stretch, counted from its
-// start.
-pub inline fn Flags.each_run(self, start: Index, end: Index, visit: fn(Int, Int)) {
-  each_run_in(
-    (end - start).ceil_div(64),
-    i => @word(start + 64 * i) & first_bits(end - start - 64 * i),
-    visit,
-  )
+// Returns the first flag from `start` on that's as wanted, or `end` if there's none before that.
+pub inline fn Flags.find(self, wanted: Bool, start: Index, end: Index) -> Int {
+  require start <= end
+  claim start <= result <= end and (result == end or @is_set(result) == wanted)
+  claim every at in start..result { @is_set(at) != wanted }
+
+  var at = start
+  while at < end {
+    invariant every done in start..at { @is_set(done) != wanted }
+
+    found = bits.first_one(bits.matching(@word(at), wanted))
+    prove every done in at..at + found { @is_set(done) != wanted }
+    if found < 64 or at + 64 >= end { return min(at + found, end) }
+    at += 64
+  }
+
+  end
 }
 
-// The same, for any `count` words.
+// Calls `visit` with the start and end of each run of ones in `count` words.
 pub inline fn each_run_in<E>(count: Int, word_at: fn(Int) -> u64, visit: fn(Int, Int) fails E) {
   var start = 0, before = u64(0)
   for i in 0..count {

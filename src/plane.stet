@@ -384,6 +384,26 @@ pub inline fn count_ones(words: [u64]) -> Int {
   ones
 }
 
+// Returns a row's first flag from `start` on that's as wanted, or `end` if there's none before
+// that.
+pub inline fn find(row: [u64], wanted: Bool, start: Size, end: Size) -> Int {
+  require start <= end
+  claim start <= result <= end and (result == end or word_bit(row, result) == wanted)
+  claim every at in start..result { word_bit(row, at) != wanted }
+
+  var at = start
+  while at < end {
+    invariant every done in start..at { word_bit(row, done) != wanted }
+
+    found = bits.first_one(bits.matching(word_at(row, at), wanted))
+    prove every done in at..at + found { word_bit(row, done) != wanted }
+    if found < 64 or at + 64 >= end { return min(at + found, end) }
+    at += 64
+  }
+
+  end
+}
+
 // Calls `visit` with the start and end of each run of ones.
 pub inline fn each_run<E>(row: [u64], visit: fn(Int, Int) fails E) {
   flags.each_run_in(row.size, i => row[i], visit)

@@ -1,13 +1,15 @@
 // A field's values, which stay packed in the input until some of them are needed.
 import cpu/simd512
 import ./bits { bits_of }
-import ./codes { Code, packed_size }
+import ./codes { Code, is_code, packed_size }
 import ./flags { Flags }
 import ./grib { Field }
 import ./input { Extent, Input, Reader }
 import ./layout { Index, Layout }
 import ./packing { Packing }
 import ./refusal { Refusal }
+
+part proofs/stored
 
 // Some writers round a section up to a whole word.
 const max_padding = 7
@@ -60,6 +62,13 @@ pub spec fn Stored.value_bits(self, file: [u8], position: Int) -> List<Bool> {
 
 pub spec fn Stored.bits_at(self, file: [u8], positions: [Int]) -> List<Bool> {
   positions.flat_map(position => @value_bits(file, position))
+}
+
+// Whether the code is the value at a position, or that's a gap.
+pub spec fn Stored.has_code(self, file: [u8], position: Int, code: u64) -> Bool {
+  opaque
+
+  not @is_present(position) or is_code(file, @first_bit(position), @packing.width, code)
 }
 
 // Whether it's a reader of these values, in this file.
@@ -169,18 +178,75 @@ pub fn Stored.unpack<T: Code>(
   end: Index,
   edit slots: [T],
 ) {
-  width = @packing.width
+  require start <= end, end - start <= slots.size
+  claim every file: List<u8> {
+    if succeeds and input.holds(file) and @is_read_by(old reader, file) {
+      @is_read_by(reader, file)
+        and every i in 0..end - start { @has_code(file, start + i, slots[i].word()) }
+    }
+  }
+
   (first_rank, end_rank) = (@rank(start), @rank(end))
   @load(edit reader, first_rank, end_rank)
   (bytes, first_bit) = @loaded(reader, first_rank, end_rank)
-  if @present is some(present) {
-    var at = first_bit
-    present.each_run(start, end, (from, to) => {
-      T.unpack(bytes, at, to - from, width, edit slots[from..])
-      at += (to - from) * width
-    })
-  } else {
-    T.unpack(bytes, first_bit, end - start, width, edit slots)
+  @spread(bytes, first_bit, start, end, edit slots)
+  prove every file: List<u8> {
+    every i in 0..end - start {
+      if bits.agree(
+        bytes,
+        first_bit,
+        file,
+        @first_bit(start),
+        (end_rank - first_rank) * @packing.width,
+      ) {
+        @has_code(file, start + i, slots[i].word())
+      }
+    }
+  } by {
+    is_in_file(self, file, bytes, first_bit, start, end, start + i, slots[i].word())
+  }
+}
+
+// Takes the values of those positions, packed from `first_bit` on.
+inline fn Stored.spread<T: Code>(
+  self,
+  bytes: [u8],
+  first_bit: Size,
+  start: Index,
+  end: Index,
+  edit slots: [T],
+) {
+  proved require start <= end, end - start <= slots.size
+  claim every i in 0..end - start {
+    is_slot(self, bytes, first_bit, start, start + i, slots[i].word())
+  }
+
+  width = @packing.width
+  present = @present else return T.unpack(bytes, first_bit, end - start, width, edit slots)
+  var done = start, at = first_bit
+  while done < end {
+    invariant start <= done <= end
+    invariant at == first_bit + (@values_before(done) - @values_before(start)) * width
+    invariant every i in 0..done - start {
+      is_slot(self, bytes, first_bit, start, start + i, slots[i].word())
+    }
+
+    from = present.find(true, done, end)
+    to = present.find(false, from, end)
+    if from < to {
+      T.unpack(bytes, at, to - from, width, edit slots[from - start..])
+    }
+
+    proof ranks_in_run(self, done, from, to)
+    prove every i in from - start..to - start {
+      is_code(bytes, at + (i - (from - start)) * width, width, slots[i].word())
+    }
+
+    prove every i in from - start..to - start {
+      is_slot(self, bytes, first_bit, start, start + i, slots[i].word())
+    }
+
+    (done, at) = (to, at + (to - from) * width)
   }
 }
 

@@ -76,3 +76,231 @@ proof fn stretch_bits(values: Stored, file: [u8], part: Stretch, steps: Int) {
     }
   }
 }
+
+// The first `count` codes, less those whose flags are clear.
+spec fn kept_bits(bytes: [u8], present: [u64], width: Int, count: Int) -> List<Bool> {
+  if count <= 0 { return [] }
+  kept_bits(bytes, present, width, count - 1)
+    + if word_bit(present, count - 1) { bits_of(bytes, (count - 1) * width, width) } else { [] }
+}
+
+proof fn keeps_run(bytes: [u8], present: [u64], width: Int, from: Int, start: Int, end: Int) {
+  require width >= 0, 0 <= from <= start <= end
+  require every at in from..end { word_bit(present, at) == (at >= start) }
+  decreases end - from
+  claim kept_bits(bytes, present, width, end)
+    == kept_bits(bytes, present, width, from) + bits_of(bytes, start * width, (end - start) * width)
+
+  if end > start {
+    keeps_run(bytes, present, width, from, start, end - 1)
+    bits.joins(bytes, start * width, (end - 1 - start) * width, width)
+  } else {
+    if end > from { keeps_run(bytes, present, width, from, start - 1, end - 1) }
+  }
+}
+
+// Whether packed slots have the values at these positions. A gap's slot may hold anything.
+spec fn has_slots(values: Stored, file: [u8], positions: [Int], bytes: [u8], start: Int) -> Bool {
+  every slot in 0..positions.size {
+    if values.is_present(positions[slot]) {
+      bits_of(bytes, start + slot * values.packing.width, values.packing.width)
+        == values.value_bits(file, positions[slot])
+    }
+  }
+}
+
+proof fn keeps_values(
+  values: Stored,
+  file: [u8],
+  positions: [Int],
+  bytes: [u8],
+  present: [u64],
+  count: Int,
+) {
+  require 0 <= count <= positions.size, has_slots(values, file, positions, bytes, 0)
+  require every slot in 0..positions.size {
+    word_bit(present, slot) == values.is_present(positions[slot])
+  }
+
+  decreases count
+  claim kept_bits(bytes, present, values.packing.width, count)
+    == values.bits_at(file, positions[..count])
+
+  if count > 0 {
+    keeps_values(values, file, positions, bytes, present, count - 1)
+    prove positions[..count] == positions[..count - 1] + [positions[count - 1]]
+  }
+}
+
+proof fn keeps_all(values: Stored, file: [u8], positions: [Int], bytes: [u8], count: Int) {
+  require 0 <= count <= positions.size, has_slots(values, file, positions, bytes, 0)
+  require values.present is none
+  decreases count
+  claim bits_of(bytes, 0, count * values.packing.width) == values.bits_at(file, positions[..count])
+
+  if count > 0 {
+    keeps_all(values, file, positions, bytes, count - 1)
+    bits.joins(bytes, 0, (count - 1) * values.packing.width, values.packing.width)
+    prove positions[..count] == positions[..count - 1] + [positions[count - 1]]
+  }
+}
+
+// One row of a band.
+spec fn row_of(packed: [u8], row_size: Int, row: Int) -> [u8] {
+  if 0 <= row * row_size and 0 <= row_size and row * row_size + row_size <= packed.size {
+    packed[row * row_size..row * row_size + row_size]
+  } else {
+    []
+  }
+}
+
+// Whether a band's rows have the values of its first columns.
+spec fn has_columns(
+  values: Stored,
+  file: [u8],
+  stored_as: Layout,
+  band: Window,
+  packed: [u8],
+  row_size: Int,
+  columns: Int,
+) -> Bool {
+  every row in 0..band.rows {
+    every column in 0..columns {
+      has_slot(
+        values,
+        file,
+        stored_as.position_in(band, row, column),
+        row_of(packed, row_size, row),
+        column,
+      )
+    }
+  }
+}
+
+spec fn has_slot(values: Stored, file: [u8], position: Int, bytes: [u8], slot: Int) -> Bool {
+  not values.is_present(position)
+    or bits_of(bytes, slot * values.packing.width, values.packing.width)
+      == values.value_bits(file, position)
+}
+
+// An item of a table whose lines are `stride` apart.
+spec fn code_in<T: Code>(table: [T], stride: Int, line: Int, at: Int) -> u64 {
+  if 0 <= line * stride + at < table.size { table[line * stride + at].word() } else { 0 }
+}
+
+// Whether a row begins as it did for so many slots, and goes on with a row of the strip.
+spec fn has_strip<T: Code>(
+  bytes: [u8],
+  earlier: [u8],
+  width: Int,
+  left: Int,
+  strip: [T],
+  height: Int,
+  row: Int,
+  columns: Int,
+) -> Bool {
+  opaque
+
+  bits.agree(bytes, 0, earlier, 0, left * width) and every i in 0..columns {
+    is_code(bytes, (left + i) * width, width, code_in(strip, height, i, row))
+  }
+}
+
+proof fn adds_strip<T: Code>(
+  values: Stored,
+  file: [u8],
+  position: Int,
+  bytes: [u8],
+  earlier: [u8],
+  left: Int,
+  strip: [T],
+  height: Int,
+  row: Int,
+  columns: Int,
+  column: Int,
+) {
+  require 0 <= left, 0 <= column < left + columns
+  require has_strip(bytes, earlier, values.packing.width, left, strip, height, row, columns)
+  require if column < left {
+    has_slot(values, file, position, earlier, column)
+  } else {
+    values.has_code(file, position, code_in(strip, height, column - left, row))
+  }
+
+  claim has_slot(values, file, position, bytes, column)
+
+  spec width = values.packing.width
+  unfold has_strip(bytes, earlier, width, left, strip, height, row, columns)
+  if column < left {
+    prove 0 <= column * width and column * width + width <= left * width
+    prove bits_of(bytes, column * width, width) == bits_of(earlier, column * width, width)
+  } else {
+    if values.is_present(position) {
+      codes.same_code(
+        bytes,
+        column * width,
+        file,
+        values.first_bit(position),
+        width,
+        code_in(strip, height, column - left, row),
+      )
+    }
+  }
+}
+
+proof fn packs_row<T: Code>(
+  earlier: [u8],
+  packed: [u8],
+  row_size: Int,
+  width: Int,
+  left: Int,
+  strip: [T],
+  height: Int,
+  row: Int,
+  columns: Int,
+) {
+  spec at = row * row_size + left / 8 * width
+  spec end = row * row_size + row_size
+
+  require width >= 0,
+    left >= 0,
+    left % 8 == 0,
+    row >= 0,
+    row_size >= 0,
+    at <= end <= packed.size,
+    earlier.size == packed.size
+  require every i in 0..packed.size { at <= i < end or packed[i] == earlier[i] }
+  require every i in 0..columns {
+    is_code(packed[at..end], i * width, width, code_in(strip, height, i, row))
+  }
+
+  claim has_strip(
+    row_of(packed, row_size, row),
+    row_of(earlier, row_size, row),
+    width,
+    left,
+    strip,
+    height,
+    row,
+    columns,
+  )
+  claim every other in 0..1 << 32 {
+    other == row or row_of(packed, row_size, other) == row_of(earlier, row_size, other)
+  }
+
+  spec bytes = row_of(packed, row_size, row)
+  prove left * width == 8 * (left / 8 * width)
+  prove every i in 0..left * width { bit(bytes, i) == bit(row_of(earlier, row_size, row), i) }
+  prove every i in 0..columns {
+    is_code(bytes, (left + i) * width, width, code_in(strip, height, i, row))
+  } by {
+    prove every k in 0..width {
+      bit(bytes, (left + i) * width + k) == bit(packed[at..end], i * width + k)
+    }
+  }
+
+  unfold has_strip(bytes, row_of(earlier, row_size, row), width, left, strip, height, row, columns)
+  prove every other in 0..1 << 32 {
+    other == row or other * row_size + row_size <= row * row_size or other * row_size >= end
+  }
+}
