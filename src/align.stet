@@ -30,6 +30,15 @@ pub fn align(field: Field, mask: Mask, region: Region, edit out: Writer) -> Alig
   claim before arrange.add_values(_, stored_as, taken, _) { is_described(stored_as, taken) }
   claim before arrange.add_bitmap(_, stored_as, taken, _) { is_described(stored_as, taken) }
 
+  // They're the field's own, and the output says how many there are.
+  claim before arrange.add_values(values, stored_as, taken, _) {
+    last read_checked(read_from, _, _, _) returned checked
+      and read_from == field
+      and identical(checked.stored, values)
+      and last packing.with_count(_, count) returned _
+      and count == values_in(values, stored_as, taken)
+  }
+
   // The message takes just the room that's reported. That's checked at the end.
   claim if succeeds { out.end() == (old out).end() + result.size }
 
@@ -125,6 +134,12 @@ fn plan_cutout(
     }
   }
 
+  claim if succeeds {
+    result.on_field == Window { ..result.on_mask, top: result.on_field.top }
+      and result.on_mask.top == placement.top + result.on_field.top
+      and result.count == values_in(stored, placement.layout, result.on_field)
+  }
+
   wanted = lattice.window(region) else fail Refusal.outside_region
   on_mask = covered_part(wanted, placement) else fail Refusal.outside_region
   on_field = Window { ..on_mask, top: on_mask.top - placement.top }
@@ -142,10 +157,28 @@ fn plan_cutout(
   Cutout { on_mask, on_field, count, bitmap_size, packed_size, size }
 }
 
+spec fn values_in(stored: Stored, stored_as: Layout, window: Window) -> Int {
+  opaque
+
+  stored_as.positions(window, window.rows).count(position => stored.is_present(position))
+}
+
 data Checked { stored: Stored, placement: Placement, is_confirmed: Bool }
 
 // Fails unless the field has the mask's points, and no coastline against its description.
 fn read_checked(field: Field, described: Grid, mask: Mask, block_size: BlockSize) -> Checked {
+  claim if succeeds {
+    last Grid.place_on(_, reference) returned placed
+      and placed == result.placement
+      and reference == mask.lattice
+  }
+
+  claim if succeeds {
+    last Stored.read(read_from, _) returned found
+      and read_from == field
+      and identical(found, result.stored)
+  }
+
   // This comes first, so that no field that's larger than the mask is read.
   placement = described.place_on(mask.lattice)
   stored = Stored.read(field, placement.layout.stored_size())

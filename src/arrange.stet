@@ -30,21 +30,39 @@ const min_skipped_bytes = 3072
 
 // Returns how many values a window has.
 pub simd fn count_values(values: Stored, stored_as: Layout, window: Window) -> Int {
+  require values.points == stored_as.stored_size(), stored_as.contains(window)
+  claim result == stored_as.positions(window, window.rows).count(at => values.is_present(at))
+
   simd512.enable()
   present = values.present else return window.rows * window.columns
-  if window.rows * window.columns == values.points { return values.packing.count }
+  if window.rows * window.columns == values.points {
+    proof whole_count(present, stored_as, window)
+    return values.packing.count
+  }
 
   var count = 0
   if stored_as.scan.by_columns {
-    for column in window.left..window.left + window.columns {
-      part = stored_as.column_stretch(column % stored_as.columns, window.top, window.rows)
+    proof corner_ends(present, stored_as, window, window.rows)
+    for column in 0..window.columns {
+      invariant count == corner_count(present, stored_as, window, window.rows, column)
+
+      part = stored_as.column_stretch(
+        (window.left + column) % stored_as.columns,
+        window.top,
+        window.rows,
+      )
       count += present.count(part.start, part.end)
+      proof stretch_count(present, part, part.size())
+      proof corner_widens(present, stored_as, window, window.rows, column, part.positions())
     }
   } else {
-    for row in window.top..window.top + window.rows {
-      for part in stored_as.row_stretches(row, window) {
-        count += present.count(part.start, part.end)
-      }
+    for row in 0..window.rows {
+      invariant count == count_at(present, stored_as.positions(window, row))
+
+      [west, east] = stored_as.row_stretches(window.top + row, window)
+      count += present.count(west.start, west.end) + present.count(east.start, east.end)
+      proof stretch_count(present, west, west.size())
+      proof stretch_count(present, east, east.size())
     }
   }
 

@@ -1,6 +1,7 @@
 // A flag for each of a field's points, packed as a GRIB bitmap is, with the first in the top bit.
 import cpu/simd512
 import ./bits { bit, top_bit, top_part, word_bit }
+import ./input { Input }
 import ./layout { Index }
 
 part proofs/flags
@@ -31,6 +32,20 @@ pub proof fn ones_add_up(stored: Flags, start: Int, middle: Int, end: Int) {
 // Returns flags that are all clear.
 pub fn Flags.new(size: Index) -> Flags {
   Flags { size, bytes: List.filled(lead + size.ceil_div(8) + slack, u8(0)) }
+}
+
+// Reads a bitmap from an offset in the input.
+pub fn Flags.read(at: Size, size: Index) -> Flags {
+  claim if succeeds { result.size == size }
+  claim every file: List<u8> {
+    if succeeds and input.holds(file) {
+      every i in 0..size { result.is_set(i) == bit(file, 8 * at + i) }
+    }
+  }
+
+  var found = Flags.new(size)
+  Input.read(at, edit found.bitmap())
+  found
 }
 
 pub fn Flags.bitmap(self) -> edit [u8] { @bytes[lead..lead + @size.ceil_div(8)] }

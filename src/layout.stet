@@ -200,6 +200,8 @@ pub spec fn Stretch.positions(self) -> List<Int> {
 
 // The position of the point that's so many rows and columns from a window's northwest corner.
 pub spec fn Layout.position_in(self, window: Window, row: Int, column: Int) -> Int {
+  claim 0 <= result < @stored_size()
+
   if not (0 <= window.top + row < @rows and 0 <= column) { return 0 }
   @position(window.top + row, (window.left + column) % @columns)
 }
@@ -215,10 +217,47 @@ pub spec fn Layout.row_positions(self, window: Window, row: Int) -> List<Int> {
 
 // The positions of the points in a window's first rows, in the order that an output has them.
 pub spec fn Layout.positions(self, window: Window, rows: Int) -> List<Int> {
+  claim result.size == max(rows, 0) * window.columns
+  claim every position in result { 0 <= position < @stored_size() }
+
   if rows <= 0 {
     []
   } else {
     @positions(window, rows - 1) + @row_positions(window, rows - 1)
+  }
+}
+
+// No value is written twice, and each is written with its own row.
+pub proof fn no_position_is_repeated(layout: Layout, window: Window, rows: Int, position: Int) {
+  require layout.contains(window), 0 <= rows <= window.rows, position >= 0
+  decreases rows
+  claim layout.positions(window, rows).count(other => other == position)
+    <= Int(layout.scanned_row(position) < window.top + rows)
+
+  if rows > 0 {
+    no_position_is_repeated(layout, window, rows - 1, position)
+    once_in_row(layout, window, rows - 1, window.columns, position)
+  }
+}
+
+proof fn once_in_row(layout: Layout, window: Window, row: Int, columns: Int, position: Int) {
+  require layout.contains(window),
+    0 <= row < window.rows,
+    0 <= columns <= window.columns,
+    position >= 0
+  decreases columns
+
+  spec positions = layout.row_positions(window, row)
+  claim positions[..columns].count(other => other == position) <= Int(
+    layout.scanned_row(position) == window.top + row
+      and (layout.scanned_column(position) - window.left).floor_mod(layout.columns) < columns
+  )
+
+  if columns > 0 {
+    once_in_row(layout, window, row, columns - 1, position)
+    prove positions[..columns] == positions[..columns - 1] + [positions[columns - 1]]
+    prove ((window.left + columns - 1) % layout.columns - window.left).floor_mod(layout.columns)
+      == columns - 1
   }
 }
 

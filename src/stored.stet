@@ -1,10 +1,10 @@
 // A field's values, which stay packed in the input until some of them are needed.
 import cpu/simd512
-import ./bits { bits_of }
+import ./bits { bit, bits_of }
 import ./codes { Code, is_code, packed_size }
 import ./flags { Flags }
 import ./grib { Field }
-import ./input { Extent, Input, Reader }
+import ./input { Extent, Reader }
 import ./layout { Index, Layout }
 import ./packing { Packing }
 import ./refusal { Refusal }
@@ -26,6 +26,7 @@ pub type Stored {
   pub readonly packed: Extent,
 }
   claim if @present is some(present) { present.size == @points and are_ranks(@ranks, present) }
+  claim @packing.count == if @present is some(present) { present.ones(0, @points) } else { @points }
 
 spec fn are_ranks(ranks: [Index], present: Flags) -> Bool {
   ranks.size == present.size / rank_step + 1
@@ -80,27 +81,33 @@ pub fn Stored.read(field: Field, points: Index) -> Stored {
   claim if succeeds {
     result.points == points
       and result.packed == field.packed
-      and result.packing.count == result.values_before(points)
       and (result.present is none) == (field.bitmap is none)
+  }
+
+  claim every file: List<u8> {
+    if succeeds and input.holds(file) and field.bitmap is some(bitmap) {
+      every position in 0..points {
+        result.is_present(position) == bit(file, 8 * bitmap.at + position)
+      }
+    }
   }
 
   packing = Packing.read(field.representation.read())
   check_size("data", field.packed, packed_size(packing.count, packing.width))
-  var stored = Stored { packing, points, present: none, ranks: [], packed: field.packed }
+  var present: Flags? = none, ranks = List<Index>(), expected = Int(points)
   if field.bitmap is some(bitmap) {
     check_size("bitmap", bitmap, packed_size(points, 1))
-    var present = Flags.new(points)
-    Input.read(bitmap.at, edit present.bitmap())
-    stored.ranks = ranks_of(present)
-    stored.present = present
+    found = Flags.read(bitmap.at, points)
+    ranks = ranks_of(found)
+    expected = ranks[points / rank_step] + found.count(points.round_down(rank_step), points)
+    present = found
   }
 
-  expected = stored.rank(points)
   if packing.count != expected {
     fail Refusal.damaged("it has {packing.count} values for {expected} points")
   }
 
-  stored
+  Stored { packing, points, present, ranks, packed: field.packed }
 }
 
 simd fn ranks_of(present: Flags) -> List<Index> {

@@ -1,4 +1,4 @@
-import ./input { InMemory }
+import ./input { InMemory, Input }
 import ./memory
 import ./samples { Sample }
 

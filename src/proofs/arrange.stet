@@ -304,3 +304,110 @@ proof fn packs_row<T: Code>(
     other == row or other * row_size + row_size <= row * row_size or other * row_size >= end
   }
 }
+
+spec fn count_at(present: Flags, positions: [Int]) -> Int {
+  positions.count(at => present.is_set(at))
+}
+
+proof fn stretch_count(present: Flags, part: Stretch, steps: Int) {
+  require 0 <= steps <= part.size()
+  decreases steps
+  claim count_at(present, part.positions()[..steps])
+    == if part.is_reversed {
+      present.ones(part.end - steps, part.end)
+    } else {
+      present.ones(part.start, part.start + steps)
+    }
+
+  if steps > 0 {
+    stretch_count(present, part, steps - 1)
+    prove part.positions()[..steps] == part.positions()[..steps - 1] + [part.position(steps - 1)]
+    flags.ones_add_up(present, part.end - steps, part.end - steps + 1, part.end)
+    flags.ones_add_up(present, part.start, part.start + steps - 1, part.start + steps)
+  }
+}
+
+// The values in the northwest corner of a window.
+spec fn corner_count(
+  present: Flags,
+  stored_as: Layout,
+  window: Window,
+  rows: Int,
+  columns: Int,
+) -> Int {
+  require 0 <= columns <= window.columns
+
+  if rows <= 0 { return 0 }
+  corner_count(present, stored_as, window, rows - 1, columns)
+    + count_at(present, stored_as.row_positions(window, rows - 1)[..columns])
+}
+
+proof fn corner_ends(present: Flags, stored_as: Layout, window: Window, rows: Int) {
+  claim corner_count(present, stored_as, window, rows, 0) == 0
+  claim corner_count(present, stored_as, window, rows, window.columns)
+    == count_at(present, stored_as.positions(window, rows))
+
+  if rows > 0 { corner_ends(present, stored_as, window, rows - 1) }
+}
+
+proof fn corner_widens(
+  present: Flags,
+  stored_as: Layout,
+  window: Window,
+  rows: Int,
+  column: Int,
+  positions: [Int],
+) {
+  require 0 <= column < window.columns, 0 <= rows <= positions.size
+  require every row in 0..rows { positions[row] == stored_as.position_in(window, row, column) }
+  decreases rows
+  claim corner_count(present, stored_as, window, rows, column + 1)
+    == corner_count(present, stored_as, window, rows, column) + count_at(present, positions[..rows])
+
+  if rows > 0 {
+    corner_widens(present, stored_as, window, rows - 1, column, positions)
+    spec last_row = stored_as.row_positions(window, rows - 1)
+    prove last_row[..column + 1] == last_row[..column] + [positions[rows - 1]]
+    prove positions[..rows] == positions[..rows - 1] + [positions[rows - 1]]
+  }
+}
+
+proof fn count_below(present: Flags, positions: [Int], wanted: Bool, end: Int) {
+  require end >= 0, every at in positions { at >= 0 }
+  require every at in 0..end { positions.count(other => other == at) <= 1 }
+  decreases end
+  claim positions.count(at => at < end and present.is_set(at) == wanted)
+    <= if wanted { present.ones(0, end) } else { end - present.ones(0, end) }
+
+  if end > 0 {
+    count_below(present, positions, wanted, end - 1)
+    flags.ones_add_up(present, 0, end - 1, end)
+    prove positions.count(at => at < end and present.is_set(at) == wanted)
+      == positions.count(at => at < end - 1 and present.is_set(at) == wanted)
+        + if present.is_set(end - 1) == wanted {
+          positions.count(other => other == end - 1)
+        } else {
+          0
+        }
+  }
+}
+
+// A window with as many points as the field has each of them once.
+proof fn whole_count(present: Flags, stored_as: Layout, window: Window) {
+  require stored_as.contains(window), window.rows * window.columns == stored_as.stored_size()
+
+  spec positions = stored_as.positions(window, window.rows)
+  spec size = stored_as.stored_size()
+  claim count_at(present, positions) == present.ones(0, size)
+
+  prove every at in 0..size { positions.count(other => other == at) <= 1 } by {
+    layout.no_position_is_repeated(stored_as, window, window.rows, at)
+  }
+
+  count_below(present, positions, true, size)
+  count_below(present, positions, false, size)
+  prove positions.count(at => at < size and present.is_set(at) == true)
+    == count_at(present, positions)
+  prove positions.count(at => at < size and present.is_set(at) == false)
+    == size - count_at(present, positions)
+}
