@@ -39,6 +39,13 @@ pub fn align(field: Field, mask: Mask, region: Region, edit out: Writer) -> Alig
       and count == values_in(values, stored_as, taken)
   }
 
+  // They're only added once the copies of a repeated edge have been found to match.
+  claim before arrange.add_values(values, stored_as, _, _) {
+    last Stored.edge_conflict(compared, compared_as) returned none
+      and identical(compared, values)
+      and compared_as == stored_as
+  }
+
   // The message takes just the room that's reported. That's checked at the end.
   claim if succeeds { out.end() == (old out).end() + result.size }
 

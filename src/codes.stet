@@ -28,6 +28,29 @@ pub proof fn same_code(a: [u8], a_start: Int, b: [u8], b_start: Int, width: Int,
   claim bits_of(a, a_start, width) == bits_of(b, b_start, width)
 }
 
+// Two codes are equal just when their bits are.
+pub proof fn equal_codes(packed: [u8], a_start: Int, a: u64, b_start: Int, b: u64, width: Width) {
+  require is_code(packed, a_start, width, a),
+    is_code(packed, b_start, width, b),
+    fits(a, width),
+    fits(b, width)
+  claim (a == b) == (bits_of(packed, a_start, width) == bits_of(packed, b_start, width))
+
+  if bits_of(packed, a_start, width) == bits_of(packed, b_start, width) {
+    prove every k in 0..width { code_bit(a, width, k) == code_bit(b, width, k) } by {
+      prove bits_of(packed, a_start, width)[k] == bits_of(packed, b_start, width)[k]
+    }
+
+    prove every k in 0..64 { has_bit(a, k) == has_bit(b, k) } by {
+      if k < width {
+        prove code_bit(a, width, width - 1 - k) == code_bit(b, width, width - 1 - k)
+      }
+    }
+
+    same_word(a, b)
+  }
+}
+
 // Whether a code has only zeros above its width.
 pub spec fn fits(code: u64, width: Int) -> Bool {
   width >= 64 or (width >= 0 and code >> width == 0)

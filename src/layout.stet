@@ -153,11 +153,33 @@ spec fn Layout.scanned_column(self, steps: Int) -> Int {
 pub fn Layout.edge_positions(self, row: Int) -> (Int, Int) {
   require @repeats_edge, 0 <= row < @rows
 
+  // The first is the one that's written, and the scan is at the same place when it stores the
+  // other.
+  claim result.0 == @position(@stored_row(row), @first_column)
+  claim 0 <= result.1 < @stored_size() and @columns_moved(result.1) == @columns
+  claim @scanned_row(result.1) == @stored_row(row) and @scanned_column(result.1) == @first_column
+
   (@stored_position(row, 0), @stored_position(row, @columns))
+}
+
+// The only values that belong to no place are the repeated ones that are compared.
+pub proof fn only_repeats_are_left_out(layout: Layout, steps: Int) {
+  require 0 <= steps < layout.stored_size()
+  require layout.columns_moved(steps) >= layout.columns
+  claim layout.repeats_edge and 0 <= layout.scanned_row(steps) < layout.rows
+  claim layout.edge_positions(layout.stored_row(layout.scanned_row(steps))).1 == steps
 }
 
 // Returns the first row of the map in which the two copies differ, given what's at each position.
 pub fn Layout.edge_conflict<T: Equal>(self, stored: fn(Int) -> T) -> Int? {
+  claim if result is some(row) { @repeats_edge and 0 <= row < @rows }
+  claim every row in 0..@rows {
+    if @repeats_edge and row <= (result else @rows) {
+      spec (first, repeat) = @edge_positions(@stored_row(row))
+      (stored(first) != stored(repeat)) == (result == row)
+    }
+  }
+
   if not @repeats_edge { return none }
   for row in 0..@rows {
     (first, repeat) = @edge_positions(@stored_row(row))

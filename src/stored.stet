@@ -257,8 +257,26 @@ inline fn Stored.spread<T: Code>(
   }
 }
 
+// Whether that's the code at a position, or none for a gap.
+spec fn Stored.is_found(self, file: [u8], position: Int, found: u64?) -> Bool {
+  opaque
+
+  match found {
+    some(code) => @is_present(position)
+      and is_code(file, @first_bit(position), @packing.width, code)
+      and codes.fits(code, @packing.width)
+    none => not @is_present(position)
+  }
+}
+
 // Returns none for a gap.
 pub fn Stored.code_at(self, edit reader: Reader, position: Index) -> u64? {
+  claim every file: List<u8> {
+    if succeeds and input.holds(file) and @is_read_by(old reader, file) {
+      @is_read_by(reader, file) and @is_found(file, position, result)
+    }
+  }
+
   if not @has(position) { return none }
   (rank, width) = (@rank(position), @packing.width)
   var code = [u64(0)]
@@ -271,21 +289,66 @@ pub fn Stored.code_at(self, edit reader: Reader, position: Index) -> u64? {
   code[0]
 }
 
+// Whether both copies of the edge are gaps, or both have the same bits, in one of the file's rows.
+pub spec fn Stored.edges_match(self, file: [u8], stored_as: Layout, line: Int) -> Bool {
+  opaque
+
+  if not (stored_as.repeats_edge and 0 <= line < stored_as.rows) { return true }
+  (first, repeat) = stored_as.edge_positions(line)
+  @is_present(first) == @is_present(repeat)
+    and @value_bits(file, first) == @value_bits(file, repeat)
+}
+
 // Returns a row of the map in which the copies of a repeated edge differ, if only by a gap.
 pub fn Stored.edge_conflict(self, stored_as: Layout) -> Int? {
+  claim every file: List<u8> {
+    if succeeds and input.holds(file) {
+      match result {
+        some(row) =>
+          0 <= row < stored_as.rows and not @edges_match(file, stored_as, stored_as.stored_row(row))
+        none => every line in 0..stored_as.rows { @edges_match(file, stored_as, line) }
+      }
+    }
+  }
+
   if not stored_as.repeats_edge { return none }
 
   // The end of a row is next to the start of the next, but the first and last columns are far
   // apart.
-  var readers = List.filled_by(1 + Int(stored_as.scan.by_columns), _ => @reader(512))
-  var copies = List<(u64?, u64?)>()
+  var reader = @reader(512), far_reader = @reader(512), copies = List<(u64?, u64?)>()
   for line in 0..stored_as.rows {
+    invariant copies.size == line
+    invariant every file: List<u8> {
+      if input.holds(file) {
+        @is_read_by(reader, file) and @is_read_by(far_reader, file) and every done in 0..line {
+          (copies[done].0 == copies[done].1) == @edges_match(file, stored_as, done)
+        }
+      }
+    }
+
     (first, repeat) = stored_as.edge_positions(line)
-    earlier = @code_at(edit readers[0], min(first, repeat))
-    last = readers.size - 1
-    copies.push((earlier, @code_at(edit readers[last], max(first, repeat))))
+    earlier = @code_at(edit reader, min(first, repeat))
+    later = if stored_as.scan.by_columns {
+      @code_at(edit far_reader, max(first, repeat))
+    } else {
+      @code_at(edit reader, max(first, repeat))
+    }
+
+    prove every file: List<u8> {
+      if @is_found(file, min(first, repeat), earlier)
+          and @is_found(file, max(first, repeat), later) {
+        (earlier == later) == @edges_match(file, stored_as, line)
+      }
+    } by {
+      same_values(self, file, min(first, repeat), earlier, max(first, repeat), later)
+    }
+
+    copies.push((earlier, later))
   }
 
+  spec by_line = copies
   if stored_as.scan.northward { copies.reverse() }
+  prove every line in 0..stored_as.rows { by_line[line] == copies[stored_as.stored_row(line)] }
+  prove every row in 0..stored_as.rows { copies[row] == by_line[stored_as.stored_row(row)] }
   copies.find_where(((a, b)) => (a else 0) != (b else 0)) else copies.find_where(((a, b)) => a != b)
 }

@@ -254,3 +254,8 @@ proof fn shifted_up_bit(word: u64, shift: Int, at: Int) {
   require 0 <= shift < 64, 0 <= at < 64
   claim top_bit(word <<% shift, at) == has_bit(word, 63 - at - shift)
 }
+
+proof fn same_word(a: u64, b: u64) {
+  require every k in 0..64 { has_bit(a, k) == has_bit(b, k) }
+  claim a == b by bits
+}

@@ -58,3 +58,23 @@ proof fn is_in_file(
   prove if values.is_present(position) { 0 <= skipped and skipped + width <= count * width }
   unfold values.has_code(file, position, code)
 }
+
+proof fn same_values(values: Stored, file: [u8], first: Int, a: u64?, second: Int, b: u64?) {
+  require values.is_found(file, first, a), values.is_found(file, second, b)
+  claim (a == b)
+    == (values.is_present(first) == values.is_present(second)
+      and values.value_bits(file, first) == values.value_bits(file, second))
+
+  unfold values.is_found(file, first, a)
+  unfold values.is_found(file, second, b)
+  if a is some(x) and b is some(y) {
+    codes.equal_codes(
+      file,
+      values.first_bit(first),
+      x,
+      values.first_bit(second),
+      y,
+      values.packing.width,
+    )
+  }
+}
