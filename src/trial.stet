@@ -1,7 +1,11 @@
 // Counts the mismatches of a footprint in one scan order, at any offset in longitude.
+import ./bits { word_bit }
 import ./chart { Chart }
 import ./layout { Index }
 import ./plane { Plane, count_ones }
+import ./sums { total }
+
+part proofs/trial
 
 // Where a field has its values.
 pub type Surface = land | sea
@@ -9,6 +13,32 @@ pub type Surface = land | sea
 // Of some points, returns how many are on the surface, given how many are on land.
 pub fn Surface.share(self, on_land: Int, points: Int) -> Int {
   if self is :land { on_land } else { points - on_land }
+}
+
+pub spec fn Surface.has(self, land: Chart, row: Int, column: Int) -> Bool {
+  land.is_land(row, column) == (self is :land)
+}
+
+// How many of a row's points are on the wrong side of a coast, if its first is at `offset`.
+pub spec fn row_mismatches(
+  map: Plane,
+  land: Chart,
+  top: Int,
+  surface: Surface,
+  row: Int,
+  offset: Int,
+) -> Int {
+  opaque
+
+  total(
+    0,
+    map.columns,
+    column => Int(map.is_set(row, column) != surface.has(land, top + row, offset + column)),
+  )
+}
+
+pub spec fn mismatches_at(map: Plane, land: Chart, top: Int, surface: Surface, offset: Int) -> Int {
+  total(0, map.rows, row => row_mismatches(map, land, top, surface, row, offset))
 }
 
 // Work is counted in words compared. Starting on a row, and sweeping a pair of runs, take about as
@@ -20,12 +50,23 @@ const words_per_pair = 6
 data Row { index: Index, values: Index, room: Index }
 
 pub type Trial {
-  footprint: read Plane,
-  land: read Chart,
-  top: Index,  // The chart's row under the footprint's first.
-  surface: Surface,
+  pub readonly footprint: read Plane,
+  pub readonly land: read Chart,
+  pub readonly top: Index,  // The chart's row under the footprint's first.
+  pub readonly surface: Surface,
   rows: List<Row>,  // Scattered, so that the first few are a fair sample.
   fewest: Int,      // The mismatches if every row filled its room.
+}
+  claim @footprint.columns == @land.columns and @top + @footprint.rows <= @land.rows
+  claim every row in @rows { is_row_of(row, @footprint, @land, @top, @surface) }
+  claim every offset in 0..@land.columns {
+    mismatches_at(@footprint, @land, @top, @surface, offset)
+      == @fewest + excess(@rows, @footprint, @land, @top, @surface, offset)
+  }
+
+// What trying each point would give.
+pub spec fn Trial.true_count(self, offset: Int) -> Int {
+  mismatches_at(@footprint, @land, @top, @surface, offset)
 }
 
 pub simd fn Trial.new(
@@ -35,44 +76,123 @@ pub simd fn Trial.new(
   surface: Surface,
 ) -> Trial {
   require footprint.columns == land.columns, top + footprint.rows <= land.rows
+  claim identical(result.footprint, footprint) and identical(result.land, land)
+  claim result.top == top and result.surface == surface
 
-  counts = List.filled_by(footprint.rows, row => count_ones(footprint.row(row)))
+  counts = List.filled_by(footprint.rows, row => count_values(footprint, row))
+  order = scattered(footprint.rows)
   var rows = List<Row>(), fewest = 0
-  for index in scattered(footprint.rows) {
+  for done, index in order {
+    invariant every row in rows { is_row_of(row, footprint, land, top, surface) }
+    invariant every offset in 0..land.columns {
+      order[..done].sum(row => row_mismatches(footprint, land, top, surface, row, offset))
+        == fewest + excess(rows, footprint, land, top, surface, offset)
+    }
+
     (values, points) = (counts[index], surface.share(land.land[top + index], land.columns))
+    proof counts_surface(land, surface, top + index)
+    prove values == values_in(footprint, index)
+    prove every offset in 0..land.columns {
+      spec shared = on_surface(footprint, land, top, surface, index, offset)
+      row_mismatches(footprint, land, top, surface, index, offset) == values + points - 2 * shared
+        and ((values > 0 and 0 < points < land.columns) or shared == min(values, points))
+    } by {
+      row_counts(footprint, land, top, surface, index, offset)
+    }
+
     fewest += (values - points).abs()
     if values > 0 and 0 < points < land.columns {
       rows.push(Row { index, values, room: min(values, points) })
     }
   }
 
+  prove every offset in 0..land.columns {
+    mismatches_at(footprint, land, top, surface, offset)
+      == order.sum(row => row_mismatches(footprint, land, top, surface, row, offset))
+  } by {
+    sums.reorders(
+      order,
+      footprint.rows,
+      row => row_mismatches(footprint, land, top, surface, row, offset),
+    )
+  }
+
   Trial { footprint, land, top, surface, rows, fewest }
 }
 
+inline fn count_values(map: Plane, row: Int) -> Int {
+  claim result == values_in(map, row)
+
+  words = map.row(row)
+  proof counts_values(map, row, words)
+  count_ones(words)
+}
+
 // Returns each number below `count` once, in steps of about the golden ratio of them all.
-pub fn scattered(count: Size) -> List<Int> {
-  var step = count * 5 / 13, next = 0
-  while step.gcd(count) != 1 { step += 1 }
-  List.filled_by(count, _ => {
+pub fn scattered(count: Index) -> List<Int> {
+  claim result.size == count
+    and result.all_distinct(i => i)
+    and every i in result { 0 <= i < count }
+
+  var step = count * 5 / 13, next = 0, order = List<Int>()
+  while step.gcd(count) != 1 {
+    invariant 0 <= step and (count == 0 or step < count)
+
+    prove count == 0 or (count - 1).gcd(count) == 1
+    step += 1
+  }
+
+  order.reserve(count)
+  for done in 0..count {
+    invariant order.size == done and (count == 0 or next == done * step % count)
+    invariant every i in 0..done { count > 0 and order[i] == (i + 1) * step % count }
+
     next += if next + step < count { step } else { step - count }
-    next
-  })
+    order.push(next)
+  }
+
+  prove every j in 0..count {
+    every i in 0..j { order[i] != order[j] }
+  } by {
+    steps_differ(step, count, i + 1, j + 1)
+  }
+
+  order
 }
 
 // Returns the mismatches if the footprint's first column is at `offset`, or none as soon as they're
 // sure to be over `limit`. Adds what that cost to `work`.
 pub simd fn Trial.mismatches(self, offset: Index, limit: Int, edit work: Int) -> Int? {
   require offset < @land.columns
+  claim match result {
+    some(count) => count == @true_count(offset) and count <= limit
+    none => @true_count(offset) > limit
+  }
+
+  prove every row in @rows {
+    on_surface(@footprint, @land, @top, @surface, row.index, offset) <= row.room
+  } by {
+    row_counts(@footprint, @land, @top, @surface, row.index, offset)
+  }
 
   var mismatches = @fewest, words = 0
-  for row in @rows {
-    if mismatches > limit { break }
+  for done, row in @rows {
+    invariant mismatches
+      == @fewest + excess(@rows[..done], @footprint, @land, @top, @surface, offset)
+
+    if mismatches > limit {
+      prove excess(@rows[done..], @footprint, @land, @top, @surface, offset) >= 0
+      break
+    }
+
     flags = @footprint.row(row.index)
-    on_surface = @surface.share(@land.overlap(@top + row.index, flags, offset), row.values)
+    placed = @surface.share(@land.overlap(@top + row.index, flags, offset), row.values)
+    proof counts_overlap(@footprint, @land, @top, row.index, offset, flags)
+    proof shares_values(@footprint, @land, @top, row.index, offset)
 
     // A value that misses the surface is one mismatch, and the point that it leaves bare is
     // another.
-    mismatches += 2 * (row.room - on_surface)
+    mismatches += 2 * (row.room - placed)
     words += flags.size + words_per_row
   }
 
@@ -81,6 +201,8 @@ pub simd fn Trial.mismatches(self, offset: Index, limit: Int, edit work: Int) ->
 }
 
 pub fn Trial.all_mismatches(self, offset: Index) -> Int {
+  claim result == @true_count(offset)
+
   var work = 0
   @mismatches(offset, Int.max_value(), edit work) else panic("there's no limit")
 }
