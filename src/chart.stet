@@ -113,7 +113,7 @@ inline fn fill_ring(row: [u64], columns: Count, edit ring: [u64]) {
   }
 }
 
-fn Chart.ring(self, row: Int) -> [u64] {
+pub fn Chart.ring(self, row: Int) -> [u64] {
   claim 0 <= row < @rows and result.size == @ring_size
   claim every at in 0..64 * @ring_size { word_bit(result, at) == @is_land(row, at) }
 
@@ -177,13 +177,6 @@ inline fn shared_ones(words: [u64], ring: [u64], shift: Int) -> Int {
   }
 
   ones
-}
-
-// Calls `visit` with the start and end of each run of land in a row.
-pub inline fn Chart.each_run(self, row: Int, visit: fn(Int, Int)) {
-  plane.each_run(@ring(row)[..@ring_size / 2], (start, end) => {
-    if start < @columns { visit(start, min(end, @columns)) }
-  })
 }
 
 // Whether there's land at a point or at one of the eight around it.

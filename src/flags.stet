@@ -105,24 +105,6 @@ pub inline fn Flags.find(self, wanted: Bool, start: Index, end: Index) -> Int {
   end
 }
 
-// Calls `visit` with the start and end of each run of ones in `count` words.
-pub inline fn each_run_in<E>(count: Int, word_at: fn(Int) -> u64, visit: fn(Int, Int) fails E) {
-  var start = 0, before = u64(0)
-  for i in 0..count {
-    word = word_at(i)
-    var changes = word ^ (word >> 1 | before <<% 63)
-    while changes != 0 {
-      bit = changes.leading_zeros()
-      if (word <<% bit) >> 63 == 1 { start = 64 * i + bit } else { visit(start, 64 * i + bit) }
-      changes ^= u64(1) << (63 - bit)
-    }
-
-    before = word
-  }
-
-  if (before & 1) == 1 { visit(start, 64 * count) }
-}
-
 // Returns how many flags are set from `start` up to `end`.
 pub inline fn Flags.count(self, start: Index, end: Index) -> Int {
   require start <= end <= @size

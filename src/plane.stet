@@ -404,7 +404,29 @@ pub inline fn find(row: [u64], wanted: Bool, start: Size, end: Size) -> Int {
   end
 }
 
-// Calls `visit` with the start and end of each run of ones.
-pub inline fn each_run<E>(row: [u64], visit: fn(Int, Int) fails E) {
-  flags.each_run_in(row.size, i => row[i], visit)
+// The columns from `start` up to `end`.
+pub data Run { start: Size, end: Size } where start <= end
+
+// How many of the runs have a column.
+pub spec fn covering(runs: [Run], column: Int) -> Int {
+  runs.count(run => run.start <= column < run.end)
+}
+
+// Replaces the runs with those of the ones among a row's first `count` flags.
+pub inline fn find_runs(row: [u64], count: Count, edit runs: List<Run>) {
+  claim every run in runs { run.end <= count }
+  claim every column in 0..count { covering(runs, column) == Int(word_bit(row, column)) }
+
+  runs.clear()
+  var done = 0
+  while done < count {
+    invariant 0 <= done <= count and every run in runs { run.end <= done }
+    invariant every column in 0..count {
+      covering(runs, column) == Int(column < done and word_bit(row, column))
+    }
+
+    start = find(row, true, done, count)
+    done = find(row, false, start, count)
+    if start < done { runs.push(Run { start, end: done }) }
+  }
 }

@@ -35,9 +35,11 @@ test "a row's words go round the world, and its runs cover its flags" (size: u8)
   }
 
   var visits = List.filled(choices.size, 0)
-  each_run(map.row(0), (start, end) => {
-    for at in start..end { visits[at] += 1 }
-  })
+  var runs = List<Run>()
+  find_runs(map.row(0), map.columns, edit runs)
+  for run in runs {
+    for at in run.start..run.end { visits[at] += 1 }
+  }
 
   expect visits == choices.map(flag => Int(flag))
 }

@@ -9,6 +9,37 @@ pub proof fn splits(start: Int, middle: Int, end: Int, term: fn(Int) -> Int) {
   claim total(start, end, term) == total(start, middle, term) + total(middle, end, term)
 }
 
+pub proof fn adds(
+  start: Int,
+  end: Int,
+  a: fn(Int) -> Int,
+  b: fn(Int) -> Int,
+  both: fn(Int) -> Int,
+) {
+  require every i in start..end { both(i) == a(i) + b(i) }
+  claim total(start, end, both) == total(start, end, a) + total(start, end, b)
+}
+
+// The terms outside `from..to` are zeros.
+pub proof fn restricts(
+  start: Int,
+  from: Int,
+  to: Int,
+  end: Int,
+  term: fn(Int) -> Int,
+  padded: fn(Int) -> Int,
+) {
+  require start <= from <= to <= end
+  require every i in start..end {
+    padded(i) == if from <= i < to { term(i) } else { 0 }
+  }
+
+  claim total(start, end, padded) == total(from, to, term)
+
+  splits(start, from, end, padded)
+  splits(from, to, end, padded)
+}
+
 pub proof fn shifts(
   start: Int,
   end: Int,

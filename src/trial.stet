@@ -1,8 +1,8 @@
 // Counts the mismatches of a footprint in one scan order, at any offset in longitude.
 import ./bits { word_bit }
 import ./chart { Chart }
-import ./layout { Index }
-import ./plane { Plane, count_ones }
+import ./layout { Count, Index }
+import ./plane { Plane, Run, count_ones, covering }
 import ./sums { total }
 
 part proofs/trial
@@ -213,36 +213,110 @@ pub fn Trial.all_mismatches(self, offset: Index) -> Int {
 // runs only changes the slope of the total at four offsets, and two running sums give the totals.
 // The work then grows with how often the rows cross a coast, and not with their length squared.
 pub fn Trial.sweep(self) -> List<Int> {
+  claim result.size == @land.columns
+    and every offset in 0..@land.columns { result[offset] == @true_count(offset) }
+
   columns = @land.columns
 
   // The change of slope at each slide from -columns to columns, were the rows not joined in a ring.
-  var bends = List.filled(2 * columns + 1, 0), land_runs = List<(Int, Int)>()
-  var (room, values) = (0, 0)
-  for row in @rows {
-    (room, values) = (room + row.room, values + row.values)
-    land_runs.clear()
-    @land.each_run(
-      @top + row.index,
-      (start, end) => land_runs.push((start + columns, end + columns)),
-    )
-    plane.each_run(@footprint.row(row.index), (start, end) => {
-      for (land_start, land_end) in land_runs {
-        bends[land_start - end] += 1
-        bends[land_start - start] -= 1
-        bends[land_end - end] -= 1
-        bends[land_end - start] += 1
-      }
-    })
+  var bends = List.filled(2 * columns + 1, 0), runs = List<Run>(), land_runs = List<Run>()
+  prove every slide in 0..bends.size { height(bends, slide) == 0 } by { starts_level(bends, slide) }
+  for done, row in @rows {
+    invariant bends.size == 2 * columns + 1
+    invariant every slide in 0..bends.size {
+      height(bends, slide) == all_slid(@rows[..done], @footprint, @land, @top, slide)
+    }
+
+    plane.find_runs(@land.ring(@top + row.index), columns, edit land_runs)
+    plane.find_runs(@footprint.row(row.index), columns, edit runs)
+    add_bends(runs, land_runs, columns, edit bends)
+    prove every slide in 0..bends.size {
+      runs.sum(run => shared_with(run, land_runs, slide - columns))
+        == slid_on_land(@footprint, @land, @top, row.index, slide)
+    } by {
+      counts_slid(@footprint, @land, @top, row.index, runs, land_runs, slide)
+    }
   }
 
-  var on_land = List.filled(columns, 0), overlap = 0, slope = 0
-  for slide, bend in bends {
-    on_land[slide % columns] += overlap
-    slope += bend
-    overlap += slope
+  on_land = heights_round(bends, columns)
+  (room, values) = (@rows.sum(row => Int(row.room)), @rows.sum(row => Int(row.values)))
+  prove every offset in 0..columns {
+    excess(@rows, @footprint, @land, @top, @surface, offset)
+      == 2 * (room - if @surface is :land { on_land[offset] } else { values - on_land[offset] })
+  } by {
+    sweeps_rows(@rows, @footprint, @land, @top, @surface, offset)
   }
 
   on_land.map(count => @fewest + 2 * (room - @surface.share(count, values)))
+}
+
+inline fn add_bends(runs: [Run], land_runs: [Run], columns: Count, edit bends: [Int]) {
+  claim every slide in 0..bends.size {
+    height(bends, slide)
+      == height(old bends, slide) + runs.sum(run => shared_with(run, land_runs, slide - columns))
+  }
+
+  for done, run in runs {
+    invariant every slide in 0..bends.size {
+      height(bends, slide)
+        == height(old bends, slide)
+          + runs[..done].sum(each => shared_with(each, land_runs, slide - columns))
+    }
+
+    spec earlier = bends
+    (by_end, by_start) = (columns - run.end, columns - run.start)
+    for passed, land in land_runs {
+      invariant every slide in 0..bends.size {
+        height(bends, slide)
+          == height(earlier, slide) + shared_with(run, land_runs[..passed], slide - columns)
+      }
+
+      bend(edit bends, land.start + by_end, 1)
+      bend(edit bends, land.start + by_start, -1)
+      bend(edit bends, land.end + by_end, -1)
+      bend(edit bends, land.end + by_start, 1)
+    }
+  }
+}
+
+inline fn bend(edit bends: [Int], at: Int, change: Int) {
+  claim every slide in 0..bends.size {
+    height(bends, slide) == height(old bends, slide) + change * max(slide - at, 0)
+  }
+
+  bends[at] += change
+  prove every slide in 0..bends.size {
+    height(bends, slide) == height(old bends, slide) + change * max(slide - at, 0)
+  } by {
+    bends_line(old bends, bends, at, change, slide)
+  }
+}
+
+// Returns the total height at each offset, over the slides that come to it.
+fn heights_round(bends: [Int], columns: Count) -> List<Int> {
+  require bends.size == 2 * columns + 1
+  claim result.size == columns
+  claim every offset in 0..columns {
+    result[offset] == height(bends, offset) + height(bends, offset + columns)
+  }
+
+  var totals = List.filled(columns, 0), overlap = 0, slope = 0
+  proof rises(bends, 0)
+  for slide in 0..2 * columns {
+    invariant overlap == height(bends, slide) and slope == bends[..slide].sum()
+    invariant every offset in 0..columns {
+      totals[offset]
+        == (if offset < slide { height(bends, offset) } else { 0 })
+          + if offset + columns < slide { height(bends, offset + columns) } else { 0 }
+    }
+
+    totals[slide % columns] += overlap
+    slope += bends[slide]
+    overlap += slope
+    proof rises(bends, slide)
+  }
+
+  totals
 }
 
 // Returns roughly what a sweep would cost.

@@ -180,3 +180,247 @@ proof fn steps_differ(step: Int, size: Int, first: Int, second: Int) {
     division_is_unique((second - first) * step, size, second * step / size - first * step / size, 0)
   }
 }
+
+// The height at a slide of a line that starts level at 0, and has these changes of slope.
+spec fn height(bends: [Int], slide: Int) -> Int {
+  opaque
+
+  total(0, bends.size, at => (bends.get(at) else 0) * max(slide - at, 0))
+}
+
+proof fn starts_level(bends: [Int], slide: Int) {
+  require every bend in bends { bend == 0 }
+  claim height(bends, slide) == 0
+
+  unfold height(bends, slide)
+}
+
+proof fn bends_line(bends: [Int], bent: [Int], at: Int, change: Int, slide: Int) {
+  require 0 <= at < bends.size, bent == bends.with_item_at(at, bends[at] + change)
+  claim height(bent, slide) == height(bends, slide) + change * max(slide - at, 0)
+
+  unfold height(bends, slide)
+  unfold height(bent, slide)
+  sum_differs_at(
+    range_list(0, bends.size),
+    at,
+    i => (bends.get(i) else 0) * max(slide - i, 0),
+    i => (bent.get(i) else 0) * max(slide - i, 0),
+  )
+}
+
+proof fn rises(bends: [Int], slide: Int) {
+  require 0 <= slide < bends.size
+  claim height(bends, slide + 1) == height(bends, slide) + bends[..slide + 1].sum()
+  claim height(bends, 0) == 0
+
+  unfold height(bends, slide)
+  unfold height(bends, slide + 1)
+  unfold height(bends, 0)
+  rises_so_far(bends, slide, bends.size)
+}
+
+proof fn rises_so_far(bends: [Int], slide: Int, count: Int) {
+  require 0 <= slide, 0 <= count <= bends.size
+  decreases count
+  claim total(0, count, at => (bends.get(at) else 0) * max(slide + 1 - at, 0))
+    == total(0, count, at => (bends.get(at) else 0) * max(slide - at, 0))
+      + bends[..min(slide + 1, count)].sum()
+
+  if count > 0 { rises_so_far(bends, slide, count - 1) }
+}
+
+// How many points two runs share once the first is moved east.
+spec fn shared_by(run: Run, other: Run, shift: Int) -> Int {
+  max(shift + run.end - other.start, 0)
+    - max(shift + run.start - other.start, 0)
+    - max(shift + run.end - other.end, 0)
+    + max(shift + run.start - other.end, 0)
+}
+
+spec fn shared_with(run: Run, others: [Run], shift: Int) -> Int {
+  others.sum(other => shared_by(run, other, shift))
+}
+
+proof fn counts_run(start: Int, end: Int, other: Run, shift: Int) {
+  require start <= end
+  decreases end - start
+  claim total(start, end, at => Int(other.start <= at + shift < other.end))
+    == max(shift + end - other.start, 0)
+      - max(shift + start - other.start, 0)
+      - max(shift + end - other.end, 0)
+      + max(shift + start - other.end, 0)
+
+  if start < end { counts_run(start, end - 1, other, shift) }
+}
+
+proof fn counts_runs(run: Run, others: [Run], shift: Int) {
+  decreases others.size
+  claim shared_with(run, others, shift)
+    == total(run.start, run.end, at => covering(others, at + shift))
+
+  if others.last() is some(other) {
+    spec rest = others[..others.size - 1]
+    counts_runs(run, rest, shift)
+    counts_run(run.start, run.end, other, shift)
+    prove every at in run.start..run.end {
+      covering(others, at + shift)
+        == covering(rest, at + shift) + Int(other.start <= at + shift < other.end)
+    }
+
+    sums.adds(
+      run.start,
+      run.end,
+      at => covering(rest, at + shift),
+      at => Int(other.start <= at + shift < other.end),
+      at => covering(others, at + shift),
+    )
+  }
+}
+
+proof fn counts_pairs(runs: [Run], others: [Run], shift: Int, size: Int) {
+  require size >= 0, every run in runs { run.end <= size }
+  decreases runs.size
+  claim runs.sum(run => shared_with(run, others, shift))
+    == total(0, size, at => covering(runs, at) * covering(others, at + shift))
+
+  if runs.last() is some(run) {
+    spec rest = runs[..runs.size - 1]
+    counts_pairs(rest, others, shift, size)
+    counts_runs(run, others, shift)
+    sums.restricts(
+      0,
+      run.start,
+      run.end,
+      size,
+      at => covering(others, at + shift),
+      at => if run.start <= at < run.end { covering(others, at + shift) } else { 0 },
+    )
+    prove every at in 0..size {
+      covering(runs, at) == covering(rest, at) + Int(run.start <= at < run.end)
+    }
+
+    sums.adds(
+      0,
+      size,
+      at => covering(rest, at) * covering(others, at + shift),
+      at => if run.start <= at < run.end { covering(others, at + shift) } else { 0 },
+      at => covering(runs, at) * covering(others, at + shift),
+    )
+  }
+}
+
+// How many of a row's values are on land at a slide, less those that it takes off the chart's ends.
+spec fn slid_on_land(map: Plane, land: Chart, top: Int, row: Int, slide: Int) -> Int {
+  opaque
+
+  total(
+    0,
+    map.columns,
+    at => Int(
+      map.is_set(row, at)
+        and map.columns <= at + slide < 2 * map.columns
+        and land.is_land(top + row, at + slide - map.columns)
+    ),
+  )
+}
+
+proof fn counts_slid(
+  map: Plane,
+  land: Chart,
+  top: Int,
+  row: Int,
+  runs: [Run],
+  land_runs: [Run],
+  slide: Int,
+) {
+  spec columns = map.columns
+
+  require 0 <= slide <= 2 * columns, every run in runs { run.end <= columns }
+  require every run in land_runs { run.end <= columns }
+  require every at in 0..columns { covering(runs, at) == Int(map.is_set(row, at)) }
+  require every at in 0..columns { covering(land_runs, at) == Int(land.is_land(top + row, at)) }
+
+  claim runs.sum(run => shared_with(run, land_runs, slide - columns))
+    == slid_on_land(map, land, top, row, slide)
+
+  counts_pairs(runs, land_runs, slide - columns, columns)
+  prove every at in 0..columns {
+    covering(runs, at) * covering(land_runs, at + (slide - columns)) == Int(
+      map.is_set(row, at)
+        and columns <= at + slide < 2 * columns
+        and land.is_land(top + row, at + slide - columns)
+    )
+  } by {
+    prove if not (columns <= at + slide < 2 * columns) {
+      covering(land_runs, at + (slide - columns)) == 0
+    }
+  }
+
+  unfold slid_on_land(map, land, top, row, slide)
+}
+
+// The values that leave one end of the chart come in at the other.
+proof fn joins_ring(map: Plane, land: Chart, top: Int, row: Int, offset: Int) {
+  spec columns = map.columns
+
+  require columns == land.columns, 0 <= offset < columns
+
+  claim on_surface(map, land, top, :land, row, offset)
+    == slid_on_land(map, land, top, row, offset)
+      + slid_on_land(map, land, top, row, offset + columns)
+
+  prove every at in 0..columns {
+    land.is_land(top + row, offset + at) == land.is_land(top + row, at + offset - columns)
+  }
+
+  sums.adds(
+    0,
+    columns,
+    at => Int(
+      map.is_set(row, at)
+        and columns <= at + offset < 2 * columns
+        and land.is_land(top + row, at + offset - columns)
+    ),
+    at => Int(
+      map.is_set(row, at)
+        and columns <= at + (offset + columns) < 2 * columns
+        and land.is_land(top + row, at + (offset + columns) - columns)
+    ),
+    at => Int(map.is_set(row, at) and Surface.land.has(land, top + row, offset + at)),
+  )
+  unfold on_surface(map, land, top, :land, row, offset)
+  unfold slid_on_land(map, land, top, row, offset)
+  unfold slid_on_land(map, land, top, row, offset + columns)
+}
+
+spec fn all_slid(rows: [Row], map: Plane, land: Chart, top: Int, slide: Int) -> Int {
+  rows.sum(row => slid_on_land(map, land, top, row.index, slide))
+}
+
+proof fn sweeps_rows(
+  rows: [Row],
+  map: Plane,
+  land: Chart,
+  top: Int,
+  surface: Surface,
+  offset: Int,
+) {
+  require map.columns == land.columns, 0 <= offset < land.columns
+  require every row in rows { is_row_of(row, map, land, top, surface) }
+  decreases rows.size
+
+  spec on_land =
+    all_slid(rows, map, land, top, offset) + all_slid(rows, map, land, top, offset + land.columns)
+  claim excess(rows, map, land, top, surface, offset)
+    == 2 * (
+      rows.sum(row => row.room)
+        - if surface is :land { on_land } else { rows.sum(row => row.values) - on_land }
+    )
+
+  if rows.last() is some(row) {
+    sweeps_rows(rows[..rows.size - 1], map, land, top, surface, offset)
+    joins_ring(map, land, top, row.index, offset)
+    shares_values(map, land, top, row.index, offset)
+  }
+}
