@@ -70,6 +70,13 @@ pub proof fn loaded_bits(bytes: [u8], at: Int) {
   claim every k in 0..64 { top_bit(bytes.load_be64(at), k) == bit(bytes, 8 * at + k) }
 }
 
+pub spec fn top_bit32(word: u32, at: Int) -> Bool { has_bit32(word, 31 - at) }
+
+pub proof fn loaded_half(bytes: [u8], at: Int) {
+  require 0 <= at <= bytes.size - 4
+  claim every k in 0..32 { top_bit32(bytes.load_be32(at), k) == bit(bytes, 8 * at + k) }
+}
+
 pub proof fn byte_order_keeps_ones(bytes: [u8], at: Int) {
   require 0 <= at <= bytes.size - 8
   claim bytes.load_le64(at).count_ones() == bytes.load_be64(at).count_ones()

@@ -1,7 +1,7 @@
 // Streams of fixed-width numbers, most significant bit first. They're never turned into floats, so
 // nothing can be rounded on the way through.
 import masks
-import ./bits { bit, bits_of, top_bit }
+import ./bits { bit, bits_of, top_bit, top_bit32 }
 import ./input { slack }
 
 part proofs/codes

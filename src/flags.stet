@@ -1,6 +1,6 @@
 // A flag for each of a field's points, packed as a GRIB bitmap is, with the first in the top bit.
 import cpu/simd512
-import ./bits { bit, top_bit, top_part, word_bit }
+import ./bits { bit, top_bit, top_bit32, top_part, word_bit }
 import ./input { Input }
 import ./layout { Index }
 
@@ -145,17 +145,44 @@ pub fn Flags.is_uniform(self) -> Bool {
   ones == 0 or ones == @size
 }
 
+// How many of the 32 flags from `start` on are set, and are in the mask.
+pub spec fn Flags.ones_under(self, start: Int, mask: u32) -> Int {
+  opaque
+
+  range_list(0, 32).count(k => has_bit32(mask, 31 - k) and @is_set(start + k))
+}
+
 // Counts the flags in each half word from `start` on, under that half word's mask, and adds that to
 // its total. They may start up to a half word before the first flag.
 pub inline fn Flags.add_counts(self, start: Int, masks: [u32], edit totals: [u32]) {
   require -32 <= start < 1 << 32, masks.size == totals.size
+  claim every half in 0..masks.size {
+    totals[half] == ((old totals)[half] + @ones_under(start + 32 * half, masks[half])) % (1 << 32)
+  }
 
   (first, shift) = ((8 * lead + start) / 8, (8 * lead + start) % 8)
   for at in 0..masks.size by lanes {
+    invariant every half in 0..masks.size {
+      totals[half]
+        == if half < at {
+          ((old totals)[half] + @ones_under(start + 32 * half, masks[half])) % (1 << 32)
+        } else {
+          (old totals)[half]
+        }
+    }
+
     (bytes, kept) = (@bytes[first + 4 * at..][..4 * lanes + 1], masks[at..at + lanes])
     var halves = [u32(0); lanes]
     for k in 0..lanes {
+      invariant every j in 0..k { halves[j] == half_word(bytes, 4 * j, shift) }
+
       halves[k] = (bytes.load_be32(4 * k) <<% shift) | (bytes.load_be32(4 * k + 1) >> (8 - shift))
+    }
+
+    prove every k in 0..lanes {
+      (halves[k] & kept[k]).count_ones() == @ones_under(start + 32 * (at + k), masks[at + k])
+    } by {
+      counts_half(self, start + 32 * (at + k), bytes, 4 * k, shift, kept[k])
     }
 
     edit sums = totals[at..at + lanes]

@@ -1,5 +1,5 @@
 // The reference land mask. Its points are those of every output, and its description is trusted.
-import ./blocks { LandBlocks, Reach }
+import ./blocks { Ground, LandBlocks, Reach }
 import ./chart { Chart }
 import ./footprint
 import ./grid { Grid }
@@ -23,6 +23,15 @@ pub type Mask {
   blocks: LandBlocks,
   usual_reach: Reach,  // For a field on land that has every row.
 }
+  claim @land.rows == @lattice.rows
+    and @land.columns == @lattice.columns
+    and identical(@blocks.land, @land)
+  claim identical(@usual_reach.ground, Ground {
+    land: @land,
+    top: 0,
+    rows: @land.rows,
+    surface: :land,
+  })
 
 // Takes the input's size.
 pub fn Mask.read(size: Size) -> Mask {
@@ -53,6 +62,9 @@ pub fn Mask.read(size: Size) -> Mask {
 }
 
 pub fn Mask.reach(self, top: Index, rows: Count, surface: Surface) -> Reach {
+  require top + rows <= @lattice.rows
+  claim identical(result.ground, Ground { land: @land, top, rows, surface })
+
   if rows == @lattice.rows and surface is :land {
     @usual_reach
   } else {

@@ -25,6 +25,9 @@ pub type Search {
   blocks: ValueBlocks,
   land_points: Int,
 }
+  claim identical(@blocks.footprint, @footprint) and @blocks.stored_as == @described.layout
+  claim @described.layout.columns == @mask.land.columns
+    and @top + @described.layout.rows <= @mask.land.rows
 
 // Returns none if the footprint matches the land exactly as it's described.
 pub fn Search.new(footprint: read Flags, placement: Placement, mask: read Mask) -> Search? {

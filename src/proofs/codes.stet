@@ -1,13 +1,6 @@
 // Why shifting and joining a vector's words moves each code's bits to their places.
 part of codes
 
-spec fn top_bit32(word: u32, at: Int) -> Bool { has_bit32(word, 31 - at) }
-
-proof fn loaded_bits32(bytes: [u8], at: Int) {
-  require 0 <= at <= bytes.size - 4
-  claim every k in 0..32 { top_bit32(bytes.load_be32(at), k) == bit(bytes, 8 * at + k) }
-}
-
 // The code at bit `at`, as a lane takes it from two words.
 spec fn lane_code(bytes: [u8], at: Int, width: Int) -> u32 {
   opaque
@@ -33,8 +26,8 @@ proof fn lane_has_code(packed: [u8], first: Int, at: Int, width: Int) {
   claim fits(lane_code(bytes, at, width), width)
 
   unfold lane_code(bytes, at, width)
-  loaded_bits32(bytes, at / 32 * 4)
-  loaded_bits32(bytes, at / 32 * 4 + 4)
+  bits.loaded_half(bytes, at / 32 * 4)
+  bits.loaded_half(bytes, at / 32 * 4 + 4)
   prove every k in 0..width {
     code_bit(lane_code(bytes, at, width), width, k) == bit(bytes, at + k)
   } by {
@@ -172,7 +165,7 @@ proof fn vector_has_code(codes: [u32], width: Int, count: Int, bytes: [u8], code
   prove 0 <= word < lanes
   prove code < term_code(width, count, word)
   terms_have_bit(codes, width, count, code, k, word, (code * width + k) % 32)
-  loaded_bits32(bytes, 4 * word)
+  bits.loaded_half(bytes, 4 * word)
 }
 
 // A vector's words hold its codes, and storing them leaves the earlier codes as they were.

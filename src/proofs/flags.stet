@@ -57,3 +57,42 @@ proof fn reversed_start(word: u64, count: Int) {
     top_bit((word >> (64 - count)).reverse_bits(), k) == top_bit(word, count - 1 - k)
   }
 }
+
+spec fn half_word(bytes: [u8], at: Int, shift: Int) -> u32 {
+  require 0 <= at <= bytes.size - 5, 0 <= shift < 8
+
+  (bytes.load_be32(at) <<% shift) | (bytes.load_be32(at + 1) >> (8 - shift))
+}
+
+proof fn counts_half(stored: Flags, start: Int, bytes: [u8], at: Int, shift: Int, mask: u32) {
+  spec first = (8 * lead + start) / 8
+
+  require 0 <= at <= bytes.size - 5, start >= -32, shift == (8 * lead + start) % 8
+  require every i in at..at + 5 { stored.bytes.get(first + i - at) == bytes[i] }
+
+  spec half = half_word(bytes, at, shift)
+  claim (half & mask).count_ones() == stored.ones_under(start, mask)
+
+  bits.loaded_half(bytes, at)
+  bits.loaded_half(bytes, at + 1)
+  prove every k in 0..32 {
+    top_bit32(half, k)
+      == (top_bit32(bytes.load_be32(at), shift + k)
+        or top_bit32(bytes.load_be32(at + 1), shift + k - 8))
+  }
+
+  prove every k in 0..32 { top_bit32(half, k) == bit(bytes, 8 * at + shift + k) }
+  prove every k in 0..32 { bit(bytes, 8 * at + shift + k) == stored.is_set(start + k) }
+  prove every k in 0..32 {
+    top_bit(u64(half & mask) << 32, k) == (has_bit32(mask, 31 - k) and top_bit32(half, k))
+  }
+
+  bits.counts_bits(
+    u64(half & mask) << 32,
+    32,
+    0,
+    k => has_bit32(mask, 31 - k) and stored.is_set(start + k),
+  )
+  prove top_part(u64(half & mask) << 32, 32).count_ones() == (half & mask).count_ones() by bits
+  unfold stored.ones_under(start, mask)
+}

@@ -1,7 +1,7 @@
 // Why copying lines and transposing squares puts each flag in its place.
 part of plane
 
-proof fn unrolled(layout: Layout, row: Int, column: Int) {
+pub proof fn unrolled(layout: Layout, row: Int, column: Int) {
   require 0 <= row < layout.rows, 0 <= column < layout.columns
 
   spec across = if layout.scan.westward { layout.columns - 1 - column } else { column }

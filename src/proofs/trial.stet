@@ -62,7 +62,7 @@ pub proof fn row_counts(
     column => Int(surface.has(land, top + row, offset + column)),
     column => Int(surface.has(land, top + row, column)),
   )
-  flag_counts(
+  sums.differs_in_row(
     land.columns,
     column => map.is_set(row, column),
     column => surface.has(land, top + row, offset + column),
@@ -71,18 +71,6 @@ pub proof fn row_counts(
   unfold on_surface(map, land, top, surface, row, offset)
   unfold values_in(map, row)
   unfold surface_in(land, surface, top + row)
-}
-
-proof fn flag_counts(size: Int, a: fn(Int) -> Bool, b: fn(Int) -> Bool) {
-  require size >= 0
-  decreases size
-
-  spec (in_a, in_b) = (total(0, size, i => Int(a(i))), total(0, size, i => Int(b(i))))
-  spec in_both = total(0, size, i => Int(a(i) and b(i)))
-  claim total(0, size, i => Int(a(i) != b(i))) == in_a + in_b - 2 * in_both
-  claim 0 <= in_both <= min(in_a, in_b) and in_both >= in_a + in_b - size
-
-  if size > 0 { flag_counts(size - 1, a, b) }
 }
 
 proof fn counts_values(map: Plane, row: Int, words: [u64]) {

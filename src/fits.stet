@@ -1,0 +1,88 @@
+// What it means for a footprint to fit a surface, point by point. These are only words for claims.
+import ./chart { Chart }
+import ./flags { Flags }
+import ./layout { Layout }
+import ./plane { Plane, unrolled_flag }
+import ./sums { area, total }
+import ./trial { Surface }
+
+// How many points are on the wrong side of a coast, if the footprint has this layout.
+pub spec fn wrong_points(
+  footprint: Flags,
+  layout: Layout,
+  land: Chart,
+  top: Int,
+  surface: Surface,
+) -> Int {
+  opaque
+
+  area(0, layout.rows, 0, layout.columns, (row, column) => {
+    has_value(footprint, layout, row, column) != surface.has(land, top + row, column)
+  })
+}
+
+pub spec fn has_value(footprint: Flags, layout: Layout, row: Int, column: Int) -> Bool {
+  0 <= row < layout.rows
+    and 0 <= column < layout.columns
+    and footprint.is_set(layout.position(row, column))
+}
+
+// A field's flag by its row and column, both counted in the file's own order.
+pub spec fn filed_flag(footprint: Flags, layout: Layout, row: Int, column: Int) -> Bool {
+  opaque
+
+  0 <= row < layout.rows
+    and 0 <= column < layout.columns
+    and footprint.is_set(
+      if layout.scan.by_columns {
+        column * layout.rows + if layout.is_backward(column) { layout.rows - 1 - row } else { row }
+      } else {
+        layout.ring_start(row)
+          + if layout.is_backward(row) { layout.columns - 1 - column } else { column }
+      }
+    )
+}
+
+pub proof fn unrolls(footprint: Flags, layout: Layout, row: Int, column: Int) {
+  require 0 <= row < layout.rows, 0 <= column < layout.columns
+
+  spec (down, across) = (
+    sums.mirrored(row, layout.rows, layout.scan.northward),
+    sums.mirrored(column, layout.columns, layout.scan.westward),
+  )
+  claim unrolled_flag(footprint, layout, row, column) == filed_flag(footprint, layout, down, across)
+
+  plane.unrolled(layout, row, column)
+  unfold unrolled_flag(footprint, layout, row, column)
+  unfold filed_flag(footprint, layout, down, across)
+}
+
+// The rest take the map's column at the west end of the file's rows, in place of the first column.
+
+pub spec fn values(footprint: Flags, layout: Layout) -> Int {
+  opaque
+
+  area(
+    0,
+    layout.rows,
+    0,
+    layout.columns,
+    (row, column) => unrolled_flag(footprint, layout, row, column),
+  )
+}
+
+// How many values are on the surface.
+pub spec fn placed(
+  footprint: Flags,
+  layout: Layout,
+  land: Chart,
+  top: Int,
+  surface: Surface,
+  offset: Int,
+) -> Int {
+  opaque
+
+  area(0, layout.rows, 0, layout.columns, (row, column) => {
+    unrolled_flag(footprint, layout, row, column) and surface.has(land, top + row, offset + column)
+  })
+}
