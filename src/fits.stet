@@ -6,6 +6,8 @@ import ./plane { Plane, unrolled_flag }
 import ./sums { area, total }
 import ./trial { Surface }
 
+part proofs/fits
+
 // How many points are on the wrong side of a coast, if the footprint has this layout.
 pub spec fn wrong_points(
   footprint: Flags,
@@ -85,4 +87,33 @@ pub spec fn placed(
   area(0, layout.rows, 0, layout.columns, (row, column) => {
     unrolled_flag(footprint, layout, row, column) and surface.has(land, top + row, offset + column)
   })
+}
+
+// How many of the points under a field are on the surface.
+pub spec fn points(land: Chart, top: Int, rows: Int, surface: Surface) -> Int {
+  opaque
+
+  total(0, rows, row => trial.surface_in(land, surface, top + row))
+}
+
+pub spec fn wrong_at(
+  footprint: Flags,
+  layout: Layout,
+  land: Chart,
+  top: Int,
+  surface: Surface,
+  offset: Int,
+) -> Int {
+  values(footprint, layout)
+    + points(land, top, layout.rows, surface)
+    - 2 * placed(footprint, layout, land, top, surface, offset)
+}
+
+// Whether a plane is a footprint, flipped and unwound.
+pub spec fn is_shown(map: Plane, footprint: Flags, layout: Layout) -> Bool {
+  map.rows == layout.rows and map.columns == layout.columns and every row in 0..layout.rows {
+    every column in 0..layout.columns {
+      map.is_set(row, column) == unrolled_flag(footprint, layout, row, column)
+    }
+  }
 }

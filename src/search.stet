@@ -4,6 +4,7 @@
 // are ruled out by their blocks, and most of the rest after a few rows.
 import parallel
 import ./blocks { Group, ValueBlocks }
+import ./fits { wrong_points }
 import ./flags { Flags }
 import ./grid { Placement }
 import ./layout { Index, Layout, Scan, all_scans }
@@ -11,29 +12,72 @@ import ./mask { Mask }
 import ./plane { Plane }
 import ./trial { Surface, Trial, scattered }
 
+part proofs/search
+
 pub data Fit { layout: Layout, mismatches: Size }
 
 // A fit, and how well the footprint then correlates with the surface.
 pub data Match { fit: Fit, correlation: F64 }
 
 pub type Search {
-  footprint: read Flags,
-  mask: read Mask,
-  top: Index,
-  described: Fit,  // Its mismatches are with the land.
+  pub readonly footprint: read Flags,
+  pub readonly mask: read Mask,
+  pub readonly top: Index,
+  pub readonly described: Fit,  // Its mismatches are with the land.
   as_described: Plane,
   blocks: ValueBlocks,
-  land_points: Int,
+  land_points: Index,
 }
   claim identical(@blocks.footprint, @footprint) and @blocks.stored_as == @described.layout
   claim @described.layout.columns == @mask.land.columns
     and @top + @described.layout.rows <= @mask.land.rows
+  claim fits.is_shown(@as_described, @footprint, @described.layout)
+  claim @described.mismatches
+    == wrong_points(@footprint, @described.layout, @mask.land, @top, :land)
+  claim @land_points == fits.points(@mask.land, @top, @described.layout.rows, :land)
+    and @land_points <= @described.layout.rows * @described.layout.columns
+
+// Whether a layout is the described one, or differs from it only in its scan and its start.
+pub spec fn Search.may_have(self, layout: Layout) -> Bool {
+  described = @described.layout
+  (layout.rows, layout.columns, layout.repeats_edge)
+    == (described.rows, described.columns, described.repeats_edge)
+}
+
+pub spec fn Search.wrong(self, layout: Layout, surface: Surface) -> Int {
+  wrong_points(@footprint, layout, @mask.land, @top, surface)
+}
+
+// How far east of the described start a layout's is.
+pub spec fn Search.roll_of(self, layout: Layout) -> Int {
+  (layout.first_column - @described.layout.first_column).floor_mod(@described.layout.columns)
+}
 
 // Returns none if the footprint matches the land exactly as it's described.
 pub fn Search.new(footprint: read Flags, placement: Placement, mask: read Mask) -> Search? {
+  claim (result is none)
+    == (wrong_points(footprint, placement.layout, mask.land, placement.top, :land) == 0)
+  claim if result is some(search) {
+    identical(search.footprint, footprint)
+      and identical(search.mask, mask)
+      and search.top == placement.top
+      and search.described.layout == placement.layout
+  }
+
   Placement { top, layout } = placement
   as_described = Plane.of(footprint, layout)
   mismatches = Trial.new(as_described, mask.land, top, :land).all_mismatches(layout.west_column())
+  proof fits.counts_plane(
+    as_described,
+    footprint,
+    layout,
+    mask.land,
+    top,
+    :land,
+    layout.west_column(),
+  )
+  proof fits.rolls_wrong(footprint, layout, layout, mask.land, top, :land, layout.west_column())
+  proof fits.counts_points(mask.land, top, layout.rows)
   if mismatches == 0 { return none }
   Search {
     footprint,
@@ -49,16 +93,29 @@ pub fn Search.new(footprint: read Flags, placement: Placement, mask: read Mask) 
 fn Search.points(self) -> Int { @described.layout.rows * @described.layout.columns }
 
 pub fn Search.described_fit(self, surface: Surface) -> Fit {
+  claim result.layout == @described.layout and result.mismatches == @wrong(result.layout, surface)
+
+  proof counts_sea(self, @described.layout)
   Fit { ..@described, mismatches: surface.share(@described.mismatches, @points()) }
 }
 
 // Pearson's correlation of the footprint with the surface, or 0 if either is the same everywhere.
-fn Search.correlation(self, surface: Surface, values: Int, on_surface: Int) -> F64 {
-  (points, ones, land) = (F64(@points()), F64(values), F64(@land_points))
-  spread = ones * (points - ones) * land * (points - land)
+fn Search.correlation(self, surface: Surface, values: Index, on_surface: Index) -> F64 {
+  found = with_land(@points(), values, @land_points, surface.share(on_surface, values))
+  if surface is :land { found } else { -found }
+}
+
+fn with_land(points: Int, values: Int, land: Int, on_land: Int) -> F64 {
+  (all, ones, land_ones) = (F64(points), F64(values), F64(land))
+  spread = ones * (all - ones) * land_ones * (all - land_ones)
   if spread == 0.0 { return 0.0 }
-  with_land = (F64(surface.share(on_surface, values)) * points - ones * land) / spread.sqrt()
-  if surface is :land { with_land } else { -with_land }
+  (F64(on_land) * all - ones * land_ones) / spread.sqrt()
+}
+
+// Whether the footprint correlates at least so well with the surface, if it has this layout.
+pub spec fn Search.fits_well(self, layout: Layout, surface: Surface, least: F64) -> Bool {
+  values = fits.values(@footprint, @turned(layout.scan))
+  @correlates(surface, values, @placed(surface, layout.scan, layout.west_column()), least)
 }
 
 fn Search.mismatches(self, surface: Surface, values: Int, on_surface: Int) -> Int {
@@ -66,14 +123,29 @@ fn Search.mismatches(self, surface: Surface, values: Int, on_surface: Int) -> In
 }
 
 // Returns the most mismatches that so many values can have and still correlate so well, if any can.
-fn Search.most_mismatches(self, surface: Surface, values: Int, min_correlation: F64) -> Int? {
+fn Search.most_mismatches(self, surface: Surface, values: Index, min_correlation: F64) -> Int? {
+  claim every on_surface in 0..=@room(surface) {
+    if @correlates(surface, values, on_surface, min_correlation) {
+      result is some(most) and values + @room(surface) - 2 * on_surface <= most
+    }
+  }
+
   room = min(values, surface.share(@land_points, @points()))
   var low = 0, high = room + 1
   while low < high {
+    invariant 0 <= low <= high <= room + 1
+    invariant every fewer in 0..low { not @correlates(surface, values, fewer, min_correlation) }
+
     middle = (low + high) / 2
     if @correlation(surface, values, middle) >= min_correlation {
       high = middle
     } else {
+      prove every fewer in 0..=middle {
+        not @correlates(surface, values, fewer, min_correlation)
+      } by {
+        if values <= @points() { correlation_rises(self, surface, values, fewer, middle) }
+      }
+
       low = middle + 1
     }
   }
@@ -89,7 +161,49 @@ Score is Ordered
 
 // Returns the most mismatches with which an orientation would beat this score.
 fn Score.limit_for(self, scan_rank: Int, roll: Int) -> Int {
+  claim every mismatches: Int {
+    (mismatches > result) == @is_at_most(mismatches, scan_rank, roll)
+  }
+
   @mismatches - Int((scan_rank, roll) >= (@scan_rank, @roll))
+}
+
+// In how many ways two scans differ.
+pub fn changes(scan: Scan, other: Scan) -> Int {
+  Int(scan.westward != other.westward)
+    + Int(scan.northward != other.northward)
+    + Int(scan.by_columns != other.by_columns)
+    + Int(scan.alternating != other.alternating)
+}
+
+spec fn are_nearest_first(scans: [Scan], described: Scan) -> Bool {
+  (every scan: Scan { scans.has(scan) })
+    and scans.get(0) == described
+    and every j in 0..scans.size {
+      every i in 0..j {
+        scans[i] != scans[j] and changes(scans[i], described) <= changes(scans[j], described)
+      }
+    }
+}
+
+fn scans_near(described: Scan) -> List<Scan> {
+  claim are_nearest_first(result, described)
+
+  prove every scan: Scan { all_scans.has(scan) }
+  prove all_scans.all_distinct(scan => scan)
+  scans = all_scans.sorted_by(scan => changes(scan, described))
+  prove scans.has(described)
+  proof permutation_distinct(scans, all_scans, scan => scan)
+  prove every j in 0..scans.size {
+    every i in 0..j { scans[i] != scans[j] }
+  }
+
+  prove every j in 0..scans.size {
+    every i in 0..j { changes(scans[i], described) <= changes(scans[j], described) }
+  }
+
+  prove changes(scans[0], described) == 0
+  scans
 }
 
 // A scan order, with the groups of offsets that could win, most promising first.
@@ -97,49 +211,230 @@ data Candidate { scan: Scan, rank: Int, values: Int, groups: List<Group> }
 
 // Returns the best fit. If that correlates by less than `min_correlation`, it may return none.
 pub fn Search.best(self, surface: Surface, min_correlation: F64) -> Match? {
+  claim if result is some(found) {
+    @may_have(found.fit.layout) and found.fit.mismatches == @wrong(found.fit.layout, surface)
+  }
+
+  // No scan and start fit better. Of any that fit as well, it has the fewest changes to the scan,
+  // and is that scan's first start going east.
+  claim every other: Layout {
+    if result is some(found) and @may_have(other) { @is_no_worse(found.fit, other, surface) }
+  }
+
+  // It only gives up if no scan and start correlate well enough.
+  claim every other: Layout {
+    if result is none and @may_have(other) { not @fits_well(other, surface, min_correlation) }
+  }
+
+  claim if result is some(found) {
+    every least: F64 {
+      (found.correlation >= least) == @fits_well(found.fit.layout, surface, least)
+    }
+  }
+
   described = @described.layout
-  scans = all_scans.sorted_by(scan => (scan.mode() ^ described.scan.mode()).count_ones())
-  values = scans.map(scan => @blocks.values(scan))
-  limit = try values.filter_map(count => @most_mismatches(surface, count, min_correlation)).max()
-  var best = Score {
+  scans = scans_near(described.scan)
+  limit = try @limit(scans, surface, min_correlation)
+  start = Score {
     mismatches: min(@described_fit(surface).mismatches, limit + 1),
     scan_rank: 0,
     roll: 0,
   }
 
-  reach = @mask.reach(@top, described.rows, surface)
-  candidates = List.filled_by(scans.size, rank => {
-    groups = @blocks.groups(scans[rank], reach).sorted_by(group => -group.most)
-    Candidate { scan: scans[rank], rank, values: values[rank], groups }
-  })
-
-  var to_sweep = List<Candidate>()
-  for candidate in candidates.sorted_by(candidate => -candidate.groups[0].most) {
-    if @hopeful_groups(candidate, surface, best) == 0 { continue }
-    is_settled = @with_plane(candidate.scan, map => @improve(candidate, map, surface, edit best))
-    if not is_settled { to_sweep.push(candidate) }
-  }
-
-  // The likeliest goes first, since it may rule out the rest. Those go to any cores that are idle.
-  if to_sweep.first() is some(likeliest) {
-    best = min(best, @sweep(likeliest, surface))
-    rest = to_sweep[1..].filter(candidate => @hopeful_groups(candidate, surface, best) > 0)
-    for score in parallel.map(rest, candidate => @sweep(candidate, surface)) {
-      best = min(best, score)
+  proof counts_layout(self, surface, described)
+  best = @improve_all(scans, surface, start)
+  prove every other: Layout {
+    if @may_have(other) {
+      best.mismatches <= @wrong(other, surface)
+        and if best.mismatches == @wrong(other, surface)
+            and scans.get(best.scan_rank) is some(scan) {
+              changes(scan, described.scan) <= changes(other.scan, described.scan)
+                and (scan != other.scan or best.roll <= @roll_of(other))
+            }
     }
+  } by {
+    beats_layout(self, scans, surface, best, other)
   }
 
   Score { mismatches, scan_rank, roll } = best
   if mismatches > limit { return none }
-  first_column = (described.first_column + roll) % described.columns
-  on_surface = (@mismatches(surface, values[scan_rank], 0) - mismatches) / 2
+  prove @is_score(scans, surface, best)
+  scan = scans[scan_rank]
+  found = Layout {
+    ..described,
+    scan,
+    first_column: (described.first_column + roll) % described.columns,
+  }
+
+  values = @blocks.values(scan)
+  on_surface = (@mismatches(surface, values, 0) - mismatches) / 2
+  prove found.west_column() == @offset_of(scan, roll) and @roll_of(found) == roll
+  proof counts_layout(self, surface, found)
+  proof counts_offset(self, surface, scan, found.west_column())
+  prove on_surface == @placed(surface, scan, found.west_column())
   Match {
-    fit: Fit { layout: Layout { ..described, scan: scans[scan_rank], first_column }, mismatches },
-    correlation: @correlation(surface, values[scan_rank], on_surface),
+    fit: Fit { layout: found, mismatches },
+    correlation: @correlation(surface, values, on_surface),
   }
 }
 
-fn Search.with_plane<T: Owned>(self, scan: Scan, use: fn(Plane) -> T) -> T {
+pub spec fn Search.is_no_worse(self, fit: Fit, other: Layout, surface: Surface) -> Bool {
+  scan = @described.layout.scan
+  fit.mismatches < @wrong(other, surface)
+    or (fit.mismatches == @wrong(other, surface)
+      and changes(fit.layout.scan, scan) <= changes(other.scan, scan)
+      and (fit.layout.scan != other.scan or @roll_of(fit.layout) <= @roll_of(other)))
+}
+
+// Returns the most mismatches that any scan can have and still correlate so well, if any can.
+fn Search.limit(self, scans: [Scan], surface: Surface, min_correlation: F64) -> Int? {
+  claim every layout: Layout {
+    if @may_have(layout)
+        and scans.has(layout.scan)
+        and @fits_well(layout, surface, min_correlation) {
+      result is some(most) and @wrong(layout, surface) <= most
+    }
+  }
+
+  var limit: Int? = none
+  for done, scan in scans {
+    invariant every layout: Layout {
+      if @may_have(layout)
+          and scans[..done].has(layout.scan)
+          and @fits_well(layout, surface, min_correlation) {
+        limit is some(most) and @wrong(layout, surface) <= most
+      }
+    }
+
+    found = @most_mismatches(surface, @blocks.values(scan), min_correlation)
+    prove every layout: Layout {
+      if @may_have(layout)
+          and layout.scan == scan
+          and @fits_well(layout, surface, min_correlation) {
+        found is some(most) and @wrong(layout, surface) <= most
+      }
+    } by {
+      counts_layout(self, surface, layout)
+      counts_offset(self, surface, scan, layout.west_column())
+    }
+
+    if found is some(most) { limit = max(limit else most, most) }
+  }
+
+  limit
+}
+
+// Returns the scans as candidates, most promising first.
+fn Search.candidates(self, scans: [Scan], surface: Surface) -> List<Candidate> {
+  claim @are_candidates(result, scans, surface)
+  claim every rank in 0..scans.size {
+    any candidate in result { candidate.rank == rank }
+  }
+
+  reach = @mask.reach(@top, @described.layout.rows, surface)
+  var candidates = List<Candidate>()
+  for rank, scan in scans {
+    invariant candidates.size == rank and every i in 0..rank { candidates[i].rank == i }
+    invariant @are_candidates(candidates, scans, surface)
+
+    groups = @blocks.groups(scan, reach).sorted_by(group => -group.most)
+    candidate = Candidate { scan, rank, values: @blocks.values(scan), groups }
+    prove @is_candidate(candidate, surface) by { unfold @is_candidate(candidate, surface) }
+    candidates.push(candidate)
+  }
+
+  prove every rank in 0..scans.size { candidates[rank].rank == rank }
+  candidates.sorted_by(candidate => -candidate.groups[0].most)
+}
+
+// Returns the best score of any of the scans, or `start` if none beats that.
+fn Search.improve_all(self, scans: [Scan], surface: Surface, start: Score) -> Score {
+  claim result == start or @is_score(scans, surface, result)
+  claim @wins(scans, surface, result)
+
+  candidates = @candidates(scans, surface)
+  var best = start, to_sweep = List<Candidate>()
+  for done, candidate in candidates {
+    invariant best == start or @is_score(scans, surface, best)
+    invariant @are_candidates(to_sweep, scans, surface)
+    invariant every i in 0..done {
+      @loses(candidates[i], surface, best) or to_sweep.has(candidates[i])
+    }
+
+    if not @is_hopeful(candidate, surface, best) { continue }
+    spec was = best
+    is_settled = @with_plane(candidate.scan, map => @improve(candidate, map, surface, edit best))
+    prove every i in 0..done {
+      if @loses(candidates[i], surface, was) { @loses(candidates[i], surface, best) }
+    } by {
+      still_loses(self, candidates[i], surface, was, best)
+    }
+
+    if not is_settled { to_sweep.push(candidate) }
+  }
+
+  spec was = best
+  best = @sweep_all(to_sweep, surface, best)
+  prove every candidate in candidates { @loses(candidate, surface, best) } by {
+    still_loses(self, candidate, surface, was, best)
+  }
+
+  prove every candidate in candidates {
+    every offset in 0..@described.layout.columns { @loses_at(candidate, surface, best, offset) }
+  } by {
+    unfold @loses(candidate, surface, best)
+  }
+
+  best
+}
+
+// The likeliest goes first, since it may rule out the rest. Those go to any cores that are idle.
+fn Search.sweep_all(self, candidates: [Candidate], surface: Surface, start: Score) -> Score {
+  proved require every candidate in candidates { @is_candidate(candidate, surface) }
+  claim result == start or any candidate in candidates { @is_score_of(candidate, surface, result) }
+  claim result.is_no_worse(start)
+    and every candidate in candidates { @loses(candidate, surface, result) }
+
+  likeliest = candidates.first() else return start
+  first = @sweep(likeliest, surface)
+  var best = min(start, first), rest = List<Candidate>()
+  proof still_loses(self, likeliest, surface, first, best)
+  for i in 1..candidates.size {
+    invariant every candidate in rest { candidates.has(candidate) }
+    invariant every j in 0..i {
+      @loses(candidates[j], surface, best) or rest.has(candidates[j])
+    }
+
+    if @is_hopeful(candidates[i], surface, best) { rest.push(candidates[i]) }
+  }
+
+  spec was = best
+  scores = parallel.map(rest, candidate => @sweep(candidate, surface))
+  prove every i in 0..rest.size {
+    @is_score_of(rest[i], surface, scores[i]) and @loses(rest[i], surface, scores[i])
+  }
+
+  for done, score in scores {
+    invariant best == start
+      or any candidate in candidates { @is_score_of(candidate, surface, best) }
+    invariant best.is_no_worse(was) and every i in 0..done { best.is_no_worse(scores[i]) }
+
+    prove candidates.has(rest[done]) and @is_score_of(rest[done], surface, score)
+    best = min(best, score)
+  }
+
+  prove every i in 0..rest.size { @loses(rest[i], surface, best) } by {
+    still_loses(self, rest[i], surface, scores[i], best)
+  }
+
+  prove every candidate in candidates { @loses(candidate, surface, best) } by {
+    still_loses(self, candidate, surface, was, best)
+  }
+
+  best
+}
+
+inline fn Search.with_plane<T: Owned>(self, scan: Scan, use: fn(Plane) -> T) -> T {
   if scan == @described.layout.scan {
     use(@as_described)
   } else {
@@ -149,13 +444,35 @@ fn Search.with_plane<T: Owned>(self, scan: Scan, use: fn(Plane) -> T) -> T {
 
 // Returns how many of a candidate's groups might still beat the best.
 fn Search.hopeful_groups(self, candidate: Candidate, surface: Surface, best: Score) -> Int {
-  candidate.groups.partition_point(group => {
-    @mismatches(surface, candidate.values, group.most) <= best.limit_for(candidate.rank, 0)
-  })
+  proved require @is_candidate(candidate, surface)
+  claim result >= 0 and every i in result..candidate.groups.size {
+    @is_hopeless(candidate, surface, best, candidate.groups[i])
+  }
+
+  limit = best.limit_for(candidate.rank, 0)
+  room = surface.share(@land_points, @points())
+  count =
+    candidate.groups.partition_point(group => candidate.values + room - 2 * group.most <= limit)
+  proof unfold @is_candidate(candidate, surface)
+  prove count == candidate.groups.size
+    or @is_hopeless(candidate, surface, best, candidate.groups[count])
+  count
+}
+
+fn Search.is_hopeful(self, candidate: Candidate, surface: Surface, best: Score) -> Bool {
+  proved require @is_candidate(candidate, surface)
+  claim result or @loses(candidate, surface, best)
+
+  if @hopeful_groups(candidate, surface, best) > 0 { return true }
+  proof loses_by_groups(self, candidate, surface, best)
+  false
 }
 
 // Returns how far east of the described start a scan's is, if its west end is at this offset.
-fn Search.roll(self, scan: Scan, offset: Int) -> Int {
+fn Search.roll(self, scan: Scan, offset: Index) -> Int {
+  claim result == @roll_to(scan, offset) and 0 <= result < @described.layout.columns
+  claim offset >= @described.layout.columns or @offset_of(scan, result) == offset
+
   (offset - Layout { ..@described.layout, scan }.west_column()).floor_mod(@described.layout.columns)
 }
 
@@ -168,18 +485,22 @@ fn Search.improve(
   surface: Surface,
   edit best: Score,
 ) -> Bool {
+  spec is_fair =
+    @is_candidate(candidate, surface) and fits.is_shown(map, @footprint, @turned(candidate.scan))
+  proved require is_fair
+  claim best.is_no_worse(old best) and (best == old best or @is_score_of(candidate, surface, best))
+  claim if result { @loses(candidate, surface, best) }
+
   trial = Trial.new(map, @mask.land, @top, surface)
+  proof counts_plane(self, map, surface, candidate.scan)
   var sweep_work: Int? = none
   for done, group in candidate.groups {
-    var work = 0
-    for step in scattered(group.size) {
-      offset = (group.first + step) % map.columns
-      roll = @roll(candidate.scan, offset)
-      if trial.mismatches(offset, best.limit_for(candidate.rank, roll), edit work) is some(fewer) {
-        best = Score { mismatches: fewer, scan_rank: candidate.rank, roll }
-      }
-    }
+    invariant best.is_no_worse(old best)
+      and (best == old best or @is_score_of(candidate, surface, best))
+    invariant every i in 0..done { @group_loses(candidate, surface, best, candidate.groups[i]) }
 
+    work = @try_group(candidate, group, trial, edit best)
+    prove every i in 0..=done { @group_loses(candidate, surface, best, candidate.groups[i]) }
     groups_left = @hopeful_groups(candidate, surface, best) - done - 1
     if groups_left <= 0 { break }
     cost = sweep_work else trial.sweep_work()
@@ -187,22 +508,91 @@ fn Search.improve(
     if work > cost / groups_left { return false }
   }
 
+  proof loses_by_groups(self, candidate, surface, best)
   true
+}
+
+// Returns what that cost.
+inline fn Search.try_group(
+  self,
+  candidate: Candidate,
+  group: Group,
+  trial: Trial,
+  edit best: Score,
+) -> Int {
+  spec surface = trial.surface
+  proved require every offset in 0..@described.layout.columns {
+    trial.true_count(offset) == @wrong_at(surface, candidate.scan, offset)
+  }
+
+  claim best.is_no_worse(old best) and (best == old best or @is_score_of(candidate, surface, best))
+  claim @group_loses(candidate, surface, best, group)
+
+  (columns, steps) = (@described.layout.columns, scattered(group.size))
+  var work = 0
+  for done, step in steps {
+    invariant best.is_no_worse(old best)
+      and (best == old best or @is_score_of(candidate, surface, best))
+    invariant every i in 0..done {
+      @loses_at(candidate, surface, best, (group.first + steps[i]) % columns)
+    }
+
+    offset = (group.first + step) % columns
+    roll = @roll(candidate.scan, offset)
+    if trial.mismatches(offset, best.limit_for(candidate.rank, roll), edit work) is some(fewer) {
+      best = Score { mismatches: fewer, scan_rank: candidate.rank, roll }
+    }
+
+    prove @loses_at(candidate, surface, best, offset)
+  }
+
+  proof pigeonhole_in_range(steps, step => step, 0, group.size)
+  prove every step in 0..group.size {
+    @loses_at(candidate, surface, best, (group.first + step) % columns)
+  }
+
+  prove every offset in 0..columns {
+    if group.has(offset, columns) { @loses_at(candidate, surface, best, offset) }
+  } by {
+    prove (group.first + (offset - group.first).floor_mod(columns)) % columns == offset
+  }
+
+  work
 }
 
 // Returns a candidate's best score.
 fn Search.sweep(self, candidate: Candidate, surface: Surface) -> Score {
-  counts = @with_plane(candidate.scan, map => Trial.new(map, @mask.land, @top, surface).sweep())
-  List
-      .filled_by(counts.size, offset => {
-        Score {
-          mismatches: counts[offset],
-          scan_rank: candidate.rank,
-          roll: @roll(candidate.scan, offset),
-        }
-      })
-      .min()
-    else panic("there's an offset")
+  claim @is_score_of(candidate, surface, result) and @loses(candidate, surface, result)
+
+  counts = @with_plane(candidate.scan, map => @sweep_plane(candidate.scan, map, surface))
+  var best = Score {
+    mismatches: counts[0],
+    scan_rank: candidate.rank,
+    roll: @roll(candidate.scan, 0),
+  }
+
+  for offset, mismatches in counts {
+    invariant @is_score_of(candidate, surface, best)
+    invariant every done in 0..offset { @loses_at(candidate, surface, best, done) }
+
+    best = min(best, Score {
+      mismatches,
+      scan_rank: candidate.rank,
+      roll: @roll(candidate.scan, offset),
+    })
+  }
+
+  proof unfold @loses(candidate, surface, best)
+  best
+}
+
+fn Search.sweep_plane(self, scan: Scan, map: Plane, surface: Surface) -> List<Int> {
+  proved require fits.is_shown(map, @footprint, @turned(scan))
+  claim result.size == @described.layout.columns
+    and every offset in 0..result.size { result[offset] == @wrong_at(surface, scan, offset) }
+
+  proof counts_plane(self, map, surface, scan)
+  Trial.new(map, @mask.land, @top, surface).sweep()
 }
 
 // Returns the starts in this scan order that leave no value offshore, going east from the described

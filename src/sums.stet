@@ -342,3 +342,44 @@ pub proof fn is_below(across: Int, down: Int, low: fn(Int, Int) -> Int, high: fn
     total(0, down, y => low(x, y)) <= total(0, down, y => high(x, y))
   }
 }
+
+pub proof fn is_area(
+  rows: Int,
+  columns: Int,
+  in_row: fn(Int) -> Int,
+  passes: fn(Int, Int) -> Bool,
+) {
+  require every row in 0..rows {
+    in_row(row) == total(0, columns, column => Int(passes(row, column)))
+  }
+
+  claim total(0, rows, in_row) == area(0, rows, 0, columns, passes)
+}
+
+pub proof fn rolls_area(
+  rows: Int,
+  columns: Int,
+  offset: Int,
+  passes: fn(Int, Int) -> Bool,
+  rolled: fn(Int, Int) -> Bool,
+) {
+  require rows >= 0, 0 <= offset < columns
+  require every row in 0..rows {
+    every column in 0..columns {
+      passes(row, column) == rolled(row, (offset + column) % columns)
+    }
+  }
+
+  decreases rows
+  claim area(0, rows, 0, columns, passes) == area(0, rows, 0, columns, rolled)
+
+  if rows > 0 {
+    rolls_area(rows - 1, columns, offset, passes, rolled)
+    rolls(
+      columns,
+      offset,
+      column => Int(passes(rows - 1, column)),
+      column => Int(rolled(rows - 1, column)),
+    )
+  }
+}
