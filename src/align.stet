@@ -174,6 +174,7 @@ data Checked { stored: Stored, placement: Placement, is_confirmed: Bool }
 
 // Fails unless the field has the mask's points, and no coastline against its description.
 fn read_checked(field: Field, described: Grid, mask: Mask, block_size: BlockSize) -> Checked {
+  claim if succeeds { coast.judge never returned :contradicts(_) }
   claim if succeeds {
     last Grid.place_on(_, reference) returned placed
       and placed == result.placement
@@ -204,6 +205,17 @@ fn judge(
   mask: Mask,
   block_size: BlockSize,
 ) -> Verdict {
+  claim if succeeds {
+    result is :contradicts(_) or coast.judge never returned :contradicts(_)
+  }
+
+  // A bitmap is always checked, unless the values are floats, whose NaNs are gaps too.
+  claim if succeeds and not stored.packing.is_float() and stored.present is some(present) {
+    any coast.judge(gaps, placed, _, _) returned _ {
+      identical(gaps, present) and placed == placement
+    }
+  }
+
   verdict: Verdict = if stored.packing.numbers() is some(numbers) {
     coast.judge(footprint.where_in(stored, numbers, block_size), placement, mask, is_land_product)
   } else if stored.present is some(present) {

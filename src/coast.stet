@@ -7,6 +7,7 @@
 // Many fields have values one point beyond the mask's coast. If such a field covers only part of
 // the land, sliding it inland mends mismatches, so their count alone can't settle where it starts.
 // A value is offshore if there's no land at its point or at any of the eight around it.
+import ./fits { is_turned, wrong_points }
 import ./flags { Flags }
 import ./grid { Placement }
 import ./layout { Layout }
@@ -38,29 +39,148 @@ pub fn judge(footprint: Flags, placement: Placement, mask: Mask, is_land_product
   require placement.layout.columns == mask.lattice.columns
   require placement.top + placement.layout.rows <= mask.lattice.rows
 
-  if footprint.is_uniform() { return :no_coastline }
-  search = Search.new(footprint, placement, mask) else return :agrees
+  spec land = mask.land
+  spec top = placement.top
+  spec described = placement.layout
+
+  // A field whose gaps match the mask exactly as it's described is never held back.
+  claim if wrong_points(footprint, described, land, top, :land) == 0 {
+    result is not :contradicts(_)
+  }
+
+  // One that only matches it exactly in some other way always is, and such a way is named.
+  claim every other: Layout {
+    if is_turned(other, described)
+        and fits.has_coast(land, top, described.rows)
+        and wrong_points(footprint, other, land, top, :land) == 0
+        and wrong_points(footprint, described, land, top, :land) > 0 {
+      result is :contradicts(found)
+        and wrong_points(footprint, found.better.layout, land, top, :land) == 0
+    }
+  }
+
+  // The rest depends on which surface the values are taken to be on, as `weigh` claims.
+  claim if result is :contradicts(_) { weigh called }
+  claim if result is :agrees {
+    weigh called or wrong_points(footprint, described, land, top, :land) == 0
+  }
+
+  claim every weigh(_, _, _) returned verdict { verdict == result }
+  claim before weigh(given, _, _) {
+    identical(given.footprint, footprint)
+      and identical(given.mask, mask)
+      and given.top == top
+      and given.described.layout == described
+  }
+
+  if footprint.is_uniform() {
+    prove every other: Layout {
+      if is_turned(other, described) and fits.has_coast(land, top, described.rows) {
+        wrong_points(footprint, other, land, top, :land) > 0
+      }
+    } by {
+      fits.uniform_never_matches(footprint, other, land, top)
+    }
+
+    return :no_coastline
+  }
+
+  finder = Search.new(footprint, placement, mask) else return :agrees
+  (surface, best) = find_surface(finder, is_land_product) else return :no_coastline
+  weigh(finder, surface, best)
+}
+
+// Returns the surface whose coasts the gaps follow, if there is one, and the best fit on it.
+fn find_surface(finder: Search, is_land_product: Bool) -> (Surface, Fit)? {
+  claim if result is some((surface, best)) { is_best(finder, surface, best) }
+  claim every other: Layout {
+    if finder.may_have(other)
+        and finder.wrong(other, :land) == 0
+        and fits.has_coast(finder.mask.land, finder.top, other.rows) {
+      result is some((surface, _)) and surface == :land
+    }
+  }
 
   // Neither search has to find a fit that would be too poor to change the surface.
   needed = needed_on_land(is_land_product)
-  land = search.best(:land, needed)
+  land = finder.best(:land, needed)
+  prove every other: Layout {
+    if finder.may_have(other)
+        and finder.wrong(other, :land) == 0
+        and fits.has_coast(finder.mask.land, finder.top, other.rows) {
+      finder.fits_well(other, :land, needed)
+    }
+  } by {
+    search.exact_fits_well(finder, other, needed)
+  }
+
+  // The sea can't correlate better than an exact match, though with rounding it might seem to.
   on_land = land?.correlation else -1.0
-  sea = search.best(:sea, if on_land >= needed { on_land } else { min_correlation })
-  surface =
-    surface_of(on_land, sea?.correlation else -1.0, is_land_product) else return :no_coastline
-  best = (if surface is :land { land } else { sea })?.fit else panic("it correlates well")
-  described = search.described_fit(surface)
+  if land is some(found) and found.fit.mismatches == 0 and on_land >= needed {
+    return (:land, found.fit)
+  }
+
+  sea = finder.best(:sea, if on_land >= needed { on_land } else { min_correlation })
+  surface = try surface_of(on_land, sea?.correlation else -1.0, is_land_product)
+  (surface, (if surface is :land { land } else { sea })?.fit else panic("it correlates well"))
+}
+
+// Whether a fit has its true count, and no scan and start have a lower one.
+spec fn is_best(finder: Search, surface: Surface, best: Fit) -> Bool {
+  finder.may_have(best.layout)
+    and best.mismatches == finder.wrong(best.layout, surface)
+    and every other: Layout {
+      if finder.may_have(other) { best.mismatches <= finder.wrong(other, surface) }
+    }
+}
+
+fn weigh(finder: Search, surface: Surface, best: Fit) -> Verdict {
+  proved require is_best(finder, surface, best)
+  spec given = finder.described.layout
+  claim result is not :no_coastline
+
+  // A report's counts are true, and it names an orientation that fits better, in the best scan.
+  claim if result is :contradicts(found) {
+    found.described.mismatches == finder.wrong(given, surface)
+      and finder.may_have(found.better.layout)
+      and found.better.layout.scan == best.layout.scan
+      and found.better.mismatches == finder.wrong(found.better.layout, surface)
+      and found.better.mismatches < found.described.mismatches
+  }
+
+  claim if best.mismatches == 0 and finder.wrong(given, surface) > 0 {
+    result is :contradicts(found) and found.better == best
+  }
+
+  // A description that can be bettered only stands if the best fit is in its own scan, and is
+  // either the next column, or on land while the description leaves no value offshore.
+  claim if result is :agrees and best.mismatches < finder.wrong(given, surface) {
+    best.layout.scan == given.scan
+      and (is_one_column_apart(given, best.layout)
+        or (surface == :land
+          and fits.is_inshore(finder.footprint, given, finder.mask.land, finder.top)))
+  }
+
+  // A field on land with no value offshore is only sent to another start if that has all on land.
+  claim if result is :contradicts(found)
+      and surface == :land
+      and found.better.layout.scan == given.scan
+      and fits.is_inshore(finder.footprint, given, finder.mask.land, finder.top) {
+    fits.is_all_on_land(finder.footprint, found.better.layout, finder.mask.land, finder.top)
+  }
+
+  described = finder.described_fit(surface)
 
   // The shore takes time to survey, and can't change a fit that has every value on land, or a
   // description that fits best.
-  spare_land = search.spare_land(best.layout.scan)
+  spare_land = finder.spare_land(best.layout.scan)
   shore = if surface is :land and spare_land < best.mismatches < described.mismatches {
-    Shore { inshore: search.inshore(best.layout.scan), spare_land }
+    Shore { inshore: finder.inshore(best.layout.scan), spare_land }
   } else {
     Shore {}
   }
 
-  crossings = mask.land.crossings[placement.top..placement.top + placement.layout.rows]
+  crossings = finder.mask.land.crossings[finder.top..finder.top + described.layout.rows]
   decide(described, best, crossings.sum(count => Int(count)), shore)
 }
 

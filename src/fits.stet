@@ -29,6 +29,38 @@ pub spec fn has_value(footprint: Flags, layout: Layout, row: Int, column: Int) -
     and footprint.is_set(layout.position(row, column))
 }
 
+pub spec fn is_all_on_land(footprint: Flags, layout: Layout, land: Chart, top: Int) -> Bool {
+  opaque
+
+  every row in 0..layout.rows {
+    every column in 0..layout.columns {
+      if has_value(footprint, layout, row, column) { land.is_land(top + row, column) }
+    }
+  }
+}
+
+// Whether no value is offshore.
+pub spec fn is_inshore(footprint: Flags, layout: Layout, land: Chart, top: Int) -> Bool {
+  opaque
+
+  every row in 0..layout.rows {
+    every column in 0..layout.columns {
+      if has_value(footprint, layout, row, column) { land.is_near_land(top + row, column) }
+    }
+  }
+}
+
+// Whether some rows have both land and sea.
+pub spec fn has_coast(land: Chart, top: Int, rows: Int) -> Bool {
+  0 < points(land, top, rows, :land) < rows * land.columns
+}
+
+// Whether a layout differs from the described one at most in its scan and its start.
+pub spec fn is_turned(layout: Layout, described: Layout) -> Bool {
+  (layout.rows, layout.columns, layout.repeats_edge)
+    == (described.rows, described.columns, described.repeats_edge)
+}
+
 // A field's flag by its row and column, both counted in the file's own order.
 pub spec fn filed_flag(footprint: Flags, layout: Layout, row: Int, column: Int) -> Bool {
   opaque

@@ -4,6 +4,7 @@
 // are ruled out by their blocks, and most of the rest after a few rows.
 import parallel
 import ./blocks { Group, ValueBlocks }
+import ./chart { Chart }
 import ./fits { wrong_points }
 import ./flags { Flags }
 import ./grid { Placement }
@@ -37,11 +38,8 @@ pub type Search {
   claim @land_points == fits.points(@mask.land, @top, @described.layout.rows, :land)
     and @land_points <= @described.layout.rows * @described.layout.columns
 
-// Whether a layout is the described one, or differs from it only in its scan and its start.
 pub spec fn Search.may_have(self, layout: Layout) -> Bool {
-  described = @described.layout
-  (layout.rows, layout.columns, layout.repeats_edge)
-    == (described.rows, described.columns, described.repeats_edge)
+  fits.is_turned(layout, @described.layout)
 }
 
 pub spec fn Search.wrong(self, layout: Layout, surface: Surface) -> Int {
@@ -595,13 +593,36 @@ fn Search.sweep_plane(self, scan: Scan, map: Plane, surface: Surface) -> List<In
   Trial.new(map, @mask.land, @top, surface).sweep()
 }
 
+// Whether the fits are just the starts in a scan order that leave no value offshore, each with its
+// mismatches.
+pub spec fn Search.are_inshore(self, starts: [Fit], scan: Scan) -> Bool {
+  (every fit in starts {
+    @may_have(fit.layout)
+      and fit.layout.scan == scan
+      and fit.mismatches == @wrong(fit.layout, :land)
+      and fits.is_inshore(@footprint, fit.layout, @mask.land, @top)
+  })
+    and every layout: Layout {
+      if @may_have(layout)
+          and layout.scan == scan
+          and fits.is_inshore(@footprint, layout, @mask.land, @top) {
+        any fit in starts { fit.layout == layout }
+      }
+    }
+}
+
 // Returns the starts in this scan order that leave no value offshore, going east from the described
 // one.
 pub fn Search.inshore(self, scan: Scan) -> List<Fit> {
+  claim @are_inshore(result, scan)
+
   @with_plane(scan, map => @inshore_starts(scan, map))
 }
 
 fn Search.inshore_starts(self, scan: Scan, map: Plane) -> List<Fit> {
+  proved require fits.is_shown(map, @footprint, @turned(scan))
+  claim @are_inshore(result, scan)
+
   turned = Layout { ..@described.layout, scan }
   near_land = @mask.land.widened(@top, turned.rows)
   (on_shore, on_land) =
@@ -609,16 +630,65 @@ fn Search.inshore_starts(self, scan: Scan, map: Plane) -> List<Fit> {
 
   // If every value is near land, the two maps differ only at the points that are left over.
   left_over = near_land.land.sum(count => Int(count)) - @blocks.values(scan)
-  var fits = List<Fit>(), work = 0
+  proof fits.counts_points(near_land, 0, turned.rows)
+  proof counts_plane(self, map, :land, scan)
+  var starts = List<Fit>(), work = 0
   for roll in 0..turned.columns {
+    invariant every fit in starts {
+      @may_have(fit.layout)
+        and fit.layout.scan == scan
+        and fit.mismatches == @wrong(fit.layout, :land)
+        and fits.is_inshore(@footprint, fit.layout, @mask.land, @top)
+    }
+
+    invariant every layout: Layout {
+      if @may_have(layout)
+          and layout.scan == scan
+          and @roll_of(layout) < roll
+          and fits.is_inshore(@footprint, layout, @mask.land, @top) {
+        any fit in starts { fit.layout == layout }
+      }
+    }
+
     rolled = Layout { ..turned, first_column: (turned.first_column + roll) % turned.columns }
-    if on_shore.mismatches(rolled.west_column(), left_over, edit work) is not none {
-      fits.push(Fit { layout: rolled, mismatches: on_land.all_mismatches(rolled.west_column()) })
+    offset = rolled.west_column()
+    proof {
+      fits.counts_plane(map, @footprint, turned, near_land, 0, :land, offset)
+      fits.rolls_wrong(@footprint, turned, rolled, near_land, 0, :land, offset)
+      fits.counts_cover(@footprint, turned, rolled, near_land, 0, offset)
+      is_widened(@footprint, rolled, @mask.land, @top, near_land)
+      counts_layout(self, :land, rolled)
+    }
+
+    prove every layout: Layout {
+      if @may_have(layout) and layout.scan == scan and @roll_of(layout) == roll { layout == rolled }
+    }
+
+    if on_shore.mismatches(offset, left_over, edit work) is not none {
+      starts.push(Fit { layout: rolled, mismatches: on_land.all_mismatches(offset) })
     }
   }
 
-  fits
+  starts
 }
 
 // Returns how many points of land the field has too few values to cover, in this scan order.
-pub fn Search.spare_land(self, scan: Scan) -> Size { max(@land_points - @blocks.values(scan), 0) }
+pub fn Search.spare_land(self, scan: Scan) -> Size {
+  claim every layout: Layout {
+    if @may_have(layout) and layout.scan == scan {
+      (@wrong(layout, :land) <= result) == fits.is_all_on_land(@footprint, layout, @mask.land, @top)
+    }
+  }
+
+  spare = @land_points - @blocks.values(scan)
+  prove every layout: Layout {
+    if @may_have(layout) and layout.scan == scan {
+      (@wrong(layout, :land) <= max(spare, 0))
+        == fits.is_all_on_land(@footprint, layout, @mask.land, @top)
+    }
+  } by {
+    fits.counts_cover(@footprint, @turned(scan), layout, @mask.land, @top, layout.west_column())
+  }
+
+  max(spare, 0)
+}

@@ -383,3 +383,47 @@ pub proof fn rolls_area(
     )
   }
 }
+
+pub proof fn is_empty(rows: Int, columns: Int, passes: fn(Int, Int) -> Bool) {
+  require rows >= 0, columns >= 0
+  decreases rows
+  claim area(0, rows, 0, columns, passes) >= 0
+  claim (area(0, rows, 0, columns, passes) == 0) == every row in 0..rows {
+    every column in 0..columns { not passes(row, column) }
+  }
+
+  if rows > 0 {
+    is_empty(rows - 1, columns, passes)
+    is_empty_row(columns, column => passes(rows - 1, column))
+  }
+}
+
+proof fn is_empty_row(size: Int, passes: fn(Int) -> Bool) {
+  require size >= 0
+  decreases size
+  claim total(0, size, i => Int(passes(i))) >= 0
+  claim (total(0, size, i => Int(passes(i))) == 0) == every i in 0..size { not passes(i) }
+
+  if size > 0 { is_empty_row(size - 1, passes) }
+}
+
+pub proof fn is_even(rows: Int, columns: Int, flag: Bool, passes: fn(Int, Int) -> Bool) {
+  require rows >= 0,
+    columns >= 0,
+    every row in 0..rows {
+      every column in 0..columns { passes(row, column) == flag }
+    }
+
+  decreases rows
+  claim area(0, rows, 0, columns, passes) == if flag { rows * columns } else { 0 }
+
+  if rows > 0 {
+    is_even(rows - 1, columns, flag, passes)
+    sum_bounds(
+      range_list(0, columns),
+      column => Int(passes(rows - 1, column)),
+      Int(flag),
+      Int(flag),
+    )
+  }
+}

@@ -192,3 +192,106 @@ pub proof fn rolls_wrong(
   )
   unfold wrong_points(footprint, rolled, land, top, surface)
 }
+
+proof fn none_at_sea(footprint: Flags, layout: Layout, land: Chart, top: Int) {
+  spec at_sea = area(
+    0,
+    layout.rows,
+    0,
+    layout.columns,
+    (row, column) => has_value(footprint, layout, row, column)
+      and Surface.sea.has(land, top + row, column),
+  )
+  claim (at_sea == 0) == is_all_on_land(footprint, layout, land, top)
+
+  sums.is_empty(
+    layout.rows,
+    layout.columns,
+    (row, column) => has_value(footprint, layout, row, column)
+      and Surface.sea.has(land, top + row, column),
+  )
+  unfold is_all_on_land(footprint, layout, land, top)
+}
+
+// A start has no more mismatches than the land that's left over just when every value is on land.
+pub proof fn counts_cover(
+  footprint: Flags,
+  layout: Layout,
+  rolled: Layout,
+  land: Chart,
+  top: Int,
+  offset: Int,
+) {
+  require is_rolled(rolled, layout), layout.columns == land.columns, offset == rolled.west_column()
+
+  spec left_over = points(land, top, layout.rows, :land) - values(footprint, layout)
+  claim wrong_points(footprint, rolled, land, top, :land) >= max(left_over, -left_over)
+  claim (wrong_points(footprint, rolled, land, top, :land) == left_over)
+    == is_all_on_land(footprint, rolled, land, top)
+
+  rolls_wrong(footprint, layout, rolled, land, top, :land, offset)
+  counts_wrong(footprint, layout, land, top, :land, offset)
+  shares_values(footprint, layout, land, top, offset)
+  prove every row in 0..layout.rows {
+    every column in 0..layout.columns {
+      unrolled_flag(footprint, layout, row, column)
+        == has_value(footprint, rolled, row, (offset + column) % layout.columns)
+    }
+  } by {
+    rolls_flag(footprint, layout, rolled, row, column)
+  }
+
+  sums.rolls_area(
+    layout.rows,
+    layout.columns,
+    offset,
+    (row, column) => unrolled_flag(footprint, layout, row, column)
+      and Surface.sea.has(land, top + row, offset + column),
+    (row, column) => has_value(footprint, rolled, row, column)
+      and Surface.sea.has(land, top + row, column),
+  )
+  unfold placed(footprint, layout, land, top, :sea, offset)
+  spec at_sea = area(
+    0,
+    layout.rows,
+    0,
+    layout.columns,
+    (row, column) => has_value(footprint, rolled, row, column)
+      and Surface.sea.has(land, top + row, column),
+  )
+  prove placed(footprint, layout, land, top, :sea, offset) == at_sea
+  none_at_sea(footprint, rolled, land, top)
+}
+
+// A footprint that's the same everywhere has all the points or none.
+pub proof fn counts_uniform(footprint: Flags, layout: Layout, flag: Bool) {
+  require footprint.size == layout.stored_size(),
+    every at in 0..footprint.size { footprint.is_set(at) == flag }
+  claim values(footprint, layout) == if flag { layout.rows * layout.columns } else { 0 }
+
+  prove every row in 0..layout.rows {
+    every column in 0..layout.columns { unrolled_flag(footprint, layout, row, column) == flag }
+  } by {
+    unfold unrolled_flag(footprint, layout, row, column)
+  }
+
+  sums.is_even(
+    layout.rows,
+    layout.columns,
+    flag,
+    (row, column) => unrolled_flag(footprint, layout, row, column),
+  )
+  unfold values(footprint, layout)
+}
+
+pub proof fn uniform_never_matches(footprint: Flags, layout: Layout, land: Chart, top: Int) {
+  require footprint.size == layout.stored_size(), layout.columns == land.columns
+  require (every at in 0..footprint.size { footprint.is_set(at) })
+    or (every at in 0..footprint.size { not footprint.is_set(at) })
+  claim if has_coast(land, top, layout.rows) {
+    wrong_points(footprint, layout, land, top, :land) > 0
+  }
+
+  counts_uniform(footprint, layout, footprint.is_set(0))
+  counts_cover(footprint, layout, layout, land, top, layout.west_column())
+}

@@ -348,3 +348,52 @@ proof fn beats_layout(
     )
   }
 }
+
+proof fn is_near_one(all: F64, ones: F64) {
+  require 1.0 <= ones <= 5e9, all <= 5e9, 0.99 <= all - ones, 1.0 <= all
+
+  spec spread = ones * (all - ones) * ones * (all - ones)
+  claim spread > 0.0 and (ones * all - ones * ones) / spread.sqrt() >= 0.9
+
+  prove ones * (all - ones) >= 0.9
+  prove ones * all - ones * ones >= 0.99 * (ones * (all - ones))
+  prove 0.5 <= spread <= 1.01 * (ones * (all - ones)) * (ones * (all - ones))
+  prove 0.5 <= spread.sqrt() <= 1.02 * (ones * (all - ones))
+}
+
+proof fn exact_is_near_one(points: Int, land: Int) {
+  require 0 < land < points < 1 << 32
+  claim with_land(points, land, land, land) >= 0.9
+
+  is_near_one(F64(points), F64(land))
+}
+
+// A footprint that matches the land exactly correlates well with it, even with rounding.
+pub proof fn exact_fits_well(search: Search, layout: Layout, least: F64) {
+  require search.may_have(layout), least <= 0.9
+  claim if search.wrong(layout, :land) == 0
+      and fits.has_coast(search.mask.land, search.top, layout.rows) {
+    search.fits_well(layout, :land, least)
+  }
+
+  counts_layout(search, :land, layout)
+  counts_offset(search, :land, layout.scan, layout.west_column())
+  if 0 < search.land_points < search.points() {
+    exact_is_near_one(search.points(), search.land_points)
+    unfold search.correlates(:land, search.land_points, search.land_points, least)
+  }
+}
+
+proof fn is_widened(footprint: Flags, layout: Layout, land: Chart, top: Int, near_land: Chart) {
+  require every row in 0..layout.rows {
+    every column in 0..layout.columns {
+      near_land.is_land(row, column) == land.is_near_land(top + row, column)
+    }
+  }
+
+  claim fits.is_all_on_land(footprint, layout, near_land, 0)
+    == fits.is_inshore(footprint, layout, land, top)
+
+  unfold fits.is_all_on_land(footprint, layout, near_land, 0)
+  unfold fits.is_inshore(footprint, layout, land, top)
+}
