@@ -22,6 +22,8 @@ pub fn eastward(from: Angle, to: Angle) -> Longitude { (to - from).floor_mod(ful
 pub fn is_close(a: Angle, b: Angle) -> Bool { (a - b).abs() <= tolerance }
 
 pub fn is_same_meridian(a: Angle, b: Angle) -> Bool {
+  claim result == ((b - a + 2).floor_mod(360_000_000) <= 4)
+
   min(eastward(a, b), eastward(b, a)) <= tolerance
 }
 

@@ -49,8 +49,61 @@ pub fn read(section: [u8]) -> Grid {
       and angle_in(section, 51).floor_mod(360_000_000) == result.lattice.origin
   }
 
+  // It's never taken for a regular grid that it isn't. Its other corner and its spacings are that
+  // grid's, though an alternating scan may end on the side where it began.
+  claim if succeeds {
+    section.size == 72 and section[10] == 0 and section[12] == 0 and section[13] == 0
+  }
+
+  claim if succeeds and section.size == 72 and octets(section, 39) == 0 {
+    has_columns(
+      section, result.layout.scan, result.layout.rows, result.layout.columns,
+      result.layout.repeats_edge,
+    ) and has_rows(section, result)
+  }
+
   check_kind(section)
   read_with_scan(section, Scan.from_mode(section[scanning_mode_at]))
+}
+
+spec fn has_columns(
+  section: [u8],
+  scan: Scan,
+  rows: Int,
+  columns: Int,
+  repeats_edge: Bool,
+) -> Bool {
+  opaque
+
+  require section.size == 72, columns > 0
+
+  spacing = 360_000_000 / columns
+  step = if scan.westward { -spacing } else { spacing }
+  (first, last) = (angle_in(section, 51), angle_in(section, 60))
+  turns_back = scan.alternating and not scan.by_columns and rows % 2 == 0
+  ends_rightly = ((repeats_edge or turns_back) and (last - first + 2).floor_mod(360_000_000) <= 4)
+    or (not repeats_edge and (last + step - first + 2).floor_mod(360_000_000) <= 4)
+  ends_rightly and allows_spacing(section, 64, 0x20, spacing)
+}
+
+spec fn has_rows(section: [u8], found: Grid) -> Bool {
+  require section.size == 72
+
+  (scan, points) = (found.layout.scan, found.lattice)
+  turns_back = scan.alternating and scan.by_columns and found.layout.stored_columns() % 2 == 0
+  ends_rightly = angle_in(section, 56) == (if scan.northward { points.north } else { points.south })
+    or (turns_back and angle_in(section, 56) == angle_in(section, 47))
+  ends_rightly
+    and allows_spacing(section, 68, 0x10, (points.north - points.south) / (points.rows - 1))
+}
+
+// Whether the spacing at an octet is close to this one, or isn't given.
+spec fn allows_spacing(section: [u8], octet: Int, flag: u8, spacing: Int) -> Bool {
+  require section.size == 72, 1 <= octet <= 69
+
+  section[54] & flag == 0
+    or octets(section, octet) == 0xffff_ffff
+    or -2 <= angle_in(section, octet) - spacing <= 2
 }
 
 // For a description whose corners and scanning mode disagree on which way it runs. Returns the grid
@@ -146,6 +199,10 @@ fn read_latitudes(
 
 // Fails unless the columns go round the world, and end either on the first or a step short of it.
 fn is_edge_repeated(section: [u8], scan: Scan, rows: Side, stored_columns: Side) -> Bool {
+  claim if succeeds and section.size == 72 and octets(section, 39) == 0 {
+    has_columns(section, scan, rows, stored_columns - Int(result), result)
+  }
+
   first = read_angle(section, first_longitude_at)
   last = read_angle(section, last_longitude_at)
   spacing = read_spacing(section, column_spacing_at, has_column_spacing)
@@ -170,6 +227,10 @@ fn read_spacing(section: [u8], at: Int, flag: u8) -> Int? {
 
 // An angle has a sign bit, and counts millionths of a degree unless the section names a unit.
 fn read_angle(section: [u8], at: Int) -> Int {
+  claim if succeeds and section.size == 72 and octets(section, 39) == 0 {
+    0 <= at <= 68 and result == angle_in(section, at + 1)
+  }
+
   stored = section.load_be32(at)
   count = Int(stored & ~sign_bit)
   basic_angle = section.load_be32(basic_angle_at)

@@ -8,9 +8,11 @@ const reference = Lattice {
   origin: 0,
 }
 
+fn placed(section: [u8]) -> Placement { read(section).place_on(reference) }
+
 // The top row, the first column, and whether the edge is repeated.
 fn place(header: Header) -> (Int, Int, Bool) {
-  placement = read(header.section()).place_on(reference)
+  placement = placed(header.section())
   (placement.top, placement.layout.first_column, placement.layout.repeats_edge)
 }
 
@@ -50,6 +52,35 @@ test "a grid whose points aren't the mask's is refused" {
   }
 
   expect place(Header { columns: 11, last: (-90, 300) }) fails :not_global
+}
+
+test "each of a grid's angles may be two millionths of a degree out, but not three" {
+  // The offsets are those of the first and last points, and of the two spacings.
+  (at, error) = (each(46, 50, 55, 59, 63, 67), each(-3, -2, 2, 3))
+  (columns, east) = each((12, 360), (13, 390))
+  var section = Header { columns, rows: 3, first: (60, 30), last: (0, east) }.section()
+  angle = Int(section.load_be32(at)) + error
+  section.store_be32(at, u32(if angle < 0 { (1 << 31) - angle } else { angle }))
+  if error.abs() == 2 {
+    expect placed(section) == Placement {
+      top: 1,
+      layout: Layout { rows: 3, columns: 12, first_column: 1, repeats_edge: columns == 13 },
+    }
+  } else {
+    expect placed(section) fails :needs_interpolation(_) | :not_global | :damaged(_)
+  }
+}
+
+test "a grid whose rows differ in length, or whose points are staggered, is refused" {
+  (at, byte) = each((10, 2), (71, 1), (71, 2), (71, 4), (71, 8))
+  var section = Header {}.section()
+  section[at] = u8(byte)
+  expect read(section) fails :needs_interpolation(_)
+}
+
+test "an angle in another unit is rounded to the nearest millionth" {
+  thirds = Header { first: (270, 2), last: (-270, 992), spacing: 90, scale: 1, unit: (1, 3) }
+  expect read(thirds.section()).lattice.origin == 666_667
 }
 
 test "a description that contradicts itself is refused" {
