@@ -69,6 +69,17 @@ test "two values for one place are refused" {
   expect aligned(input) fails Refusal.edge_conflict(-20_000_000)
 }
 
+test "a report gives the latitudes of a field that stops short of the poles" {
+  (mode, first) = each((0x00, "70N"), (0x40, "50S"))
+  actual = Order { mode: u8(mode), start: 90, north: 70, south: -50, repeats_edge: true }
+  rolled = Sample { ..actual.sample(land_label), header: Order { ..actual, start: 0 }.header() }
+  report = aligned(rolled) catch Refusal(refusal) { "{refusal}".into_bytes() }
+  expect report.contains("starting at {first} 90E")
+  expect aligned(
+    actual.sample((y, x) => u64(Int(y == 30 and x == 450)))
+  ) fails Refusal.edge_conflict(30_000_000)
+}
+
 test "a transposed field is held back, and not refused for its edges" {
   input = Order { mode: 0x20, repeats_edge: true }.sample(land_label)
   header = Order { repeats_edge: true }.header()

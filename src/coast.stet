@@ -278,6 +278,11 @@ pub proof fn relabeled_field_stands(
 }
 
 fn is_one_column_apart(first: Layout, second: Layout) -> Bool {
+  spec east = (second.first_column - first.first_column).floor_mod(first.columns)
+  claim if first.columns == second.columns and first.columns > 1 {
+    result == (first.scan == second.scan and (east == 1 or east == first.columns - 1))
+  }
+
   distance = (first.first_column - second.first_column).abs()
   first.scan == second.scan and (distance == 1 or distance == first.columns - 1)
 }

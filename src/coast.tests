@@ -84,3 +84,24 @@ test "neither Arctic ice nor one island is moved onto a continent" {
 test "a land product that's given only over water isn't moved onto the land" {
   expect judged(Order {}, Order {}, true, (y, x) => not is_land(y, x)) == :agrees
 }
+
+test surface_of {
+  0.6, 0.0, false   => :land
+  0.599, 0.0, false => none
+  0.25, 0.0, true   => :land
+  0.249, 0.0, true  => none
+  0.3, 0.6, true    => :sea
+  0.3, 0.599, true  => none
+  0.7, 0.7, false   => :land
+  0.7, 0.701, true  => :sea
+}
+
+test "a roll of one column is noise if it mends up to a quarter of the crossings" {
+  (from, to, is_next) =
+    each((0, 1, true), (1, 0, true), (0, 35, true), (35, 0, true), (0, 2, false))
+  best = Fit { layout: layout_of(Order { start: 10 * to }), mismatches: 5 }
+  described = layout_of(Order { start: 10 * from })
+  expect (decide(Fit { layout: described, mismatches: 15 }, best, 40, Shore {}) is :agrees)
+    == is_next
+  expect decide(Fit { layout: described, mismatches: 16 }, best, 43, Shore {}) is :contradicts(_)
+}

@@ -33,7 +33,9 @@ pub fn align_file(
   points: Lattice,
   region: Region,
 ) -> Summary {
-  claim before file_changes.PendingFile.commit(_) { align_fields returned _ }
+  claim before file_changes.PendingFile.commit(_) {
+    align_fields returned _ and io.File.fail_if_changed returned _
+  }
 
   file = io.open(path)
   kind = file.stat().kind

@@ -4,7 +4,7 @@ import ./memory
 import ./samples { Sample }
 
 test "the filler is the leader of a plain vote, with or without a majority" (size: u8) {
-  choices: List<u64?> = [none, 0, 5, 5, 5, 511, 511]
+  choices: List<u64?> = [none, none, 0, 1, 5, 5, 5, 511, 511]
   favorite = sim.one_of(choices)
   drawn = List.filled_by(1 + Int(size), _ => if Sim.below(3) == 0 {
     favorite

@@ -42,6 +42,13 @@ pub fn OpenInput.of(file: io.File) -> OpenInput {
 
 pub OpenInput is Input {
   fn read(self, at: Size, edit into: [u8]) {
+    claim if succeeds {
+      last Disk.read_at(_, from, filled) returned :ok(size)
+        and from == at
+        and size >= into.size
+        and filled == into
+    }
+
     match Disk.read_at(@id, at, edit into) {
       :ok(size) => if size < into.size { fail io.Error { path: @name, reason: :changed } }
       :failed(reason) => fail io.Error { path: @name, reason }

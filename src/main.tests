@@ -2,7 +2,7 @@ import server/scenarios {
   CommandResult, check_all_or_nothing, check_concurrent, power_loss, read_file_bytes, run_command,
   write_file,
 }
-import ./samples { Header, Order, Sample, label, land_label }
+import ./samples { Header, Order, Sample, label, land_label, section }
 
 const twisted = Order { mode: 0xd0, start: 40, repeats_edge: true }
 
@@ -115,6 +115,28 @@ test "a file's first problem is the one reported, whichever is found first" with
     expect lines[4] == "in/a: written: 2 fields, 1 confirmed by coastlines"
     for name in ["b", "c", "d", "e"] { expect read_file_bytes("out/{name}") is none }
   })
+}
+
+test "each field of a message gets its own, with the sections that they shared" with scenarios {
+  with_tool(() => {
+    write_file("in/a", with_local_use([twisted.sample(land_label), twisted.sample(label)]))
+    expect run_command("-m mask -o out -r 90,0,-90,360 in/a").exit_code == 0
+    expect read_file_bytes("out/a")
+      == with_local_use([Order {}.sample(land_label)]) + with_local_use([Order {}.sample(label)])
+  })
+}
+
+// One message for fields on one grid, with a section 2.
+fn with_local_use(fields: [Sample]) -> List<u8> {
+  var sections =
+    section(1, "who made it when") + section(2, "for the maker") + fields[0].header.section()
+  for field in fields {
+    message = field.message()
+    product = message.find_bytes(section(4, "what it measures")) else panic("it has one")
+    sections.extend(message[product..message.size - 4])
+  }
+
+  concat(["GRIB", [0, 0, 0, 2], u64(20 + sections.size).be_bytes(), sections, "7777"])
 }
 
 test "a file that's empty or cut short is refused" with scenarios {

@@ -16,6 +16,11 @@ pub data OpenOutput { id: FileId, name: Text }
 
 pub OpenOutput is Output {
   fn write(self, at: Size, bytes: [u8]) fails io.Error {
+    claim before Disk.write_at(_, to, written) { to == at and written == bytes }
+    claim if succeeds {
+      Disk.write_at called and Disk.write_at never returned :failed(_)
+    }
+
     if Disk.write_at(@id, at, bytes) is :failed(reason) { fail io.Error { path: @name, reason } }
   }
 }

@@ -24,3 +24,12 @@ test "the codes of at least a half are a range, whatever the scale" (scale: [u8;
   expect (packing.at_least(0.5) is some(range) and code.is_in(range))
     == (packing.number(code) >= 0.5)
 }
+
+test "infinity is a number, and the code after it is a gap" {
+  (precision, infinity, sign) =
+    each((1, u64(0x7f80_0000), u64(1) << 31), (2, u64(0x7ff) << 52, u64(1) << 63))
+  numbers = packing([0, 4, u8(precision)]).numbers() else panic("they're floats")
+  for code in [infinity, infinity | sign] {
+    expect code.is_in(numbers) and not (code + 1).is_in(numbers)
+  }
+}

@@ -35,3 +35,12 @@ test "sizes that don't agree are refused" {
     )
   }
 }
+
+test "a section may be padded to a whole word, but no further" {
+  message = Sample { codes: [1, 2, 3], width: 8 }.message()
+  field = memory.fields(message)[0]
+  with Input = InMemory { bytes: message } {
+    expect Stored.read(Field { ..field, packed: Extent { size: 10 } }, 3) succeeds
+    expect Stored.read(Field { ..field, packed: Extent { size: 11 } }, 3) fails Refusal.damaged(_)
+  }
+}
