@@ -39,7 +39,25 @@ pub fn align(field: Field, mask: Mask, region: Region, edit out: Writer) -> Alig
       and count == values_in(values, stored_as, taken)
   }
 
-  // They're only added once the copies of a repeated edge have been found to match.
+  claim before arrange.add_bitmap(present, _, _, _) {
+    last read_checked returned checked
+      and checked.stored.present is some(own)
+      and identical(own, present)
+  }
+
+  // The cutout is that of the region, on the grid that the field describes.
+  claim before plan_cutout(_, _, _, _, wanted) {
+    wanted == region
+      and last grid.read returned found
+      and last read_checked(_, given, _, _) returned _
+      and given == found
+  }
+
+  claim before grid.describe(_, _, window) {
+    last plan_cutout returned cutout and window == cutout.on_mask
+  }
+
+  // Values are only added once the copies of a repeated edge have been found to match.
   claim before arrange.add_values(values, stored_as, _, _) {
     last Stored.edge_conflict(compared, compared_as) returned none
       and identical(compared, values)
@@ -176,7 +194,8 @@ data Checked { stored: Stored, placement: Placement, is_confirmed: Bool }
 fn read_checked(field: Field, described: Grid, mask: Mask, block_size: BlockSize) -> Checked {
   claim if succeeds { coast.judge never returned :contradicts(_) }
   claim if succeeds {
-    last Grid.place_on(_, reference) returned placed
+    last Grid.place_on(given, reference) returned placed
+      and given == described
       and placed == result.placement
       and reference == mask.lattice
   }

@@ -300,20 +300,25 @@ pub u64 is Code {
   }
 
   fn pack(codes: [u64], packer: Packer, edit packed: [u8]) {
-    width = packer.width
-    var recent = u64(0)
-    for i, code in codes {
-      invariant every j in 0..i { is_code(packed, j * width, width, codes[j]) }
-      invariant is_code(packed, i * width - i * width % 8, i * width % 8, recent)
+    pack_wide(codes, packer.width, edit packed)
+  }
+}
 
-      spec earlier = packed
-      spec before = recent
-      recent = (recent <<% 1 <<% (width - 1)) | (code & (~u64(0) >> (64 - width)))
-      packed.store_be64(i * width / 8, recent <<% (64 - width - i * width % 8))
-      proof stored_code(earlier, packed, i * width, width, before, code)
-      prove every j in 0..i { is_code(packed, j * width, width, codes[j]) } by {
-        prove j * width + width <= i * width
-      }
+fn pack_wide(codes: [u64], width: Width, edit packed: [u8]) {
+  claim every i in 0..codes.size { is_code(packed, i * width, width, codes[i]) }
+
+  var recent = u64(0)
+  for i, code in codes {
+    invariant every j in 0..i { is_code(packed, j * width, width, codes[j]) }
+    invariant is_code(packed, i * width - i * width % 8, i * width % 8, recent)
+
+    spec earlier = packed
+    spec before = recent
+    recent = (recent <<% 1 <<% (width - 1)) | (code & (~u64(0) >> (64 - width)))
+    packed.store_be64(i * width / 8, recent <<% (64 - width - i * width % 8))
+    proof stored_code(earlier, packed, i * width, width, before, code)
+    prove every j in 0..i { is_code(packed, j * width, width, codes[j]) } by {
+      prove j * width + width <= i * width
     }
   }
 }

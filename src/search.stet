@@ -110,6 +110,24 @@ fn with_land(points: Int, values: Int, land: Int, on_land: Int) -> F64 {
   (F64(on_land) * all - ones * land_ones) / spread.sqrt()
 }
 
+spec fn Search.turned(self, scan: Scan) -> Layout { Layout { ..@described.layout, scan } }
+
+spec fn Search.placed(self, surface: Surface, scan: Scan, offset: Int) -> Int {
+  fits.placed(@footprint, @turned(scan), @mask.land, @top, surface, offset)
+}
+
+spec fn Search.correlates(
+  self,
+  surface: Surface,
+  values: Int,
+  on_surface: Int,
+  least: F64,
+) -> Bool {
+  opaque
+
+  0 <= on_surface <= values <= @points() and @correlation(surface, values, on_surface) >= least
+}
+
 // Whether the footprint correlates at least so well with the surface, if it has this layout.
 pub spec fn Search.fits_well(self, layout: Layout, surface: Surface, least: F64) -> Bool {
   values = fits.values(@footprint, @turned(layout.scan))

@@ -1,17 +1,11 @@
 // Why no orientation that the search skips could have won.
 part of search
 
-spec fn Search.turned(self, scan: Scan) -> Layout { Layout { ..@described.layout, scan } }
-
 // A scan's mismatches if its west end is at this offset.
 spec fn Search.wrong_at(self, surface: Surface, scan: Scan, offset: Int) -> Int {
   opaque
 
   fits.wrong_at(@footprint, @turned(scan), @mask.land, @top, surface, offset)
-}
-
-spec fn Search.placed(self, surface: Surface, scan: Scan, offset: Int) -> Int {
-  fits.placed(@footprint, @turned(scan), @mask.land, @top, surface, offset)
 }
 
 spec fn Search.room(self, surface: Surface) -> Int {
@@ -154,18 +148,6 @@ proof fn correlation_rises(search: Search, surface: Surface, values: Int, fewer:
   } else {
     with_land_rises(search.points(), values, search.land_points, values - more, values - fewer)
   }
-}
-
-spec fn Search.correlates(
-  self,
-  surface: Surface,
-  values: Int,
-  on_surface: Int,
-  least: F64,
-) -> Bool {
-  opaque
-
-  0 <= on_surface <= values <= @points() and @correlation(surface, values, on_surface) >= least
 }
 
 // Scores.
