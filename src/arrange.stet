@@ -86,11 +86,8 @@ pub simd fn add_bitmap(present: Flags, stored_as: Layout, window: Window, edit o
     for i, word in words {
       invariant every at in 0..64 * i { bit(bytes, at) == word_bit(words, at) }
 
-      spec earlier = bytes
       bytes.store_be64(8 * i, word)
       proof bits.loaded_bits(bytes, 8 * i)
-      prove every at in 0..64 * i { bit(bytes, at) == bit(earlier, at) }
-      prove every at in 64 * i..64 * i + 64 { bit(bytes, at) == bits.top_bit(word, at - 64 * i) }
     }
 
     out.add_bits(bytes, 0, window.columns)
@@ -137,7 +134,6 @@ fn add_rows<T: Code>(values: Stored, stored_as: Layout, window: Window, edit out
   var reader = values.reader(if skips { 0 } else { out.block_size })
   var reverser: Reverser<T>? = none
   for row in 0..window.rows {
-    invariant reverser is none or reverser?.packer.width == values.packing.width
     invariant every file: List<u8> {
       if input.holds(file) {
         values.is_read_by(reader, file)
@@ -154,12 +150,6 @@ fn add_rows<T: Code>(values: Stored, stored_as: Layout, window: Window, edit out
     [west, east] = stored_as.row_stretches(window.top + row, window)
     add_stretch(values, west, window.columns, edit reader, edit reverser, edit out)
     add_stretch(values, east, window.columns, edit reader, edit reverser, edit out)
-    prove every file: List<u8> {
-      values.bits_at(file, stored_as.positions(window, row + 1))
-        == values.bits_at(file, stored_as.positions(window, row))
-          + values.bits_at(file, west.positions())
-          + values.bits_at(file, east.positions())
-    }
   }
 }
 
@@ -183,7 +173,6 @@ inline fn add_stretch<T: Code>(
   }
 
   (first, end, width) = (values.rank(part.start), values.rank(part.end), values.packing.width)
-  proof stored.ranks_rise(values, part.start, part.end)
   prove every file: List<u8> {
     values.bits_at(file, part.positions())
       == if part.is_reversed {
@@ -218,12 +207,6 @@ inline fn add_stretch<T: Code>(
     }
   } else {
     out.add_bits(bytes, start, (end - first) * width)
-    prove every file: List<u8> {
-      if bits.agree(bytes, start, file, values.first_bit(part.start), (end - first) * width) {
-        bits_of(bytes, start, (end - first) * width)
-          == bits_of(file, values.first_bit(part.start), (end - first) * width)
-      }
-    }
   }
 }
 
@@ -245,19 +228,6 @@ fn Reverser.add<T: Code>(edit self, bytes: [u8], start: Size, count: Size, edit 
   T.unpack(bytes, start, count, width, edit @forward)
   codes.copy_reversed(@forward[..count], edit @backward[..count])
   T.pack(@backward[..count.round_up(lanes)], @packer, edit @packed)
-  prove every i in 0..count {
-    bits_of(@packed, i * width, width)
-      == bits_of(bytes, start + count * width - (i + 1) * width, width)
-  } by {
-    codes.same_code(
-      @packed,
-      i * width,
-      bytes,
-      start + (count - 1 - i) * width,
-      width,
-      @backward[i].word(),
-    )
-  }
 
   proof packed_backward(@packed, bytes, start + count * width, width, count)
   out.add_bits(@packed, 0, count * width)
@@ -309,10 +279,6 @@ fn add_columns<T: Code>(values: Stored, stored_as: Layout, window: Window, edit 
         positions[column] == stored_as.position_in(part, row, column)
       }
 
-      prove every file: List<u8> {
-        if input.holds(file) { has_slots(values, file, positions, bytes, 0) }
-      }
-
       spec earlier = out.stream
       if present is some(map) {
         add_present(bytes, map.row(top + row), window.columns, width, edit out)
@@ -333,12 +299,6 @@ fn add_columns<T: Code>(values: Stored, stored_as: Layout, window: Window, edit 
           keeps_all(values, file, positions, bytes, window.columns)
         }
       }
-
-      prove every file: List<u8> {
-        values.bits_at(file, stored_as.positions(window, top + row + 1))
-          == values.bits_at(file, stored_as.positions(window, top + row))
-            + values.bits_at(file, positions)
-      }
     }
   }
 }
@@ -357,9 +317,6 @@ inline fn add_present(
 
   var done = 0
   while done < count {
-    invariant 0 <= done <= count
-      and out.stream == old out.stream + kept_bits(slots, present, width, done)
-
     start = plane.find(present, true, done, count)
     end = plane.find(present, false, start, count)
     if start < end { out.add_bits(slots, start * width, (end - start) * width) }
@@ -423,20 +380,6 @@ fn fill_band<T: Code>(
       prove every done in 0..i {
         every row in 0..band.rows {
           code_in(strip, height, done, row) == code_in(earlier, height, done, row)
-        }
-      } by {
-        prove 0 <= done * height and done * height + height <= i * height
-      }
-
-      prove every row in 0..band.rows {
-        part.position(row) == stored_as.position_in(band, row, left + i)
-      }
-
-      prove every file: List<u8> {
-        if input.holds(file) and values.is_read_by(old reader, file) {
-          every row in 0..band.rows {
-            values.has_code(file, part.position(row), code_in(strip, height, i, row))
-          }
         }
       }
     }
@@ -530,23 +473,6 @@ inline fn pack_strip<T: Code>(
 
   (tiled, at) = (columns.round_up(tile_side), left / 8 * packer.width)
   for top in 0..rows by tile_side {
-    invariant every done in 0..rows {
-      if done < top {
-        has_strip(
-          row_of(packed, row_size, done),
-          row_of(old packed, row_size, done),
-          width,
-          left,
-          strip,
-          height,
-          done,
-          columns,
-        )
-      } else {
-        row_of(packed, row_size, done) == row_of(old packed, row_size, done)
-      }
-    }
-
     transpose(strip[top..], height, edit turned, tiled)
     for row in top..min(top + tile_side, rows) {
       invariant every done in 0..rows {
@@ -593,12 +519,6 @@ simd fn transpose<T: Code>(lines: [T], line_size: Count, edit out: [T], line_cou
   }
 
   for first in 0..line_count by tile_side {
-    invariant every row in 0..tile_side {
-      every line in 0..first {
-        code_in(out, line_count, row, line) == code_in(lines, line_size, line, row)
-      }
-    }
-
     spec earlier = out
     transpose_tile(lines[first * line_size..], line_size, edit out[first..], line_count)
     prove every row in 0..tile_side {
@@ -606,10 +526,7 @@ simd fn transpose<T: Code>(lines: [T], line_size: Count, edit out: [T], line_cou
         code_in(out, line_count, row, line) == code_in(lines, line_size, line, row)
       }
     } by {
-      if line >= first {
-        prove code_in(out[first..], line_count, row, line - first)
-          == code_in(lines[first * line_size..], line_size, line - first, row)
-      } else {
+      if line >= first {} else {
         if row > 0 {
           prove code_in(out[first..], line_count, row - 1, line + line_count - first)
             == code_in(earlier[first..], line_count, row - 1, line + line_count - first)
@@ -665,20 +582,6 @@ inline fn transpose_tile<T: Code>(from: [T], from_stride: Count, edit to: [T], t
       }
     }
 
-    spec earlier = to
-    for lane in 0..tile_side {
-      invariant every at in 0..to.size {
-        to[at].word()
-          == if 0 <= at - row * to_stride < lane {
-            turned[row][at - row * to_stride].word()
-          } else {
-            earlier[at].word()
-          }
-      }
-
-      to[row * to_stride + lane] = turned[row][lane]
-    }
-
-    prove every done in 0..row { done * to_stride + to_stride <= row * to_stride }
+    for lane in 0..tile_side { to[row * to_stride + lane] = turned[row][lane] }
   }
 }

@@ -39,7 +39,6 @@ pub simd fn LandBlocks.of(land: Chart) -> LandBlocks {
     invariant has_land(counts, land, side, 2 * across, row)
 
     for block in 0..2 * across {
-      invariant has_land(counts, land, side, 2 * across, row)
       invariant every done in 0..block {
         counts.get(row * (2 * across) + done) is some(count)
           and count == surface_in(land, :land, row, done * side, (done + 1) * side)
@@ -54,7 +53,6 @@ pub simd fn LandBlocks.of(land: Chart) -> LandBlocks {
         proof counts_land(land, row, block * side, 32 * half, word)
       }
 
-      prove every done in 0..row { done * (2 * across) + 2 * across <= row * (2 * across) }
       counts[row * (2 * across) + block] = u16(count)
     }
   }
@@ -128,12 +126,6 @@ simd fn LandBlocks.reach_of_rows(
 
     for i, within_reach in totals {
       invariant has_reach(reach, ground, is_northward, @side, down, blocks, band)
-      invariant has_reach(reach, ground, is_northward, @side, down, i, band + 1)
-
-      prove within_reach == block_reach(ground, is_northward, @side, i, band)
-      prove every x in 0..blocks {
-        x == i or x * down + down <= i * down or x * down >= i * down + down
-      }
 
       reach[i * down + band] = within_reach
     }
@@ -198,7 +190,6 @@ fn add_odd_lines(even: [u32], footprint: Flags, order: Layout) -> List<u32> {
     invariant has_blocks(counts, footprint, order, side, down, x)
 
     for y in 0..down {
-      invariant has_blocks(counts, footprint, order, side, down, x)
       invariant every done in 0..y {
         counts.get(x * down + done) is some(count)
           and count == block_values(footprint, order, side, x, done)
@@ -206,11 +197,8 @@ fn add_odd_lines(even: [u32], footprint: Flags, order: Layout) -> List<u32> {
 
       at = if order.scan.by_columns { x * down + y } else { y * across + x }
       proof adds_lines(even, odd, footprint, order, x, y)
-      prove every done in 0..x { done * down + down <= x * down }
       counts[x * down + y] = even[at] + odd[at]
     }
-
-    prove has_blocks(counts, footprint, order, side, down, x + 1)
   }
 
   counts
@@ -267,7 +255,6 @@ simd fn count_lines(footprint: Flags, order: Layout, parity: Int) -> List<u32> {
     }
 
     for block in 0..blocks {
-      invariant has_bands(counts, footprint, order, parity, side, blocks, band)
       invariant every done in 0..block {
         counts.get(band * blocks + done) is some(count)
           and count == band_values(footprint, order, parity, side, band, done)
@@ -285,7 +272,6 @@ simd fn count_lines(footprint: Flags, order: Layout, parity: Int) -> List<u32> {
       }
 
       proof joins_halves(footprint, order, parity, side, band, block)
-      prove every done in 0..band { done * blocks + blocks <= band * blocks }
       counts[band * blocks + block] = count
     }
   }
@@ -407,7 +393,6 @@ inline fn sum_of_least(counts: [u32], limits: [u32]) -> u32 {
   var sum = u32(0)
   for i in 0..counts.size {
     invariant total(0, i, done => least(counts, limits, done)) >= 0
-    invariant sum == total(0, i, done => least(counts, limits, done)) % (1 << 32)
 
     sum = sum +% min(counts[i], limits[i])
   }

@@ -49,14 +49,7 @@ pub simd fn Chart.of(map: Plane) -> Chart {
   }
 
   var chart = Chart.new(map.rows, map.columns)
-  for row in 0..map.rows {
-    invariant chart.rows == map.rows and chart.columns == map.columns
-    invariant every done in 0..row {
-      every column in 0..map.columns { chart.is_land(done, column) == map.is_set(done, column) }
-    }
-
-    chart.set_row(row, map.row(row))
-  }
+  for row in 0..map.rows { chart.set_row(row, map.row(row)) }
 
   chart
 }
@@ -108,7 +101,6 @@ inline fn fill_ring(row: [u64], columns: Count, edit ring: [u64]) {
     invariant every at in 0..64 * i { word_bit(ring, at) == word_bit(row, at % columns) }
 
     ring[i] = plane.ring_word(row, columns, column, 64)
-    prove every k in 0..64 { (column + k) % columns == (64 * i + k) % columns }
     column = if column + 64 < columns { column + 64 } else { (column + 64) % columns }
   }
 }
@@ -116,13 +108,6 @@ inline fn fill_ring(row: [u64], columns: Count, edit ring: [u64]) {
 pub fn Chart.ring(self, row: Int) -> [u64] {
   claim 0 <= row < @rows and result.size == @ring_size
   claim every at in 0..64 * @ring_size { word_bit(result, at) == @is_land(row, at) }
-
-  prove every at in 0..64 * @ring_size {
-    if 0 <= row < @rows {
-      word_bit(@rings[row * @ring_size..row * @ring_size + @ring_size], at)
-        == cell(@rings, @ring_size, row, at)
-    }
-  }
 
   @rings.chunk(row, @ring_size)
 }
@@ -133,7 +118,6 @@ pub inline fn Chart.word(self, row: Int, column: Index) -> u64 {
   claim every k in 0..64 { top_bit(result, k) == @is_land(row, column + k) }
 
   ring = @ring(row)
-  prove every k in 0..64 { word_bit(ring, column + k) == @is_land(row, column + k) }
   shifted(ring[column / 64], ring[column / 64 + 1], column % 64)
 }
 
@@ -145,8 +129,6 @@ pub inline fn Chart.overlap(self, row: Int, words: [u64], offset: Index) -> Int 
   ring = @ring(row)[offset / 64..offset / 64 + words.size + 1]
   prove every at in 0..64 * words.size {
     word_bit(ring, offset % 64 + at) == @is_land(row, offset + at)
-  } by {
-    prove word_bit(ring, offset % 64 + at) == word_bit(@ring(row), offset + at)
   }
 
   shared_ones(words, ring, offset % 64)
@@ -159,9 +141,6 @@ inline fn shared_ones(words: [u64], ring: [u64], shift: Int) -> Int {
 
   var ones = 0
   for i in 0..words.size {
-    invariant ones
-      == range_list(0, 64 * i).count(at => word_bit(words, at) and word_bit(ring, shift + at))
-
     under = shifted(ring[i], ring[i + 1], shift)
     ones += (words[i] & under).count_ones()
     prove every k in 0..64 {
@@ -203,13 +182,6 @@ pub simd fn Chart.widened(self, top: Int, rows: Count) -> Chart {
   var near = Chart.new(rows, @columns), words = List.filled(@ring_size / 2, u64(0))
   var band = List.filled(@ring_size, u64(0))
   for row in top..top + rows {
-    invariant near.rows == rows and near.columns == @columns
-    invariant every done in 0..row - top {
-      every column in 0..@columns {
-        near.is_land(done, column) == @is_near_land(top + done, column)
-      }
-    }
-
     join_rows(@ring(max(row - 1, 0)), @ring(row), @ring(min(row + 1, @rows - 1)), edit band)
     prove every at in 0..64 * @ring_size { word_bit(band, at) == @is_land_beside(row, at) }
     widen_row(band, @columns, edit words)
@@ -228,13 +200,7 @@ inline fn join_rows(above: [u64], level: [u64], below: [u64], edit band: [u64]) 
     word_bit(band, at) == (word_bit(above, at) or word_bit(level, at) or word_bit(below, at))
   }
 
-  for i in 0..band.size {
-    invariant every at in 0..64 * i {
-      word_bit(band, at) == (word_bit(above, at) or word_bit(level, at) or word_bit(below, at))
-    }
-
-    band[i] = either(above[i], level[i], below[i])
-  }
+  for i in 0..band.size { band[i] = either(above[i], level[i], below[i]) }
 }
 
 // Makes a row with land wherever a ring has some in that column or in one next to it.
@@ -257,8 +223,6 @@ inline fn widen_row(ring: [u64], columns: Count, edit words: [u64]) {
 
     to_west = shifted(westward[i], westward[i + 1], shift)
     to_east = shifted(ring[i], ring[i + 1], 1)
-    prove every k in 0..64 { top_bit(to_west, k) == word_bit(ring, west + 64 * i + k) }
-    prove every k in 0..64 { top_bit(to_east, k) == word_bit(ring, 64 * i + k + 1) }
     words[i] = either(to_west, ring[i], to_east)
   }
 

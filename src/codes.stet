@@ -37,17 +37,7 @@ pub proof fn equal_codes(packed: [u8], a_start: Int, a: u64, b_start: Int, b: u6
   claim (a == b) == (bits_of(packed, a_start, width) == bits_of(packed, b_start, width))
 
   if bits_of(packed, a_start, width) == bits_of(packed, b_start, width) {
-    prove every k in 0..width { code_bit(a, width, k) == code_bit(b, width, k) } by {
-      prove bits_of(packed, a_start, width)[k] == bits_of(packed, b_start, width)[k]
-    }
-
-    prove every k in 0..64 { has_bit(a, k) == has_bit(b, k) } by {
-      if k < width {
-        prove code_bit(a, width, width - 1 - k) == code_bit(b, width, width - 1 - k)
-      }
-    }
-
-    same_word(a, b)
+    prove every k in 0..64 { has_bit(a, k) == has_bit(b, k) }
   }
 }
 
@@ -162,19 +152,12 @@ simd fn unpack_vectors(packed: [u8], start: Size, count: Size, width: Int, edit 
   // Each code lies across two words, which are the same in every vector.
   var word = [u32(0); lanes], shift = [u32(0); lanes]
   for k in 0..lanes {
-    invariant every j in 0..k {
-      word[j] == (start % 8 + j * width) / 32 and shift[j] == (start % 8 + j * width) % 32
-    }
-
     offset = u32(start % 8) + u32(k) * u32(width)
     (word[k], shift[k]) = (offset >> 5, offset & 31)
   }
 
   for vector in 0..count.ceil_div(lanes) {
     invariant vector * lanes <= codes.size
-    invariant every i in 0..vector * lanes {
-      is_code(packed, start + i * width, width, codes[i]) and fits(codes[i], width)
-    }
 
     at = start / 8 + vector * width
     bytes = packed[at..at + 4 * lanes + 4]
@@ -182,8 +165,6 @@ simd fn unpack_vectors(packed: [u8], start: Size, count: Size, width: Int, edit 
     for k in 0..lanes { high[k] = bytes.load_be32(4 * k) }
     for k in 0..lanes { low[k] = bytes.load_be32(4 * k + 4) }
     for k in 0..lanes {
-      invariant every j in 0..k { found[j] == lane_code(bytes, start % 8 + j * width, width) }
-
       found[k] = ((high[Int(word[k] & 7)] <<% Int(shift[k] & 31))
           | (low[Int(word[k] & 7)] >> 1 >> Int(~shift[k] & 31)))
         >> (32 - width)
@@ -210,17 +191,11 @@ simd fn pack_vectors(codes: [u32], packer: Packer, edit packed: [u8]) {
   Packer { width, first, others, .. } = packer
   var next = copy packer.next
   for vector in 0..codes.size / lanes {
-    invariant every i in 0..vector * lanes { is_code(packed, i * width, width, codes[i]) }
-
     slots = codes[vector * lanes..vector * lanes + lanes]
     words = pack_words(slots, width, first, next, others)
     spec earlier = packed
     edit bytes = packed[vector * width..vector * width + 4 * lanes]
-    for k in 0..lanes {
-      invariant every j in 0..k { bytes.load_be32(4 * j) == words[j] }
-
-      bytes.store_be32(4 * k, words[k])
-    }
+    for k in 0..lanes { bytes.store_be32(4 * k, words[k]) }
 
     proof adds_vector(codes, width, 4 + others.size, vector, earlier, packed)
   }
@@ -241,7 +216,6 @@ inline fn pack_words(
   var raised = [u32(0); lanes], halved = [u32(0); lanes], words = [u32(0); lanes]
   for k in 0..lanes { raised[k] = slots[k] <<% (32 - width) }
   for k in 0..lanes { halved[k] = raised[k] >> 1 }
-  prove every k in 0..lanes { halved[k] == (slots[k] <<% (32 - width)) >> 1 }
   for k in 0..lanes {
     invariant every j in 0..k { words[j] == joined_terms(slots, width, 1, j) }
 
@@ -250,8 +224,6 @@ inline fn pack_words(
   }
 
   for i in 0..3 {
-    invariant every k in 0..lanes { words[k] == joined_terms(slots, width, 1 + i, k) }
-
     for k in 0..lanes {
       invariant every j in 0..lanes {
         words[j] == joined_terms(slots, width, 1 + i + Int(j < k), j)
@@ -264,8 +236,6 @@ inline fn pack_words(
   }
 
   for i, term in others {
-    invariant every k in 0..lanes { words[k] == joined_terms(slots, width, 4 + i, k) }
-
     for k in 0..lanes {
       invariant every j in 0..lanes {
         words[j] == joined_terms(slots, width, 4 + i + Int(j < k), j)
@@ -288,11 +258,6 @@ pub u64 is Code {
 
   fn unpack(packed: [u8], start: Size, count: Size, width: Width, edit codes: [u64]) {
     for i in 0..count {
-      invariant i <= codes.size
-      invariant every j in 0..i {
-        is_code(packed, start + j * width, width, codes[j]) and fits(codes[j], width)
-      }
-
       at = start + i * width
       codes[i] = (packed.load_be64(at / 8) <<% (at % 8)) >> (64 - width)
       proof loaded_code(packed, at, width)
@@ -309,17 +274,11 @@ fn pack_wide(codes: [u64], width: Width, edit packed: [u8]) {
 
   var recent = u64(0)
   for i, code in codes {
-    invariant every j in 0..i { is_code(packed, j * width, width, codes[j]) }
-    invariant is_code(packed, i * width - i * width % 8, i * width % 8, recent)
-
     spec earlier = packed
     spec before = recent
     recent = (recent <<% 1 <<% (width - 1)) | (code & (~u64(0) >> (64 - width)))
     packed.store_be64(i * width / 8, recent <<% (64 - width - i * width % 8))
     proof stored_code(earlier, packed, i * width, width, before, code)
-    prove every j in 0..i { is_code(packed, j * width, width, codes[j]) } by {
-      prove j * width + width <= i * width
-    }
   }
 }
 

@@ -87,8 +87,6 @@ pub proof fn unrolls(footprint: Flags, layout: Layout, row: Int, column: Int) {
   claim unrolled_flag(footprint, layout, row, column) == filed_flag(footprint, layout, down, across)
 
   plane.unrolled(layout, row, column)
-  unfold unrolled_flag(footprint, layout, row, column)
-  unfold filed_flag(footprint, layout, down, across)
 }
 
 // The rest take the map's column at the west end of the file's rows, in place of the first column.

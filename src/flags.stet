@@ -94,10 +94,7 @@ pub inline fn Flags.find(self, wanted: Bool, start: Index, end: Index) -> Int {
 
   var at = start
   while at < end {
-    invariant every done in start..at { @is_set(done) != wanted }
-
     found = bits.first_one(bits.matching(@word(at), wanted))
-    prove every done in at..at + found { @is_set(done) != wanted }
     if found < 64 or at + 64 >= end { return min(at + found, end) }
     at += 64
   }
@@ -174,8 +171,6 @@ pub inline fn Flags.add_counts(self, start: Int, masks: [u32], edit totals: [u32
     (bytes, kept) = (@bytes[first + 4 * at..][..4 * lanes + 1], masks[at..at + lanes])
     var halves = [u32(0); lanes]
     for k in 0..lanes {
-      invariant every j in 0..k { halves[j] == half_word(bytes, 4 * j, shift) }
-
       halves[k] = (bytes.load_be32(4 * k) <<% shift) | (bytes.load_be32(4 * k + 1) >> (8 - shift))
     }
 
@@ -202,7 +197,6 @@ pub inline fn Flags.copy_to(self, start: Index, size: Index, is_reversed: Bool, 
   first = if is_reversed { start + rest } else { start }
   shift = first % 8
   bytes = @bytes[lead + first / 8..][..8 * whole + 8]
-  prove every at in 0..64 * whole { bit(bytes, shift + at) == @is_set(first + at) }
   if is_reversed {
     for i in 0..whole {
       invariant every at in 64 * (whole - i)..64 * whole {
@@ -219,18 +213,12 @@ pub inline fn Flags.copy_to(self, start: Index, size: Index, is_reversed: Bool, 
       word = @word(start)
       words[whole] = (word >> (64 - rest)).reverse_bits()
       proof reversed_start(word, rest)
-      prove every at in 0..64 * whole { word_bit(words, at) == @is_set(start + size - 1 - at) }
       prove every at in 64 * whole..64 * whole + 64 {
         word_bit(words, at) == top_bit(word, size - 1 - at)
       }
     }
   } else {
-    for i in 0..whole {
-      invariant every at in 0..64 * i { word_bit(words, at) == @is_set(start + at) }
-
-      words[i] = shifted_word(bytes, i, shift)
-      prove every k in 0..64 { top_bit(words[i], k) == @is_set(first + 64 * i + k) }
-    }
+    for i in 0..whole { words[i] = shifted_word(bytes, i, shift) }
 
     if rest > 0 { words[whole] = first_of(@word(start + 64 * whole), rest) }
   }

@@ -83,13 +83,10 @@ pub fn Lattice.column_at(self, longitude: Longitude) -> Int? {
   first = @eastward().marks_below(angles.eastward(@origin, longitude - tolerance))
   column = first % @columns
   spec border = angles.eastward(0, longitude - tolerance)
-  prove 0 <= first <= @columns
   proof unrolled(self, border, first, column)
   prove every near in 0..@columns {
     (@longitude(column) - border).floor_mod(full_turn)
       <= (@longitude(near) - border).floor_mod(full_turn)
-  } by {
-    unrolled(self, border, first, near)
   }
 
   if angles.is_same_meridian(@longitude(column), longitude) { column } else { none }

@@ -278,8 +278,6 @@ proof fn once_in_row(layout: Layout, window: Window, row: Int, columns: Int, pos
   if columns > 0 {
     once_in_row(layout, window, row, columns - 1, position)
     prove positions[..columns] == positions[..columns - 1] + [positions[columns - 1]]
-    prove ((window.left + columns - 1) % layout.columns - window.left).floor_mod(layout.columns)
-      == columns - 1
   }
 }
 

@@ -76,7 +76,6 @@ pub fn Writer.add(edit self, bytes: [u8]) {
   @buffer.grow_to(size + bytes.size + 1, 0)
   @buffer[size..size + bytes.size].copy_from(bytes)
   prove every i in 0..8 * size { bit(@buffer, i) == (i < @filled and bit(old @buffer, i)) }
-  prove every i in 8 * size..8 * (size + bytes.size) { bit(@buffer, i) == bit(bytes, i - 8 * size) }
   @filled = 8 * (size + bytes.size)
   @stream = proof_only(padded(@stream) + bits_of(bytes, 0, 8 * bytes.size))
   @write_blocks()
@@ -87,7 +86,6 @@ pub fn Writer.add_bits(edit self, bytes: [u8], start: Size, count: Size) {
   claim @stream == old @stream + bits_of(bytes, start, count)
 
   @buffer.grow_to((@filled + count) / 8 + 1 + slack, 0)
-  prove every i in 0..@filled { bit(@buffer, i) == bit(old @buffer, i) }
   copy_bits(bytes, start, count, edit @buffer, @filled)
   @filled += count
   @stream = proof_only(@stream + bits_of(bytes, start, count))
@@ -105,13 +103,9 @@ inline fn copy_bits(source: [u8], start: Size, count: Size, edit target: [u8], a
   }
 
   head = (8 - used) % 8
-  prove every i in 0..at { bit(target, i) == bit(old target, i) }
-  prove every i in at..at + head { bit(target, i) == bit(source, start + i - at) }
   if count > head {
     (from, size) = (start + head, (count - head).ceil_div(8))
-    spec earlier = target
     copy_shifted(source[from / 8..], from % 8, size, edit target[at.ceil_div(8)..])
-    prove every i in 0..at + head { bit(target, i) == bit(earlier, i) }
     prove every i in at + head..at + count { bit(target, i) == bit(source, start + i - at) } by {
       prove bit(target[at.ceil_div(8)..], i - at - head)
         == bit(source[from / 8..], from % 8 + i - at - head)
@@ -140,7 +134,6 @@ simd fn copy_shifted(source: [u8], shift: Int, size: Size, edit target: [u8]) {
   // Each byte takes its high bits from one byte and the rest from the next, eight bytes to a lane.
   high = u64(u8(0xff) <<% shift) * 0x0101_0101_0101_0101
   for at in 0..size by 64 {
-    invariant at <= target.size and (at == 0 or at < source.size)
     invariant every i in 0..at { target[i] == shifted_byte(source, i, shift) }
 
     bytes = source[at..at + 65]

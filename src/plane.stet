@@ -76,20 +76,16 @@ pub simd fn Plane.of(stored: Flags, layout: Layout) -> Plane {
 
       line = layout.stored_row(row)
       is_reversed = layout.is_backward(line) != layout.scan.westward
-      spec earlier = words
       stored.copy_to(
         layout.ring_start(line),
         layout.columns,
         is_reversed,
         edit words.chunk(row, across),
       )
-      proof keeps_rows(earlier, words, across, row)
       prove every column in 0..64 * across {
         cell(words, across, row, column) == unrolled_flag(stored, layout, row, column)
       } by {
         if column < layout.columns { unrolled(layout, row, column) }
-        prove cell(words, across, row, column)
-          == word_bit(words[row * across..row * across + across], column)
       }
     }
   }
@@ -133,7 +129,6 @@ fn Plane.cut(take self, window: Window) -> Plane {
 
   // This works in place, since each row moves toward the start.
   for index in 0..window.rows {
-    invariant words.size == whole.words.size
     invariant every at in index * size..words.size { words[at] == whole.words[at] }
     invariant every done in 0..index {
       every column in 0..64 * size {
@@ -143,21 +138,12 @@ fn Plane.cut(take self, window: Window) -> Plane {
       }
     }
 
-    prove index * size <= (window.top + index) * across
     row.copy_from(words.chunk(window.top + index, across))
     prove row == whole.row(window.top + index)
-    spec earlier = words
     roll_row(row, columns, window, edit words.chunk(index, size))
-    proof keeps_rows(earlier, words, size, index)
-    prove every column in 0..64 * size {
-      cell(words, size, index, column) == word_bit(words[index * size..index * size + size], column)
-    }
   }
 
-  spec earlier = words
-  prove window.rows * size <= words.size
   words.truncate(window.rows * size)
-  proof keeps_rows(earlier, words, size, window.rows)
   Plane { rows: window.rows, columns: window.columns, words }
 }
 
@@ -172,15 +158,9 @@ inline fn roll_row(row: [u64], columns: Count, window: Window, edit words: [u64]
   var column = Int(window.left)
   for i in 0..words.size {
     invariant column == window.left + 64 * i or column == window.left + 64 * i - columns
-    invariant every at in 0..64 * i {
-      word_bit(words, at) == (at < window.columns and word_bit(row, (window.left + at) % columns))
-    }
 
     if column >= columns { column -= columns }
     words[i] = ring_word(row, columns, column, min(window.columns - 64 * i, 64))
-    prove every k in 0..64 {
-      (column + k) % columns == (window.left + 64 * i + k) % columns
-    }
 
     column += 64
   }
@@ -194,18 +174,11 @@ simd fn fill_from_columns(edit words: [u64], stored: Flags, layout: Layout) {
   (rows, across, down) = (layout.rows, layout.columns.ceil_div(64), layout.rows.ceil_div(64))
   var strip = List.filled(64 * down, u64(0)), square = [u64(0); 64]
   for word in 0..across {
-    invariant has_flags(words, stored, layout, rows, word)
-
     gather_columns(stored, layout, 64 * word, edit strip)
     for band in 0..down {
-      invariant has_flags(words, stored, layout, rows, word)
       invariant has_flags(words, stored, layout, min(64 * band, rows), word + 1)
 
-      for k in 0..64 {
-        invariant every j in 0..k { square[j] == strip[j * down + band] }
-
-        square[k] = strip[k * down + band]
-      }
+      for k in 0..64 { square[k] = strip[k * down + band] }
 
       prove every j in 0..64 {
         every k in 0..64 { top_bit(square[j], k) == cell(strip, down, j, 64 * band + k) }
@@ -235,14 +208,7 @@ inline fn gather_columns(stored: Flags, layout: Layout, first: Size, edit strip:
 
   (rows, down) = (layout.rows, layout.rows.ceil_div(64))
   for k in 0..64 {
-    invariant every done in 0..k {
-      every row in 0..rows {
-        cell(strip, down, done, row) == unrolled_flag(stored, layout, row, first + done)
-      }
-    }
-
     column = first + k
-    spec earlier = strip
     if column < layout.columns {
       line = if layout.scan.westward { layout.columns - 1 - column } else { column }
       is_reversed = layout.is_backward(line) != layout.scan.northward
@@ -251,12 +217,10 @@ inline fn gather_columns(stored: Flags, layout: Layout, first: Size, edit strip:
       strip.chunk(k, down).fill(0)
     }
 
-    proof keeps_rows(earlier, strip, down, k)
     prove every row in 0..rows {
       cell(strip, down, k, row) == unrolled_flag(stored, layout, row, column)
     } by {
       if column < layout.columns { unrolled(layout, row, column) }
-      prove cell(strip, down, k, row) == word_bit(strip[k * down..k * down + down], row)
     }
   }
 }
@@ -269,16 +233,12 @@ inline fn transpose(edit square: [u64; 64]) {
   }
 
   spec was = square
-  prove is_turned(square, was, 0)
   swap_corners(edit square, 32, 0x0000_0000_ffff_ffff, proof_only(was))
   swap_corners(edit square, 16, 0x0000_ffff_0000_ffff, proof_only(was))
   swap_corners(edit square, 8, 0x00ff_00ff_00ff_00ff, proof_only(was))
   swap_corners(edit square, 4, 0x0f0f_0f0f_0f0f_0f0f, proof_only(was))
   swap_corners(edit square, 2, 0x3333_3333_3333_3333, proof_only(was))
   swap_corners(edit square, 1, 0x5555_5555_5555_5555, proof_only(was))
-  prove every row in 0..64 {
-    every column in 0..64 { with_bit_of(row, column, 63) == column }
-  }
 }
 
 // In each block of twice this side, swaps the top right quarter with the bottom left. The larger
@@ -314,15 +274,11 @@ inline fn swap_corners(
 
       proof pairs_rows(side, right_halves, block, k)
       upper = 2 * block * side + k
-      prove square[upper] == (old square)[upper]
-        and square[upper + side] == (old square)[upper + side]
       difference = (square[upper] ^ (square[upper + side] >> side)) & right_halves
       square[upper] ^= difference
       square[upper + side] ^= difference <<% side
       prove square[upper] == swapped_row(old square, side, right_halves, upper)
-      prove square[upper + side] == swapped_row(old square, side, right_halves, upper + side) by {
-        unfold swapped_row(old square, side, right_halves, upper + side)
-      }
+      prove square[upper + side] == swapped_row(old square, side, right_halves, upper + side)
     }
 
     proof ends_block(side, right_halves, block)
@@ -360,9 +316,7 @@ pub inline fn ring_word(row: [u64], columns: Count, column: Size, count: Int) ->
       top_bit(word, k) == (top_bit(earlier, k) or top_bit(row[0], k - filled))
     }
 
-    prove every k in filled..min(filled + columns, 64) { (column + k) % columns == k - filled } by {
-      wraps(column + filled, k - filled, columns)
-    }
+    prove every k in filled..min(filled + columns, 64) { (column + k) % columns == k - filled }
 
     filled += columns
   }
@@ -375,8 +329,6 @@ pub inline fn count_ones(words: [u64]) -> Int {
 
   var ones = 0
   for i, word in words {
-    invariant ones == range_list(0, 64 * i).count(at => word_bit(words, at))
-
     ones += word.count_ones()
     proof bits.counts_word(word, i, at => word_bit(words, at))
   }
@@ -393,10 +345,7 @@ pub inline fn find(row: [u64], wanted: Bool, start: Size, end: Size) -> Int {
 
   var at = start
   while at < end {
-    invariant every done in start..at { word_bit(row, done) != wanted }
-
     found = bits.first_one(bits.matching(word_at(row, at), wanted))
-    prove every done in at..at + found { word_bit(row, done) != wanted }
     if found < 64 or at + 64 >= end { return min(at + found, end) }
     at += 64
   }

@@ -150,6 +150,8 @@ fn Search.most_mismatches(self, surface: Surface, values: Index, min_correlation
   var low = 0, high = room + 1
   while low < high {
     invariant 0 <= low <= high <= room + 1
+
+    // Correlations rise with the values on the surface, so all that's below `low` is ruled out.
     invariant every fewer in 0..low { not @correlates(surface, values, fewer, min_correlation) }
 
     middle = (low + high) / 2
@@ -205,7 +207,6 @@ spec fn are_nearest_first(scans: [Scan], described: Scan) -> Bool {
 fn scans_near(described: Scan) -> List<Scan> {
   claim are_nearest_first(result, described)
 
-  prove every scan: Scan { all_scans.has(scan) }
   prove all_scans.all_distinct(scan => scan)
   scans = all_scans.sorted_by(scan => changes(scan, described))
   prove scans.has(described)
@@ -287,7 +288,6 @@ pub fn Search.best(self, surface: Surface, min_correlation: F64) -> Match? {
   prove found.west_column() == @offset_of(scan, roll) and @roll_of(found) == roll
   proof counts_layout(self, surface, found)
   proof counts_offset(self, surface, scan, found.west_column())
-  prove on_surface == @placed(surface, scan, found.west_column())
   Match {
     fit: Fit { layout: found, mismatches },
     correlation: @correlation(surface, values, on_surface),
@@ -313,15 +313,7 @@ fn Search.limit(self, scans: [Scan], surface: Surface, min_correlation: F64) -> 
   }
 
   var limit: Int? = none
-  for done, scan in scans {
-    invariant every layout: Layout {
-      if @may_have(layout)
-          and scans[..done].has(layout.scan)
-          and @fits_well(layout, surface, min_correlation) {
-        limit is some(most) and @wrong(layout, surface) <= most
-      }
-    }
-
+  for scan in scans {
     found = @most_mismatches(surface, @blocks.values(scan), min_correlation)
     prove every layout: Layout {
       if @may_have(layout)
@@ -351,15 +343,13 @@ fn Search.candidates(self, scans: [Scan], surface: Surface) -> List<Candidate> {
   var candidates = List<Candidate>()
   for rank, scan in scans {
     invariant candidates.size == rank and every i in 0..rank { candidates[i].rank == i }
-    invariant @are_candidates(candidates, scans, surface)
 
     groups = @blocks.groups(scan, reach).sorted_by(group => -group.most)
     candidate = Candidate { scan, rank, values: @blocks.values(scan), groups }
-    prove @is_candidate(candidate, surface) by { unfold @is_candidate(candidate, surface) }
+    prove @is_candidate(candidate, surface)
     candidates.push(candidate)
   }
 
-  prove every rank in 0..scans.size { candidates[rank].rank == rank }
   candidates.sorted_by(candidate => -candidate.groups[0].most)
 }
 
@@ -389,11 +379,8 @@ fn Search.improve_all(self, scans: [Scan], surface: Surface, start: Score) -> Sc
     if not is_settled { to_sweep.push(candidate) }
   }
 
-  spec was = best
   best = @sweep_all(to_sweep, surface, best)
-  prove every candidate in candidates { @loses(candidate, surface, best) } by {
-    still_loses(self, candidate, surface, was, best)
-  }
+  prove every candidate in candidates { @loses(candidate, surface, best) }
 
   prove every candidate in candidates {
     every offset in 0..@described.layout.columns { @loses_at(candidate, surface, best, offset) }
@@ -416,7 +403,6 @@ fn Search.sweep_all(self, candidates: [Candidate], surface: Surface, start: Scor
   var best = min(start, first), rest = List<Candidate>()
   proof still_loses(self, likeliest, surface, first, best)
   for i in 1..candidates.size {
-    invariant every candidate in rest { candidates.has(candidate) }
     invariant every j in 0..i {
       @loses(candidates[j], surface, best) or rest.has(candidates[j])
     }
@@ -431,21 +417,13 @@ fn Search.sweep_all(self, candidates: [Candidate], surface: Surface, start: Scor
   }
 
   for done, score in scores {
-    invariant best == start
-      or any candidate in candidates { @is_score_of(candidate, surface, best) }
     invariant best.is_no_worse(was) and every i in 0..done { best.is_no_worse(scores[i]) }
 
     prove candidates.has(rest[done]) and @is_score_of(rest[done], surface, score)
     best = min(best, score)
   }
 
-  prove every i in 0..rest.size { @loses(rest[i], surface, best) } by {
-    still_loses(self, rest[i], surface, scores[i], best)
-  }
-
-  prove every candidate in candidates { @loses(candidate, surface, best) } by {
-    still_loses(self, candidate, surface, was, best)
-  }
+  prove every i in 0..rest.size { @loses(rest[i], surface, best) }
 
   best
 }
@@ -469,9 +447,6 @@ fn Search.hopeful_groups(self, candidate: Candidate, surface: Surface, best: Sco
   room = surface.share(@land_points, @points())
   count =
     candidate.groups.partition_point(group => candidate.values + room - 2 * group.most <= limit)
-  proof unfold @is_candidate(candidate, surface)
-  prove count == candidate.groups.size
-    or @is_hopeless(candidate, surface, best, candidate.groups[count])
   count
 }
 
@@ -598,7 +573,6 @@ fn Search.sweep(self, candidate: Candidate, surface: Surface) -> Score {
     })
   }
 
-  proof unfold @loses(candidate, surface, best)
   best
 }
 

@@ -47,8 +47,6 @@ pub proof fn ranks_rise(values: Stored, start: Int, end: Int) {
   claim if end == start + 1 {
     values.values_before(end) == values.values_before(start) + Int(values.is_present(start))
   }
-
-  if values.present is some(present) { flags.ones_add_up(present, 0, start, end) }
 }
 
 // Where in the file the value at a position begins, or the next one if that's a gap.
@@ -116,10 +114,7 @@ simd fn ranks_of(present: Flags) -> List<Index> {
   simd512.enable()
   var ranks = List.filled(present.size / rank_step + 1, Index(0))
   for step in 1..ranks.size {
-    invariant every done in 0..step { ranks[done] == present.ones(0, done * rank_step) }
-
     ranks[step] = ranks[step - 1] + present.count((step - 1) * rank_step, step * rank_step)
-    proof flags.ones_add_up(present, 0, (step - 1) * rank_step, step * rank_step)
   }
 
   ranks
@@ -348,7 +343,6 @@ pub fn Stored.edge_conflict(self, stored_as: Layout) -> Int? {
 
   spec by_line = copies
   if stored_as.scan.northward { copies.reverse() }
-  prove every line in 0..stored_as.rows { by_line[line] == copies[stored_as.stored_row(line)] }
   prove every row in 0..stored_as.rows { copies[row] == by_line[stored_as.stored_row(row)] }
   copies.find_where(((a, b)) => (a else 0) != (b else 0)) else copies.find_where(((a, b)) => a != b)
 }

@@ -66,10 +66,7 @@ pub proof fn flips(
   decreases end - start
   claim total(start, end, term) == total(pivot - end, pivot - start, flipped)
 
-  if start < end {
-    flips(start, end - 1, pivot, term, flipped)
-    splits(pivot - end, pivot - end + 1, pivot - start, flipped)
-  }
+  if start < end { flips(start, end - 1, pivot, term, flipped) }
 }
 
 pub proof fn rolls(size: Int, offset: Int, term: fn(Int) -> Int, rolled: fn(Int) -> Int) {
@@ -79,7 +76,6 @@ pub proof fn rolls(size: Int, offset: Int, term: fn(Int) -> Int, rolled: fn(Int)
   shifts(0, size - offset, offset, term, rolled)
   shifts(size - offset, size, offset - size, term, rolled)
   splits(0, size - offset, size, term)
-  splits(0, offset, size, rolled)
 }
 
 // Each of some numbers, which are all different, is a term of the range's sum.
@@ -90,12 +86,7 @@ pub proof fn reorders(order: [Int], size: Int, term: fn(Int) -> Int) {
 
   if size > 0 {
     pigeonhole_in_range(order, i => i, 0, size)
-    prove any i in order { i == size - 1 }
-    if order.find(size - 1) is some(at) {
-      distinct_without(order, at, i => i)
-      sum_without(order, at, term)
-      reorders(order.without(at), size - 1, term)
-    }
+    if order.find(size - 1) is some(at) { reorders(order.without(at), size - 1, term) }
   }
 }
 
@@ -104,7 +95,6 @@ pub proof fn grows(start: Int, from: Int, to: Int, end: Int, term: fn(Int) -> In
   require start <= from <= to <= end, every i in start..end { term(i) >= 0 }
   claim 0 <= total(from, to, term) <= total(start, end, term)
 
-  splits(start, from, end, term)
   splits(from, to, end, term)
 }
 
@@ -180,15 +170,6 @@ pub proof fn tiles(
   prove every row in 0..down * side {
     total(0, across * side, column => Int(passes(row, column)))
       == if row < rows { total(0, columns, column => Int(passes(row, column))) } else { 0 }
-  } by {
-    restricts(
-      0,
-      0,
-      if row < rows { columns } else { 0 },
-      across * side,
-      column => Int(passes(row, column)),
-      column => Int(passes(row, column)),
-    )
   }
 
   restricts(
@@ -199,7 +180,6 @@ pub proof fn tiles(
     row => total(0, columns, column => Int(passes(row, column))),
     row => total(0, across * side, column => Int(passes(row, column))),
   )
-  prove area(0, rows, 0, columns, passes) == area(0, down * side, 0, across * side, passes)
   prove every y in 0..down {
     area(y * side, (y + 1) * side, 0, across * side, passes)
       == total(0, across, x => block_area(side, x, y, passes))
@@ -214,8 +194,6 @@ pub proof fn tiles(
     row => total(0, across * side, column => Int(passes(row, column))),
     y => total(0, across, x => block_area(side, x, y, passes)),
   )
-  prove area(0, down * side, 0, across * side, passes)
-    == total(0, down, y => total(0, across, x => block_area(side, x, y, passes)))
   sum_by_rows_or_columns(
     range_list(0, down),
     range_list(0, across),

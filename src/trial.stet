@@ -138,7 +138,6 @@ pub fn scattered(count: Index) -> List<Int> {
   while step.gcd(count) != 1 {
     invariant 0 <= step and (count == 0 or step < count)
 
-    prove count == 0 or (count - 1).gcd(count) == 1
     step += 1
   }
 
@@ -181,6 +180,7 @@ pub simd fn Trial.mismatches(self, offset: Index, limit: Int, edit work: Int) ->
       == @fewest + excess(@rows[..done], @footprint, @land, @top, @surface, offset)
 
     if mismatches > limit {
+      // The rows that are left can only add to it.
       prove excess(@rows[done..], @footprint, @land, @top, @surface, offset) >= 0
       break
     }
@@ -220,9 +220,7 @@ pub fn Trial.sweep(self) -> List<Int> {
 
   // The change of slope at each slide from -columns to columns, were the rows not joined in a ring.
   var bends = List.filled(2 * columns + 1, 0), runs = List<Run>(), land_runs = List<Run>()
-  prove every slide in 0..bends.size { height(bends, slide) == 0 } by { starts_level(bends, slide) }
   for done, row in @rows {
-    invariant bends.size == 2 * columns + 1
     invariant every slide in 0..bends.size {
       height(bends, slide) == all_slid(@rows[..done], @footprint, @land, @top, slide)
     }
@@ -256,13 +254,7 @@ inline fn add_bends(runs: [Run], land_runs: [Run], columns: Count, edit bends: [
       == height(old bends, slide) + runs.sum(run => shared_with(run, land_runs, slide - columns))
   }
 
-  for done, run in runs {
-    invariant every slide in 0..bends.size {
-      height(bends, slide)
-        == height(old bends, slide)
-          + runs[..done].sum(each => shared_with(each, land_runs, slide - columns))
-    }
-
+  for run in runs {
     spec earlier = bends
     (by_end, by_start) = (columns - run.end, columns - run.start)
     for passed, land in land_runs {

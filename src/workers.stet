@@ -166,8 +166,6 @@ fn write_fields(job: Job, mask: Mask, region: Region, edit summary: Summary) {
     spec size_done = job.fields[..done].sum(each => each.size else 0)
 
     invariant out.end() == job.at + size_done
-    invariant summary.fields == (old summary).fields + done
-    invariant summary.bytes == (old summary).bytes + size_done
 
     Aligned { size, is_confirmed } = align(planned.field, mask, region, edit out)
     if size != planned.size { fail io.Error { path: job.from.name, reason: :changed } }

@@ -13,10 +13,7 @@ proof fn same_backward_bits(a: [u8], a_end: Int, b: [u8], b_end: Int, width: Int
   decreases count
   claim backward_bits(a, a_end, width, count) == backward_bits(b, b_end, width, count)
 
-  if count > 0 {
-    same_backward_bits(a, a_end, b, b_end, width, count - 1)
-    prove bits_of(a, a_end - count * width, width) == bits_of(b, b_end - count * width, width)
-  }
+  if count > 0 { same_backward_bits(a, a_end, b, b_end, width, count - 1) }
 }
 
 proof fn packed_backward(packed: [u8], bytes: [u8], end: Int, width: Int, count: Int) {
@@ -28,10 +25,7 @@ proof fn packed_backward(packed: [u8], bytes: [u8], end: Int, width: Int, count:
   decreases count
   claim bits_of(packed, 0, count * width) == backward_bits(bytes, end, width, count)
 
-  if count > 0 {
-    packed_backward(packed, bytes, end, width, count - 1)
-    bits.joins(packed, 0, (count - 1) * width, width)
-  }
+  if count > 0 { packed_backward(packed, bytes, end, width, count - 1) }
 }
 
 // A stretch's values are next to each other in the file, whatever gaps it has.
@@ -59,13 +53,10 @@ proof fn stretch_bits(values: Stored, file: [u8], part: Stretch, steps: Int) {
   if steps > 0 {
     stretch_bits(values, file, part, steps - 1)
     spec position = part.position(steps - 1)
-    prove part.positions()[..steps] == part.positions()[..steps - 1] + [position]
     prove values.bits_at(file, part.positions()[..steps])
       == values.bits_at(file, part.positions()[..steps - 1]) + values.value_bits(file, position)
     stored.ranks_rise(values, position, position + 1)
-    if part.is_reversed {
-      stored.ranks_rise(values, position + 1, part.end)
-    } else {
+    if part.is_reversed {} else {
       stored.ranks_rise(values, part.start, position)
       bits.joins(
         file,
@@ -93,7 +84,6 @@ proof fn keeps_run(bytes: [u8], present: [u64], width: Int, from: Int, start: In
 
   if end > start {
     keeps_run(bytes, present, width, from, start, end - 1)
-    bits.joins(bytes, start * width, (end - 1 - start) * width, width)
   } else {
     if end > from { keeps_run(bytes, present, width, from, start - 1, end - 1) }
   }
@@ -128,7 +118,6 @@ proof fn keeps_values(
 
   if count > 0 {
     keeps_values(values, file, positions, bytes, present, count - 1)
-    prove positions[..count] == positions[..count - 1] + [positions[count - 1]]
   }
 }
 
@@ -138,11 +127,7 @@ proof fn keeps_all(values: Stored, file: [u8], positions: [Int], bytes: [u8], co
   decreases count
   claim bits_of(bytes, 0, count * values.packing.width) == values.bits_at(file, positions[..count])
 
-  if count > 0 {
-    keeps_all(values, file, positions, bytes, count - 1)
-    bits.joins(bytes, 0, (count - 1) * values.packing.width, values.packing.width)
-    prove positions[..count] == positions[..count - 1] + [positions[count - 1]]
-  }
+  if count > 0 { keeps_all(values, file, positions, bytes, count - 1) }
 }
 
 // One row of a band.
@@ -228,24 +213,6 @@ proof fn adds_strip<T: Code>(
   }
 
   claim has_slot(values, file, position, bytes, column)
-
-  spec width = values.packing.width
-  unfold has_strip(bytes, earlier, width, left, strip, height, row, columns)
-  if column < left {
-    prove 0 <= column * width and column * width + width <= left * width
-    prove bits_of(bytes, column * width, width) == bits_of(earlier, column * width, width)
-  } else {
-    if values.is_present(position) {
-      codes.same_code(
-        bytes,
-        column * width,
-        file,
-        values.first_bit(position),
-        width,
-        code_in(strip, height, column - left, row),
-      )
-    }
-  }
 }
 
 proof fn packs_row<T: Code>(
@@ -287,22 +254,6 @@ proof fn packs_row<T: Code>(
   claim every other in 0..1 << 32 {
     other == row or row_of(packed, row_size, other) == row_of(earlier, row_size, other)
   }
-
-  spec bytes = row_of(packed, row_size, row)
-  prove left * width == 8 * (left / 8 * width)
-  prove every i in 0..left * width { bit(bytes, i) == bit(row_of(earlier, row_size, row), i) }
-  prove every i in 0..columns {
-    is_code(bytes, (left + i) * width, width, code_in(strip, height, i, row))
-  } by {
-    prove every k in 0..width {
-      bit(bytes, (left + i) * width + k) == bit(packed[at..end], i * width + k)
-    }
-  }
-
-  unfold has_strip(bytes, row_of(earlier, row_size, row), width, left, strip, height, row, columns)
-  prove every other in 0..1 << 32 {
-    other == row or other * row_size + row_size <= row * row_size or other * row_size >= end
-  }
 }
 
 spec fn count_at(present: Flags, positions: [Int]) -> Int {
@@ -323,7 +274,6 @@ proof fn stretch_count(present: Flags, part: Stretch, steps: Int) {
     stretch_count(present, part, steps - 1)
     prove part.positions()[..steps] == part.positions()[..steps - 1] + [part.position(steps - 1)]
     flags.ones_add_up(present, part.end - steps, part.end - steps + 1, part.end)
-    flags.ones_add_up(present, part.start, part.start + steps - 1, part.start + steps)
   }
 }
 
@@ -366,9 +316,6 @@ proof fn corner_widens(
 
   if rows > 0 {
     corner_widens(present, stored_as, window, rows - 1, column, positions)
-    spec last_row = stored_as.row_positions(window, rows - 1)
-    prove last_row[..column + 1] == last_row[..column] + [positions[rows - 1]]
-    prove positions[..rows] == positions[..rows - 1] + [positions[rows - 1]]
   }
 }
 
@@ -406,8 +353,6 @@ proof fn whole_count(present: Flags, stored_as: Layout, window: Window) {
 
   count_below(present, positions, true, size)
   count_below(present, positions, false, size)
-  prove positions.count(at => at < size and present.is_set(at) == true)
-    == count_at(present, positions)
   prove positions.count(at => at < size and present.is_set(at) == false)
     == size - count_at(present, positions)
 }

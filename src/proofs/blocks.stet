@@ -43,7 +43,6 @@ proof fn joins_blocks(land: Chart, row: Int, side: Int, block: Int) {
   claim surface_in(land, :land, row, start, end) == on_land
   claim surface_in(land, :sea, row, start, end) == 2 * side - on_land
 
-  sums.splits(start, middle, end, column => Int(Surface.land.has(land, row, column)))
   sums.adds(
     start,
     end,
@@ -226,13 +225,6 @@ proof fn counts_half(footprint: Flags, order: Layout, line: Int, half: Int, star
   claim footprint.ones_under(start, mask)
     == half_values(footprint, order, line, mirrored(half, halves, is_backward))
 
-  unfold footprint.ones_under(start, mask)
-  unfold half_values(footprint, order, line, mirrored(half, halves, is_backward))
-  prove every k in 0..32 {
-    (has_bit32(mask, 31 - k) and footprint.is_set(start + k))
-      == line_flag(footprint, order, line, mirrored(32 * half + k, 32 * halves, is_backward))
-  }
-
   if is_backward {
     sums.flips(
       0,
@@ -256,12 +248,6 @@ proof fn counts_half(footprint: Flags, order: Layout, line: Int, half: Int, star
 proof fn has_none(footprint: Flags, order: Layout, line: Int, start: Int, end: Int) {
   claim if line >= line_count(order) or start >= line_size(order) {
     line_values(footprint, order, line, start, end) == 0
-  }
-
-  prove every step in start..end {
-    if line >= line_count(order) or step >= line_size(order) {
-      not line_flag(footprint, order, line, step)
-    }
   }
 }
 
@@ -347,10 +333,7 @@ proof fn joins_pairs(first: Int, end: Int, term: fn(Int) -> Int) {
   claim total(2 * first, 2 * end, term)
     == total(first, end, pair => term(2 * pair + 0)) + total(first, end, pair => term(2 * pair + 1))
 
-  if first < end {
-    joins_pairs(first, end - 1, term)
-    sums.splits(2 * first, 2 * end - 2, 2 * end - 1, term)
-  }
+  if first < end { joins_pairs(first, end - 1, term) }
 }
 
 proof fn by_its_rows(footprint: Flags, order: Layout, side: Int, x: Int, y: Int) {
@@ -430,34 +413,6 @@ proof fn adds_lines(even: [u32], odd: [u32], footprint: Flags, order: Layout, x:
     == block_values(footprint, order, side, x, y)
 
   joins_lines(footprint, order, side, x, y)
-  if order.scan.by_columns {
-    has_band(even, footprint, order, 0, x, y)
-    has_band(odd, footprint, order, 1, x, y)
-  } else {
-    has_band(even, footprint, order, 0, y, x)
-    has_band(odd, footprint, order, 1, y, x)
-  }
-}
-
-proof fn has_band(
-  counts: [u32],
-  footprint: Flags,
-  order: Layout,
-  parity: Int,
-  band: Int,
-  block: Int,
-) {
-  spec side = block_side(order.columns)
-  spec blocks = line_size(order).ceil_div(side)
-
-  require has_lines(counts, footprint, order, parity),
-    0 <= band < line_count(order).ceil_div(side),
-    0 <= block < blocks
-
-  claim Int(counts.get(band * blocks + block) else 0)
-    == band_values(footprint, order, parity, side, band, block)
-
-  unfold has_lines(counts, footprint, order, parity)
 }
 
 // Whether two layouts can differ only in their first column, or in which way they run.
@@ -497,15 +452,6 @@ proof fn same_values(counts: [u32], footprint: Flags, a: Layout, b: Layout) {
     every y in 0..a.rows.ceil_div(side) {
       block_values(footprint, a, side, x, y) == block_values(footprint, b, side, x, y)
     }
-  } by {
-    prove every row in y * side..(y + 1) * side {
-      every column in x * side..(x + 1) * side {
-        filed_flag(footprint, a, row, column) == filed_flag(footprint, b, row, column)
-      }
-    }
-
-    unfold block_values(footprint, a, side, x, y)
-    unfold block_values(footprint, b, side, x, y)
   }
 }
 
@@ -521,8 +467,6 @@ proof fn by_lines(across: Int, down: Int, item: fn(Int) -> Int, term: fn(Int, In
 
   prove every x in 0..across {
     total(0, down, y => term(x, y)) == total(x * down, (x + 1) * down, item)
-  } by {
-    sums.shifts(0, down, x * down, y => term(x, y), item)
   }
 
   sums.by_blocks(0, across, down, item, x => total(0, down, y => term(x, y)))
@@ -697,16 +641,6 @@ proof fn extends_from_west(
   spec from = mirrored(end, across, turned.scan.westward) * down
   claim 0 <= from and from + down <= stored.size
   claim has_from_west(counts + stored[from..from + down], footprint, turned, end + 1)
-
-  prove 0 <= from and from + down <= stored.size
-  prove every x in 0..end { x * down + down <= end * down }
-  prove every y in 0..down {
-    stored[from + y]
-      == block_values(footprint, turned, side, mirrored(end, across, turned.scan.westward), y)
-  }
-
-  unfold has_from_west(counts, footprint, turned, end)
-  unfold has_from_west(counts + stored[from..from + down], footprint, turned, end + 1)
 }
 
 proof fn bounds_group(
@@ -904,7 +838,6 @@ proof fn is_in_reach(
     (block + 2) * side,
     column => Int(ground.surface.has(ground.land, on_chart, column)),
   )
-  unfold line_reach(ground, turned.scan.northward, side, block, row)
   prove every column in x * side..(x + 1) * side {
     row < turned.rows or not filed_flag(footprint, turned, row, column)
   }
@@ -1061,18 +994,6 @@ proof fn bounds_offset(
     bounds_block(footprint, turned, ground, group, step, x, y)
   }
 
-  sums.is_below(
-    across,
-    down,
-    (x, y) => block_area(
-      side,
-      x,
-      y,
-      (row, column) => is_placed(footprint, turned, ground, offset, row, column),
-    ),
-    (x, y) => block_bound(footprint, turned, ground, group, x, y),
-  )
-  unfold fits.placed(footprint, turned, ground.land, ground.top, ground.surface, on_map)
   unfold group_bound(footprint, turned, ground, group)
 }
 
@@ -1091,8 +1012,6 @@ proof fn has_group(groups: [Group], footprint: Flags, turned: Layout, ground: Gr
     and fits.placed(footprint, turned, ground.land, ground.top, ground.surface, offset)
       <= group.most
 
-  prove 0 <= east / side < groups.size
-  prove (east + margin_of(turned)).floor_mod(turned.columns) == offset
   bounds_offset(footprint, turned, ground, east / side, east % side, offset)
   prove (offset - (east / side * side + margin_of(turned)) % turned.columns).floor_mod(
     turned.columns

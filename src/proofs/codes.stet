@@ -25,7 +25,6 @@ proof fn lane_has_code(packed: [u8], first: Int, at: Int, width: Int) {
   claim is_code(packed, 8 * first + at, width, lane_code(bytes, at, width))
   claim fits(lane_code(bytes, at, width), width)
 
-  unfold lane_code(bytes, at, width)
   bits.loaded_half(bytes, at / 32 * 4)
   bits.loaded_half(bytes, at / 32 * 4 + 4)
   prove every k in 0..width {
@@ -33,8 +32,6 @@ proof fn lane_has_code(packed: [u8], first: Int, at: Int, width: Int) {
   } by {
     joined_bit(bytes.load_be32(at / 32 * 4), bytes.load_be32(at / 32 * 4 + 4), at % 32, width, k)
   }
-
-  prove every k in 0..width { bit(bytes, at + k) == bit(packed, 8 * first + at + k) }
 }
 
 proof fn loaded_code(packed: [u8], at: Int, width: Width) {
@@ -117,9 +114,6 @@ proof fn term_has_bit(codes: [u32], width: Int, place: Int, code: Int, k: Int, w
   claim top_bit32(term_bits(codes, width, place, word), at)
     == (taken == code and code_bit(codes[code], width, k))
 
-  unfold term_bits(codes, width, place, word)
-  prove if taken < code { taken * width + width <= code * width }
-  prove if taken > code { taken * width >= code * width + width }
   if place == 0 {
     raised_bit(codes[taken % lanes], width, term_shift(width, place, word), at)
   } else {
@@ -142,8 +136,6 @@ proof fn terms_have_bit(
   claim top_bit32(joined_terms(codes, width, count, word), at)
     == (code < term_code(width, count, word) and code_bit(codes[code], width, k))
 
-  prove term_code(width, 0, word) <= code
-
   if count > 0 {
     terms_have_bit(codes, width, count - 1, code, k, word, at)
     term_has_bit(codes, width, count - 1, code, k, word, at)
@@ -162,8 +154,6 @@ proof fn vector_has_code(codes: [u32], width: Int, count: Int, bytes: [u8], code
   claim code_bit(codes[code], width, k) == bit(bytes, code * width + k)
 
   spec word = (code * width + k) / 32
-  prove 0 <= word < lanes
-  prove code < term_code(width, count, word)
   terms_have_bit(codes, width, count, code, k, word, (code * width + k) % 32)
   bits.loaded_half(bytes, 4 * word)
 }
@@ -194,17 +184,11 @@ proof fn adds_vector(
 
   claim every i in 0..(vector + 1) * lanes { is_code(packed, i * width, width, codes[i]) }
 
-  prove every at in 0..8 * vector * width { bit(packed, at) == bit(earlier, at) }
-  prove every i in 0..vector * lanes { is_code(packed, i * width, width, codes[i]) } by {
-    prove i * width + width <= 8 * vector * width
-  }
-
   prove every i in vector * lanes..(vector + 1) * lanes {
     is_code(packed, i * width, width, codes[i])
   } by {
     prove every k in 0..width { code_bit(codes[i], width, k) == bit(packed, i * width + k) } by {
       vector_has_code(slots, width, count, bytes, i - vector * lanes, k)
-      prove 0 <= (i - vector * lanes) * width + k < 256
     }
   }
 }
@@ -226,29 +210,5 @@ proof fn stored_code(earlier: [u8], packed: [u8], at: Int, width: Int, before: u
   bits.loaded_bits(packed, at / 8)
   prove every k in 0..64 {
     has_bit(recent, k) == if k < width { has_bit(code, k) } else { has_bit(before, k - width) }
-  } by {
-    appended_bit(before, code, width, k)
   }
-
-  prove every k in at - at % 8..at + width {
-    bit(packed, k) == has_bit(recent, at + width - 1 - k)
-  } by {
-    shifted_up_bit(recent, 64 - width - at % 8, k - at + at % 8)
-  }
-}
-
-proof fn appended_bit(before: u64, code: u64, width: Int, k: Int) {
-  require 0 < width <= 64, 0 <= k < 64
-  claim has_bit((before <<% 1 <<% (width - 1)) | (code & (~u64(0) >> (64 - width))), k)
-    == if k < width { has_bit(code, k) } else { has_bit(before, k - width) }
-}
-
-proof fn shifted_up_bit(word: u64, shift: Int, at: Int) {
-  require 0 <= shift < 64, 0 <= at < 64
-  claim top_bit(word <<% shift, at) == has_bit(word, 63 - at - shift)
-}
-
-proof fn same_word(a: u64, b: u64) {
-  require every k in 0..64 { has_bit(a, k) == has_bit(b, k) }
-  claim a == b by bits
 }

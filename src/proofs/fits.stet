@@ -8,15 +8,10 @@ pub proof fn counts_points(land: Chart, top: Int, rows: Int) {
   claim points(land, top, rows, :sea) == rows * land.columns - points(land, top, rows, :land)
   claim 0 <= points(land, top, rows, :land) <= rows * land.columns
 
-  unfold points(land, top, rows, :land)
   unfold points(land, top, rows, :sea)
   if rows > 0 {
     counts_points(land, top, rows - 1)
     trial.counts_surface(land, :land, top + rows - 1)
-    trial.counts_surface(land, :sea, top + rows - 1)
-    unfold points(land, top, rows - 1, :land)
-    unfold points(land, top, rows - 1, :sea)
-    unfold trial.surface_in(land, :sea, top + rows - 1)
   }
 }
 
@@ -120,18 +115,6 @@ pub proof fn counts_plane(
     == wrong_at(footprint, layout, land, top, surface, offset)
 
   counts_wrong(footprint, layout, land, top, surface, offset)
-  prove every row in 0..layout.rows {
-    trial.row_mismatches(map, land, top, surface, row, offset) == total(
-      0,
-      layout.columns,
-      column => Int(
-        unrolled_flag(footprint, layout, row, column)
-          != surface.has(land, top + row, offset + column)
-      ),
-    )
-  } by {
-    unfold trial.row_mismatches(map, land, top, surface, row, offset)
-  }
 
   sums.is_area(
     layout.rows,
@@ -155,7 +138,6 @@ proof fn rolls_flag(footprint: Flags, layout: Layout, rolled: Layout, row: Int, 
 
   plane.unrolled(layout, row, column)
   plane.unrolled(rolled, row, column)
-  unfold unrolled_flag(footprint, layout, row, column)
 }
 
 pub proof fn rolls_wrong(
@@ -190,7 +172,6 @@ pub proof fn rolls_wrong(
     (row, column) => has_value(footprint, rolled, row, column)
       != surface.has(land, top + row, column),
   )
-  unfold wrong_points(footprint, rolled, land, top, surface)
 }
 
 proof fn none_at_sea(footprint: Flags, layout: Layout, land: Chart, top: Int) {
@@ -210,7 +191,6 @@ proof fn none_at_sea(footprint: Flags, layout: Layout, land: Chart, top: Int) {
     (row, column) => has_value(footprint, layout, row, column)
       and Surface.sea.has(land, top + row, column),
   )
-  unfold is_all_on_land(footprint, layout, land, top)
 }
 
 // A start has no more mismatches than the land that's left over just when every value is on land.
@@ -269,19 +249,12 @@ pub proof fn counts_uniform(footprint: Flags, layout: Layout, flag: Bool) {
     every at in 0..footprint.size { footprint.is_set(at) == flag }
   claim values(footprint, layout) == if flag { layout.rows * layout.columns } else { 0 }
 
-  prove every row in 0..layout.rows {
-    every column in 0..layout.columns { unrolled_flag(footprint, layout, row, column) == flag }
-  } by {
-    unfold unrolled_flag(footprint, layout, row, column)
-  }
-
   sums.is_even(
     layout.rows,
     layout.columns,
     flag,
     (row, column) => unrolled_flag(footprint, layout, row, column),
   )
-  unfold values(footprint, layout)
 }
 
 pub proof fn uniform_never_matches(footprint: Flags, layout: Layout, land: Chart, top: Int) {

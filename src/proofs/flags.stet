@@ -10,13 +10,7 @@ proof fn counts_flags(stored: Flags, bytes: [u8], first: Int, word: Int, count: 
     == stored.ones(first, first + 64 * word)
       + top_part(bytes.load_be64(8 * word), count).count_ones()
 
-  bits.loaded_bits(bytes, 8 * word)
-  prove every k in 0..64 {
-    bit(bytes, 64 * word + k) == stored.is_set(first + 64 * word + k)
-  }
-
   bits.counts_bits(bytes.load_be64(8 * word), count, first + 64 * word, at => stored.is_set(at))
-  ones_add_up(stored, first, first + 64 * word, first + 64 * word + count)
 }
 
 proof fn joined_bits(bytes: [u8], at: Int, shift: Int) {
@@ -44,11 +38,6 @@ proof fn overlaid_bits(bytes: [u8], at: Int, shift: Int) {
 
   bits.loaded_bits(bytes, at)
   bits.loaded_bits(bytes, at + 1)
-  prove every k in 0..64 {
-    top_bit(word, k)
-      == (top_bit(bytes.load_be64(at), shift + k)
-        or top_bit(bytes.load_be64(at + 1), shift + k - 8))
-  }
 }
 
 proof fn reversed_start(word: u64, count: Int) {
@@ -81,8 +70,6 @@ proof fn counts_half(stored: Flags, start: Int, bytes: [u8], at: Int, shift: Int
         or top_bit32(bytes.load_be32(at + 1), shift + k - 8))
   }
 
-  prove every k in 0..32 { top_bit32(half, k) == bit(bytes, 8 * at + shift + k) }
-  prove every k in 0..32 { bit(bytes, 8 * at + shift + k) == stored.is_set(start + k) }
   prove every k in 0..32 {
     top_bit(u64(half & mask) << 32, k) == (has_bit32(mask, 31 - k) and top_bit32(half, k))
   }
@@ -94,5 +81,4 @@ proof fn counts_half(stored: Flags, start: Int, bytes: [u8], at: Int, shift: Int
     k => has_bit32(mask, 31 - k) and stored.is_set(start + k),
   )
   prove top_part(u64(half & mask) << 32, 32).count_ones() == (half & mask).count_ones() by bits
-  unfold stored.ones_under(start, mask)
 }

@@ -21,9 +21,6 @@ proof fn lane_has_bytes(bytes: [u8], lane: Int, shift: Int) {
   claim every k in 0..8 {
     byte_of(shifted_lane(bytes, lane, shift), k) == shifted_byte(bytes, 8 * lane + k, shift)
   }
-
-  loaded_word_has_bytes(bytes, 8 * lane)
-  loaded_word_has_bytes(bytes, 8 * lane + 1)
 }
 
 proof fn shifted_byte_has_bits(bytes: [u8], at: Int, shift: Int, k: Int) {

@@ -49,8 +49,6 @@ proof fn pairs_rows(side: Int, right_halves: u64, block: Int, k: Int) {
   }
 
   claim every row in 0..64 { row & ~side != upper + side }
-
-  cases side
 }
 
 proof fn ends_block(side: Int, right_halves: u64, block: Int) {
@@ -58,8 +56,6 @@ proof fn ends_block(side: Int, right_halves: u64, block: Int) {
   claim every row in 0..64 {
     (row & ~side < 2 * block * side + side) == (row & ~side < 2 * (block + 1) * side)
   }
-
-  cases side
 }
 
 // Takes one bit of an index from another index.
@@ -75,7 +71,6 @@ proof fn swapped_bit(square: [u64; 64], side: Int, right_halves: u64, row: Int, 
   claim top_bit(swapped_row(square, side, right_halves, row), column)
     == top_bit(square[with_bit_of(row, column, side)], with_bit_of(column, row, side))
 
-  unfold swapped_row(square, side, right_halves, row)
   swapped_pair(square[row & ~side], square[row | side], side, right_halves, column)
   prove with_bit_of(row, column, side) == if column & side == 0 { row & ~side } else { row | side }
   prove with_bit_of(column, row, side)
@@ -147,8 +142,6 @@ pub proof fn keeps_rows(earlier: [u64], words: [u64], across: Int, rows: Int) {
       cell(words, across, row, column) == cell(earlier, across, row, column)
     }
   }
-
-  prove every row in 0..rows { 0 <= row * across and row * across + across <= rows * across }
 }
 
 proof fn sets_word(earlier: [u64], words: [u64], across: Int, at_row: Int, index: Int, word: u64) {
@@ -164,9 +157,4 @@ proof fn sets_word(earlier: [u64], words: [u64], across: Int, at_row: Int, index
         }
     }
   }
-}
-
-proof fn wraps(start: Int, step: Int, columns: Int) {
-  require columns > 0, start >= 0, start % columns == 0, 0 <= step < columns
-  claim (start + step) % columns == step
 }

@@ -33,7 +33,6 @@ proof fn counts_offset(search: Search, surface: Surface, scan: Scan, offset: Int
     surface,
     offset,
   )
-  unfold search.wrong_at(surface, scan, offset)
 }
 
 // The mismatches with the sea are the points that match the land.
@@ -71,8 +70,6 @@ proof fn counts_layout(search: Search, surface: Surface, layout: Layout) {
     surface,
     offset,
   )
-  unfold search.wrong_at(surface, layout.scan, offset)
-  unfold search.roll_to(layout.scan, offset)
 }
 
 proof fn counts_plane(search: Search, map: Plane, surface: Surface, scan: Scan) {
@@ -95,7 +92,6 @@ proof fn counts_plane(search: Search, map: Plane, surface: Surface, scan: Scan) 
       surface,
       offset,
     )
-    unfold search.wrong_at(surface, scan, offset)
   }
 }
 
@@ -110,20 +106,15 @@ proof fn spread_is_clear(points: Int, ones: Int, land: Int) {
 
   if ones == 0 or ones == points or land == 0 or land == points {
     prove o == 0.0 or p - o == 0.0 or l == 0.0 or p - l == 0.0
-    prove spread == 0.0
   } else {
     prove 0.99 <= p - o <= 5e9
     prove 0.99 <= p - l <= 5e9
-    prove 1.0 <= o <= 5e9 and 1.0 <= l <= 5e9
   }
 }
 
 proof fn rounding_keeps_order(a: F64, b: F64, c: F64, d: F64, e: F64) {
   require 0.0 <= a <= b <= 1e10, 0.0 <= c <= 1e10, 0.0 <= d <= 1e20, 0.5 <= e <= 1e21
   claim (a * c - d) / e <= (b * c - d) / e
-
-  prove a * c <= b * c
-  prove a * c - d <= b * c - d
 }
 
 proof fn with_land_rises(points: Int, values: Int, land: Int, fewer: Int, more: Int) {
@@ -202,9 +193,6 @@ proof fn still_loses(
 ) {
   require best.is_no_worse(was)
   claim if search.loses(candidate, surface, was) { search.loses(candidate, surface, best) }
-
-  unfold search.loses(candidate, surface, was)
-  unfold search.loses(candidate, surface, best)
 }
 
 // Whether a score is that of one of a candidate's starts.
@@ -269,10 +257,7 @@ proof fn loses_by_groups(search: Search, candidate: Candidate, surface: Surface,
     search.loses_at(candidate, surface, best, offset)
   } by {
     counts_offset(search, surface, candidate.scan, offset)
-    unfold search.roll_to(candidate.scan, offset)
   }
-
-  unfold search.loses(candidate, surface, best)
 }
 
 // The candidates are those of these scans.
@@ -322,13 +307,6 @@ proof fn beats_layout(
 
   counts_layout(search, surface, layout)
   prove scans.has(layout.scan)
-  if scans.find(layout.scan) is some(rank) {
-    prove best.is_at_most(
-      search.wrong_at(surface, scans[rank], layout.west_column()),
-      rank,
-      search.roll_to(scans[rank], layout.west_column()),
-    )
-  }
 }
 
 proof fn is_near_one(all: F64, ones: F64) {
@@ -337,10 +315,8 @@ proof fn is_near_one(all: F64, ones: F64) {
   spec spread = ones * (all - ones) * ones * (all - ones)
   claim spread > 0.0 and (ones * all - ones * ones) / spread.sqrt() >= 0.9
 
-  prove ones * (all - ones) >= 0.9
   prove ones * all - ones * ones >= 0.99 * (ones * (all - ones))
   prove 0.5 <= spread <= 1.01 * (ones * (all - ones)) * (ones * (all - ones))
-  prove 0.5 <= spread.sqrt() <= 1.02 * (ones * (all - ones))
 }
 
 proof fn exact_is_near_one(points: Int, land: Int) {
@@ -362,7 +338,6 @@ pub proof fn exact_fits_well(search: Search, layout: Layout, least: F64) {
   counts_offset(search, :land, layout.scan, layout.west_column())
   if 0 < search.land_points < search.points() {
     exact_is_near_one(search.points(), search.land_points)
-    unfold search.correlates(:land, search.land_points, search.land_points, least)
   }
 }
 
@@ -375,7 +350,4 @@ proof fn is_widened(footprint: Flags, layout: Layout, land: Chart, top: Int, nea
 
   claim fits.is_all_on_land(footprint, layout, near_land, 0)
     == fits.is_inshore(footprint, layout, land, top)
-
-  unfold fits.is_all_on_land(footprint, layout, near_land, 0)
-  unfold fits.is_inshore(footprint, layout, land, top)
 }

@@ -51,12 +51,8 @@ proof fn is_in_file(
     values.has_code(file, position, code)
   }
 
-  ranks_rise(values, start, position)
   ranks_rise(values, position, position + 1)
   ranks_rise(values, position + 1, end)
-  spec skipped = (values.values_before(position) - values.values_before(start)) * width
-  prove if values.is_present(position) { 0 <= skipped and skipped + width <= count * width }
-  unfold values.has_code(file, position, code)
 }
 
 proof fn same_values(values: Stored, file: [u8], first: Int, a: u64?, second: Int, b: u64?) {
@@ -65,8 +61,6 @@ proof fn same_values(values: Stored, file: [u8], first: Int, a: u64?, second: In
     == (values.is_present(first) == values.is_present(second)
       and values.value_bits(file, first) == values.value_bits(file, second))
 
-  unfold values.is_found(file, first, a)
-  unfold values.is_found(file, second, b)
   if a is some(x) and b is some(y) {
     codes.equal_codes(
       file,

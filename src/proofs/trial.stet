@@ -67,10 +67,6 @@ pub proof fn row_counts(
     column => map.is_set(row, column),
     column => surface.has(land, top + row, offset + column),
   )
-  unfold row_mismatches(map, land, top, surface, row, offset)
-  unfold on_surface(map, land, top, surface, row, offset)
-  unfold values_in(map, row)
-  unfold surface_in(land, surface, top + row)
 }
 
 proof fn counts_values(map: Plane, row: Int, words: [u64]) {
@@ -79,7 +75,6 @@ proof fn counts_values(map: Plane, row: Int, words: [u64]) {
   claim range_list(0, 64 * words.size).count(at => word_bit(words, at)) == values_in(map, row)
 
   sums.splits(0, map.columns, 64 * words.size, at => Int(map.is_set(row, at)))
-  unfold values_in(map, row)
 }
 
 // The values at sea are those that aren't on land.
@@ -89,7 +84,6 @@ proof fn shares_values(map: Plane, land: Chart, top: Int, row: Int, offset: Int)
 
   unfold on_surface(map, land, top, :sea, row, offset)
   unfold on_surface(map, land, top, :land, row, offset)
-  unfold values_in(map, row)
 }
 
 proof fn counts_overlap(map: Plane, land: Chart, top: Int, row: Int, offset: Int, words: [u64]) {
@@ -155,8 +149,6 @@ spec fn bezout(a: Int, b: Int) -> (Int, Int) {
 proof fn divides_sum(divisor: Int, times: Int, b: Int, rest: Int) {
   require divisor > 0, times >= 0, b >= 0, rest >= 0, b % divisor == 0, rest % divisor == 0
   claim (times * b + rest) % divisor == 0
-
-  division_is_unique(times * b + rest, divisor, times * (b / divisor) + rest / divisor, 0)
 }
 
 proof fn steps_differ(step: Int, size: Int, first: Int, second: Int) {
@@ -164,9 +156,6 @@ proof fn steps_differ(step: Int, size: Int, first: Int, second: Int) {
   claim first * step % size != second * step % size
 
   comes_back_last(step, size, second - first)
-  if first * step % size == second * step % size {
-    division_is_unique((second - first) * step, size, second * step / size - first * step / size, 0)
-  }
 }
 
 // The height at a slide of a line that starts level at 0, and has these changes of slope.
@@ -176,19 +165,10 @@ spec fn height(bends: [Int], slide: Int) -> Int {
   total(0, bends.size, at => (bends.get(at) else 0) * max(slide - at, 0))
 }
 
-proof fn starts_level(bends: [Int], slide: Int) {
-  require every bend in bends { bend == 0 }
-  claim height(bends, slide) == 0
-
-  unfold height(bends, slide)
-}
-
 proof fn bends_line(bends: [Int], bent: [Int], at: Int, change: Int, slide: Int) {
   require 0 <= at < bends.size, bent == bends.with_item_at(at, bends[at] + change)
   claim height(bent, slide) == height(bends, slide) + change * max(slide - at, 0)
 
-  unfold height(bends, slide)
-  unfold height(bent, slide)
   sum_differs_at(
     range_list(0, bends.size),
     at,
@@ -202,9 +182,6 @@ proof fn rises(bends: [Int], slide: Int) {
   claim height(bends, slide + 1) == height(bends, slide) + bends[..slide + 1].sum()
   claim height(bends, 0) == 0
 
-  unfold height(bends, slide)
-  unfold height(bends, slide + 1)
-  unfold height(bends, 0)
   rises_so_far(bends, slide, bends.size)
 }
 
@@ -255,14 +232,6 @@ proof fn counts_runs(run: Run, others: [Run], shift: Int) {
       covering(others, at + shift)
         == covering(rest, at + shift) + Int(other.start <= at + shift < other.end)
     }
-
-    sums.adds(
-      run.start,
-      run.end,
-      at => covering(rest, at + shift),
-      at => Int(other.start <= at + shift < other.end),
-      at => covering(others, at + shift),
-    )
   }
 }
 
@@ -284,9 +253,6 @@ proof fn counts_pairs(runs: [Run], others: [Run], shift: Int, size: Int) {
       at => covering(others, at + shift),
       at => if run.start <= at < run.end { covering(others, at + shift) } else { 0 },
     )
-    prove every at in 0..size {
-      covering(runs, at) == covering(rest, at) + Int(run.start <= at < run.end)
-    }
 
     sums.adds(
       0,
@@ -339,13 +305,7 @@ proof fn counts_slid(
         and columns <= at + slide < 2 * columns
         and land.is_land(top + row, at + slide - columns)
     )
-  } by {
-    prove if not (columns <= at + slide < 2 * columns) {
-      covering(land_runs, at + (slide - columns)) == 0
-    }
   }
-
-  unfold slid_on_land(map, land, top, row, slide)
 }
 
 // The values that leave one end of the chart come in at the other.
@@ -361,25 +321,6 @@ proof fn joins_ring(map: Plane, land: Chart, top: Int, row: Int, offset: Int) {
   prove every at in 0..columns {
     land.is_land(top + row, offset + at) == land.is_land(top + row, at + offset - columns)
   }
-
-  sums.adds(
-    0,
-    columns,
-    at => Int(
-      map.is_set(row, at)
-        and columns <= at + offset < 2 * columns
-        and land.is_land(top + row, at + offset - columns)
-    ),
-    at => Int(
-      map.is_set(row, at)
-        and columns <= at + (offset + columns) < 2 * columns
-        and land.is_land(top + row, at + (offset + columns) - columns)
-    ),
-    at => Int(map.is_set(row, at) and Surface.land.has(land, top + row, offset + at)),
-  )
-  unfold on_surface(map, land, top, :land, row, offset)
-  unfold slid_on_land(map, land, top, row, offset)
-  unfold slid_on_land(map, land, top, row, offset + columns)
 }
 
 spec fn all_slid(rows: [Row], map: Plane, land: Chart, top: Int, slide: Int) -> Int {
