@@ -169,6 +169,22 @@ fn weigh(finder: Search, surface: Surface, best: Fit) -> Verdict {
     fits.is_all_on_land(finder.footprint, found.better.layout, finder.mask.land, finder.top)
   }
 
+  // Unless the best has every value on land, a report names the best of the starts that fit better
+  // and leave no value offshore. If there's none, it names the best of all.
+  claim every other: Layout {
+    if result is :contradicts(found)
+        and surface == :land
+        and not fits.is_all_on_land(finder.footprint, best.layout, finder.mask.land, finder.top)
+        and is_inshore_gain(finder, other, best) {
+      is_inshore_gain(finder, found.better.layout, best)
+        and found.better.mismatches <= finder.wrong(other, :land)
+    }
+  }
+
+  claim if result is :contradicts(found) and found.better != best {
+    surface == :land and is_inshore_gain(finder, found.better.layout, best)
+  }
+
   described = finder.described_fit(surface)
 
   // The shore takes time to survey, and can't change a fit that has every value on land, or a
@@ -182,6 +198,14 @@ fn weigh(finder: Search, surface: Surface, best: Fit) -> Verdict {
 
   crossings = finder.mask.land.crossings[finder.top..finder.top + described.layout.rows]
   decide(described, best, crossings.sum(count => Int(count)), shore)
+}
+
+// Whether a start in the best scan leaves no value offshore, and fits better than the description.
+spec fn is_inshore_gain(finder: Search, start: Layout, best: Fit) -> Bool {
+  finder.may_have(start)
+    and start.scan == best.layout.scan
+    and fits.is_inshore(finder.footprint, start, finder.mask.land, finder.top)
+    and finder.wrong(start, :land) < finder.wrong(finder.described.layout, :land)
 }
 
 fn needed_on_land(is_land_product: Bool) -> F64 {
