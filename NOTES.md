@@ -32,5 +32,6 @@
 - Coordinates within two millionths of a degree are the same. Outputs have the mask's, in millionths, with longitudes from 0 up to 360.
 - A field that stops short of the poles keeps its own rows, and isn't padded.
 - Each field is written as a message of its own, with its other metadata and its packing unchanged.
+- A bitmap or a data section may have up to seven spare bytes, which aren't written. With more, its field is refused.
 - A file with any bytes before, between or after its messages is refused, since they could be a damaged field.
 - No file is tried if two inputs have the same name, or an output would replace an input or the mask.
