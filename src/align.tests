@@ -99,6 +99,48 @@ test "the sea may be marked by NaN, or in a land product by any one number" {
   expect aligned(Sample { ..input, header: Order {}.header() }) fails Refusal.wrong_orientation(_)
 }
 
+const nan: u64 = 0x7fc0_0000
+const negative_zero: u64 = 0x8000_0000
+
+// Checks a land product of floats, both as it is and with its start wrongly given as Greenwich.
+fn check_coasts_are_seen(order: Order, code_at: fn(Int, Int) -> u64?) {
+  input = Sample { ..order.sample(code_at), width: 32, is_float: true, discipline: 2 }
+  expect memory.aligned(input.message(), memory.read_mask(Order {}.mask()), world).is_confirmed
+
+  rolled = Sample { ..input, header: Order { ..order, start: 0 }.header() }
+  report = aligned(rolled) catch Refusal(refusal) { "{refusal}".into_bytes() }
+  expect report.contains(" {order.start}E and running")
+    and report.contains("(scanning mode {order.mode})")
+}
+
+fn land_or(sea: u64, latitude: Int, longitude: Int) -> u64 {
+  if is_land(latitude, longitude) { 1 + label(latitude, longitude) } else { sea }
+}
+
+test "NaNs are still gaps when a number fills the sea" {
+  check_coasts_are_seen(Order { start: 180 }, (y, x) => {
+    if y >= 70 { nan } else if -40 <= y <= 30 { land_or(0, y, x) } else { 0 }
+  })
+}
+
+test "a sea of zeros may have both signs, as when anomalies are multiplied by a mask" {
+  check_coasts_are_seen(Order { start: 180 }, (y, x) => {
+    land_or(if (y + x) % 60 < 30 { 0 } else { negative_zero }, y, x)
+  })
+}
+
+test "a filler is found in rows that are mostly land" {
+  check_coasts_are_seen(Order { mode: 0x40, start: 180, north: 70, south: 50 }, (y, x) => {
+    land_or(9999, y, x)
+  })
+}
+
+test "a filler is found when a bitmap leaves out the poles" {
+  check_coasts_are_seen(Order { start: 180 }, (y, x) => {
+    if -40 <= y <= 60 { land_or(9999, y, x) } else { none }
+  })
+}
+
 test "a scanning mode that contradicts the corners is corrected by the coastlines, or refused" {
   mode = u8(each(0x40, 0x80, 0xc0))
   header = Header { ..Order {}.header(), mode }
