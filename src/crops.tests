@@ -46,13 +46,21 @@ fn any_crop() -> Crop {
   (north, south) = sim.one_of([(90, -90), (70, -60), (40, -20), (90, 50)])
   order = Order { ..any_order(), north, south }
 
-  // A filler is only recognized if most points have it.
+  // A filler that most points have is recognized wherever the values are.
   Crop { land, values, order, gaps: Gaps.all[Sim.below(2 + Int(is_mostly_gaps(values, order)))] }
 }
 
+fn Area.size_in(self, order: Order) -> Int {
+  order.sample((y, x) => u64(Int(@has(y, x)))).codes.count(flag => flag == 1)
+}
+
 fn is_mostly_gaps(values: Area, order: Order) -> Bool {
-  flags = order.sample((y, x) => u64(Int(values.has(y, x)))).codes
-  2 * flags.count(flag => flag == 0) > flags.size
+  2 * values.size_in(order) < order.header().rows * order.header().columns
+}
+
+// A number is only taken for a filler if over an eighth of the values have it.
+fn is_enough_to_fill(values: Area, outline: Area, order: Order) -> Bool {
+  8 * values.size_in(order) < 7 * outline.size_in(order)
 }
 
 fn Crop.stored(self, order: Order) -> Sample {
@@ -68,9 +76,12 @@ fn Crop.stored(self, order: Order) -> Sample {
 
 type Outcome = confirmed | unconfirmed | held_back(Text) | refused
 
-fn Crop.outcome(self, described: Order) -> Outcome {
+fn Crop.outcome(self, described: Order) -> Outcome { @outcome_of(@stored(@order), described) }
+
+// For another field on the crop's mask.
+fn Crop.outcome_of(self, field: Sample, described: Order) -> Outcome {
   mask = memory.read_mask(Order {}.sample((y, x) => u64(Int(@land.has(y, x)))).message())
-  message = Sample { ..@stored(@order), header: described.header() }.message()
+  message = Sample { ..field, header: described.header() }.message()
   aligned = memory.aligned(message, mask, region.world) catch Refusal(refusal) {
     return if refusal is :wrong_orientation(report) { :held_back(report) } else { :refused }
   }
@@ -155,8 +166,8 @@ test "a field that's relabeled as its report says isn't held back again" (_run: 
 
 test "a field that matches the mask exactly is never written where it fits worse" (_run: u16) {
   drawn = any_crop()
-  gaps = if is_mostly_gaps(drawn.land, drawn.order) { drawn.gaps } else { :bitmap }
-  crop = Crop { ..drawn, values: drawn.land, gaps }
+  may_fill = is_enough_to_fill(drawn.land, Area.where_true((_, _) => true), drawn.order)
+  crop = Crop { ..drawn, values: drawn.land, gaps: Gaps.all[Sim.below(2 + Int(may_fill))] }
   described = crop.any_description()
   if crop.outcome(described) is :confirmed | :unconfirmed {
     expect described.sample((y, x) => u64(Int(crop.land.has(y, x)))).codes
@@ -258,8 +269,7 @@ fn Crop.ruling(self, described: Order) -> Ruling {
 }
 
 // Whether the description gives two different values to one place.
-fn Crop.has_edge_conflict(self, described: Order) -> Bool {
-  codes = @stored(@order).codes
+fn has_edge_conflict(codes: [u64?], described: Order) -> Bool {
   var seen = Map<u64?, u64?>()
   for i, place in described.sample(label).codes {
     if seen.get_or_insert(place, codes[i]) != codes[i] { return true }
@@ -271,7 +281,7 @@ fn Crop.has_edge_conflict(self, described: Order) -> Bool {
 fn check_against_model(crop: Crop) {
   described = crop.any_description()
   outcome = crop.outcome(described)
-  is_refused = crop.has_edge_conflict(described)
+  is_refused = has_edge_conflict(crop.stored(crop.order).codes, described)
   match crop.ruling(described) {
     :stands => expect outcome == if is_refused { :refused } else { :confirmed }
 
@@ -302,4 +312,50 @@ test "a field at sea gets no allowance, even among islands where nothing is offs
   land = Area.where_true((y, x) => (y % 30 == 0 and x % 30 == 0) or rng.below(3) == 0)
   values = Area.where_true((y, x) => land.has(y, x) == (rng.below(20) == 0))
   check_against_model(Crop { land, values, order: any_order(), gaps: :bitmap })
+}
+
+// The crop's values, with a filler between them as far as an outline. Beyond that, some points are
+// NaNs and the bitmap leaves out the rest.
+fn Crop.filled_within(self, outline: Area) -> Sample {
+  fillers: List<u64> = sim.one_of([[9999], [0], [0, 0x8000_0000]])
+  gaps: List<u64?> = sim.one_of([[none], [some(0x7fc0_0000)], [none, some(0xffc0_0001)]])
+  sample = @order.sample((y, x) => {
+    code = label(y, x)
+    if @values.has(y, x) { return some(1 + code) }
+    if outline.has(y, x) { fillers[Int(code) % fillers.size] } else { gaps[Int(code) % gaps.size] }
+  })
+
+  Sample { ..sample, width: 32, is_float: true, discipline: 2 }
+}
+
+// It has all of the crop's values, and the rest of the world, some rows or some boxes.
+fn Crop.any_outline(self) -> Area {
+  (north, south) = (10 * Sim.below(10), -10 * Sim.below(10))
+  more = match Sim.below(3) {
+    0 => Area.where_true((_, _) => true)
+    1 => Area.where_true((y, _) => south <= y <= north)
+    else => any_boxes(6, 16)
+  }
+
+  Area.where_true((y, x) => @values.has(y, x) or more.has(y, x))
+}
+
+test "a field on land has the same outcome, whatever mixture marks its gaps" (_run: u16) {
+  set_time_limit(120s)
+  crop = Crop { ..any_crop(), gaps: :bitmap }
+  (outline, described) = (crop.any_outline(), crop.any_description())
+
+  // The crop has to have coasts, and in the scan that fits best, a start with no value offshore.
+  tallies = crop.tallies(described)
+  best = best_on_land(tallies)
+  if crop.ruling(described) is :no_coastline or is_more_like_sea(tallies, described) { return }
+  if not tallies.any(tally => tally.mode == best.mode and tally.offshore == 0) { return }
+  if not is_enough_to_fill(crop.values, outline, crop.order) { return }
+  if Crop { ..crop, values: outline }.ruling(described) is not :no_coastline { return }
+
+  // Under a wrong description, two kinds of gap may be taken for the copies of an edge.
+  (mixed, with_bitmap) = (crop.filled_within(outline), crop.outcome(described))
+  is_refused = with_bitmap is :confirmed and has_edge_conflict(mixed.codes, described)
+  outcome = crop.outcome_of(mixed, described)
+  expect outcome == if is_refused { :refused } else { with_bitmap }
 }
