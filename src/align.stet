@@ -1,9 +1,9 @@
 // Takes one field from a file's orientation to the common one.
 import ./angles
 import ./arrange
-import ./coast { Contradiction, Verdict }
+import ./coast { Contradiction }
 import ./codes
-import ./footprint
+import ./gaps
 import ./grib { Field }
 import ./grid { Grid, Placement }
 import ./lattice { Lattice }
@@ -192,7 +192,13 @@ data Checked { stored: Stored, placement: Placement, is_confirmed: Bool }
 
 // Fails unless the field has the mask's points, and no coastline against its description.
 fn read_checked(field: Field, described: Grid, mask: Mask, block_size: BlockSize) -> Checked {
-  claim if succeeds { coast.judge never returned :contradicts(_) }
+  claim if succeeds {
+    last gaps.judge(values, _, placed, _, _) returned verdict
+      and identical(values, result.stored)
+      and placed == result.placement
+      and verdict is not :contradicts(_)
+  }
+
   claim if succeeds {
     last Grid.place_on(given, reference) returned placed
       and given == described
@@ -209,43 +215,13 @@ fn read_checked(field: Field, described: Grid, mask: Mask, block_size: BlockSize
   // This comes first, so that no field that's larger than the mask is read.
   placement = described.place_on(mask.lattice)
   stored = Stored.read(field, placement.layout.stored_size())
-  verdict = judge(stored, field.discipline == land_surface_products, placement, mask, block_size)
+  is_land_product = field.discipline == land_surface_products
+  verdict = gaps.judge(stored, is_land_product, placement, mask, block_size)
   if verdict is :contradicts(found) {
     fail Refusal.wrong_orientation(explain(found, placement.top, mask.lattice))
   }
 
   Checked { stored, placement, is_confirmed: verdict is :agrees }
-}
-
-fn judge(
-  stored: Stored,
-  is_land_product: Bool,
-  placement: Placement,
-  mask: Mask,
-  block_size: BlockSize,
-) -> Verdict {
-  claim if succeeds {
-    result is :contradicts(_) or coast.judge never returned :contradicts(_)
-  }
-
-  // A bitmap is always checked, unless the values are floats, whose NaNs are gaps too.
-  claim if succeeds and not stored.packing.is_float() and stored.present is some(present) {
-    any coast.judge(gaps, placed, _, _) returned _ {
-      identical(gaps, present) and placed == placement
-    }
-  }
-
-  verdict: Verdict = if stored.packing.numbers() is some(numbers) {
-    coast.judge(footprint.where_in(stored, numbers, block_size), placement, mask, is_land_product)
-  } else if stored.present is some(present) {
-    coast.judge(present, placement, mask, is_land_product)
-  } else {
-    :no_coastline
-  }
-
-  // In other fields, such as rain, a common value says nothing about the sea.
-  if verdict is not :no_coastline or not is_land_product { return verdict }
-  coast.judge(footprint.without_filler(stored, block_size), placement, mask, is_land_product)
 }
 
 // Names the better orientation as a GRIB description would: by its first point and scanning mode.

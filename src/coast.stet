@@ -12,7 +12,7 @@ import ./flags { Flags }
 import ./grid { Placement }
 import ./layout { Layout }
 import ./mask { Mask }
-import ./search { Fit, Search }
+import ./search { Fit, Match, Search }
 import ./trial { Surface }
 
 // How well a footprint has to correlate with the land or the sea before its gaps count as coasts.
@@ -25,6 +25,14 @@ pub data Contradiction { described: Fit, better: Fit }
 
 pub type Verdict = agrees | no_coastline | contradicts(Contradiction)
 
+// A verdict, with what it takes to choose among a field's footprints. Those parts are about the
+// best fit, so they don't depend on the description.
+pub data Finding {
+  verdict: Verdict = :no_coastline,
+  correlation: F64 = 0.0,
+  keeps_to: Surface? = none,  // It's none if there's no coastline, or the values are on both.
+}
+
 // How a field on land meets the shore, in the scan order that fits best.
 pub data Shore {
   // The starts that leave no value offshore, going east from the described one.
@@ -34,7 +42,7 @@ pub data Shore {
   spare_land: Size = 0,
 }
 
-pub fn judge(footprint: Flags, placement: Placement, mask: Mask, is_land_product: Bool) -> Verdict {
+pub fn judge(footprint: Flags, placement: Placement, mask: Mask, is_land_product: Bool) -> Finding {
   require footprint.size == placement.layout.stored_size()
   require placement.layout.columns == mask.lattice.columns
   require placement.top + placement.layout.rows <= mask.lattice.rows
@@ -45,7 +53,7 @@ pub fn judge(footprint: Flags, placement: Placement, mask: Mask, is_land_product
 
   // A field whose gaps match the mask exactly as it's described is never held back.
   claim if wrong_points(footprint, described, land, top, :land) == 0 {
-    result is not :contradicts(_)
+    result.verdict is not :contradicts(_)
   }
 
   // One that only matches it exactly in some other way always is, and such a way is named.
@@ -54,18 +62,18 @@ pub fn judge(footprint: Flags, placement: Placement, mask: Mask, is_land_product
         and fits.has_coast(land, top, described.rows)
         and wrong_points(footprint, other, land, top, :land) == 0
         and wrong_points(footprint, described, land, top, :land) > 0 {
-      result is :contradicts(found)
+      result.verdict is :contradicts(found)
         and wrong_points(footprint, found.better.layout, land, top, :land) == 0
     }
   }
 
   // The rest depends on which surface the values are taken to be on, as `weigh` claims.
-  claim if result is :contradicts(_) { weigh called }
-  claim if result is :agrees {
+  claim if result.verdict is :contradicts(_) { weigh called }
+  claim if result.verdict is :agrees {
     weigh called or wrong_points(footprint, described, land, top, :land) == 0
   }
 
-  claim every weigh(_, _, _) returned verdict { verdict == result }
+  claim every weigh(_, _, _) returned verdict { verdict == result.verdict }
   claim before weigh(given, _, _) {
     identical(given.footprint, footprint)
       and identical(given.mask, mask)
@@ -82,17 +90,29 @@ pub fn judge(footprint: Flags, placement: Placement, mask: Mask, is_land_product
       fits.uniform_never_matches(footprint, other, land, top)
     }
 
-    return :no_coastline
+    return Finding {}
   }
 
-  finder = Search.new(footprint, placement, mask) else return :agrees
-  (surface, best) = find_surface(finder, is_land_product) else return :no_coastline
-  weigh(finder, surface, best)
+  finder = Search.new(footprint, placement, mask)
+    else return Finding { verdict: :agrees, correlation: 1.0, keeps_to: :land }
+  (surface, best) = find_surface(finder, is_land_product) else return Finding {}
+  Finding {
+    verdict: weigh(finder, surface, best.fit),
+    correlation: best.correlation,
+    keeps_to: if surface is :sea or keeps_to_land(finder, best.fit) { surface } else { none },
+  }
+}
+
+// On a coarse grid, even the points next to the coast can be a large share of the values.
+fn keeps_to_land(finder: Search, best: Fit) -> Bool {
+  best.mismatches == 0
+    or finder.is_mostly_on_land(best)
+    or not finder.inshore(best.layout.scan).is_empty()
 }
 
 // Returns the surface whose coasts the gaps follow, if there is one, and the best fit on it.
-fn find_surface(finder: Search, is_land_product: Bool) -> (Surface, Fit)? {
-  claim if result is some((surface, best)) { is_best(finder, surface, best) }
+fn find_surface(finder: Search, is_land_product: Bool) -> (Surface, Match)? {
+  claim if result is some((surface, best)) { is_best(finder, surface, best.fit) }
   claim every other: Layout {
     if finder.may_have(other)
         and finder.wrong(other, :land) == 0
@@ -117,12 +137,12 @@ fn find_surface(finder: Search, is_land_product: Bool) -> (Surface, Fit)? {
   // The sea can't correlate better than an exact match, though with rounding it might seem to.
   on_land = land?.correlation else -1.0
   if land is some(found) and found.fit.mismatches == 0 and on_land >= needed {
-    return (:land, found.fit)
+    return (:land, found)
   }
 
   sea = finder.best(:sea, if on_land >= needed { on_land } else { min_correlation })
   surface = try surface_of(on_land, sea?.correlation else -1.0, is_land_product)
-  (surface, (if surface is :land { land } else { sea })?.fit else panic("it correlates well"))
+  (surface, (if surface is :land { land } else { sea }) else panic("it correlates well"))
 }
 
 // Whether a fit has its true count, and no scan and start have a lower one.

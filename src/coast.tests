@@ -26,7 +26,7 @@ fn judged(
     Placement { top: 0, layout: layout_of(described) },
     memory.read_mask(Order {}.mask()),
     is_land_product,
-  )
+  ).verdict
 }
 
 type Cover = all_land | all_sea | no_antarctica | land_and_sea_ice | crops

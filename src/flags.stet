@@ -34,6 +34,14 @@ pub fn Flags.new(size: Index) -> Flags {
   Flags { size, bytes: List.filled(lead + size.ceil_div(8) + slack, u8(0)) }
 }
 
+pub fn Flags.all_set(size: Index) -> Flags {
+  claim result.size == size
+
+  var flags = Flags.new(size)
+  flags.bitmap().fill(0xff)
+  flags
+}
+
 // Reads a bitmap from an offset in the input.
 pub fn Flags.read(at: Size, size: Index) -> Flags {
   claim if succeeds { result.size == size }

@@ -33,56 +33,52 @@ fn mark_as<T: Code>(values: Stored, range: Range, block_size: BlockSize) -> Flag
   marked
 }
 
-// The same, for a field that fills the sea with one number, such as 0 or 9999. That's the code that
-// over half of the points have, counting a gap as 0, or the vote's leader if none does.
-pub fn without_filler(values: Stored, block_size: BlockSize) -> Flags {
-  // A sample nearly always finds a majority, and that's quicker to confirm than to vote for.
-  if values.points > batch_size(block_size) and commonest_sample(values) is some(guess) {
-    others = where_in(values, all_but(guess), block_size)
-    voters = if guess == 0 { values.points } else { Int(values.packing.count) }
-    if 2 * (voters - others.total()) > values.points { return others }
-  }
-
-  leader = if values.packing.width <= 32 {
-    vote<u32>(values, block_size)
-  } else {
-    vote<u64>(values, block_size)
-  }
-
-  where_in(values, all_but(leader), block_size)
+// Returns those of the points that have any other number than this code's.
+pub fn without(code: u64, values: Stored, points: Flags, block_size: BlockSize) -> Flags {
+  var others = where_in(values, values.packing.all_but(code), block_size)
+  for at in 0..others.size by 64 { others.set_word(at, others.word(at) & points.word(at)) }
+  others
 }
 
-fn all_but(code: u64) -> Range { Range { low: code +% 1, span: ~u64(1) } }
+// A number that an eighth of the points have is expected 32 times in the sample. The odds of its
+// coming up fewer than 8 times are under one in ten million.
+const sample_size = 256
+const min_sampled = 8
 
-const sample_size = 32
+// Returns a code for each number that's common at these points, going by a sample, in order.
+pub fn common_codes(values: Stored, points: Flags) -> List<u64> {
+  var reader = values.reader(0), sample = List<u64>()
+  for position in spread_over(points) {
+    code = values.code_at(edit reader, position) else panic("the point has a number")
+    sample.push(values.packing.usual_code(code))
+  }
 
-// Returns none if no code is common enough to be worth trying.
-fn commonest_sample(values: Stored) -> u64? {
-  var reader = values.reader(0)
-  sample = List.filled_by(sample_size, i => {
-    // These are spread by the golden ratio, so that they don't fall in one column.
-    position = (u64(i) *% 0x9e37_79b9_7f4a_7c15).mul_high(u64(values.points))
-    values.code_at(edit reader, Int(position)) else 0
-  })
-
-  commonest = try sample.max_by(code => sample.count(other => other == code))
-  if 4 * sample.count(code => code == commonest) > sample_size { commonest } else { none }
+  sample.sort()
+  sample
+    .chunks_by(code => code)
+    .filter(same => same.size * sample_size >= min_sampled * sample.size)
+    .map(same => same[0])
 }
 
-// This is Boyer and Moore's vote.
-fn vote<T: Code>(values: Stored, block_size: BlockSize) -> u64 {
-  batch = min(batch_size(block_size), values.points.round_up(64))
-  var reader = values.reader(block_size), slots = List.filled(batch + lanes, T.from_word(0))
-  var leader = u64(0), lead = 0
-  for start in 0..values.points by batch {
-    end = min(start + batch, values.points)
-    values.unpack(edit reader, start, end, edit slots)
-    for i, slot in slots[..end - start] {
-      code = if values.has(start + i) { slot.word() } else { 0 }
-      if lead == 0 { leader = code }
-      lead += if code == leader { 1 } else { -1 }
+// Divides the points into equal shares, and returns the position of one from each.
+fn spread_over(points: Flags) -> List<Int> {
+  total = points.total()
+  shares = min(total, sample_size)
+  var positions = List<Int>(), at = 0, passed = 0
+  for share in 0..shares {
+    // They're scattered by the golden ratio, so that they don't fall in one column.
+    (first, end) = (share * total / shares, (share + 1) * total / shares)
+    wanted = first + Int((u64(share) *% 0x9e37_79b9_7f4a_7c15).mul_high(u64(end - first)))
+    while passed + points.word(at).count_ones() <= wanted {
+      (at, passed) = (at + 64, passed + points.word(at).count_ones())
     }
+
+    while passed < wanted or not points.has(at) {
+      (at, passed) = (at + 1, passed + Int(points.has(at)))
+    }
+
+    positions.push(at)
   }
 
-  leader
+  positions
 }

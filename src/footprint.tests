@@ -1,28 +1,31 @@
+import random
 import sim
 import ./input { InMemory, Input }
 import ./memory
 import ./samples { Sample }
 
-test "the filler is the leader of a plain vote, with or without a majority" (size: u8) {
-  choices: List<u64?> = [none, none, 0, 1, 5, 5, 5, 511, 511]
-  favorite = sim.one_of(choices)
-  drawn = List.filled_by(1 + Int(size), _ => if Sim.below(3) == 0 {
-    favorite
-  } else {
-    sim.one_of(choices)
-  })
+test "each number that over an eighth of the points have is found, wherever they are" (seed: u16) {
+  var rng = random.new(seed)
+  (zero, nan) = (u64(0x8000_0000), u64(0x7fc0_0000))
+  choices: List<u64?> = [none, none, nan, 0, zero, 1, 5, 5, 511, 0x8000_0005]
+  (size, run) = (1 + Sim.below(sim.one_of([300, 5000])), sim.one_of([1, 20, 400]))
+  runs = List.filled_by(size / run + 1, _ => choices[rng.below(choices.size)])
+  drawn = List.filled_by(size, i => runs[i / run])
+  numbers =
+    drawn.map(code => if code == nan { none } else if code == zero { some(u64(0)) } else { code })
 
-  var leader = u64(0), lead = 0
-  for code in drawn {
-    if lead == 0 { leader = code else 0 }
-    lead += if (code else 0) == leader { 1 } else { -1 }
-  }
-
-  message = Sample { codes: drawn, width: u8(sim.one_of([9, 40])) }.message()
+  message = Sample { codes: drawn, width: 32, is_float: true }.message()
   with Input = InMemory { bytes: message } {
-    found = without_filler(Stored.read(memory.fields(message)[0], drawn.size), 16)
-    for i, code in drawn {
-      expect found.has(i) == (code is some(value) and value != leader)
+    values = Stored.read(memory.fields(message)[0], size)
+    points = where_in(values, values.packing.numbers() else panic("they're floats"), 16)
+    common = common_codes(values, points)
+    for code in [u64(0), 1, 5, 511, 0x8000_0005] {
+      expect common.has(code) or 8 * numbers.count(number => number == code) <= points.total()
+      others = without(code, values, points, 16)
+      expect List.filled_by(size, i => others.has(i))
+        == numbers.map(number => number is not none and number != code)
     }
+
+    expect common.all(code => numbers.has(code))
   }
 }

@@ -72,12 +72,24 @@ fn Packing.highest(self) -> u64 {
 // Returns the codes that aren't NaNs, or none if no code can be one.
 pub fn Packing.numbers(self) -> Range? {
   // Without its sign, a NaN is above infinity.
-  if @is_float() {
-    Range { mask: ~(u64(1) << (@width - 1)), low: 0, span: @highest() }
+  if @is_float() { Range { mask: @unsigned_bits(), low: 0, span: @highest() } } else { none }
+}
+
+// A float's zero has two codes, and this gives the one without a sign.
+pub fn Packing.usual_code(self, code: u64) -> u64 {
+  if @is_float() and @number(code) == 0.0 { 0 } else { code }
+}
+
+// Returns the codes that don't stand for the same number as this one.
+pub fn Packing.all_but(self, code: u64) -> Range {
+  if @is_float() and @number(code) == 0.0 {
+    Range { mask: @unsigned_bits(), low: 1, span: ~u64(1) }
   } else {
-    none
+    Range { low: code +% 1, span: ~u64(1) }
   }
 }
+
+fn Packing.unsigned_bits(self) -> u64 { ~(u64(1) << (@width - 1)) }
 
 // Returns the codes whose numbers are at least some positive one, if there are any. They're a
 // range, since the numbers rise with the codes up to the highest.

@@ -1,7 +1,7 @@
 // A plain version of align.stet, which gives each point a slot and counts every orientation in
 // full.
 import ./align { covered_part, explain }
-import ./coast { Shore, Verdict, decide, surface_of }
+import ./coast { Finding, Shore, Verdict, decide, surface_of }
 import ./grid { Grid, Placement }
 import ./lattice { Lattice }
 import ./layout { Layout, Window, all_scans }
@@ -137,16 +137,27 @@ fn judge_codes(codes: [u64?], field: Field, placement: Placement, mask: Mask) ->
     code is some(value) and not (packing.is_float() and packing.number(value).is_nan())
   })
 
-  verdict = judge(footprint, placement, mask, is_land_product)
-  if verdict is not :no_coastline or not is_land_product { return verdict }
+  plain = judge(footprint, placement, mask, is_land_product)
+  if plain.verdict is not :no_coastline or not is_land_product { return plain.verdict }
 
-  var filler = u64(0), lead = 0
-  for code in codes {
-    if lead == 0 { filler = code else 0 }
-    lead += if (code else 0) == filler { 1 } else { -1 }
+  // A float's two zeros are one number.
+  numbers = List.filled_by(codes.size, i => if not footprint[i] {
+    none
+  } else {
+    codes[i].map(code => if packing.is_float() and packing.number(code) == 0.0 { 0 } else { code })
+  })
+
+  var counts = Map<u64, Int>(), fillers: List<Finding> = [Finding {}]
+  for number in numbers.filter_map(number => number).sorted() { counts.increment(number) }
+  for filler, count in counts {
+    if 8 * count <= ones(footprint) { continue }
+    others = numbers.map(number => number is not none and number != filler)
+    found = judge(others, placement, mask, true)
+    if 2 * count > ones(footprint) or found.keeps_to == :land { fillers.push(found) }
   }
 
-  judge(codes.map(code => code is some(value) and value != filler), placement, mask, true)
+  best = fillers.min_by(found => (found.keeps_to != :land, -found.correlation))
+  best?.verdict else panic("there's one")
 }
 
 // Returns the start and end of each run of set flags.
@@ -209,11 +220,13 @@ pub fn judge(
   placement: Placement,
   mask: Mask,
   is_land_product: Bool,
-) -> Verdict {
+) -> Finding {
   (top, described, columns) = (placement.top, placement.layout, placement.layout.columns)
   land = mask.land[top * columns..(top + described.rows) * columns]
-  if not (footprint.has(false) and footprint.has(true)) { return :no_coastline }
-  if to_map(footprint, described, described.whole_map()) == land { return :agrees }
+  if not (footprint.has(false) and footprint.has(true)) { return Finding {} }
+  if to_map(footprint, described, described.whole_map()) == land {
+    return Finding { verdict: :agrees, correlation: 1.0, keeps_to: :land }
+  }
 
   // Every orientation, in the order that settles ties.
   var on_land = List<Fit>()
@@ -230,11 +243,11 @@ pub fn judge(
     correlation(footprint, best_fit(on_land).layout, land),
     -correlation(footprint, best_fit(at_sea).layout, land),
     is_land_product,
-  ) else return :no_coastline
+  ) else return Finding {}
   fits = if surface is :land { on_land[..] } else { at_sea[..] }
   best = best_fit(fits)
 
-  var shore = Shore {}
+  var shore = Shore {}, keeps_to = some(surface)
   if surface is :land {
     map = to_map(footprint, Layout { ..described, scan: best.layout.scan }, described.whole_map())
     near = List.filled_by(land.size, i => mask.is_near_land(top + i / columns, i % columns))
@@ -245,7 +258,14 @@ pub fn judge(
     }
 
     shore.spare_land = max(ones(land) - ones(map), 0)
+    placed = to_map(footprint, best.layout, described.whole_map())
+    strays = ones(List.filled_by(land.size, i => placed[i] and not land[i]))
+    if 8 * strays > ones(placed) and shore.inshore.is_empty() { keeps_to = none }
   }
 
-  decide(fits[0], best, mismatches(land, land, columns)[1], shore)
+  Finding {
+    verdict: decide(fits[0], best, mismatches(land, land, columns)[1], shore),
+    correlation: correlation(footprint, best.layout, land).abs(),
+    keeps_to,
+  }
 }

@@ -664,6 +664,13 @@ fn Search.inshore_starts(self, scan: Scan, map: Plane) -> List<Fit> {
   starts
 }
 
+// Whether no more than an eighth of the values are at sea, given a fit to the land.
+pub fn Search.is_mostly_on_land(self, fit: Fit) -> Bool {
+  values = @blocks.values(fit.layout.scan)
+  at_sea = (fit.mismatches + values - @land_points) / 2
+  8 * at_sea <= values
+}
+
 // Returns how many points of land the field has too few values to cover, in this scan order.
 pub fn Search.spare_land(self, scan: Scan) -> Size {
   claim every layout: Layout {
