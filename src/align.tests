@@ -141,6 +141,18 @@ test "a filler is found when a bitmap leaves out the poles" {
   })
 }
 
+test "a band of rows whose sea is filled isn't confirmed at every start" {
+  check_coasts_are_seen(Order { start: 180, south: -60 }, (y, x) => {
+    if 20 <= y <= 70 { land_or(9999, y, x) } else { none }
+  })
+}
+
+test "a region whose sea is filled isn't moved to fit its outline" {
+  check_coasts_are_seen(Order { start: 180 }, (y, x) => {
+    if 10 <= y <= 70 and (x + 40) % 360 <= 170 { land_or(9999, y, x) } else { none }
+  })
+}
+
 test "a scanning mode that contradicts the corners is corrected by the coastlines, or refused" {
   mode = u8(each(0x40, 0x80, 0xc0))
   header = Header { ..Order {}.header(), mode }
