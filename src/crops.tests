@@ -340,18 +340,36 @@ fn Crop.any_outline(self) -> Area {
   Area.where_true((y, x) => @values.has(y, x) or more.has(y, x))
 }
 
+// Whether an outline's own gaps are as good a sign of coasts as those of the crop inside it.
+fn Crop.could_be_coasts(self, described: Order, crop: Tally) -> Bool {
+  if @ruling(described) is :no_coastline { return false }
+  (tallies, points) = (@tallies(described), 36 * described.header().rows)
+  best = best_on_land(tallies)
+  is_more_like_sea(tallies, described)
+    or best.correlation(points) >= crop.correlation(points)
+    or 7 * best.at_sea <= best.on_land
+    or has_inshore_start(tallies)
+}
+
+// In the scan that fits best.
+fn has_inshore_start(tallies: [Tally]) -> Bool {
+  mode = best_on_land(tallies).mode
+  tallies.any(tally => tally.mode == mode and tally.offshore == 0)
+}
+
 test "a field on land has the same outcome, whatever mixture marks its gaps" (_run: u16) {
   set_time_limit(120s)
   crop = Crop { ..any_crop(), gaps: :bitmap }
   (outline, described) = (crop.any_outline(), crop.any_description())
 
-  // The crop has to have coasts, and in the scan that fits best, a start with no value offshore.
+  // The crop has to have coasts, and be on land.
   tallies = crop.tallies(described)
-  best = best_on_land(tallies)
   if crop.ruling(described) is :no_coastline or is_more_like_sea(tallies, described) { return }
-  if not tallies.any(tally => tally.mode == best.mode and tally.offshore == 0) { return }
-  if not is_enough_to_fill(crop.values, outline, crop.order) { return }
-  if Crop { ..crop, values: outline }.ruling(described) is not :no_coastline { return }
+  if not (has_inshore_start(tallies) and is_enough_to_fill(crop.values, outline, crop.order)) {
+    return
+  }
+
+  if Crop { ..crop, values: outline }.could_be_coasts(described, best_on_land(tallies)) { return }
 
   // Under a wrong description, two kinds of gap may be taken for the copies of an edge.
   (mixed, with_bitmap) = (crop.filled_within(outline), crop.outcome(described))

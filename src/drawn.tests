@@ -114,12 +114,17 @@ fn World.any_field(self, edit rng: random.Rng) -> List<u8> {
   width = if is_float { sim.one_of([32, 32, 64]) } else { Sim.below(sim.one_of([25, 33, 57])) }
   all_ones = if width == 0 { u64(0) } else { ~u64(0) >> (64 - width) }
   gap: u64? = sim.one_of([none, none, some(u64(0)), some(all_ones)])
-  map = @any_footprint(edit rng)[top * @columns..].map(has_value => {
+
+  // Some fields have another kind of gap in some boxes.
+  other_gap: u64? = sim.one_of([none, some(all_ones), some(all_ones - (all_ones >> 1))])
+  left_out = any_boxes(@rows, @columns, sim.one_of([0, 0, 2, 6]), 1)
+  has_value = @any_footprint(edit rng)
+  map = List.filled_by(has_value.size, i => {
     code = (u64(rng.below(1 << 32)) << 32 | u64(rng.below(1 << 32))) & all_ones
-    if has_value { code >> (2 * Int(is_float)) } else { gap }
+    if left_out[i] { other_gap } else if has_value[i] { code >> (2 * Int(is_float)) } else { gap }
   })
 
-  var codes = stored(map, layout)
+  var codes = stored(map[top * @columns..], layout)
   if Sim.below(8) == 0 { codes[codes.size - 1] = sim.one_of([none, some(u64(0))]) }
   described = match Sim.below(6) {
     0 => Layout { ..layout, scan: any_scan(), first_column: Sim.below(@columns) }
