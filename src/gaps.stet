@@ -17,13 +17,13 @@ pub fn judge(
   mask: Mask,
   block_size: BlockSize,
 ) -> Verdict {
-  // A bitmap is always checked, unless the values are floats, whose NaNs are gaps too. If it has
-  // coasts, its verdict is the field's.
+  // A bitmap is always checked, unless the values are floats, whose NaNs are gaps too. Its verdict
+  // is the field's, unless that's a land product with values on both land and sea.
   claim if succeeds and not stored.packing.is_float() and stored.present is some(present) {
     any coast.judge(gaps, placed, _, _) returned found {
       identical(gaps, present)
         and placed == placement
-        and (found.verdict is :no_coastline or result == found.verdict)
+        and (result == found.verdict or (is_land_product and found.keeps_to is none))
     }
   }
 
@@ -51,8 +51,11 @@ inline fn judge_numbers(
   plain = coast.judge(numbers, placement, mask, is_land_product)
 
   // In other fields, such as rain, a common value says nothing about the sea.
-  if plain.verdict is not :no_coastline or not is_land_product { return plain.verdict }
-  without_filler(stored, numbers, placement, mask, block_size).verdict
+  if plain.keeps_to is not none or not is_land_product { return plain.verdict }
+
+  // These gaps may only be the outline of a region, which can resemble the land too.
+  filled = without_filler(stored, numbers, placement, mask, block_size)
+  if filled.correlation > plain.correlation { filled.verdict } else { plain.verdict }
 }
 
 // Tries each common number as the filler, and returns the likeliest finding.

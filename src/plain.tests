@@ -138,7 +138,7 @@ fn judge_codes(codes: [u64?], field: Field, placement: Placement, mask: Mask) ->
   })
 
   plain = judge(footprint, placement, mask, is_land_product)
-  if plain.verdict is not :no_coastline or not is_land_product { return plain.verdict }
+  if plain.keeps_to is not none or not is_land_product { return plain.verdict }
 
   // A float's two zeros are one number.
   numbers = List.filled_by(codes.size, i => if not footprint[i] {
@@ -156,8 +156,9 @@ fn judge_codes(codes: [u64?], field: Field, placement: Placement, mask: Mask) ->
     if 2 * count > ones(footprint) or found.keeps_to == :land { fillers.push(found) }
   }
 
-  best = fillers.min_by(found => (found.keeps_to != :land, -found.correlation))
-  best?.verdict else panic("there's one")
+  best =
+    fillers.min_by(found => (found.keeps_to != :land, -found.correlation)) else panic("there's one")
+  if best.correlation > plain.correlation { best.verdict } else { plain.verdict }
 }
 
 // Returns the start and end of each run of set flags.
