@@ -64,6 +64,27 @@ test "a field that stops short of the poles keeps its own rows" {
   expect aligned(input, "9,1,1,9") fails Refusal.outside_region
 }
 
+test "a cutout keeps its borders when the mask's coordinates were cut short" {
+  // This mask's first point is at 89.999999N 179.999999E.
+  order = Order { start: 180 }
+  header = Header {
+    ..order.header(),
+    first: (89_999_999, 179_999_999),
+    last: (-89_999_999, 169_999_999),
+    spacing: 10_000_000,
+    scale: 1,
+  }
+
+  mask = Sample { ..order.sample((y, x) => u64(Int(is_land(y, x)))), header }.message()
+  (area, rows, columns) = each(("70,110,60,-120", 2, 14), ("90,-180,-90,180", 19, 36))
+  region = Region.read(area) else panic("that's a region")
+  output = memory.aligned(order.sample(label).message(), memory.read_mask(mask), region).message
+  expected =
+    cutout(region.north / 1_000_000, region.west / 1_000_000, rows, columns, label).message()
+  after_grid = expected.find_bytes("what it measures") else panic("that's section 4")
+  expect output[after_grid..] == expected[after_grid..]
+}
+
 test "two values for one place are refused" {
   input = Order { repeats_edge: true }.sample((y, x) => u64(Int(y == -20 and x == 360)))
   expect aligned(input) fails Refusal.edge_conflict(-20_000_000)
