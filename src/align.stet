@@ -146,8 +146,8 @@ fn plan_cutout(
   // It has just the field's points that are in the region, and is only refused if there are none.
   claim every row in 0..lattice.rows {
     every column in 0..lattice.columns {
-      spec is_wanted = region.south <= lattice.latitude(row) <= region.north
-        and (lattice.longitude(column) - region.west).floor_mod(360_000_000) <= region.width
+      spec is_wanted = region.has_latitude(lattice.latitude(row))
+        and region.has_longitude(lattice.longitude(column))
         and placement.top <= row < placement.top + placement.layout.rows
       if succeeds {
         is_wanted

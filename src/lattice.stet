@@ -152,8 +152,15 @@ pub fn Lattice.window(self, region: Region) -> Window? {
       (result is some(window)
           and window.top <= row < window.top + window.rows
           and (column - window.left).floor_mod(@columns) < window.columns)
-        == (region.south <= @latitude(row) <= region.north
-          and (@longitude(column) - region.west).floor_mod(360_000_000) <= region.width)
+        == (region.has_latitude(@latitude(row)) and region.has_longitude(@longitude(column)))
+    }
+  }
+
+  // It starts at the western border, even if it goes all the way round.
+  claim every column in 0..@columns {
+    if result is some(window) {
+      window.left < @columns
+        and region.eastward(@longitude(window.left)) <= region.eastward(@longitude(column))
     }
   }
 

@@ -9,6 +9,20 @@ pub data Region { north: Latitude, south: Latitude, west: Longitude, width: Widt
 
 pub const world = Region { north: pole, south: -pole, west: 180 * degree, width: full_turn }
 
+// A point that's within two millionths of a degree of a border is on it.
+pub spec fn Region.has_latitude(self, latitude: Int) -> Bool {
+  @south - 2 <= latitude <= @north + 2
+}
+
+pub spec fn Region.has_longitude(self, longitude: Int) -> Bool {
+  @eastward(longitude) <= @width + 4
+}
+
+// How far east a longitude is of the first that's on the western border.
+pub spec fn Region.eastward(self, longitude: Int) -> Int {
+  (longitude - @west + 2).floor_mod(360_000_000)
+}
+
 // People count longitudes either way from Greenwich, so -170 and 190 are the same.
 type TypedLongitude = Int where -full_turn <= it <= full_turn
 
