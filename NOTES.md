@@ -32,7 +32,7 @@
 - Up to 16 files are worked on at once. Their lines come in the command line's order, but a run that's killed may have saved a later file and not an earlier one.
 - A field is refused if the two copies of its edge column differ in any bit or gap, or if it has no point in the region.
 - A field whose scanning mode contradicts its corners is never written. It's held back if its coastlines name a better orientation, and otherwise refused.
-- Coordinates within two millionths of a degree are the same. Outputs have the mask's, in millionths, with longitudes from 0 up to 360.
+- Coordinates within two millionths of a degree are the same, even at a region's border. Outputs have the mask's, in millionths, with longitudes from 0 up to 360.
 - A field that stops short of the poles keeps its own rows, and isn't padded.
 - Each field is written as a message of its own, with its other metadata and its packing unchanged.
 - A bitmap or a data section may have up to seven spare bytes, which aren't written. With more, its field is refused.

@@ -95,30 +95,43 @@ pub fn Lattice.column_at(self, longitude: Longitude) -> Int? {
 // Returns the first row in the region, and the one after its last.
 fn Lattice.rows_in(self, region: Region) -> (Int, Int) {
   claim every row in 0..@rows {
-    (result.0 <= row < result.1) == (region.south <= @latitude(row) <= region.north)
+    (result.0 <= row < result.1) == region.has_latitude(@latitude(row))
   }
 
-  top = @southward().marks_below(@north - region.north)
-  (top, min(@southward().marks_below(@north - region.south + 1), @rows))
+  top = @southward().marks_below(@north - region.north - tolerance)
+  (top, min(@southward().marks_below(@north - region.south + tolerance + 1), @rows))
 }
 
 // Returns the region's westernmost column, and how many columns it has.
 fn Lattice.columns_in(self, region: Region) -> (Int, Int) {
   claim 0 <= result.0 < @columns and result.1 <= @columns
   claim every column in 0..@columns {
-    ((column - result.0).floor_mod(@columns) < result.1)
-      == ((@longitude(column) - region.west).floor_mod(360_000_000) <= region.width)
+    ((column - result.0).floor_mod(@columns) < result.1) == region.has_longitude(@longitude(column))
   }
 
-  west = angles.eastward(@origin, region.west)
+  claim every column in 0..@columns {
+    region.eastward(@longitude(result.0)) <= region.eastward(@longitude(column))
+  }
+
+  border = angles.eastward(0, region.west - tolerance)
+  width = min(region.width + 2 * tolerance, full_turn)
+  west = angles.eastward(@origin, border)
   first = @eastward().marks_below(west)
-  end = @eastward().marks_below(west + region.width + 1)
+  end = @eastward().marks_below(west + width + 1)
   prove 0 <= first <= @columns
   prove every column in 0..@columns {
     ((column - first % @columns).floor_mod(@columns) < end - first)
-      == ((@longitude(column) - region.west).floor_mod(full_turn) <= region.width)
+      == ((@longitude(column) - border).floor_mod(full_turn) <= width)
   } by {
-    unrolled(self, region.west, first, column)
+    unrolled(self, border, first, column)
+  }
+
+  proof unrolled(self, border, first, first % @columns)
+  prove every column in 0..@columns {
+    (@longitude(first % @columns) - border).floor_mod(full_turn)
+      <= (@longitude(column) - border).floor_mod(full_turn)
+  } by {
+    unrolled(self, border, first, column)
   }
 
   // In a region that goes all the way round, the two borders are one meridian.

@@ -7,13 +7,15 @@ fn cut(text: Str) -> Window? {
 }
 
 test cut {
-  "90,-180,-90,180"        => Window { top: 0, rows: 19, left: 18, columns: 36 }
-  "90,0,-90,360"           => Window { top: 0, rows: 19, left: 0, columns: 36 }
-  "-10,160,-50,-170"       => Window { top: 10, rows: 5, left: 16, columns: 4 }
-  "65,-15,35,25"           => Window { top: 3, rows: 3, left: 35, columns: 4 }
-  "-90,-5,-90,0"           => Window { top: 18, rows: 1, left: 0, columns: 1 }
-  "9,0,1,90"               => none
-  "90,0.000001,0,9.999999" => none
+  "90,-180,-90,180"                     => Window { top: 0, rows: 19, left: 18, columns: 36 }
+  "90,0,-90,360"                        => Window { top: 0, rows: 19, left: 0, columns: 36 }
+  "-10,160,-50,-170"                    => Window { top: 10, rows: 5, left: 16, columns: 4 }
+  "65,-15,35,25"                        => Window { top: 3, rows: 3, left: 35, columns: 4 }
+  "-90,-5,-90,0"                        => Window { top: 18, rows: 1, left: 0, columns: 1 }
+  "9,0,1,90"                            => none
+  "90,0.000003,0,9.999997"              => none
+  "9.999997,0,0.000003,90"              => none
+  "9.999998,0.000002,0.000002,9.999998" => Window { top: 8, rows: 2, left: 0, columns: 2 }
 }
 
 test "a twelfth of a degree doesn't drift" {
