@@ -96,3 +96,29 @@ test "describes a window across Greenwich" {
   expect describe(original, reference, Window { top: 2, rows: 3, left: 11, columns: 4 })
     == Header { columns: 4, rows: 3, first: (30, 330), last: (-30, 60) }.section()
 }
+
+test "a row may be rounded to just beyond a pole" {
+  header = Header {
+    first: (90_000_001, 0),
+    last: (-90_000_002, 330_000_000),
+    spacing: 30_000_000,
+    scale: 1,
+  }
+
+  expect place(header) == (0, 0, false)
+  expect place(Header { ..header, first: (90_000_003, 0) }) fails :damaged(_)
+}
+
+test "columns that wind back to the first row may have a rounded spacing" {
+  thirds = Header {
+    columns: 1080,
+    rows: 541,
+    first: (90_000_000, 0),
+    last: (90_000_000, 359_666_667),
+    spacing: 333_333,
+    mode: 0x30,
+    scale: 1,
+  }
+
+  expect read(thirds.section()).lattice.south == -90 * degree
+}
