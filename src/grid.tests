@@ -1,3 +1,4 @@
+import sim
 import ./samples { Header }
 
 const reference = Lattice {
@@ -121,4 +122,51 @@ test "columns that wind back to the first row may have a rounded spacing" {
   }
 
   expect read(thirds.section()).lattice.south == -90 * degree
+}
+
+test "every good description is placed, however its angles were rounded" (_run: u16) {
+  per_degree = sim.one_of([1, 3, 4, 6, 10, 12, 24, 120])
+  (all_rows, columns) = (180 * per_degree + 1, 360 * per_degree)
+  top = sim.one_of([0, Sim.below(all_rows - 1)])
+  layout = Layout {
+    rows: all_rows - top - sim.one_of([0, Sim.below(all_rows - top - 1)]),
+    columns,
+    first_column: Sim.below(columns),
+    repeats_edge: Sim.below(2) == 0,
+    scan: Scan.from_mode(u8(16 * Sim.below(16))),
+  }
+
+  // The last point is the opposite corner, or the one that the scan really ends at.
+  var (down, across) = (layout.rows - 1, layout.stored_columns() - 1)
+  if layout.scan.alternating and Sim.below(2) == 0 {
+    if layout.scan.by_columns and across % 2 == 1 { down = 0 }
+    if not layout.scan.by_columns and down % 2 == 1 { across = 0 }
+  }
+
+  first_row = 90 * per_degree - top - if layout.scan.northward { layout.rows - 1 } else { 0 }
+  last_row = first_row + if layout.scan.northward { down } else { -down }
+  last_column = layout.first_column + if layout.scan.westward { -across } else { across }
+
+  // Each angle is cut short, or rounded up, or that's done to a float that's a little too large.
+  more = sim.one_of([0, per_degree - 1, per_degree])
+  [north, west, south, east, spacing] = [
+    first_row,
+    layout.first_column,
+    last_row,
+    last_column % columns,
+    1,
+  ].map(steps => steps.sign() * ((steps.abs() * degree + more) / per_degree))
+    else panic("there are five")
+  header = Header {
+    columns: layout.stored_columns(),
+    rows: layout.rows,
+    first: (north, west),
+    last: (south, east),
+    spacing,
+    mode: layout.scan.mode(),
+    scale: 1,
+  }
+
+  expect read(header.section()).place_on(Lattice { ..reference, rows: all_rows, columns })
+    == Placement { top, layout }
 }
