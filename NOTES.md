@@ -33,6 +33,7 @@
 - A field is refused if the two copies of its edge column differ in any bit or gap, or if it has no point in the region.
 - A field whose scanning mode contradicts its corners is never written. It's held back if its coastlines name a better orientation, and otherwise refused.
 - Coordinates within two millionths of a degree are the same, even at a region's border. Outputs have the mask's, in millionths, with longitudes from 0 up to 360.
+- An alternating scan may give its true last point or the opposite corner. If that leaves only the spacing to say where the rows end, one that's within two millionths of a degree of a whole number of seconds of arc is taken to be just that. If its rows end on their first meridian, and the spacing doesn't say whether that's a repeated edge, the mask's number of longitudes decides. The mask itself is then taken to repeat its edge.
 - A field that stops short of the poles keeps its own rows, and isn't padded.
 - Each field is written as a message of its own, with its other metadata and its packing unchanged.
 - A bitmap or a data section may have up to seven spare bytes, which aren't written. With more, its field is refused.

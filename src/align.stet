@@ -69,9 +69,9 @@ pub fn align(field: Field, mask: Mask, region: Region, edit out: Writer) -> Alig
 
   (block_size, start) = (out.block_size, out.end())
   section = field.grid.read()
-  described = grid.read(section) catch Refusal(refusal) {
+  described = grid.read(section, mask.lattice.columns) catch Refusal(refusal) {
     // A description that contradicts itself is never used, but the coastlines may say what's wrong.
-    if grid.read_by_corners(section) is some(guess) {
+    if grid.read_by_corners(section, mask.lattice.columns) is some(guess) {
       _ = read_checked(field, guess, mask, block_size)
     }
 
@@ -116,7 +116,7 @@ spec fn is_described(stored_as: Layout, taken: Window) -> Bool {
 
 // Returns the size of what `align` would write, without checking coastlines or reading a value.
 pub fn output_size(field: Field, lattice: Lattice, region: Region) -> Size {
-  placement = grid.read(field.grid.read()).place_on(lattice)
+  placement = grid.read(field.grid.read(), lattice.columns).place_on(lattice)
   plan_cutout(
     field,
     Stored.read(field, placement.layout.stored_size()),

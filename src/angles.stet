@@ -27,6 +27,20 @@ pub fn is_same_meridian(a: Angle, b: Angle) -> Bool {
   min(eastward(a, b), eastward(b, a)) <= tolerance
 }
 
+// Returns the angle that some steps cover. A spacing that's close to a whole number of seconds of
+// arc, as a third of a degree is, is taken to be just that, so that its rounding doesn't add up.
+pub fn steps(spacing: Angle, count: Int) -> Int {
+  require 0 <= count <= full_turn
+
+  seconds = scaled(spacing, 3600, degree)
+  is_whole = (scaled(seconds, degree, 3600) - spacing).abs() <= tolerance
+  if is_whole { scaled(seconds * count, degree, 3600) } else { spacing * count }
+}
+
+fn scaled(number: Int, times: Int, over: Int) -> Int {
+  number.mul_div(times, over, :half_up) else panic("an angle's steps fit in an Int")
+}
+
 pub fn parse(degrees: Str) -> Int? { Degrees.read(degrees)?.units }
 
 pub fn text(angle: Int) -> Text { Degrees.units(angle).text().without_trailing_zeros() }

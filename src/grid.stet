@@ -1,5 +1,5 @@
 // What a field says about its own points: GRIB2's section 3, with template 3.0.
-import ./angles { Angle, Latitude, degree, full_turn }
+import ./angles { Angle, Latitude, degree, full_turn, pole, tolerance }
 import ./lattice { Lattice, Side }
 import ./layout { Index, Layout, Scan, Window }
 import ./refusal { Refusal }
@@ -33,7 +33,8 @@ const missing: u32 = 0xffff_ffff
 pub data Grid { lattice: Lattice, layout: Layout }
   where lattice.rows == layout.rows, lattice.columns == layout.columns, layout.first_column == 0
 
-pub fn read(section: [u8]) -> Grid {
+// If the section could describe two grids, it takes the one with the mask's number of longitudes.
+pub fn read(section: [u8], mask_columns: Side? = none) -> Grid {
   // The octets are numbered here as in the standard.
   claim if succeeds {
     section.size == 72
@@ -44,7 +45,7 @@ pub fn read(section: [u8]) -> Grid {
 
   // If the angles are in millionths, the grid begins exactly at the section's first point.
   claim if succeeds and section.size == 72 and octets(section, 39) == 0 {
-    angle_in(section, 47)
+    on_globe(angle_in(section, 47))
         == (if section[71] & 0x40 == 0 { result.lattice.north } else { result.lattice.south })
       and angle_in(section, 51).floor_mod(360_000_000) == result.lattice.origin
   }
@@ -63,7 +64,7 @@ pub fn read(section: [u8]) -> Grid {
   }
 
   check_kind(section)
-  read_with_scan(section, Scan.from_mode(section[scanning_mode_at]))
+  read_with_scan(section, Scan.from_mode(section[scanning_mode_at]), mask_columns)
 }
 
 spec fn has_columns(
@@ -91,8 +92,9 @@ spec fn has_rows(section: [u8], found: Grid) -> Bool {
 
   (scan, points) = (found.layout.scan, found.lattice)
   turns_back = scan.alternating and scan.by_columns and found.layout.stored_columns() % 2 == 0
-  ends_rightly = angle_in(section, 56) == (if scan.northward { points.north } else { points.south })
-    or (turns_back and angle_in(section, 56) == angle_in(section, 47))
+  (first, last) = (on_globe(angle_in(section, 47)), on_globe(angle_in(section, 56)))
+  ends_rightly = last == (if scan.northward { points.north } else { points.south })
+    or (turns_back and last == first)
   ends_rightly
     and allows_spacing(section, 68, 0x10, (points.north - points.south) / (points.rows - 1))
 }
@@ -108,11 +110,15 @@ spec fn allows_spacing(section: [u8], octet: Int, flag: u8, spacing: Int) -> Boo
 
 // For a description whose corners and scanning mode disagree on which way it runs. Returns the grid
 // that the corners describe, if there is one, but with the scanning mode's directions.
-pub fn read_by_corners(section: [u8]) -> Grid? {
+pub fn read_by_corners(section: [u8], mask_columns: Side) -> Grid? {
   check_kind(section) catch Refusal(_) { return none }
   scan = Scan.from_mode(section[scanning_mode_at])
   for (westward, northward) in [(false, false), (false, true), (true, false), (true, true)] {
-    found = read_with_scan(section, Scan { ..scan, westward, northward }) catch Refusal(_) {
+    found = read_with_scan(
+      section,
+      Scan { ..scan, westward, northward },
+      mask_columns,
+    ) catch Refusal(_) {
       continue
     }
 
@@ -122,7 +128,7 @@ pub fn read_by_corners(section: [u8]) -> Grid? {
   none
 }
 
-fn read_with_scan(section: [u8], scan: Scan) -> Grid {
+fn read_with_scan(section: [u8], scan: Scan, mask_columns: Side?) -> Grid {
   stored_columns = Side.of(section.load_be32(columns_at)) else fail Refusal.not_global
   row_count = section.load_be32(rows_at)
   rows = Side.of(row_count) else fail Refusal.unsupported("a row count of {row_count}")
@@ -131,7 +137,7 @@ fn read_with_scan(section: [u8], scan: Scan) -> Grid {
   }
 
   (north, south) = read_latitudes(section, scan, rows, stored_columns)
-  repeats_edge = is_edge_repeated(section, scan, rows, stored_columns)
+  repeats_edge = is_edge_repeated(section, scan, rows, stored_columns, mask_columns)
   columns = Side.of(stored_columns - Int(repeats_edge)) else fail Refusal.not_global
   origin = angles.eastward(0, read_angle(section, first_longitude_at))
   Grid {
@@ -174,31 +180,53 @@ fn read_latitudes(
   rows: Side,
   stored_columns: Side,
 ) -> (Latitude, Latitude) {
-  first = read_angle(section, first_latitude_at)
-  last = read_angle(section, last_latitude_at)
-  var height = if scan.northward { last - first } else { first - last }
+  first = to_latitude(read_angle(section, first_latitude_at))
+  var last = to_latitude(read_angle(section, last_latitude_at))
   if read_spacing(section, row_spacing_at, has_row_spacing) is some(spacing) {
-    if height == 0 and scan.by_columns and ends_on_first_side(scan, stored_columns) {
-      height = spacing * (rows - 1)
+    if last == first and scan.by_columns and ends_on_first_side(scan, stored_columns) {
+      height = angles.steps(spacing, rows - 1)
+      last = to_latitude(if scan.northward { first + height } else { first - height })
     }
 
-    if not angles.is_close(spacing, height.abs() / (rows - 1)) {
+    if not angles.is_close(spacing, (last - first).abs() / (rows - 1)) {
       fail Refusal.damaged("the row spacing doesn't match the first and last latitudes")
     }
   }
 
-  if height <= 0 {
+  (north, south) = if scan.northward { (last, first) } else { (first, last) }
+  if north <= south {
     fail Refusal.damaged("the latitudes don't run the way the scanning mode says")
   }
 
-  top = if scan.northward { first + height } else { first }
-  (some(north), some(south)) = (Latitude.of(top), Latitude.of(top - height))
-    else fail Refusal.damaged("a row lies beyond a pole")
   (north, south)
 }
 
+fn to_latitude(angle: Int) -> Latitude {
+  claim if succeeds { result == on_globe(angle) }
+
+  if angle.abs() > pole + tolerance { fail Refusal.damaged("a row lies beyond a pole") }
+  angle.clamp(-pole, pole)
+}
+
+// An angle that's within two millionths of a degree beyond a pole is at that pole.
+spec fn on_globe(angle: Int) -> Int {
+  if 90_000_000 < angle <= 90_000_002 {
+    90_000_000
+  } else if -90_000_002 <= angle < -90_000_000 {
+    -90_000_000
+  } else {
+    angle
+  }
+}
+
 // Fails unless the columns go round the world, and end either on the first or a step short of it.
-fn is_edge_repeated(section: [u8], scan: Scan, rows: Side, stored_columns: Side) -> Bool {
+fn is_edge_repeated(
+  section: [u8],
+  scan: Scan,
+  rows: Side,
+  stored_columns: Side,
+  mask_columns: Side?,
+) -> Bool {
   claim if succeeds and section.size == 72 and octets(section, 39) == 0 {
     has_columns(section, scan, rows, stored_columns - Int(result), result)
   }
@@ -207,13 +235,16 @@ fn is_edge_repeated(section: [u8], scan: Scan, rows: Side, stored_columns: Side)
   last = read_angle(section, last_longitude_at)
   spacing = read_spacing(section, column_spacing_at, has_column_spacing)
   ends_at_first = angles.is_same_meridian(first, last)
-  if ends_at_first and allows_columns(spacing, stored_columns - 1) { return true }
+  may_repeat = ends_at_first and allows_columns(spacing, stored_columns - 1)
 
   step = (if scan.westward { -full_turn } else { full_turn }) / stored_columns
   returns_to_first = ends_at_first and not scan.by_columns and ends_on_first_side(scan, rows)
   closes = returns_to_first or angles.is_same_meridian(first, last + step)
-  if not closes or not allows_columns(spacing, stored_columns) { fail Refusal.not_global }
-  false
+  may_close = closes and allows_columns(spacing, stored_columns)
+  if not (may_repeat or may_close) { fail Refusal.not_global }
+
+  // A scan that winds back may be either, if its spacing is missing or too fine to tell.
+  may_repeat and not (may_close and mask_columns == stored_columns)
 }
 
 fn allows_columns(spacing: Int?, columns: Int) -> Bool {

@@ -9,7 +9,7 @@ const reference = Lattice {
   origin: 0,
 }
 
-fn placed(section: [u8]) -> Placement { read(section).place_on(reference) }
+fn placed(section: [u8]) -> Placement { read(section, reference.columns).place_on(reference) }
 
 // The top row, the first column, and whether the edge is repeated.
 fn place(header: Header) -> (Int, Int, Bool) {
@@ -36,6 +36,9 @@ test "a repeated edge is noticed" {
 test "an alternating scan may give its true last point" {
   expect place(Header { rows: 6, last: (-60, each(0, 330)), mode: 0x10 }) == (0, 0, false)
   expect place(Header { rows: 6, columns: 13, last: (-60, 0), mode: 0x10 }) == (0, 0, true)
+  expect place(Header { rows: 6, last: (-60, 0), spacing: none, mode: 0x10 }) == (0, 0, false)
+  expect place(Header { rows: 6, columns: 13, last: (-60, 0), spacing: none, mode: 0x10 })
+    == (0, 0, true)
   expect place(Header { last: (each(90, -90), 330), mode: 0x30 }) == (0, 0, false)
   expect place(Header { last: (-90, 0), mode: 0x10 }) fails :not_global
 }
@@ -167,6 +170,20 @@ test "every good description is placed, however its angles were rounded" (_run: 
     scale: 1,
   }
 
-  expect read(header.section()).place_on(Lattice { ..reference, rows: all_rows, columns })
+  expect read(header.section(), columns).place_on(Lattice { ..reference, rows: all_rows, columns })
     == Placement { top, layout }
+}
+
+test "rows that wind back at one kilometer aren't taken to repeat their edge" {
+  kilometers = Header {
+    columns: 43200,
+    rows: 2,
+    first: (90_000_000, 0),
+    last: (89_991_667, 0),
+    spacing: 8333,
+    mode: 0x10,
+    scale: 1,
+  }
+
+  expect read(kilometers.section(), 43200).lattice.columns == 43200
 }

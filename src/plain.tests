@@ -95,7 +95,7 @@ fn Mask.is_near_land(self, row: Int, column: Int) -> Bool {
 // Aligns the first field of a message.
 pub fn align(message: [u8], mask: Mask, region: Region) -> Aligned {
   field = first_field(message)
-  placement = grid.read(field.grid).place_on(mask.lattice)
+  placement = grid.read(field.grid, mask.lattice.columns).place_on(mask.lattice)
   layout = placement.layout
   codes = codes_of(field, layout.stored_size())
   verdict = judge_codes(codes, field, placement, mask)
