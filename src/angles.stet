@@ -32,13 +32,16 @@ pub fn is_same_meridian(a: Angle, b: Angle) -> Bool {
 pub fn steps(spacing: Angle, count: Int) -> Int {
   require 0 <= count <= full_turn
 
-  seconds = scaled(spacing, 3600, degree)
-  is_whole = (scaled(seconds, degree, 3600) - spacing).abs() <= tolerance
-  if is_whole { scaled(seconds * count, degree, 3600) } else { spacing * count }
+  seconds = (spacing * 3600 + degree / 2).floor_div(degree)
+  is_whole = (from_seconds(seconds) - spacing).abs() <= tolerance
+  if is_whole { from_seconds(seconds * count) } else { spacing * count }
 }
 
-fn scaled(number: Int, times: Int, over: Int) -> Int {
-  number.mul_div(times, over, :half_up) else panic("an angle's steps fit in an Int")
+// Nine seconds of arc are 2,500 millionths of a degree. It rounds to the nearest.
+fn from_seconds(seconds: Int) -> Int {
+  require -(1 << 51) < seconds < 1 << 51
+
+  (seconds * 2500 + 4).floor_div(9)
 }
 
 pub fn parse(degrees: Str) -> Int? { Degrees.read(degrees)?.units }
