@@ -67,6 +67,15 @@ pub fn judge(footprint: Flags, placement: Placement, mask: Mask, is_land_product
     }
   }
 
+  // Either way it keeps to the land, so that no filler can overrule its verdict.
+  claim every other: Layout {
+    if is_turned(other, described)
+        and fits.has_coast(land, top, described.rows)
+        and wrong_points(footprint, other, land, top, :land) == 0 {
+      result.keeps_to == :land
+    }
+  }
+
   // The rest depends on which surface the values are taken to be on, as `weigh` claims.
   claim if result.verdict is :contradicts(_) { weigh called }
   claim if result.verdict is :agrees {
