@@ -111,10 +111,19 @@ test "a true start with no value offshore stands, unless another has all on land
   }
 }
 
+// A # is a value on land, a v is one at sea, and an l is bare land. The rows are 90N to 50N.
+fn northern_crop(map: [Text], order: Order) -> Crop {
+  Crop {
+    land: Area.where_true((y, x) => y >= 50 and map[(90 - y) / 10][x / 10] is '#' | 'l'),
+    values: Area.where_true((y, x) => y >= 50 and map[(90 - y) / 10][x / 10] is '#' | 'v'),
+    order,
+    gaps: :bitmap,
+  }
+}
+
 // These bytes could as well be a mislabeled field at sea, whose verdict mustn't change.
 test "a land field that's more like the sea, when it's turned, is judged as one at sea" {
-  // A # is a value on land, and a v is one at sea. The first row is 90N.
-  map = [
+  map: List<Text> = [
     "vvvvvvvvvvvv#####v..vvv............v",
     "#################v..v#v............v",
     "#################v..v#v............v",
@@ -122,13 +131,7 @@ test "a land field that's more like the sea, when it's turned, is judged as one 
     ".v###v############vvv#v.............",
   ]
 
-  crop = Crop {
-    land: Area.where_true((y, x) => y >= 50 and map[(90 - y) / 10][x / 10] == '#'),
-    values: Area.where_true((y, x) => y >= 50 and map[(90 - y) / 10][x / 10] != '.'),
-    order: Order { start: 180, south: 50 },
-    gaps: :bitmap,
-  }
-
+  crop = northern_crop(map, Order { start: 180, south: 50 })
   expect crop.outcome(crop.order) is :held_back(report)
     and report.contains("starting at 90N 0E")
     and report.contains("from 141 to 29.")
@@ -161,6 +164,21 @@ test "a field that's relabeled as its report says isn't held back again" (_run: 
   crop = any_crop()
   described = crop.any_description()
   :held_back(report) = crop.outcome(described) else return
+  expect crop.outcome(relabeled(described, report)) is not :held_back(_)
+}
+
+test "nor is one that fits equally well in several scans" {
+  map: List<Text> = [
+    "...........................lll......",
+    "...........................lll......",
+    "...........................lll......",
+    "...........lll#v...........vvv......",
+    "...........lll#v....................",
+  ]
+
+  crop = northern_crop(map, Order { mode: 0x60, start: 180, south: 50 })
+  described = Order { ..crop.order, mode: 0xf0 }
+  :held_back(report) = crop.outcome(described) else panic("it's mislabeled")
   expect crop.outcome(relabeled(described, report)) is not :held_back(_)
 }
 
