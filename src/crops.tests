@@ -1,6 +1,10 @@
 // Draws masks, and land fields whose coasts differ from theirs, and checks what's said of each.
 import random
 import sim
+import ./any
+import ./coast
+import ./grid { Placement }
+import ./layout { Layout, all_scans }
 import ./refusal { Refusal }
 import ./region
 import ./memory
@@ -394,4 +398,29 @@ test "a field on land has the same outcome, whatever mixture marks its gaps" (_r
   is_refused = with_bitmap is :confirmed and has_edge_conflict(mixed.codes, described)
   outcome = crop.outcome_of(mixed, described)
   expect outcome == if is_refused { :refused } else { with_bitmap }
+}
+
+test "which gaps a field is judged by doesn't depend on its description" (_run: u16) {
+  set_time_limit(120s)
+
+  // Few values in few rows often fit equally well in several scans. There's no repeated edge, since
+  // the scan would then decide which points count.
+  (land, values) = (any_boxes(6, 5), any_boxes(1 + Sim.below(3), 5))
+  order = Order { ..any_order(), south: sim.one_of([70, 50]), repeats_edge: false }
+  footprint =
+    any.flags_of(order.sample((y, x) => u64(Int(values.has(y, x)))).codes.map(code => code == 1))
+  mask = memory.read_mask(Order {}.sample((y, x) => u64(Int(land.has(y, x)))).message())
+  stored_as = Layout { rows: order.header().rows, columns: 36 }
+  findings = all_scans.map(scan => {
+    placement = Placement {
+      top: 0,
+      layout: Layout { ..stored_as, scan, first_column: Sim.below(36) },
+    }
+
+    coast.judge(footprint, placement, mask, true)
+  })
+
+  for found in findings {
+    expect found.keeps_to == findings[0].keeps_to and found.correlation == findings[0].correlation
+  }
 }
