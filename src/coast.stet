@@ -10,7 +10,7 @@
 import ./fits { is_turned, wrong_points }
 import ./flags { Flags }
 import ./grid { Placement }
-import ./layout { Layout }
+import ./layout { Layout, all_scans }
 import ./mask { Mask }
 import ./search { Fit, Match, Search }
 import ./trial { Surface }
@@ -112,11 +112,12 @@ pub fn judge(footprint: Flags, placement: Placement, mask: Mask, is_land_product
   }
 }
 
-// On a coarse grid, even the points next to the coast can be a large share of the values.
+// On a coarse grid, even the points next to the coast can be a large share of the values. Every
+// scan is asked, since which of them is the best can depend on the description.
 fn keeps_to_land(finder: Search, best: Fit) -> Bool {
   best.mismatches == 0
     or finder.is_mostly_on_land(best)
-    or not finder.inshore(best.layout.scan).is_empty()
+    or all_scans.any(scan => not finder.inshore(scan).is_empty())
 }
 
 // Returns the surface whose coasts the gaps follow, if there is one, and the best fit on it.

@@ -62,9 +62,10 @@ fn is_mostly_gaps(values: Area, order: Order) -> Bool {
   2 * values.size_in(order) < order.header().rows * order.header().columns
 }
 
-// A number is only taken for a filler if over an eighth of the values have it.
+// A number is only taken for a filler if more than one of the values have it, and over an eighth.
 fn is_enough_to_fill(values: Area, outline: Area, order: Order) -> Bool {
-  8 * values.size_in(order) < 7 * outline.size_in(order)
+  filled = outline.size_in(order) - values.size_in(order)
+  filled > 1 and 8 * filled > outline.size_in(order)
 }
 
 fn Crop.stored(self, order: Order) -> Sample {
@@ -373,11 +374,7 @@ fn Crop.could_be_coasts(self, described: Order, crop: Tally) -> Bool {
     or has_inshore_start(tallies)
 }
 
-// In the scan that fits best.
-fn has_inshore_start(tallies: [Tally]) -> Bool {
-  mode = best_on_land(tallies).mode
-  tallies.any(tally => tally.mode == mode and tally.offshore == 0)
-}
+fn has_inshore_start(tallies: [Tally]) -> Bool { tallies.any(tally => tally.offshore == 0) }
 
 test "a field on land has the same outcome, whatever mixture marks its gaps" (_run: u16) {
   set_time_limit(120s)

@@ -71,7 +71,7 @@ fn without_filler(
   for code in footprint.common_codes(stored, numbers) {
     others = footprint.without(code, stored, numbers, block_size)
     filled = total - others.total()
-    if 8 * filled <= total { continue }
+    if filled == 1 or 8 * filled <= total { continue }
 
     // A number that most values don't have is only a filler if the others are on land.
     found = coast.judge(others, placement, mask, true)

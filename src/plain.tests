@@ -150,7 +150,7 @@ fn judge_codes(codes: [u64?], field: Field, placement: Placement, mask: Mask) ->
   var counts = Map<u64, Int>(), fillers: List<Finding> = [Finding {}]
   for number in numbers.filter_map(number => number).sorted() { counts.increment(number) }
   for filler, count in counts {
-    if 8 * count <= ones(footprint) { continue }
+    if count == 1 or 8 * count <= ones(footprint) { continue }
     others = numbers.map(number => number is not none and number != filler)
     found = judge(others, placement, mask, true)
     if 2 * count > ones(footprint) or found.keeps_to == :land { fillers.push(found) }
@@ -261,7 +261,12 @@ pub fn judge(
     shore.spare_land = max(ones(land) - ones(map), 0)
     placed = to_map(footprint, best.layout, described.whole_map())
     strays = ones(List.filled_by(land.size, i => placed[i] and not land[i]))
-    if 8 * strays > ones(placed) and shore.inshore.is_empty() { keeps_to = none }
+    has_inshore_start = all_scans.any(scan => {
+      turned = to_map(footprint, Layout { ..described, scan }, described.whole_map())
+      mismatches(turned, near, columns).has(ones(near) - ones(turned))
+    })
+
+    if 8 * strays > ones(placed) and not has_inshore_start { keeps_to = none }
   }
 
   Finding {
