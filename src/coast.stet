@@ -120,6 +120,15 @@ fn keeps_to_land(finder: Search, best: Fit) -> Bool {
     or all_scans.any(scan => not finder.inshore(scan).is_empty())
 }
 
+// It's false if so many values can't keep to the land in any orientation, which saves a slow
+// search.
+pub fn may_keep_to_land(values: Int, placement: Placement, mask: Mask) -> Bool {
+  (top, rows) = (placement.top, placement.layout.rows)
+  fewest = values - rows  // Some may be in a repeated edge.
+  7 * fewest <= 8 * mask.land.land[top..top + rows].sum(count => Int(count))
+    or fewest <= mask.land.widened(top, rows).land.sum(count => Int(count))
+}
+
 // Returns the surface whose coasts the gaps follow, if there is one, and the best fit on it.
 fn find_surface(finder: Search, is_land_product: Bool) -> (Surface, Match)? {
   claim if result is some((surface, best)) { is_best(finder, surface, best.fit) }

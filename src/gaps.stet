@@ -74,8 +74,10 @@ fn without_filler(
     if filled == 1 or 8 * filled <= total { continue }
 
     // A number that most values don't have is only a filler if the others are on land.
+    is_majority = 2 * filled > total
+    if not (is_majority or coast.may_keep_to_land(total - filled, placement, mask)) { continue }
     found = coast.judge(others, placement, mask, true)
-    is_filler = 2 * filled > total or found.keeps_to == :land
+    is_filler = is_majority or found.keeps_to == :land
     if is_filler and likelihood(found) > likelihood(best) { best = found }
   }
 
