@@ -503,6 +503,10 @@ fn Search.improve(
   true
 }
 
+// A group may take this much work before it's compared with a sweep. At a tenth of a degree none
+// can.
+const min_work_limit = 1 << 24
+
 // Returns what that cost.
 inline fn Search.try_group(
   self,
@@ -518,6 +522,9 @@ inline fn Search.try_group(
 
   claim best.is_no_worse(old best) and (best == old best or @is_score_of(candidate, surface, best))
   claim @group_loses(candidate, surface, best, group)
+
+  // No more offsets are tried once that has cost more than a sweep.
+  claim before Trial.mismatches(_, _, _, spent) { spent <= max(min_work_limit, trial.sweep_work()) }
 
   (columns, steps) = (@described.layout.columns, scattered(group.size))
   var work = 0
