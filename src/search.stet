@@ -490,7 +490,7 @@ fn Search.improve(
       and (best == old best or @is_score_of(candidate, surface, best))
     invariant every i in 0..done { @group_loses(candidate, surface, best, candidate.groups[i]) }
 
-    work = @try_group(candidate, group, trial, edit best)
+    work = @try_group(candidate, group, trial, edit best) else return false
     prove every i in 0..=done { @group_loses(candidate, surface, best, candidate.groups[i]) }
     groups_left = @hopeful_groups(candidate, surface, best) - done - 1
     if groups_left <= 0 { break }
@@ -507,32 +507,38 @@ fn Search.improve(
 // can.
 const min_work_limit = 1 << 24
 
-// Returns what that cost.
+// Returns what that cost, or none if it gave up once that was more than a sweep would.
 inline fn Search.try_group(
   self,
   candidate: Candidate,
   group: Group,
   trial: Trial,
   edit best: Score,
-) -> Int {
+) -> Int? {
   spec surface = trial.surface
   proved require every offset in 0..@described.layout.columns {
     trial.true_count(offset) == @wrong_at(surface, candidate.scan, offset)
   }
 
   claim best.is_no_worse(old best) and (best == old best or @is_score_of(candidate, surface, best))
-  claim @group_loses(candidate, surface, best, group)
+  claim if result is not none { @group_loses(candidate, surface, best, group) }
 
   // No more offsets are tried once that has cost more than a sweep.
   claim before Trial.mismatches(_, _, _, spent) { spent <= max(min_work_limit, trial.sweep_work()) }
 
   (columns, steps) = (@described.layout.columns, scattered(group.size))
-  var work = 0
+  var work = 0, work_limit = min_work_limit
   for done, step in steps {
+    invariant work_limit <= max(min_work_limit, trial.sweep_work())
     invariant best.is_no_worse(old best)
       and (best == old best or @is_score_of(candidate, surface, best))
     invariant every i in 0..done {
       @loses_at(candidate, surface, best, (group.first + steps[i]) % columns)
+    }
+
+    if work > work_limit {
+      work_limit = trial.sweep_work()
+      if work > work_limit { return none }
     }
 
     offset = (group.first + step) % columns
