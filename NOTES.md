@@ -1,7 +1,10 @@
 # Notes
 
 ## Open questions
-- **Should a land-surface product always be taken to be on land?** The command goes by where a field has values, with thresholds that were chosen without real data. A land field in a narrow band of rows can, once turned, be more like the sea than it is like the land. It's then judged as a field at sea, so it can be held back though it's correct and has no value offshore. The same bytes could be a mislabeled field at sea, so there rule 3 wins over rule 4.
+- **Should a land-surface product always be taken to be on land?** The command goes by where a field has values, with thresholds that were chosen without real data. A land field in a narrow band of rows can, once turned, be more like the sea than it is like the land. It's then judged as a field at sea, so it can be held back though it's correct and has no value offshore. The same bytes could be a mislabeled field at sea, so there rule 3 wins over rule 4. In rows that are mostly land, such as 70N to 30N, a crop can also be more like the sea without being enough like it, and is then written unconfirmed even if it's mislabeled.
+- **Should the coastlines check latitudes too?** Only rolls, flips and unwindings are tried. A land field that stops short of the poles, and whose rows are described five degrees too far north, is written there and counted as confirmed. At ten degrees it's held back with a start that doesn't help. The alternative is to try each top row too, and let a report name other latitudes.
+- **Should a small region on a world grid be judged by its outline?** A field that covers only Europe, with a bitmap around it and a filler over its seas, is held back though it's correct, since its outline fits inside Asia. The same bytes could be a mislabeled crop that's mostly zeros, so rule 3 wins here too. The alternative is to write it unconfirmed if its filler lies over the sea as it's described.
+- **Are two millionths of a degree enough?** A writer that keeps angles in 32-bit floats gives 359.9 as 359.899994, and its grids are refused. A wider allowance, such as a hundredth of the spacing, would take them.
 
 ## Rules that must always hold
 1. Every value comes out bit for bit as it went in, at its own latitude and longitude, and a gap stays a gap.
