@@ -116,11 +116,14 @@ test "a true start with no value offshore stands, unless another has all on land
   }
 }
 
-// A # is a value on land, a v is one at sea, and an l is bare land. The rows are 90N to 50N.
-fn northern_crop(map: [Text], order: Order) -> Crop {
+// A # is a value on land, a v is one at sea, and an l is bare land. It has the order's rows.
+fn mapped_crop(map: [Text], order: Order) -> Crop {
+  marks = List.filled((90 - order.north) / 10, ".".repeat(36)) + map
   Crop {
-    land: Area.where_true((y, x) => y >= 50 and map[(90 - y) / 10][x / 10] is '#' | 'l'),
-    values: Area.where_true((y, x) => y >= 50 and map[(90 - y) / 10][x / 10] is '#' | 'v'),
+    land: Area.where_true((y, x) => y >= order.south and marks[(90 - y) / 10][x / 10] is '#' | 'l'),
+    values: Area.where_true(
+      (y, x) => y >= order.south and marks[(90 - y) / 10][x / 10] is '#' | 'v'
+    ),
     order,
     gaps: :bitmap,
   }
@@ -136,7 +139,7 @@ test "a land field that's more like the sea, when it's turned, is judged as one 
     ".v###v############vvv#v.............",
   ]
 
-  crop = northern_crop(map, Order { start: 180, south: 50 })
+  crop = mapped_crop(map, Order { start: 180, south: 50 })
   expect crop.outcome(crop.order) is :held_back(report)
     and report.contains("starting at 90N 0E")
     and report.contains("from 141 to 29.")
@@ -181,10 +184,26 @@ test "nor is one that fits equally well in several scans" {
     "...........lll#v....................",
   ]
 
-  crop = northern_crop(map, Order { mode: 0x60, start: 180, south: 50 })
+  crop = mapped_crop(map, Order { mode: 0x60, start: 180, south: 50 })
   described = Order { ..crop.order, mode: 0xf0 }
   :held_back(report) = crop.outcome(described) else panic("it's mislabeled")
   expect crop.outcome(relabeled(described, report)) is not :held_back(_)
+}
+
+test "a value isn't taken for a filler because its edge column is repeated" {
+  map: List<Text> = [
+    "....................................",
+    "....................................",
+    "........l...........................",
+    "l.......l...........................",
+    "l.llll..l...........................",
+    "..llll..l..............vvvvv........",
+    "l.......l..............v###v........",
+  ]
+
+  crop =
+    mapped_crop(map, Order { mode: 0x20, start: 230, repeats_edge: true, north: 40, south: -20 })
+  expect crop.outcome(Order { ..crop.order, start: 200 }) == :unconfirmed
 }
 
 test "a field that matches the mask exactly is never written where it fits worse" (_run: u16) {
