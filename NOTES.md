@@ -20,7 +20,7 @@
 ## Other rules
 - The mask's points are the common grid. A grid that's finer than the mask or reaches beyond it is refused, since values would be lost.
 - Gaps count as coastlines if, in their best orientation, they correlate with the mask by 0.6, or by 0.25 in a land-surface product whose values are on land.
-- In a land-surface product, a number is tried as the sea's filler if it's repeated, and over an eighth of the values have it. A float's two zeros are one number, and NaNs aren't counted. It's taken if the other values then keep to the land, and failing that, if most values have it. Of several, the one that correlates best is taken.
+- In a land-surface product, a number is tried as the sea's filler if over an eighth of the values have it, and at least two, or three with a repeated edge. A float's two zeros are one number, and NaNs aren't counted. It's taken if the other values then keep to the land, and failing that, if most values have it. Of several, the one that correlates best is taken.
 - No filler is looked for if the bitmap and NaNs alone keep the values to the land, or show a field at sea. Otherwise a filler counts if the gaps correlate better with it than without.
 - Values keep to the land if the best fit leaves at most an eighth of them at sea, or some orientation leaves none offshore.
 - A field that exists only at sea is checked too.

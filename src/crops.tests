@@ -62,10 +62,10 @@ fn is_mostly_gaps(values: Area, order: Order) -> Bool {
   2 * values.size_in(order) < order.header().rows * order.header().columns
 }
 
-// A number is only taken for a filler if more than one of the values have it, and over an eighth.
+// A number is only taken for a filler if it can't be a lone value, and over an eighth have it.
 fn is_enough_to_fill(values: Area, outline: Area, order: Order) -> Bool {
   filled = outline.size_in(order) - values.size_in(order)
-  filled > 1 and 8 * filled > outline.size_in(order)
+  filled > 1 + Int(order.repeats_edge) and 8 * filled > outline.size_in(order)
 }
 
 fn Crop.stored(self, order: Order) -> Sample {

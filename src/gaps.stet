@@ -71,7 +71,8 @@ fn without_filler(
   for code in footprint.common_codes(stored, numbers) {
     others = footprint.without(code, stored, numbers, block_size)
     filled = total - others.total()
-    if filled == 1 or 8 * filled <= total { continue }
+    may_be_lone = filled <= 1 + Int(placement.layout.repeats_edge)
+    if may_be_lone or 8 * filled <= total { continue }
 
     // A number that most values don't have is only a filler if the others are on land.
     is_majority = 2 * filled > total

@@ -150,7 +150,7 @@ fn judge_codes(codes: [u64?], field: Field, placement: Placement, mask: Mask) ->
   var counts = Map<u64, Int>(), fillers: List<Finding> = [Finding {}]
   for number in numbers.filter_map(number => number).sorted() { counts.increment(number) }
   for filler, count in counts {
-    if count == 1 or 8 * count <= ones(footprint) { continue }
+    if count <= 1 + Int(placement.layout.repeats_edge) or 8 * count <= ones(footprint) { continue }
     others = numbers.map(number => number is not none and number != filler)
     found = judge(others, placement, mask, true)
     if 2 * count > ones(footprint) or found.keeps_to == :land { fillers.push(found) }
