@@ -187,3 +187,11 @@ test "rows that wind back at one kilometer aren't taken to repeat their edge" {
 
   expect read(kilometers.section(), 43200).lattice.columns == 43200
 }
+
+test "a tenth of a degree may be kept in 32-bit floats, and a third in three decimals" {
+  (per_degree, east, spacing) = each((10, 359_899_994, 100_000), (3, 359_666_667, 333_000))
+  (rows, columns) = (180 * per_degree + 1, 360 * per_degree)
+  header = Header { columns, rows, first: (pole, 0), last: (-pole, east), spacing, scale: 1 }
+  expect read(header.section(), columns).place_on(Lattice { ..reference, rows, columns })
+    == Placement { top: 0, layout: Layout { rows, columns } }
+}

@@ -368,3 +368,75 @@ test "a field at sea is also told when its fit isn't exact" with scenarios {
       == CommandResult { exit_code: 1, stdout: "{sent_to_greenwich(23, 1)} {caveat}\n" }
   })
 }
+
+// A map of 72 columns from Greenwich, by 12 rows from 55N to the equator.
+const two_continents: List<Text> = [
+  ".#######.#.............................................................#",
+  ".#######.##...........................................................##",
+  ".#######.##..........................................................###",
+  ".#######.#.........................................................#####",
+  ".#######.#.........................................................#####",
+  ".#######.#..................................####.##.................####",
+  ".###......................................######.####................###",
+  "..........................................######.####...................",
+  "...........................................#####.###....................",
+  "............................................####.##.....................",
+  ".............................................###.#......................",
+  ".............................................###.#......................",
+]
+
+// A land product that has a map's rows in this order, and is said to start at this point.
+fn five_degree_field(map: [Text], latitude: Int, longitude: Int, mode: u8 = 0) -> Sample {
+  height = 5 * (map.size - 1)
+  header = Header {
+    columns: 72,
+    rows: map.size,
+    first: (latitude, longitude),
+    last: (latitude + if mode == 0 { -height } else { height }, (longitude + 355) % 360),
+    spacing: 5,
+    mode,
+  }
+
+  codes = List.filled_by(map.size * 72, i => strip_code(map, i / 72, i % 72))
+  Sample { header, codes, discipline: 2 }
+}
+
+fn run_on_land(land: [Text], field: Sample, options: Str = "-r 90,0,-90,360") -> CommandResult {
+  mask = five_degree_field(land, 55, 0)
+  write_file("mask", Sample { ..mask, codes: mask.codes.map(code => code.map(_ => 1)) }.message())
+  write_file("crop", field.message())
+  run_command("-m mask -o out {options} crop")
+}
+
+const confirmed = "crop: written: 1 field, 1 confirmed by coastlines\n"
+
+// The land from 45N to 10N, with its corners so many 65,536ths of five degrees north and east.
+fn shifted_soil(north: Int, east: Int) -> Sample {
+  header = Header {
+    columns: 72,
+    rows: 8,
+    first: (9 * 65536 + north, east),
+    last: (2 * 65536 + north, 71 * 65536 + east),
+    spacing: 65536,
+    scale: 1,
+    unit: (5, 65536),
+  }
+
+  Sample { ..five_degree_field(two_continents[2..10], 45, 0), header }
+}
+
+test "a grid and a border may be a thousandth of a degree out, but no more" with scenarios {
+  with_tool(() => {
+    expect run_on_land(two_continents, shifted_soil(0, 14)) == CommandResult {
+      exit_code: 3,
+      stdout: "crop: refused: field 1: it would need interpolation, since the mask has no column "
+        + "at 0.001068E\n",
+    }
+
+    expect run_on_land(two_continents, shifted_soil(13, 13), "-r 45,10.0009,10,12")
+      == CommandResult { stdout: confirmed }
+    header = Header { columns: 1, rows: 8, first: (45, 10), last: (10, 10), spacing: 5 }
+    codes = List.filled_by(8, row => strip_code(two_continents[2..], row, 2))
+    expect read_file_bytes("out/crop") == Sample { header, codes, discipline: 2 }.message()
+  })
+}
