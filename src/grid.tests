@@ -1,3 +1,4 @@
+import arrays
 import sim
 import ./samples { Header }
 
@@ -127,7 +128,10 @@ test "columns that wind back to the first row may have a rounded spacing" {
   expect read(thirds.section()).lattice.south == -90 * degree
 }
 
-test "every good description is placed, however its angles were rounded" (_run: u16) {
+// A grid on a mask's points. Its corners are counted in steps from the equator and Greenwich.
+data Drawn { per_degree: Int, mask: Lattice, placement: Placement, corners: [Int; 4] }
+
+fn any_grid() -> Drawn {
   per_degree = sim.one_of([1, 3, 4, 6, 10, 12, 24, 120])
   (all_rows, columns) = (180 * per_degree + 1, 360 * per_degree)
   top = sim.one_of([0, Sim.below(all_rows - 1)])
@@ -149,18 +153,24 @@ test "every good description is placed, however its angles were rounded" (_run: 
   first_row = 90 * per_degree - top - if layout.scan.northward { layout.rows - 1 } else { 0 }
   last_row = first_row + if layout.scan.northward { down } else { -down }
   last_column = layout.first_column + if layout.scan.westward { -across } else { across }
+  Drawn {
+    per_degree,
+    mask: Lattice { ..reference, rows: all_rows, columns },
+    placement: Placement { top, layout },
+    corners: [first_row, layout.first_column, last_row, last_column % columns],
+  }
+}
 
-  // Each angle is cut short, or rounded up, or that's done to a float that's a little too large.
-  more = sim.one_of([0, per_degree - 1, per_degree])
-  [north, west, south, east, spacing] = [
-    first_row,
-    layout.first_column,
-    last_row,
-    last_column % columns,
-    1,
-  ].map(steps => steps.sign() * ((steps.abs() * degree + more) / per_degree))
-    else panic("there are five")
-  header = Header {
+// Takes what's added to each angle before it's cut short, in parts of a millionth, and then the
+// errors of the first point, the last point and the spacing, in millionths.
+fn Drawn.header(self, more: Int, errors: [Int; 5]) -> Header {
+  [north, west, south, east, spacing] = List.filled_by(5, i => {
+    steps = @corners.get(i) else 1
+    steps.sign() * ((steps.abs() * degree + more) / @per_degree) + errors[i]
+  }) else panic("there are five")
+
+  layout = @placement.layout
+  Header {
     columns: layout.stored_columns(),
     rows: layout.rows,
     first: (north, west),
@@ -169,9 +179,70 @@ test "every good description is placed, however its angles were rounded" (_run: 
     mode: layout.scan.mode(),
     scale: 1,
   }
+}
 
-  expect read(header.section(), columns).place_on(Lattice { ..reference, rows: all_rows, columns })
-    == Placement { top, layout }
+fn Drawn.place(self, header: Header) -> Placement {
+  read(header.section(), @mask.columns).place_on(@mask)
+}
+
+fn Drawn.allowance(self) -> Int { min(10_000 / @per_degree, 1000) }
+
+test "every good description is placed, however its angles were rounded" (_run: u16) {
+  drawn = any_grid()
+
+  // Each angle is cut short, or rounded up, or that's done to a float that's a little too large.
+  more = sim.one_of([0, drawn.per_degree - 1, drawn.per_degree])
+  expect drawn.place(drawn.header(more, [0; 5])) == drawn.placement
+}
+
+test "so is one whose points or spacing are out by up to the allowance" (_run: u16) {
+  drawn = any_grid()
+  most = drawn.allowance()
+  [north, east] = List.filled_by(2, _ => sim.one_of([-most, most, Sim.below(2 * most) - most]))
+    else panic("there are two")
+
+  // Rounding to millionths can add one to how far an angle is from another.
+  (less_north, less_east) = (north - north.sign(), east - east.sign())
+
+  // If the last latitude is the first again, only the spacing says where the rows end.
+  has_both_ends = drawn.corners[0] != drawn.corners[2]
+  errors = match Sim.below(3) {
+    0 => if has_both_ends {
+      [north, east, north, east, 0]
+    } else {
+      [less_north, east, less_north, east, 0]
+    }
+    1 => [0, 0, less_north * Int(has_both_ends), less_east, 0]
+    else => [0, 0, 0, 0, less_east * Int(has_both_ends)]
+  }
+
+  expect drawn.place(drawn.header(drawn.per_degree / 2, errors)) == drawn.placement
+}
+
+test "a grid with a corner beyond the allowance is refused, however errors add up" (_run: u16) {
+  var drawn = any_grid()
+  most = drawn.allowance()
+
+  // The mask may stop a little short of the poles.
+  short = sim.one_of([0, most / 2, most])
+  drawn.mask = Lattice { ..drawn.mask, north: pole - short, south: short - pole }
+  errors = arrays.map([0; 4], _ => sim.one_of([0, most, most + 1, 2 * most - 1]))
+  (north, east) = (sim.one_of([-1, 1]), sim.one_of([-1, 1]))
+  header = drawn.header(drawn.per_degree / 2, [
+    north * errors[0],
+    east * errors[1],
+    north * errors[2],
+    east * errors[3],
+    0,
+  ])
+
+  _ = drawn.place(header) catch Refusal(_) { return }
+  for at, (latitude, longitude) in [header.first, header.last] {
+    row = 90 * drawn.per_degree - drawn.corners[2 * at]
+    column = drawn.corners[2 * at + 1].floor_mod(drawn.mask.columns)
+    expect (latitude - drawn.mask.latitude(row)).abs() <= most
+    expect (longitude - drawn.mask.longitude(column) + most).floor_mod(full_turn) <= 2 * most
+  }
 }
 
 test "rows that wind back at one kilometer aren't taken to repeat their edge" {

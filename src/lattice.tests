@@ -1,3 +1,4 @@
+import sim
 import ./angles { degree, pole }
 
 const ten_degrees = Lattice { rows: 19, columns: 36, north: pole, south: -pole, origin: 0 }
@@ -51,4 +52,29 @@ test "every point is found where it is" (extra_rows: u8, extra_columns: u8, orig
   for column in 0..lattice.columns {
     expect lattice.column_at(lattice.longitude(column)) == column
   }
+}
+
+test "a border takes in just the points within the allowance in its direction" (_run: u16) {
+  // Each is a spacing and its allowance.
+  spacings = [(150, 2), (500, 5), (12_500, 125), (100_000, 1000), (5 * degree, 1000)]
+  ((down, north_most), (across, east_most)) = (sim.one_of(spacings), sim.one_of(spacings))
+  lattice = Lattice {
+    rows: 9,
+    columns: full_turn / across,
+    north: 8 * down,
+    south: 0,
+    origin: sim.one_of([0, full_turn - 3 * across]),
+  }
+
+  // Each border of a square of five points by five is drawn in by the allowance, or by one more.
+  [north, west, south, east] = List.filled_by(4, _ => Sim.below(2)) else panic("there are four")
+  region = Region {
+    north: 7 * down - north_most - north,
+    south: 3 * down + north_most + south,
+    west: lattice.longitude(1) + east_most + west,
+    width: 4 * across - 2 * east_most - west - east,
+  }
+
+  expect lattice.window(region)
+    == Window { top: 1 + north, rows: 5 - north - south, left: 1 + west, columns: 5 - west - east }
 }
