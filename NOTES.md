@@ -4,14 +4,13 @@
 - **Should a land-surface product always be taken to be on land?** The command goes by where a field has values, with thresholds that were chosen without real data. A land field in a narrow band of rows can, once turned, be more like the sea than it is like the land. It's then judged as a field at sea, so it can be held back though it's correct and has no value offshore. The same bytes could be a mislabeled field at sea, so there rule 3 wins over rule 4. In rows that are mostly land, such as 70N to 30N, a crop can also be more like the sea without being enough like it, and is then written unconfirmed even if it's mislabeled.
 - **Should the coastlines check latitudes too?** Only rolls, flips and unwindings are tried. A land field that stops short of the poles, and whose rows are described five degrees too far north, is written there and counted as confirmed. At ten degrees it's held back with a start that doesn't help. The alternative is to try each top row too, and let a report name other latitudes.
 - **Should a small region on a world grid be judged by its outline?** A field that covers only Europe, with a bitmap around it and a filler over its seas, is held back though it's correct, since its outline fits inside Asia. The same bytes could be a mislabeled crop that's mostly zeros, so rule 3 wins here too. The alternative is to write it unconfirmed if its filler lies over the sea as it's described.
-- **Are two millionths of a degree enough?** A writer that keeps angles in 32-bit floats gives 359.9 as 359.899994, and its grids are refused. A wider allowance, such as a hundredth of the spacing, would take them.
 
 ## Rules that must always hold
 1. Every value comes out bit for bit as it went in, at its own latitude and longitude, and a gap stays a gap.
 2. No place is left out or written twice, even if the file repeats its edge column.
 3. A file whose coastlines contradict its description is never written, and I'm told the orientation that fits, within the limit that README.md gives.
 4. A file that's described correctly isn't held back, within the same limit. A correct land field with no value offshore isn't held back over its starting longitude, unless another start puts every value on land.
-5. A grid that would need interpolation is refused, never nudged into place.
+5. A grid that would need interpolation, or that's further from the mask's points than the allowance, is refused, never nudged into place.
 6. A cutout has just the points in my region, from west to east, even across the date line.
 7. An output is whole or isn't written, and never replaces an input.
 8. A field that I relabel just as its report says isn't held back again.
@@ -35,8 +34,9 @@
 - Up to 16 files are worked on at once. Their lines come in the command line's order, but a run that's killed may have saved a later file and not an earlier one.
 - A field is refused if the two copies of its edge column differ in any bit or gap, or if it has no point in the region.
 - A field whose scanning mode contradicts its corners is never written. It's held back if its coastlines name a better orientation, and otherwise refused.
-- Coordinates within two millionths of a degree are the same, even at a region's border. Outputs have the mask's, in millionths, with longitudes from 0 up to 360.
-- An alternating scan may give its true last point or the opposite corner. If that leaves only the spacing to say where the rows end, one that's within two millionths of a degree of a whole number of seconds of arc is taken to be just that. If its rows end on their first meridian, and the spacing doesn't say whether that's a repeated edge, the mask's number of longitudes decides. The mask itself is then taken to repeat its edge.
+- The allowance is a hundredth of the spacing in that direction, but at least two millionths and at most a thousandth of a degree. Coordinates and spacings within it are the same, in grids and masks, beyond a pole and at a region's border. Outputs have the mask's, in millionths, with longitudes from 0 up to 360.
+- A grid's last point has to be within the allowance both of where its first puts it and of the mask's point. On the finest grids, two millionths from the one and two more from the mask are accepted even if that adds up to more.
+- An alternating scan may give its true last point or the opposite corner. If that leaves only the spacing to say where the rows end, one that's within two millionths of a degree of a whole number of seconds of arc is taken to be just that. If its rows end on their first meridian, and the spacing doesn't say whether that's a repeated edge, the mask's number of longitudes decides. The mask itself is then taken to repeat its edge, unless only the other reading fits its angles to two millionths.
 - A field that stops short of the poles keeps its own rows, and isn't padded.
 - Each field is written as a message of its own, with its other metadata and its packing unchanged.
 - A bitmap or a data section may have up to seven spare bytes, which aren't written. With more, its field is refused.

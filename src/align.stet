@@ -146,8 +146,8 @@ fn plan_cutout(
   // It has just the field's points that are in the region, and is only refused if there are none.
   claim every row in 0..lattice.rows {
     every column in 0..lattice.columns {
-      spec is_wanted = region.has_latitude(lattice.latitude(row))
-        and region.has_longitude(lattice.longitude(column))
+      spec is_wanted = lattice.is_row_in(row, region)
+        and lattice.is_column_in(column, region)
         and placement.top <= row < placement.top + placement.layout.rows
       if succeeds {
         is_wanted

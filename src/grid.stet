@@ -1,5 +1,5 @@
 // What a field says about its own points: GRIB2's section 3, with template 3.0.
-import ./angles { Angle, Latitude, degree, full_turn, pole, tolerance }
+import ./angles { Allowance, Angle, Latitude, Longitude, degree, full_turn, pole, rounding }
 import ./lattice { Lattice, Side }
 import ./layout { Index, Layout, Scan, Window }
 import ./refusal { Refusal }
@@ -29,8 +29,12 @@ const staggered_modes: u8 = 0x0f
 const sign_bit: u32 = 1 << 31
 const missing: u32 = 0xffff_ffff
 
+// Where a description says that its rows and columns end. Its lattice may differ a little, since
+// that stops at the poles, and spaces its columns evenly from the first.
+pub data Ends { north: Angle, south: Angle, last_longitude: Longitude }
+
 // The layout's rows and columns are those of the lattice.
-pub data Grid { lattice: Lattice, layout: Layout }
+pub data Grid { lattice: Lattice, layout: Layout, ends: Ends }
   where lattice.rows == layout.rows, lattice.columns == layout.columns, layout.first_column == 0
 
 // If the section could describe two grids, it takes the one with the mask's number of longitudes.
@@ -45,9 +49,19 @@ pub fn read(section: [u8], mask_columns: Side? = none) -> Grid {
 
   // If the angles are in millionths, the grid begins exactly at the section's first point.
   claim if succeeds and section.size == 72 and octets(section, 39) == 0 {
-    on_globe(angle_in(section, 47))
-        == (if section[71] & 0x40 == 0 { result.lattice.north } else { result.lattice.south })
+    angle_in(section, 47)
+        == (if section[71] & 0x40 == 0 { result.ends.north } else { result.ends.south })
       and angle_in(section, 51).floor_mod(360_000_000) == result.lattice.origin
+      and angle_in(section, 60).floor_mod(360_000_000) == result.ends.last_longitude
+  }
+
+  claim if succeeds {
+    spec allowed =
+      angles.allowance((result.ends.north - result.ends.south) / (result.lattice.rows - 1))
+    result.lattice.north == min(result.ends.north, 90_000_000)
+      and result.lattice.south == max(result.ends.south, -90_000_000)
+      and result.ends.north - result.lattice.north <= allowed
+      and result.lattice.south - result.ends.south <= allowed
   }
 
   // It's never taken for a regular grid that it isn't. Its other corner and its spacings are that
@@ -82,30 +96,38 @@ spec fn has_columns(
   step = if scan.westward { -spacing } else { spacing }
   (first, last) = (angle_in(section, 51), angle_in(section, 60))
   turns_back = scan.alternating and not scan.by_columns and rows % 2 == 0
-  ends_rightly = ((repeats_edge or turns_back) and (last - first + 2).floor_mod(360_000_000) <= 4)
-    or (not repeats_edge and (last + step - first + 2).floor_mod(360_000_000) <= 4)
-  ends_rightly and allows_spacing(section, 64, 0x20, spacing)
+  allowed = angles.allowance(spacing)
+  ends_rightly = ((repeats_edge or turns_back) and angles.are_within(first, last, allowed))
+    or (not repeats_edge and angles.are_within(first, last + step, allowed))
+  ends_rightly and allows_spacing(section, 64, 0x20, spacing, allowed)
 }
 
 spec fn has_rows(section: [u8], found: Grid) -> Bool {
   require section.size == 72
 
-  (scan, points) = (found.layout.scan, found.lattice)
+  (scan, points, ends) = (found.layout.scan, found.lattice, found.ends)
   turns_back = scan.alternating and scan.by_columns and found.layout.stored_columns() % 2 == 0
-  (first, last) = (on_globe(angle_in(section, 47)), on_globe(angle_in(section, 56)))
-  ends_rightly = last == (if scan.northward { points.north } else { points.south })
-    or (turns_back and last == first)
+  (first, last) = (angle_in(section, 47), angle_in(section, 56))
+  ends_rightly = last == (if scan.northward { ends.north } else { ends.south })
+    or (turns_back and first.clamp(-90_000_000, 90_000_000) == last.clamp(-90_000_000, 90_000_000))
+  allowed = angles.allowance((ends.north - ends.south) / (points.rows - 1))
   ends_rightly
-    and allows_spacing(section, 68, 0x10, (points.north - points.south) / (points.rows - 1))
+    and allows_spacing(
+      section,
+      68,
+      0x10,
+      (points.north - points.south) / (points.rows - 1),
+      allowed,
+    )
 }
 
 // Whether the spacing at an octet is close to this one, or isn't given.
-spec fn allows_spacing(section: [u8], octet: Int, flag: u8, spacing: Int) -> Bool {
+spec fn allows_spacing(section: [u8], octet: Int, flag: u8, spacing: Int, allowed: Int) -> Bool {
   require section.size == 72, 1 <= octet <= 69
 
   section[54] & flag == 0
     or octets(section, octet) == 0xffff_ffff
-    or -2 <= angle_in(section, octet) - spacing <= 2
+    or -allowed <= angle_in(section, octet) - spacing <= allowed
 }
 
 // For a description whose corners and scanning mode disagree on which way it runs. Returns the grid
@@ -140,9 +162,11 @@ fn read_with_scan(section: [u8], scan: Scan, mask_columns: Side?) -> Grid {
   repeats_edge = is_edge_repeated(section, scan, rows, stored_columns, mask_columns)
   columns = Side.of(stored_columns - Int(repeats_edge)) else fail Refusal.not_global
   origin = angles.eastward(0, read_angle(section, first_longitude_at))
+  last_longitude = angles.eastward(0, read_angle(section, last_longitude_at))
   Grid {
-    lattice: Lattice { rows, columns, north, south, origin },
+    lattice: Lattice { rows, columns, north: on_globe(north), south: on_globe(south), origin },
     layout: Layout { rows, columns, repeats_edge, scan },
+    ends: Ends { north, south, last_longitude },
   }
 }
 
@@ -173,51 +197,43 @@ fn check_kind(section: [u8]) {
 // that as the last point, and others the opposite corner.
 fn ends_on_first_side(scan: Scan, lines: Int) -> Bool { scan.alternating and lines % 2 == 0 }
 
-// Returns the latitudes of the northernmost and southernmost rows.
-fn read_latitudes(
-  section: [u8],
-  scan: Scan,
-  rows: Side,
-  stored_columns: Side,
-) -> (Latitude, Latitude) {
-  first = to_latitude(read_angle(section, first_latitude_at))
-  var last = to_latitude(read_angle(section, last_latitude_at))
-  if read_spacing(section, row_spacing_at, has_row_spacing) is some(spacing) {
-    if last == first and scan.by_columns and ends_on_first_side(scan, stored_columns) {
-      height = angles.steps(spacing, rows - 1)
-      last = to_latitude(if scan.northward { first + height } else { first - height })
-    }
+// Returns the latitudes of the northernmost and southernmost rows, which may be just beyond a pole.
+fn read_latitudes(section: [u8], scan: Scan, rows: Side, stored_columns: Side) -> (Angle, Angle) {
+  first = read_angle(section, first_latitude_at)
+  var last = read_angle(section, last_latitude_at)
+  spacing = read_spacing(section, row_spacing_at, has_row_spacing)
+  given_last = last
+  if spacing is some(step)
+      and on_globe(last) == on_globe(first)
+      and scan.by_columns
+      and ends_on_first_side(scan, stored_columns) {
+    height = angles.steps(step, rows - 1)
+    last = on_globe(first) + if scan.northward { height } else { -height }
+  }
 
-    if not angles.is_close(spacing, (last - first).abs() / (rows - 1)) {
-      fail Refusal.damaged("the row spacing doesn't match the first and last latitudes")
-    }
+  allowed = angles.allowance((last - first).abs() / (rows - 1))
+  if max(first.abs(), max(last.abs(), given_last.abs())) > pole + allowed {
+    fail Refusal.damaged("a row lies beyond a pole")
+  }
+
+  if spacing is some(step)
+      and not angles.is_close(
+        step,
+        (on_globe(last) - on_globe(first)).abs() / (rows - 1),
+        allowed,
+      ) {
+    fail Refusal.damaged("the row spacing doesn't match the first and last latitudes")
   }
 
   (north, south) = if scan.northward { (last, first) } else { (first, last) }
-  if north <= south {
+  if on_globe(north) <= on_globe(south) {
     fail Refusal.damaged("the latitudes don't run the way the scanning mode says")
   }
 
   (north, south)
 }
 
-fn to_latitude(angle: Int) -> Latitude {
-  claim if succeeds { result == on_globe(angle) }
-
-  if angle.abs() > pole + tolerance { fail Refusal.damaged("a row lies beyond a pole") }
-  angle.clamp(-pole, pole)
-}
-
-// An angle that's within two millionths of a degree beyond a pole is at that pole.
-spec fn on_globe(angle: Int) -> Int {
-  if 90_000_000 < angle <= 90_000_002 {
-    90_000_000
-  } else if -90_000_002 <= angle < -90_000_000 {
-    -90_000_000
-  } else {
-    angle
-  }
-}
+fn on_globe(latitude: Int) -> Latitude { latitude.clamp(-pole, pole) }
 
 // Fails unless the columns go round the world, and end either on the first or a step short of it.
 fn is_edge_repeated(
@@ -231,24 +247,55 @@ fn is_edge_repeated(
     has_columns(section, scan, rows, stored_columns - Int(result), result)
   }
 
-  first = read_angle(section, first_longitude_at)
-  last = read_angle(section, last_longitude_at)
-  spacing = read_spacing(section, column_spacing_at, has_column_spacing)
-  ends_at_first = angles.is_same_meridian(first, last)
-  may_repeat = ends_at_first and allows_columns(spacing, stored_columns - 1)
+  given = Columns {
+    first: read_angle(section, first_longitude_at),
+    last: read_angle(section, last_longitude_at),
+    spacing: read_spacing(section, column_spacing_at, has_column_spacing),
+    stored: stored_columns,
+    is_westward: scan.westward,
+    may_wind_back: not scan.by_columns and ends_on_first_side(scan, rows),
+  }
 
-  step = (if scan.westward { -full_turn } else { full_turn }) / stored_columns
-  returns_to_first = ends_at_first and not scan.by_columns and ends_on_first_side(scan, rows)
-  closes = returns_to_first or angles.is_same_meridian(first, last + step)
-  may_close = closes and allows_columns(spacing, stored_columns)
+  may_repeat = given.may_repeat(angles.allowance(full_turn / (stored_columns - 1)))
+  may_close = given.may_close(angles.allowance(full_turn / stored_columns))
   if not (may_repeat or may_close) { fail Refusal.not_global }
+  if not (may_repeat and may_close) { return may_repeat }
 
-  // A scan that winds back may be either, if its spacing is missing or too fine to tell.
-  may_repeat and not (may_close and mask_columns == stored_columns)
+  // A scan that winds back may be either, if its spacing is missing or too coarsely rounded to
+  // tell. Where the mask doesn't decide, its angles may fit just one of the two closely.
+  if mask_columns == stored_columns { return false }
+  if mask_columns == stored_columns - 1 { return true }
+  given.may_repeat(rounding) or not given.may_close(rounding)
 }
 
-fn allows_columns(spacing: Int?, columns: Int) -> Bool {
-  if spacing is some(step) { angles.is_close(step, full_turn / columns) } else { true }
+// What a section says about its columns.
+data Columns {
+  first: Angle,
+  last: Angle,
+  spacing: Angle?,
+  stored: Side,
+  is_westward: Bool,
+  may_wind_back: Bool,
+}
+
+// Whether the last could be the first again.
+fn Columns.may_repeat(self, allowed: Allowance) -> Bool {
+  angles.is_same_meridian(@first, @last, allowed) and @allows_count(@stored - 1, allowed)
+}
+
+// Whether they could go round the world with none repeated.
+fn Columns.may_close(self, allowed: Allowance) -> Bool {
+  closes = (@may_wind_back and angles.is_same_meridian(@first, @last, allowed))
+    or angles.is_same_meridian(@first, @last + column_step(@stored, @is_westward), allowed)
+  closes and @allows_count(@stored, allowed)
+}
+
+fn Columns.allows_count(self, count: Int, allowed: Allowance) -> Bool {
+  if @spacing is some(step) { angles.is_close(step, full_turn / count, allowed) } else { true }
+}
+
+fn column_step(columns: Int, is_westward: Bool) -> Int {
+  (if is_westward { -full_turn } else { full_turn }) / columns
 }
 
 fn read_spacing(section: [u8], at: Int, flag: u8) -> Int? {
@@ -288,20 +335,24 @@ pub fn Grid.place_on(self, reference: Lattice) -> Placement {
     result.layout == Layout { ..@layout, first_column: result.layout.first_column }
       and @lattice.columns == reference.columns
       and result.top + @lattice.rows <= reference.rows
-      and -2 <= reference.latitude(result.top) - @lattice.north <= 2
-      and -2 <= reference.latitude(result.top + @lattice.rows - 1) - @lattice.south <= 2
-      and (reference.longitude(result.layout.first_column) - @lattice.origin + 2).floor_mod(
-        360_000_000
-      ) <= 4
+      and reference.is_row_at(result.top, @lattice.north)
+      and reference.is_row_at(result.top + @lattice.rows - 1, @lattice.south)
+      and reference.is_column_at(result.layout.first_column, @lattice.origin)
+  }
+
+  // So are the ends that it gives, unless rounding to millionths explains every difference.
+  claim if succeeds {
+    @ends_on(reference, result.top) or @is_only_rounded(reference, result)
   }
 
   // Every grid that has those points is placed.
   claim every top in 0..=reference.rows - @lattice.rows {
     every column in 0..reference.columns {
       if @lattice.columns == reference.columns
-          and -2 <= reference.latitude(top) - @lattice.north <= 2
-          and -2 <= reference.latitude(top + @lattice.rows - 1) - @lattice.south <= 2
-          and (reference.longitude(column) - @lattice.origin + 2).floor_mod(360_000_000) <= 4
+          and reference.is_row_at(top, @lattice.north)
+          and reference.is_row_at(top + @lattice.rows - 1, @lattice.south)
+          and reference.is_column_at(column, @lattice.origin)
+          and @ends_on(reference, top)
           and reference.has_distinct_rows() {
         succeeds and result.top == top
       }
@@ -314,21 +365,67 @@ pub fn Grid.place_on(self, reference: Lattice) -> Placement {
     )
   }
 
-  first_column = reference.column_at(@lattice.origin) else fail Refusal.needs_interpolation(
-    "the mask has no column at {angles.longitude_text(@lattice.origin)}"
-  )
+  first_column = find_column(reference, @lattice.origin)
   top = find_row(reference, @lattice.north)
   rows = find_row(reference, @lattice.south) - top + 1
   if rows != @lattice.rows {
     fail Refusal.needs_interpolation("it has {@lattice.rows} rows where the mask has {rows}")
   }
 
-  Placement { top, layout: Layout { ..@layout, first_column } }
+  // An end may be a little off the grid's own lattice, and that off the mask's, which adds up.
+  placement = Placement { top, layout: Layout { ..@layout, first_column } }
+  if not @is_only_rounded(reference, placement) {
+    _ = find_column(reference, @ends.last_longitude)
+    for (row, latitude) in [(top, @ends.north), (top + rows - 1, @ends.south)] {
+      if not angles.is_close(reference.latitude(row), latitude, reference.row_allowance()) {
+        fail no_row(latitude)
+      }
+    }
+  }
+
+  placement
+}
+
+spec fn Grid.ends_on(self, reference: Lattice, top: Int) -> Bool {
+  reference.is_row_at(top, @ends.north)
+    and reference.is_row_at(top + @lattice.rows - 1, @ends.south)
+    and any column in 0..reference.columns { reference.is_column_at(column, @ends.last_longitude) }
+}
+
+// Whether the ends are on the grid's lattice, and that on the reference, each to within rounding.
+// Under about 70 m between points, the two together can be more than the allowance.
+fn Grid.is_only_rounded(self, reference: Lattice, placement: Placement) -> Bool {
+  (origin, last) = (@lattice.origin, @ends.last_longitude)
+  step = column_step(@lattice.columns, @layout.scan.westward)
+  angles.is_close(@ends.north, @lattice.north, rounding)
+    and angles.is_close(@ends.south, @lattice.south, rounding)
+    and (angles.is_same_meridian(origin, last, rounding)
+      or angles.is_same_meridian(origin, last + step, rounding))
+    and angles.is_close(@lattice.north, reference.latitude(placement.top), rounding)
+    and angles.is_close(
+      @lattice.south,
+      reference.latitude(placement.top + @lattice.rows - 1),
+      rounding,
+    )
+    and angles.is_same_meridian(
+      origin,
+      reference.longitude(placement.layout.first_column),
+      rounding,
+    )
+}
+
+fn find_column(reference: Lattice, longitude: Longitude) -> Int {
+  reference.column_at(longitude) else fail Refusal.needs_interpolation(
+    "the mask has no column at {angles.longitude_text(longitude)}"
+  )
 }
 
 fn find_row(reference: Lattice, latitude: Latitude) -> Int {
-  reference.row_at(latitude)
-    else fail Refusal.needs_interpolation("the mask has no row at {angles.latitude_text(latitude)}")
+  reference.row_at(latitude) else fail no_row(latitude)
+}
+
+fn no_row(latitude: Angle) -> Refusal {
+  :needs_interpolation("the mask has no row at {angles.latitude_text(latitude)}")
 }
 
 // The number in the four octets from this one on.

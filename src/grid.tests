@@ -59,14 +59,14 @@ test "a grid whose points aren't the mask's is refused" {
   expect place(Header { columns: 11, last: (-90, 300) }) fails :not_global
 }
 
-test "each of a grid's angles may be two millionths of a degree out, but not three" {
+test "each of a grid's angles may be a thousandth of a degree out, but no more" {
   // The offsets are those of the first and last points, and of the two spacings.
-  (at, error) = (each(46, 50, 55, 59, 63, 67), each(-3, -2, 2, 3))
+  (at, error) = (each(46, 50, 55, 59, 63, 67), each(-1001, -1000, -2, 2, 1000, 1001))
   (columns, east) = each((12, 360), (13, 390))
   var section = Header { columns, rows: 3, first: (60, 30), last: (0, east) }.section()
   angle = Int(section.load_be32(at)) + error
   section.store_be32(at, u32(if angle < 0 { (1 << 31) - angle } else { angle }))
-  if error.abs() == 2 {
+  if error.abs() <= 1000 {
     expect placed(section) == Placement {
       top: 1,
       layout: Layout { rows: 3, columns: 12, first_column: 1, repeats_edge: columns == 13 },
@@ -111,7 +111,8 @@ test "a row may be rounded to just beyond a pole" {
   }
 
   expect place(header) == (0, 0, false)
-  expect place(Header { ..header, first: (90_000_003, 0) }) fails :damaged(_)
+  expect place(Header { ..header, first: (90_001_000, 0) }) == (0, 0, false)
+  expect place(Header { ..header, first: (90_001_001, 0) }) fails :damaged(_)
 }
 
 test "columns that wind back to the first row may have a rounded spacing" {
@@ -265,4 +266,38 @@ test "a tenth of a degree may be kept in 32-bit floats, and a third in three dec
   header = Header { columns, rows, first: (pole, 0), last: (-pole, east), spacing, scale: 1 }
   expect read(header.section(), columns).place_on(Lattice { ..reference, rows, columns })
     == Placement { top: 0, layout: Layout { rows, columns } }
+}
+
+test "a mask whose rows wind back is read by its spacing, if that's close to just one count" {
+  thirds = Header {
+    columns: 1080,
+    rows: 2,
+    first: (90_000_000, 0),
+    last: (89_666_667, 0),
+    spacing: 333_333,
+    mode: 0x10,
+    scale: 1,
+  }
+
+  expect read(thirds.section()).lattice.columns == 1080
+  expect read(Header { ..thirds, columns: 1081 }.section()).lattice.columns == 1080
+  expect read(Header { ..thirds, columns: 1081, spacing: 333_000 }.section()).lattice.columns
+    == 1080
+  expect read(Header { ..thirds, spacing: 333_000 }.section(), 1080).lattice.columns == 1080
+}
+
+test "on the finest grids, two roundings may add up to more than the allowance" {
+  mask = Lattice { rows: 3, columns: 1_200_000, north: pole - 2, south: pole - 602, origin: 0 }
+  header = Header {
+    columns: 1_200_000,
+    rows: 3,
+    first: (pole + 2, 2),
+    last: (pole - 602, full_turn - 296),
+    spacing: 300,
+    scale: 1,
+  }
+
+  expect read(header.section()).place_on(mask).top == 0
+  expect read(Header { ..header, first: (pole + 2, 3) }.section())
+    .place_on(mask) fails :needs_interpolation(_)
 }

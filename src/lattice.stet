@@ -1,5 +1,5 @@
 // The latitudes and longitudes of a world grid's points.
-import ./angles { Latitude, Longitude, full_turn, tolerance }
+import ./angles { Allowance, Latitude, Longitude, full_turn }
 import ./layout { Window }
 import ./region { Region }
 
@@ -55,66 +55,94 @@ pub fn Lattice.row_spacing(self) -> Int { @southward().offset(1) }
 
 pub fn Lattice.column_spacing(self) -> Int { @eastward().offset(1) }
 
+pub fn Lattice.row_allowance(self) -> Allowance {
+  angles.allowance((@north - @south) / (@rows - 1))
+}
+
+pub fn Lattice.column_allowance(self) -> Allowance { angles.allowance(full_turn / @columns) }
+
+pub spec fn Lattice.is_row_at(self, row: Int, latitude: Int) -> Bool {
+  0 <= row < @rows and (@latitude(row) - latitude).abs() <= @row_allowance()
+}
+
+pub spec fn Lattice.is_column_at(self, column: Int, longitude: Int) -> Bool {
+  0 <= column < @columns and angles.are_within(longitude, @longitude(column), @column_allowance())
+}
+
+pub spec fn Lattice.is_row_in(self, row: Int, region: Region) -> Bool {
+  0 <= row < @rows and region.has_latitude(@latitude(row), @row_allowance())
+}
+
+pub spec fn Lattice.is_column_in(self, column: Int, region: Region) -> Bool {
+  0 <= column < @columns and region.has_longitude(@longitude(column), @column_allowance())
+}
+
+// Whether no column comes between a region's western border and this one.
+spec fn Lattice.is_westernmost(self, first: Int, region: Region) -> Bool {
+  0 <= first < @columns and every column in 0..@columns {
+    region.eastward(@longitude(first), @column_allowance())
+      <= region.eastward(@longitude(column), @column_allowance())
+  }
+}
+
 // Its rows are at least five millionths of a degree apart, so no latitude is close to two of them.
 pub spec fn Lattice.has_distinct_rows(self) -> Bool { @north - @south >= 5 * (@rows - 1) }
 
 pub fn Lattice.row_at(self, latitude: Latitude) -> Int? {
-  claim if result is some(row) { 0 <= row < @rows and -2 <= @latitude(row) - latitude <= 2 }
+  claim if result is some(row) { @is_row_at(row, latitude) }
 
   // It finds the row that's close enough, if there is one.
   claim every near in 0..@rows {
-    if -2 <= @latitude(near) - latitude <= 2 and @has_distinct_rows() { result == near }
+    if @is_row_at(near, latitude) and @has_distinct_rows() { result == near }
   }
 
-  row = @southward().marks_below(@north - latitude - tolerance)
-  if row < @rows and angles.is_close(@latitude(row), latitude) { row } else { none }
+  allowed = @row_allowance()
+  row = @southward().marks_below(@north - latitude - allowed)
+  if row < @rows and angles.is_close(@latitude(row), latitude, allowed) { row } else { none }
 }
 
 pub fn Lattice.column_at(self, longitude: Longitude) -> Int? {
-  claim if result is some(column) {
-    0 <= column < @columns and (@longitude(column) - longitude + 2).floor_mod(360_000_000) <= 4
-  }
+  claim if result is some(column) { @is_column_at(column, longitude) }
 
   // It finds a column if any is close enough.
   claim every near in 0..@columns {
-    if (@longitude(near) - longitude + 2).floor_mod(360_000_000) <= 4 { result is not none }
+    if @is_column_at(near, longitude) { result is not none }
   }
 
-  first = @eastward().marks_below(angles.eastward(@origin, longitude - tolerance))
+  allowed = @column_allowance()
+  first = @eastward().marks_below(angles.eastward(@origin, longitude - allowed))
   column = first % @columns
-  spec border = angles.eastward(0, longitude - tolerance)
+  spec border = angles.eastward(0, longitude - allowed)
   proof unrolled(self, border, first, column)
   prove every near in 0..@columns {
     (@longitude(column) - border).floor_mod(full_turn)
       <= (@longitude(near) - border).floor_mod(full_turn)
   }
 
-  if angles.is_same_meridian(@longitude(column), longitude) { column } else { none }
+  if angles.is_same_meridian(longitude, @longitude(column), allowed) { column } else { none }
 }
 
 // Returns the first row in the region, and the one after its last.
 fn Lattice.rows_in(self, region: Region) -> (Int, Int) {
-  claim every row in 0..@rows {
-    (result.0 <= row < result.1) == region.has_latitude(@latitude(row))
-  }
+  claim every row in 0..@rows { (result.0 <= row < result.1) == @is_row_in(row, region) }
 
-  top = @southward().marks_below(@north - region.north - tolerance)
-  (top, min(@southward().marks_below(@north - region.south + tolerance + 1), @rows))
+  allowed = @row_allowance()
+  top = @southward().marks_below(@north - region.north - allowed)
+  (top, min(@southward().marks_below(@north - region.south + allowed + 1), @rows))
 }
 
 // Returns the region's westernmost column, and how many columns it has.
 fn Lattice.columns_in(self, region: Region) -> (Int, Int) {
   claim 0 <= result.0 < @columns and result.1 <= @columns
   claim every column in 0..@columns {
-    ((column - result.0).floor_mod(@columns) < result.1) == region.has_longitude(@longitude(column))
+    ((column - result.0).floor_mod(@columns) < result.1) == @is_column_in(column, region)
   }
 
-  claim every column in 0..@columns {
-    region.eastward(@longitude(result.0)) <= region.eastward(@longitude(column))
-  }
+  claim @is_westernmost(result.0, region)
 
-  border = angles.eastward(0, region.west - tolerance)
-  width = min(region.width + 2 * tolerance, full_turn)
+  allowed = @column_allowance()
+  border = angles.eastward(0, region.west - allowed)
+  width = min(region.width + 2 * allowed, full_turn)
   west = angles.eastward(@origin, border)
   first = @eastward().marks_below(west)
   end = @eastward().marks_below(west + width + 1)
@@ -165,17 +193,12 @@ pub fn Lattice.window(self, region: Region) -> Window? {
       (result is some(window)
           and window.top <= row < window.top + window.rows
           and (column - window.left).floor_mod(@columns) < window.columns)
-        == (region.has_latitude(@latitude(row)) and region.has_longitude(@longitude(column)))
+        == (@is_row_in(row, region) and @is_column_in(column, region))
     }
   }
 
   // It starts at the western border, even if it goes all the way round.
-  claim every column in 0..@columns {
-    if result is some(window) {
-      window.left < @columns
-        and region.eastward(@longitude(window.left)) <= region.eastward(@longitude(column))
-    }
-  }
+  claim if result is some(window) { @is_westernmost(window.left, region) }
 
   (top, bottom) = @rows_in(region)
   (left, columns) = @columns_in(region)

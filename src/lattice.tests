@@ -14,9 +14,10 @@ test cut {
   "65,-15,35,25"                        => Window { top: 3, rows: 3, left: 35, columns: 4 }
   "-90,-5,-90,0"                        => Window { top: 18, rows: 1, left: 0, columns: 1 }
   "9,0,1,90"                            => none
-  "90,0.000003,0,9.999997"              => none
-  "9.999997,0,0.000003,90"              => none
+  "90,0.001001,0,9.998999"              => none
+  "9.998999,0,0.001001,90"              => none
   "9.999998,0.000002,0.000002,9.999998" => Window { top: 8, rows: 2, left: 0, columns: 2 }
+  "9.999,0.001,0.001,9.999"             => Window { top: 8, rows: 2, left: 0, columns: 2 }
 }
 
 test "a twelfth of a degree doesn't drift" {
@@ -36,8 +37,8 @@ test "a twelfth of a degree doesn't drift" {
 }
 
 test "only rounding is forgiven, on either side of Greenwich" {
-  expect ten_degrees.column_at(each(0, 2, full_turn - 2)) == 0
-  expect ten_degrees.column_at(each(3, full_turn - 3)) is none
+  expect ten_degrees.column_at(each(0, 2, 1000, full_turn - 2, full_turn - 1000)) == 0
+  expect ten_degrees.column_at(each(1001, full_turn - 1001)) is none
 }
 
 test "every point is found where it is" (extra_rows: u8, extra_columns: u8, origin: Longitude) {

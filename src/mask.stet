@@ -46,7 +46,7 @@ pub fn Mask.read(size: Size) -> Mask {
   is_constant = field.bitmap is none and Packing.read(field.representation.read()).width == 0
   if is_constant { fail Refusal.not_a_mask("it has no coastline") }
 
-  Grid { lattice, layout } = grid.read(field.grid.read())
+  Grid { lattice, layout, .. } = grid.read(field.grid.read())
   fractions = Stored.read(field, layout.stored_size())
   on_land = fractions.packing.at_least(min_land_fraction)
     else fail Refusal.not_a_mask("it has no coastline")

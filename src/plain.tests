@@ -78,7 +78,7 @@ pub data Mask { lattice: Lattice, land: List<Bool> }
 
 pub fn Mask.read(message: [u8]) -> Mask {
   field = first_field(message)
-  Grid { lattice, layout } = grid.read(field.grid)
+  Grid { lattice, layout, .. } = grid.read(field.grid)
   packing = Packing.read(field.representation)
   stored = codes_of(field, layout.stored_size())
     .map(code => { code is some(fraction) and packing.number(fraction) >= 0.5 })

@@ -9,18 +9,18 @@ pub data Region { north: Latitude, south: Latitude, west: Longitude, width: Widt
 
 pub const world = Region { north: pole, south: -pole, west: 180 * degree, width: full_turn }
 
-// A point that's within two millionths of a degree of a border is on it.
-pub spec fn Region.has_latitude(self, latitude: Int) -> Bool {
-  @south - 2 <= latitude <= @north + 2
+// A point that's within the allowance of a border is on it.
+pub spec fn Region.has_latitude(self, latitude: Int, allowed: Int) -> Bool {
+  @south - allowed <= latitude <= @north + allowed
 }
 
-pub spec fn Region.has_longitude(self, longitude: Int) -> Bool {
-  @eastward(longitude) <= @width + 4
+pub spec fn Region.has_longitude(self, longitude: Int, allowed: Int) -> Bool {
+  @eastward(longitude, allowed) <= @width + 2 * allowed
 }
 
 // How far east a longitude is of the first that's on the western border.
-pub spec fn Region.eastward(self, longitude: Int) -> Int {
-  (longitude - @west + 2).floor_mod(360_000_000)
+pub spec fn Region.eastward(self, longitude: Int, allowed: Int) -> Int {
+  (longitude - @west + allowed).floor_mod(360_000_000)
 }
 
 // People count longitudes either way from Greenwich, so -170 and 190 are the same.
