@@ -440,3 +440,46 @@ test "a grid and a border may be a thousandth of a degree out, but no more" with
     expect read_file_bytes("out/crop") == Sample { header, codes, discipline: 2 }.message()
   })
 }
+
+test "a crop in rows that are mostly land isn't taken for a field at sea" with scenarios {
+  land: List<Text> = [
+    ".........................................................#######.#......",
+    ".#######.................................................#######.##....#",
+    ".#######.#...............................######..........#######.##..###",
+    ".#######.##...........................##.#######.##....#.#######.#######",
+    ".#######.##..........................###.#######.####.##.#######.#######",
+    ".#######.###.........................###.#######.#######.#######.#######",
+    ".#######.###.........................###.#######.#######.#######.#######",
+    ".#######.###.........................###.#######.#######.#######.#######",
+    ".#######.##..........................###.#######.#######.#######.##.####",
+    ".#######.#............................##.#######.#######.#######.#...###",
+    ".#######..............................##.#######.######..#######.......#",
+    "...#...................................#.#######.#####.....###..........",
+  ]
+
+  belt: List<Text> = [
+    "......................................##.#######.##....#.#####..........",
+    ".....................................###.#######.####.##.#####..........",
+    ".....................................###.#######.#######.#####..........",
+    ".....................................###.#######.#######.#####..........",
+    ".....................................###.#######.#######.#####..........",
+  ]
+
+  with_tool(() => {
+    expect run_on_land(land, five_degree_field(belt, 40, 180)) == held_back(
+      "40N 0E and running west to east and north to south, row by row (scanning mode 0). Points on "
+        + "the wrong side of a coast would fall from 217 to 93. {caveat}"
+    )
+
+    expect run_on_land(land, five_degree_field(belt, 40, 0)) == CommandResult { stdout: confirmed }
+    expect read_file_bytes("out/crop") == five_degree_field(belt, 40, 0).message()
+  })
+}
+
+fn held_back(start: Str) -> CommandResult {
+  CommandResult {
+    exit_code: 1,
+    stdout: "crop: held back: field 1: its coastlines contradict its description. It fits better "
+      + "starting at {start}\n",
+  }
+}

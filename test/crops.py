@@ -8,8 +8,8 @@ from pathlib import Path
 
 sys.dont_write_bytecode = True
 sys.path.insert(0, str(Path(__file__).resolve().parent.parent / "demo"))
-from make_samples import (LAND_COVER, SOIL_MOISTURE, TEMPERATURE, land_map, message, scanned,
-                          world_section)
+from make_samples import (LAND_COVER, SOIL_MOISTURE, TEMPERATURE, grid_section, land_map, message,
+                          scanned, world_section)
 
 PER_DEGREE = 4
 COLUMNS = 360 * PER_DEGREE
@@ -69,3 +69,17 @@ for present in [crop, wide_land]:
 midlatitudes = scanned(within([(50, 0, -50, 360)], land))
 weather = message(TEMPERATURE, world_section(PER_DEGREE, start=180), scanned(values), midlatitudes)
 assert align(weather)[:2] == (0, "grid: written: 1 field, 0 confirmed by coastlines\n")
+
+
+def band(present, north, south, described_north):
+    """A land product with only some of the rows."""
+    rows = slice((90 - north) * PER_DEGREE, (90 - south) * PER_DEGREE + 1)
+    last = (described_north - north + south, 360 - 1 / PER_DEGREE)
+    grid = grid_section(COLUMNS, len(land[rows]), (described_north, 0), last, PER_DEGREE)
+    return message(SOIL_MOISTURE, grid, scanned(values[rows]), scanned(present[rows]))
+
+
+# Turned, this crop is more like the sea than it is like the land.
+belt = within([(50, 250, 40, 290), (50, 60, 40, 135)], land)
+code, report, _ = align(band(belt, 50, 40, 50))
+assert (code, report) == (0, CONFIRMED), report
