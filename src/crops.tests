@@ -9,6 +9,7 @@ import ./refusal { Refusal }
 import ./region
 import ./memory
 import ./samples { Order, Sample, any_order, is_land, label }
+import ./trial { Surface }
 
 // Some of the points of the ten-degree grid, by their labels.
 data Area { points: List<Bool> }
@@ -36,7 +37,7 @@ fn any_boxes(count: Int, max_side: Int) -> Area {
 
 type Gaps = bitmap | nans | filler
 
-data Crop { land: Area, values: Area, order: Order, gaps: Gaps }
+data Crop { land: Area, values: Area, order: Order, gaps: Gaps, is_land_product: Bool = true }
 
 // Its values are on some or all of the land, and on none, some or all of the points next to that.
 fn any_crop() -> Crop {
@@ -76,7 +77,12 @@ fn Crop.stored(self, order: Order) -> Sample {
   }
 
   sample = order.sample((y, x) => if @values.has(y, x) { 1 + label(y, x) } else { gap })
-  Sample { ..sample, width: 32, is_float: @gaps is :nans, discipline: 2 }
+  Sample {
+    ..sample,
+    width: 32,
+    is_float: @gaps is :nans,
+    discipline: 2 * u8(Int(@is_land_product)),
+  }
 }
 
 type Outcome = confirmed | unconfirmed | held_back(Text) | refused
@@ -103,14 +109,30 @@ fn Crop.values_at_sea(self, shift: Int) -> Int {
     .count(is_at_sea => is_at_sea)
 }
 
+// It has a few rows, which are mostly land, so that once it's turned it may be more like the sea.
+fn any_belt() -> Crop {
+  (sea, farms) = (any_boxes(8, 12), any_boxes(8, 16))
+  north = 90 - 10 * Sim.below(14)
+  Crop {
+    land: Area.where_true((y, x) => not sea.has(y, x)),
+    values: Area.where_true((y, x) => farms.has(y, x) and not sea.has(y, x)),
+    order: Order { ..any_order(), north, south: north - 10 * (1 + Sim.below(4)) },
+    gaps: :bitmap,
+  }
+}
+
 test "a true start with no value offshore stands, unless another has all on land" (_run: u16) {
-  crop = any_crop()
+  crop = if Sim.below(3) == 0 { any_belt() } else { any_crop() }
   outcome = crop.outcome(crop.order)
   expect outcome is not :refused
-  if outcome is :held_back(report) and report.contains("(scanning mode {crop.order.mode})") {
-    // The rule doesn't cover a field that's more like the sea than the land. See the next test.
-    if is_more_like_sea(crop.tallies(crop.order), crop.order) { return }
 
+  // Nothing fits better than having every value on land, unless a repeated edge lets another scan
+  // count more values.
+  if crop.values_at_sea(0) == 0 and not crop.order.repeats_edge {
+    expect outcome is not :held_back(_)
+  }
+
+  if outcome is :held_back(report) and report.contains("(scanning mode {crop.order.mode})") {
     expect crop.values_at_sea(0) > 0
     expect List.filled_by(36, roll => crop.values_at_sea(10 * roll)).has(0)
   }
@@ -129,8 +151,8 @@ fn mapped_crop(map: [Text], order: Order) -> Crop {
   }
 }
 
-// These bytes could as well be a mislabeled field at sea, whose verdict mustn't change.
-test "a land field that's more like the sea, when it's turned, is judged as one at sea" {
+// These bytes could as well be a mislabeled field at sea, so only the discipline can tell.
+test "a land product that's more like the sea, when it's turned, is still judged on land" {
   map: List<Text> = [
     "vvvvvvvvvvvv#####v..vvv............v",
     "#################v..v#v............v",
@@ -140,7 +162,8 @@ test "a land field that's more like the sea, when it's turned, is judged as one 
   ]
 
   crop = mapped_crop(map, Order { start: 180, south: 50 })
-  expect crop.outcome(crop.order) is :held_back(report)
+  expect crop.outcome(crop.order) == :confirmed
+  expect Crop { ..crop, is_land_product: false }.outcome(crop.order) is :held_back(report)
     and report.contains("starting at 90N 0E")
     and report.contains("from 141 to 29.")
 }
@@ -275,14 +298,32 @@ fn is_more_like_sea(tallies: [Tally], order: Order) -> Bool {
   -best_at_sea(tallies).correlation(points) > best_on_land(tallies).correlation(points)
 }
 
+fn has_inshore_start(tallies: [Tally]) -> Bool { tallies.any(tally => tally.offshore == 0) }
+
+fn keeps_to_land(tallies: [Tally]) -> Bool {
+  best = best_on_land(tallies)
+  7 * best.at_sea <= best.on_land or has_inshore_start(tallies)
+}
+
+// Returns none if it has no coastline.
+fn Crop.surface(self, tallies: [Tally], described: Order) -> Surface? {
+  points = 36 * described.header().rows
+  if is_more_like_sea(tallies, described) {
+    if -best_at_sea(tallies).correlation(points) < 0.6 { return none }
+    if not (@is_land_product and keeps_to_land(tallies)) { return :sea }
+  }
+
+  needed = if @is_land_product { 0.25 } else { 0.6 }
+  if best_on_land(tallies).correlation(points) >= needed { :land } else { none }
+}
+
 type Ruling = stands | no_coastline | move(before: Int, to: Tally, after: Int)
 
 fn Crop.ruling(self, described: Order) -> Ruling {
   tallies = @tallies(described)
   points = 36 * described.header().rows
-  is_at_sea = is_more_like_sea(tallies, described)
+  is_at_sea = (@surface(tallies, described) else return :no_coastline) is :sea
   best = if is_at_sea { best_at_sea(tallies) } else { best_on_land(tallies) }
-  if best.correlation(points).abs() < if is_at_sea { 0.6 } else { 0.25 } { return :no_coastline }
 
   (given, starts) = (tallies[0], tallies.filter(tally => tally.mode == best.mode))
   (before, fewest) = if is_at_sea {
@@ -345,7 +386,7 @@ fn check_against_model(crop: Crop) {
 
 test "each verdict, and each start that's named, is the plain model's" (_run: u16) {
   set_time_limit(120s)
-  check_against_model(any_crop())
+  check_against_model(if Sim.below(4) == 0 { any_belt() } else { any_crop() })
 }
 
 test "a field at sea gets no allowance, even among islands where nothing is offshore" (seed: u16) {
@@ -353,7 +394,10 @@ test "a field at sea gets no allowance, even among islands where nothing is offs
   var rng = random.new(seed)
   land = Area.where_true((y, x) => (y % 30 == 0 and x % 30 == 0) or rng.below(3) == 0)
   values = Area.where_true((y, x) => land.has(y, x) == (rng.below(20) == 0))
-  check_against_model(Crop { land, values, order: any_order(), gaps: :bitmap })
+
+  // A land product is judged on land there, since its values keep to the land.
+  is_land_product = Sim.below(2) == 0
+  check_against_model(Crop { land, values, order: any_order(), gaps: :bitmap, is_land_product })
 }
 
 // The crop's values, with a filler between them as far as an outline. Beyond that, some points are
@@ -389,11 +433,8 @@ fn Crop.could_be_coasts(self, described: Order, crop: Tally) -> Bool {
   best = best_on_land(tallies)
   is_more_like_sea(tallies, described)
     or best.correlation(points) >= crop.correlation(points)
-    or 7 * best.at_sea <= best.on_land
-    or has_inshore_start(tallies)
+    or keeps_to_land(tallies)
 }
-
-fn has_inshore_start(tallies: [Tally]) -> Bool { tallies.any(tally => tally.offshore == 0) }
 
 test "a field on land has the same outcome, whatever mixture marks its gaps" (_run: u16) {
   set_time_limit(120s)
@@ -402,7 +443,7 @@ test "a field on land has the same outcome, whatever mixture marks its gaps" (_r
 
   // The crop has to have coasts, and be on land.
   tallies = crop.tallies(described)
-  if crop.ruling(described) is :no_coastline or is_more_like_sea(tallies, described) { return }
+  if crop.surface(tallies, described) != :land { return }
   if not (has_inshore_start(tallies) and is_enough_to_fill(crop.values, outline, crop.order)) {
     return
   }

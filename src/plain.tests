@@ -240,18 +240,29 @@ pub fn judge(
   }
 
   at_sea = on_land.map(fit => Fit { ..fit, mismatches: land.size - fit.mismatches })
-  surface: Surface = surface_of(
-    correlation(footprint, best_fit(on_land).layout, land),
-    -correlation(footprint, best_fit(at_sea).layout, land),
-    is_land_product,
-  ) else return Finding {}
+  like_land = correlation(footprint, best_fit(on_land).layout, land)
+  like_sea = -correlation(footprint, best_fit(at_sea).layout, land)
+  var surface: Surface = surface_of(like_land, like_sea, is_land_product) else return Finding {}
+
+  near = List.filled_by(land.size, i => mask.is_near_land(top + i / columns, i % columns))
+  placed = to_map(footprint, best_fit(on_land).layout, described.whole_map())
+  strays = ones(List.filled_by(land.size, i => placed[i] and not land[i]))
+  keeps_to_land = 8 * strays <= ones(placed) or all_scans.any(scan => {
+    turned = to_map(footprint, Layout { ..described, scan }, described.whole_map())
+    mismatches(turned, near, columns).has(ones(near) - ones(turned))
+  })
+
+  if surface is :sea and is_land_product and keeps_to_land {
+    if like_land < 0.25 { return Finding {} }
+    surface = :land
+  }
+
   fits = if surface is :land { on_land[..] } else { at_sea[..] }
   best = best_fit(fits)
 
-  var shore = Shore {}, keeps_to = some(surface)
+  var shore = Shore {}
   if surface is :land {
     map = to_map(footprint, Layout { ..described, scan: best.layout.scan }, described.whole_map())
-    near = List.filled_by(land.size, i => mask.is_near_land(top + i / columns, i % columns))
     starts = fits.filter(fit => fit.layout.scan == best.layout.scan)
     left_over = ones(near) - ones(map)
     for roll, count in mismatches(map, near, columns) {
@@ -259,19 +270,11 @@ pub fn judge(
     }
 
     shore.spare_land = max(ones(land) - ones(map), 0)
-    placed = to_map(footprint, best.layout, described.whole_map())
-    strays = ones(List.filled_by(land.size, i => placed[i] and not land[i]))
-    has_inshore_start = all_scans.any(scan => {
-      turned = to_map(footprint, Layout { ..described, scan }, described.whole_map())
-      mismatches(turned, near, columns).has(ones(near) - ones(turned))
-    })
-
-    if 8 * strays > ones(placed) and not has_inshore_start { keeps_to = none }
   }
 
   Finding {
     verdict: decide(fits[0], best, mismatches(land, land, columns)[1], shore),
     correlation: correlation(footprint, best.layout, land).abs(),
-    keeps_to,
+    keeps_to: if surface is :sea or keeps_to_land { surface } else { none },
   }
 }
