@@ -1,7 +1,6 @@
 # Notes
 
 ## Open questions
-- **Should a land-surface product always be taken to be on land?** The command goes by where a field has values, with thresholds that were chosen without real data. A land field in a narrow band of rows can, once turned, be more like the sea than it is like the land. It's then judged as a field at sea, so it can be held back though it's correct and has no value offshore. The same bytes could be a mislabeled field at sea, so there rule 3 wins over rule 4. In rows that are mostly land, such as 70N to 30N, a crop can also be more like the sea without being enough like it, and is then written unconfirmed even if it's mislabeled.
 - **Should the coastlines check latitudes too?** Only rolls, flips and unwindings are tried. A land field that stops short of the poles, and whose rows are described five degrees too far north, is written there and counted as confirmed. At ten degrees it's held back with a start that doesn't help. The alternative is to try each top row too, and let a report name other latitudes.
 - **Should a small region on a world grid be judged by its outline?** A field that covers only Europe, with a bitmap around it and a filler over its seas, is held back though it's correct, since its outline fits inside Asia. The same bytes could be a mislabeled crop that's mostly zeros, so rule 3 wins here too. The alternative is to write it unconfirmed if its filler lies over the sea as it's described.
 
@@ -22,7 +21,7 @@
 - In a land-surface product, a number is tried as the sea's filler if over an eighth of the values have it, and at least two, or three with a repeated edge. A float's two zeros are one number, and NaNs aren't counted. It's taken if the other values then keep to the land, and failing that, if most values have it. Of several, the one that correlates best is taken.
 - No filler is looked for if the bitmap and NaNs alone keep the values to the land, or show a field at sea. Otherwise a filler counts if the gaps correlate better with it than without.
 - Values keep to the land if the best fit leaves at most an eighth of them at sea, or some orientation leaves none offshore.
-- A field that exists only at sea is checked too.
+- A field that exists only at sea is checked too. A land-surface product that would be judged at sea is judged on land instead if its values keep to the land, and then has no coastline if it correlates with the land by under 0.25. Any field that's more like the sea than the land, but by under 0.6, has no coastline.
 - A value is offshore if the mask has no land at its point or at any of the eight around it. Columns wrap round the world. Rows stop at the mask's first and last, so land counts even in a row that the field doesn't have.
 - For a field on land, however its gaps are marked, a description stands if it has the scanning mode that fits best and leaves no value offshore. That doesn't apply if another start in that mode puts every value on land.
 - When a field on land is held back, the report names the start with the fewest wrong points of those in the best scanning mode that leave no value offshore and have fewer than the description. If there's none, it names the orientation with the fewest of all.

@@ -161,6 +161,18 @@ fn find_surface(finder: Search, is_land_product: Bool) -> (Surface, Match)? {
 
   sea = finder.best(:sea, if on_land >= needed { on_land } else { min_correlation })
   surface = try surface_of(on_land, sea?.correlation else -1.0, is_land_product)
+
+  // In rows that are mostly land, a crop can be more like the sea once it's turned.
+  placement = Placement { top: finder.top, layout: finder.described.layout }
+  if surface is :sea
+      and is_land_product
+      and may_keep_to_land(finder.footprint.total(), placement, finder.mask) {
+    best = land else finder.best(:land, -F64.infinity()) else panic("any correlation will do")
+    if keeps_to_land(finder, best.fit) {
+      return if best.correlation >= needed { (:land, best) } else { none }
+    }
+  }
+
   (surface, (if surface is :land { land } else { sea }) else panic("it correlates well"))
 }
 

@@ -161,11 +161,17 @@ test "a land product that's more like the sea, when it's turned, is still judged
     ".v###v############vvv#v.............",
   ]
 
-  crop = mapped_crop(map, Order { start: 180, south: 50 })
+  // Its value at 50N 190E is offshore, unless the mask has land in the next row.
+  straying = mapped_crop(map, Order { start: 180, south: 50 })
+  land = Area.where_true((y, x) => straying.land.has(y, x) or (y == 40 and x == 190))
+  crop = Crop { ..straying, land }
   expect crop.outcome(crop.order) == :confirmed
-  expect Crop { ..crop, is_land_product: false }.outcome(crop.order) is :held_back(report)
-    and report.contains("starting at 90N 0E")
-    and report.contains("from 141 to 29.")
+
+  for at_sea in [straying, Crop { ..crop, is_land_product: false }] {
+    expect at_sea.outcome(crop.order) is :held_back(report)
+      and report.contains("starting at 90N 0E")
+      and report.contains("from 141 to 29.")
+  }
 }
 
 // The true order, or one that's a few columns out, or any other.
