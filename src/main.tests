@@ -483,3 +483,46 @@ fn held_back(start: Str) -> CommandResult {
       + "starting at {start}\n",
   }
 }
+
+const southward = "running west to east and north to south, row by row (scanning mode 0)."
+
+test "a field whose rows are misplaced is held back, even if it's turned too" with scenarios {
+  (north, start, way, at_sea) = each((50, 0, "south", 13), (40, 180, "north", 92))
+  with_tool(() => {
+    expect run_on_land(two_continents, five_degree_field(two_continents[2..10], north, start))
+      == held_back(
+        "45N 0E and {southward} Its rows belong further {way}, where values at sea would fall from "
+          + "{at_sea} to 0."
+      )
+    expect read_file_bytes("out/crop") is none
+  })
+}
+
+test "a crop that reaches beyond the coast is sent to its own rows, and stands there"
+    with scenarios {
+  // Its first row is the southernmost.
+  crop: List<Text> = [
+    "..........................................######.####...................",
+    ".........................................#######.#####..................",
+    ".####....................................#######.#####..................",
+    ".#######.##..............................#######.#####..................",
+    ".#######.##..............................#######.#####..................",
+    ".#######.##................................#####.###....................",
+    ".#######.###............................................................",
+    ".#######.###............................................................",
+  ]
+
+  with_tool(() => {
+    expect run_on_land(two_continents, five_degree_field(crop, 0, 0, mode: 0x40)) == held_back(
+      "10N 0E and running west to east and south to north, row by row (scanning mode 64). Its rows "
+        + "belong further north, where values at sea would fall from 58 to 41. The fit isn't "
+        + "exact, so that latitude may be a few rows out."
+    )
+
+    expect run_on_land(two_continents, five_degree_field(crop, 10, 0, mode: 0x40))
+      == CommandResult { stdout: confirmed }
+    codes = List.filled_by(8 * 72, i => strip_code(crop, 7 - i / 72, i % 72))
+    expect read_file_bytes("out/crop")
+      == Sample { ..five_degree_field(crop, 45, 0), codes }.message()
+  })
+}

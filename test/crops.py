@@ -83,3 +83,12 @@ def band(present, north, south, described_north):
 belt = within([(50, 250, 40, 290), (50, 60, 40, 135)], land)
 code, report, _ = align(band(belt, 50, 40, 50))
 assert (code, report) == (0, CONFIRMED), report
+
+for present, is_exact in [(land, True), (crop, False)]:
+    for north in [76, 80, 60]:
+        code, report, output = align(band(present, 75, -56, north))
+        assert code == 1 and "starting at 75N 0E " in report and output is None, report
+        assert report.endswith(" to 0.\n" if is_exact else " a few rows out.\n"), report
+
+    code, report, _ = align(band(present, 75, -56, 75))
+    assert (code, report) == (0, CONFIRMED), report
