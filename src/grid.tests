@@ -301,3 +301,18 @@ test "on the finest grids, two roundings may add up to more than the allowance" 
   expect read(Header { ..header, first: (pole + 2, 3) }.section())
     .place_on(mask) fails :needs_interpolation(_)
 }
+
+test "a scan that winds back to a pole can't end further from the mask than the allowance" {
+  mask = Lattice { ..reference, north: pole - 500, south: 500 - pole }
+  header = Header {
+    first: (pole, 0),
+    last: (pole + 500, 330 * degree),
+    spacing: 30 * degree,
+    mode: 0x30,
+    scale: 1,
+  }
+
+  expect read(header.section()).place_on(mask).top == 0
+  expect read(Header { ..header, last: (pole + 501, 330 * degree) }.section())
+    .place_on(mask) fails :needs_interpolation(_)
+}
