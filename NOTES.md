@@ -34,7 +34,7 @@
 - A field is refused if the two copies of its edge column differ in any bit or gap, or if it has no point in the region.
 - A field whose scanning mode contradicts its corners is never written. It's held back if its coastlines name a better orientation, and otherwise refused.
 - The allowance is a hundredth of the spacing in that direction, but at least two millionths and at most a thousandth of a degree. Coordinates and spacings within it are the same, in grids and masks, beyond a pole and at a region's border. Outputs have the mask's, in millionths, with longitudes from 0 up to 360.
-- A grid's last point has to be within the allowance both of where its first puts it and of the mask's point. On the finest grids, two millionths from the one and two more from the mask are accepted even if that adds up to more.
+- A description is checked against itself by the spacing of its corners, and against the mask by the mask's. A grid's last point has to be within the allowance both of where its first puts it and of the mask's point. On the finest grids, two millionths from the one and two more from the mask are accepted even if that adds up to more.
 - An alternating scan may give its true last point or the opposite corner. If that leaves only the spacing to say where the rows end, one that's within two millionths of a degree of a whole number of seconds of arc is taken to be just that. If its rows end on their first meridian, and the spacing doesn't say whether that's a repeated edge, the mask's number of longitudes decides. The mask itself is then taken to repeat its edge, unless only the other reading fits its angles to two millionths.
 - A field that stops short of the poles keeps its own rows, and isn't padded.
 - Each field is written as a message of its own, with its other metadata and its packing unchanged.

@@ -49,8 +49,10 @@ pub fn read(section: [u8], mask_columns: Side? = none) -> Grid {
 
   // If the angles are in millionths, the grid begins exactly at the section's first point.
   claim if succeeds and section.size == 72 and octets(section, 39) == 0 {
-    angle_in(section, 47)
-        == (if section[71] & 0x40 == 0 { result.ends.north } else { result.ends.south })
+    angle_in(section, 47).clamp(-90_000_000, 90_000_000)
+        == (if section[71] & 0x40 == 0 { result.lattice.north } else { result.lattice.south })
+      and result.ends.south <= angle_in(section, 47) <= result.ends.north
+      and result.ends.south <= angle_in(section, 56) <= result.ends.north
       and angle_in(section, 51).floor_mod(360_000_000) == result.lattice.origin
       and angle_in(section, 60).floor_mod(360_000_000) == result.ends.last_longitude
   }
@@ -107,9 +109,10 @@ spec fn has_rows(section: [u8], found: Grid) -> Bool {
 
   (scan, points, ends) = (found.layout.scan, found.lattice, found.ends)
   turns_back = scan.alternating and scan.by_columns and found.layout.stored_columns() % 2 == 0
-  (first, last) = (angle_in(section, 47), angle_in(section, 56))
-  ends_rightly = last == (if scan.northward { ends.north } else { ends.south })
-    or (turns_back and first.clamp(-90_000_000, 90_000_000) == last.clamp(-90_000_000, 90_000_000))
+  first = angle_in(section, 47).clamp(-90_000_000, 90_000_000)
+  last = angle_in(section, 56).clamp(-90_000_000, 90_000_000)
+  ends_rightly = last == (if scan.northward { points.north } else { points.south })
+    or (turns_back and last == first)
   allowed = angles.allowance((ends.north - ends.south) / (points.rows - 1))
   ends_rightly
     and allows_spacing(
@@ -200,9 +203,9 @@ fn ends_on_first_side(scan: Scan, lines: Int) -> Bool { scan.alternating and lin
 // Returns the latitudes of the northernmost and southernmost rows, which may be just beyond a pole.
 fn read_latitudes(section: [u8], scan: Scan, rows: Side, stored_columns: Side) -> (Angle, Angle) {
   first = read_angle(section, first_latitude_at)
-  var last = read_angle(section, last_latitude_at)
+  given_last = read_angle(section, last_latitude_at)
   spacing = read_spacing(section, row_spacing_at, has_row_spacing)
-  given_last = last
+  var last = given_last
   if spacing is some(step)
       and on_globe(last) == on_globe(first)
       and scan.by_columns
@@ -211,22 +214,16 @@ fn read_latitudes(section: [u8], scan: Scan, rows: Side, stored_columns: Side) -
     last = on_globe(first) + if scan.northward { height } else { -height }
   }
 
-  allowed = angles.allowance((last - first).abs() / (rows - 1))
-  if max(first.abs(), max(last.abs(), given_last.abs())) > pole + allowed {
-    fail Refusal.damaged("a row lies beyond a pole")
-  }
+  (north, south) = (max(max(first, last), given_last), min(min(first, last), given_last))
+  allowed = angles.allowance((north - south) / (rows - 1))
+  if max(north, -south) > pole + allowed { fail Refusal.damaged("a row lies beyond a pole") }
 
-  if spacing is some(step)
-      and not angles.is_close(
-        step,
-        (on_globe(last) - on_globe(first)).abs() / (rows - 1),
-        allowed,
-      ) {
+  rise = on_globe(last) - on_globe(first)
+  if spacing is some(step) and not angles.is_close(step, rise.abs() / (rows - 1), allowed) {
     fail Refusal.damaged("the row spacing doesn't match the first and last latitudes")
   }
 
-  (north, south) = if scan.northward { (last, first) } else { (first, last) }
-  if on_globe(north) <= on_globe(south) {
+  if rise == 0 or (rise > 0) != scan.northward {
     fail Refusal.damaged("the latitudes don't run the way the scanning mode says")
   }
 

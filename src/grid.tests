@@ -205,6 +205,9 @@ test "so is one whose points or spacing are out by up to the allowance" (_run: u
   // Rounding to millionths can add one to how far an angle is from another.
   (less_north, less_east) = (north - north.sign(), east - east.sign())
 
+  // With only two rows, the whole error is in the grid's own spacing, and so in its allowance.
+  last_north = if drawn.placement.layout.rows == 2 { less_north * 99 / 100 } else { less_north }
+
   // If the last latitude is the first again, only the spacing says where the rows end.
   has_both_ends = drawn.corners[0] != drawn.corners[2]
   errors = match Sim.below(3) {
@@ -213,7 +216,7 @@ test "so is one whose points or spacing are out by up to the allowance" (_run: u
     } else {
       [less_north, east, less_north, east, 0]
     }
-    1 => [0, 0, less_north * Int(has_both_ends), less_east, 0]
+    1 => [0, 0, last_north * Int(has_both_ends), less_east, 0]
     else => [0, 0, 0, 0, less_east * Int(has_both_ends)]
   }
 
