@@ -121,6 +121,17 @@ fn any_belt() -> Crop {
   }
 }
 
+// It stops short of a pole, and some have values offshore or aren't land products.
+fn any_partial_crop() -> Crop {
+  crop = if Sim.below(4) == 0 { any_belt() } else { any_crop() }
+  north = 90 - 10 * Sim.below(8)
+  islands = any_boxes(sim.one_of([0, 0, 2]), 1)
+  values = Area.where_true((y, x) => crop.values.has(y, x) or islands.has(y, x))
+  order = Order { ..crop.order, north, south: north - 10 * (2 + Sim.below(9)) }
+  gaps = Gaps.all[Sim.below(2 + Int(is_mostly_gaps(values, order)))]
+  Crop { ..crop, values, order, gaps, is_land_product: gaps is :filler or Sim.below(4) > 0 }
+}
+
 test "a true start with no value offshore stands, unless another has all on land" (_run: u16) {
   crop = if Sim.below(3) == 0 { any_belt() } else { any_crop() }
   outcome = crop.outcome(crop.order)
@@ -138,14 +149,13 @@ test "a true start with no value offshore stands, unless another has all on land
   }
 }
 
-// A # is a value on land, a v is one at sea, and an l is bare land. It has the order's rows.
+// A # is a value on land, a v is one at sea, and an l is bare land. Its first row is the order's.
 fn mapped_crop(map: [Text], order: Order) -> Crop {
-  marks = List.filled((90 - order.north) / 10, ".".repeat(36)) + map
+  sea = ".".repeat(36)
+  marks = List.filled((90 - order.north) / 10, sea) + map + List.filled(19, sea)
   Crop {
-    land: Area.where_true((y, x) => y >= order.south and marks[(90 - y) / 10][x / 10] is '#' | 'l'),
-    values: Area.where_true(
-      (y, x) => y >= order.south and marks[(90 - y) / 10][x / 10] is '#' | 'v'
-    ),
+    land: Area.where_true((y, x) => marks[(90 - y) / 10][x / 10] is '#' | 'l'),
+    values: Area.where_true((y, x) => marks[(90 - y) / 10][x / 10] is '#' | 'v'),
     order,
     gaps: :bitmap,
   }
@@ -184,17 +194,31 @@ fn Crop.any_description(self) -> Order {
   }
 }
 
+// That, or the true order, with its rows anywhere within the mask's.
+fn Crop.any_misplaced_description(self) -> Order {
+  turned = if Sim.below(2) == 0 { @order } else { @any_description() }
+  turned.with_north(sim.one_of(turned.norths()))
+}
+
+fn Order.norths(self) -> List<Int> { List.filled_by(20 - @header().rows, top => 90 - 10 * top) }
+
+fn Order.with_north(self, north: Int) -> Order {
+  Order { ..self, north, south: north - @north + @south }
+}
+
 // Returns the description that a report asks for.
 fn relabeled(described: Order, report: Str) -> Order {
   words = report.words().list()
-  [_, _, _, _, _, _, longitude, ..] = words else panic("it names a start")
-  degrees = longitude.trim_suffix("E").trim_suffix("W").to_int() else panic("that's a longitude")
-  mode = words[(words.find("mode") else panic("it names a mode")) + 1].trim_suffix(").")
-  Order {
-    ..described,
-    mode: u8(mode.to_int() else panic("that's a mode")),
-    start: if longitude.ends_with("W") { -degrees } else { degrees },
-  }
+  [_, _, _, _, _, latitude, longitude, ..] = words else panic("it names a start")
+  mode_text = words[(words.find("mode") else panic("it names a mode")) + 1].trim_suffix(").")
+  mode = u8(mode_text.to_int() else panic("that's a mode"))
+  height = if (mode & 0x40) == 0 { 0 } else { described.north - described.south }
+  Order { ..described.with_north(degrees(latitude) + height), mode, start: degrees(longitude) }
+}
+
+fn degrees(angle: Str) -> Int {
+  size = angle[..angle.size - 1].to_int() else panic("that's an angle")
+  if angle.ends_with("W") or angle.ends_with("S") { -size } else { size }
 }
 
 test "a field that's relabeled as its report says isn't held back again" (_run: u16) {
@@ -202,6 +226,19 @@ test "a field that's relabeled as its report says isn't held back again" (_run: 
   described = crop.any_description()
   :held_back(report) = crop.outcome(described) else return
   expect crop.outcome(relabeled(described, report)) is not :held_back(_)
+}
+
+test "nor is one whose rows were misplaced, whatever mixture marks its gaps" (_run: u16) {
+  crop = any_partial_crop()
+  field = if Sim.below(2) == 0 {
+    crop.stored(crop.order)
+  } else {
+    crop.filled_within(crop.any_outline())
+  }
+
+  described = crop.any_misplaced_description()
+  :held_back(report) = crop.outcome_of(field, described) else return
+  expect crop.outcome_of(field, relabeled(described, report)) is not :held_back(_)
 }
 
 test "nor is one that fits equally well in several scans" {
@@ -246,6 +283,70 @@ test "a field that matches the mask exactly is never written where it fits worse
   }
 }
 
+// Whether it has gaps, and values at sea as it's described, and doesn't fit the sea there.
+fn Crop.shows_misplacement(self, described: Order) -> Bool {
+  given = @tally(described)
+  0 < given.at_sea
+    and given.at_sea + given.on_land < 36 * described.header().rows
+    and not (@surface(@tallies(described), described) == :sea and @ruling(described) is :stands)
+}
+
+test "nor is it if only its rows are misplaced, and it's told rows that match" (_run: u16) {
+  drawn = any_crop()
+  may_fill = is_enough_to_fill(drawn.land, Area.where_true((_, _) => true), drawn.order)
+  crop = Crop { ..drawn, values: drawn.land, gaps: Gaps.all[Sim.below(2 + Int(may_fill))] }
+  described = crop.order.with_north(sim.one_of(crop.order.norths()))
+
+  if not crop.shows_misplacement(described) { return }
+  outcome = crop.outcome(described)
+  expect outcome is :held_back(report) and crop.tally(relabeled(described, report)).wrong() == 0
+}
+
+test "a correct field with no value offshore is only moved to an exact match" (_run: u16) {
+  drawn = if Sim.below(3) == 0 { any_belt() } else { any_crop() }
+  crop = Crop { ..drawn, is_land_product: drawn.gaps is :filler or Sim.below(4) > 0 }
+  :held_back(report) = crop.outcome(crop.order) else return
+  named = relabeled(crop.order, report)
+  expect named.north == crop.order.north or crop.tally(named).wrong() == 0
+  expect crop.outcome(named) is not :held_back(_)
+}
+
+test "nor is it moved from another scan that fits better, before or after it's relabeled" {
+  map: List<Text> = [
+    "............lll......vvv............",
+    "............lll......v#vvvvvv.......",
+    "............lll.......lllllllll.....",
+    ".....l......lll..........llll.......",
+    ".....l..............................",
+    ".....lll............................",
+    ".....llll.............lllllllll.....",
+  ]
+
+  crop = mapped_crop(map, Order { south: 70 })
+  :held_back(report) = crop.outcome(crop.order) else panic("another scan fits better")
+  named = relabeled(crop.order, report)
+  expect named == Order { mode: 0xa0, start: -30, south: 70 } and crop.move_from(named) is not none
+  expect crop.outcome(named) == :confirmed
+}
+
+test "a start that matches exactly is named before a move that doesn't" {
+  map: List<Text> = [
+    "....................................",
+    "....................######..........",
+    "......................#####.........",
+    "..................llllll............",
+    ".................ll...llllll........",
+    "....l............ll...lllllll.......",
+    "..........................lllllll...",
+  ]
+
+  crop = mapped_crop(map, Order { south: 70 })
+  described = Order { ..crop.order, start: 20 }
+  expect crop.move_from(described) is not none
+  expect crop.outcome(described) is :held_back(report)
+    and relabeled(described, report) == crop.order
+}
+
 // The rest is a plain model of NOTES.md, which counts each point in each orientation.
 
 data Tally { mode: u8, start: Int, on_land: Int, at_sea: Int, offshore: Int, bare_land: Int }
@@ -254,35 +355,38 @@ fn Tally.wrong(self) -> Int { @at_sea + @bare_land }
 
 // Returns every orientation, in the order that settles ties. The described one is first.
 fn Crop.tallies(self, described: Order) -> List<Tally> {
+  modes = List.filled_by(16, i => u8(16 * i))
+  modes
+    .sorted_by(mode => (mode ^ described.mode).count_ones())
+    .flat_map(mode => @tallies_in(Order { ..described, mode }, 36))
+}
+
+fn Crop.tally(self, described: Order) -> Tally { @tallies_in(described, 1)[0] }
+
+// Returns so many starts in the described mode, going east from the described one.
+fn Crop.tallies_in(self, described: Order, starts: Int) -> List<Tally> {
   has_value = @order.sample((y, x) => u64(Int(@values.has(y, x)))).codes
   near_land = Area.where_true((y, x) => @land.is_near(y, x))
-  modes = List.filled_by(16, i => u8(16 * i))
-
-  var tallies = List<Tally>()
-  for mode in modes.sorted_by(mode => (mode ^ described.mode).count_ones()) {
-    order = Order { ..described, mode, start: 0 }
-    places = order.sample((y, x) => if x.abs() == 360 { none } else { label(y, x) }).codes
-    for roll in 0..36 {
-      start = (described.start + 10 * roll).floor_mod(360)
-      var tally = Tally { mode, start, on_land: 0, at_sea: 0, offshore: 0, bare_land: 0 }
-      for i, place in places {
-        at = Int(place else continue)
-        moved = at / 36 * 36 + (at + start / 10) % 36
-        if has_value[i] == 0 {
-          tally.bare_land += Int(@land.points[moved])
-        } else if @land.points[moved] {
-          tally.on_land += 1
-        } else {
-          tally.at_sea += 1
-          tally.offshore += Int(not near_land.points[moved])
-        }
+  order = Order { ..described, start: 0 }
+  places = order.sample((y, x) => if x.abs() == 360 { none } else { label(y, x) }).codes
+  List.filled_by(starts, roll => {
+    start = (described.start + 10 * roll).floor_mod(360)
+    var tally = Tally { mode: order.mode, start, on_land: 0, at_sea: 0, offshore: 0, bare_land: 0 }
+    for i, place in places {
+      at = Int(place else continue)
+      moved = at / 36 * 36 + (at + start / 10) % 36
+      if has_value[i] == 0 {
+        tally.bare_land += Int(@land.points[moved])
+      } else if @land.points[moved] {
+        tally.on_land += 1
+      } else {
+        tally.at_sea += 1
+        tally.offshore += Int(not near_land.points[moved])
       }
-
-      tallies.push(tally)
     }
-  }
 
-  tallies
+    tally
+  })
 }
 
 fn Tally.correlation(self, points: Int) -> F64 {
@@ -323,7 +427,7 @@ fn Crop.surface(self, tallies: [Tally], described: Order) -> Surface? {
   if best_on_land(tallies).correlation(points) >= needed { :land } else { none }
 }
 
-type Ruling = stands | no_coastline | move(before: Int, to: Tally, after: Int)
+type Ruling = stands | no_coastline | turn(before: Int, to: Tally, after: Int)
 
 fn Crop.ruling(self, described: Order) -> Ruling {
   tallies = @tallies(described)
@@ -346,7 +450,7 @@ fn Crop.ruling(self, described: Order) -> Ruling {
   is_next_column = given.mode == best.mode and (given.start - best.start).abs() is 10 | 350
   if before == fewest { return :stands }
   if is_next_column and fewest > 0 and 4 * (before - fewest) <= crossings { return :stands }
-  if is_at_sea { return :move(before, best, fewest) }
+  if is_at_sea { return :turn(before, best, fewest) }
 
   if given.mode == best.mode and given.offshore == 0 and starts.all(start => start.at_sea > 0) {
     return :stands
@@ -354,7 +458,48 @@ fn Crop.ruling(self, described: Order) -> Ruling {
 
   inshore = starts.filter(start => start.wrong() < before and start.offshore == 0)
   named = inshore.min_by(start => start.wrong()) else best
-  :move(before, named, named.wrong())
+  :turn(before, named, named.wrong())
+}
+
+// Returns the best move from an order, if it meets the three conditions.
+fn Crop.move_from(self, unmoved: Order) -> Order? {
+  moves = unmoved.norths().map(north => (@tally(unmoved.with_north(north)), north))
+  (best, north) = moves.min_by(((tally, at)) => (tally.offshore, tally.at_sea, tally.wrong(), -at))
+    else panic("there are some")
+  (given, moved) = (@tally(unmoved), unmoved.with_north(north))
+  if best.at_sea >= given.at_sea { return none }
+  if 8 * best.offshore >= given.offshore and best.wrong() > 0 { return none }
+  if @ruling(moved) is :stands and @surface(@tallies(moved), moved) == :land { moved } else { none }
+}
+
+// Whether it's the best of all, and would be named for a description with no value offshore.
+fn is_named_for_inshore(tallies: [Tally]) -> Bool {
+  (given, inshore) = (tallies[0], tallies.filter(tally => tally.offshore == 0))
+  given.wrong() == best_on_land(tallies).wrong() and inshore.any(other => {
+    other.mode != given.mode
+      and other.wrong() > given.wrong()
+      and not inshore.any(own => own.mode == given.mode and own.wrong() < other.wrong())
+  })
+}
+
+fn Crop.named_move(self, described: Order, ruling: Ruling) -> Order? {
+  if described.norths().size == 1 { return none }
+  surface = @surface(@tallies(described), described)
+  if surface == :sea and ruling is :stands { return none }
+
+  var starts: List<Order> = [described]
+  if surface == :land and ruling is :turn(_, to, _) {
+    starts.push(Order { ..described, mode: to.mode, start: to.start })
+  }
+
+  for start in starts {
+    moved = @move_from(start) else continue
+    if @tally(moved).wrong() == 0 { return moved }
+    if ruling is :turn(_, _, 0) { continue }
+    if not (surface == :land and is_named_for_inshore(@tallies(start))) { return moved }
+  }
+
+  none
 }
 
 // Whether the description gives two different values to one place.
@@ -367,11 +512,22 @@ fn has_edge_conflict(codes: [u64?], described: Order) -> Bool {
   false
 }
 
-fn check_against_model(crop: Crop) {
-  described = crop.any_description()
-  outcome = crop.outcome(described)
+fn check_against_model(crop: Crop, described: Order) {
+  (outcome, ruling) = (crop.outcome(described), crop.ruling(described))
+  if crop.named_move(described, ruling) is some(moved) {
+    (before, after) = (crop.tally(described), crop.tally(moved))
+    way = if moved.north > described.north { "north" } else { "south" }
+    caveat = " The fit isn't exact, so that latitude may be a few rows out."
+    ending = "). Its rows belong further {way}, where values at sea would fall from "
+      + "{before.at_sea} to {after.at_sea}.{caveat.repeat(Int(after.wrong() > 0))}"
+    expect outcome is :held_back(report)
+      and report.ends_with(ending)
+      and relabeled(described, report).sample(label).codes == moved.sample(label).codes
+    return
+  }
+
   is_refused = has_edge_conflict(crop.stored(crop.order).codes, described)
-  match crop.ruling(described) {
+  match ruling {
     :stands => expect outcome == if is_refused { :refused } else { :confirmed }
 
     // The program next looks for a filler. If the gaps are in the majority, it finds just those.
@@ -379,11 +535,12 @@ fn check_against_model(crop: Crop) {
       expect outcome == if is_refused { :refused } else { :unconfirmed }
     }
 
-    :move(before, to, after) => {
+    :turn(before, to, after) => {
       expect outcome is :held_back(_)
       :held_back(report) = outcome else return
       named = relabeled(described, report)
-      expect (named.mode, named.start.floor_mod(360)) == (to.mode, to.start)
+      expect (named.mode, named.start.floor_mod(360), named.north)
+        == (to.mode, to.start, described.north)
       caveat = " The fit isn't exact, so that longitude may be a few columns out."
       expect report.ends_with("would fall from {before} to {after}.{caveat.repeat(Int(after > 0))}")
     }
@@ -392,7 +549,14 @@ fn check_against_model(crop: Crop) {
 
 test "each verdict, and each start that's named, is the plain model's" (_run: u16) {
   set_time_limit(120s)
-  check_against_model(if Sim.below(4) == 0 { any_belt() } else { any_crop() })
+  crop = if Sim.below(4) == 0 { any_belt() } else { any_crop() }
+  check_against_model(crop, crop.any_description())
+}
+
+test "so is each move, for a field whose rows may be misplaced" (_run: u16) {
+  set_time_limit(120s)
+  crop = any_partial_crop()
+  check_against_model(crop, crop.any_misplaced_description())
 }
 
 test "a field at sea gets no allowance, even among islands where nothing is offshore" (seed: u16) {
@@ -403,7 +567,8 @@ test "a field at sea gets no allowance, even among islands where nothing is offs
 
   // A land product is judged on land there, since its values keep to the land.
   is_land_product = Sim.below(2) == 0
-  check_against_model(Crop { land, values, order: any_order(), gaps: :bitmap, is_land_product })
+  crop = Crop { land, values, order: any_order(), gaps: :bitmap, is_land_product }
+  check_against_model(crop, crop.any_description())
 }
 
 // The crop's values, with a filler between them as far as an outline. Beyond that, some points are
@@ -454,13 +619,66 @@ test "a field on land has the same outcome, whatever mixture marks its gaps" (_r
     return
   }
 
-  if Crop { ..crop, values: outline }.could_be_coasts(described, best_on_land(tallies)) { return }
+  region = Crop { ..crop, values: outline }
+  if region.could_be_coasts(described, best_on_land(tallies)) { return }
+
+  // A move has to be confirmed by the same gaps, so the outline mustn't pass for coasts there
+  // either.
+  (mixed, with_bitmap) = (crop.filled_within(outline), crop.outcome(described))
+  if with_bitmap is :held_back(report) {
+    named = relabeled(described, report)
+    if named.north != described.north
+        and region.could_be_coasts(named, best_on_land(crop.tallies(named))) {
+      return
+    }
+  }
 
   // Under a wrong description, two kinds of gap may be taken for the copies of an edge.
-  (mixed, with_bitmap) = (crop.filled_within(outline), crop.outcome(described))
   is_refused = with_bitmap is :confirmed and has_edge_conflict(mixed.codes, described)
   outcome = crop.outcome_of(mixed, described)
   expect outcome == if is_refused { :refused } else { with_bitmap }
+}
+
+test "misplaced rows of land are found, whatever mixture marks their gaps" (_run: u16) {
+  set_time_limit(120s)
+  drawn = any_partial_crop()
+  crop = Crop { ..drawn, values: drawn.land, is_land_product: true }
+  (outline, described) =
+    (crop.any_outline(), crop.order.with_north(sim.one_of(crop.order.norths())))
+  if not crop.shows_misplacement(described)
+      or not is_enough_to_fill(crop.values, outline, crop.order) {
+    return
+  }
+
+  // An outline that keeps to the land or fits the sea is judged as it is.
+  region = Crop { ..crop, values: outline }
+  for order in [described, crop.order] {
+    tallies = region.tallies(order)
+    if region.surface(tallies, order) is some(surface)
+        and (surface is :sea or keeps_to_land(tallies)) {
+      return
+    }
+  }
+
+  expect crop.outcome_of(crop.filled_within(outline), described) is :held_back(report)
+    and report.contains("Its rows belong")
+    and report.ends_with(" to 0.")
+}
+
+test "so are those of a bitmap whose values are mostly zeros" (_run: u16) {
+  drawn = any_partial_crop()
+  crop = Crop { ..drawn, values: drawn.land, gaps: :bitmap, is_land_product: true }
+  described = crop.order.with_north(sim.one_of(crop.order.norths()))
+  if not crop.shows_misplacement(described) { return }
+
+  farms = any_boxes(3, 9)
+  zeros = crop.order.sample((y, x) => {
+    if not crop.land.has(y, x) { return none }
+    if farms.has(y, x) { 1 + label(y, x) } else { 0 }
+  })
+
+  expect crop.outcome_of(Sample { ..zeros, discipline: 2 }, described) is :held_back(report)
+    and crop.tally(relabeled(described, report)).wrong() == 0
 }
 
 test "which gaps a field is judged by doesn't depend on its description" (_run: u16) {

@@ -84,11 +84,12 @@ belt = within([(50, 250, 40, 290), (50, 60, 40, 135)], land)
 code, report, _ = align(band(belt, 50, 40, 50))
 assert (code, report) == (0, CONFIRMED), report
 
-for present, is_exact in [(land, True), (crop, False)]:
-    for north in [76, 80, 60]:
+# A degree north, the crop has fewer values at sea than in its own rows, so it isn't moved from there.
+for present, norths in [(land, [76, 80, 60]), (wide_land, [76, 80, 60]), (crop, [80, 60])]:
+    for north in norths:
         code, report, output = align(band(present, 75, -56, north))
         assert code == 1 and "starting at 75N 0E " in report and output is None, report
-        assert report.endswith(" to 0.\n" if is_exact else " a few rows out.\n"), report
+        assert report.endswith(" to 0.\n" if present is land else " a few rows out.\n"), report
 
     code, report, _ = align(band(present, 75, -56, 75))
     assert (code, report) == (0, CONFIRMED), report
