@@ -50,6 +50,24 @@ pub spec fn is_inshore(footprint: Flags, layout: Layout, land: Chart, top: Int) 
   }
 }
 
+// How many values are at sea.
+pub spec fn at_sea(footprint: Flags, layout: Layout, land: Chart, top: Int) -> Int {
+  opaque
+
+  area(0, layout.rows, 0, layout.columns, (row, column) => {
+    has_value(footprint, layout, row, column) and not land.is_land(top + row, column)
+  })
+}
+
+// How many values are offshore.
+pub spec fn offshore(footprint: Flags, layout: Layout, land: Chart, top: Int) -> Int {
+  opaque
+
+  area(0, layout.rows, 0, layout.columns, (row, column) => {
+    has_value(footprint, layout, row, column) and not land.is_near_land(top + row, column)
+  })
+}
+
 // Whether some rows have both land and sea.
 pub spec fn has_coast(land: Chart, top: Int, rows: Int) -> Bool {
   0 < points(land, top, rows, :land) < rows * land.columns

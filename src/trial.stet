@@ -120,7 +120,7 @@ pub simd fn Trial.new(
   Trial { footprint, land, top, surface, rows, fewest }
 }
 
-inline fn count_values(map: Plane, row: Int) -> Int {
+pub inline fn count_values(map: Plane, row: Int) -> Int {
   claim result == values_in(map, row)
 
   words = map.row(row)

@@ -174,22 +174,46 @@ pub proof fn rolls_wrong(
   )
 }
 
-proof fn none_at_sea(footprint: Flags, layout: Layout, land: Chart, top: Int) {
-  spec at_sea = area(
-    0,
-    layout.rows,
-    0,
-    layout.columns,
-    (row, column) => has_value(footprint, layout, row, column)
-      and Surface.sea.has(land, top + row, column),
-  )
-  claim (at_sea == 0) == is_all_on_land(footprint, layout, land, top)
+// The values at sea give the wrong points, and are the same counted from the map's first column or
+// the file's.
+pub proof fn counts_at_sea(footprint: Flags, layout: Layout, land: Chart, top: Int) {
+  require layout.columns == land.columns
 
+  spec (count, offset) = (at_sea(footprint, layout, land, top), layout.west_column())
+  spec wrong = wrong_points(footprint, layout, land, top, :land)
+  claim count == placed(footprint, layout, land, top, :sea, offset)
+  claim wrong == points(land, top, layout.rows, :land) - values(footprint, layout) + 2 * count
+  claim 0 <= count <= min(wrong, values(footprint, layout))
+  claim (count == 0) == is_all_on_land(footprint, layout, land, top)
+
+  rolls_wrong(footprint, layout, layout, land, top, :land, offset)
+  counts_wrong(footprint, layout, land, top, :land, offset)
+  shares_values(footprint, layout, land, top, offset)
+  prove every row in 0..layout.rows {
+    every column in 0..layout.columns {
+      unrolled_flag(footprint, layout, row, column)
+        == has_value(footprint, layout, row, (offset + column) % layout.columns)
+    }
+  } by {
+    rolls_flag(footprint, layout, layout, row, column)
+  }
+
+  sums.rolls_area(
+    layout.rows,
+    layout.columns,
+    offset,
+    (row, column) => unrolled_flag(footprint, layout, row, column)
+      and Surface.sea.has(land, top + row, offset + column),
+    (row, column) => has_value(footprint, layout, row, column)
+      and not land.is_land(top + row, column),
+  )
+  unfold placed(footprint, layout, land, top, :sea, offset)
+  unfold at_sea(footprint, layout, land, top)
   sums.is_empty(
     layout.rows,
     layout.columns,
     (row, column) => has_value(footprint, layout, row, column)
-      and Surface.sea.has(land, top + row, column),
+      and not land.is_land(top + row, column),
   )
 }
 
@@ -211,36 +235,26 @@ pub proof fn counts_cover(
 
   rolls_wrong(footprint, layout, rolled, land, top, :land, offset)
   counts_wrong(footprint, layout, land, top, :land, offset)
-  shares_values(footprint, layout, land, top, offset)
+  counts_at_sea(footprint, rolled, land, top)
   prove every row in 0..layout.rows {
     every column in 0..layout.columns {
-      unrolled_flag(footprint, layout, row, column)
-        == has_value(footprint, rolled, row, (offset + column) % layout.columns)
+      unrolled_flag(footprint, layout, row, column) == unrolled_flag(footprint, rolled, row, column)
     }
   } by {
     rolls_flag(footprint, layout, rolled, row, column)
+    rolls_flag(footprint, rolled, rolled, row, column)
   }
 
-  sums.rolls_area(
-    layout.rows,
-    layout.columns,
-    offset,
-    (row, column) => unrolled_flag(footprint, layout, row, column)
-      and Surface.sea.has(land, top + row, offset + column),
-    (row, column) => has_value(footprint, rolled, row, column)
-      and Surface.sea.has(land, top + row, column),
-  )
-  unfold placed(footprint, layout, land, top, :sea, offset)
-  spec at_sea = area(
-    0,
-    layout.rows,
-    0,
-    layout.columns,
-    (row, column) => has_value(footprint, rolled, row, column)
-      and Surface.sea.has(land, top + row, column),
-  )
-  prove placed(footprint, layout, land, top, :sea, offset) == at_sea
-  none_at_sea(footprint, rolled, land, top)
+  unfold values(footprint, layout)
+  unfold values(footprint, rolled)
+  prove values(footprint, layout) == values(footprint, rolled) by {
+    sums.is_area(
+      layout.rows,
+      layout.columns,
+      row => total(0, layout.columns, column => Int(unrolled_flag(footprint, layout, row, column))),
+      (row, column) => unrolled_flag(footprint, rolled, row, column),
+    )
+  }
 }
 
 // A footprint that's the same everywhere has all the points or none.

@@ -78,7 +78,7 @@ proof fn counts_values(map: Plane, row: Int, words: [u64]) {
 }
 
 // The values at sea are those that aren't on land.
-proof fn shares_values(map: Plane, land: Chart, top: Int, row: Int, offset: Int) {
+pub proof fn shares_values(map: Plane, land: Chart, top: Int, row: Int, offset: Int) {
   claim on_surface(map, land, top, :sea, row, offset)
     == values_in(map, row) - on_surface(map, land, top, :land, row, offset)
 
@@ -86,7 +86,14 @@ proof fn shares_values(map: Plane, land: Chart, top: Int, row: Int, offset: Int)
   unfold on_surface(map, land, top, :land, row, offset)
 }
 
-proof fn counts_overlap(map: Plane, land: Chart, top: Int, row: Int, offset: Int, words: [u64]) {
+pub proof fn counts_overlap(
+  map: Plane,
+  land: Chart,
+  top: Int,
+  row: Int,
+  offset: Int,
+  words: [u64],
+) {
   require words.size == map.columns.ceil_div(64),
     every at in 0..64 * words.size { word_bit(words, at) == map.is_set(row, at) }
   claim range_list(0, 64 * words.size)
