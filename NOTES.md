@@ -1,8 +1,9 @@
 # Notes
 
 ## Open questions
-- **Should the coastlines check latitudes too?** Only rolls, flips and unwindings are tried. A land field that stops short of the poles, and whose rows are described five degrees too far north, is written there and counted as confirmed. At ten degrees it's held back with a start that doesn't help. The alternative is to try each top row too, and let a report name other latitudes.
-- **Should a small region on a world grid be judged by its outline?** A field that covers only Europe, with a bitmap around it and a filler over its seas, is held back though it's correct, since its outline fits inside Asia. The same bytes could be a mislabeled crop that's mostly zeros, so rule 3 wins here too. The alternative is to write it unconfirmed if its filler lies over the sea as it's described.
+- **Are the exceptions to moves right?** The three conditions alone would break rules 3, 4, 8 or 10 on a few inputs, so there only an exact move is named, and the field otherwise keeps the verdict of its described rows. They're listed under "Moves". The alternative is to follow the conditions, and accept a correct field being moved or a second report.
+- **Should a field that's judged at sea ever be moved?** One that's confirmed there isn't. One that would be held back is tried from its description, since a misplaced band of land can look like the sea turned round. The alternative is to name the start at sea, where a relabeled land field would be confirmed in the wrong place.
+- **Should an exact match with the sea outweigh keeping to the land?** A land-surface product that has values on just the water, in rows that are mostly land or among many islands, keeps to the land and is judged there. So it can be held back though it's correct, or written though it's mislabeled. Rule 9 is taken to be about the land.
 
 ## Rules that must always hold
 1. Every value comes out bit for bit as it went in, at its own latitude and longitude, and a gap stays a gap.
@@ -13,7 +14,8 @@
 6. A cutout has just the points in my region, from west to east, even across the date line.
 7. An output is whole or isn't written, and never replaces an input.
 8. A field that I relabel just as its report says isn't held back again.
-9. A field whose gaps match the mask exactly in some orientation is never written in one that fits worse.
+9. A field whose gaps match the mask's land exactly in some orientation is never written in one that fits worse.
+10. A correctly described land field with no value offshore is never moved north or south, unless that matches the mask exactly. If a small region is judged by its outline, its filler counts as values.
 
 ## Other rules
 - The mask's points are the common grid. A grid that's finer than the mask or reaches beyond it is refused, since values would be lost.
@@ -21,11 +23,12 @@
 - In a land-surface product, a number is tried as the sea's filler if over an eighth of the values have it, and at least two, or three with a repeated edge. A float's two zeros are one number, and NaNs aren't counted. It's taken if the other values then keep to the land, and failing that, if most values have it. Of several, the one that correlates best is taken.
 - No filler is looked for if the bitmap and NaNs alone keep the values to the land, or show a field at sea. Otherwise a filler counts if the gaps correlate better with it than without.
 - Values keep to the land if the best fit leaves at most an eighth of them at sea, or some orientation leaves none offshore.
+- A small region on a world grid is judged by its outline, as any bitmap is, even if a filler lies over its seas.
 - A field that exists only at sea is checked too. A land-surface product that would be judged at sea is judged on land instead if its values keep to the land, and then has no coastline if it correlates with the land by under 0.25. Any field that's more like the sea than the land, but by under 0.6, has no coastline.
 - A value is offshore if the mask has no land at its point or at any of the eight around it. Columns wrap round the world. Rows stop at the mask's first and last, so land counts even in a row that the field doesn't have.
 - For a field on land, however its gaps are marked, a description stands if it has the scanning mode that fits best and leaves no value offshore. That doesn't apply if another start in that mode puts every value on land.
 - When a field on land is held back, the report names the start with the fewest wrong points of those in the best scanning mode that leave no value offshore and have fewer than the description. If there's none, it names the orientation with the fewest of all.
-- A report's second count is that of the orientation named. Unless it's 0, the line ends with `The fit isn't exact, so that longitude may be a few columns out.`, for a field at sea too.
+- If a report names no move, its second count is that of the orientation named. Unless it's 0, the line ends with `The fit isn't exact, so that longitude may be a few columns out.`, for a field at sea too.
 - A roll of one column isn't a better orientation if it doesn't fit exactly, and mends no more points than a quarter of the places where the mask's rows cross a coast.
 - Of orientations that fit equally well, the described one wins, and then the one with the fewest changes to the scanning mode, and then the first start going east from the described one.
 - The whole field is checked, even for a cutout.
@@ -41,3 +44,15 @@
 - A bitmap or a data section may have up to seven spare bytes, which aren't written. With more, its field is refused.
 - A file with any bytes before, between or after its messages is refused, since they could be a damaged field.
 - No file is tried if two inputs have the same name, or an output would replace an input or the mask.
+
+## Moves
+- A move shifts a field's rows north or south within the mask's, and keeps its scanning mode and starting longitude. The best has the fewest values offshore, then the fewest at sea, then the fewest wrong points, and then is northernmost.
+- A file is held back for the best move if that has fewer values at sea than the unmoved field, and has under an eighth as many offshore or matches the mask's land exactly, and the check of orientations at those rows would choose the same gaps and confirm it on land.
+- Moves are tried from the description, and then from the orientation that would otherwise be named, which is then the unmoved field. That includes fields with no coastline as they're described. A field that's judged at sea is only tried from its description, and only if it would be held back.
+- They're tried with the bitmap and NaNs alone, and with each number that's tried as a filler. If several give a move, one whose values keep to the land there comes first, and then the one that correlates best. A move isn't named if other gaps would move the field on from there.
+- Only an exact move counts:
+  - if the orientation that would otherwise be named matches exactly
+  - for other gaps than those that the check chose, if those keep to the land or show a field at sea
+  - in a field with no coastline, if some filler would leave values and none of them offshore
+  - from an orientation that would be named for the same field in another scanning mode with no value offshore, since that description could be correct
+- The report names the new start, and continues `Its rows belong further south, where values at sea would fall from 13 to 0.`, or `north`. Both counts are by the move's gaps, and the first is the description's. Unless the move is exact, it adds `The fit isn't exact, so that latitude may be a few rows out.`

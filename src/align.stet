@@ -1,7 +1,7 @@
 // Takes one field from a file's orientation to the common one.
 import ./angles
 import ./arrange
-import ./coast { Contradiction }
+import ./coast { Contradiction, Move }
 import ./codes
 import ./gaps
 import ./grib { Field }
@@ -196,7 +196,7 @@ fn read_checked(field: Field, described: Grid, mask: Mask, block_size: BlockSize
     last gaps.judge(values, _, placed, _, _) returned verdict
       and identical(values, result.stored)
       and placed == result.placement
-      and verdict is not :contradicts(_)
+      and verdict is :agrees | :no_coastline
   }
 
   claim if succeeds {
@@ -217,28 +217,46 @@ fn read_checked(field: Field, described: Grid, mask: Mask, block_size: BlockSize
   stored = Stored.read(field, placement.layout.stored_size())
   is_land_product = field.discipline == land_surface_products
   verdict = gaps.judge(stored, is_land_product, placement, mask, block_size)
-  if verdict is :contradicts(found) {
-    fail Refusal.wrong_orientation(explain(found, placement.top, mask.lattice))
+  match verdict {
+    :contradicts(found) =>
+      fail Refusal.wrong_orientation(explain(found, placement.top, mask.lattice))
+    :misplaced(move) =>
+      fail Refusal.wrong_orientation(explain_move(move, placement.top, mask.lattice))
+    :agrees | :no_coastline => Checked { stored, placement, is_confirmed: verdict is :agrees }
   }
-
-  Checked { stored, placement, is_confirmed: verdict is :agrees }
 }
 
-// Names the better orientation as a GRIB description would: by its first point and scanning mode.
-pub fn explain(found: Contradiction, top: Int, lattice: Lattice) -> Text {
-  better = found.better.layout
-  first_row = top + if better.scan.northward { better.rows - 1 } else { 0 }
+// Names a better place as a GRIB description would: by its first point and scanning mode.
+fn suggest(better: Placement, lattice: Lattice) -> Text {
+  Placement { top, layout } = better
+  first_row = top + if layout.scan.northward { layout.rows - 1 } else { 0 }
   latitude = angles.latitude_text(lattice.latitude(first_row))
-  longitude = angles.longitude_text(lattice.longitude(better.first_column))
+  longitude = angles.longitude_text(lattice.longitude(layout.first_column))
+  "It fits better starting at {latitude} {longitude} and running {layout.scan}."
+}
+
+pub fn explain(found: Contradiction, top: Int, lattice: Lattice) -> Text {
   caveat = if found.better.mismatches == 0 {
     ""
   } else {
     " The fit isn't exact, so that longitude may be a few columns out."
   }
 
-  "It fits better starting at {latitude} {longitude} and running {better.scan}. "
+  "{suggest(Placement { top, layout: found.better.layout }, lattice)} "
     + "Points on the wrong side of a coast would fall from {found.described.mismatches} "
     + "to {found.better.mismatches}.{caveat}"
+}
+
+pub fn explain_move(move: Move, top: Int, lattice: Lattice) -> Text {
+  way = if move.to.top < top { "north" } else { "south" }
+  caveat = if move.is_exact {
+    ""
+  } else {
+    " The fit isn't exact, so that latitude may be a few rows out."
+  }
+
+  "{suggest(move.to, lattice)} Its rows belong further {way}, where values at sea would fall "
+    + "from {move.before} to {move.after}.{caveat}"
 }
 
 // Leaves out the rows that the field doesn't have, since many stop short of the poles.

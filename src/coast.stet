@@ -23,7 +23,11 @@ const min_land_product_correlation = 0.25
 
 pub data Contradiction { described: Fit, better: Fit }
 
-pub type Verdict = agrees | no_coastline | contradicts(Contradiction)
+// Other rows that a field belongs in, with its values at sea as it's described and once it's there.
+pub data Move { to: Placement, before: Int, after: Int, is_exact: Bool }
+
+// Only gaps.stet finds a field to be misplaced, since that takes a check at other rows.
+pub type Verdict = agrees | no_coastline | contradicts(Contradiction) | misplaced(Move)
 
 // A verdict, with what it takes to choose among a field's footprints. Those parts are about the
 // best fit, so they don't depend on the description.
@@ -76,6 +80,8 @@ pub fn judge(footprint: Flags, placement: Placement, mask: Mask, is_land_product
     }
   }
 
+  claim result.verdict is not :misplaced(_)
+
   // The rest depends on which surface the values are taken to be on, as `weigh` claims.
   claim if result.verdict is :contradicts(_) { weigh called }
   claim if result.verdict is :agrees {
@@ -127,6 +133,23 @@ pub fn may_keep_to_land(values: Int, placement: Placement, mask: Mask) -> Bool {
   fewest = values - rows  // Some may be in a repeated edge.
   7 * fewest <= 8 * mask.land.land[top..top + rows].sum(count => Int(count))
     or fewest <= mask.land.widened(top, rows).land.sum(count => Int(count))
+}
+
+// Whether a footprint on land would be told to take this orientation, if it were described in one
+// that leaves no value offshore. Takes an orientation that does leave some.
+pub fn is_named_for_inshore(footprint: Flags, placement: Placement, mask: Mask) -> Bool {
+  finder = Search.new(footprint, placement, mask) else return false
+  named = finder.described
+  best = finder.best(:land, -F64.infinity()) else panic("any correlation will do")
+  if best.fit.mismatches < named.mismatches { return false }
+
+  // A start in its own scan that leaves none would be named instead, if that fitted better.
+  rivals = finder.inshore(named.layout.scan)
+  all_scans.any(
+    scan => scan != named.layout.scan and finder.inshore(scan).any(fit => {
+      fit.mismatches > named.mismatches and rivals.all(rival => rival.mismatches >= fit.mismatches)
+    })
+  )
 }
 
 // Returns the surface whose coasts the gaps follow, if there is one, and the best fit on it.
@@ -188,7 +211,7 @@ spec fn is_best(finder: Search, surface: Surface, best: Fit) -> Bool {
 fn weigh(finder: Search, surface: Surface, best: Fit) -> Verdict {
   proved require is_best(finder, surface, best)
   spec given = finder.described.layout
-  claim result is not :no_coastline
+  claim result is :agrees | :contradicts(_)
 
   // A report's counts are true, and it names an orientation that fits better, in the best scan.
   claim if result is :contradicts(found) {

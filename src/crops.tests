@@ -145,6 +145,13 @@ test "a true start with no value offshore stands, unless another has all on land
 
   if outcome is :held_back(report) and report.contains("(scanning mode {crop.order.mode})") {
     expect crop.values_at_sea(0) > 0
+
+    // Other rows may be named too, but only if they match exactly.
+    if report.contains("Its rows belong")
+        and crop.tally(relabeled(crop.order, report)).wrong() == 0 {
+      return
+    }
+
     expect List.filled_by(36, roll => crop.values_at_sea(10 * roll)).has(0)
   }
 }
@@ -622,21 +629,49 @@ test "a field on land has the same outcome, whatever mixture marks its gaps" (_r
   region = Crop { ..crop, values: outline }
   if region.could_be_coasts(described, best_on_land(tallies)) { return }
 
-  // A move has to be confirmed by the same gaps, so the outline mustn't pass for coasts there
-  // either.
+  // A move has to be confirmed by the same gaps, so the filler has to be found at its rows too.
   (mixed, with_bitmap) = (crop.filled_within(outline), crop.outcome(described))
-  if with_bitmap is :held_back(report) {
+  if with_bitmap is :held_back(report) and report.contains("Its rows belong") {
     named = relabeled(described, report)
-    if named.north != described.north
-        and region.could_be_coasts(named, best_on_land(crop.tallies(named))) {
-      return
-    }
+    moved = crop.tallies(named)
+    if not keeps_to_land(moved) or region.could_be_coasts(named, best_on_land(moved)) { return }
   }
 
   // Under a wrong description, two kinds of gap may be taken for the copies of an edge.
   is_refused = with_bitmap is :confirmed and has_edge_conflict(mixed.codes, described)
   outcome = crop.outcome_of(mixed, described)
   expect outcome == if is_refused { :refused } else { with_bitmap }
+}
+
+test "a correct crop isn't moved to fit an outline that shows no coastline" (_run: u16) {
+  crop = any_crop()
+  outline = crop.any_outline()
+  if crop.values.size_in(crop.order) == 0
+      or not is_enough_to_fill(crop.values, outline, crop.order) {
+    return
+  }
+
+  :held_back(report) = crop.outcome_of(crop.filled_within(outline), crop.order) else return
+  expect not report.ends_with("a few rows out.")
+    or Crop { ..crop, values: outline }.ruling(crop.order) is not :no_coastline
+}
+
+test "nor is this one, though its outline would fit further south" {
+  map: List<Text> = [
+    "....................................",
+    "....#...............llllllllllllllll",
+    "....................................",
+    "....................................",
+    "....................................",
+    "..lllllll...........................",
+    "..lllllll...........................",
+    "..lllllll...........................",
+  ]
+
+  crop = mapped_crop(map, Order { south: 70 })
+  outline = Area.where_true((y, x) => y >= 70 and 40 <= x <= 70)
+  expect Crop { ..crop, values: outline }.move_from(crop.order) is not none
+  expect crop.outcome_of(crop.filled_within(outline), crop.order) == :unconfirmed
 }
 
 test "misplaced rows of land are found, whatever mixture marks their gaps" (_run: u16) {

@@ -132,8 +132,9 @@ fn World.any_field(self, edit rng: random.Rng) -> List<u8> {
     else => layout
   }
 
+  described_top = if Sim.below(3) == 0 { Sim.below(@rows - layout.rows + 1) } else { top }
   Sample {
-    header: @header(top, described),
+    header: @header(described_top, described),
     codes,
     width: u8(width),
     is_float,

@@ -1,7 +1,7 @@
 // A plain version of align.stet, which gives each point a slot and counts every orientation in
 // full.
-import ./align { covered_part, explain }
-import ./coast { Finding, Shore, Verdict, decide, surface_of }
+import ./align { covered_part, explain, explain_move }
+import ./coast { Finding, Move, Shore, Verdict, decide, surface_of }
 import ./grid { Grid, Placement }
 import ./lattice { Lattice }
 import ./layout { Layout, Window, all_scans }
@@ -103,6 +103,10 @@ pub fn align(message: [u8], mask: Mask, region: Region) -> Aligned {
     fail Refusal.wrong_orientation(explain(found, placement.top, mask.lattice))
   }
 
+  if verdict is :misplaced(move) {
+    fail Refusal.wrong_orientation(explain_move(move, placement.top, mask.lattice))
+  }
+
   if (layout.edge_conflict(i => codes[i] else 0) else layout.edge_conflict(i => codes[i]))
       is some(row) {
     fail Refusal.edge_conflict(mask.lattice.latitude(placement.top + row))
@@ -130,15 +134,15 @@ pub fn align(message: [u8], mask: Mask, region: Region) -> Aligned {
   }
 }
 
-fn judge_codes(codes: [u64?], field: Field, placement: Placement, mask: Mask) -> Verdict {
+// The points that have values, if this number is the filler or there's none.
+data Gaps { filler: u64?, footprint: List<Bool> }
+
+// Returns the gaps without a filler, and then with each number that could be one.
+fn all_gaps(codes: [u64?], field: Field, layout: Layout) -> List<Gaps> {
   packing = Packing.read(field.representation)
-  is_land_product = field.discipline == 2
   footprint = codes.map(code => {
     code is some(value) and not (packing.is_float() and packing.number(value).is_nan())
   })
-
-  plain = judge(footprint, placement, mask, is_land_product)
-  if plain.keeps_to is not none or not is_land_product { return plain.verdict }
 
   // A float's two zeros are one number.
   numbers = List.filled_by(codes.size, i => if not footprint[i] {
@@ -147,18 +151,144 @@ fn judge_codes(codes: [u64?], field: Field, placement: Placement, mask: Mask) ->
     codes[i].map(code => if packing.is_float() and packing.number(code) == 0.0 { 0 } else { code })
   })
 
-  var counts = Map<u64, Int>(), fillers: List<Finding> = [Finding {}]
+  var counts = Map<u64, Int>(), found: List<Gaps> = [Gaps { filler: none, footprint }]
   for number in numbers.filter_map(number => number).sorted() { counts.increment(number) }
   for filler, count in counts {
-    if count <= 1 + Int(placement.layout.repeats_edge) or 8 * count <= ones(footprint) { continue }
+    if count <= 1 + Int(layout.repeats_edge) or 8 * count <= ones(footprint) { continue }
     others = numbers.map(number => number is not none and number != filler)
-    found = judge(others, placement, mask, true)
-    if 2 * count > ones(footprint) or found.keeps_to == :land { fillers.push(found) }
+    found.push(Gaps { filler, footprint: others })
   }
 
-  best =
-    fillers.min_by(found => (found.keeps_to != :land, -found.correlation)) else panic("there's one")
-  if best.correlation > plain.correlation { best.verdict } else { plain.verdict }
+  found
+}
+
+// What's found at some rows, by which of the gaps, and how many of those were tried.
+data Check { placement: Placement, finding: Finding, chosen: Int, tried: Int }
+
+fn check(gaps: [Gaps], placement: Placement, mask: Mask, is_land_product: Bool) -> Check {
+  plain = judge(gaps[0].footprint, placement, mask, is_land_product)
+  if plain.keeps_to is not none or not is_land_product {
+    return Check { placement, finding: plain, chosen: 0, tried: 1 }
+  }
+
+  var fillers: List<Check> = [Check { placement, finding: Finding {}, chosen: 0, tried: gaps.size }]
+  for chosen in 1..gaps.size {
+    finding = judge(gaps[chosen].footprint, placement, mask, true)
+    if 2 * ones(gaps[chosen].footprint) < ones(gaps[0].footprint) or finding.keeps_to == :land {
+      fillers.push(Check { ..fillers[0], finding, chosen })
+    }
+  }
+
+  best = fillers.min_by(found => rank(found.finding)) else panic("there's one")
+  if best.finding.correlation > plain.correlation {
+    best
+  } else {
+    Check { ..fillers[0], finding: plain }
+  }
+}
+
+fn rank(found: Finding) -> (Bool, F64) { (found.keeps_to != :land, -found.correlation) }
+
+fn judge_codes(codes: [u64?], field: Field, placement: Placement, mask: Mask) -> Verdict {
+  (gaps, is_land_product) = (all_gaps(codes, field, placement.layout), field.discipline == 2)
+  given = check(gaps, placement, mask, is_land_product)
+  Finding { verdict, keeps_to, .. } = given.finding
+  starts: List<Layout> = match (verdict, keeps_to == :sea) {
+    (:agrees, true) => []
+    (:contradicts(found), false) => [placement.layout, found.better.layout]
+    else => [placement.layout]
+  }
+
+  for start in starts {
+    moves = find_moves(gaps, given, start, mask, is_land_product).filter(moved => {
+      find_moves(gaps, moved, start, mask, is_land_product).is_empty()
+    })
+
+    best = moves.min_by(moved => rank(moved.finding)) else continue
+    (_, before, _) = counts(gaps[best.chosen].footprint, placement, mask)
+    (_, after, wrong) = counts(gaps[best.chosen].footprint, best.placement, mask)
+    return :misplaced(Move { to: best.placement, before, after, is_exact: wrong == 0 })
+  }
+
+  verdict
+}
+
+// Returns the values offshore, the values at sea and the wrong points.
+fn counts(footprint: [Bool], placement: Placement, mask: Mask) -> (Int, Int, Int) {
+  Placement { top, layout } = placement
+  var offshore = 0, at_sea = 0, wrong = 0
+  for i, has_value in to_map(footprint, layout, layout.whole_map()) {
+    is_land = mask.land[top * layout.columns + i]
+    wrong += Int(has_value != is_land)
+    if has_value and not is_land {
+      at_sea += 1
+      offshore += Int(not mask.is_near_land(top + i / layout.columns, i % layout.columns))
+    }
+  }
+
+  (offshore, at_sea, wrong)
+}
+
+// Returns the check at each move that some gaps call for.
+fn find_moves(
+  gaps: [Gaps],
+  given: Check,
+  layout: Layout,
+  mask: Mask,
+  is_land_product: Bool,
+) -> List<Check> {
+  start = Placement { ..given.placement, layout }
+  Finding { verdict, keeps_to, .. } = given.finding
+  moves = List.filled_by(mask.lattice.rows - layout.rows + 1, top => Placement { top, layout })
+  may_be_inshore = gaps[1..given.tried].any(other => {
+    other.footprint.has(true) and counts(other.footprint, start, mask).0 == 0
+  })
+
+  var found = List<Check>()
+  for chosen in 0..given.tried {
+    footprint = gaps[chosen].footprint
+    best = moves.min_by(move => counts(footprint, move, mask)) else panic("there's one")
+    ((offshore, at_sea, wrong), unmoved) =
+      (counts(footprint, best, mask), counts(footprint, start, mask))
+    if at_sea >= unmoved.1 or (8 * offshore >= unmoved.0 and wrong > 0) { continue }
+    if wrong > 0
+        and ((verdict is :contradicts(other) and other.better.mismatches == 0)
+          or (verdict is :no_coastline and may_be_inshore)
+          or (chosen != given.chosen and keeps_to is not none)
+          or (keeps_to == :land and is_named_for_inshore(footprint, start, mask))) {
+      continue
+    }
+
+    moved = check(gaps, best, mask, is_land_product)
+    if moved.chosen == chosen
+        and moved.finding.verdict is :agrees
+        and moved.finding.keeps_to != :sea {
+      found.push(moved)
+    }
+  }
+
+  found
+}
+
+// Whether it fits best, and so would be named for some description with no value offshore.
+fn is_named_for_inshore(footprint: [Bool], named: Placement, mask: Mask) -> Bool {
+  Placement { top, layout } = named
+  land = mask.land[top * layout.columns..(top + layout.rows) * layout.columns]
+  near =
+    List.filled_by(land.size, i => mask.is_near_land(top + i / layout.columns, i % layout.columns))
+  wrong = counts(footprint, named, mask).2
+  var own = List<Int>(), others = List<Int>()
+  for scan in all_scans {
+    map = to_map(footprint, Layout { ..layout, scan }, layout.whole_map())
+    on_shore = mismatches(map, near, layout.columns)
+    for roll, count in mismatches(map, land, layout.columns) {
+      if count < wrong { return false }
+      if on_shore[roll] != ones(near) - ones(map) { continue }
+      if scan == layout.scan { own.push(count) } else { others.push(count) }
+    }
+  }
+
+  others.any(count => wrong < count <= (own.min() else count))
 }
 
 // Returns the start and end of each run of set flags.
