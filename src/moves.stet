@@ -174,6 +174,7 @@ fn Strip.best(self, land: Chart, near_land: Chart, most_offshore: Int) -> Score?
   // In this order, a move that's near the best soon rules out most others.
   tops = scattered(land.rows - rows + 1)
   for done, top in tops {
+    // The best so far is a true move, and none that has been tried beats it.
     invariant if best is some(found) {
       found.is_of(@footprint, @layout, land) and found.offshore <= most_offshore
     }

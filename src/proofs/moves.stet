@@ -54,7 +54,6 @@ proof fn counts_wrong(strip: Strip, land: Chart, top: Int) {
     row => trial.values_in(strip.map, row),
     (row, column) => unrolled_flag(footprint, layout, row, column),
   )
-  unfold fits.values(footprint, layout)
   prove strip.values.sum() == total(0, layout.rows, row => trial.values_in(strip.map, row))
   fits.counts_points(land, top, layout.rows)
   fits.counts_at_sea(footprint, layout, land, top)
@@ -98,8 +97,4 @@ proof fn counts_agree(footprint: Flags, layout: Layout, land: Chart, top: Int) {
   sums.is_empty(layout.rows, layout.columns, (row, column) => {
     fits.has_value(footprint, layout, row, column) and not land.is_near_land(top + row, column)
   })
-
-  unfold offshore(footprint, layout, land, top)
-  unfold fits.is_inshore(footprint, layout, land, top)
-  unfold fits.is_all_on_land(footprint, layout, land, top)
 }
