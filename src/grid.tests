@@ -1,4 +1,3 @@
-import arrays
 import sim
 import ./samples { Header }
 
@@ -230,7 +229,7 @@ test "a grid with a corner beyond the allowance is refused, however errors add u
   // The mask may stop a little short of the poles.
   short = sim.one_of([0, most / 2, most])
   drawn.mask = Lattice { ..drawn.mask, north: pole - short, south: short - pole }
-  errors = arrays.map([0; 4], _ => sim.one_of([0, most, most + 1, 2 * most - 1]))
+  errors = List.filled_by(4, _ => sim.one_of([0, most, most + 1, 2 * most - 1]))
   (north, east) = (sim.one_of([-1, 1]), sim.one_of([-1, 1]))
   header = drawn.header(drawn.per_degree / 2, [
     north * errors[0],
