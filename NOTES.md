@@ -1,30 +1,31 @@
 # Notes
 
 ## Open questions
-- **Are the exceptions to moves right?** The three conditions alone would break rules 3, 4, 8 or 10 on a few inputs, so there only an exact move is named, and the field otherwise keeps the verdict of its described rows. They're listed under "Moves". The alternative is to follow the conditions, and accept a correct field being moved or a second report.
-- **Should a field that's judged at sea ever be moved?** One that's confirmed there isn't. One that would be held back is tried from its description, since a misplaced band of land can look like the sea turned round. The alternative is to name the start at sea, where a relabeled land field would be confirmed in the wrong place.
-- **Should an exact match with the sea outweigh keeping to the land?** A land-surface product that has values on just the water, in rows that are mostly land or among many islands, keeps to the land and is judged there. So it can be held back though it's correct, or written though it's mislabeled. Rule 9 is taken to be about the land.
+- **Is a number that covers exactly the land a filler?** It's taken for one in a land-surface product, even if few values have it, so that rule 9 holds however the gaps are marked. Such a field used to be written unconfirmed, whatever its description.
+- **Does CCSDS's last block have to be whole?** It's taken to, since the standard has no part blocks and rule 12 refuses a field that's cut short. The alternative is to accept data that end among the ignored samples.
 
 ## Rules that must always hold
 1. Every value comes out bit for bit as it went in, at its own latitude and longitude, and a gap stays a gap.
 2. No place is left out or written twice, even if the file repeats its edge column.
 3. A file whose coastlines contradict its description is never written, and I'm told the orientation that fits, within the limit that README.md gives.
-4. A file that's described correctly isn't held back, within the same limit. A correct land field with no value offshore isn't held back over its starting longitude, unless another start puts every value on land.
+4. A file that's described correctly isn't held back, within the same limit. A correct land field with no value offshore isn't held back over its starting longitude, unless another start puts every value on land. A field that matches the sea exactly in some orientation, and the land in none, isn't a land field here or in rule 10.
 5. A grid that would need interpolation, or that's further from the mask's points than the allowance, is refused, never nudged into place.
 6. A cutout has just the points in my region, from west to east, even across the date line.
 7. An output is whole or isn't written, and never replaces an input.
 8. A field that I relabel just as its report says isn't held back again.
-9. A field whose gaps match the mask's land exactly in some orientation is never written in one that fits worse.
+9. A field whose gaps match the mask's land or sea exactly in some orientation is never written in one that fits worse.
 10. A correctly described land field with no value offshore is never moved north or south, unless that matches the mask exactly. If a small region is judged by its outline, its filler counts as values.
+11. A compressed field gets the same report, and the same values at the same places, as it would in simple packing with a bitmap for its missing values.
+12. A compressed field that's cut short or doesn't add up is refused, never padded or guessed, and none can crash or hang a run.
 
 ## Other rules
 - The mask's points are the common grid. A grid that's finer than the mask or reaches beyond it is refused, since values would be lost.
 - Gaps count as coastlines if, in their best orientation, they correlate with the mask by 0.6, or by 0.25 in a land-surface product whose values are on land.
-- In a land-surface product, a number is tried as the sea's filler if over an eighth of the values have it, and at least two, or three with a repeated edge. A float's two zeros are one number, and NaNs aren't counted. It's taken if the other values then keep to the land, and failing that, if most values have it. Of several, the one that correlates best is taken.
+- In a land-surface product, a number is tried as the sea's filler if over an eighth of the values have it, and at least two, or three with a repeated edge. A float's two zeros are one number, and NaNs aren't counted. It's taken if the other values then match the land or the sea exactly, in that order, or keep to the land, and failing those, if most values have it. Of several, the one that correlates best is taken.
 - No filler is looked for if the bitmap and NaNs alone keep the values to the land, or show a field at sea. Otherwise a filler counts if the gaps correlate better with it than without.
 - Values keep to the land if the best fit leaves at most an eighth of them at sea, or some orientation leaves none offshore.
 - A small region on a world grid is judged by its outline, as any bitmap is, even if a filler lies over its seas.
-- A field that exists only at sea is checked too. A land-surface product that would be judged at sea is judged on land instead if its values keep to the land, and then has no coastline if it correlates with the land by under 0.25. Any field that's more like the sea than the land, but by under 0.6, has no coastline.
+- A field that exists only at sea is checked too. One that has values on just the water in some orientation, and on just the land in none, is always judged at sea. Any other land-surface product that would be judged at sea is judged on land instead if its values keep to the land, and then has no coastline if it correlates with the land by under 0.25. Any field that's more like the sea than the land, but by under 0.6, has no coastline.
 - A value is offshore if the mask has no land at its point or at any of the eight around it. Columns wrap round the world. Rows stop at the mask's first and last, so land counts even in a row that the field doesn't have.
 - For a field on land, however its gaps are marked, a description stands if it has the scanning mode that fits best and leaves no value offshore. That doesn't apply if another start in that mode puts every value on land.
 - When a field on land is held back, the report names the start with the fewest wrong points of those in the best scanning mode that leave no value offshore and have fewer than the description. If there's none, it names the orientation with the fewest of all.
@@ -40,10 +41,24 @@
 - A description is checked against itself by the spacing of its corners, and against the mask by the mask's. A grid's last point has to be within the allowance both of where its first puts it and of the mask's point. On the finest grids, two millionths from the one and two more from the mask are accepted even if that adds up to more.
 - An alternating scan may give its true last point or the opposite corner. If that leaves only the spacing to say where the rows end, one that's within two millionths of a degree of a whole number of seconds of arc is taken to be just that. If its rows end on their first meridian, and the spacing doesn't say whether that's a repeated edge, the mask's number of longitudes decides. The mask itself is then taken to repeat its edge, unless only the other reading fits its angles to two millionths.
 - A field that stops short of the poles keeps its own rows, and isn't padded.
-- Each field is written as a message of its own, with its other metadata and its packing unchanged.
+- Each field is written as a message of its own, with its other metadata unchanged, and its packing too unless it's compressed.
 - A bitmap or a data section may have up to seven spare bytes, which aren't written. With more, its field is refused.
 - A file with any bytes before, between or after its messages is refused, since they could be a damaged field.
 - No file is tried if two inputs have the same name, or an output would replace an input or the mask.
+
+## Compressed fields
+- Grids and the mask may have complex packing (5.2) with general group splitting, also with spatial differencing of the first or second order (5.3). They may have CCSDS (5.42) in up to 32 bits, with blocks of 8, 16, 32 or 64 and any reference interval. In its options mask, 8 means preprocessing, and 2 and 4 make no difference.
+- Any other splitting, kind of missing values, order, block size or option is refused as unsupported, even in a constant field. So is a reference interval of 0 in a field that isn't constant, and a field whose codes would take 4 GB in simple packing.
+- Primary and secondary missing values are gaps, just like a bitmap's, and differences skip them. The first values of a differenced field have no sign, and its least difference has one.
+- A compressed field is written in simple packing, with its own codes, reference value, scale factors and type of values. From CCSDS it keeps its width. From complex packing it gets the fewest bits, at least one, that hold the whole field's highest code, even in a cutout. It has a bitmap just when the whole field has a bitmap or a missing value.
+- A field with no groups, or with CCSDS in 0 bits, is constant, and is written in 0 bits. With no groups, its data may leave out the first values and the least difference.
+- A field is refused with `it isn't valid GRIB2: its compressed values are damaged` for any of these, even outside the region:
+  - Its data end before its values do, or have over seven spare bytes.
+  - Its groups' lengths don't add up to its count.
+  - A code is below zero, or needs more bits than 32 or CCSDS's stated width.
+  - A number in complex packing's data needs more than 56 bits. It may be stored in more.
+  - A run of zeros goes past the end of its reference interval, and values follow that end.
+- CCSDS's last block or run of zeros may go past the count, and the excess is ignored.
 
 ## Moves
 - A move shifts a field's rows north or south within the mask's, and keeps its scanning mode and starting longitude. The best has the fewest values offshore, then the fewest at sea, then the fewest wrong points, and then is northernmost.
