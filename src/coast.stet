@@ -35,6 +35,7 @@ pub data Finding {
   verdict: Verdict = :no_coastline,
   correlation: F64 = 0.0,
   keeps_to: Surface? = none,  // It's none if there's no coastline, or the values are on both.
+  is_exact: Bool = false,     // It has values on just that surface.
 }
 
 // How a field on land meets the shore, in the scan order that fits best.
@@ -80,6 +81,22 @@ pub fn judge(footprint: Flags, placement: Placement, mask: Mask, is_land_product
     }
   }
 
+  // One that matches the sea exactly in some way is judged there, unless it can match the land too.
+  // Either way, it's only written or told to turn where it matches exactly.
+  claim every other: Layout {
+    if is_turned(other, described)
+        and fits.has_coast(land, top, described.rows)
+        and wrong_points(footprint, other, land, top, :sea) == 0 {
+      result.is_exact and result.keeps_to is some(surface) and match result.verdict {
+        :agrees => wrong_points(footprint, described, land, top, surface) == 0
+        :contradicts(found) => wrong_points(footprint, described, land, top, surface) > 0
+          and is_turned(found.better.layout, described)
+          and wrong_points(footprint, found.better.layout, land, top, surface) == 0
+        :no_coastline | :misplaced(_) => false
+      }
+    }
+  }
+
   claim result.verdict is not :misplaced(_)
 
   // The rest depends on which surface the values are taken to be on, as `weigh` claims.
@@ -100,6 +117,7 @@ pub fn judge(footprint: Flags, placement: Placement, mask: Mask, is_land_product
     prove every other: Layout {
       if is_turned(other, described) and fits.has_coast(land, top, described.rows) {
         wrong_points(footprint, other, land, top, :land) > 0
+          and wrong_points(footprint, other, land, top, :sea) > 0
       }
     } by {
       fits.uniform_never_matches(footprint, other, land, top)
@@ -109,12 +127,13 @@ pub fn judge(footprint: Flags, placement: Placement, mask: Mask, is_land_product
   }
 
   finder = Search.new(footprint, placement, mask)
-    else return Finding { verdict: :agrees, correlation: 1.0, keeps_to: :land }
+    else return Finding { verdict: :agrees, correlation: 1.0, keeps_to: :land, is_exact: true }
   (surface, best) = find_surface(finder, is_land_product) else return Finding {}
   Finding {
     verdict: weigh(finder, surface, best.fit),
     correlation: best.correlation,
     keeps_to: if surface is :sea or keeps_to_land(finder, best.fit) { surface } else { none },
+    is_exact: best.fit.mismatches == 0,
   }
 }
 
@@ -133,6 +152,13 @@ pub fn may_keep_to_land(values: Int, placement: Placement, mask: Mask) -> Bool {
   fewest = values - rows  // Some may be in a repeated edge.
   7 * fewest <= 8 * mask.land.land[top..top + rows].sum(count => Int(count))
     or fewest <= mask.land.widened(top, rows).land.sum(count => Int(count))
+}
+
+// It's false if so many values can't match the sea exactly in any orientation.
+pub fn may_match_sea(values: Int, placement: Placement, mask: Mask) -> Bool {
+  Placement { top, layout } = placement
+  sea = mask.land.land[top..top + layout.rows].sum(count => layout.columns - Int(count))
+  sea <= values <= sea + layout.rows * Int(layout.repeats_edge)
 }
 
 // Whether a footprint on land would be told to take this orientation, if it were described in one
@@ -163,6 +189,14 @@ fn find_surface(finder: Search, is_land_product: Bool) -> (Surface, Match)? {
     }
   }
 
+  claim every other: Layout {
+    if finder.may_have(other)
+        and finder.wrong(other, :sea) == 0
+        and fits.has_coast(finder.mask.land, finder.top, other.rows) {
+      result is some((_, best)) and best.fit.mismatches == 0
+    }
+  }
+
   // Neither search has to find a fit that would be too poor to change the surface.
   needed = needed_on_land(is_land_product)
   land = finder.best(:land, needed)
@@ -173,7 +207,7 @@ fn find_surface(finder: Search, is_land_product: Bool) -> (Surface, Match)? {
       finder.fits_well(other, :land, needed)
     }
   } by {
-    search.exact_fits_well(finder, other, needed)
+    search.exact_fits_well(finder, other, :land, needed)
   }
 
   // The sea can't correlate better than an exact match, though with rounding it might seem to.
@@ -182,7 +216,20 @@ fn find_surface(finder: Search, is_land_product: Bool) -> (Surface, Match)? {
     return (:land, found)
   }
 
-  sea = finder.best(:sea, if on_land >= needed { on_land } else { min_correlation })
+  to_beat = if on_land >= needed { min(on_land, search.exact_correlation) } else { min_correlation }
+  sea = finder.best(:sea, to_beat)
+  prove every other: Layout {
+    if finder.may_have(other)
+        and finder.wrong(other, :sea) == 0
+        and fits.has_coast(finder.mask.land, finder.top, other.rows) {
+      finder.fits_well(other, :sea, to_beat)
+    }
+  } by {
+    search.exact_fits_well(finder, other, :sea, to_beat)
+  }
+
+  // An exact match with the sea outweighs keeping to the land.
+  if sea is some(found) and found.fit.mismatches == 0 { return (:sea, found) }
   surface = try surface_of(on_land, sea?.correlation else -1.0, is_land_product)
 
   // In rows that are mostly land, a crop can be more like the sea once it's turned.

@@ -290,6 +290,50 @@ test "a field that matches the mask exactly is never written where it fits worse
   }
 }
 
+// It has values on just the water, often in rows that are mostly land or among many islands.
+fn any_waters() -> Crop {
+  drawn = if Sim.below(2) == 0 { any_belt() } else { any_crop() }
+  has_islands = Sim.below(3) == 0
+  land = Area.where_true((y, x) => drawn.land.has(y, x) or (has_islands and (y + x) % 30 == 0))
+  values = Area.where_true((y, x) => not land.has(y, x))
+  may_fill = is_enough_to_fill(values, Area.where_true((_, _) => true), drawn.order)
+  Crop { ..drawn, land, values, gaps: Gaps.all[Sim.below(2 + Int(may_fill))] }
+}
+
+test "nor is one that matches the sea, which stands unless it matches the land too" (_run: u16) {
+  set_time_limit(120s)
+  crop = any_waters()
+  if crop.tally(crop.order).at_sea == 0 or crop.tally(crop.order).bare_land == 0 { return }
+  described = crop.any_description()
+  given = crop.tally(described)
+  fits_land = best_on_land(crop.tallies(described)).wrong() == 0
+  is_exact = given.wrong() == if fits_land { 0 } else { 36 * described.header().rows }
+  match crop.outcome(described) {
+    :held_back(report) => expect not is_exact and report.ends_with(" to 0.")
+    :refused => expect is_exact and has_edge_conflict(crop.stored(crop.order).codes, described)
+    :confirmed => expect is_exact
+    :unconfirmed => expect false
+  }
+}
+
+test "a number on just the land is the filler, before one that only keeps the rest near land" {
+  map: List<Text> = [
+    "llllllllllllvvvvllllllllllllllvvllll",
+    "lllllllllllvvvvvvlllllllllllllvvllll",
+    "llllllllllllvvvvvllllllllllllllvllll",
+  ]
+
+  // The other number is on all the water but for one point.
+  crop = mapped_crop(map, Order { south: 70 })
+  field = crop.order.sample((y, x) => {
+    if crop.land.has(y, x) { 999 } else { u64(Int(y == 90 and x == 120)) }
+  })
+
+  expect crop.outcome_of(Sample { ..field, discipline: 2 }, Order { ..crop.order, start: 180 })
+      is :held_back(report)
+    and report.ends_with(" to 0.")
+}
+
 // Whether it has gaps, and values at sea as it's described, and doesn't fit the sea there.
 fn Crop.shows_misplacement(self, described: Order) -> Bool {
   given = @tally(described)
@@ -427,7 +471,8 @@ fn Crop.surface(self, tallies: [Tally], described: Order) -> Surface? {
   points = 36 * described.header().rows
   if is_more_like_sea(tallies, described) {
     if -best_at_sea(tallies).correlation(points) < 0.6 { return none }
-    if not (@is_land_product and keeps_to_land(tallies)) { return :sea }
+    is_just_water = best_at_sea(tallies).wrong() == points and best_on_land(tallies).wrong() > 0
+    if is_just_water or not (@is_land_product and keeps_to_land(tallies)) { return :sea }
   }
 
   needed = if @is_land_product { 0.25 } else { 0.6 }

@@ -82,7 +82,7 @@ fn World.mask(self) -> List<u8> {
   }.message()
 }
 
-type Cover = everywhere | land | ragged_land | crop | ragged_sea | speckle
+type Cover = everywhere | land | ragged_land | crop | sea | ragged_sea | speckle
 
 fn World.any_footprint(self, edit rng: random.Rng) -> List<Bool> {
   cover = sim.one_of(Cover.all)
@@ -94,6 +94,7 @@ fn World.any_footprint(self, edit rng: random.Rng) -> List<Bool> {
       :land => @land[i]
       :ragged_land => @land[i] != is_ragged
       :crop => farms[i] and (@land[i] or is_ragged)
+      :sea => not @land[i]
       :ragged_sea => @land[i] == is_ragged
       :speckle => rng.below(if @land[i] { 2 } else { 5 }) == 0
     }

@@ -109,12 +109,16 @@ fn Subject.check_fillers(self, placement: Placement) -> Check {
   for code in footprint.common_codes(@stored, @numbers) {
     others = @without_filler(code, placement.layout) else continue
 
-    // A number that most values don't have is only a filler if the others are on land.
+    // A number that most values don't have is only a filler if the others are on land, or match the
+    // sea exactly.
     values = others.total()
     is_majority = 2 * values < total
-    if not (is_majority or coast.may_keep_to_land(values, placement, @mask)) { continue }
+    may_be_filler = is_majority
+      or coast.may_match_sea(values, placement, @mask)
+      or coast.may_keep_to_land(values, placement, @mask)
+    if not may_be_filler { continue }
     found = coast.judge(others, placement, @mask, true)
-    is_filler = is_majority or found.keeps_to == :land
+    is_filler = is_majority or found.is_exact or found.keeps_to == :land
     if is_filler and likelihood(found) > likelihood(best.finding) {
       best = Check { placement, filler: code, finding: found }
     }
@@ -132,8 +136,11 @@ fn Subject.without_filler(self, code: u64, layout: Layout) -> Flags? {
   if may_be_lone or 8 * filled <= total { none } else { others }
 }
 
-// A number that fills the sea comes before one that covers much of the land.
-fn likelihood(found: Finding) -> (Bool, F64) { (found.keeps_to == :land, found.correlation) }
+// An exact match comes first. Then a number that fills the sea comes before one that covers much of
+// the land.
+fn likelihood(found: Finding) -> (Bool, Bool, F64) {
+  (found.is_exact, found.keeps_to == :land, found.correlation)
+}
 
 // A move that meets its conditions, with the check at its rows.
 data Proposal { move: Move, check: Check }

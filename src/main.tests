@@ -526,3 +526,32 @@ test "a crop that reaches beyond the coast is sent to its own rows, and stands t
       == Sample { ..five_degree_field(crop, 45, 0), codes }.message()
   })
 }
+
+test "a land product with values on just the water is judged at sea" with scenarios {
+  land: List<Text> = [
+    "........................................................................",
+    "........................................................................",
+    ".#######.##.#....#######.#######.#######.#######.#######.#######.#######",
+    ".####.....#.#....#######.#######.#######.#######.#######.#######.#######",
+    ".####.......#....#######.#######.#######.#######.#######.#######.#######",
+    ".####.......#....#######.#######.#######.#..#..#.#######.#######.#######",
+    ".####......#####.#######.#######.#######.#..#..#.#######.#######.#######",
+    ".####......#####.#######.#######.#######....#....#######.#######.#######",
+    ".####......#####.#######.#######.#######.#..#..#.#######.#######.#######",
+    "........................................................................",
+    "........................................................................",
+    "........................................................................",
+  ]
+
+  // Its rows are from 40N to 20N, and it starts at 20E.
+  water = land[3..8].map(row => (row[4..] + row[..4]).replace("#", " ").replace(".", "#"))
+  with_tool(() => {
+    expect run_on_land(land, five_degree_field(water, 40, 200)) == held_back(
+      "40N 20E and {southward} Points on the wrong side of a coast would fall from 138 to 0."
+    )
+
+    expect read_file_bytes("out/crop") is none
+    expect run_on_land(land, five_degree_field(water, 40, 20))
+      == CommandResult { stdout: confirmed }
+  })
+}

@@ -174,7 +174,8 @@ fn check(gaps: [Gaps], placement: Placement, mask: Mask, is_land_product: Bool) 
   var fillers: List<Check> = [Check { placement, finding: Finding {}, chosen: 0, tried: gaps.size }]
   for chosen in 1..gaps.size {
     finding = judge(gaps[chosen].footprint, placement, mask, true)
-    if 2 * ones(gaps[chosen].footprint) < ones(gaps[0].footprint) or finding.keeps_to == :land {
+    is_majority = 2 * ones(gaps[chosen].footprint) < ones(gaps[0].footprint)
+    if is_majority or finding.is_exact or finding.keeps_to == :land {
       fillers.push(Check { ..fillers[0], finding, chosen })
     }
   }
@@ -187,7 +188,9 @@ fn check(gaps: [Gaps], placement: Placement, mask: Mask, is_land_product: Bool) 
   }
 }
 
-fn rank(found: Finding) -> (Bool, F64) { (found.keeps_to != :land, -found.correlation) }
+fn rank(found: Finding) -> (Bool, Bool, F64) {
+  (not found.is_exact, found.keeps_to != :land, -found.correlation)
+}
 
 fn judge_codes(codes: [u64?], field: Field, placement: Placement, mask: Mask) -> Verdict {
   (gaps, is_land_product) = (all_gaps(codes, field, placement.layout), field.discipline == 2)
@@ -356,7 +359,7 @@ pub fn judge(
   land = mask.land[top * columns..(top + described.rows) * columns]
   if not (footprint.has(false) and footprint.has(true)) { return Finding {} }
   if to_map(footprint, described, described.whole_map()) == land {
-    return Finding { verdict: :agrees, correlation: 1.0, keeps_to: :land }
+    return Finding { verdict: :agrees, correlation: 1.0, keeps_to: :land, is_exact: true }
   }
 
   // Every orientation, in the order that settles ties.
@@ -382,7 +385,8 @@ pub fn judge(
     mismatches(turned, near, columns).has(ones(near) - ones(turned))
   })
 
-  if surface is :sea and is_land_product and keeps_to_land {
+  is_just_water = best_fit(at_sea).mismatches == 0 and best_fit(on_land).mismatches > 0
+  if surface is :sea and is_land_product and keeps_to_land and not is_just_water {
     if like_land < 0.25 { return Finding {} }
     surface = :land
   }
@@ -406,5 +410,6 @@ pub fn judge(
     verdict: decide(fits[0], best, mismatches(land, land, columns)[1], shore),
     correlation: correlation(footprint, best.layout, land).abs(),
     keeps_to: if surface is :sea or keeps_to_land { surface } else { none },
+    is_exact: best.mismatches == 0,
   }
 }

@@ -20,6 +20,9 @@ pub data Fit { layout: Layout, mismatches: Size }
 // A fit, and how well the footprint then correlates with the surface.
 pub data Match { fit: Fit, correlation: F64 }
 
+// An exact match correlates at least so well, even with rounding.
+pub const exact_correlation = 0.9
+
 pub type Search {
   pub readonly footprint: read Flags,
   pub readonly mask: read Mask,

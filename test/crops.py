@@ -71,11 +71,12 @@ weather = message(TEMPERATURE, world_section(PER_DEGREE, start=180), scanned(val
 assert align(weather)[:2] == (0, "grid: written: 1 field, 0 confirmed by coastlines\n")
 
 
-def band(present, north, south, described_north):
+def band(present, north, south, described_north, described_start=0):
     """A land product with only some of the rows."""
     rows = slice((90 - north) * PER_DEGREE, (90 - south) * PER_DEGREE + 1)
-    last = (described_north - north + south, 360 - 1 / PER_DEGREE)
-    grid = grid_section(COLUMNS, len(land[rows]), (described_north, 0), last, PER_DEGREE)
+    last = (described_north - north + south, (described_start - 1 / PER_DEGREE) % 360)
+    first = (described_north, described_start)
+    grid = grid_section(COLUMNS, len(land[rows]), first, last, PER_DEGREE)
     return message(SOIL_MOISTURE, grid, scanned(values[rows]), scanned(present[rows]))
 
 
@@ -93,3 +94,13 @@ for present, norths in [(land, [76, 80, 60]), (wide_land, [76, 80, 60]), (crop, 
 
     code, report, _ = align(band(present, 75, -56, 75))
     assert (code, report) == (0, CONFIRMED), report
+
+# These rows are mostly land, so the water's values would keep to the land once they're turned.
+water = [array("B", (1 - flag for flag in row)) for row in land]
+for north, south in [(70, 50), (-70, -90)]:
+    code, report, _ = align(band(water, north, south, north))
+    assert (code, report) == (0, CONFIRMED), report
+
+    code, report, output = align(band(water, north, south, north, described_start=180))
+    assert code == 1 and " 0E and running" in report and output is None, report
+    assert report.endswith(" to 0.\n"), report

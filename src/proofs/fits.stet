@@ -273,12 +273,17 @@ pub proof fn counts_uniform(footprint: Flags, layout: Layout, flag: Bool) {
 
 pub proof fn uniform_never_matches(footprint: Flags, layout: Layout, land: Chart, top: Int) {
   require footprint.size == layout.stored_size(), layout.columns == land.columns
+  require 0 <= top, top + layout.rows <= land.rows
   require (every at in 0..footprint.size { footprint.is_set(at) })
     or (every at in 0..footprint.size { not footprint.is_set(at) })
   claim if has_coast(land, top, layout.rows) {
     wrong_points(footprint, layout, land, top, :land) > 0
+      and wrong_points(footprint, layout, land, top, :sea) > 0
   }
 
   counts_uniform(footprint, layout, footprint.is_set(0))
+  counts_points(land, top, layout.rows)
+  rolls_wrong(footprint, layout, layout, land, top, :sea, layout.west_column())
+  counts_wrong(footprint, layout, land, top, :sea, layout.west_column())
   counts_cover(footprint, layout, layout, land, top, layout.west_column())
 }

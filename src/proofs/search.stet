@@ -319,23 +319,34 @@ proof fn is_near_one(all: F64, ones: F64) {
   prove 0.5 <= spread <= 1.01 * (ones * (all - ones)) * (ones * (all - ones))
 }
 
-proof fn exact_is_near_one(points: Int, land: Int) {
-  require 0 < land < points < 1 << 32
-  claim with_land(points, land, land, land) >= 0.9
+proof fn is_near_minus_one(all: F64, ones: F64, zeros: F64) {
+  require 1.0 <= ones <= 5e9, 1.0 <= zeros <= 5e9, all - ones == zeros, all - zeros == ones
 
-  is_near_one(F64(points), F64(land))
+  spec spread = zeros * (all - zeros) * ones * (all - ones)
+  claim spread > 0.0 and -((0.0 * all - zeros * ones) / spread.sqrt()) >= 0.9
+
+  prove 0.5 <= spread <= 1.01 * (zeros * ones) * (zeros * ones)
 }
 
-// A footprint that matches the land exactly correlates well with it, even with rounding.
-pub proof fn exact_fits_well(search: Search, layout: Layout, least: F64) {
-  require search.may_have(layout), least <= 0.9
-  claim if search.wrong(layout, :land) == 0
+proof fn exact_is_near_one(points: Int, land: Int) {
+  require 0 < land < points < 1 << 32
+  claim with_land(points, land, land, land) >= exact_correlation
+  claim -with_land(points, points - land, land, 0) >= exact_correlation
+
+  is_near_one(F64(points), F64(land))
+  is_near_minus_one(F64(points), F64(land), F64(points - land))
+}
+
+// A footprint that matches a surface exactly correlates well with it, even with rounding.
+pub proof fn exact_fits_well(search: Search, layout: Layout, surface: Surface, least: F64) {
+  require search.may_have(layout), least <= exact_correlation
+  claim if search.wrong(layout, surface) == 0
       and fits.has_coast(search.mask.land, search.top, layout.rows) {
-    search.fits_well(layout, :land, least)
+    search.fits_well(layout, surface, least)
   }
 
-  counts_layout(search, :land, layout)
-  counts_offset(search, :land, layout.scan, layout.west_column())
+  counts_layout(search, surface, layout)
+  counts_offset(search, surface, layout.scan, layout.west_column())
   if 0 < search.land_points < search.points() {
     exact_is_near_one(search.points(), search.land_points)
   }
