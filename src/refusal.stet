@@ -26,3 +26,5 @@ Refusal is Shown {
     }
   }
 }
+
+pub fn damaged_values() -> Refusal { :damaged("its compressed values are damaged") }
