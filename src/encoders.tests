@@ -52,7 +52,11 @@ fn differences(codes: [Int?], order: Int) -> (List<Int?>, List<Int>, Int) {
   present = codes.filter_map(code => code)
   if order == 0 { return (copy codes, [], 0) }
   steps = List.filled_by(max(present.size - order, 0), i => {
-    if order == 1 { present[i + 1] - present[i] } else { present[i + 2] - 2 * present[i + 1] + present[i] }
+    if order == 1 {
+      present[i + 1] - present[i]
+    } else {
+      present[i + 2] - 2 * present[i + 1] + present[i]
+    }
   })
 
   least = steps.min() else 0
@@ -91,7 +95,10 @@ pub fn Grouping.encode(self, codes: [Int?]) -> Encoded {
     is_flat = low == high and present.size == length
     width = if is_flat { 0 } else { bits_for(high - low + @missing_kinds) + @spare_bits }
     for number in group {
-      values.put(number.map(n => n - low) else ((1 << width) - 1 - rng.below(@missing_kinds)), width)
+      values.put(
+        number.map(n => n - low) else ((1 << width) - 1 - rng.below(@missing_kinds)),
+        width,
+      )
     }
 
     references.push(low)
@@ -128,6 +135,96 @@ pub fn Grouping.encode(self, codes: [Int?]) -> Encoded {
   ])
 
   Encoded { template, packed: out.bytes() + values.bytes() }
+}
+
+// The choices that CCSDS leaves to its writer. Each block takes any option that isn't far too long.
+pub data Rice {
+  width: Int,
+  options: u8 = 14,
+  block_size: Int = 8,
+  interval: Int = 4,
+  seed: Int = 0,
+}
+
+pub fn any_rice(width: Int) -> Rice {
+  Rice {
+    width,
+    options: u8(2 * Sim.below(8)),
+    block_size: 8 << Sim.below(4),
+    interval: sim.one_of([1, 3, 7, 64, 70, 128, 65535]),
+    seed: Sim.below(1000),
+  }
+}
+
+fn BitList.put_unary(edit self, zeros: Int) { @put(1, zeros + 1) }
+
+fn Rice.is_reference(self, index: Int) -> Bool {
+  (@options & 8) != 0 and index % (@interval * @block_size) == 0
+}
+
+fn Rice.sample(self, codes: [Int], index: Int) -> Int {
+  if (@options & 8) == 0 or @is_reference(index) { return codes[index] }
+  (error, predicted) = (codes[index] - codes[index - 1], codes[index - 1])
+  room = min(predicted, (1 << @width) - 1 - predicted)
+  if error.abs() > room { room + error.abs() } else { 2 * error.abs() - Int(error < 0) }
+}
+
+// Returns a block's samples, with a zero in place of a reference.
+fn Rice.block(self, codes: [Int], block: Int) -> List<Int> {
+  List.filled_by(@block_size, i => {
+    index = block * @block_size + i
+    if index >= codes.size or @is_reference(index) { 0 } else { @sample(codes, index) }
+  })
+}
+
+pub fn Rice.encode(self, codes: [Int]) -> Encoded {
+  var rng = random.new(@seed), out = BitList {}, block = 0
+  option_bits = bits_for(max(@width, 8) - 1)
+  while block * @block_size < codes.size and @width > 0 {
+    samples = @block(codes, block)
+    skipped = Int(@is_reference(block * @block_size))
+    reference = codes[block * @block_size]
+    highest = samples.max() else 0
+    low_bits = max(bits_for(highest) - rng.below(7), 0)
+    if highest == 0 and rng.below(20) > 0 {
+      // Past the last code, a run goes on to the end of its segment.
+      place = block % @interval
+      most = min(@interval - place, 64 - place % 64)
+      var run = 1
+      while run < most and @block(codes, block + run).all(sample => sample == 0) { run += 1 }
+      out.put(0, option_bits + 1)
+      out.put(reference, @width * skipped)
+      out.put_unary(if run == most and rng.below(3) > 0 { 4 } else { run - Int(run <= 4) })
+      block += run
+      continue
+    }
+
+    if highest < 9 and rng.below(2) == 0 {
+      out.put(1, option_bits + 1)
+      out.put(reference, @width * skipped)
+      for pair in samples.chunks(2) { out.put_unary(pair.sum() * (pair.sum() + 1) / 2 + pair[1]) }
+    } else if low_bits + 2 < 1 << option_bits and (highest >> @width > 0 or rng.below(5) > 0) {
+      out.put(low_bits + 1, option_bits)
+      out.put(reference, @width * skipped)
+      for sample in samples[skipped..] { out.put_unary(sample >> low_bits) }
+      for sample in samples[skipped..] { out.put(sample, low_bits) }
+    } else {
+      out.put((1 << option_bits) - 1, option_bits)
+      out.put(reference, @width * skipped)
+      for sample in samples[skipped..] { out.put(sample, @width) }
+    }
+
+    block += 1
+  }
+
+  template = concat([
+    [0, 42],
+    [u8(0); 8],
+    [u8(@width), 0, @options, u8(@block_size)],
+    u16(@interval).be_bytes(),
+  ])
+
+  Encoded { template, packed: out.bytes() }
 }
 
 // Returns codes of up to so many bits, in runs that are flat, smooth, noisy or at the extremes.
