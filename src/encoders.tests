@@ -1,6 +1,7 @@
 // Compresses codes for the tests, straight from the standards and with none of the program's code.
 import random
 import sim
+import ./samples { Sample }
 
 // Section 5 from its template number on, and the data.
 pub data Encoded { template: List<u8>, packed: List<u8> }
@@ -225,6 +226,45 @@ pub fn Rice.encode(self, codes: [Int]) -> Encoded {
   ])
 
   Encoded { template, packed: out.bytes() }
+}
+
+// Returns a message with a sample's grid and bitmap, but these values.
+pub fn framed(sample: Sample, encoded: Encoded, count: u32? = none) -> List<u8> {
+  values = count else u32(sample.codes.count(code => code is not none))
+  template = concat([
+    encoded.template[..9],
+    [encoded.template[9] | sample.decimal_scale],
+    encoded.template[10..],
+  ])
+  sample.message_with(values, template, encoded.packed)
+}
+
+// Compresses a sample of up to 32 bits in any way, and also returns what the ticket says it's
+// written as. In complex packing its gaps may be the bitmap's, missing values or some of each.
+pub fn any_compressed(sample: Sample) -> (List<u8>, Sample) {
+  present = sample.codes.filter_map(code => code.map(number => Int(number)))
+  if Sim.below(3) == 0 {
+    return (framed(sample, any_rice(sample.width).encode(present)), sample)
+  }
+
+  every_nth = sim.one_of([1, 1, 3, 1 << 30])
+  is_stored =
+    List.filled_by(sample.codes.size, i => sample.codes[i] is not none or (i + 1) % every_nth == 0)
+  var values = List<Int?>()
+  for i, code in sample.codes {
+    if is_stored[i] { values.push(code.map(number => Int(number))) }
+  }
+
+  outline = Sample {
+    ..sample,
+    codes: is_stored.map(flag => if flag { some(u64(0)) } else { none }),
+  }
+
+  width = max(bits_for(present.max() else 0), 1)
+  (
+    framed(outline, any_grouping(values.has(none)).encode(values)),
+    Sample { ..sample, width: u8(width) },
+  )
 }
 
 // Returns codes of up to so many bits, in runs that are flat, smooth, noisy or at the extremes.

@@ -10,6 +10,7 @@ must not panic
 pub const header_size = 16
 const section_header_size = 5
 const bitmap_header_size = 6
+const packing_template_at = 9
 pub const end_mark = "7777"
 
 // The values of section 6's bitmap indicator.
@@ -17,7 +18,7 @@ const bitmap_follows = 0
 const previous_bitmap = 254
 const no_bitmap = 255
 
-// Where one grid of values is in the input. All but the last two parts are whole sections.
+// Where one grid of values is in the input. All but the last two extents are whole sections.
 pub data Field {
   discipline: u8,
   identification: Extent = Extent {},
@@ -25,7 +26,8 @@ pub data Field {
   grid: Extent = Extent {},
   product: Extent = Extent {},
   representation: Extent = Extent {},
-  bitmap: Extent? = none,  // A bit for each point, which is set if the point has a value.
+  packing_template: u16? = none,  // It's none if section 5 is too short to say.
+  bitmap: Extent? = none,         // A bit for each point, which is set if the point has a value.
   packed: Extent = Extent {},
 }
 
@@ -78,7 +80,10 @@ pub fn fields<E>(message: Extent, peek: fn(Size) -> Glimpse fails E) -> List<Fie
       2 => field.local_use = section
       3 => field.grid = section
       4 => field.product = section
-      5 => field.representation = section
+      5 => {
+        field.representation = section
+        field.packing_template = start.first_items(size).be16(packing_template_at)
+      }
       6 => {
         if size < bitmap_header_size { fail Refusal.damaged("section 6 is too short") }
         body = Extent { at: at + bitmap_header_size, size: size - bitmap_header_size }

@@ -10,6 +10,7 @@ const reference_at = 11
 const binary_scale_at = 15
 const decimal_scale_at = 17
 const width_at = 19
+const simple_size = 21
 
 // Simple packing stores (value * divisor - reference) / step.
 data Scale { reference: F64, step: F64, divisor: F64 }
@@ -20,7 +21,7 @@ pub type Packing { pub readonly count: u32, pub readonly width: Width, encoding:
 
 pub fn Packing.read(section: [u8]) -> Packing {
   template = section.be16(template_at) else fail Refusal.damaged("section 5 is too short")
-  count = section.load_be32(count_at)
+  count = count_in(section)
   match template {
     0 if section.size > width_at => {
       width = Width.of(section[width_at])
@@ -36,6 +37,8 @@ pub fn Packing.read(section: [u8]) -> Packing {
     else => fail Refusal.unsupported("packing template 5.{template}")
   }
 }
+
+pub fn count_in(section: [u8]) -> u32 { section.load_be32(count_at) }
 
 fn read_scale(section: [u8]) -> Scale {
   Scale {
@@ -109,4 +112,14 @@ pub fn with_count(section: [u8], count: u32) -> List<u8> {
   var changed = copy section
   changed.store_be32(count_at, count)
   changed
+}
+
+// Returns simple packing with a compressed field's reference value, scale factors and type of
+// values, which every such template begins with.
+pub fn simple(compressed: [u8], count: u32, width: Width) -> List<u8> {
+  var section = with_count(compressed[..simple_size], count)
+  section.store_be32(0, simple_size)
+  section.store_be16(template_at, 0)
+  section[width_at] = u8(width)
+  section
 }

@@ -76,8 +76,13 @@ pub fn Sample.message(self) -> List<u8> {
     [0, 0, 0, 0, 0, 0, 0, 0, 0, @decimal_scale, @width, 0]
   }
 
+  @message_with(u32(present.size), template, plain_pack(present, @width))
+}
+
+// Takes section 5 from its template number on, and the data.
+pub fn Sample.message_with(self, count: u32, template: [u8], packed: [u8]) -> List<u8> {
   flags = @codes.map(code => u64(Int(code is not none)))
-  bitmap: List<u8> = if present.size == @codes.size and not @forces_bitmap {
+  bitmap: List<u8> = if not @codes.has(none) and not @forces_bitmap {
     [255]
   } else {
     concat([[0], plain_pack(flags, 1)])
@@ -86,9 +91,9 @@ pub fn Sample.message(self) -> List<u8> {
   sections = section(1, "who made it when")
     + @header.section()
     + section(4, "what it measures")
-    + section(5, concat([u32(present.size).be_bytes(), template]))
+    + section(5, concat([count.be_bytes(), template]))
     + section(6, bitmap)
-    + section(7, plain_pack(present, @width))
+    + section(7, packed)
   concat(["GRIB", [0, 0, @discipline, 2], u64(20 + sections.size).be_bytes(), sections, "7777"])
 }
 

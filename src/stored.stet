@@ -12,7 +12,7 @@ import ./refusal { Refusal }
 part proofs/stored
 
 // Some writers round a section up to a whole word.
-const max_padding = 7
+pub const max_padding = 7
 
 // How many points share an entry of `ranks`.
 const rank_step = 1024
@@ -101,10 +101,7 @@ pub fn Stored.read(field: Field, points: Index) -> Stored {
     present = found
   }
 
-  if packing.count != expected {
-    fail Refusal.damaged("it has {packing.count} values for {expected} points")
-  }
-
+  if packing.count != expected { fail miscounted(packing.count, expected) }
   Stored { packing, points, present, ranks, packed: field.packed }
 }
 
@@ -120,7 +117,11 @@ simd fn ranks_of(present: Flags) -> List<Index> {
   ranks
 }
 
-fn check_size(name: Str, bytes: Extent, needed: Int) {
+pub fn miscounted(count: u32, expected: Int) -> Refusal {
+  :damaged("it has {count} values for {expected} points")
+}
+
+pub fn check_size(name: Str, bytes: Extent, needed: Int) {
   if not (needed <= bytes.size <= needed + max_padding) {
     fail Refusal.damaged("its {name} should take {needed} bytes, not {bytes.size}")
   }
