@@ -3,6 +3,7 @@ import ./angles
 import ./arrange
 import ./coast { Contradiction, Move }
 import ./codes
+import ./compressed { Expanded }
 import ./gaps
 import ./grib { Field }
 import ./grid { Grid, Placement }
@@ -112,6 +113,17 @@ spec fn is_described(stored_as: Layout, taken: Window) -> Bool {
     and points == reference
     and (described.top, described.rows) == (placed.top + taken.top, taken.rows)
     and (described.left, described.columns) == (taken.left, taken.columns)
+}
+
+// Returns a compressed field in simple packing, for `align`. As there, its grid is checked first,
+// so that no field that's larger than the mask is decoded.
+pub fn expand(field: Field, lattice: Lattice) -> Expanded {
+  section = field.grid.read()
+  described = grid.read(section, lattice.columns) catch Refusal(refusal) {
+    grid.read_by_corners(section, lattice.columns) else fail refusal
+  }
+
+  compressed.expand(field, described.place_on(lattice).layout.stored_size())
 }
 
 // Returns the size of what `align` would write, without checking coastlines or reading a value.

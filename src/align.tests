@@ -1,4 +1,5 @@
 import sim
+import ./encoders { any_compressed }
 import ./region { world }
 import ./memory
 import ./samples { Header, Order, Sample, any_order, is_land, label, land_label }
@@ -195,4 +196,31 @@ test "a damaged byte is refused or aligned, in a field or a mask" (new_byte: u8,
   _ = memory.read_mask(message) catch Refusal(_) {}
   output = memory.aligned(message, mask, world) catch Refusal(_) { return }
   expect memory.fields(output.message).size == 1
+}
+
+test "so is one in a compressed field or mask, wherever it is" (new_byte: u8) {
+  mask = memory.read_mask(Order {}.mask())
+  var (message, _) = any_compressed(Sample { ..any_order().sample(land_label), discipline: 2 })
+  packing = memory.fields(message)[0].representation
+  at = if Sim.below(2) == 0 {
+    packing.at + Sim.below(packing.size)
+  } else {
+    Sim.below(message.size)
+  }
+
+  message[at] = new_byte
+
+  _ = memory.read_mask(message) catch Refusal(_) {}
+  output = memory.aligned(message, mask, world) catch Refusal(_) { return }
+  expect memory.fields(output.message).size == 1
+}
+
+test "a compressed field whose mode contradicts its corners gets the same report" (has_gaps: Bool) {
+  mask = memory.read_mask(Order {}.mask())
+  header = Header { ..Order {}.header(), mode: sim.one_of([0x40, 0x80, 0xc0]) }
+  field = Order {}.sample((y, x) => if has_gaps { land_label(y, x) } else { label(y, x) })
+  (message, simple) = any_compressed(Sample { ..field, header })
+  expect memory.aligned(message, mask, world) fails Refusal(refusal)
+    and memory.aligned(simple.message(), mask, world) fails Refusal(same)
+    and refusal == same
 }

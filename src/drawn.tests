@@ -1,6 +1,7 @@
 // Draws masks and fields of many sizes, and compares what becomes of them with the plain version.
 import random
 import sim
+import ./encoders { any_compressed }
 import ./layout { Layout, Scan }
 import ./plain
 import ./refusal { Refusal }
@@ -63,7 +64,7 @@ fn stored<T: Plain>(map: [T], layout: Layout) -> List<T> {
 
 fn any_scan() -> Scan { Scan.from_mode(u8(16 * Sim.below(16))) }
 
-fn World.mask(self) -> List<u8> {
+fn World.mask(self) -> Sample {
   layout = Layout {
     rows: @rows,
     columns: @columns,
@@ -79,7 +80,7 @@ fn World.mask(self) -> List<u8> {
     width: u8(width),
     is_float: width == 32,
     decimal_scale: u8(Int(width == 7)),
-  }.message()
+  }
 }
 
 type Cover = everywhere | land | ragged_land | crop | sea | ragged_sea | speckle
@@ -101,7 +102,7 @@ fn World.any_footprint(self, edit rng: random.Rng) -> List<Bool> {
   })
 }
 
-fn World.any_field(self, edit rng: random.Rng) -> List<u8> {
+fn World.any_field(self, edit rng: random.Rng) -> Sample {
   top = if Sim.below(2) == 0 { 0 } else { Sim.below(@rows - 1) }
   layout = Layout {
     rows: if Sim.below(2) == 0 { @rows - top } else { 2 + Sim.below(@rows - top - 1) },
@@ -140,7 +141,7 @@ fn World.any_field(self, edit rng: random.Rng) -> List<u8> {
     width: u8(width),
     is_float,
     discipline: u8(2 * Sim.below(2)),
-  }.message()
+  }
 }
 
 fn World.any_region(self) -> Region {
@@ -160,8 +161,29 @@ test "every output and every report is the plain version's" (seed: u32) {
   set_time_limit(120s)
   var rng = random.new(seed)
   world = any_world()
-  (mask, field, area) = (world.mask(), world.any_field(edit rng), world.any_region())
+  (mask, field, area) =
+    (world.mask().message(), world.any_field(edit rng).message(), world.any_region())
   expect outcome(() => memory.aligned(field, memory.read_mask(mask), area, sim.one_of([
     1, 50, 4096,
   ]))) == outcome(() => plain.align(field, plain.Mask.read(mask), area))
+}
+
+// Returns a message that's compressed, if the sample can be, and the same in simple packing.
+fn both_packings(sample: Sample) -> (List<u8>, List<u8>) {
+  if sample.is_float or sample.width > 32 { return (sample.message(), sample.message()) }
+  (message, simple) = any_compressed(sample)
+  (message, simple.message())
+}
+
+test "so are those of a compressed field or mask, if the plain version has them simply" (
+  seed: u32,
+) {
+  set_time_limit(120s)
+  var rng = random.new(seed)
+  world = any_world()
+  (mask, simple_mask) = both_packings(world.mask())
+  (field, simple_field) = both_packings(world.any_field(edit rng))
+  area = world.any_region()
+  expect outcome(() => memory.aligned(field, memory.read_mask(mask), area))
+    == outcome(() => plain.align(simple_field, plain.Mask.read(simple_mask), area))
 }

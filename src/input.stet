@@ -56,7 +56,7 @@ pub OpenInput is Input {
   }
 }
 
-// What came from a pipe, which can't be read out of order.
+// An expanded field, or what came from a pipe, which can't be read out of order.
 pub data InMemory { bytes: [u8] }
 
 pub InMemory is Input {

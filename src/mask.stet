@@ -1,14 +1,15 @@
 // The reference land mask. Its points are those of every output, and its description is trusted.
 import ./blocks { Ground, LandBlocks, Reach }
 import ./chart { Chart }
+import ./compressed
 import ./footprint
+import ./grib { Field }
 import ./grid { Grid }
-import ./input { Extent }
+import ./input { Extent, InMemory, Input }
 import ./lattice { Lattice }
 import ./layout { Count, Index }
 import ./messages { Messages }
 import ./output
-import ./packing { Packing }
 import ./plane { Plane }
 import ./refusal { Refusal }
 import ./stored { Stored }
@@ -43,10 +44,17 @@ pub fn Mask.read(size: Size) -> Mask {
   [field] = messages.fields(Extent { size }) else fail Refusal.not_a_mask("it has several fields")
 
   // Such a field could claim billions of points in a few bytes, so it's never unpacked.
-  is_constant = field.bitmap is none and Packing.read(field.representation.read()).width == 0
+  is_constant = field.bitmap is none and compressed.is_constant(field)
   if is_constant { fail Refusal.not_a_mask("it has no coastline") }
 
-  Grid { lattice, layout, .. } = grid.read(field.grid.read())
+  described = grid.read(field.grid.read())
+  if not compressed.is_compressed(field) { return Mask.of(field, described) }
+  expanded = compressed.expand(field, described.layout.stored_size())
+  with Input = InMemory { bytes: expanded.bytes } { Mask.of(expanded.field, described) }
+}
+
+fn Mask.of(field: Field, described: Grid) -> Mask {
+  Grid { lattice, layout, .. } = described
   fractions = Stored.read(field, layout.stored_size())
   on_land = fractions.packing.at_least(min_land_fraction)
     else fail Refusal.not_a_mask("it has no coastline")

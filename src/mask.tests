@@ -1,5 +1,6 @@
+import ./encoders { Encoded, Grouping, Rice, framed }
 import ./memory
-import ./samples { Order, Sample, is_land }
+import ./samples { Header, Order, Sample, is_land }
 
 fn points(map: Chart) -> List<u8> {
   List.filled_by(map.rows * 36, i => u8(map.word(i / 36, i % 36) >> 63))
@@ -25,6 +26,27 @@ test "a mask is one field with both land and sea" {
   expect land(Sample { ..flat, width: 0 }) fails :not_a_mask("it has no coastline")
   expect memory.read_mask(Order {}.mask() + Order {}.mask()) fails :not_a_mask(_)
   expect land(Order { repeats_edge: true }.sample((_, east) => u64(east))) fails :edge_conflict(_)
+}
+
+test "a compressed mask isn't expanded to billions of points that its data don't have" {
+  header = Header {
+    columns: 72_000,
+    rows: 36_001,
+    last: (-90_000, 359_995),
+    first: (90_000, 0),
+    spacing: 5,
+    scale: 1000,
+  }
+
+  (huge, count) = (Sample { header, codes: [] }, u32(72_000 * 36_001))
+  expect memory.read_mask(framed(huge, Rice { width: 0 }.encode([]), count)) fails :not_a_mask(
+    "it has no coastline"
+  )
+
+  encoded = each(Rice { width: 32 }.encode([0, 1]), Grouping { order: 2 }.encode([0, 1]))
+  expect memory.read_mask(framed(huge, encoded, count)) fails :damaged(
+    "its compressed values are damaged"
+  )
 }
 
 test "the points near an island wrap round the world, and stop only at the mask's own rows" {

@@ -1,6 +1,7 @@
 // Runs the program's parts on bytes, in place of files.
 import io
-import ./align { align, output_size }
+import ./align { align, expand, output_size }
+import ./compressed { Expanded, is_compressed }
 import ./grib { Field }
 import ./input { Extent, InMemory, Input }
 import ./mask { Mask }
@@ -36,11 +37,20 @@ pub data Aligned { message: List<u8>, is_confirmed: Bool }
 
 // Aligns a message's first field. The blocks are small, so that even a small field takes several.
 pub fn aligned(message: [u8], land: Mask, area: Region, block_size: BlockSize = 50) -> Aligned {
+  given = fields(message)[0]
+  Expanded { field, bytes } = if is_compressed(given) {
+    with Input = InMemory { bytes: message } {
+      expand(given, land.lattice) catch io.Error(_) { panic("memory can't fail") }
+    }
+  } else {
+    Expanded { field: given, bytes: copy message }
+  }
+
   var file = Collected {}
-  done = with Input = InMemory { bytes: message }, Output = edit file {
+  done = with Input = InMemory { bytes }, Output = edit file {
     var out = Writer.new(0, block_size)
     {
-      added = align(fields(message)[0], land, area, edit out)
+      added = align(field, land, area, edit out)
       out.finish()
       added
     } catch io.Error(_) {
@@ -48,8 +58,8 @@ pub fn aligned(message: [u8], land: Mask, area: Region, block_size: BlockSize = 
     }
   }
 
-  reserved = with Input = InMemory { bytes: message } {
-    output_size(fields(message)[0], land.lattice, area) catch _ { panic("it was just aligned") }
+  reserved = with Input = InMemory { bytes } {
+    output_size(field, land.lattice, area) catch _ { panic("it was just aligned") }
   }
 
   expect done.size == file.bytes.size and done.size == reserved
