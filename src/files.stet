@@ -70,7 +70,7 @@ type Progress {
   to: OpenOutput,
   next_job: List<Planned> = [],
   posted: Int = 0,
-  posted_bytes: Size = 0,  // How much of the output the posted jobs take.
+  posted_fields: Int = 0,
   collected: Int = 0,
   summary: Summary = Summary {},  // Of the collected fields before the first problem.
   problem: Problem? = none,
@@ -82,10 +82,10 @@ type Progress {
   }
 
 fn align_fields(take start: Progress, size: Size, points: Lattice, region: Region) -> Summary {
-  require start.posted == 0, start.posted_bytes == 0
+  require start.posted == 0, start.posted_fields == 0
 
-  // The first job is at the start of the output, and each of the others where the one before ends.
-  claim before workers.post(job) { follows_posted(job.number, job.at) }
+  // Jobs take their parts of the output by their numbers, so none may be left out.
+  claim before workers.post(job) { follows_posted(job.number) }
 
   // A file is only saved if it was read to its end. That's checked below.
   claim if succeeds { Messages.next returned none }
@@ -113,11 +113,13 @@ fn align_fields(take start: Progress, size: Size, points: Lattice, region: Regio
     progress.collect()
   }
 
-  workers.forget(progress.file)
+  taken_bytes = workers.forget(progress.file)
+  is_all_written =
+    progress.summary.fields == progress.posted_fields and progress.summary.bytes == taken_bytes
   match progress.problem else unreadable {
     some(:refused(refusal)) => fail RejectedField { number: progress.summary.fields + 1, refusal }
     some(:failed(error)) => fail error
-    none if is_all_planned and progress.summary.bytes == progress.posted_bytes => progress.summary
+    none if is_all_planned and is_all_written => progress.summary
     none => panic("only a problem stops a file or drops a job")
   }
 }
@@ -126,13 +128,11 @@ spec fn all_syncs_passed() -> Bool {
   every Disk.sync_yielding(_, _) returned answer { answer is :done }
 }
 
-spec fn follows_posted(number: Int, at: Int) -> Bool {
-  (number == 0 and at == 0) or any workers.post(job) returned true {
-    number == job.number + 1 and at == job.at + job.size()
-  }
+spec fn follows_posted(number: Int) -> Bool {
+  number == 0 or any workers.post(job) returned true { number == job.number + 1 }
 }
 
-// Works out where each field goes in the output, so that none has to wait for the one before it.
+// Works out each field's size in the output, so that none has to wait for the one before it.
 // Returns false if it stopped early, since the file has a problem.
 fn Progress.plan_fields(edit self, file_size: Size, points: Lattice, region: Region) -> Bool {
   if file_size == 0 { fail Refusal.damaged("the file is empty") }
@@ -157,11 +157,11 @@ fn Progress.plan_fields(edit self, file_size: Size, points: Lattice, region: Reg
 fn Progress.post(edit self) -> Bool {
   if @posted - @collected == max_jobs { @collect() }
   fields = @next_job.take()
-  size = fields.sum(planned => Int(planned.size else 0))
-  job = Job { file: @file, number: @posted, fields, from: @from, to: @to, at: @posted_bytes }
+  count = fields.size
+  job = Job { file: @file, number: @posted, fields, from: @from, to: @to }
   if @problem is not none or not workers.post(job) { return false }
   @posted += 1
-  @posted_bytes += size
+  @posted_fields += count
   true
 }
 

@@ -13,19 +13,12 @@ import ./region { Region }
 // A field, with the size that it'll have in the output, or none if it's going to be refused.
 pub data Planned { field: Field, size: Size? }
 
-// Some fields that follow each other in the output, from offset `at` on. Files are numbered as the
-// command line lists them, and jobs from 0 through each file.
-pub data Job {
-  file: Int,
-  number: Int,
-  fields: List<Planned>,
-  from: OpenInput,
-  to: OpenOutput,
-  at: Size,
-}
+// Some fields that follow each other in the output. Files are numbered as the command line lists
+// them, and jobs from 0 through each file.
+pub data Job { file: Int, number: Int, fields: List<Planned>, from: OpenInput, to: OpenOutput }
 
-// How much of the output it takes.
-pub spec fn Job.size(self) -> Int { @fields.sum(planned => planned.size else 0) }
+// How much of the output they take.
+spec fn size_of(fields: [Planned]) -> Int { fields.sum(planned => planned.size else 0) }
 
 pub data Summary { fields: Int = 0, confirmed: Int = 0, bytes: Int = 0 }
 
@@ -41,7 +34,27 @@ pub fn Summary.add(edit self, more: Summary) {
   @bytes += more.bytes
 }
 
+// Divides an output among its jobs, which take their parts in turn.
+type Parts { taken: Size = 0, end: Size = 0, sizes: ProofOnly<List<Size>> = proof_only([]) }
+  claim @sizes.size == @taken and @sizes.sum() == @end
+
+// Returns where a job's part starts, or none if it's not that job's turn.
+fn Parts.take_next(edit self, number: Int, size: Size) -> Size? {
+  // The first job is at the start of the output, and each of the others where the one before ends.
+  claim (result is not none) == (number == old @taken)
+  claim match result {
+    some(at) => at == (old @sizes).sum() and @sizes == old @sizes + [size]
+    none => @sizes == old @sizes
+  }
+
+  if number != @taken { return none }
+  at = @end
+  self = Parts { taken: @taken + 1, end: at + size, sizes: proof_only(@sizes + [size]) }
+  at
+}
+
 type FileJobs {
+  parts: Parts = Parts {},
   waiting: Deque<Job> = Deque(),
   running: Int = 0,
   ended: Map<Int, JobEnd> = Map(),
@@ -50,10 +63,11 @@ type FileJobs {
 
 pub type Board { files: Map<Int, FileJobs> = Map(), is_closed: Bool = false }
 
-pub locked port Jobs = Board { post, next, end, collect, forget, close }
+pub locked port Jobs = Board { post, next, take_part, end, collect, forget, close }
 pub locked port Threads = cores.Crew<Int>
 
 const job_posted = tasks.Notify.new()
+const part_taken = tasks.Notify.new()
 const job_ended = tasks.Notify.new()
 
 fn Board.post(edit self, take job: Job) -> Bool {
@@ -80,6 +94,16 @@ fn Board.next(edit self) -> Next? {
   :job(try jobs.waiting.pop_front())
 }
 
+fn Board.take_part(edit self, file: Int, number: Int, size: Size) -> Size? {
+  claim last Parts.take_next(_, job, wanted) returned at
+    and (job, wanted, at) == (number, size, result)
+
+  edit jobs = @files.get(file) else panic("a file isn't forgotten while it has jobs")
+  at = try jobs.parts.take_next(number, size)
+  part_taken.derive(file).wake_all()
+  at
+}
+
 fn Board.end(edit self, file: Int, number: Int, take end: JobEnd) {
   edit jobs = @files.get(file) else panic("a file isn't forgotten while it has jobs")
   if end.problem is not none {
@@ -97,7 +121,7 @@ fn Board.collect(edit self, file: Int, number: Int) -> JobEnd? {
   jobs.ended.swap_remove(number)
 }
 
-fn Board.forget(edit self, file: Int) { _ = @files.swap_remove(file) }
+fn Board.forget(edit self, file: Int) -> Size { @files.swap_remove(file)?.parts.end else 0 }
 
 fn Board.close(edit self) {
   @is_closed = true
@@ -133,10 +157,13 @@ fn work(mask: Mask, region: Region) {
 fn run(job: Job, mask: Mask, region: Region) -> JobEnd {
   claim if result.problem is none { write_fields returned _ }
 
+  // Later jobs wait for this one to take its part, so it does that even if it fails.
+  claim take_part.calls.size == 1
+
   var summary = Summary {}
   problem: Problem? = with Input = job.from, Output = job.to {
     {
-      write_fields(job, mask, region, edit summary)
+      write_fields(job, job.fields, mask, region, edit summary)
       none
     } catch e {
       match e {
@@ -149,23 +176,37 @@ fn run(job: Job, mask: Mask, region: Region) -> JobEnd {
   JobEnd { summary, problem }
 }
 
-fn write_fields(job: Job, mask: Mask, region: Region, edit summary: Summary) {
+// Returns where a job's part of the output starts. A file's jobs are started in order, so it only
+// waits for some that are running, and only until they know their sizes.
+fn take_part(job: Job, size: Size) -> Size {
+  :ok(at) = part_taken.derive(job.file)
+      .wait_for_item(() => Jobs.take_part(job.file, job.number, size))
+    else panic("nothing cancels a job")
+  at
+}
+
+fn write_fields(job: Job, fields: [Planned], mask: Mask, region: Region, edit summary: Summary) {
   // It writes from the start of the job's part of the output to the very end of that part.
-  claim before Writer.new(at, _) { at == job.at }
+  claim take_part.calls.size == 1
+  claim before take_part(taker, size) { taker == job and size == size_of(fields) }
+  claim before Writer.new(at, _) { last take_part returned start and at == start }
   claim if succeeds {
-    last Writer.finish(out) returned _ and out.at == job.at + job.size()
+    last take_part returned start
+      and last Writer.finish(out) returned _
+      and out.at == start + size_of(fields)
   }
 
   claim if succeeds {
-    summary.fields == (old summary).fields + job.fields.size
-      and summary.bytes == (old summary).bytes + job.size()
+    summary.fields == (old summary).fields + fields.size
+      and summary.bytes == (old summary).bytes + size_of(fields)
   }
 
-  var out = Writer.new(job.at, output.block_size)
-  for done, planned in job.fields {
-    spec size_done = job.fields[..done].sum(each => each.size else 0)
+  at = take_part(job, fields.sum(planned => Int(planned.size else 0)))
+  var out = Writer.new(at, output.block_size)
+  for done, planned in fields {
+    spec size_done = fields[..done].sum(each => each.size else 0)
 
-    invariant out.end() == job.at + size_done
+    invariant out.end() == at + size_done
 
     Aligned { size, is_confirmed } = align(planned.field, mask, region, edit out)
     if size != planned.size { fail io.Error { path: job.from.name, reason: :changed } }
@@ -191,5 +232,6 @@ pub fn collect(file: Int, number: Int) -> JobEnd {
   end
 }
 
-// Call this once all of a file's jobs have been collected.
-pub fn forget(file: Int) { Jobs.forget(file) }
+// Call this once all of a file's jobs have been collected. Returns how much of the output they
+// took.
+pub fn forget(file: Int) -> Size { Jobs.forget(file) }
