@@ -2,14 +2,14 @@
 import file_changes { SaveOptions }
 import io
 import system { Disk }
-import ./align
+import ./compressed { is_compressed }
 import ./input { Input, OpenInput }
 import ./lattice { Lattice }
 import ./messages { Messages }
 import ./output { OpenOutput }
 import ./refusal { Refusal }
 import ./region { Region }
-import ./workers { Job, Planned, Problem, Summary }
+import ./workers { Job, Planned, Problem, Summary, Work }
 
 // How many of a file's jobs may be posted and not yet collected.
 const max_jobs = 64
@@ -106,7 +106,7 @@ fn align_fields(take start: Progress, size: Size, points: Lattice, region: Regio
   }
 
   // A problem with a field that was planned comes before one with what follows it.
-  if not progress.next_job.is_empty() { _ = progress.post() }
+  _ = progress.post_planned()
   while progress.collected < progress.posted {
     invariant if progress.problem is none { all_syncs_passed() }
 
@@ -132,36 +132,45 @@ spec fn follows_posted(number: Int) -> Bool {
   number == 0 or any workers.post(job) returned true { number == job.number + 1 }
 }
 
-// Works out each field's size in the output, so that none has to wait for the one before it.
+// Works out each uncompressed field's size in the output, so that none has to wait for it.
 // Returns false if it stopped early, since the file has a problem.
 fn Progress.plan_fields(edit self, file_size: Size, points: Lattice, region: Region) -> Bool {
   if file_size == 0 { fail Refusal.damaged("the file is empty") }
   var messages = Messages.new(file_size)
   while messages.next() is some(fields) {
     for field in fields {
-      // A field that has no size is still posted, since its coastlines may give a better reason.
-      size: Size? = align.output_size(field, points, region) catch Refusal(_) { none }
-      @next_job.push(Planned { field, size })
-      if size is none { return false }
+      if is_compressed(field) {
+        if @post_planned() and @post(:compressed(field), 1) { continue }
+        return false
+      }
+
+      planned = Planned.of(field, points, region)
+      @next_job.push(planned)
+      if planned.size is none { return false }
 
       is_full = @next_job.size == job_fields
         or field.packed.end() - @next_job[0].field.product.at >= job_bytes
-      if is_full and not @post() { return false }
+      if is_full and not @post_planned() { return false }
     }
   }
 
   true
 }
 
-// Returns false, and posts nothing, if the file is known to have a problem.
-fn Progress.post(edit self) -> Bool {
-  if @posted - @collected == max_jobs { @collect() }
+// Posts any fields that are waiting to share a job.
+fn Progress.post_planned(edit self) -> Bool {
   fields = @next_job.take()
   count = fields.size
-  job = Job { file: @file, number: @posted, fields, from: @from, to: @to }
+  count == 0 or @post(:planned(fields), count)
+}
+
+// Returns false, and posts nothing, if the file is known to have a problem.
+fn Progress.post(edit self, take work: Work, fields: Size) -> Bool {
+  if @posted - @collected == max_jobs { @collect() }
+  job = Job { file: @file, number: @posted, work, from: @from, to: @to }
   if @problem is not none or not workers.post(job) { return false }
   @posted += 1
-  @posted_fields += count
+  @posted_fields += fields
   true
 }
 

@@ -2,6 +2,9 @@ import server/scenarios {
   CommandResult, check_all_or_nothing, check_concurrent, power_loss, read_file_bytes, run_command,
   write_file,
 }
+import ./encoders { Encoded, Grouping, Rice, framed }
+import ./memory
+import ./packing { Packing }
 import ./samples { Header, Order, Sample, label, land_label, section }
 
 const twisted = Order { mode: 0xd0, start: 40, repeats_edge: true }
@@ -553,5 +556,146 @@ test "a land product with values on just the water is judged at sea" with scenar
     expect read_file_bytes("out/crop") is none
     expect run_on_land(land, five_degree_field(water, 40, 20))
       == CommandResult { stdout: confirmed }
+  })
+}
+
+// These came with the request for compressed fields, from a writer that isn't this project's.
+const owners_files = embed "../test/compressed/"
+
+fn with_owners_files(scene: fn()) {
+  with_tool(() => {
+    for (name, bytes) in owners_files { write_file(name.trim_suffix(".grib2"), bytes) }
+    scene()
+  })
+}
+
+fn widths_in(path: Str) -> List<Int> {
+  file = read_file_bytes(path) else panic("it was written")
+  var widths = List<Int>(), at = 0
+  while at < file.size {
+    message = file[at..at + Int(file.load_be64(at + 8))]
+    widths.push(Packing.read(memory.part(message, memory.fields(message)[0].representation)).width)
+    at += message.size
+  }
+
+  widths
+}
+
+fn written(name: Str) -> Text { "{name}: written: 1 field, 1 confirmed by coastlines\n" }
+
+fn told(name: Str, start: Str) -> Text { held_back(start).stdout.replace("crop", name) }
+
+const wrong_side = "Points on the wrong side of a coast would fall from"
+
+test "complex packing's missing values are checked against the coasts" with scenarios {
+  with_owners_files(() => {
+    expect run_command("-m mask -o out groups first-order") == CommandResult {
+      exit_code: 1,
+      stdout: written("groups")
+        + told("first-order", "55N 160E and {southward} {wrong_side} 232 to 0."),
+    }
+
+    expect widths_in("out/groups") == [4] and read_file_bytes("out/first-order") is none
+  })
+}
+
+test "second-order differences give back values that can serve as a mask" with scenarios {
+  with_owners_files(() => {
+    expect run_command("-m mask -o out second-order")
+      == CommandResult { stdout: written("second-order") }
+    expect widths_in("out/second-order") == [9]
+    expect run_command("-m out/second-order -o again wet") == CommandResult {
+      exit_code: 1,
+      stdout: told("wet", "55N 0E and {southward} {wrong_side} 136 to 0."),
+    }
+  })
+}
+
+test "CCSDS keeps its width in a cutout, and has its filler found" with scenarios {
+  with_owners_files(() => {
+    move = "Its rows belong further south, where values at sea would fall from 17 to 0."
+    expect run_command("-m mask -o out -r 45,170,10,-130 ccsds ccsds-one-north") == CommandResult {
+      exit_code: 1,
+      stdout: written("ccsds") + told("ccsds-one-north", "35N 0E and {southward} {move}"),
+    }
+
+    expect widths_in("out/ccsds") == [12]
+  })
+}
+
+test "the mask may be compressed, and a file may mix its packings" with scenarios {
+  with_owners_files(() => {
+    westward = "running east to west and north to south, row by row (scanning mode 128)."
+    expect run_command("-m ccsds-mask -o out soil") == CommandResult {
+      exit_code: 1,
+      stdout: told("soil", "55N 120E and {westward} {wrong_side} 250 to 0."),
+    }
+
+    expect run_command("-m complex-mask -o out mixed first-order") == CommandResult {
+      exit_code: 1,
+      stdout: "mixed: written: 4 fields, 4 confirmed by coastlines\n"
+        + told("first-order", "55N 160E and {southward} {wrong_side} 233 to 1. {caveat}"),
+    }
+
+    expect widths_in("out/mixed") == [0, 0, 0, 4]
+  })
+}
+
+const damage = "it isn't valid GRIB2: its compressed values are damaged"
+
+test "damaged values are refused even outside the region, and so is JPEG 2000" with scenarios {
+  with_owners_files(() => {
+    command = "-m mask -o out -r 55,0,45,90 cut-short miscounted below-zero jpeg groups"
+    expect run_command(command) == CommandResult {
+      exit_code: 3,
+      stdout: "cut-short: refused: field 1: {damage}\n"
+        + "miscounted: refused: field 2: {damage}\n"
+        + "below-zero: refused: field 1: {damage}\n"
+        + "jpeg: refused: field 1: packing template 5.40 isn't supported\n"
+        + written("groups"),
+    }
+
+    expect widths_in("out/groups") == [4]
+  })
+}
+
+// Returns fields in three packings by turns, and what they're written as. Their sizes all differ.
+fn mixed_packings(count: Int) -> (List<u8>, List<u8>) {
+  var given = List<u8>(), wanted = List<u8>()
+  for i in 0..count {
+    (shift, width) = (i % 7, u8(10 + i % 7))
+    field = Sample { ..twisted.sample((y, x) => label(y, x) << shift), width }
+    codes = field.codes.filter_map(code => code.map(number => Int(number)))
+    given.extend(match i % 3 {
+      0 => framed(field, Grouping { order: 2 }.encode(codes.map(code => some(code))))
+      1 => framed(field, Rice { width }.encode(codes))
+      else => field.message()
+    })
+
+    wanted.extend(Sample { ..Order {}.sample((y, x) => label(y, x) << shift), width }.message())
+  }
+
+  (given, wanted)
+}
+
+test "whatever fails, compressed fields keep their order, and damage holds up no other job"
+    with scenarios {
+  set_time_limit(120s)
+  (given, wanted) = mixed_packings(5)
+  cut = framed(twisted.sample(label), Encoded { ..Rice { width: 9 }.encode([]), packed: [1] })
+  with_tool(() => {
+    write_file("in/a", given + cut + given + cut)
+    write_file("in/b", given)
+    command = "-m mask -o out -r 90,0,-90,360 in/a in/b"
+    report = simulate(() => run_command(command)).stdout
+    expect read_file_bytes("out/b") == wanted
+      or (read_file_bytes("out/b") is none and not report.contains("in/b: written"))
+
+    expect run_command(command) == CommandResult {
+      exit_code: 3,
+      stdout: "in/a: refused: field 6: {damage}\nin/b: written: 5 fields, 0 confirmed by coastlines\n",
+    }
+
+    expect read_file_bytes("out/a") is none and read_file_bytes("out/b") == wanted
   })
 }

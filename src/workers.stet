@@ -2,9 +2,10 @@
 import cores
 import io
 import tasks
-import ./align { Aligned, align }
+import ./align { Aligned, align, expand, output_size }
 import ./grib { Field }
-import ./input { Input, OpenInput }
+import ./input { InMemory, Input, OpenInput }
+import ./lattice { Lattice }
 import ./mask { Mask }
 import ./output { OpenOutput, Output, Writer }
 import ./refusal { Refusal }
@@ -13,9 +14,17 @@ import ./region { Region }
 // A field, with the size that it'll have in the output, or none if it's going to be refused.
 pub data Planned { field: Field, size: Size? }
 
-// Some fields that follow each other in the output. Files are numbered as the command line lists
-// them, and jobs from 0 through each file.
-pub data Job { file: Int, number: Int, fields: List<Planned>, from: OpenInput, to: OpenOutput }
+// A field that has no size is still aligned, since its coastlines may give a better reason.
+pub fn Planned.of(field: Field, points: Lattice, region: Region) -> Planned {
+  Planned { field, size: output_size(field, points, region) catch Refusal(_) { none } }
+}
+
+// Some fields that follow each other in the output, or one whose size is only known once it's
+// decoded.
+pub type Work = planned(List<Planned>) | compressed(Field)
+
+// Files are numbered as the command line lists them, and jobs from 0 through each file.
+pub data Job { file: Int, number: Int, work: Work, from: OpenInput, to: OpenOutput }
 
 // How much of the output they take.
 spec fn size_of(fields: [Planned]) -> Int { fields.sum(planned => planned.size else 0) }
@@ -163,7 +172,11 @@ fn run(job: Job, mask: Mask, region: Region) -> JobEnd {
   var summary = Summary {}
   problem: Problem? = with Input = job.from, Output = job.to {
     {
-      write_fields(job, job.fields, mask, region, edit summary)
+      match job.work {
+        :planned(fields) => write_fields(job, fields, mask, region, edit summary)
+        :compressed(field) => write_compressed(job, field, mask, region, edit summary)
+      }
+
       none
     } catch e {
       match e {
@@ -174,6 +187,25 @@ fn run(job: Job, mask: Mask, region: Region) -> JobEnd {
   }
 
   JobEnd { summary, problem }
+}
+
+// The field is decoded once, and kept only until it's written.
+fn write_compressed(job: Job, field: Field, mask: Mask, region: Region, edit summary: Summary) {
+  claim take_part.calls.size == 1
+  claim if succeeds { write_fields returned _ }
+
+  expanded = expand(field, mask.lattice) catch e {
+    _ = take_part(job, 0)
+    fail e
+  }
+
+  with Input = InMemory { bytes: expanded.bytes } {
+    planned = Planned.of(expanded.field, mask.lattice, region) catch io.Error(_) {
+      panic("an expanded field has all its parts")
+    }
+
+    write_fields(job, [planned], mask, region, edit summary)
+  }
 }
 
 // Returns where a job's part of the output starts. A file's jobs are started in order, so it only
