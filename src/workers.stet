@@ -1,13 +1,19 @@
 // Aligns fields on every core. Each is written straight to its own place in its file's output.
+//
+// That place depends on the sizes of the fields before it, and a compressed field's is only known
+// once it's decoded. So a worker prepares a job and tells its size, and then holds it until its
+// place is known. Meanwhile it may prepare others.
 import cores
 import io
 import tasks
 import ./align { Aligned, align, expand, output_size }
+import ./compressed { Expanded }
 import ./grib { Field }
-import ./input { InMemory, Input, OpenInput }
+import ./input { Extent, InMemory, Input, OpenInput }
 import ./lattice { Lattice }
 import ./mask { Mask }
 import ./output { OpenOutput, Output, Writer }
+import ./parts { Parts }
 import ./refusal { Refusal }
 import ./region { Region }
 
@@ -43,27 +49,8 @@ pub fn Summary.add(edit self, more: Summary) {
   @bytes += more.bytes
 }
 
-// Divides an output among its jobs, which take their parts in turn.
-type Parts { taken: Size = 0, end: Size = 0, sizes: ProofOnly<List<Size>> = proof_only([]) }
-  claim @sizes.size == @taken and @sizes.sum() == @end
-
-// Returns where a job's part starts, or none if it's not that job's turn.
-fn Parts.take_next(edit self, number: Int, size: Size) -> Size? {
-  // The first job is at the start of the output, and each of the others where the one before ends.
-  claim (result is not none) == (number == old @taken)
-  claim match result {
-    some(at) => at == (old @sizes).sum() and @sizes == old @sizes + [size]
-    none => @sizes == old @sizes
-  }
-
-  if number != @taken { return none }
-  at = @end
-  self = Parts { taken: @taken + 1, end: at + size, sizes: proof_only(@sizes + [size]) }
-  at
-}
-
 type FileJobs {
-  parts: Parts = Parts {},
+  parts: Parts = Parts.new(),
   waiting: Deque<Job> = Deque(),
   running: Int = 0,
   ended: Map<Int, JobEnd> = Map(),
@@ -72,11 +59,12 @@ type FileJobs {
 
 pub type Board { files: Map<Int, FileJobs> = Map(), is_closed: Bool = false }
 
-pub locked port Jobs = Board { post, next, take_part, end, collect, forget, close }
+pub locked port Jobs = Board { post, next, tell_size, end, collect, forget, close }
 pub locked port Threads = cores.Crew<Int>
 
+// A worker with room for another job waits on the first, and one without on the second.
 const job_posted = tasks.Notify.new()
-const part_taken = tasks.Notify.new()
+const job_placed = tasks.Notify.new()
 const job_ended = tasks.Notify.new()
 
 fn Board.post(edit self, take job: Job) -> Bool {
@@ -87,10 +75,28 @@ fn Board.post(edit self, take job: Job) -> Bool {
   true
 }
 
-pub type Next = job(Job) | closed
+// A job that's placed is given by its position among those that the worker holds.
+pub type Next = placed(Int, Extent) | job(Job) | closed
+
+// Takes the file and the number of each job that the worker holds.
+fn Board.next(edit self, held: [(Int, Int)], has_room: Bool) -> Next? {
+  claim if result is some(:placed(index, part)) {
+    last Parts.take_part(_, number) returned taken and taken == part and number == held[index].1
+  }
+
+  for index, (file, number) in held {
+    if @jobs_of(file).parts.take_part(number) is some(part) { return :placed(index, part) }
+  }
+
+  if has_room { @start_job() } else { none }
+}
+
+fn Board.jobs_of(self, file: Int) -> edit FileJobs {
+  @files.get(file) else panic("a file isn't forgotten while it has jobs")
+}
 
 // The system lets only one core write to a file at a time, so the cores are spread over the files.
-fn Board.next(edit self) -> Next? {
+fn Board.start_job(edit self) -> Next? {
   choices = @files.filter_map((file, jobs) => if jobs.waiting.size > 0 {
     (jobs.running, file)
   } else {
@@ -103,18 +109,16 @@ fn Board.next(edit self) -> Next? {
   :job(try jobs.waiting.pop_front())
 }
 
-fn Board.take_part(edit self, file: Int, number: Int, size: Size) -> Size? {
-  claim last Parts.take_next(_, job, wanted) returned at
-    and (job, wanted, at) == (number, size, result)
-
-  edit jobs = @files.get(file) else panic("a file isn't forgotten while it has jobs")
-  at = try jobs.parts.take_next(number, size)
-  part_taken.derive(file).wake_all()
-  at
+fn Board.tell_size(edit self, file: Int, number: Int, size: Size) {
+  // The first job to be placed is the caller's own, and others may be any worker's.
+  if @jobs_of(file).parts.add(number, size) > 1 {
+    job_posted.wake_all()
+    job_placed.wake_all()
+  }
 }
 
 fn Board.end(edit self, file: Int, number: Int, take end: JobEnd) {
-  edit jobs = @files.get(file) else panic("a file isn't forgotten while it has jobs")
+  edit jobs = @jobs_of(file)
   if end.problem is not none {
     jobs.has_gone_wrong = true
     while jobs.waiting.pop_front() is some(job) { jobs.ended[job.number] = JobEnd {} }
@@ -157,27 +161,86 @@ pub fn with_workers(mask: Mask, region: Region, body: concurrent fn() -> u8) -> 
   )
 }
 
+// A worker prepares no more jobs while it holds this many, or this many bytes of expanded fields.
+const max_held_jobs = 16
+const max_held_bytes = 4 << 20
+
+// A job that's ready to be written. Its fields are in `expanded` if it has that, and otherwise in
+// the input. One that couldn't be prepared has a problem and no fields.
+data Prepared {
+  job: Job,
+  fields: List<Planned> = [],
+  expanded: List<u8>? = none,
+  problem: Problem? = none,
+}
+
 fn work(mask: Mask, region: Region) {
-  while job_posted.wait_for_item(() => Jobs.next()) is :ok(:job(job)) {
-    Jobs.end(job.file, job.number, run(job, mask, region))
+  var held = List<Prepared>()
+  loop {
+    ids = held.map(each => (each.job.file, each.job.number))
+    has_room = held.size < max_held_jobs
+      and held.sum(each => Int(each.expanded?.size else 0)) < max_held_bytes
+    change = if has_room { job_posted } else { job_placed }
+    :ok(next) = change.wait_for_item(() => Jobs.next(ids, has_room)) else return
+    match take next {
+      :job(job) => held.push(start(job, mask.lattice, region))
+      :placed(index, part) => {
+        ready = held.remove(index)
+        Jobs.end(ready.job.file, ready.job.number, finish(ready, part, mask, region))
+      }
+      :closed => return
+    }
   }
 }
 
-fn run(job: Job, mask: Mask, region: Region) -> JobEnd {
-  claim if result.problem is none { write_fields returned _ }
+fn start(job: Job, points: Lattice, region: Region) -> Prepared {
+  // Later jobs can't be placed without its size, so it tells that even if it has a problem.
+  claim last Jobs.tell_size(file, number, size) returned _
+    and (file, number, size) == (job.file, job.number, size_of(result.fields))
 
-  // Later jobs wait for this one to take its part, so it does that even if it fails.
-  claim take_part.calls.size == 1
+  prepared = with Input = job.from {
+    prepare(job, points, region) catch e {
+      Prepared {
+        job,
+        problem: match e {
+          Refusal(refusal) => :refused(refusal)
+          io.Error(error) => :failed(error)
+        },
+      }
+    }
+  }
+
+  Jobs.tell_size(job.file, job.number, prepared.fields.sum(planned => Int(planned.size else 0)))
+  prepared
+}
+
+fn prepare(job: Job, points: Lattice, region: Region) -> Prepared {
+  match job.work {
+    :planned(fields) => Prepared { job, fields }
+    :compressed(given) => {
+      Expanded { field, bytes } = expand(given, points)
+      planned = with Input = InMemory { bytes } { Planned.of(field, points, region) }
+      Prepared { job, fields: [planned], expanded: bytes }
+    }
+  }
+}
+
+fn finish(ready: Prepared, part: Extent, mask: Mask, region: Region) -> JobEnd {
+  claim if result.problem is none { ready.problem is none and write_fields returned _ }
 
   var summary = Summary {}
-  problem: Problem? = with Input = job.from, Output = job.to {
+  problem: Problem? = with Output = ready.job.to {
     {
-      match job.work {
-        :planned(fields) => write_fields(job, fields, mask, region, edit summary)
-        :compressed(field) => write_compressed(job, field, mask, region, edit summary)
+      match ready.expanded {
+        some(bytes) => with Input = InMemory { bytes } {
+          write_fields(ready, part, mask, region, edit summary)
+        }
+        none => with Input = ready.job.from {
+          write_fields(ready, part, mask, region, edit summary)
+        }
       }
 
-      none
+      ready.problem
     } catch e {
       match e {
         Refusal(refusal) => :refused(refusal)
@@ -189,62 +252,31 @@ fn run(job: Job, mask: Mask, region: Region) -> JobEnd {
   JobEnd { summary, problem }
 }
 
-// The field is decoded once, and kept only until it's written.
-fn write_compressed(job: Job, field: Field, mask: Mask, region: Region, edit summary: Summary) {
-  claim take_part.calls.size == 1
-  claim if succeeds { write_fields returned _ }
-
-  expanded = expand(field, mask.lattice) catch e {
-    _ = take_part(job, 0)
-    fail e
-  }
-
-  with Input = InMemory { bytes: expanded.bytes } {
-    planned = Planned.of(expanded.field, mask.lattice, region) catch io.Error(_) {
-      panic("an expanded field has all its parts")
-    }
-
-    write_fields(job, [planned], mask, region, edit summary)
-  }
-}
-
-// Returns where a job's part of the output starts. A file's jobs are started in order, so it only
-// waits for some that are running, and only until they know their sizes.
-fn take_part(job: Job, size: Size) -> Size {
-  :ok(at) = part_taken.derive(job.file)
-      .wait_for_item(() => Jobs.take_part(job.file, job.number, size))
-    else panic("nothing cancels a job")
-  at
-}
-
-fn write_fields(job: Job, fields: [Planned], mask: Mask, region: Region, edit summary: Summary) {
+fn write_fields(ready: Prepared, part: Extent, mask: Mask, region: Region, edit summary: Summary) {
   // It writes from the start of the job's part of the output to the very end of that part.
-  claim take_part.calls.size == 1
-  claim before take_part(taker, size) { taker == job and size == size_of(fields) }
-  claim before Writer.new(at, _) { last take_part returned start and at == start }
+  claim before Writer.new(at, _) { at == part.at }
   claim if succeeds {
-    last take_part returned start
-      and last Writer.finish(out) returned _
-      and out.at == start + size_of(fields)
+    last Writer.finish(out) returned _ and out.at == part.at + part.size
   }
 
   claim if succeeds {
-    summary.fields == (old summary).fields + fields.size
-      and summary.bytes == (old summary).bytes + size_of(fields)
+    summary.fields == (old summary).fields + ready.fields.size
+      and summary.bytes == (old summary).bytes + part.size
   }
 
-  at = take_part(job, fields.sum(planned => Int(planned.size else 0)))
-  var out = Writer.new(at, output.block_size)
+  Prepared { job, fields, .. } = ready
+  var out = Writer.new(part.at, output.block_size)
   for done, planned in fields {
     spec size_done = fields[..done].sum(each => each.size else 0)
 
-    invariant out.end() == at + size_done
+    invariant out.end() == part.at + size_done
 
     Aligned { size, is_confirmed } = align(planned.field, mask, region, edit out)
     if size != planned.size { fail io.Error { path: job.from.name, reason: :changed } }
     summary.add(Summary { fields: 1, confirmed: Int(is_confirmed), bytes: size })
   }
 
+  if out.end() != part.end() { panic("a job's part has the size that it told") }
   out.finish()
 }
 
