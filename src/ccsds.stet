@@ -141,7 +141,21 @@ inline fn Ccsds.read_block(
 inline fn read_split(edit reader: Reader, low_bits: Int, edit samples: [u64]) {
   require 0 <= low_bits < 32
 
-  for edit sample in samples { sample = u64(read_unary(edit reader)) << low_bits }
+  // A high part is a count of zeros before a one, and one word usually has many of them.
+  var done = 0
+  while done < samples.size {
+    samples[done] = u64(read_unary(edit reader)) << low_bits
+    done += 1
+    var word = reader.peek() & ~u64(0xff), used = 0
+    while word != 0 and done < samples.size {
+      zeros = word.leading_zeros()
+      samples[done] = u64(zeros) << low_bits
+      (word, used, done) = (word <<% zeros <<% 1, used + zeros + 1, done + 1)
+    }
+
+    reader.skip(used)
+  }
+
   for edit sample in samples { sample |= u64(reader.unsigned(low_bits)) }
 }
 
@@ -188,7 +202,8 @@ inline fn restore(sample: u32, predicted: u32, highest: u32) -> u32 {
     return if below <= above { sample } else { highest - sample }
   }
 
-  u32(below + if sample % 2 == 0 { Int(sample) / 2 } else { -(Int(sample) + 1) / 2 })
+  // An odd sample is a step down. That's too hard to predict for a branch.
+  u32(below + Int(sample / 2) - Int(sample % 2) * sample)
 }
 
 // The standard's prediction error mapper.
