@@ -142,8 +142,9 @@ pub u32 is Code {
   }
 }
 
-simd fn unpack_vectors(packed: [u8], start: Size, count: Size, width: Int, edit codes: [u32]) {
-  require 1 <= width <= 32
+pub simd fn unpack_vectors(packed: [u8], start: Size, count: Size, width: Int, edit codes: [u32]) {
+  require 1 <= width <= 32, count <= codes.size / lanes * lanes
+  require start + count * width <= 8 * (packed.size - slack)
   claim count <= codes.size
   claim every i in 0..count {
     is_code(packed, start + i * width, width, codes[i]) and fits(codes[i], width)
@@ -182,8 +183,8 @@ simd fn unpack_vectors(packed: [u8], start: Size, count: Size, width: Int, edit 
   }
 }
 
-simd fn pack_vectors(codes: [u32], packer: Packer, edit packed: [u8]) {
-  require 1 <= packer.width <= 32
+pub simd fn pack_vectors(codes: [u32], packer: Packer, edit packed: [u8]) {
+  require 1 <= packer.width <= 32, codes.size / lanes * packer.width + 4 * lanes <= packed.size
   claim every i in 0..codes.size / lanes * lanes {
     is_code(packed, i * packer.width, packer.width, codes[i])
   }

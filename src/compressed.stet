@@ -58,7 +58,8 @@ pub fn expand(field: Field, points: Index) -> Expanded {
 
   count = packing.count_in(section)
   Values { codes, flags } = decode(method, field.packed.read(), count, present?.total() else points)
-  (width, is_complete) = (codes.width, codes.size == flags.size or flags.size == 0)
+  width = if method.least_width() == 0 { 0 } else { codes.width }
+  is_complete = codes.size == flags.size or flags.size == 0
   kept = if is_complete { count } else { u32(codes.size) }
   var bytes = codes.into_bytes()
   packed = Extent { size: bytes.size }
@@ -97,7 +98,7 @@ data Values {
 
 // Takes how many values the field says it has, and how many its points call for.
 fn decode(method: Method, packed: [u8], count: u32, expected: Int) -> Values {
-  var codes = CodeList.new(method.least_width()), flags = CodeList.new(1)
+  var codes = CodeList.new(max(method.least_width(), 1)), flags = CodeList.new(1)
 
   // Damage is the better reason, so a wrong count only stops it once there are too many values.
   used = match method {

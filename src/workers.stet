@@ -270,6 +270,8 @@ fn write_fields(ready: Prepared, part: Extent, mask: Mask, region: Region, edit 
     spec size_done = fields[..done].sum(each => each.size else 0)
 
     invariant out.end() == part.at + size_done
+    invariant summary.fields == (old summary).fields + done
+    invariant summary.bytes == (old summary).bytes + size_done
 
     Aligned { size, is_confirmed } = align(planned.field, mask, region, edit out)
     if size != planned.size { fail io.Error { path: job.from.name, reason: :changed } }
