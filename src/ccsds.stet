@@ -70,8 +70,6 @@ pub fn Ccsds.decode<E>(self, packed: [u8], count: u32, add: fn([u32]) fails E) -
   var codes = [u32(0); batch_size + max_block_size], filled = 0, last = u32(0)
   var left = Int(count), block = 0, zero_blocks: Size = 0
   while left > 0 {
-    invariant 0 <= filled < batch_size and 0 <= block < @interval and last <= highest
-
     has_reference = @is_preprocessed and block == 0
     if zero_blocks == 0 {
       zero_blocks = @read_block(edit reader, block, has_reference, edit samples)
@@ -84,8 +82,6 @@ pub fn Ccsds.decode<E>(self, packed: [u8], count: u32, add: fn([u32]) fails E) -
 
     size = min(@block_size, left)
     for i in 0..size {
-      invariant last <= highest
-
       if samples[i] > highest { fail damaged_values() }
       is_whole = not @is_preprocessed or (has_reference and i == 0)
       last = if is_whole { u32(samples[i]) } else { restore(u32(samples[i]), last, highest) }

@@ -218,6 +218,8 @@ fn find_surface(finder: Search, is_land_product: Bool) -> (Surface, Match)? {
 
   to_beat = if on_land >= needed { min(on_land, search.exact_correlation) } else { min_correlation }
   sea = finder.best(:sea, to_beat)
+
+  // So this search can't give up on an exact match.
   prove every other: Layout {
     if finder.may_have(other)
         and finder.wrong(other, :sea) == 0

@@ -116,8 +116,6 @@ fn CodeList.append(edit self, added: [u32]) {
   prove every i in 0..all.size { is_code(@packed, i * @width, @width, all[i]) } by {
     if i < first * lanes {
       keeps_code(earlier, @packed, first * lanes, i, @width, all[i])
-    } else {
-      prove all[i] == @last_vector[i - first * lanes]
     }
   }
 
@@ -142,28 +140,12 @@ fn pack_from(first: Size, vectors: [u32], packer: Packer, edit packed: List<u8>)
   start = first * packer.width
   packed.grow_to(start + vectors.size / lanes * packer.width + slack, 0)
   codes.pack_vectors(vectors, packer, edit packed[start..])
-  prove every i in first * lanes..first * lanes + vectors.size {
-    is_code(packed, i * width, width, vectors[i - first * lanes])
-  } by {
-    has_code_after(packed, start, (i - first * lanes) * width, width, vectors[i - first * lanes])
-  }
-}
-
-proof fn has_code_after(packed: [u8], start: Int, at: Int, width: Int, code: u32) {
-  require 0 <= start <= packed.size, 0 <= at, is_code(packed[start..], at, width, code)
-  claim is_code(packed, 8 * start + at, width, code)
-
-  prove every k in 0..width {
-    bit(packed[start..], at + k) == bit(packed, 8 * start + at + k)
-  }
 }
 
 proof fn keeps_code(earlier: [u8], packed: [u8], kept: Int, i: Int, width: Int, code: u32) {
   require 0 <= i < kept, 0 < width, is_code(earlier, i * width, width, code)
   require every at in 0..kept * width { bit(packed, at) == bit(earlier, at) }
   claim is_code(packed, i * width, width, code)
-
-  prove i * width + width <= kept * width
 }
 
 pub fn CodeList.into_bytes(take self) -> List<u8> {

@@ -158,8 +158,6 @@ pub simd fn unpack_vectors(packed: [u8], start: Size, count: Size, width: Int, e
   }
 
   for vector in 0..count.ceil_div(lanes) {
-    invariant vector * lanes <= codes.size
-
     at = start / 8 + vector * width
     bytes = packed[at..at + 4 * lanes + 4]
     var high = [u32(0); lanes], low = [u32(0); lanes], found = [u32(0); lanes]

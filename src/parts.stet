@@ -28,6 +28,7 @@ pub fn Parts.add(edit self, number: Int, size: Size) -> Int {
   earlier = @placed
   @early[number] = size
   while @early.swap_remove(@placed) is some(next) {
+    // Each pass keeps the type's claims, and only adds to the sizes.
     invariant @sizes.size == @placed and @sizes.sum() == @end
     invariant every job, part in @ready { is_part(part, job, @sizes) }
     invariant earlier <= @placed and @sizes[..earlier] == old @sizes

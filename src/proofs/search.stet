@@ -324,8 +324,6 @@ proof fn is_near_minus_one(all: F64, ones: F64, zeros: F64) {
 
   spec spread = zeros * (all - zeros) * ones * (all - ones)
   claim spread > 0.0 and -((0.0 * all - zeros * ones) / spread.sqrt()) >= 0.9
-
-  prove 0.5 <= spread <= 1.01 * (zeros * ones) * (zeros * ones)
 }
 
 proof fn exact_is_near_one(points: Int, land: Int) {
