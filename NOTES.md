@@ -58,6 +58,7 @@
   - A code is below zero, or needs more bits than 32 or CCSDS's stated width.
   - A number in complex packing's data needs more than 56 bits. It may be stored in more.
   - A run of zeros goes past the end of its reference interval, and values follow that end.
+- A field whose count isn't that of its points or its bitmap is refused as it would be in simple packing, unless damage is found first.
 - CCSDS's last block or run of zeros may go past the count, and the excess is ignored.
 
 ## Moves
