@@ -137,6 +137,14 @@ test "a true start with no value offshore stands, unless another has all on land
   outcome = crop.outcome(crop.order)
   expect outcome is not :refused
 
+  // An exact match with the sea outranks this rule.
+  if outcome is :held_back(report)
+      and not report.contains("Its rows belong")
+      and is_just_water(crop.tallies(crop.order), crop.order) {
+    expect crop.tally(relabeled(crop.order, report)).wrong() == 36 * crop.order.header().rows
+    return
+  }
+
   // Nothing fits better than having every value on land, unless a repeated edge lets another scan
   // count more values.
   if crop.values_at_sea(0) == 0 and not crop.order.repeats_edge {
@@ -312,8 +320,18 @@ test "nor is one that matches the sea, which stands unless it matches the land t
     :held_back(report) => expect not is_exact and report.ends_with(" to 0.")
     :refused => expect is_exact and has_edge_conflict(crop.stored(crop.order).codes, described)
     :confirmed => expect is_exact
-    :unconfirmed => expect false
+    :unconfirmed => panic("an exact match is a coastline")
   }
+}
+
+test "a correct crop that would be just the water once it's turned is judged at sea" {
+  map: List<Text> = [
+    "....lll####lllllllllllllllllllllllll",
+    "llllllllllllllllllllllllllllllllllll",
+  ]
+
+  crop = mapped_crop(map, Order { south: 80 })
+  expect crop.outcome(crop.order) is :held_back(report) and report.ends_with("from 8 to 0.")
 }
 
 test "a number on just the land is the filler, before one that only keeps the rest near land" {
@@ -459,6 +477,11 @@ fn is_more_like_sea(tallies: [Tally], order: Order) -> Bool {
   -best_at_sea(tallies).correlation(points) > best_on_land(tallies).correlation(points)
 }
 
+// Whether it has values on just the water in some orientation, and on just the land in none.
+fn is_just_water(tallies: [Tally], order: Order) -> Bool {
+  best_at_sea(tallies).wrong() == 36 * order.header().rows and best_on_land(tallies).wrong() > 0
+}
+
 fn has_inshore_start(tallies: [Tally]) -> Bool { tallies.any(tally => tally.offshore == 0) }
 
 fn keeps_to_land(tallies: [Tally]) -> Bool {
@@ -471,8 +494,8 @@ fn Crop.surface(self, tallies: [Tally], described: Order) -> Surface? {
   points = 36 * described.header().rows
   if is_more_like_sea(tallies, described) {
     if -best_at_sea(tallies).correlation(points) < 0.6 { return none }
-    is_just_water = best_at_sea(tallies).wrong() == points and best_on_land(tallies).wrong() > 0
-    if is_just_water or not (@is_land_product and keeps_to_land(tallies)) { return :sea }
+    if is_just_water(tallies, described) { return :sea }
+    if not (@is_land_product and keeps_to_land(tallies)) { return :sea }
   }
 
   needed = if @is_land_product { 0.25 } else { 0.6 }
