@@ -1,8 +1,7 @@
 # Notes
 
 ## Open questions
-- **Is a number that covers exactly the land a filler?** It's taken for one in a land-surface product, even if few values have it, so that rule 9 holds however the gaps are marked. Such a field used to be written unconfirmed, whatever its description.
-- **Does CCSDS's last block have to be whole?** It's taken to, since the standard has no part blocks and rule 12 refuses a field that's cut short. The alternative is to accept data that end among the ignored samples.
+- **Is a left-out field's bitmap part of its values?** It's taken to be, so one that has the wrong size or is kept outside the file only matters if a chosen field reuses it. A section 6 that's too short, or that reuses a bitmap when there's none, is taken for damage to the message, and still gets the file refused.
 
 ## Rules that must always hold
 1. Every value comes out bit for bit as it went in, at its own latitude and longitude, and a gap stays a gap.
@@ -17,11 +16,12 @@
 10. A correctly described land field with no value offshore is never moved north or south, unless that matches the mask exactly. If a small region is judged by its outline, its filler counts as values.
 11. A compressed field gets the same report, and the same values at the same places, as it would in simple packing with a bitmap for its missing values.
 12. A compressed field that's cut short or doesn't add up is refused, never padded or guessed, and none can crash or hang a run.
+13. An output has every chosen field and no other, once each and in the file's order, each byte for byte as it would be written without `--only`. Without it, every field is chosen. The rules above are about the chosen fields.
 
 ## Other rules
 - The mask's points are the common grid. A grid that's finer than the mask or reaches beyond it is refused, since values would be lost.
 - Gaps count as coastlines if, in their best orientation, they correlate with the mask by 0.6, or by 0.25 in a land-surface product whose values are on land.
-- In a land-surface product, a number is tried as the sea's filler if over an eighth of the values have it, and at least two, or three with a repeated edge. A float's two zeros are one number, and NaNs aren't counted. It's taken if the other values then match the land or the sea exactly, in that order, or keep to the land, and failing those, if most values have it. Of several, the one that correlates best is taken.
+- In a land-surface product, a number is tried as the sea's filler if over an eighth of the values have it, and at least two, or three with a repeated edge. A float's two zeros are one number, and NaNs aren't counted. It's taken if the other values then match the land or the sea exactly, in that order, or keep to the land, and failing those, if most values have it. Of several, the one that correlates best is taken. So a number that covers exactly the land is a filler, even if it's in the minority.
 - No filler is looked for if the bitmap and NaNs alone keep the values to the land, or show a field at sea. Otherwise a filler counts if the gaps correlate better with it than without.
 - Values keep to the land if the best fit leaves at most an eighth of them at sea, or some orientation leaves none offshore.
 - A small region on a world grid is judged by its outline, as any bitmap is, even if a filler lies over its seas.
@@ -46,6 +46,15 @@
 - A file with any bytes before, between or after its messages is refused, since they could be a damaged field.
 - No file is tried if two inputs have the same name, or an output would replace an input or the mask.
 
+## Choosing parameters
+- `--only` takes entries with commas between them, each of three numbers from 0 to 255 with dots between them. A number is just digits, and may have leading zeros. Signs, spaces and empty entries are argument errors.
+- It doesn't apply to the mask.
+- A field that's left out isn't decoded or checked against the coastlines, so it can't get its file held back either. Its message still has to be whole GRIB2, with its sections in order.
+- A chosen field may share its grid, its bitmap or its section 2 with one that's left out.
+- With the option, a field whose section 4 has under 11 octets is refused in its turn, even if no entry has its discipline.
+- A report's field number counts those that are left out. A fault in a message's structure, or a chosen field's bitmap that's kept outside the file, gets the number of the message's first field, chosen or not.
+- A file with no chosen field is only refused for that if nothing else is wrong with it. An earlier output of its name stays as it was.
+
 ## Compressed fields
 - Grids and the mask may have complex packing (5.2) with general group splitting, also with spatial differencing of the first or second order (5.3). They may have CCSDS (5.42) in up to 32 bits, with blocks of 8, 16, 32 or 64 and any reference interval. In its options mask, 8 means preprocessing, and 2 and 4 make no difference.
 - Any other splitting, kind of missing values, order, block size or option is refused as unsupported, even in a constant field. So is a reference interval of 0 in a field that isn't constant, and a field whose codes would take 4 GB in simple packing.
@@ -59,7 +68,7 @@
   - A number in complex packing's data needs more than 56 bits. It may be stored in more.
   - A run of zeros goes past the end of its reference interval, and values follow that end.
 - A field whose count isn't that of its points or its bitmap is refused as it would be in simple packing, unless damage is found first.
-- CCSDS's last block or run of zeros may go past the count, and the excess is ignored.
+- CCSDS's last block or run of zeros may go past the count, and the excess is ignored. That block still has to be whole.
 
 ## Moves
 - A move shifts a field's rows north or south within the mask's, and keeps its scanning mode and starting longitude. The best has the fewest values offshore, then the fewest at sea, then the fewest wrong points, and then is northernmost.
