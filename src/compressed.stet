@@ -72,6 +72,7 @@ pub fn expand(field: Field, points: Index) -> Expanded {
 
   simple = Field {
     discipline: field.discipline,
+    parameter: field.parameter,
     identification: append(edit bytes, field.identification.read()),
     local_use: append(edit bytes, field.local_use.read()),
     grid: append(edit bytes, field.grid.read()),

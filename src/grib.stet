@@ -3,6 +3,7 @@
 // A message is a header, some sections and "7777". Each section begins with its size and number.
 // Sections 2 to 7, 3 to 7 or 4 to 7 may come again, and each section 7 completes a field.
 import ./input { Extent }
+import ./parameters { Parameter }
 import ./refusal { Refusal }
 
 must not panic
@@ -10,6 +11,8 @@ must not panic
 pub const header_size = 16
 const section_header_size = 5
 const bitmap_header_size = 6
+const category_at = 9
+const parameter_number_at = 10
 const packing_template_at = 9
 pub const end_mark = "7777"
 
@@ -21,6 +24,7 @@ const no_bitmap = 255
 // Where one grid of values is in the input. All but the last two extents are whole sections.
 pub data Field {
   discipline: u8,
+  parameter: Parameter? = none,  // It's none if section 4 is too short to say.
   identification: Extent = Extent {},
   local_use: Extent = Extent {},
   grid: Extent = Extent {},
@@ -79,7 +83,10 @@ pub fn fields<E>(message: Extent, peek: fn(Size) -> Glimpse fails E) -> List<Fie
       1 => field.identification = section
       2 => field.local_use = section
       3 => field.grid = section
-      4 => field.product = section
+      4 => {
+        field.product = section
+        field.parameter = parameter_in(start.first_items(size), field.discipline)
+      }
       5 => {
         field.representation = section
         field.packing_template = start.first_items(size).be16(packing_template_at)
@@ -107,6 +114,15 @@ fn may_follow(previous: u8, next: u8) -> Bool {
     1 => next is 2 | 3
     7 => next is 2 | 3 | 4
     else => next == Int(previous) + 1
+  }
+}
+
+// Takes the start of section 4. Every product template begins with these two numbers.
+fn parameter_in(section: [u8], discipline: u8) -> Parameter? {
+  Parameter {
+    discipline,
+    category: try section.get(category_at),
+    number: try section.get(parameter_number_at),
   }
 }
 

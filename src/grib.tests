@@ -54,6 +54,18 @@ test "later fields share the grid, and may reuse a bitmap" {
   ]
 }
 
+test "each field has its own parameter, or none if its section 4 ends before that" {
+  rest = section(5, "how") + section(6, [255]) + section(7, "")
+  products: List<List<u8>> = [[0, 0, 0, 0, 3, 18], [0, 0, 0, 0, 3], [0, 0, 0, 8, 0, 25, 9], []]
+  message = framed(opening() + products.flat_map(product => section(4, product) + rest))
+  expect memory.fields(message).map(field => field.parameter) == [
+    some(Parameter { discipline: 2, category: 3, number: 18 }),
+    none,
+    some(Parameter { discipline: 2, category: 0, number: 25 }),
+    none,
+  ]
+}
+
 test "a broken message is refused" {
   expect split("CDF") fails :damaged("a message doesn't begin with GRIB")
   expect split(framed(opening())) fails :damaged("a field has no data section")
