@@ -1,4 +1,4 @@
-// Takes one file through the workers, and saves its output if every field can be aligned.
+// Takes one file through the workers, and saves its output if every chosen field can be aligned.
 import file_changes { SaveOptions }
 import io
 import system { Disk }
@@ -7,6 +7,7 @@ import ./input { Input, OpenInput }
 import ./lattice { Lattice }
 import ./messages { Messages }
 import ./output { OpenOutput }
+import ./parameters { Parameters, is_left_out }
 import ./refusal { Refusal }
 import ./region { Region }
 import ./workers { Job, Planned, Problem, Summary, Work }
@@ -21,8 +22,12 @@ const job_fields = 32
 // An output is synced whenever it has grown by this much, so the disk works while the cores do.
 const sync_size = 4 << 20
 
-// Fields are numbered from 1, through the whole file.
+// Fields are numbered from 1, through the whole file, including those that are left out.
 pub data RejectedField { number: Int, refusal: Refusal }
+
+pub data NothingChosen {}
+
+pub data Written { fields: Int, confirmed: Int, left_out: Int }
 
 // `number` has to differ from that of any other file in progress.
 pub fn align_file(
@@ -32,7 +37,8 @@ pub fn align_file(
   name: Str,
   points: Lattice,
   region: Region,
-) -> Summary {
+  only: Parameters?,
+) -> Written {
   claim before file_changes.PendingFile.commit(_) {
     align_fields returned _ and io.File.fail_if_changed returned _
   }
@@ -46,17 +52,18 @@ pub fn align_file(
   out = io.Folder.open_to_edit(folder)
   file_changes.with_uncommitted_file_in(out, name, SaveOptions { mode: 0o666 }, draft => {
     to = OpenOutput { id: draft.file, name: out.name_of(name) }
-    summary = file.fail_if_changed(() => {
+    written = file.fail_if_changed(() => {
       align_fields(
         Progress { file: number, from: OpenInput.of(file), to },
         file.size(),
         points,
         region,
+        only,
       )
     })
 
     draft.commit()
-    summary
+    written
   }) catch io.Error(error) {
     is_link = (io.stat_no_follow("{folder}/{name}") catch _ { none })?.kind == :link
     if not (is_link and error.reason is :denied) { fail error }
@@ -68,6 +75,9 @@ type Progress {
   file: Int,
   from: OpenInput,
   to: OpenOutput,
+  seen_fields: Int = 0,
+  left_out: Int = 0,
+  unwritten: Deque<Int> = Deque(),  // The numbers of the chosen fields that aren't in the summary.
   next_job: List<Planned> = [],
   posted: Int = 0,
   posted_fields: Int = 0,
@@ -81,7 +91,13 @@ type Progress {
     if @problem is none { old @problem is none and all_syncs_passed() }
   }
 
-fn align_fields(take start: Progress, size: Size, points: Lattice, region: Region) -> Summary {
+fn align_fields(
+  take start: Progress,
+  size: Size,
+  points: Lattice,
+  region: Region,
+  only: Parameters?,
+) -> Written {
   require start.posted == 0, start.posted_fields == 0
 
   // Jobs take their parts of the output by their numbers, so none may be left out.
@@ -96,7 +112,7 @@ fn align_fields(take start: Progress, size: Size, points: Lattice, region: Regio
   var progress = start, unreadable: Problem? = none, is_all_planned = false
   with Input = copy progress.from {
     {
-      is_all_planned = progress.plan_fields(size, points, region)
+      is_all_planned = progress.plan_fields(size, points, region, only)
     } catch e {
       unreadable = match e {
         Refusal(refusal) => :refused(refusal)
@@ -117,9 +133,17 @@ fn align_fields(take start: Progress, size: Size, points: Lattice, region: Regio
   is_all_written =
     progress.summary.fields == progress.posted_fields and progress.summary.bytes == taken_bytes
   match progress.problem else unreadable {
-    some(:refused(refusal)) => fail RejectedField { number: progress.summary.fields + 1, refusal }
+    some(:refused(refusal)) => {
+      // If every chosen field so far was written, the fault is in what follows the last one seen.
+      number = progress.unwritten.first() else (progress.seen_fields + 1)
+      fail RejectedField { number, refusal }
+    }
     some(:failed(error)) => fail error
-    none if is_all_planned and is_all_written => progress.summary
+    none if is_all_planned and is_all_written => {
+      Summary { fields, confirmed, .. } = progress.summary
+      if fields == 0 { fail NothingChosen {} }
+      Written { fields, confirmed, left_out: progress.left_out }
+    }
     none => panic("only a problem stops a file or drops a job")
   }
 }
@@ -134,11 +158,28 @@ spec fn follows_posted(number: Int) -> Bool {
 
 // Works out each uncompressed field's size in the output, so that none has to wait for it.
 // Returns false if it stopped early, since the file has a problem.
-fn Progress.plan_fields(edit self, file_size: Size, points: Lattice, region: Region) -> Bool {
+fn Progress.plan_fields(
+  edit self,
+  file_size: Size,
+  points: Lattice,
+  region: Region,
+  only: Parameters?,
+) -> Bool {
   if file_size == 0 { fail Refusal.damaged("the file is empty") }
   var messages = Messages.new(file_size)
   while messages.next() is some(fields) {
     for field in fields {
+      if only is not none and field.parameter is none {
+        fail Refusal.damaged("section 4 is too short")
+      }
+
+      @seen_fields += 1
+      if is_left_out(field.parameter, only) {
+        @left_out += 1
+        continue
+      }
+
+      @unwritten.push_back(@seen_fields)
       if is_compressed(field) {
         if @post_planned() and @post(:compressed(field), 1) { continue }
         return false
@@ -184,6 +225,7 @@ fn Progress.collect(edit self) {
   @collected += 1
   if @problem is none {
     @summary.add(end.summary)
+    for _ in 0..end.summary.fields { _ = @unwritten.pop_front() }
     @problem = end.problem
   }
 }

@@ -1,16 +1,17 @@
-// gridalign --mask FILE --out FOLDER [--region N,W,S,E] GRID...
+// gridalign --mask FILE --out FOLDER [--region N,W,S,E] [--only LIST] GRID...
 import cli
 import io
 import printf
 import system
 import tasks
-import ./files { RejectedField, align_file }
+import ./files { NothingChosen, RejectedField, Written, align_file }
 import ./input { InMemory, Input, OpenInput }
 import ./mask { Mask }
 import ./output
+import ./parameters { Parameters }
 import ./refusal { Refusal }
 import ./region { Region, world }
-import ./workers { Jobs, Summary, Threads }
+import ./workers { Jobs, Threads }
 
 // Rolls, flips and unwinds global GRIB2 grids, so that all run north to south and west to east.
 data Options {
@@ -18,6 +19,7 @@ data Options {
   mask: cli.File,          // a GRIB2 land mask, whose points every grid has to share
   out: cli.File,           // where to write each grid, under its own name
   region: Region = world,  // the borders in degrees, going east from W to E
+  only: Parameters?,       // write just these parameters, such as 0.1.8,2.0.25
 }
 
 type Grids = List<cli.File> where it.size > 0
@@ -26,7 +28,8 @@ Options is cli.Cli {
   grids as "GRID",
   mask as "-m --mask FILE",
   out as "-o --out FOLDER",
-  region as "-r --region N,W,S,E"
+  region as "-r --region N,W,S,E",
+  only as "--only LIST"
 }
 
 // A run exits with the highest code that any of its files got.
@@ -86,21 +89,24 @@ fn check_outputs(options: Options) {
 // Returns what happened to a file, and the details.
 fn try_file(number: Int, options: Options, mask: Mask) -> (Outcome, Text) {
   file = options.grids[number]
-  Summary { fields, confirmed, .. } = align_file(
+  Written { fields, confirmed, left_out } = align_file(
     number,
     file.path(),
     options.out.path(),
     file_name(file),
     mask.lattice,
     options.region,
+    options.only,
   ) catch e {
     return match e {
       RejectedField(field) => (outcome_of(field.refusal), "field {field.number}: {field.refusal}")
+      NothingChosen(_) => (:refused, "it has none of the chosen parameters")
       io.Error(error) => (:failed, error.unquoted())
     }
   }
 
-  (:written, "{fields.with_noun("field", "fields")}, {confirmed} confirmed by coastlines")
+  counts = "{fields.with_noun("field", "fields")}, {confirmed} confirmed by coastlines"
+  (:written, if options.only is none { counts } else { "{counts}, {left_out} left out" })
 }
 
 // Files end in any order, but their lines are printed in the command line's.

@@ -569,16 +569,22 @@ fn with_owners_files(scene: fn()) {
   })
 }
 
-fn widths_in(path: Str) -> List<Int> {
+fn messages_in(path: Str) -> List<List<u8>> {
   file = read_file_bytes(path) else panic("it was written")
-  var widths = List<Int>(), at = 0
+  var messages = List<List<u8>>(), at = 0
   while at < file.size {
     message = file[at..at + Int(file.load_be64(at + 8))]
-    widths.push(Packing.read(memory.part(message, memory.fields(message)[0].representation)).width)
+    messages.push(copy message)
     at += message.size
   }
 
-  widths
+  messages
+}
+
+fn widths_in(path: Str) -> List<Int> {
+  messages_in(path).map(message => {
+    Int(Packing.read(memory.part(message, memory.fields(message)[0].representation)).width)
+  })
 }
 
 fn written(name: Str) -> Text { "{name}: written: 1 field, 1 confirmed by coastlines\n" }
@@ -697,5 +703,91 @@ test "whatever fails, compressed fields keep their order, and damage holds up no
     }
 
     expect read_file_bytes("out/a") is none and read_file_bytes("out/b") == wanted
+  })
+}
+
+// These came with the request for --only.
+const forecasts = embed "../test/only/"
+
+fn with_forecasts(scene: fn()) {
+  with_tool(() => {
+    for (name, bytes) in forecasts { write_file(name.trim_suffix(".grib2"), bytes) }
+    scene()
+  })
+}
+
+// Takes the numbers of the messages, from 1.
+fn picked(path: Str, numbers: [Int]) -> List<u8> {
+  messages = messages_in(path)
+  numbers.flat_map(number => messages[number - 1])
+}
+
+test "only the listed parameters are written, just as they would be otherwise" with scenarios {
+  with_forecasts(() => {
+    expect run_command("-m mask -o all day air").exit_code == 0
+    expect run_command("-m mask -o out --only 2.0.25 day")
+      == CommandResult { stdout: "day: written: 2 fields, 2 confirmed by coastlines, 3 left out\n" }
+    expect read_file_bytes("out/day") == picked("all/day", [2, 5])
+
+    expect run_command("-m mask -o out --only 0.0.0 day air") == CommandResult {
+      stdout: "day: written: 1 field, 0 confirmed by coastlines, 4 left out\n"
+        + "air: written: 1 field, 0 confirmed by coastlines, 0 left out\n",
+    }
+
+    expect read_file_bytes("out/day") == picked("all/day", [1])
+    expect read_file_bytes("out/air") == picked("all/air", [1])
+  })
+}
+
+test "chosen fields are cut out once each, in the file's order" with scenarios {
+  with_forecasts(() => {
+    command = "-m mask --region 45,170,10,-130 day"
+    expect run_command("{command} -o all").exit_code == 0
+    expect run_command("{command} -o out --only 2.0.192,2.0.25,0.1.8,2.0.25")
+      == CommandResult { stdout: "day: written: 3 fields, 2 confirmed by coastlines, 2 left out\n" }
+    expect read_file_bytes("out/day") == picked("all/day", [2, 3, 5])
+  })
+}
+
+test "a field only stops its file if it's chosen, and is numbered among them all" with scenarios {
+  with_forecasts(() => {
+    expect run_command("-m mask -o out --only 0.2.2,2.0.25 odd turned") == CommandResult {
+      exit_code: 3,
+      stdout: "odd: refused: field 3: it would need interpolation, since the mask has no column at "
+        + "1.25E\nturned: held back: field 3: its coastlines contradict its description. It fits "
+        + "better starting at 55N 160E and {southward} {wrong_side} 232 to 0.\n",
+    }
+
+    expect read_file_bytes("out/odd") is none and read_file_bytes("out/turned") is none
+    expect run_command("-m mask -o out --only 0.1.8,2.0.25 odd")
+      == CommandResult { stdout: "odd: written: 2 fields, 1 confirmed by coastlines, 3 left out\n" }
+    expect run_command("-m mask -o out --only 0.1.8 turned").exit_code == 0
+  })
+}
+
+test "a file is refused if nothing is chosen, or if what's left out is cut short" with scenarios {
+  with_forecasts(() => {
+    cut_short = "short: refused: field 2: it isn't valid GRIB2: a message is cut short\n"
+    write_file("out/soil", "an earlier output")
+    expect run_command("-m mask -o out --only 0.1.8 soil short day") == CommandResult {
+      exit_code: 3,
+      stdout: "soil: refused: it has none of the chosen parameters\n"
+        + cut_short
+        + "day: written: 1 field, 0 confirmed by coastlines, 4 left out\n",
+    }
+
+    expect read_file_bytes("out/soil") == "an earlier output".bytes
+    expect read_file_bytes("out/short") is none
+    expect run_command("-m mask -o out --only 9.9.9 short")
+      == CommandResult { exit_code: 3, stdout: cut_short }
+  })
+}
+
+test "a wrong list is an argument error" with scenarios {
+  with_forecasts(() => {
+    result =
+      run_command("-m mask -o out --only{each(" 0.1.8,2.0", " 2.0.256", " -1.0.0", "=")} day")
+    expect result.exit_code == 2 and result.stdout == "" and result.stderr.contains("--only")
+    expect read_file_bytes("out/day") is none
   })
 }

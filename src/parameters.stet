@@ -5,6 +5,11 @@ pub data Parameter { discipline: u8, category: u8, number: u8 }
 
 pub data Parameters { listed: Set<Parameter> }
 
+// With no list, every field is taken. One that names no parameter can't be ruled out.
+pub fn is_left_out(parameter: Parameter?, only: Parameters?) -> Bool {
+  only is some(list) and parameter is some(named) and not list.listed.has(named)
+}
+
 Parameters is Shown {
   fn text(self) -> Text {
     @listed.map(each => "{each.discipline}.{each.category}.{each.number}").join(",")
