@@ -167,7 +167,7 @@ fn Progress.plan_fields(
 ) -> Bool {
   if file_size == 0 { fail Refusal.damaged("the file is empty") }
   var messages = Messages.new(file_size)
-  while messages.next() is some(fields) {
+  while messages.next(only) is some(fields) {
     for field in fields {
       if only is not none and field.parameter is none {
         fail Refusal.damaged("section 4 is too short")

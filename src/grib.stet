@@ -3,7 +3,7 @@
 // A message is a header, some sections and "7777". Each section begins with its size and number.
 // Sections 2 to 7, 3 to 7 or 4 to 7 may come again, and each section 7 completes a field.
 import ./input { Extent }
-import ./parameters { Parameter }
+import ./parameters { Parameter, Parameters, is_left_out }
 import ./refusal { Refusal }
 
 must not panic
@@ -52,9 +52,13 @@ pub fn message_size(header: [u8]) -> Size {
 
 pub fn cut_short() -> Refusal { :damaged("a message is cut short") }
 
-// `peek` is only asked for offsets inside the message.
-pub fn fields<E>(message: Extent, peek: fn(Size) -> Glimpse fails E) -> List<Field>
-    fails E | Refusal {
+// `peek` is only asked for offsets inside the message. The fields that `only` leaves out are
+// returned too, but just to be counted: one whose bitmap is kept outside the file is given none.
+pub fn fields<E>(
+  message: Extent,
+  only: Parameters?,
+  peek: fn(Size) -> Glimpse fails E,
+) -> List<Field> fails E | Refusal {
   message_end = message.end()
   header = peek(message.at)
   if message_size(header.first_items(message.size)) != message.size
@@ -63,7 +67,7 @@ pub fn fields<E>(message: Extent, peek: fn(Size) -> Glimpse fails E) -> List<Fie
   }
 
   var found = List<Field>(), field = Field { discipline: header[6] }
-  var at: Size = message.at + header_size, previous = u8(0), last_bitmap: Extent? = none
+  var at: Size = message.at + header_size, previous = u8(0), last_bitmap: Bitmap? = none
   end = message_end - end_mark.size
   while previous != 7 or at < end {
     if end - at < 4 { fail Refusal.damaged("a field has no data section") }
@@ -94,8 +98,14 @@ pub fn fields<E>(message: Extent, peek: fn(Size) -> Glimpse fails E) -> List<Fie
       6 => {
         if size < bitmap_header_size { fail Refusal.damaged("section 6 is too short") }
         body = Extent { at: at + bitmap_header_size, size: size - bitmap_header_size }
-        field.bitmap = bitmap_of(start[5], body, last_bitmap)
-        last_bitmap = field.bitmap else last_bitmap
+        bitmap = bitmap_of(start[5], body, last_bitmap)
+        last_bitmap = bitmap else last_bitmap
+        field.bitmap = match bitmap {
+          some(:inside(extent)) => extent
+          some(:outside) if not is_left_out(field.parameter, only) =>
+            fail Refusal.unsupported("a bitmap that's kept outside the file")
+          some(:outside) | none => none
+        }
       }
       else => {
         packed = Extent { at: at + section_header_size, size: size - section_header_size }
@@ -126,14 +136,17 @@ fn parameter_in(section: [u8], discipline: u8) -> Parameter? {
   }
 }
 
-fn bitmap_of(indicator: u8, body: Extent, last_bitmap: Extent?) -> Extent? {
+// Whether a bitmap is in the file, or is one that its maker keeps elsewhere.
+type Bitmap = inside(Extent) | outside
+
+fn bitmap_of(indicator: u8, body: Extent, last_bitmap: Bitmap?) -> Bitmap? {
   match indicator {
-    grib.bitmap_follows => body
+    grib.bitmap_follows => :inside(body)
     grib.previous_bitmap if last_bitmap is none =>
       fail Refusal.damaged("there's no bitmap to reuse")
     grib.previous_bitmap => last_bitmap
     grib.no_bitmap => none
-    else => fail Refusal.unsupported("a bitmap that's kept outside the file")
+    else => :outside
   }
 }
 

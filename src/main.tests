@@ -5,7 +5,7 @@ import server/scenarios {
 import ./encoders { Encoded, Grouping, Rice, framed }
 import ./memory
 import ./packing { Packing }
-import ./samples { Header, Order, Sample, label, land_label, section }
+import ./samples { Header, Order, Sample, label, land_label, plain_pack, section }
 
 const twisted = Order { mode: 0xd0, start: 40, repeats_edge: true }
 
@@ -131,14 +131,18 @@ test "each field of a message gets its own, with the sections that they shared" 
 
 // One message for fields on one grid, with a section 2.
 fn with_local_use(fields: [Sample]) -> List<u8> {
-  var sections =
-    section(1, "who made it when") + section(2, "for the maker") + fields[0].header.section()
-  for field in fields {
-    message = field.message()
-    product = message.find_bytes(section(4, "what it measures")) else panic("it has one")
-    sections.extend(message[product..message.size - 4])
-  }
+  on_grid(fields[0].header, fields.flat_map(field => own_sections(field.message())))
+}
 
+// Returns a sample's sections 4 to 7.
+fn own_sections(message: [u8], product: [u8] = "what it measures") -> List<u8> {
+  (_, some(rest)) = message.cut_bytes(section(4, "what it measures")) else panic("it has one")
+  concat([section(4, product), rest[..rest.size - 4]])
+}
+
+fn on_grid(header: Header, fields: [u8]) -> List<u8> {
+  sections =
+    concat([section(1, "who made it when"), section(2, "for the maker"), header.section(), fields])
   concat(["GRIB", [0, 0, 0, 2], u64(20 + sections.size).be_bytes(), sections, "7777"])
 }
 
@@ -789,5 +793,58 @@ test "a wrong list is an argument error" with scenarios {
       run_command("-m mask -o out --only{each(" 0.1.8,2.0", " 2.0.256", " -1.0.0", "=")} day")
     expect result.exit_code == 2 and result.stdout == "" and result.stderr.contains("--only")
     expect read_file_bytes("out/day") is none
+  })
+}
+
+// The shortest section 4 that names the parameter 0.1.NUMBER, after its header.
+fn naming(number: u8) -> List<u8> { [0, 0, 0, 0, 1, number] }
+
+// One message of land fields. Takes each one's parameter number and bitmap indicator.
+fn with_bitmaps(order: Order, fields: [(u8, u8)]) -> List<u8> {
+  soil = order.sample(land_label)
+  bits = plain_pack(soil.codes.map(code => u64(Int(code is not none))), 1)
+  on_grid(soil.header, fields.flat_map(((number, indicator)) => {
+    own = own_sections(soil.message(), naming(number))
+    if indicator == 0 {
+      own
+    } else {
+      own.replace(section(6, concat([[0], bits])), section(6, [indicator]))
+    }
+  }))
+}
+
+const only_rain = "-m mask -o out -r 90,0,-90,360 --only 0.1.8 in/a"
+
+fn refused(number: Int, reason: Str) -> CommandResult {
+  CommandResult { exit_code: 3, stdout: "in/a: refused: field {number}: {reason}\n" }
+}
+
+test "a chosen field keeps the sections that it shares with one that's left out" with scenarios {
+  with_tool(() => {
+    write_file("in/a", with_bitmaps(twisted, [(1, 0), (1, 255), (8, 254)]))
+    expect run_command(only_rain)
+      == CommandResult { stdout: "in/a: written: 1 field, 1 confirmed by coastlines, 2 left out\n" }
+    expect read_file_bytes("out/a") == with_bitmaps(Order {}, [(8, 0)])
+  })
+}
+
+test "a bitmap that's kept outside the file only matters if a chosen field needs it"
+    with scenarios {
+  outside = refused(1, "a bitmap that's kept outside the file isn't supported")
+  with_tool(() => {
+    write_file("in/a", with_bitmaps(twisted, [(1, 7), (1, 254), (1, 0), (8, 254), (1, 253)]))
+    expect run_command(only_rain).exit_code == 0
+    expect read_file_bytes("out/a") == with_bitmaps(Order {}, [(8, 0)])
+    expect run_command("-m mask -o out in/a") == outside
+
+    write_file("in/a", with_bitmaps(twisted, [(8, 7)]))
+    expect run_command(only_rain) == outside
+
+    // It mustn't be given the first field's bitmap, though that would fit.
+    write_file("in/a", with_bitmaps(twisted, [(1, 0), (1, 7), (1, 255), (8, 254)]))
+    expect run_command(only_rain) == outside
+
+    write_file("in/a", with_bitmaps(twisted, [(1, 254), (8, 0)]))
+    expect run_command(only_rain) == refused(1, "it isn't valid GRIB2: there's no bitmap to reuse")
   })
 }
