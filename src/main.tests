@@ -1,3 +1,4 @@
+import random
 import server/scenarios {
   CommandResult, check_all_or_nothing, check_concurrent, power_loss, read_file_bytes, run_command,
   write_file,
@@ -847,4 +848,94 @@ test "a bitmap that's kept outside the file only matters if a chosen field needs
     write_file("in/a", with_bitmaps(twisted, [(1, 254), (8, 0)]))
     expect run_command(only_rain) == refused(1, "it isn't valid GRIB2: there's no bitmap to reuse")
   })
+}
+
+test "a field that names no parameter is refused in its turn, but only with a list" with scenarios {
+  air = twisted.sample(label).message()
+  nameless = own_sections(air, naming(8)[..each(0, 5)])
+  with_tool(() => {
+    write_file("in/a", on_grid(twisted.header(), own_sections(air, naming(1)) + nameless))
+    expect run_command(only_rain) == refused(2, "it isn't valid GRIB2: section 4 is too short")
+    expect run_command("-m mask -o out in/a")
+      == CommandResult { stdout: "in/a: written: 2 fields, 0 confirmed by coastlines\n" }
+
+    turned = own_sections(Order { ..twisted, start: 130 }.sample(land_label).message(), naming(8))
+    write_file("in/a", on_grid(twisted.header(), turned + nameless))
+    expect run_command(only_rain).stdout.starts_with("in/a: held back: field 1: ")
+  })
+}
+
+// How many of the kinds below can be written. They come first.
+const good_kinds = 3
+
+fn kinds_of_field(number: u8) -> List<List<u8>> {
+  (air, soil) = (twisted.sample(label), twisted.sample(land_label))
+  (coarse, southern) =
+    (Sample { codes: List.filled(84, some(u64(1))) }, Order { north: -40 }.sample(label))
+  encoded = Rice { width: 10 }.encode(air.codes.filter_map(code => code.map(each => Int(each))))
+  kinds: List<(Header, List<u8>)> = [
+    (air.header, air.message()),
+    (soil.header, soil.message()),
+    (air.header, framed(air, encoded)),
+    (air.header, framed(air, Encoded { ..encoded, packed: [1] })),  // Its values are damaged.
+    (air.header, air.message_with(703, [0, 40], "JPEG 2000")),
+    (Order { ..twisted, start: 130 }.header(), soil.message()),  // It's mislabeled.
+    (Header { template: 30 }, air.message()),
+    (coarse.header, coarse.message()),
+    (southern.header, southern.message()),  // It has no point north of the equator.
+  ]
+
+  kinds.map(((header, message)) => on_grid(header, own_sections(message, naming(number))))
+}
+
+test "a file fares just as its chosen fields would, each alone and with no list" (seed: u16)
+    with scenarios {
+  set_time_limit(120s)
+  var rng = random.new(seed)
+  numbers: List<u8> = [8, 9, 1]
+  kinds = numbers.map(number => kinds_of_field(number))
+
+  // Each is a field, and whether it's chosen. Most of the chosen ones are good.
+  fields = List.filled_by(1 + rng.below(8), _ => {
+    which = rng.below(3)
+    choices = if which < 2 and rng.below(4) > 0 { good_kinds } else { kinds[which].size }
+    (copy kinds[which][rng.below(choices)], which < 2)
+  })
+
+  with_tool(() => {
+    command = "-m mask -o out -r 70,110,0,-120"
+    write_file("in/a", fields.flat_map(field => field.0))
+    result = run_command("{command} --only 0.1.9,2.1.1,0.0.1,0.1.8 in/a")
+
+    var wanted = List<u8>(), count = 0, coasts = 0
+    for at, (field, is_chosen) in fields {
+      if not is_chosen { continue }
+      write_file("alone", field)
+      alone = run_command("{command} alone")
+      if alone.exit_code != 0 {
+        stdout = alone.stdout.replace("alone", "in/a").replace("field 1:", "field {at + 1}:")
+        expect result == CommandResult { ..alone, stdout } and read_file_bytes("out/a") is none
+        return
+      }
+
+      wanted.extend(picked("out/alone", [1]))
+      count += 1
+      coasts += Int(alone.stdout == written("alone"))
+    }
+
+    line = if count == 0 {
+      "refused: it has none of the chosen parameters"
+    } else {
+      "written: {count.with_noun("field", "fields")}, {coasts} confirmed by coastlines, "
+        + "{fields.size - count} left out"
+    }
+
+    expect result
+      == CommandResult { exit_code: if count == 0 { 3 } else { 0 }, stdout: "in/a: {line}\n" }
+    expect read_file_bytes("out/a") == if count == 0 { none } else { some(wanted) }
+  })
+}
+
+test "whatever fails, the chosen fields are all written or none is" with scenarios {
+  with_forecasts(() => check_all_or_nothing("-m mask -o out --only 0.1.8,2.0.25 odd"))
 }
