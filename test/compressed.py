@@ -62,3 +62,11 @@ report, output = align((fields[i][0] for i in chosen), *CUTOUT)
 confirmed = sum(i >= 2 for i in chosen)
 assert report == f"grid: written: 700 fields, {confirmed} confirmed by coastlines\n", report
 assert output == b"".join(cutouts[i] for i in chosen)
+
+# Each list takes more fields than are posted at once, from among those that it leaves out.
+for only, kinds, coasts in [("0.0.0", [0, 1], 0), ("2.0.22", [2, 3, 4], confirmed)]:
+    report, output = align((fields[i][0] for i in chosen), *CUTOUT, "--only", only)
+    kept = [cutouts[i] for i in chosen if i in kinds]
+    assert report == (f"grid: written: {len(kept)} fields, {coasts} confirmed by coastlines, "
+                      f"{700 - len(kept)} left out\n"), report
+    assert output == b"".join(kept)

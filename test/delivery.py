@@ -52,3 +52,10 @@ for line, (name, chosen) in zip(lines, files.items()):
     confirmed = sum(is_on_land for _, _, is_on_land in chosen)
     assert line == f"{name}: written: {count}, {confirmed} confirmed by coastlines", line
     assert Path("out", name).read_bytes() == b"".join(wanted for _, wanted, _ in chosen), name
+
+# A field keeps its number when many jobs, and many fields that are left out, come before it.
+Path("bad").write_bytes((fields[0][0] + fields[1][0]) * 80 + mislabeled + fields[0][0] * 5 + b"GRIB")
+command = [environ["PROGRAM"], "-m", "mask", "-o", "out", "--only", "2.0.22", "bad"]
+result = subprocess.run(command, capture_output=True, text=True)
+assert (result.returncode, result.stdout) == (1, held.replace("field 81", "field 161") + "\n"), result
+assert not Path("out/bad").exists()

@@ -20,6 +20,11 @@ cmp aligned/soil.grib2 again/soil.grib2
 "$PROGRAM" --mask mask.grib2 --out again --region 70,110,-50,240 aligned/soil.grib2
 cmp pacific/soil.grib2 again/soil.grib2
 
+cat air.grib2 soil.grib2 coarse.grib2 > day.grib2
+"$PROGRAM" --mask mask.grib2 --out chosen --only 0.0.0,2.0.22 day.grib2 > report
+test "$(cat report)" = 'day.grib2: written: 2 fields, 1 confirmed by coastlines, 1 left out'
+cat aligned/air.grib2 aligned/soil.grib2 | cmp - chosen/day.grib2
+
 # A link doesn't hide that an output would replace its input.
 ln -s aligned links
 code=0
