@@ -3,6 +3,7 @@ import file_changes { SaveOptions }
 import io
 import system { Disk }
 import ./compressed { is_compressed }
+import ./grib { Field }
 import ./input { Input, OpenInput }
 import ./lattice { Lattice }
 import ./messages { Messages }
@@ -98,7 +99,13 @@ fn align_fields(
   region: Region,
   only: Parameters?,
 ) -> Written {
-  require start.posted == 0, start.posted_fields == 0
+  require start.posted == 0, start.posted_fields == 0, start.next_job.is_empty()
+
+  // The jobs have every chosen field and no other, once each and in the file's order.
+  claim if succeeds { given_to_jobs() == chosen(found_so_far(), only) }
+
+  // An output is never empty.
+  claim if succeeds { result.fields > 0 }
 
   // Jobs take their parts of the output by their numbers, so none may be left out.
   claim before workers.post(job) { follows_posted(job.number) }
@@ -122,7 +129,7 @@ fn align_fields(
   }
 
   // A problem with a field that was planned comes before one with what follows it.
-  _ = progress.post_planned()
+  is_all_posted = progress.post_planned()
   while progress.collected < progress.posted {
     invariant if progress.problem is none { all_syncs_passed() }
 
@@ -139,7 +146,7 @@ fn align_fields(
       fail RejectedField { number, refusal }
     }
     some(:failed(error)) => fail error
-    none if is_all_planned and is_all_written => {
+    none if is_all_planned and is_all_posted and is_all_written => {
       Summary { fields, confirmed, .. } = progress.summary
       if fields == 0 { fail NothingChosen {} }
       Written { fields, confirmed, left_out: progress.left_out }
@@ -156,7 +163,26 @@ spec fn follows_posted(number: Int) -> Bool {
   number == 0 or any workers.post(job) returned true { number == job.number + 1 }
 }
 
-// Works out each uncompressed field's size in the output, so that none has to wait for it.
+spec fn found_so_far() -> List<Field> {
+  Messages.next.calls.flat_map(call => (call.result else none) else [])
+}
+
+spec fn given_to_jobs() -> List<Field> {
+  workers.Jobs.post.calls.flat_map(call => match call.args.job.work {
+    :planned(fields) => fields_of(fields)
+    :compressed(field) => [field]
+  })
+}
+
+spec fn fields_of(job: [Planned]) -> List<Field> { job.map(planned => planned.field) }
+
+spec fn chosen(fields: [Field], only: Parameters?) -> List<Field> {
+  fields.filter(field => match only {
+    some(list) => field.parameter is some(named) and list.listed.has(named)
+    none => true
+  })
+}
+
 // Returns false if it stopped early, since the file has a problem.
 fn Progress.plan_fields(
   edit self,
@@ -165,37 +191,71 @@ fn Progress.plan_fields(
   region: Region,
   only: Parameters?,
 ) -> Bool {
+  require @next_job.is_empty()
+  claim if succeeds and result {
+    given_to_jobs() + fields_of(@next_job) == chosen(found_so_far(), only)
+  }
+
   if file_size == 0 { fail Refusal.damaged("the file is empty") }
   var messages = Messages.new(file_size)
   while messages.next(only) is some(fields) {
-    for field in fields {
-      if only is not none and field.parameter is none {
-        fail Refusal.damaged("section 4 is too short")
-      }
+    invariant @posted == old @posted or follows_posted(@posted)
+    invariant given_to_jobs() + fields_of(@next_job) == chosen(found_so_far(), only)
 
-      @seen_fields += 1
-      if is_left_out(field.parameter, only) {
-        @left_out += 1
-        continue
-      }
-
-      @unwritten.push_back(@seen_fields)
-      if is_compressed(field) {
-        if @post_planned() and @post(:compressed(field), 1) { continue }
-        return false
-      }
-
-      planned = Planned.of(field, points, region)
-      @next_job.push(planned)
-      if planned.size is none { return false }
-
-      is_full = @next_job.size == job_fields
-        or field.packed.end() - @next_job[0].field.product.at >= job_bytes
-      if is_full and not @post_planned() { return false }
-    }
+    if not @plan_message(fields, points, region, only) { return false }
   }
 
   true
+}
+
+fn Progress.plan_message(
+  edit self,
+  fields: [Field],
+  points: Lattice,
+  region: Region,
+  only: Parameters?,
+) -> Bool {
+  claim if succeeds and result {
+    given_to_jobs() + fields_of(@next_job) == fields_of(old @next_job) + chosen(fields, only)
+  }
+
+  for at, field in fields {
+    invariant @posted == old @posted or follows_posted(@posted)
+    invariant given_to_jobs() + fields_of(@next_job)
+      == fields_of(old @next_job) + chosen(fields[..at], only)
+
+    if only is not none and field.parameter is none {
+      fail Refusal.damaged("section 4 is too short")
+    }
+
+    @seen_fields += 1
+    if is_left_out(field.parameter, only) {
+      @left_out += 1
+      continue
+    }
+
+    @unwritten.push_back(@seen_fields)
+    if not @plan_field(field, points, region) { return false }
+  }
+
+  true
+}
+
+// Works out an uncompressed field's size in the output, so that no other has to wait for it.
+fn Progress.plan_field(edit self, field: Field, points: Lattice, region: Region) -> Bool {
+  claim if succeeds and result {
+    given_to_jobs() + fields_of(@next_job) == fields_of(old @next_job) + [field]
+  }
+
+  if is_compressed(field) { return @post_planned() and @post(:compressed(field), 1) }
+
+  planned = Planned.of(field, points, region)
+  @next_job.push(planned)
+  if planned.size is none { return false }
+
+  is_full =
+    @next_job.size == job_fields or field.packed.end() - @next_job[0].field.product.at >= job_bytes
+  not is_full or @post_planned()
 }
 
 // Posts any fields that are waiting to share a job.
