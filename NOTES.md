@@ -48,7 +48,7 @@
 
 ## Choosing parameters
 - `--only` takes entries with commas between them, each of three numbers from 0 to 255 with dots between them. A number is just digits, and may have leading zeros. Signs, spaces and empty entries are argument errors.
-- It doesn't apply to the mask.
+- It doesn't apply to the mask. If it's given twice, the last list counts.
 - A field that's left out isn't decoded or checked against the coastlines, so it can't get its file held back either. Its message still has to be whole GRIB2, with its sections in order.
 - A chosen field may share its grid, its bitmap or its section 2 with one that's left out.
 - With the option, a field whose section 4 has under 11 octets is refused in its turn, even if no entry has its discipline.
