@@ -201,6 +201,17 @@ fn numbered_fields(file: Int, count: Int, is_northward: Bool) -> List<u8> {
   List.filled_by(count, i => numbered_field(10 * file + i, is_northward)).join([])
 }
 
+test "a count of over a thousand is written in plain digits" with scenarios {
+  set_time_limit(120s)
+  land = List.filled_by(84, i => if i % 12 < 5 { some(u64(1)) } else { none })
+  with_tool(() => {
+    write_file("mask", Sample { codes: land }.message())
+    write_file("in/a", Sample { codes: land }.message().repeat(1200))
+    expect run_command("-m mask -o out in/a")
+      == CommandResult { stdout: "in/a: written: 1200 fields, 1200 confirmed by coastlines\n" }
+  })
+}
+
 // Takes the number of fields in each file. The first file is refused at its end, once it's written.
 fn check_whole_or_absent(counts: [Int]) {
   given = List.filled_by(
