@@ -34,6 +34,7 @@
 - Of orientations that fit equally well, the described one wins, and then the one with the fewest changes to the scanning mode, and then the first start going east from the described one.
 - The whole field is checked, even for a cutout.
 - The first field that's held back or refused stops its whole file, and an earlier output of that name stays as it was. Other files go on.
+- Counts are written in plain digits, as in `1200 fields`.
 - Up to 16 files are worked on at once. Their lines come in the command line's order, but a run that's killed may have saved a later file and not an earlier one.
 - A field is refused if the two copies of its edge column differ in any bit or gap, or if it has no point in the region.
 - A field whose scanning mode contradicts its corners is never written. It's held back if its coastlines name a better orientation, and otherwise refused.

@@ -105,7 +105,8 @@ fn try_file(number: Int, options: Options, mask: Mask) -> (Outcome, Text) {
     }
   }
 
-  counts = "{fields.with_noun("field", "fields")}, {confirmed} confirmed by coastlines"
+  noun = if fields == 1 { "field" } else { "fields" }
+  counts = "{fields} {noun}, {confirmed} confirmed by coastlines"
   (:written, if options.only is none { counts } else { "{counts}, {left_out} left out" })
 }
 
