@@ -44,3 +44,11 @@ grep -q "it's a link" report
 # The mask may come from a pipe.
 cat mask.grib2 | "$PROGRAM" --mask /dev/stdin --out piped soil.grib2
 cmp aligned/soil.grib2 piped/soil.grib2
+
+# Every file is written, even if few may be open at once.
+mkdir many
+for i in $(seq 100); do cp "$(dirname "$0")/only/day.grib2" "many/$i"; done
+for limit in 64 16; do
+  (ulimit -n $limit && "$PROGRAM" --mask "$(dirname "$0")/only/mask.grib2" --out "under$limit" many/*) > report
+  test "$(grep -c ': written: ' report)" = 100
+done
