@@ -35,7 +35,8 @@
 - The whole field is checked, even for a cutout.
 - The first field that's held back or refused stops its whole file, and an earlier output of that name stays as it was. Other files go on.
 - Counts are written in plain digits, as in `1200 fields`.
-- Up to 16 files are worked on at once. Their lines come in the command line's order, but a run that's killed may have saved a later file and not an earlier one.
+- Up to 16 files are worked on at once, on up to 16 cores. Fewer are if they'd take over half of the system's limit on open files, at five for each file and two for each core. Files give way before cores do, down to one of each.
+- Files' lines come in the command line's order, but a run that's killed may have saved a later file and not an earlier one.
 - A field is refused if the two copies of its edge column differ in any bit or gap, or if it has no point in the region.
 - A field whose scanning mode contradicts its corners is never written. It's held back if its coastlines name a better orientation, and otherwise refused.
 - The allowance is a hundredth of the spacing in that direction, but at least two millionths and at most a thousandth of a degree. Coordinates and spacings within it are the same, in grids and masks, beyond a pole and at a region's border. Outputs have the mask's, in millionths, with longitudes from 0 up to 360.

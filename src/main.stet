@@ -1,9 +1,12 @@
 // gridalign --mask FILE --out FOLDER [--region N,W,S,E] [--only LIST] GRID...
 import cli
+import cores
 import io
 import printf
 import system
 import tasks
+import unix { Process }
+import ./capacity { Capacity }
 import ./files { NothingChosen, RejectedField, Written, align_file }
 import ./input { InMemory, Input, OpenInput }
 import ./mask { Mask }
@@ -45,9 +48,6 @@ fn outcome_of(refusal: Refusal) -> Outcome {
 }
 
 const could_not_start: u8 = 2
-
-// Files mostly wait for the disk, which works best with several to save.
-const max_open_files = 16
 
 type OutputClash = same_name(Text) | replaces_input(Text)
 
@@ -124,9 +124,9 @@ fn Lines.add(edit self, number: Int, take line: Text) {
 }
 
 // Returns the exit code.
-fn try_files(options: Options, mask: Mask) -> u8 {
+fn try_files(options: Options, mask: Mask, at_once: Int) -> u8 {
   exit_codes = with Report = Lines {} {
-    tasks.map_index(options.grids.size, max_tasks: max_open_files, number => {
+    tasks.map_index(options.grids.size, max_tasks: at_once, number => {
       (outcome, details) = try_file(number, options, mask)
       Report.add(number, "{options.grids[number].text()}: {outcome.label}: {details}")
       outcome.exit_code
@@ -147,6 +147,10 @@ fn read_mask(path: Path) -> Mask {
   // This takes a pipe too, starts again if the file is changing, and says why if it can't be read.
   bytes = io.read(path)
   with Input = InMemory { bytes } { Mask.read(bytes.size) }
+}
+
+fn max_open_files() -> Int {
+  if Process.resource_limit(:files) is :ok(soft, _) { soft } else { unix.unlimited }
 }
 
 fn stop(message: Str) -> u8 {
@@ -170,7 +174,8 @@ fn main() -> u8 {
   io.make_folders(options.out.path()) catch e { return stop(e.unquoted()) }
   check_outputs(options) catch e { return stop("{e}") }
 
-  with Jobs = workers.Board.new(), Threads = workers.new_crew() {
-    workers.with_workers(mask, options.region, () => try_files(options, mask))
+  at_once = Capacity.within(max_open_files(), cores.count())
+  with Jobs = workers.Board.new(), Threads = cores.Crew<Int>.new(at_once.threads) {
+    workers.with_workers(mask, options.region, () => try_files(options, mask, at_once.files))
   }
 }

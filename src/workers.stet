@@ -141,12 +141,7 @@ fn Board.close(edit self) {
   job_posted.wake_all()
 }
 
-// More than this would only wait for the disk, and each takes memory.
-const max_threads = 16
-
 pub fn Board.new() -> Board { Board {} }
-
-pub fn new_crew() -> cores.Crew<Int> { cores.Crew<Int>.new(min(cores.count(), max_threads)) }
 
 // Runs `body`, which may post jobs, and has to collect them all.
 pub fn with_workers(mask: Mask, region: Region, body: concurrent fn() -> u8) -> u8 {
@@ -284,7 +279,7 @@ fn write_fields(ready: Prepared, part: Extent, mask: Mask, region: Region, edit 
 
 // Returns false, and posts nothing, if one of the file's jobs has gone wrong.
 pub fn post(take job: Job) -> Bool {
-  // A thread is started with each job until there's one for each core, and stays to the end.
+  // A thread is started with each job until the crew is full, and stays to the end.
   _ = Threads.start(0)
   Jobs.post(job)
 }
