@@ -799,6 +799,36 @@ test "a file is refused if nothing is chosen, or if what's left out is cut short
   })
 }
 
+// These came with the report that --only let a contradicted file through.
+const left_out_files = embed "../test/left-out/"
+
+test "a field that's left out still holds its file back, in any region" with scenarios {
+  half_turn = "45N 0E and {southward} {wrong_side} 240 to 0."
+  turned = told("turned", half_turn).replace("field 1", "field 2")
+  with_tool(() => {
+    for (name, bytes) in left_out_files { write_file(name.trim_suffix(".grib2"), bytes) }
+
+    // The second field of day is in JPEG 2000, so it can't be checked.
+    expect run_command("-m mask -o out --only 0.0.0 turned day") == CommandResult {
+      exit_code: 1,
+      stdout: turned + "day: written: 1 field, 0 confirmed by coastlines, 2 left out\n",
+    }
+
+    write_file("air", picked("day", [1]))
+    expect run_command("-m mask -o out air").exit_code == 0
+    expect read_file_bytes("out/day") == picked("out/air", [1])
+
+    // No field of soil is chosen, and the chosen one of packed would be refused.
+    expect run_command("-m mask -o out -r 5,0,0,90 --only 0.0.0 turned soil packed")
+      == CommandResult {
+        exit_code: 1,
+        stdout: turned + told("soil", half_turn) + told("packed", half_turn),
+      }
+
+    for name in ["turned", "soil", "packed"] { expect read_file_bytes("out/{name}") is none }
+  })
+}
+
 test "a wrong list is an argument error" with scenarios {
   with_forecasts(() => {
     result =
