@@ -914,6 +914,9 @@ fn kinds_of_field(number: u8) -> List<List<u8>> {
   (coarse, southern) =
     (Sample { codes: List.filled(84, some(u64(1))) }, Order { north: -40 }.sample(label))
   encoded = Rice { width: 10 }.encode(air.codes.filter_map(code => code.map(each => Int(each))))
+  packed_soil =
+    Rice { width: 10 }.encode(soil.codes.filter_map(code => code.map(each => Int(each))))
+  southern_soil = Order { north: -40 }.sample(land_label)
   kinds: List<(Header, List<u8>)> = [
     (air.header, air.message()),
     (soil.header, soil.message()),
@@ -921,6 +924,10 @@ fn kinds_of_field(number: u8) -> List<List<u8>> {
     (air.header, framed(air, Encoded { ..encoded, packed: [1] })),  // Its values are damaged.
     (air.header, air.message_with(703, [0, 40], "JPEG 2000")),
     (Order { ..twisted, start: 130 }.header(), soil.message()),  // It's mislabeled.
+    (Order { ..twisted, start: 130 }.header(), framed(soil, packed_soil)),
+    (Header { ..soil.header, mode: 0x90 }, soil.message()),  // Its mode contradicts its corners.
+    (Order { north: -40, start: 90 }.header(), southern_soil.message()),
+    (air.header, twisted.sample((y, x) => u64(x.abs() + y.abs())).message()),  // Its edges differ.
     (Header { template: 30 }, air.message()),
     (coarse.header, coarse.message()),
     (southern.header, southern.message()),  // It has no point north of the equator.
@@ -929,7 +936,7 @@ fn kinds_of_field(number: u8) -> List<List<u8>> {
   kinds.map(((header, message)) => on_grid(header, own_sections(message, naming(number))))
 }
 
-test "a file fares just as its chosen fields would, each alone and with no list" (seed: u16)
+test "a file fares just as its fields would, each alone and with no list" (seed: u16)
     with scenarios {
   set_time_limit(120s)
   var rng = random.new(seed)
@@ -948,11 +955,14 @@ test "a file fares just as its chosen fields would, each alone and with no list"
     write_file("in/a", fields.flat_map(field => field.0))
     result = run_command("{command} --only 0.1.9,2.1.1,0.0.1,0.1.8 in/a")
 
+    // Choosing parameters never gets a file written that would otherwise be held back.
+    if result.exit_code == 0 { expect run_command("-m mask -o all in/a").exit_code != 1 }
+
     var wanted = List<u8>(), count = 0, coasts = 0
     for at, (field, is_chosen) in fields {
-      if not is_chosen { continue }
       write_file("alone", field)
-      alone = run_command("{command} alone")
+      alone = run_command(if is_chosen { "{command} alone" } else { "-m mask -o out alone" })
+      if not is_chosen and not alone.stdout.contains("held back") { continue }
       if alone.exit_code != 0 {
         stdout = alone.stdout.replace("alone", "in/a").replace("field 1:", "field {at + 1}:")
         expect result == CommandResult { ..alone, stdout } and read_file_bytes("out/a") is none
