@@ -16,7 +16,8 @@
 10. A correctly described land field with no value offshore is never moved north or south, unless that matches the mask exactly. If a small region is judged by its outline, its filler counts as values.
 11. A compressed field gets the same report, and the same values at the same places, as it would in simple packing with a bitmap for its missing values.
 12. A compressed field that's cut short or doesn't add up is refused, never padded or guessed, and none can crash or hang a run.
-13. An output has every chosen field and no other, once each and in the file's order, each byte for byte as it would be written without `--only`. Without it, every field is chosen. The rules above are about the chosen fields.
+13. An output has every chosen field and no other, once each and in the file's order, each byte for byte as it would be written without `--only`. Without it, every field is chosen. Rules 3 and 4 are about the whole file, and the others above are about the fields that are written or reported.
+14. Choosing parameters never gets a file written that would otherwise be held back.
 
 ## Other rules
 - The mask's points are the common grid. A grid that's finer than the mask or reaches beyond it is refused, since values would be lost.
@@ -51,7 +52,7 @@
 ## Choosing parameters
 - `--only` takes entries with commas between them, each of three numbers from 0 to 255 with dots between them. A number is just digits, and may have leading zeros. Signs, spaces and empty entries are argument errors.
 - It doesn't apply to the mask. If it's given twice, the last list counts.
-- A field that's left out isn't decoded or checked against the coastlines, so it can't get its file held back either. Its message still has to be whole GRIB2, with its sections in order.
+- A field that's left out holds its file back just when it would be held back alone and without `--region`. It gets the usual report in its turn, even if no field is chosen. One that would be refused is passed over, but its message still has to be whole GRIB2, with its sections in order.
 - A chosen field may share its grid, its bitmap or its section 2 with one that's left out.
 - With the option, a field whose section 4 has under 11 octets is refused in its turn, even if no entry has its discipline.
 - A report's field number counts those that are left out. A fault in a message's structure, or a chosen field's bitmap that's kept outside the file, gets the number of the message's first field, chosen or not.

@@ -70,14 +70,7 @@ pub fn align(field: Field, mask: Mask, region: Region, edit out: Writer) -> Alig
 
   (block_size, start) = (out.block_size, out.end())
   section = field.grid.read()
-  described = grid.read(section, mask.lattice.columns) catch Refusal(refusal) {
-    // A description that contradicts itself is never used, but the coastlines may say what's wrong.
-    if grid.read_by_corners(section, mask.lattice.columns) is some(guess) {
-      _ = read_checked(field, guess, mask, block_size)
-    }
-
-    fail refusal
-  }
+  described = read_grid(field, section, mask, block_size)
 
   // A wrong description can also make the edges differ, so the coastlines are checked first.
   Checked { stored, placement, is_confirmed } = read_checked(field, described, mask, block_size)
@@ -113,6 +106,24 @@ spec fn is_described(stored_as: Layout, taken: Window) -> Bool {
     and points == reference
     and (described.top, described.rows) == (placed.top + taken.top, taken.rows)
     and (described.left, described.columns) == (taken.left, taken.columns)
+}
+
+// Checks a field as `align` does, as far as its coastlines, and writes nothing.
+pub fn check_coasts(field: Field, mask: Mask) {
+  described = read_grid(field, field.grid.read(), mask, output.block_size)
+  _ = read_checked(field, described, mask, output.block_size)
+}
+
+// Takes the field's section 3.
+fn read_grid(field: Field, section: [u8], mask: Mask, block_size: BlockSize) -> Grid {
+  grid.read(section, mask.lattice.columns) catch Refusal(refusal) {
+    // A description that contradicts itself is never used, but the coastlines may say what's wrong.
+    if grid.read_by_corners(section, mask.lattice.columns) is some(guess) {
+      _ = read_checked(field, guess, mask, block_size)
+    }
+
+    fail refusal
+  }
 }
 
 // Returns a compressed field in simple packing, for `align`. As there, its grid is checked first,

@@ -1,4 +1,5 @@
-// Takes one file through the workers, and saves its output if every chosen field can be aligned.
+// Takes one file through the workers, and saves its output if every chosen field can be aligned
+// and no other is held back.
 import file_changes { SaveOptions }
 import io
 import system { Disk }
@@ -76,9 +77,6 @@ type Progress {
   file: Int,
   from: OpenInput,
   to: OpenOutput,
-  seen_fields: Int = 0,
-  left_out: Int = 0,
-  unwritten: Deque<Int> = Deque(),  // The numbers of the chosen fields that aren't in the summary.
   next_job: List<Planned> = [],
   posted: Int = 0,
   posted_fields: Int = 0,
@@ -137,19 +135,14 @@ fn align_fields(
   }
 
   taken_bytes = workers.forget(progress.file)
-  is_all_written =
-    progress.summary.fields == progress.posted_fields and progress.summary.bytes == taken_bytes
+  Summary { fields, confirmed, left_out, bytes } = progress.summary
+  is_all_done = fields + left_out == progress.posted_fields and bytes == taken_bytes
   match progress.problem else unreadable {
-    some(:refused(refusal)) => {
-      // If every chosen field so far was written, the fault is in what follows the last one seen.
-      number = progress.unwritten.first() else (progress.seen_fields + 1)
-      fail RejectedField { number, refusal }
-    }
+    some(:refused(refusal)) => fail RejectedField { number: fields + left_out + 1, refusal }
     some(:failed(error)) => fail error
-    none if is_all_planned and is_all_posted and is_all_written => {
-      Summary { fields, confirmed, .. } = progress.summary
+    none if is_all_planned and is_all_posted and is_all_done => {
       if fields == 0 { fail NothingChosen {} }
-      Written { fields, confirmed, left_out: progress.left_out }
+      Written { fields, confirmed, left_out }
     }
     none => panic("only a problem stops a file or drops a job")
   }
@@ -171,6 +164,7 @@ spec fn given_to_jobs() -> List<Field> {
   workers.Jobs.post.calls.flat_map(call => match call.args.job.work {
     :planned(fields) => fields_of(fields)
     :compressed(field) => [field]
+    :left_out(_) => []
   })
 }
 
@@ -228,14 +222,13 @@ fn Progress.plan_message(
       fail Refusal.damaged("section 4 is too short")
     }
 
-    @seen_fields += 1
-    if is_left_out(field.parameter, only) {
-      @left_out += 1
-      continue
+    is_planned = if is_left_out(field.parameter, only) {
+      @post_planned() and @post(:left_out(field), 1)
+    } else {
+      @plan_field(field, points, region)
     }
 
-    @unwritten.push_back(@seen_fields)
-    if not @plan_field(field, points, region) { return false }
+    if not is_planned { return false }
   }
 
   true
@@ -285,7 +278,6 @@ fn Progress.collect(edit self) {
   @collected += 1
   if @problem is none {
     @summary.add(end.summary)
-    for _ in 0..end.summary.fields { _ = @unwritten.pop_front() }
     @problem = end.problem
   }
 }

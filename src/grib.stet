@@ -30,8 +30,9 @@ pub data Field {
   grid: Extent = Extent {},
   product: Extent = Extent {},
   representation: Extent = Extent {},
-  packing_template: u16? = none,  // It's none if section 5 is too short to say.
-  bitmap: Extent? = none,         // A bit for each point, which is set if the point has a value.
+  packing_template: u16? = none,    // It's none if section 5 is too short to say.
+  bitmap: Extent? = none,           // A bit for each point, which is set if the point has a value.
+  is_bitmap_outside: Bool = false,  // Its values can't be placed, so it can only be left out.
   packed: Extent = Extent {},
 }
 
@@ -53,7 +54,7 @@ pub fn message_size(header: [u8]) -> Size {
 pub fn cut_short() -> Refusal { :damaged("a message is cut short") }
 
 // `peek` is only asked for offsets inside the message. The fields that `only` leaves out are
-// returned too, but just to be counted: one whose bitmap is kept outside the file is given none.
+// returned too, even if their bitmaps are kept outside the file.
 pub fn fields<E>(
   message: Extent,
   only: Parameters?,
@@ -100,6 +101,7 @@ pub fn fields<E>(
         body = Extent { at: at + bitmap_header_size, size: size - bitmap_header_size }
         bitmap = bitmap_of(start[5], body, last_bitmap)
         last_bitmap = bitmap else last_bitmap
+        field.is_bitmap_outside = bitmap is some(:outside)
         field.bitmap = match bitmap {
           some(:inside(extent)) => extent
           some(:outside) if not is_left_out(field.parameter, only) =>

@@ -765,7 +765,7 @@ test "chosen fields are cut out once each, in the file's order" with scenarios {
   })
 }
 
-test "a field only stops its file if it's chosen, and is numbered among them all" with scenarios {
+test "a field is only refused if it's chosen, and is numbered among them all" with scenarios {
   with_forecasts(() => {
     expect run_command("-m mask -o out --only 0.2.2,2.0.25 odd turned") == CommandResult {
       exit_code: 3,
@@ -777,7 +777,8 @@ test "a field only stops its file if it's chosen, and is numbered among them all
     expect read_file_bytes("out/odd") is none and read_file_bytes("out/turned") is none
     expect run_command("-m mask -o out --only 0.1.8,2.0.25 odd")
       == CommandResult { stdout: "odd: written: 2 fields, 1 confirmed by coastlines, 3 left out\n" }
-    expect run_command("-m mask -o out --only 0.1.8 turned").exit_code == 0
+    expect run_command("-m mask -o out --only 0.1.8 turned").stdout
+      .starts_with("turned: held back: field 3: ")
   })
 }
 
@@ -888,6 +889,19 @@ test "a bitmap that's kept outside the file only matters if a chosen field needs
 
     write_file("in/a", with_bitmaps(twisted, [(1, 254), (8, 0)]))
     expect run_command(only_rain) == refused(1, "it isn't valid GRIB2: there's no bitmap to reuse")
+  })
+}
+
+test "one that's left out isn't judged without that bitmap" with scenarios {
+  // As it is, this field has no gaps in a bitmap, and its filler holds it back.
+  filled = Order { start: 90 }.sample((y, x) => land_label(y, x) else 999)
+  soil = Sample { ..filled, header: Order {}.header(), discipline: 2 }.message()
+  rain = on_grid(twisted.header(), own_sections(twisted.sample(label).message(), naming(8)))
+  with_tool(() => {
+    write_file("in/a", rain + soil)
+    expect run_command(only_rain).stdout.starts_with("in/a: held back: field 2: ")
+    write_file("in/a", rain + soil.replace(section(6, [255]), section(6, [7])))
+    expect run_command(only_rain).exit_code == 0
   })
 }
 

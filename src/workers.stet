@@ -6,8 +6,8 @@
 import cores
 import io
 import tasks
-import ./align { Aligned, align, expand, output_size }
-import ./compressed { Expanded }
+import ./align { Aligned, align, check_coasts, expand, output_size }
+import ./compressed { Expanded, is_compressed }
 import ./grib { Field }
 import ./input { Extent, InMemory, Input, OpenInput }
 import ./lattice { Lattice }
@@ -26,8 +26,8 @@ pub fn Planned.of(field: Field, points: Lattice, region: Region) -> Planned {
 }
 
 // Some fields that follow each other in the output, or one whose size is only known once it's
-// decoded.
-pub type Work = planned(List<Planned>) | compressed(Field)
+// decoded, or one that's only to be checked.
+pub type Work = planned(List<Planned>) | compressed(Field) | left_out(Field)
 
 // Files are numbered as the command line lists them, and jobs from 0 through each file.
 pub data Job { file: Int, number: Int, work: Work, from: OpenInput, to: OpenOutput }
@@ -35,7 +35,7 @@ pub data Job { file: Int, number: Int, work: Work, from: OpenInput, to: OpenOutp
 // How much of the output they take.
 spec fn size_of(fields: [Planned]) -> Int { fields.sum(planned => planned.size else 0) }
 
-pub data Summary { fields: Int = 0, confirmed: Int = 0, bytes: Int = 0 }
+pub data Summary { fields: Int = 0, confirmed: Int = 0, left_out: Int = 0, bytes: Int = 0 }
 
 pub type Problem = refused(Refusal) | failed(io.Error)
 
@@ -46,6 +46,7 @@ pub data JobEnd { summary: Summary = Summary {}, problem: Problem? = none }
 pub fn Summary.add(edit self, more: Summary) {
   @fields += more.fields
   @confirmed += more.confirmed
+  @left_out += more.left_out
   @bytes += more.bytes
 }
 
@@ -166,6 +167,7 @@ data Prepared {
   job: Job,
   fields: List<Planned> = [],
   expanded: List<u8>? = none,
+  left_out: Int = 0,  // How many fields were checked, and aren't to be written.
   problem: Problem? = none,
 }
 
@@ -178,7 +180,7 @@ fn work(mask: Mask, region: Region) {
     change = if has_room { job_posted } else { job_placed }
     :ok(next) = change.wait_for_item(() => Jobs.next(ids, has_room)) else return
     match take next {
-      :job(job) => held.push(start(job, mask.lattice, region))
+      :job(job) => held.push(start(job, mask, region))
       :placed(index, part) => {
         ready = held.remove(index)
         Jobs.end(ready.job.file, ready.job.number, finish(ready, part, mask, region))
@@ -188,13 +190,13 @@ fn work(mask: Mask, region: Region) {
   }
 }
 
-fn start(job: Job, points: Lattice, region: Region) -> Prepared {
+fn start(job: Job, mask: Mask, region: Region) -> Prepared {
   // Later jobs can't be placed without its size, so it tells that even if it has a problem.
   claim last Jobs.tell_size(file, number, size) returned _
     and (file, number, size) == (job.file, job.number, size_of(result.fields))
 
   prepared = with Input = job.from {
-    prepare(job, points, region) catch e {
+    prepare(job, mask, region) catch e {
       Prepared {
         job,
         problem: match e {
@@ -209,21 +211,40 @@ fn start(job: Job, points: Lattice, region: Region) -> Prepared {
   prepared
 }
 
-fn prepare(job: Job, points: Lattice, region: Region) -> Prepared {
+fn prepare(job: Job, mask: Mask, region: Region) -> Prepared {
   match job.work {
     :planned(fields) => Prepared { job, fields }
     :compressed(given) => {
-      Expanded { field, bytes } = expand(given, points)
-      planned = with Input = InMemory { bytes } { Planned.of(field, points, region) }
+      Expanded { field, bytes } = expand(given, mask.lattice)
+      planned = with Input = InMemory { bytes } { Planned.of(field, mask.lattice, region) }
       Prepared { job, fields: [planned], expanded: bytes }
     }
+    :left_out(field) => {
+      check_left_out(field, mask)
+      Prepared { job, left_out: 1 }
+    }
+  }
+}
+
+// A field that's left out still holds its file back, but is passed over if it would be refused.
+fn check_left_out(field: Field, mask: Mask) {
+  if field.is_bitmap_outside { return }
+  {
+    if is_compressed(field) {
+      expanded = expand(field, mask.lattice)
+      with Input = InMemory { bytes: expanded.bytes } { check_coasts(expanded.field, mask) }
+    } else {
+      check_coasts(field, mask)
+    }
+  } catch Refusal(refusal) {
+    if refusal is :wrong_orientation(_) { fail refusal }
   }
 }
 
 fn finish(ready: Prepared, part: Extent, mask: Mask, region: Region) -> JobEnd {
   claim if result.problem is none { ready.problem is none and write_fields returned _ }
 
-  var summary = Summary {}
+  var summary = Summary { left_out: ready.left_out }
   problem: Problem? = with Output = ready.job.to {
     {
       match ready.expanded {
