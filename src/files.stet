@@ -99,8 +99,9 @@ fn align_fields(
 ) -> Written {
   require start.posted == 0, start.posted_fields == 0, start.next_job.is_empty()
 
-  // The jobs have every chosen field and no other, once each and in the file's order.
-  claim if succeeds { given_to_jobs() == chosen(found_so_far(), only) }
+  // The jobs have every field, once each and in the file's order. Just the chosen ones are to be
+  // written, and the others are to be checked.
+  claim if succeeds { given_to_jobs() == wanted(found_so_far(), only) }
 
   // An output is never empty.
   claim if succeeds { result.fields > 0 }
@@ -160,21 +161,28 @@ spec fn found_so_far() -> List<Field> {
   Messages.next.calls.flat_map(call => (call.result else none) else [])
 }
 
-spec fn given_to_jobs() -> List<Field> {
+// What a job is to do with a field.
+type Duty = write(Field) | check(Field)
+
+spec fn given_to_jobs() -> List<Duty> {
   workers.Jobs.post.calls.flat_map(call => match call.args.job.work {
-    :planned(fields) => fields_of(fields)
-    :compressed(field) => [field]
-    :left_out(_) => []
+    :planned(fields) => duties_of(fields)
+    :compressed(field) => [Duty.write(field)]
+    :left_out(field) => [Duty.check(field)]
   })
 }
 
-spec fn fields_of(job: [Planned]) -> List<Field> { job.map(planned => planned.field) }
+spec fn duties_of(job: [Planned]) -> List<Duty> { job.map(planned => Duty.write(planned.field)) }
 
-spec fn chosen(fields: [Field], only: Parameters?) -> List<Field> {
-  fields.filter(field => match only {
+spec fn wanted(fields: [Field], only: Parameters?) -> List<Duty> {
+  fields.map(field => if is_chosen(field, only) { Duty.write(field) } else { Duty.check(field) })
+}
+
+spec fn is_chosen(field: Field, only: Parameters?) -> Bool {
+  match only {
     some(list) => field.parameter is some(named) and list.listed.has(named)
     none => true
-  })
+  }
 }
 
 // Returns false if it stopped early, since the file has a problem.
@@ -187,14 +195,14 @@ fn Progress.plan_fields(
 ) -> Bool {
   require @next_job.is_empty()
   claim if succeeds and result {
-    given_to_jobs() + fields_of(@next_job) == chosen(found_so_far(), only)
+    given_to_jobs() + duties_of(@next_job) == wanted(found_so_far(), only)
   }
 
   if file_size == 0 { fail Refusal.damaged("the file is empty") }
   var messages = Messages.new(file_size)
   while messages.next(only) is some(fields) {
     invariant @posted == old @posted or follows_posted(@posted)
-    invariant given_to_jobs() + fields_of(@next_job) == chosen(found_so_far(), only)
+    invariant given_to_jobs() + duties_of(@next_job) == wanted(found_so_far(), only)
 
     if not @plan_message(fields, points, region, only) { return false }
   }
@@ -210,13 +218,13 @@ fn Progress.plan_message(
   only: Parameters?,
 ) -> Bool {
   claim if succeeds and result {
-    given_to_jobs() + fields_of(@next_job) == fields_of(old @next_job) + chosen(fields, only)
+    given_to_jobs() + duties_of(@next_job) == duties_of(old @next_job) + wanted(fields, only)
   }
 
   for at, field in fields {
     invariant @posted == old @posted or follows_posted(@posted)
-    invariant given_to_jobs() + fields_of(@next_job)
-      == fields_of(old @next_job) + chosen(fields[..at], only)
+    invariant given_to_jobs() + duties_of(@next_job)
+      == duties_of(old @next_job) + wanted(fields[..at], only)
 
     if only is not none and field.parameter is none {
       fail Refusal.damaged("section 4 is too short")
@@ -237,7 +245,7 @@ fn Progress.plan_message(
 // Works out an uncompressed field's size in the output, so that no other has to wait for it.
 fn Progress.plan_field(edit self, field: Field, points: Lattice, region: Region) -> Bool {
   claim if succeeds and result {
-    given_to_jobs() + fields_of(@next_job) == fields_of(old @next_job) + [field]
+    given_to_jobs() + duties_of(@next_job) == duties_of(old @next_job) + [Duty.write(field)]
   }
 
   if is_compressed(field) { return @post_planned() and @post(:compressed(field), 1) }

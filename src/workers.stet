@@ -35,7 +35,7 @@ pub data Job { file: Int, number: Int, work: Work, from: OpenInput, to: OpenOutp
 // How much of the output they take.
 spec fn size_of(fields: [Planned]) -> Int { fields.sum(planned => planned.size else 0) }
 
-pub data Summary { fields: Int = 0, confirmed: Int = 0, left_out: Int = 0, bytes: Int = 0 }
+pub data Summary { fields: Size = 0, confirmed: Int = 0, left_out: Int = 0, bytes: Int = 0 }
 
 pub type Problem = refused(Refusal) | failed(io.Error)
 
