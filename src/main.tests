@@ -6,6 +6,7 @@ import server/scenarios {
 import ./encoders { Encoded, Grouping, Rice, framed }
 import ./memory
 import ./packing { Packing }
+import ./plain
 import ./samples { Header, Order, Sample, label, land_label, plain_pack, section }
 
 const twisted = Order { mode: 0xd0, start: 40, repeats_edge: true }
@@ -719,6 +720,37 @@ test "whatever fails, compressed fields keep their order, and damage holds up no
     }
 
     expect read_file_bytes("out/a") is none and read_file_bytes("out/b") == wanted
+  })
+}
+
+// These came with a report of fields that were misjudged. Each has its own mask.
+const misjudged = embed "../test/misjudged/"
+
+fn run_on_misjudged(name: Str) -> CommandResult {
+  for (file, bytes) in misjudged { write_file(file.trim_suffix(".grib2"), bytes) }
+  run_command("-m {name}-mask -o out {name}")
+}
+
+test "a bitmap that's a band of rows doesn't confirm a crop that's half a turn out" with scenarios {
+  start = "70N 0E and running west to east and north to south, column by column (scanning mode 32)."
+  with_tool(() => {
+    expect run_on_misjudged("band") == CommandResult {
+      exit_code: 1,
+      stdout: told("band", "{start} {wrong_side} 240 to 168. {caveat}"),
+    }
+
+    expect read_file_bytes("out/band") is none
+  })
+}
+
+test "a correct field with a filler isn't turned to fit its bitmap, and keeps its zeros"
+    with scenarios {
+  (name, coasts) = each(("exact", 1), ("continent", 1), ("sparse", 0))
+  with_tool(() => {
+    expect run_on_misjudged(name)
+      == CommandResult { stdout: "{name}: written: 1 field, {coasts} confirmed by coastlines\n" }
+    mask = plain.Mask.read(picked("{name}-mask", [1]))
+    expect read_file_bytes("out/{name}") == plain.align(picked(name, [1]), mask, world).message
   })
 }
 

@@ -104,3 +104,28 @@ for north, south in [(70, 50), (-70, -90)]:
     code, report, output = align(band(water, north, south, north, described_start=180))
     assert code == 1 and " 0E and running" in report and output is None, report
     assert report.endswith(" to 0.\n"), report
+
+
+def filled(north, south, in_bitmap, cover=100, start=0):
+    """A land product with a bitmap. Its sea is 0, and so is its land beyond `cover` percent."""
+    points = [(90 - y / PER_DEGREE, x / PER_DEGREE, land[y][x])
+              for y in range((90 - north) * PER_DEGREE, (90 - south) * PER_DEGREE + 1)
+              for x in range(COLUMNS)]
+    codes = array("B", [on_land * (i % 101 <= cover) * (1 + i % 199)
+                        for i, (_, _, on_land) in enumerate(points)])
+    present = array("B", [in_bitmap(*point) for point in points])
+    last = (south, start + 360 - 1 / PER_DEGREE)
+    grid = grid_section(COLUMNS, len(points) // COLUMNS, (north, start), last, PER_DEGREE)
+    return message(SOIL_MOISTURE, grid, codes, present)
+
+
+# Each of these bitmaps resembles the land or the sea, but it's the zeros that show the coasts.
+for rolled in [filled(0, -90, lambda y, x, on_land: y >= -65, start=-180),
+               filled(90, -60, lambda y, x, on_land: 30 <= y <= 70, cover=25, start=-180)]:
+    code, report, output = align(rolled)
+    assert code == 1 and "N 0E and running" in report and "mode 0)" in report, report
+
+for correct in [filled(-40, -90, lambda y, x, on_land: on_land or y <= -60),
+                filled(90, -90, lambda y, x, on_land: 5 <= y <= 75 and not 180 < x < 350, cover=25)]:
+    code, report, _ = align(correct)
+    assert (code, report) == (0, CONFIRMED), report
