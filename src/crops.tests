@@ -672,14 +672,56 @@ fn Crop.any_outline(self) -> Area {
   Area.where_true((y, x) => @values.has(y, x) or more.has(y, x))
 }
 
+// Whether its values keep to the land, or match the sea exactly.
+fn Crop.is_plainly_coastal(self, described: Order) -> Bool {
+  tallies = @tallies(described)
+  is_just_water(tallies, described)
+    or (@surface(tallies, described) == :land and keeps_to_land(tallies))
+}
+
 // Whether an outline's own gaps are as good a sign of coasts as those of the crop inside it.
 fn Crop.could_be_coasts(self, described: Order, crop: Tally) -> Bool {
-  if @ruling(described) is :no_coastline { return false }
   (tallies, points) = (@tallies(described), 36 * described.header().rows)
-  best = best_on_land(tallies)
-  is_more_like_sea(tallies, described)
-    or best.correlation(points) >= crop.correlation(points)
-    or keeps_to_land(tallies)
+  @is_plainly_coastal(described)
+    or (@surface(tallies, described) == :land
+      and best_on_land(tallies).correlation(points) >= max(0.6, crop.correlation(points)))
+}
+
+// It has values on just the land. On some masks, the sea is just the land half a turn round.
+fn any_soil() -> Crop {
+  drawn = if Sim.below(2) == 0 { any_belt() } else { any_partial_crop() }
+  has_twin = Sim.below(4) == 0
+  land = Area.where_true((y, x) => {
+    if has_twin and x >= 180 { not drawn.land.has(y, x - 180) } else { drawn.land.has(y, x) }
+  })
+
+  Crop { ..drawn, land, values: land, gaps: :bitmap, is_land_product: true }
+}
+
+// As `filled_within`, but the values may all be one number too, above or below the filler.
+fn Crop.any_filled(self, outline: Area) -> Sample {
+  if Sim.below(2) == 0 { return @filled_within(outline) }
+  (value, filler) = sim.one_of([(u64(1), u64(0)), (u64(0), u64(255))])
+  sample = @order.sample((y, x) => {
+    if @values.has(y, x) { some(value) } else if outline.has(y, x) { some(filler) } else { none }
+  })
+
+  Sample { ..sample, discipline: 2 }
+}
+
+test "a field whose gaps and filler are just the sea stands, unless its bitmap decides" (
+  _run: u16,
+) {
+  set_time_limit(120s)
+  crop = any_soil()
+  outline = crop.any_outline()
+  if crop.values.size_in(crop.order) == 0
+      or not is_enough_to_fill(crop.values, outline, crop.order) {
+    return
+  }
+
+  outcome = crop.outcome_of(crop.any_filled(outline), crop.order)
+  expect outcome == :confirmed or Crop { ..crop, values: outline }.is_plainly_coastal(crop.order)
 }
 
 test "a field on land has the same outcome, whatever mixture marks its gaps" (_run: u16) {

@@ -167,29 +167,33 @@ data Check { placement: Placement, finding: Finding, chosen: Int, tried: Int }
 
 fn check(gaps: [Gaps], placement: Placement, mask: Mask, is_land_product: Bool) -> Check {
   plain = judge(gaps[0].footprint, placement, mask, is_land_product)
-  if plain.keeps_to is not none or not is_land_product {
+  if plain.keeps_to == :land or plain.is_exact or not is_land_product {
     return Check { placement, finding: plain, chosen: 0, tried: 1 }
   }
 
-  var fillers: List<Check> = [Check { placement, finding: Finding {}, chosen: 0, tried: gaps.size }]
+  unfilled = Check { placement, finding: plain, chosen: 0, tried: gaps.size }
+  var fillers = List<Check>()
   for chosen in 1..gaps.size {
+    if not gaps[chosen].footprint.has(true) { continue }
     finding = judge(gaps[chosen].footprint, placement, mask, true)
     is_majority = 2 * ones(gaps[chosen].footprint) < ones(gaps[0].footprint)
     if is_majority or finding.is_exact or finding.keeps_to == :land {
-      fillers.push(Check { ..fillers[0], finding, chosen })
+      fillers.push(Check { ..unfilled, finding, chosen })
     }
   }
 
-  best = fillers.min_by(found => rank(found.finding)) else panic("there's one")
-  if best.finding.correlation > plain.correlation {
-    best
+  best = fillers.min_by(found => rank(found.finding)) else return unfilled
+  is_on_land = plain.verdict is not :no_coastline and plain.keeps_to != :sea
+  if is_on_land and plain.correlation >= 0.6 and plain.correlation >= best.finding.correlation {
+    unfilled
   } else {
-    Check { ..fillers[0], finding: plain }
+    best
   }
 }
 
-fn rank(found: Finding) -> (Bool, Bool, F64) {
-  (not found.is_exact, found.keeps_to != :land, -found.correlation)
+fn rank(found: Finding) -> (Bool, Bool, Bool, F64) {
+  is_exact_as_described = found.is_exact and found.verdict is :agrees
+  (not found.is_exact, found.keeps_to != :land, not is_exact_as_described, -found.correlation)
 }
 
 fn judge_codes(codes: [u64?], field: Field, placement: Placement, mask: Mask) -> Verdict {
@@ -247,7 +251,9 @@ fn find_moves(
     other.footprint.has(true) and counts(other.footprint, start, mask).0 == 0
   })
 
+  // No move betters an exact match as it's described.
   var found = List<Check>()
+  if given.finding.is_exact and verdict is :agrees { return found }
   for chosen in 0..given.tried {
     footprint = gaps[chosen].footprint
     best = moves.min_by(move => counts(footprint, move, mask)) else panic("there's one")
