@@ -13,19 +13,23 @@
 7. An output is whole or isn't written, and never replaces an input.
 8. A field that I relabel just as its report says isn't held back again.
 9. A field whose gaps match the mask's land or sea exactly in some orientation is never written in one that fits worse.
-10. A correctly described land field with no value offshore is never moved north or south, unless that matches the mask exactly. If a small region is judged by its outline, its filler counts as values.
+10. A correctly described land field with no value offshore is never moved north or south, unless that matches the mask exactly. If a region is judged by its outline, its filler counts as values.
 11. A compressed field gets the same report, and the same values at the same places, as it would in simple packing with a bitmap for its missing values.
 12. A compressed field that's cut short or doesn't add up is refused, never padded or guessed, and none can crash or hang a run.
 13. An output has every chosen field and no other, once each and in the file's order, each byte for byte as it would be written without `--only`. Without it, every field is chosen. Rules 3 and 4 are about the whole file, and the others above are about the fields that are written or reported.
 14. Choosing parameters never gets a file written that would otherwise be held back.
+15. A field whose gaps and filler together match the land exactly as it's described is never held back, unless its bitmap alone keeps to the land or matches exactly.
 
 ## Other rules
 - The mask's points are the common grid. A grid that's finer than the mask or reaches beyond it is refused, since values would be lost.
 - Gaps count as coastlines if, in their best orientation, they correlate with the mask by 0.6, or by 0.25 in a land-surface product whose values are on land.
-- In a land-surface product, a number is tried as the sea's filler if over an eighth of the values have it, and at least two, or three with a repeated edge. A float's two zeros are one number, and NaNs aren't counted. It's taken if the other values then match the land or the sea exactly, in that order, or keep to the land, and failing those, if most values have it. Of several, the one that correlates best is taken. So a number that covers exactly the land is a filler, even if it's in the minority.
-- No filler is looked for if the bitmap and NaNs alone keep the values to the land, or show a field at sea. Otherwise a filler counts if the gaps correlate better with it than without.
-- Values keep to the land if the best fit leaves at most an eighth of them at sea, or some orientation leaves none offshore.
-- A small region on a world grid is judged by its outline, as any bitmap is, even if a filler lies over its seas.
+- In a land-surface product, a number is tried as the sea's filler if over an eighth of the values have it, and at least two, or three with a repeated edge. A float's two zeros are one number, and NaNs aren't counted. It's taken if the other values then match the land or the sea exactly, in that order, or keep to the land, and failing those, if most values have it. Of several, the one that correlates best is taken, and of exact matches, one that's exact as described. So a number that covers exactly the land is a filler, even if it's in the minority.
+- A number that's taken as a filler, and leaves some values, counts as gaps, even if the field then has no coastline. It doesn't if the bitmap and NaNs alone do one of these:
+  - keep the values to the land
+  - match the land or the sea exactly, in some orientation
+  - are judged on land, correlating by at least 0.6 and no worse than with the filler
+- Values whose gaps count as coastlines keep to the land if the best fit leaves at most an eighth of them at sea, or some orientation leaves none offshore.
+- A region on a world grid is judged by its outline in just those cases, whatever its size, even if a filler lies over its seas.
 - A field that exists only at sea is checked too. One that has values on just the water in some orientation, and on just the land in none, is always judged at sea. Any other land-surface product that would be judged at sea is judged on land instead if its values keep to the land, and then has no coastline if it correlates with the land by under 0.25. Any field that's more like the sea than the land, but by under 0.6, has no coastline.
 - A value is offshore if the mask has no land at its point or at any of the eight around it. Columns wrap round the world. Rows stop at the mask's first and last, so land counts even in a row that the field doesn't have.
 - For a field on land, however its gaps are marked, a description stands if it has the scanning mode that fits best and leaves no value offshore. That doesn't apply if another start in that mode puts every value on land.
@@ -77,6 +81,7 @@
 - A move shifts a field's rows north or south within the mask's, and keeps its scanning mode and starting longitude. The best has the fewest values offshore, then the fewest at sea, then the fewest wrong points, and then is northernmost.
 - A file is held back for the best move if that has fewer values at sea than the unmoved field, and has under an eighth as many offshore or matches the mask's land exactly, and the check of orientations at those rows would choose the same gaps and confirm it on land.
 - Moves are tried from the description, and then from the orientation that would otherwise be named, which is then the unmoved field. That includes fields with no coastline as they're described. A field that's judged at sea is only tried from its description, and only if it would be held back.
+- A field that matches exactly as it's described is never moved.
 - They're tried with the bitmap and NaNs alone, and with each number that's tried as a filler. If several give a move, one whose values keep to the land there comes first, and then the one that correlates best. A move isn't named if other gaps would move the field on from there.
 - Only an exact move counts:
   - if the orientation that would otherwise be named matches exactly

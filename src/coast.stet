@@ -18,7 +18,7 @@ import ./trial { Surface }
 // How well a footprint has to correlate with the land or the sea before its gaps count as coasts.
 // Cloud or polar ice can resemble a turned map by chance. Less is asked of a field that's known to
 // be about land, since a crop covers only part of it.
-const min_correlation = 0.6
+pub const min_correlation = 0.6
 const min_land_product_correlation = 0.25
 
 pub data Contradiction { described: Fit, better: Fit }

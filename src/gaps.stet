@@ -22,15 +22,15 @@ pub fn judge(
   block_size: BlockSize,
 ) -> Verdict {
   // A bitmap is always checked, unless the values are floats, whose NaNs are gaps too. Its verdict
-  // is the field's, unless the bitmap shows its rows to be misplaced, or it's a land product with
-  // values on both land and sea.
+  // is the field's, unless the bitmap shows its rows to be misplaced, or it's a land product whose
+  // bitmap neither keeps to the land nor matches exactly.
   claim if succeeds and not stored.packing.is_float() and stored.present is some(present) {
     any coast.judge(gaps, placed, _, _) returned found {
       identical(gaps, present)
         and placed == placement
         and (result == found.verdict
           or (result is :misplaced(move) and is_fair(move, present, placement, mask, found.verdict))
-          or (is_land_product and found.keeps_to is none))
+          or (is_land_product and found.keeps_to != :land and not found.is_exact))
     }
   }
 
@@ -81,7 +81,7 @@ type Subject {
 }
 
 // What the check of orientations finds at some rows, and the filler that it takes, if any.
-data Check { placement: Placement, filler: u64? = none, finding: Finding = Finding {} }
+data Check { placement: Placement, filler: u64? = none, finding: Finding }
 
 inline fn Subject.judge(self, described: Placement) -> Verdict {
   check = @check(described)
@@ -92,20 +92,26 @@ inline fn Subject.check(self, placement: Placement) -> Check {
   plain = Check { placement, finding: coast.judge(@numbers, placement, @mask, @is_land_product) }
   if not @looks_for_filler(plain) { return plain }
 
-  // These gaps may only be the outline of a region, which can resemble the land too.
-  filled = @check_fillers(placement)
-  if filled.finding.correlation > plain.finding.correlation { filled } else { plain }
+  // These gaps may only be the outline of a region, which can resemble the land or the sea too.
+  filled = @check_fillers(placement) else return plain
+  needed = max(coast.min_correlation, filled.finding.correlation)
+  if plain.finding.keeps_to != :sea and plain.finding.correlation >= needed {
+    plain
+  } else {
+    filled
+  }
 }
 
 // In other fields, such as rain, a common value says nothing about the sea.
 fn Subject.looks_for_filler(self, check: Check) -> Bool {
-  @is_land_product and (check.filler is not none or check.finding.keeps_to is none)
+  is_settled = check.finding.keeps_to == :land or check.finding.is_exact
+  @is_land_product and (check.filler is not none or not is_settled)
 }
 
-// Tries each common number as the filler, and returns the likeliest.
-fn Subject.check_fillers(self, placement: Placement) -> Check {
+// Tries each common number as the filler, and returns the likeliest that leaves some values.
+fn Subject.check_fillers(self, placement: Placement) -> Check? {
   total = @numbers.total()
-  var best = Check { placement }
+  var taken = List<Check>()
   for code in footprint.common_codes(@stored, @numbers) {
     others = @without_filler(code, placement.layout) else continue
 
@@ -116,15 +122,14 @@ fn Subject.check_fillers(self, placement: Placement) -> Check {
     may_be_filler = is_majority
       or coast.may_match_sea(values, placement, @mask)
       or coast.may_keep_to_land(values, placement, @mask)
-    if not may_be_filler { continue }
+    if values == 0 or not may_be_filler { continue }
     found = coast.judge(others, placement, @mask, true)
-    is_filler = is_majority or found.is_exact or found.keeps_to == :land
-    if is_filler and likelihood(found) > likelihood(best.finding) {
-      best = Check { placement, filler: code, finding: found }
+    if is_majority or found.is_exact or found.keeps_to == :land {
+      taken.push(Check { placement, filler: code, finding: found })
     }
   }
 
-  best
+  taken.max_by(check => likelihood(check.finding))
 }
 
 // Returns the points that have any other number, unless too few have this one for it to be a
@@ -137,10 +142,12 @@ fn Subject.without_filler(self, code: u64, layout: Layout) -> Flags? {
 }
 
 // An exact match comes first. Then a number that fills the sea comes before one that covers much of
-// the land.
-fn likelihood(found: Finding) -> (Bool, Bool, F64) {
-  (found.is_exact, found.keeps_to == :land, found.correlation)
+// the land. Of exact matches that tie, the description's wins.
+fn likelihood(found: Finding) -> (Bool, Bool, Bool, F64) {
+  (found.is_exact, found.keeps_to == :land, is_exact_as_described(found), found.correlation)
 }
+
+fn is_exact_as_described(found: Finding) -> Bool { found.is_exact and found.verdict is :agrees }
 
 // A move that meets its conditions, with the check at its rows.
 data Proposal { move: Move, check: Check }
@@ -191,6 +198,7 @@ fn Subject.proposals(self, check: Check, start: Placement) -> List<Proposal> {
   }
 
   var found = List<Proposal>()
+  if is_exact_as_described(check.finding) { return found }
   if @propose(check, start, none, @numbers) is some(proposal) { found.push(proposal) }
   if not @looks_for_filler(check) { return found }
 
