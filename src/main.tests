@@ -754,6 +754,16 @@ test "a correct field with a filler isn't turned to fit its bitmap, and keeps it
   })
 }
 
+test "misplaced rows are held back, even if they're like the sea or upside down" with scenarios {
+  (name, north, at_sea) = each(("belt", 35, 22), ("swapped", 55, 91))
+  move = "Its rows belong further north, where values at sea would fall from {at_sea} to 0."
+  with_tool(() => {
+    expect run_on_misjudged(name)
+      == CommandResult { exit_code: 1, stdout: told(name, "{north}N 0E and {southward} {move}") }
+    expect read_file_bytes("out/{name}") is none
+  })
+}
+
 // These came with the request for --only.
 const forecasts = embed "../test/only/"
 

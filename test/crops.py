@@ -8,8 +8,8 @@ from pathlib import Path
 
 sys.dont_write_bytecode = True
 sys.path.insert(0, str(Path(__file__).resolve().parent.parent / "demo"))
-from make_samples import (LAND_COVER, SOIL_MOISTURE, TEMPERATURE, grid_section, land_map, message,
-                          scanned, world_section)
+from make_samples import (LAND_COVER, NORTHWARD, SOIL_MOISTURE, TEMPERATURE, grid_section, land_map,
+                          message, scanned, world_section)
 
 PER_DEGREE = 4
 COLUMNS = 360 * PER_DEGREE
@@ -129,3 +129,22 @@ for correct in [filled(-40, -90, lambda y, x, on_land: on_land or y <= -60),
                 filled(90, -90, lambda y, x, on_land: 5 <= y <= 75 and not 180 < x < 350, cover=25)]:
     code, report, _ = align(correct)
     assert (code, report) == (0, CONFIRMED), report
+
+
+def check_sent_to(north, misplaced):
+    code, report, output = align(misplaced)
+    assert code == 1 and f"starting at {north}N 0E " in report and output is None, report
+    assert "mode 0). Its rows belong further north" in report and report.endswith(" to 0.\n"), report
+
+
+# In these rows, the zeros of the sea look like the values of a field at sea, with 1 for a filler.
+ones = scanned(land[20 * PER_DEGREE:60 * PER_DEGREE + 1])
+too_far_south = grid_section(COLUMNS, len(ones) // COLUMNS, (62, 0), (22, 359.75), PER_DEGREE)
+check_sent_to(70, message(LAND_COVER, too_far_south, ones))
+
+# Both latitudes have the wrong sign, so the rows are said to run north.
+for north in [90, 75]:
+    soil = scanned(land[(90 - north) * PER_DEGREE:150 * PER_DEGREE + 1])
+    rows = len(soil) // COLUMNS
+    swapped = grid_section(COLUMNS, rows, (-north, 0), (60, 359.75), PER_DEGREE, NORTHWARD)
+    check_sent_to(north, message(SOIL_MOISTURE, swapped, soil, soil))
