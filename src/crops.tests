@@ -209,11 +209,13 @@ fn Crop.any_description(self) -> Order {
   }
 }
 
-// That, or the true order, with its rows anywhere within the mask's.
+// That, or the true order either way up, with its rows anywhere within the mask's.
 fn Crop.any_misplaced_description(self) -> Order {
-  turned = if Sim.below(2) == 0 { @order } else { @any_description() }
+  turned = sim.one_of([@order, @order.upside_down(), @any_description(), @any_description()])
   turned.with_north(sim.one_of(turned.norths()))
 }
+
+fn Order.upside_down(self) -> Order { Order { ..self, mode: @mode ^ 0x40 } }
 
 fn Order.norths(self) -> List<Int> { List.filled_by(20 - @header().rows, top => 90 - 10 * top) }
 
@@ -244,11 +246,11 @@ test "a field that's relabeled as its report says isn't held back again" (_run: 
 }
 
 test "nor is one whose rows were misplaced, whatever mixture marks its gaps" (_run: u16) {
-  crop = any_partial_crop()
+  crop = if Sim.below(2) == 0 { any_partial_crop() } else { any_soil() }
   field = if Sim.below(2) == 0 {
     crop.stored(crop.order)
   } else {
-    crop.filled_within(crop.any_outline())
+    crop.any_filled(crop.any_outline())
   }
 
   described = crop.any_misplaced_description()
@@ -352,12 +354,11 @@ test "a number on just the land is the filler, before one that only keeps the re
     and report.ends_with(" to 0.")
 }
 
-// Whether it has gaps, and values at sea as it's described, and doesn't fit the sea there.
+// Whether it has gaps, and values at sea as it's described, and isn't just the water there.
 fn Crop.shows_misplacement(self, described: Order) -> Bool {
   given = @tally(described)
-  0 < given.at_sea
-    and given.at_sea + given.on_land < 36 * described.header().rows
-    and not (@surface(@tallies(described), described) == :sea and @ruling(described) is :stands)
+  points = 36 * described.header().rows
+  0 < given.at_sea and given.at_sea + given.on_land < points and given.wrong() < points
 }
 
 test "nor is it if only its rows are misplaced, and it's told rows that match" (_run: u16) {
@@ -547,6 +548,17 @@ fn Crop.move_from(self, unmoved: Order) -> Order? {
   if @ruling(moved) is :stands and @surface(@tallies(moved), moved) == :land { moved } else { none }
 }
 
+// Returns the northernmost rows where it has values on just the land, if that's a gain.
+fn Crop.exact_move(self, unmoved: Order, turned: Order) -> Order? {
+  moves = turned.norths().map(north => turned.with_north(north))
+  moved = try moves.first_where(order => @tally(order).wrong() == 0)
+  if @tally(unmoved).at_sea > 0 and @tally(moved).on_land < 36 * moved.header().rows {
+    moved
+  } else {
+    none
+  }
+}
+
 // Whether it's the best of all, and would be named for a description with no value offshore.
 fn is_named_for_inshore(tallies: [Tally]) -> Bool {
   (given, inshore) = (tallies[0], tallies.filter(tally => tally.offshore == 0))
@@ -560,17 +572,27 @@ fn is_named_for_inshore(tallies: [Tally]) -> Bool {
 fn Crop.named_move(self, described: Order, ruling: Ruling) -> Order? {
   if described.norths().size == 1 { return none }
   surface = @surface(@tallies(described), described)
-  if surface == :sea and ruling is :stands { return none }
+  if surface is not none and @fits_exactly(described) {
+    return if ruling is :stands { none } else { @exact_move(described, described) }
+  }
 
   var starts: List<Order> = [described]
-  if surface == :land and ruling is :turn(_, to, _) {
+  if ruling is :turn(_, to, _) {
     starts.push(Order { ..described, mode: to.mode, start: to.start })
   }
 
   for start in starts {
+    if (@exact_move(start, start) else @exact_move(start, start.upside_down())) is some(moved) {
+      return moved
+    }
+  }
+
+  if surface == :sea {
+    return if ruling is :stands { none } else { @move_from(described) }
+  }
+
+  for start in starts {
     moved = @move_from(start) else continue
-    if @tally(moved).wrong() == 0 { return moved }
-    if ruling is :turn(_, _, 0) { continue }
     if not (surface == :land and is_named_for_inshore(@tallies(start))) { return moved }
   }
 
@@ -782,6 +804,37 @@ test "nor is this one, though its outline would fit further south" {
   outline = Area.where_true((y, x) => y >= 70 and 40 <= x <= 70)
   expect Crop { ..crop, values: outline }.move_from(crop.order) is not none
   expect crop.outcome_of(crop.filled_within(outline), crop.order) == :unconfirmed
+}
+
+// Whether it has values on just the land, or just the water, in some orientation.
+fn Crop.fits_exactly(self, described: Order) -> Bool {
+  tallies = @tallies(described)
+  best_on_land(tallies).wrong() == 0 or is_just_water(tallies, described)
+}
+
+test "a field on just the land is sent to an exact match from any rows, either way up" (_run: u16) {
+  set_time_limit(120s)
+  crop = any_soil()
+  turned = sim.one_of([crop.order, crop.order.upside_down()])
+  described = turned.with_north(sim.one_of(turned.norths()))
+  outline = if Sim.below(3) == 0 { crop.values } else { crop.any_outline() }
+  if not crop.shows_misplacement(described) or crop.fits_exactly(described) { return }
+
+  // The filler has to count in its own rows. Other gaps could match exactly in the described ones.
+  region = Crop { ..crop, values: outline }
+  filled = Area.where_true((y, x) => outline.has(y, x) and not crop.values.has(y, x))
+  if outline != crop.values
+      and (not is_enough_to_fill(crop.values, outline, crop.order)
+        or region.is_plainly_coastal(crop.order)
+        or region.fits_exactly(described)
+        or Crop { ..crop, values: filled }.fits_exactly(described)) {
+    return
+  }
+
+  field = crop.any_filled(outline)
+  :held_back(report) = crop.outcome_of(field, described) else panic("its rows are misplaced")
+  expect report.contains("Its rows belong") and report.ends_with(" to 0.")
+  expect crop.outcome_of(field, relabeled(described, report)) is not :held_back(_)
 }
 
 test "misplaced rows of land are found, whatever mixture marks their gaps" (_run: u16) {

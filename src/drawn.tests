@@ -128,9 +128,10 @@ fn World.any_field(self, edit rng: random.Rng) -> Sample {
 
   var codes = stored(map[top * @columns..], layout)
   if Sim.below(8) == 0 { codes[codes.size - 1] = sim.one_of([none, some(u64(0))]) }
-  described = match Sim.below(6) {
+  described = match Sim.below(7) {
     0 => Layout { ..layout, scan: any_scan(), first_column: Sim.below(@columns) }
     1 => Layout { ..layout, first_column: (layout.first_column + 1 + Sim.below(3)) % @columns }
+    2 => Layout { ..layout, scan: Scan { ..layout.scan, northward: not layout.scan.northward } }
     else => layout
   }
 

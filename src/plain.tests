@@ -4,7 +4,7 @@ import ./align { covered_part, explain, explain_move }
 import ./coast { Finding, Move, Shore, Verdict, decide, surface_of }
 import ./grid { Grid, Placement }
 import ./lattice { Lattice }
-import ./layout { Layout, Window, all_scans }
+import ./layout { Layout, Scan, Window, all_scans }
 import ./packing { Packing }
 import ./refusal { Refusal }
 import ./region { Region }
@@ -199,25 +199,26 @@ fn rank(found: Finding) -> (Bool, Bool, Bool, F64) {
 fn judge_codes(codes: [u64?], field: Field, placement: Placement, mask: Mask) -> Verdict {
   (gaps, is_land_product) = (all_gaps(codes, field, placement.layout), field.discipline == 2)
   given = check(gaps, placement, mask, is_land_product)
-  Finding { verdict, keeps_to, .. } = given.finding
-  starts: List<Layout> = match (verdict, keeps_to == :sea) {
-    (:agrees, true) => []
-    (:contradicts(found), false) => [placement.layout, found.better.layout]
-    else => [placement.layout]
-  }
+  Finding { verdict, keeps_to, is_exact, .. } = given.finding
+  var starts: List<Layout> = [placement.layout]
+  if verdict is :contradicts(found) and not is_exact { starts.push(found.better.layout) }
 
+  // Exact moves come first, from every start.
+  var choices = starts.flat_map(start => exact_moves(gaps, given, start, mask, is_land_product))
   for start in starts {
-    moves = find_moves(gaps, given, start, mask, is_land_product).filter(moved => {
-      find_moves(gaps, moved, start, mask, is_land_product).is_empty()
+    if keeps_to == :sea and (verdict is :agrees or start != placement.layout) { continue }
+    moves = rough_moves(gaps, given, start, mask, is_land_product).filter(moved => {
+      exact_moves(gaps, moved, start, mask, is_land_product).is_empty()
+        and rough_moves(gaps, moved, start, mask, is_land_product).is_empty()
     })
 
-    best = moves.min_by(moved => rank(moved.finding)) else continue
-    (_, before, _) = counts(gaps[best.chosen].footprint, placement, mask)
-    (_, after, wrong) = counts(gaps[best.chosen].footprint, best.placement, mask)
-    return :misplaced(Move { to: best.placement, before, after, is_exact: wrong == 0 })
+    choices.extend(moves.sorted_by(moved => rank(moved.finding)))
   }
 
-  verdict
+  best = choices.first() else return verdict
+  (_, before, _) = counts(gaps[best.chosen].footprint, placement, mask)
+  (_, after, wrong) = counts(gaps[best.chosen].footprint, best.placement, mask)
+  :misplaced(Move { to: best.placement, before, after, is_exact: wrong == 0 })
 }
 
 // Returns the values offshore, the values at sea and the wrong points.
@@ -236,8 +237,44 @@ fn counts(footprint: [Bool], placement: Placement, mask: Mask) -> (Int, Int, Int
   (offshore, at_sea, wrong)
 }
 
-// Returns the check at each move that some gaps call for.
-fn find_moves(
+// Returns the check at each move that matches the land exactly, with those that keep the direction
+// first.
+fn exact_moves(
+  gaps: [Gaps],
+  given: Check,
+  layout: Layout,
+  mask: Mask,
+  is_land_product: Bool,
+) -> List<Check> {
+  var layouts: List<Layout> = [layout], found = List<Check>()
+  if not given.finding.is_exact {
+    layouts.push(Layout { ..layout, scan: Scan.from_mode(layout.scan.mode() ^ 0x40) })
+  } else if given.finding.verdict is :agrees {
+    return found
+  }
+
+  is_exact_alone = given.finding.is_exact and given.chosen == 0
+  for turned in layouts {
+    moves =
+      List.filled_by(mask.lattice.rows - layout.rows + 1, top => Placement { top, layout: turned })
+    for chosen in 0..if is_land_product and not is_exact_alone { gaps.size } else { 1 } {
+      footprint = gaps[chosen].footprint
+      if counts(footprint, Placement { ..given.placement, layout }, mask).1 == 0 { continue }
+      to = moves.first_where(move => counts(footprint, move, mask).2 == 0) else continue
+      moved = check(gaps, to, mask, is_land_product)
+      if moved.confirms(chosen) { found.push(moved) }
+    }
+  }
+
+  found
+}
+
+fn Check.confirms(self, chosen: Int) -> Bool {
+  @chosen == chosen and @finding.verdict is :agrees and @finding.keeps_to != :sea
+}
+
+// Returns the check at each move that leaves far fewer values offshore.
+fn rough_moves(
   gaps: [Gaps],
   given: Check,
   layout: Layout,
@@ -251,29 +288,23 @@ fn find_moves(
     other.footprint.has(true) and counts(other.footprint, start, mask).0 == 0
   })
 
-  // No move betters an exact match as it's described.
+  // Only an exact move can better an exact match.
   var found = List<Check>()
-  if given.finding.is_exact and verdict is :agrees { return found }
+  if given.finding.is_exact { return found }
   for chosen in 0..given.tried {
     footprint = gaps[chosen].footprint
     best = moves.min_by(move => counts(footprint, move, mask)) else panic("there's one")
-    ((offshore, at_sea, wrong), unmoved) =
+    ((offshore, at_sea, _), unmoved) =
       (counts(footprint, best, mask), counts(footprint, start, mask))
-    if at_sea >= unmoved.1 or (8 * offshore >= unmoved.0 and wrong > 0) { continue }
-    if wrong > 0
-        and ((verdict is :contradicts(other) and other.better.mismatches == 0)
-          or (verdict is :no_coastline and may_be_inshore)
-          or (chosen != given.chosen and keeps_to is not none)
-          or (keeps_to == :land and is_named_for_inshore(footprint, start, mask))) {
+    if at_sea >= unmoved.1 or 8 * offshore >= unmoved.0 { continue }
+    if (verdict is :no_coastline and may_be_inshore)
+        or (chosen != given.chosen and keeps_to is not none)
+        or (keeps_to == :land and is_named_for_inshore(footprint, start, mask)) {
       continue
     }
 
     moved = check(gaps, best, mask, is_land_product)
-    if moved.chosen == chosen
-        and moved.finding.verdict is :agrees
-        and moved.finding.keeps_to != :sea {
-      found.push(moved)
-    }
+    if moved.confirms(chosen) { found.push(moved) }
   }
 
   found
