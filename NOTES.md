@@ -78,14 +78,16 @@
 - CCSDS's last block or run of zeros may go past the count, and the excess is ignored. That block still has to be whole.
 
 ## Moves
-- A move shifts a field's rows north or south within the mask's, and keeps its scanning mode and starting longitude. The best has the fewest values offshore, then the fewest at sea, then the fewest wrong points, and then is northernmost.
-- A file is held back for the best move if that has fewer values at sea than the unmoved field, and has under an eighth as many offshore or matches the mask's land exactly, and the check of orientations at those rows would choose the same gaps and confirm it on land.
-- Moves are tried from the description, and then from the orientation that would otherwise be named, which is then the unmoved field. That includes fields with no coastline as they're described. A field that's judged at sea is only tried from its description, and only if it would be held back.
-- A field that matches exactly as it's described is never moved.
-- They're tried with the bitmap and NaNs alone, and with each number that's tried as a filler. If several give a move, one whose values keep to the land there comes first, and then the one that correlates best. A move isn't named if other gaps would move the field on from there.
+- A move shifts a field's rows north or south within the mask's, and keeps its starting longitude. It keeps its scanning mode too, except that an exact one may reverse the north-south direction. It's exact if it matches the mask's land exactly.
+- Moves are tried from the description, and then from the orientation that would otherwise be named, which is then the unmoved field. That includes fields at sea, and those with no coastline as they're described.
+- They're tried with the bitmap and NaNs alone, and with each number that's tried as a filler, unless the bitmap and NaNs match exactly in some orientation.
+- A move has to leave fewer values at sea than the unmoved field, and the check of orientations at its rows has to choose the same gaps and confirm it on land.
+- An exact move beats every fit and every move that isn't exact. From each unmoved field, one is sought in its own direction and then in the other, and the northernmost is taken.
+- A field that matches the land or the sea exactly as it's described is never moved. If another orientation matches exactly, only an exact move from the description, in its own direction, is named in place of that.
+- With no exact move, the best has the fewest values offshore, then the fewest at sea, then the fewest wrong points, and then is northernmost. It has to have under an eighth as many offshore as the unmoved field. If several kinds of gaps give one, one whose values keep to the land there comes first, and then the one that correlates best. It isn't named if other gaps would move the field on from there.
 - Only an exact move counts:
-  - if the orientation that would otherwise be named matches exactly
   - for other gaps than those that the check chose, if those keep to the land or show a field at sea
+  - for a field that's judged at sea, except from a description that would be held back
   - in a field with no coastline, if some filler would leave values and none of them offshore
   - from an orientation that would be named for the same field in another scanning mode with no value offshore, since that description could be correct
 - The report names the new start, and continues `Its rows belong further south, where values at sea would fall from 13 to 0.`, or `north`. Both counts are by the move's gaps, and the first is the description's. Unless the move is exact, it adds `The fit isn't exact, so that latitude may be a few rows out.`

@@ -10,7 +10,7 @@ import ./footprint
 import ./grid { Placement }
 import ./layout { Layout }
 import ./mask { Mask }
-import ./moves
+import ./moves { Score }
 import ./output { BlockSize }
 import ./stored { Stored }
 
@@ -23,14 +23,17 @@ pub fn judge(
 ) -> Verdict {
   // A bitmap is always checked, unless the values are floats, whose NaNs are gaps too. Its verdict
   // is the field's, unless the bitmap shows its rows to be misplaced, or it's a land product whose
-  // bitmap neither keeps to the land nor matches exactly.
+  // bitmap doesn't match exactly. If that keeps to the land, a filler can only give an exact move.
   claim if succeeds and not stored.packing.is_float() and stored.present is some(present) {
     any coast.judge(gaps, placed, _, _) returned found {
       identical(gaps, present)
         and placed == placement
         and (result == found.verdict
           or (result is :misplaced(move) and is_fair(move, present, placement, mask, found.verdict))
-          or (is_land_product and found.keeps_to != :land and not found.is_exact))
+          or (is_land_product
+            and not found.is_exact
+            and (found.keeps_to != :land
+              or (result is :misplaced(by_filler) and by_filler.is_exact))))
     }
   }
 
@@ -90,7 +93,11 @@ inline fn Subject.judge(self, described: Placement) -> Verdict {
 
 inline fn Subject.check(self, placement: Placement) -> Check {
   plain = Check { placement, finding: coast.judge(@numbers, placement, @mask, @is_land_product) }
-  if not @looks_for_filler(plain) { return plain }
+
+  // In other fields, such as rain, a common value says nothing about the sea.
+  if not @is_land_product or plain.finding.keeps_to == :land or plain.finding.is_exact {
+    return plain
+  }
 
   // These gaps may only be the outline of a region, which can resemble the land or the sea too.
   filled = @check_fillers(placement) else return plain
@@ -100,12 +107,6 @@ inline fn Subject.check(self, placement: Placement) -> Check {
   } else {
     filled
   }
-}
-
-// In other fields, such as rain, a common value says nothing about the sea.
-fn Subject.looks_for_filler(self, check: Check) -> Bool {
-  is_settled = check.finding.keeps_to == :land or check.finding.is_exact
-  @is_land_product and (check.filler is not none or not is_settled)
 }
 
 // Tries each common number as the filler, and returns the likeliest that leaves some values.
@@ -154,33 +155,27 @@ data Proposal { move: Move, check: Check }
 
 // Returns the move that a report should name, if there is one.
 fn Subject.find_move(self, check: Check) -> Move? {
-  claim if succeeds and result is some(move) and not @looks_for_filler(check) {
-    is_fair(move, @numbers, check.placement, @mask, check.finding.verdict)
-  }
+  claim if succeeds and result is some(move) { @may_name(move, check) }
 
-  (described, verdict) = (check.placement, check.finding.verdict)
+  described = check.placement
   if described.layout.rows == @mask.lattice.rows { return none }
+  own = @move_from(check, described)
+  :contradicts(found) = check.finding.verdict else return own
+  if check.finding.is_exact or own?.is_exact == true { return own }
 
-  // A field isn't moved from where it fits the sea. But a misplaced band of land can be taken for
-  // the sea turned round, so that description is still tried.
-  is_at_sea = check.finding.keeps_to == :sea
-  if is_at_sea and verdict is :agrees { return none }
-  if @move_from(check, described) is some(move) { return move }
-  :contradicts(found) = verdict else return none
-  if is_at_sea {
-    none
-  } else {
-    @move_from(check, Placement { ..described, layout: found.better.layout })
-  }
+  // Otherwise it would be held back a second time, once it's relabeled.
+  turned = @move_from(check, Placement { ..described, layout: found.better.layout })
+  if turned?.is_exact == true { turned } else { own else turned }
 }
 
-// If several kinds of gaps propose a move, the likeliest at their new rows is taken.
+// If several kinds of gaps propose a move, the likeliest at their new rows is taken, and then one
+// that keeps the rows' direction.
 inline fn Subject.move_from(self, check: Check, start: Placement) -> Move? {
   var found = @proposals(check, start)
 
   // Once it's relabeled, other gaps mustn't move it on.
   found.retain(proposal => @proposals(proposal.check, proposal.move.to).is_empty())
-  found.max_by(proposal => likelihood(proposal.check.finding))?.move
+  found.max_by(each => (likelihood(each.check.finding), each.move.to.layout == start.layout))?.move
 }
 
 // Whether moves may be tried from here. Only a description that's contradicted has a second start.
@@ -188,19 +183,27 @@ spec fn is_start(check: Check, start: Placement) -> Bool {
   start == check.placement or check.finding.verdict is :contradicts(_)
 }
 
-// In the wrong rows a filler can be missed or mistaken, so this tries all the gaps that the check
-// did.
+// A move is fair by the bitmap and NaNs, unless it's a filler's. Against gaps that keep to one
+// surface, that has to be exact.
+spec fn Subject.may_name(self, move: Move, check: Check) -> Bool {
+  check.filler is not none
+    or is_fair(move, @numbers, check.placement, @mask, check.finding.verdict)
+    or (@is_land_product
+      and not check.finding.is_exact
+      and (move.is_exact or check.finding.keeps_to is none))
+}
+
+// In the wrong rows a filler can be missed or mistaken, so this tries every one, unless the bitmap
+// and NaNs match exactly.
 fn Subject.proposals(self, check: Check, start: Placement) -> List<Proposal> {
-  claim if succeeds and not @looks_for_filler(check) and is_start(check, start) {
-    every found in result {
-      is_fair(found.move, @numbers, check.placement, @mask, check.finding.verdict)
-    }
+  claim if succeeds and is_start(check, start) {
+    every found in result { @may_name(found.move, check) }
   }
 
   var found = List<Proposal>()
   if is_exact_as_described(check.finding) { return found }
   if @propose(check, start, none, @numbers) is some(proposal) { found.push(proposal) }
-  if not @looks_for_filler(check) { return found }
+  if not @is_land_product or (check.filler is none and check.finding.is_exact) { return found }
 
   for code in footprint.common_codes(@stored, @numbers) {
     others = @without_filler(code, start.layout) else continue
@@ -216,36 +219,66 @@ fn Subject.propose(self, check: Check, start: Placement, filler: u64?, values: F
     is_fair(found.move, values, check.placement, @mask, check.finding.verdict)
   }
 
-  if values.is_uniform() { return none }
-  best = try moves.clear_gain(values, start, @mask.land)
-  is_exact = best.wrong == 0
-  if not is_exact and @needs_exact_move(check, start, filler, values) { return none }
+  claim if succeeds and result is some(found) {
+    found.move.after < fits.at_sea(values, start.layout, @mask.land, start.top)
+  }
 
-  to = Placement { ..start, top: best.top }
+  claim if succeeds and result is some(found) and not found.move.is_exact {
+    filler == check.filler or check.finding.keeps_to is none
+  }
+
+  if values.is_uniform() { return none }
+  for layout in [start.layout, start.layout.upside_down()] {
+    best = moves.exact_match(values, layout, @mask.land) else continue
+    if layout != start.layout and check.finding.is_exact { continue }
+    if moves.values_at_sea(values, start, @mask.land) == 0 { return none }
+    if @confirm(check, layout, best, filler, values) is some(exact) { return exact }
+  }
+
+  if needs_exact_move(check, start, filler) { return none }
+  best = try moves.clear_gain(values, start, @mask.land)
+  if @could_be_correct(check, start, values) { return none }
+  @confirm(check, start.layout, best, filler, values)
+}
+
+// Returns the move, if the check at its rows takes the same gaps and confirms it on land.
+inline fn Subject.confirm(
+  self,
+  check: Check,
+  layout: Layout,
+  best: Score,
+  filler: u64?,
+  values: Flags,
+) -> Proposal? {
+  to = Placement { top: best.top, layout }
   moved = @check(to)
   is_confirmed_on_land = moved.finding.verdict is :agrees and moved.finding.keeps_to != :sea
   if not is_confirmed_on_land or moved.filler != filler { return none }
 
   before = moves.values_at_sea(values, check.placement, @mask.land)
-  Proposal { move: Move { to, before, after: best.at_sea, is_exact }, check: moved }
+  Proposal {
+    move: Move { to, before, after: best.at_sea, is_exact: best.wrong == 0 },
+    check: moved,
+  }
 }
 
 // Whether the field fits its described rows in a way that only an exact match can outweigh.
-fn Subject.needs_exact_move(
-  self,
-  check: Check,
-  start: Placement,
-  filler: u64?,
-  values: Flags,
-) -> Bool {
+fn needs_exact_move(check: Check, start: Placement, filler: u64?) -> Bool {
   Finding { verdict, keeps_to, .. } = check.finding
   if verdict is :contradicts(found) and found.better.mismatches == 0 { return true }
-  if verdict is :no_coastline and @is_land_product { return @may_be_inshore(start) }
-  if filler != check.filler { return keeps_to is not none }
+  if filler != check.filler and keeps_to is not none { return true }
 
-  // A correct field with no value offshore can be told another scan. It mustn't be moved from that,
-  // either at once or after it's relabeled.
-  keeps_to == :land and coast.is_named_for_inshore(values, start, @mask)
+  // A misplaced band of land can be taken for the sea turned round, so that description is tried.
+  keeps_to == :sea and (verdict is :agrees or start != check.placement)
+}
+
+// Whether it could be a correct field with no value offshore, which only an exact match may move.
+fn Subject.could_be_correct(self, check: Check, start: Placement, values: Flags) -> Bool {
+  if check.finding.verdict is :no_coastline { return @is_land_product and @may_be_inshore(start) }
+
+  // Such a field can be told another scan. It mustn't be moved from that, either at once or after
+  // it's relabeled.
+  check.finding.keeps_to == :land and coast.is_named_for_inshore(values, start, @mask)
 }
 
 // Whether some filler would leave values, and none of them offshore, as a correct sparse crop's

@@ -74,6 +74,11 @@ pub fn Layout.stored_column(self, column: Int) -> Int {
   if distance < 0 { distance + @columns } else { distance }
 }
 
+// The same points, with the rows said to run the other way between north and south.
+pub fn Layout.upside_down(self) -> Layout {
+  Layout { ..self, scan: Scan { ..@scan, northward: not @scan.northward } }
+}
+
 pub fn Layout.is_backward(self, line: Int) -> Bool { @scan.alternating and line % 2 == 1 }
 
 // Returns where a stored row's columns start, less the repeated one, which comes first if the row

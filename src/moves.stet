@@ -40,8 +40,37 @@ spec fn Score.is_best(self, footprint: Flags, layout: Layout, land: Chart) -> Bo
   }
 }
 
-// Returns the best move, if it has fewer values at sea than the unmoved footprint, and either has
-// under an eighth as many offshore or matches the land exactly.
+// Returns the northernmost rows where the footprint has values on just the land.
+pub fn exact_match(footprint: Flags, layout: Layout, land: Chart) -> Score? {
+  require layout.columns == land.columns, layout.rows <= land.rows
+
+  claim if result is some(found) {
+    found.is_of(footprint, layout, land) and found.at_sea == 0 and found.wrong == 0
+  }
+
+  claim every top in 0..=land.rows - layout.rows {
+    if wrong_points(footprint, layout, land, top, :land) == 0 {
+      result is some(found) and found.top <= top
+    }
+  }
+
+  strip = Strip.of(footprint, layout)
+  values = strip.values.sum()
+  for top in 0..land.rows - layout.rows + 1 {
+    invariant every earlier in 0..top { wrong_points(footprint, layout, land, earlier, :land) != 0 }
+
+    proof counts_wrong(strip, land, top)
+    proof counts_agree(footprint, layout, land, top)
+    if land_in(land, top, layout.rows) == values and strip.misses(land, top, 0) is not none {
+      return Score { offshore: 0, at_sea: 0, wrong: 0, top }
+    }
+  }
+
+  none
+}
+
+// Returns the best move, if it has fewer values at sea than the unmoved footprint, and under an
+// eighth as many offshore.
 pub fn clear_gain(footprint: Flags, unmoved: Placement, land: Chart) -> Score? {
   require unmoved.layout.columns == land.columns, unmoved.top + unmoved.layout.rows <= land.rows
   spec layout = unmoved.layout
@@ -51,18 +80,12 @@ pub fn clear_gain(footprint: Flags, unmoved: Placement, land: Chart) -> Score? {
     if best.is_best(footprint, layout, land) {
       (result == best)
         == (best.at_sea < at_sea(footprint, layout, land, unmoved.top)
-          and (8 * best.offshore < offshore(footprint, layout, land, unmoved.top)
-            or best.wrong == 0))
+          and 8 * best.offshore < offshore(footprint, layout, land, unmoved.top))
     }
   }
 
-  // A footprint with no value offshore is only moved to an exact match, and one that has them all
-  // on land never is.
-  claim if result is some(best) and fits.is_inshore(footprint, layout, land, unmoved.top) {
-    wrong_points(footprint, layout, land, best.top, :land) == 0
-  }
-
-  claim if fits.is_all_on_land(footprint, layout, land, unmoved.top) { result is none }
+  // A footprint with no value offshore is never moved.
+  claim if fits.is_inshore(footprint, layout, land, unmoved.top) { result is none }
 
   strip = Strip.of(footprint, unmoved.layout)
   were_at_sea = strip.all_misses(land, unmoved.top)
@@ -82,9 +105,9 @@ pub fn clear_gain(footprint: Flags, unmoved: Placement, land: Chart) -> Score? {
   }
 
   were_offshore = strip.all_misses(near_land, unmoved.top)
-  best = try strip.best(land, near_land, max(were_offshore - 1, 0) / 8)
-  is_clear = 8 * best.offshore < were_offshore or best.wrong == 0
-  if best.at_sea < were_at_sea and is_clear { best } else { none }
+  if were_offshore == 0 { return none }
+  best = try strip.best(land, near_land, (were_offshore - 1) / 8)
+  if best.at_sea < were_at_sea { best } else { none }
 }
 
 pub fn values_at_sea(footprint: Flags, placement: Placement, land: Chart) -> Int {
