@@ -869,7 +869,10 @@ test "so are those of a bitmap whose values are mostly zeros" (_run: u16) {
   described = crop.order.with_north(sim.one_of(crop.order.norths()))
   if not crop.shows_misplacement(described) { return }
 
+  // If its zeros leave just the land as it's described, it's the next test's case.
   farms = any_boxes(3, 9)
+  grown = Area.where_true((y, x) => crop.land.has(y, x) and farms.has(y, x))
+  if Crop { ..crop, values: grown }.tally(described).wrong() == 0 { return }
   zeros = crop.order.sample((y, x) => {
     if not crop.land.has(y, x) { return none }
     if farms.has(y, x) { 1 + label(y, x) } else { 0 }
@@ -877,6 +880,23 @@ test "so are those of a bitmap whose values are mostly zeros" (_run: u16) {
 
   expect crop.outcome_of(Sample { ..zeros, discipline: 2 }, described) is :held_back(report)
     and crop.tally(relabeled(described, report)).wrong() == 0
+}
+
+test "but it stands if its zeros leave just the land as it's described" {
+  map: List<Text> = [
+    ".....#.............######...........",
+    ".....#..............................",
+    ".....l..............................",
+  ]
+
+  crop = mapped_crop(map, Order { north: 40, south: 30 })
+  zeros = crop.order.sample((y, x) => {
+    if crop.land.has(y, x) { u64(Int(y == 40 and x == 50)) } else { none }
+  })
+
+  described = crop.order.with_north(20)
+  expect crop.outcome(described) is :held_back(_)
+  expect crop.outcome_of(Sample { ..zeros, discipline: 2 }, described) == :confirmed
 }
 
 test "which gaps a field is judged by doesn't depend on its description" (_run: u16) {
