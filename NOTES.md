@@ -1,7 +1,8 @@
 # Notes
 
 ## Open questions
-- **Is a left-out field's bitmap part of its values?** It's taken to be, so one that has the wrong size or is kept outside the file only matters if a chosen field reuses it. A section 6 that's too short, or that reuses a bitmap when there's none, is taken for damage to the message, and still gets the file refused.
+- **Does a bitmap that matches exactly in other rows outrank a filler that's exact as described?** It's taken not to, so rule 15's exception is about the described rows, and such a field is confirmed. It was only seen in a drawn field with a single value that wasn't 0.
+- **Does an exact move by a filler count if the bitmap alone keeps to the land at the new rows?** It's taken not to, since the filler wouldn't count as gaps there. Such a field can still be moved by its bitmap.
 
 ## Rules that must always hold
 1. Every value comes out bit for bit as it went in, at its own latitude and longitude, and a gap stays a gap.
@@ -57,6 +58,7 @@
 - `--only` takes entries with commas between them, each of three numbers from 0 to 255 with dots between them. A number is just digits, and may have leading zeros. Signs, spaces and empty entries are argument errors.
 - It doesn't apply to the mask. If it's given twice, the last list counts.
 - A field that's left out holds its file back just when it would be held back alone and without `--region`. It gets the usual report in its turn, even if no field is chosen. One that would be refused is passed over, but its message still has to be whole GRIB2, with its sections in order.
+- A left-out field's bitmap is part of its values, so one that has the wrong size or is kept outside the file only matters if a chosen field reuses it. A section 6 that's too short, or that reuses a bitmap when there's none, is damage to the message, and gets the file refused.
 - A chosen field may share its grid, its bitmap or its section 2 with one that's left out.
 - With the option, a field whose section 4 has under 11 octets is refused in its turn, even if no entry has its discipline.
 - A report's field number counts those that are left out. A fault in a message's structure, or a chosen field's bitmap that's kept outside the file, gets the number of the message's first field, chosen or not.
