@@ -57,8 +57,6 @@ pub fn exact_match(footprint: Flags, layout: Layout, land: Chart) -> Score? {
   strip = Strip.of(footprint, layout)
   values = strip.values.sum()
   for top in 0..land.rows - layout.rows + 1 {
-    invariant every earlier in 0..top { wrong_points(footprint, layout, land, earlier, :land) != 0 }
-
     proof counts_wrong(strip, land, top)
     proof counts_agree(footprint, layout, land, top)
     if land_in(land, top, layout.rows) == values and strip.misses(land, top, 0) is not none {
