@@ -23,6 +23,20 @@ fn with_tool(scene: fn()) {
   })
 }
 
+// test/README.md says what each of these files holds.
+const compressed_files = embed "../test/compressed/"
+const misjudged_files = embed "../test/misjudged/"
+const only_files = embed "../test/only/"
+const left_out_files = embed "../test/left-out/"
+
+// Adds a folder's files to the machine, without their ".grib2".
+fn with_samples(files: [(Str, [u8])], scene: fn()) {
+  with_tool(() => {
+    for (name, bytes) in files { write_file(name.trim_suffix(".grib2"), bytes) }
+    scene()
+  })
+}
+
 test "writes every field of a file" with scenarios {
   with_tool(() => {
     expect run_command("-m mask -o out -r 90,0,-90,360 in/a")
@@ -576,16 +590,6 @@ test "a land product with values on just the water is judged at sea" with scenar
   })
 }
 
-// These came with the request for compressed fields, from a writer that isn't this project's.
-const owners_files = embed "../test/compressed/"
-
-fn with_owners_files(scene: fn()) {
-  with_tool(() => {
-    for (name, bytes) in owners_files { write_file(name.trim_suffix(".grib2"), bytes) }
-    scene()
-  })
-}
-
 fn messages_in(path: Str) -> List<List<u8>> {
   file = read_file_bytes(path) else panic("it was written")
   var messages = List<List<u8>>(), at = 0
@@ -611,7 +615,7 @@ fn told(name: Str, start: Str) -> Text { held_back(start).stdout.replace("crop",
 const wrong_side = "Points on the wrong side of a coast would fall from"
 
 test "complex packing's missing values are checked against the coasts" with scenarios {
-  with_owners_files(() => {
+  with_samples(compressed_files, () => {
     expect run_command("-m mask -o out groups first-order") == CommandResult {
       exit_code: 1,
       stdout: written("groups")
@@ -623,7 +627,7 @@ test "complex packing's missing values are checked against the coasts" with scen
 }
 
 test "second-order differences give back values that can serve as a mask" with scenarios {
-  with_owners_files(() => {
+  with_samples(compressed_files, () => {
     expect run_command("-m mask -o out second-order")
       == CommandResult { stdout: written("second-order") }
     expect widths_in("out/second-order") == [9]
@@ -635,7 +639,7 @@ test "second-order differences give back values that can serve as a mask" with s
 }
 
 test "CCSDS keeps its width in a cutout, and has its filler found" with scenarios {
-  with_owners_files(() => {
+  with_samples(compressed_files, () => {
     move = "Its rows belong further south, where values at sea would fall from 17 to 0."
     expect run_command("-m mask -o out -r 45,170,10,-130 ccsds ccsds-one-north") == CommandResult {
       exit_code: 1,
@@ -647,7 +651,7 @@ test "CCSDS keeps its width in a cutout, and has its filler found" with scenario
 }
 
 test "the mask may be compressed, and a file may mix its packings" with scenarios {
-  with_owners_files(() => {
+  with_samples(compressed_files, () => {
     westward = "running east to west and north to south, row by row (scanning mode 128)."
     expect run_command("-m ccsds-mask -o out soil") == CommandResult {
       exit_code: 1,
@@ -667,7 +671,7 @@ test "the mask may be compressed, and a file may mix its packings" with scenario
 const damage = "it isn't valid GRIB2: its compressed values are damaged"
 
 test "damaged values are refused even outside the region, and so is JPEG 2000" with scenarios {
-  with_owners_files(() => {
+  with_samples(compressed_files, () => {
     command = "-m mask -o out -r 55,0,45,90 cut-short miscounted below-zero jpeg groups"
     expect run_command(command) == CommandResult {
       exit_code: 3,
@@ -723,18 +727,10 @@ test "whatever fails, compressed fields keep their order, and damage holds up no
   })
 }
 
-// These came with a report of fields that were misjudged. Each has its own mask.
-const misjudged = embed "../test/misjudged/"
-
-fn run_on_misjudged(name: Str) -> CommandResult {
-  for (file, bytes) in misjudged { write_file(file.trim_suffix(".grib2"), bytes) }
-  run_command("-m {name}-mask -o out {name}")
-}
-
 test "a bitmap that's a band of rows doesn't confirm a crop that's half a turn out" with scenarios {
   start = "70N 0E and running west to east and north to south, column by column (scanning mode 32)."
-  with_tool(() => {
-    expect run_on_misjudged("band") == CommandResult {
+  with_samples(misjudged_files, () => {
+    expect run_command("-m band-mask -o out band") == CommandResult {
       exit_code: 1,
       stdout: told("band", "{start} {wrong_side} 240 to 168. {caveat}"),
     }
@@ -746,8 +742,8 @@ test "a bitmap that's a band of rows doesn't confirm a crop that's half a turn o
 test "a correct field with a filler isn't turned to fit its bitmap, and keeps its zeros"
     with scenarios {
   (name, coasts) = each(("exact", 1), ("continent", 1), ("sparse", 0))
-  with_tool(() => {
-    expect run_on_misjudged(name)
+  with_samples(misjudged_files, () => {
+    expect run_command("-m {name}-mask -o out {name}")
       == CommandResult { stdout: "{name}: written: 1 field, {coasts} confirmed by coastlines\n" }
     mask = plain.Mask.read(picked("{name}-mask", [1]))
     expect read_file_bytes("out/{name}") == plain.align(picked(name, [1]), mask, world).message
@@ -757,20 +753,10 @@ test "a correct field with a filler isn't turned to fit its bitmap, and keeps it
 test "misplaced rows are held back, even if they're like the sea or upside down" with scenarios {
   (name, north, at_sea) = each(("belt", 35, 22), ("swapped", 55, 91))
   move = "Its rows belong further north, where values at sea would fall from {at_sea} to 0."
-  with_tool(() => {
-    expect run_on_misjudged(name)
+  with_samples(misjudged_files, () => {
+    expect run_command("-m {name}-mask -o out {name}")
       == CommandResult { exit_code: 1, stdout: told(name, "{north}N 0E and {southward} {move}") }
     expect read_file_bytes("out/{name}") is none
-  })
-}
-
-// These came with the request for --only.
-const forecasts = embed "../test/only/"
-
-fn with_forecasts(scene: fn()) {
-  with_tool(() => {
-    for (name, bytes) in forecasts { write_file(name.trim_suffix(".grib2"), bytes) }
-    scene()
   })
 }
 
@@ -781,7 +767,7 @@ fn picked(path: Str, numbers: [Int]) -> List<u8> {
 }
 
 test "only the listed parameters are written, just as they would be otherwise" with scenarios {
-  with_forecasts(() => {
+  with_samples(only_files, () => {
     expect run_command("-m mask -o all day air").exit_code == 0
     expect run_command("-m mask -o out --only 2.0.25 day")
       == CommandResult { stdout: "day: written: 2 fields, 2 confirmed by coastlines, 3 left out\n" }
@@ -798,7 +784,7 @@ test "only the listed parameters are written, just as they would be otherwise" w
 }
 
 test "chosen fields are cut out once each, in the file's order" with scenarios {
-  with_forecasts(() => {
+  with_samples(only_files, () => {
     command = "-m mask --region 45,170,10,-130 day"
     expect run_command("{command} -o all").exit_code == 0
     expect run_command("{command} -o out --only 2.0.192,2.0.25,0.1.8,2.0.25")
@@ -808,7 +794,7 @@ test "chosen fields are cut out once each, in the file's order" with scenarios {
 }
 
 test "a field is only refused if it's chosen, and is numbered among them all" with scenarios {
-  with_forecasts(() => {
+  with_samples(only_files, () => {
     expect run_command("-m mask -o out --only 0.2.2,2.0.25 odd turned") == CommandResult {
       exit_code: 3,
       stdout: "odd: refused: field 3: it would need interpolation, since the mask has no column at "
@@ -825,7 +811,7 @@ test "a field is only refused if it's chosen, and is numbered among them all" wi
 }
 
 test "a file is refused if nothing is chosen, or if what's left out is cut short" with scenarios {
-  with_forecasts(() => {
+  with_samples(only_files, () => {
     cut_short = "short: refused: field 2: it isn't valid GRIB2: a message is cut short\n"
     write_file("out/soil", "an earlier output")
     expect run_command("-m mask -o out --only 0.1.8 soil short day") == CommandResult {
@@ -842,15 +828,10 @@ test "a file is refused if nothing is chosen, or if what's left out is cut short
   })
 }
 
-// These came with the report that --only let a contradicted file through.
-const left_out_files = embed "../test/left-out/"
-
 test "a field that's left out still holds its file back, in any region" with scenarios {
   half_turn = "45N 0E and {southward} {wrong_side} 240 to 0."
   turned = told("turned", half_turn).replace("field 1", "field 2")
-  with_tool(() => {
-    for (name, bytes) in left_out_files { write_file(name.trim_suffix(".grib2"), bytes) }
-
+  with_samples(left_out_files, () => {
     // The second field of day is in JPEG 2000, so it can't be checked.
     expect run_command("-m mask -o out --only 0.0.0 turned day") == CommandResult {
       exit_code: 1,
@@ -873,7 +854,7 @@ test "a field that's left out still holds its file back, in any region" with sce
 }
 
 test "a wrong list is an argument error" with scenarios {
-  with_forecasts(() => {
+  with_samples(only_files, () => {
     result =
       run_command("-m mask -o out --only{each(" 0.1.8,2.0", " 2.0.256", " -1.0.0", "=")} day")
     expect result.exit_code == 2 and result.stdout == "" and result.stderr.contains("--only")
@@ -1044,5 +1025,5 @@ test "a file fares just as its fields would, each alone and with no list" (seed:
 }
 
 test "whatever fails, the chosen fields are all written or none is" with scenarios {
-  with_forecasts(() => check_all_or_nothing("-m mask -o out --only 0.1.8,2.0.25 odd"))
+  with_samples(only_files, () => check_all_or_nothing("-m mask -o out --only 0.1.8,2.0.25 odd"))
 }
