@@ -3,6 +3,10 @@ import server/scenarios {
   CommandResult, check_all_or_nothing, check_concurrent, power_loss, read_file_bytes, run_command,
   write_file,
 }
+import ./command/reports {
+  by_columns, by_rows, confirmed, further_north, further_south, held_back, refused, rough_latitude,
+  rough_longitude, wrong_side,
+}
 import ./encoders { Encoded, Grouping, Rice, framed }
 import ./memory
 import ./packing { Packing }
@@ -86,14 +90,10 @@ test "a file is held back whole if one field's coastlines contradict it" with sc
     }
 
     // The whole world is checked, even for a region that has no coast.
-    expect run_command("-m mask -o out -r 0,-150,-20,-130 in/a") == CommandResult {
-      exit_code: 1,
-      stdout: "in/a: held back: field 2: its coastlines contradict its description. It fits "
-        + "better starting at 60S 170W and running west to east and south to north, row by row, "
-        + "with every other row reversed (scanning mode 80). Points on the wrong side of a coast "
-        + "would fall from {wrong_points} to 0.\n",
-    }
-
+    advice = "60S 170W and running west to east and south to north, row by row, with every other "
+      + "row reversed (scanning mode 80). {wrong_side} {wrong_points} to 0."
+    expect run_command("-m mask -o out -r 0,-150,-20,-130 in/a")
+      == CommandResult { exit_code: 1, stdout: held_back("in/a", advice, field: 2) }
     expect read_file_bytes("out/a") == "an earlier output".bytes
   })
 }
@@ -320,35 +320,38 @@ fn strip_code(map: [Text], row: Int, column: Int) -> u64? {
 }
 
 // A land product that's stored column by column from 70N 0E, whatever its header says.
-fn strip_field(map: [Text], header: Header) -> List<u8> {
+fn strip_field(map: [Text], header: Header) -> Sample {
   codes = List.filled_by(8 * 72, i => strip_code(map, i % 8, i / 8))
-  Sample { header, codes, discipline: 2 }.message()
+  Sample { header, codes, discipline: 2 }
 }
 
-fn run_on_strip(field: [u8]) -> CommandResult {
+fn strip_mask() -> Sample {
   land = List.filled_by(8 * 72, i => some(u64(Int(strip_land[i % 8][i / 8] == '#'))))
-  write_file("mask", Sample { header: strip_header(0), codes: land }.message())
-  write_file("crop", field)
-  run_command("-m mask -o out crop")
+  Sample { header: strip_header(0), codes: land }
 }
 
-fn sent_to_greenwich(before: Int, after: Int) -> Text {
-  "crop: held back: field 1: its coastlines contradict its description. It fits better starting at "
-    + "70N 0E and running west to east and north to south, column by column (scanning mode 32). "
-    + "Points on the wrong side of a coast would fall from {before} to {after}."
+fn run_on(mask: Sample, field: Sample, options: Str = "") -> CommandResult {
+  write_file("mask", mask.message())
+  write_file("field", field.message())
+  run_command("-m mask -o out {options} field")
 }
 
-const caveat = "The fit isn't exact, so that longitude may be a few columns out."
+fn expect_held_back(result: CommandResult, advice: Str) {
+  expect result == CommandResult { exit_code: 1, stdout: held_back("field", advice) }
+  expect read_file_bytes("out/field") is none
+}
+
+const from_greenwich = "-r 90,0,-90,360"
 
 test "a crop that reaches a point beyond the coast is written and confirmed" with scenarios {
   with_tool(() => {
-    expect run_on_strip(strip_field(strip_crop, strip_header(0)))
-      == CommandResult { stdout: "crop: written: 1 field, 1 confirmed by coastlines\n" }
+    expect run_on(strip_mask(), strip_field(strip_crop, strip_header(0)))
+      == CommandResult { stdout: confirmed("field") }
 
     // Only the values are compared, since a Header can't give two different spacings.
     codes = List.filled_by(8 * 72, i => strip_code(strip_crop, i / 72, (i + 36) % 72))
     expected = Sample { header: strip_header(180, mode: 0), codes }.message()
-    written = read_file_bytes("out/crop") else panic("it was written")
+    written = read_file_bytes("out/field") else panic("it was written")
     after_grid = expected.find_bytes("what it measures") else panic("that's section 4")
     expect written[after_grid..] == expected[after_grid..]
   })
@@ -357,9 +360,10 @@ test "a crop that reaches a point beyond the coast is written and confirmed" wit
 test "a misplaced crop is sent to the start that leaves no value offshore" with scenarios {
   (start, mode, wrong_points) = each((180, 0x20, 120), (0, 0x60, 100), (15, 0x20, 128))
   with_tool(() => {
-    expect run_on_strip(strip_field(strip_crop, strip_header(start, u8(mode))))
-      == CommandResult { exit_code: 1, stdout: "{sent_to_greenwich(wrong_points, 76)} {caveat}\n" }
-    expect read_file_bytes("out/crop") is none
+    expect_held_back(
+      run_on(strip_mask(), strip_field(strip_crop, strip_header(start, u8(mode)))),
+      "70N 0E and {by_columns} {wrong_side} {wrong_points} to 76. {rough_longitude}",
+    )
   })
 }
 
@@ -376,11 +380,14 @@ test "a start with no value offshore gives way to one with every value on land" 
   ]
 
   with_tool(() => {
-    expect run_on_strip(strip_field(inland_crop, strip_header(355)))
-      == CommandResult { exit_code: 1, stdout: "{sent_to_greenwich(35, 29)} {caveat}\n" }
-    expect run_on_strip(strip_field(strip_land, strip_header(5)))
-      == CommandResult { exit_code: 1, stdout: "{sent_to_greenwich(22, 0)}\n" }
-    expect read_file_bytes("out/crop") is none
+    expect_held_back(
+      run_on(strip_mask(), strip_field(inland_crop, strip_header(355))),
+      "70N 0E and {by_columns} {wrong_side} 35 to 29. {rough_longitude}",
+    )
+    expect_held_back(
+      run_on(strip_mask(), strip_field(strip_land, strip_header(5))),
+      "70N 0E and {by_columns} {wrong_side} 22 to 0.",
+    )
   })
 }
 
@@ -388,9 +395,10 @@ test "if every start leaves a value offshore, the one that fits best is named" w
   var with_island = strip_land
   with_island[4] = "........#########..........#######...........#..................#####..."
   with_tool(() => {
-    expect run_on_strip(strip_field(with_island, strip_header(355)))
-      == CommandResult { exit_code: 1, stdout: "{sent_to_greenwich(23, 1)} {caveat}\n" }
-    expect read_file_bytes("out/crop") is none
+    expect_held_back(
+      run_on(strip_mask(), strip_field(with_island, strip_header(355))),
+      "70N 0E and {by_columns} {wrong_side} 23 to 1. {rough_longitude}",
+    )
   })
 }
 
@@ -398,8 +406,10 @@ test "a field at sea is also told when its fit isn't exact" with scenarios {
   var sea = strip_land.map(row => row.replace("#", " ").replace(".", "#"))
   sea[0] = " " + sea[0][1..]
   with_tool(() => {
-    expect run_on_strip(strip_field(sea, strip_header(5)))
-      == CommandResult { exit_code: 1, stdout: "{sent_to_greenwich(23, 1)} {caveat}\n" }
+    expect_held_back(
+      run_on(strip_mask(), strip_field(sea, strip_header(5))),
+      "70N 0E and {by_columns} {wrong_side} 23 to 1. {rough_longitude}",
+    )
   })
 }
 
@@ -435,14 +445,10 @@ fn five_degree_field(map: [Text], latitude: Int, longitude: Int, mode: u8 = 0) -
   Sample { header, codes, discipline: 2 }
 }
 
-fn run_on_land(land: [Text], field: Sample, options: Str = "-r 90,0,-90,360") -> CommandResult {
-  mask = five_degree_field(land, 55, 0)
-  write_file("mask", Sample { ..mask, codes: mask.codes.map(code => code.map(_ => 1)) }.message())
-  write_file("crop", field.message())
-  run_command("-m mask -o out {options} crop")
+fn five_degree_mask(land: [Text]) -> Sample {
+  field = five_degree_field(land, 55, 0)
+  Sample { ..field, codes: field.codes.map(code => code.map(_ => 1)) }
 }
-
-const confirmed = "crop: written: 1 field, 1 confirmed by coastlines\n"
 
 // The land from 45N to 10N, with its corners so many 65,536ths of five degrees north and east.
 fn shifted_soil(north: Int, east: Int) -> Sample {
@@ -461,17 +467,19 @@ fn shifted_soil(north: Int, east: Int) -> Sample {
 
 test "a grid and a border may be a thousandth of a degree out, but no more" with scenarios {
   with_tool(() => {
-    expect run_on_land(two_continents, shifted_soil(0, 14)) == CommandResult {
+    expect run_on(five_degree_mask(two_continents), shifted_soil(0, 14)) == CommandResult {
       exit_code: 3,
-      stdout: "crop: refused: field 1: it would need interpolation, since the mask has no column "
-        + "at 0.001068E\n",
+      stdout: refused(
+        "field",
+        "it would need interpolation, since the mask has no column at 0.001068E",
+      ),
     }
 
-    expect run_on_land(two_continents, shifted_soil(13, 13), "-r 45,10.0009,10,12")
-      == CommandResult { stdout: confirmed }
+    expect run_on(five_degree_mask(two_continents), shifted_soil(13, 13), "-r 45,10.0009,10,12")
+      == CommandResult { stdout: confirmed("field") }
     header = Header { columns: 1, rows: 8, first: (45, 10), last: (10, 10), spacing: 5 }
     codes = List.filled_by(8, row => strip_code(two_continents[2..], row, 2))
-    expect read_file_bytes("out/crop") == Sample { header, codes, discipline: 2 }.message()
+    expect read_file_bytes("out/field") == Sample { header, codes, discipline: 2 }.message()
   })
 }
 
@@ -500,35 +508,27 @@ test "a crop in rows that are mostly land isn't taken for a field at sea" with s
   ]
 
   with_tool(() => {
-    expect run_on_land(land, five_degree_field(belt, 40, 180)) == held_back(
-      "40N 0E and running west to east and north to south, row by row (scanning mode 0). Points on "
-        + "the wrong side of a coast would fall from 217 to 93. {caveat}"
+    expect_held_back(
+      run_on(five_degree_mask(land), five_degree_field(belt, 40, 180)),
+      "40N 0E and {by_rows} {wrong_side} 217 to 93. {rough_longitude}",
     )
 
-    expect run_on_land(land, five_degree_field(belt, 40, 0)) == CommandResult { stdout: confirmed }
-    expect read_file_bytes("out/crop") == five_degree_field(belt, 40, 0).message()
+    expect run_on(five_degree_mask(land), five_degree_field(belt, 40, 0), from_greenwich)
+      == CommandResult { stdout: confirmed("field") }
+    expect read_file_bytes("out/field") == five_degree_field(belt, 40, 0).message()
   })
 }
 
-fn held_back(start: Str) -> CommandResult {
-  CommandResult {
-    exit_code: 1,
-    stdout: "crop: held back: field 1: its coastlines contradict its description. It fits better "
-      + "starting at {start}\n",
-  }
-}
-
-const southward = "running west to east and north to south, row by row (scanning mode 0)."
-
 test "a field whose rows are misplaced is held back, even if it's turned too" with scenarios {
-  (north, start, way, at_sea) = each((50, 0, "south", 13), (40, 180, "north", 92))
+  (north, start, move) = each((50, 0, "{further_south} 13"), (40, 180, "{further_north} 92"))
   with_tool(() => {
-    expect run_on_land(two_continents, five_degree_field(two_continents[2..10], north, start))
-      == held_back(
-        "45N 0E and {southward} Its rows belong further {way}, where values at sea would fall from "
-          + "{at_sea} to 0."
-      )
-    expect read_file_bytes("out/crop") is none
+    expect_held_back(
+      run_on(
+        five_degree_mask(two_continents),
+        five_degree_field(two_continents[2..10], north, start),
+      ),
+      "45N 0E and {by_rows} {move} to 0.",
+    )
   })
 }
 
@@ -547,16 +547,19 @@ test "a crop that reaches beyond the coast is sent to its own rows, and stands t
   ]
 
   with_tool(() => {
-    expect run_on_land(two_continents, five_degree_field(crop, 0, 0, mode: 0x40)) == held_back(
-      "10N 0E and running west to east and south to north, row by row (scanning mode 64). Its rows "
-        + "belong further north, where values at sea would fall from 58 to 41. The fit isn't "
-        + "exact, so that latitude may be a few rows out."
+    expect_held_back(
+      run_on(five_degree_mask(two_continents), five_degree_field(crop, 0, 0, mode: 0x40)),
+      "10N 0E and running west to east and south to north, row by row (scanning mode 64). "
+        + "{further_north} 58 to 41. {rough_latitude}",
     )
 
-    expect run_on_land(two_continents, five_degree_field(crop, 10, 0, mode: 0x40))
-      == CommandResult { stdout: confirmed }
+    expect run_on(
+      five_degree_mask(two_continents),
+      five_degree_field(crop, 10, 0, mode: 0x40),
+      from_greenwich,
+    ) == CommandResult { stdout: confirmed("field") }
     codes = List.filled_by(8 * 72, i => strip_code(crop, 7 - i / 72, i % 72))
-    expect read_file_bytes("out/crop")
+    expect read_file_bytes("out/field")
       == Sample { ..five_degree_field(crop, 45, 0), codes }.message()
   })
 }
@@ -580,13 +583,12 @@ test "a land product with values on just the water is judged at sea" with scenar
   // Its rows are from 40N to 20N, and it starts at 20E.
   water = land[3..8].map(row => (row[4..] + row[..4]).replace("#", " ").replace(".", "#"))
   with_tool(() => {
-    expect run_on_land(land, five_degree_field(water, 40, 200)) == held_back(
-      "40N 20E and {southward} Points on the wrong side of a coast would fall from 138 to 0."
+    expect_held_back(
+      run_on(five_degree_mask(land), five_degree_field(water, 40, 200)),
+      "40N 20E and {by_rows} {wrong_side} 138 to 0.",
     )
-
-    expect read_file_bytes("out/crop") is none
-    expect run_on_land(land, five_degree_field(water, 40, 20))
-      == CommandResult { stdout: confirmed }
+    expect run_on(five_degree_mask(land), five_degree_field(water, 40, 20))
+      == CommandResult { stdout: confirmed("field") }
   })
 }
 
@@ -608,18 +610,12 @@ fn widths_in(path: Str) -> List<Int> {
   })
 }
 
-fn written(name: Str) -> Text { "{name}: written: 1 field, 1 confirmed by coastlines\n" }
-
-fn told(name: Str, start: Str) -> Text { held_back(start).stdout.replace("crop", name) }
-
-const wrong_side = "Points on the wrong side of a coast would fall from"
-
 test "complex packing's missing values are checked against the coasts" with scenarios {
   with_samples(compressed_files, () => {
     expect run_command("-m mask -o out groups first-order") == CommandResult {
       exit_code: 1,
-      stdout: written("groups")
-        + told("first-order", "55N 160E and {southward} {wrong_side} 232 to 0."),
+      stdout: confirmed("groups")
+        + held_back("first-order", "55N 160E and {by_rows} {wrong_side} 232 to 0."),
     }
 
     expect widths_in("out/groups") == [4] and read_file_bytes("out/first-order") is none
@@ -629,21 +625,21 @@ test "complex packing's missing values are checked against the coasts" with scen
 test "second-order differences give back values that can serve as a mask" with scenarios {
   with_samples(compressed_files, () => {
     expect run_command("-m mask -o out second-order")
-      == CommandResult { stdout: written("second-order") }
+      == CommandResult { stdout: confirmed("second-order") }
     expect widths_in("out/second-order") == [9]
     expect run_command("-m out/second-order -o again wet") == CommandResult {
       exit_code: 1,
-      stdout: told("wet", "55N 0E and {southward} {wrong_side} 136 to 0."),
+      stdout: held_back("wet", "55N 0E and {by_rows} {wrong_side} 136 to 0."),
     }
   })
 }
 
 test "CCSDS keeps its width in a cutout, and has its filler found" with scenarios {
   with_samples(compressed_files, () => {
-    move = "Its rows belong further south, where values at sea would fall from 17 to 0."
+    move = "{further_south} 17 to 0."
     expect run_command("-m mask -o out -r 45,170,10,-130 ccsds ccsds-one-north") == CommandResult {
       exit_code: 1,
-      stdout: written("ccsds") + told("ccsds-one-north", "35N 0E and {southward} {move}"),
+      stdout: confirmed("ccsds") + held_back("ccsds-one-north", "35N 0E and {by_rows} {move}"),
     }
 
     expect widths_in("out/ccsds") == [12]
@@ -655,13 +651,15 @@ test "the mask may be compressed, and a file may mix its packings" with scenario
     westward = "running east to west and north to south, row by row (scanning mode 128)."
     expect run_command("-m ccsds-mask -o out soil") == CommandResult {
       exit_code: 1,
-      stdout: told("soil", "55N 120E and {westward} {wrong_side} 250 to 0."),
+      stdout: held_back("soil", "55N 120E and {westward} {wrong_side} 250 to 0."),
     }
 
     expect run_command("-m complex-mask -o out mixed first-order") == CommandResult {
       exit_code: 1,
-      stdout: "mixed: written: 4 fields, 4 confirmed by coastlines\n"
-        + told("first-order", "55N 160E and {southward} {wrong_side} 233 to 1. {caveat}"),
+      stdout: "mixed: written: 4 fields, 4 confirmed by coastlines\n" + held_back(
+        "first-order",
+        "55N 160E and {by_rows} {wrong_side} 233 to 1. {rough_longitude}",
+      ),
     }
 
     expect widths_in("out/mixed") == [0, 0, 0, 4]
@@ -675,11 +673,11 @@ test "damaged values are refused even outside the region, and so is JPEG 2000" w
     command = "-m mask -o out -r 55,0,45,90 cut-short miscounted below-zero jpeg groups"
     expect run_command(command) == CommandResult {
       exit_code: 3,
-      stdout: "cut-short: refused: field 1: {damage}\n"
-        + "miscounted: refused: field 2: {damage}\n"
-        + "below-zero: refused: field 1: {damage}\n"
-        + "jpeg: refused: field 1: packing template 5.40 isn't supported\n"
-        + written("groups"),
+      stdout: refused("cut-short", damage)
+        + refused("miscounted", damage, field: 2)
+        + refused("below-zero", damage)
+        + refused("jpeg", "packing template 5.40 isn't supported")
+        + confirmed("groups"),
     }
 
     expect widths_in("out/groups") == [4]
@@ -728,11 +726,13 @@ test "whatever fails, compressed fields keep their order, and damage holds up no
 }
 
 test "a bitmap that's a band of rows doesn't confirm a crop that's half a turn out" with scenarios {
-  start = "70N 0E and running west to east and north to south, column by column (scanning mode 32)."
   with_samples(misjudged_files, () => {
     expect run_command("-m band-mask -o out band") == CommandResult {
       exit_code: 1,
-      stdout: told("band", "{start} {wrong_side} 240 to 168. {caveat}"),
+      stdout: held_back(
+        "band",
+        "70N 0E and {by_columns} {wrong_side} 240 to 168. {rough_longitude}",
+      ),
     }
 
     expect read_file_bytes("out/band") is none
@@ -752,10 +752,10 @@ test "a correct field with a filler isn't turned to fit its bitmap, and keeps it
 
 test "misplaced rows are held back, even if they're like the sea or upside down" with scenarios {
   (name, north, at_sea) = each(("belt", 35, 22), ("swapped", 55, 91))
-  move = "Its rows belong further north, where values at sea would fall from {at_sea} to 0."
+  move = "{further_north} {at_sea} to 0."
   with_samples(misjudged_files, () => {
     expect run_command("-m {name}-mask -o out {name}")
-      == CommandResult { exit_code: 1, stdout: told(name, "{north}N 0E and {southward} {move}") }
+      == CommandResult { exit_code: 1, stdout: held_back(name, "{north}N 0E and {by_rows} {move}") }
     expect read_file_bytes("out/{name}") is none
   })
 }
@@ -797,9 +797,11 @@ test "a field is only refused if it's chosen, and is numbered among them all" wi
   with_samples(only_files, () => {
     expect run_command("-m mask -o out --only 0.2.2,2.0.25 odd turned") == CommandResult {
       exit_code: 3,
-      stdout: "odd: refused: field 3: it would need interpolation, since the mask has no column at "
-        + "1.25E\nturned: held back: field 3: its coastlines contradict its description. It fits "
-        + "better starting at 55N 160E and {southward} {wrong_side} 232 to 0.\n",
+      stdout: refused(
+        "odd",
+        "it would need interpolation, since the mask has no column at 1.25E",
+        field: 3,
+      ) + held_back("turned", "55N 160E and {by_rows} {wrong_side} 232 to 0.", field: 3),
     }
 
     expect read_file_bytes("out/odd") is none and read_file_bytes("out/turned") is none
@@ -829,8 +831,8 @@ test "a file is refused if nothing is chosen, or if what's left out is cut short
 }
 
 test "a field that's left out still holds its file back, in any region" with scenarios {
-  half_turn = "45N 0E and {southward} {wrong_side} 240 to 0."
-  turned = told("turned", half_turn).replace("field 1", "field 2")
+  half_turn = "45N 0E and {by_rows} {wrong_side} 240 to 0."
+  turned = held_back("turned", half_turn, field: 2)
   with_samples(left_out_files, () => {
     // The second field of day is in JPEG 2000, so it can't be checked.
     expect run_command("-m mask -o out --only 0.0.0 turned day") == CommandResult {
@@ -846,7 +848,7 @@ test "a field that's left out still holds its file back, in any region" with sce
     expect run_command("-m mask -o out -r 5,0,0,90 --only 0.0.0 turned soil packed")
       == CommandResult {
         exit_code: 1,
-        stdout: turned + told("soil", half_turn) + told("packed", half_turn),
+        stdout: turned + held_back("soil", half_turn) + held_back("packed", half_turn),
       }
 
     for name in ["turned", "soil", "packed"] { expect read_file_bytes("out/{name}") is none }
@@ -881,8 +883,8 @@ fn with_bitmaps(order: Order, fields: [(u8, u8)]) -> List<u8> {
 
 const only_rain = "-m mask -o out -r 90,0,-90,360 --only 0.1.8 in/a"
 
-fn refused(number: Int, reason: Str) -> CommandResult {
-  CommandResult { exit_code: 3, stdout: "in/a: refused: field {number}: {reason}\n" }
+fn refusal_of_a(field: Int, reason: Str) -> CommandResult {
+  CommandResult { exit_code: 3, stdout: refused("in/a", reason, field) }
 }
 
 test "a chosen field keeps the sections that it shares with one that's left out" with scenarios {
@@ -896,7 +898,7 @@ test "a chosen field keeps the sections that it shares with one that's left out"
 
 test "a bitmap that's kept outside the file only matters if a chosen field needs it"
     with scenarios {
-  outside = refused(1, "a bitmap that's kept outside the file isn't supported")
+  outside = refusal_of_a(1, "a bitmap that's kept outside the file isn't supported")
   with_tool(() => {
     write_file("in/a", with_bitmaps(twisted, [(1, 7), (1, 254), (1, 0), (8, 254), (1, 253)]))
     expect run_command(only_rain).exit_code == 0
@@ -911,7 +913,8 @@ test "a bitmap that's kept outside the file only matters if a chosen field needs
     expect run_command(only_rain) == outside
 
     write_file("in/a", with_bitmaps(twisted, [(1, 254), (8, 0)]))
-    expect run_command(only_rain) == refused(1, "it isn't valid GRIB2: there's no bitmap to reuse")
+    expect run_command(only_rain)
+      == refusal_of_a(1, "it isn't valid GRIB2: there's no bitmap to reuse")
   })
 }
 
@@ -933,7 +936,7 @@ test "a field that names no parameter is refused in its turn, but only with a li
   nameless = own_sections(air, naming(8)[..each(0, 5)])
   with_tool(() => {
     write_file("in/a", on_grid(twisted.header(), own_sections(air, naming(1)) + nameless))
-    expect run_command(only_rain) == refused(2, "it isn't valid GRIB2: section 4 is too short")
+    expect run_command(only_rain) == refusal_of_a(2, "it isn't valid GRIB2: section 4 is too short")
     expect run_command("-m mask -o out in/a")
       == CommandResult { stdout: "in/a: written: 2 fields, 0 confirmed by coastlines\n" }
 
@@ -1008,7 +1011,7 @@ test "a file fares just as its fields would, each alone and with no list" (seed:
 
       wanted.extend(picked("out/alone", [1]))
       count += 1
-      coasts += Int(alone.stdout == written("alone"))
+      coasts += Int(alone.stdout == confirmed("alone"))
     }
 
     line = if count == 0 {
