@@ -13,6 +13,7 @@ pub fn held_back(name: Str, advice: Str, field: Int = 1) -> Text {
 }
 
 pub const by_rows = "running west to east and north to south, row by row (scanning mode 0)."
+
 pub const by_columns =
   "running west to east and north to south, column by column (scanning mode 32)."
 
