@@ -24,7 +24,7 @@ Land fields in each kind of compression, on 12 rows from 55N to the equator.
 | jpeg | A field that's marked as JPEG 2000. |
 
 ## misjudged/
-Land-surface products that are easy to get wrong. NAME's mask is NAME-mask.
+Land-surface products that are easy to get wrong. NAME's mask is NAME-mask, and `no-zeros` shares that of `zeros`.
 
 | File | What it holds |
 |-|-|
@@ -34,6 +34,8 @@ Land-surface products that are easy to get wrong. NAME's mask is NAME-mask.
 | sparse | A crop with only three values that aren't 0, which are too few to show coasts. |
 | belt | Five rows that are mostly land, with 0 at sea. They're described three rows too far south. |
 | swapped | Rows from 55N to 20N, which are described as running north from the equator to 35N. |
+| no-zeros | Values on just the land from 55N to 40N, which are described as from 15N to the equator. |
+| zeros | The same bitmap and description, but with 0 wherever that puts a value at sea. |
 
 ## only/
 Files of several parameters, for `--only`.
@@ -58,3 +60,19 @@ Files with a soil field (2.0.25) that `--only 0.0.0` leaves out.
 | turned | 0.0.0, and then that soil. |
 | packed | That soil, and then 0.0.0 marked as JPEG 2000. |
 | day | 0.0.0, that soil marked as JPEG 2000, and soil that's described correctly. |
+
+## oddities/
+Soil fields (2.0.25) on 8 rows from 70N to the equator, stored column by column. Most have one thing odd or wrong.
+
+| File | What it holds |
+|-|-|
+| mask | The land, as a bitmap. |
+| soil | A field with nothing odd. |
+| ring | A field that starts at 20E on the equator, winds up and down, and repeats its edge column. |
+| torn | `ring`, with different values on the two copies of its edge at 40N. |
+| holed | `ring`, with a gap opposite a 0 on its edge at 20N. |
+| wrong-mode | A field that runs south, as its corners say, but whose scanning mode says north. |
+| wrong-corners | A field that runs north, as its scanning mode says, but whose corners say south. |
+| pair | One message with a long section 2, the field of `soil`, and a 2.0.2 whose bitmap is kept outside the file. |
+| day | `soil`, and then `pair`. |
+| trailing | `soil`, and then a newline. |

@@ -1,10 +1,8 @@
 // What the command says of fields on maps that are drawn by hand, or kept in test/misjudged/.
 import server/scenarios { CommandResult, read_file_bytes, run_command, write_file }
 import ../main { with_samples, with_tool }
-import ../plain
-import ../region { world }
 import ../samples { Header, Sample }
-import ./inputs { misjudged_files, picked }
+import ./inputs { misjudged_files, plainly_aligned }
 import ./reports {
   by_columns, by_rows, confirmed, further_north, further_south, held_back, refused, rough_latitude,
   rough_longitude, wrong_side,
@@ -343,8 +341,7 @@ test "a correct field with a filler isn't turned to fit its bitmap, and keeps it
   with_samples(misjudged_files, () => {
     expect run_command("-m {name}-mask -o out {name}")
       == CommandResult { stdout: "{name}: written: 1 field, {coasts} confirmed by coastlines\n" }
-    mask = plain.Mask.read(picked("{name}-mask", [1]))
-    expect read_file_bytes("out/{name}") == plain.align(picked(name, [1]), mask, world).message
+    expect read_file_bytes("out/{name}") == plainly_aligned(name, "{name}-mask")
   })
 }
 
@@ -355,5 +352,19 @@ test "misplaced rows are held back, even if they're like the sea or upside down"
     expect run_command("-m {name}-mask -o out {name}")
       == CommandResult { exit_code: 1, stdout: held_back(name, "{north}N 0E and {by_rows} {move}") }
     expect read_file_bytes("out/{name}") is none
+  })
+}
+
+test "a filler that's exact as described outranks a bitmap that's exact in other rows"
+    with scenarios {
+  with_samples(misjudged_files, () => {
+    expect run_command("--mask zeros-mask --out out zeros no-zeros") == CommandResult {
+      exit_code: 1,
+      stdout: confirmed("zeros")
+        + held_back("no-zeros", "55N 0E and {by_rows} {further_north} 56 to 0."),
+    }
+
+    expect read_file_bytes("out/zeros") == plainly_aligned("zeros", "zeros-mask")
+    expect read_file_bytes("out/no-zeros") is none
   })
 }

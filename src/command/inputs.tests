@@ -1,5 +1,7 @@
 // The files that the command's tests share, and ways to build and take apart others.
 import server/scenarios { read_file_bytes }
+import ../plain
+import ../region
 import ../samples { Header, Order, label, land_label, section }
 
 // test/README.md says what each of these files holds.
@@ -7,6 +9,7 @@ pub const compressed_files = embed "../../test/compressed/"
 pub const misjudged_files = embed "../../test/misjudged/"
 pub const only_files = embed "../../test/only/"
 pub const left_out_files = embed "../../test/left-out/"
+pub const odd_files = embed "../../test/oddities/"
 
 // It runs north and west from 40E, winds back and forth, and repeats its edge.
 pub const twisted = Order { mode: 0xd0, start: 40, repeats_edge: true }
@@ -45,4 +48,9 @@ pub fn messages_in(path: Str) -> List<List<u8>> {
 pub fn picked(path: Str, numbers: [Int]) -> List<u8> {
   messages = messages_in(path)
   numbers.flat_map(number => messages[number - 1])
+}
+
+// Returns what the plain version makes of a file of one field, for the whole world.
+pub fn plainly_aligned(path: Str, mask_path: Str) -> List<u8> {
+  plain.align(picked(path, [1]), plain.Mask.read(picked(mask_path, [1])), region.world).message
 }
