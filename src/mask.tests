@@ -1,6 +1,6 @@
 import ./encoders { Encoded, Grouping, Rice, framed }
 import ./memory
-import ./samples { Header, Order, Sample, is_land }
+import ./samples { Header, Order, Sample, is_land, section }
 
 fn points(map: Chart) -> List<u8> {
   List.filled_by(map.rows * 36, i => u8(map.word(i / 36, i % 36) >> 63))
@@ -26,6 +26,11 @@ test "a mask is one field with both land and sea" {
   expect land(Sample { ..flat, width: 0 }) fails :not_a_mask("it has no coastline")
   expect memory.read_mask(Order {}.mask() + Order {}.mask()) fails :not_a_mask(_)
   expect land(Order { repeats_edge: true }.sample((_, east) => u64(east))) fails :edge_conflict(_)
+}
+
+test "a mask's bitmap can't be kept outside its file" {
+  message = Order {}.mask().replace(section(6, [255]), section(6, [7]))
+  expect memory.read_mask(message) fails :unsupported("a bitmap that's kept outside the file")
 }
 
 test "a compressed mask isn't expanded to billions of points that its data don't have" {

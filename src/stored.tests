@@ -24,6 +24,15 @@ test "a gap differs from a zero on the repeated edge" {
   }
 }
 
+test "a gap opposite a zero is only named if the edge has no other difference" {
+  (last, row) = each((some(u64(7)), 0), (some(u64(8)), 1), (none, 1))
+  message = Sample { codes: [0, 5, none, 7, 5, last] }.message()
+  with Input = InMemory { bytes: message } {
+    values = Stored.read(memory.fields(message)[0], 6)
+    expect values.edge_conflict(Layout { rows: 2, columns: 2, repeats_edge: true }) == row
+  }
+}
+
 test "sizes that don't agree are refused" {
   message = Sample { codes: [1, none, 3] }.message()
   field = memory.fields(message)[0]

@@ -161,6 +161,27 @@ test "a bitmap that's kept outside the file only matters if a chosen field needs
   })
 }
 
+test "a bitmap that's kept outside the file is reported before later damage to its message"
+    with scenarios {
+  (number, reason) = each(
+    (8, "a bitmap that's kept outside the file isn't supported"),
+    (1, "it isn't valid GRIB2: a field has no data section"),
+  )
+
+  // The message ends with that bitmap's section, or with the next field's section 4.
+  broken = concat([
+    section(4, naming(u8(number))),
+    section(5, "how"),
+    section(6, [7]),
+    each(List<u8>(), section(7, "") + section(4, naming(8))),
+  ])
+
+  with_tool(() => {
+    write_file("in/a", on_grid(twisted.header(), broken))
+    expect run_command(only_rain) == refusal_of_a(1, reason)
+  })
+}
+
 test "a left-out field isn't judged without a bitmap that's kept outside the file" with scenarios {
   // As it is, this field has no gaps in a bitmap, and its filler holds it back.
   filled = Order { start: 90 }.sample((y, x) => land_label(y, x) else 999)
