@@ -3,6 +3,7 @@
 //
 // A bitmap and NaNs say so themselves. A land-surface product may also have a filler, such as 0 or
 // 9999, which can only be told from its other numbers by where it is.
+import io
 import ./coast { Finding, Move, Verdict }
 import ./fits
 import ./flags { Flags }
@@ -113,9 +114,7 @@ inline fn Subject.check(self, placement: Placement) -> Check {
 fn Subject.check_fillers(self, placement: Placement) -> Check? {
   total = @numbers.total()
   var taken = List<Check>()
-  for code in footprint.common_codes(@stored, @numbers) {
-    others = @without_filler(code, placement.layout) else continue
-
+  for (code, others) in @fillers(placement.layout) {
     // A number that most values don't have is only a filler if the others are on land, or match the
     // sea exactly.
     values = others.total()
@@ -133,13 +132,28 @@ fn Subject.check_fillers(self, placement: Placement) -> Check? {
   taken.max_by(check => likelihood(check.finding))
 }
 
-// Returns the points that have any other number, unless too few have this one for it to be a
-// filler.
-fn Subject.without_filler(self, code: u64, layout: Layout) -> Flags? {
-  (others, total) = (footprint.without(code, @stored, @numbers, @block_size), @numbers.total())
-  filled = total - others.total()
-  may_be_lone = filled <= 1 + Int(layout.repeats_edge)
-  if may_be_lone or 8 * filled <= total { none } else { others }
+// Goes through the numbers that could be the filler, each with the points that have any other.
+// Those take a bit for every point, so they're found one at a time.
+type Fillers { subject: read Subject, repeats_edge: Bool, codes: List<u64>, tried: Size = 0 }
+
+fn Subject.fillers(self, layout: Layout) -> Fillers {
+  codes = footprint.common_codes(@stored, @numbers)
+  Fillers { subject: self, repeats_edge: layout.repeats_edge, codes }
+}
+
+Fillers is Iterator {
+  fn next(edit self) -> (u64, Flags)? fails io.Error {
+    Subject { stored, numbers, block_size, .. } = @subject
+    while @codes.get(@tried) is some(code) {
+      @tried += 1
+      (others, total) = (footprint.without(code, stored, numbers, block_size), numbers.total())
+      filled = total - others.total()
+      may_be_lone = filled <= 1 + Int(@repeats_edge)
+      if not may_be_lone and 8 * filled > total { return (code, others) }
+    }
+
+    none
+  }
 }
 
 // An exact match comes first. Then a number that fills the sea comes before one that covers much of
@@ -205,8 +219,7 @@ fn Subject.proposals(self, check: Check, start: Placement) -> List<Proposal> {
   if @propose(check, start, none, @numbers) is some(proposal) { found.push(proposal) }
   if not @is_land_product or (check.filler is none and check.finding.is_exact) { return found }
 
-  for code in footprint.common_codes(@stored, @numbers) {
-    others = @without_filler(code, start.layout) else continue
+  for (code, others) in @fillers(start.layout) {
     if @propose(check, start, code, others) is some(proposal) { found.push(proposal) }
   }
 
@@ -285,9 +298,8 @@ fn Subject.could_be_correct(self, check: Check, start: Placement, values: Flags)
 // does.
 fn Subject.may_be_inshore(self, placement: Placement) -> Bool {
   near_land = @mask.land.widened(placement.top, placement.layout.rows)
-  footprint.common_codes(@stored, @numbers).any(code => {
-    @without_filler(code, placement.layout) is some(others)
-      and others.total() > 0
+  @fillers(placement.layout).any(((_, others)) => {
+    others.total() > 0
       and moves.values_at_sea(others, Placement { ..placement, top: 0 }, near_land) == 0
   })
 }
