@@ -1,12 +1,13 @@
 // Takes one field from a file's orientation to the common one.
 import ./angles
 import ./arrange
-import ./coast { Contradiction, Move }
+import ./coast { Contradiction }
 import ./codes
 import ./compressed { Expanded }
-import ./gaps
 import ./grib { Field }
 import ./grid { Grid, Placement }
+import ./judgment
+import ./latitudes { Move }
 import ./lattice { Lattice }
 import ./layout { Index, Layout, Window }
 import ./mask { Mask }
@@ -216,10 +217,10 @@ data Checked { stored: Stored, placement: Placement, is_confirmed: Bool }
 // Fails unless the field has the mask's points, and no coastline against its description.
 fn read_checked(field: Field, described: Grid, mask: Mask, block_size: BlockSize) -> Checked {
   claim if succeeds {
-    last gaps.judge(values, _, placed, _, _) returned verdict
+    last judgment.judge(values, _, placed, _, _) returned judged
       and identical(values, result.stored)
       and placed == result.placement
-      and verdict is :agrees | :no_coastline
+      and judged is :unmoved(:agrees | :no_coastline)
   }
 
   claim if succeeds {
@@ -239,13 +240,13 @@ fn read_checked(field: Field, described: Grid, mask: Mask, block_size: BlockSize
   placement = described.place_on(mask.lattice)
   stored = Stored.read(field, placement.layout.stored_size())
   is_land_product = field.discipline == land_surface_products
-  verdict = gaps.judge(stored, is_land_product, placement, mask, block_size)
-  match verdict {
-    :contradicts(found) =>
+  match judgment.judge(stored, is_land_product, placement, mask, block_size) {
+    :unmoved(:contradicts(found)) =>
       fail Refusal.wrong_orientation(explain(found, placement.top, mask.lattice))
     :misplaced(move) =>
       fail Refusal.wrong_orientation(explain_move(move, placement.top, mask.lattice))
-    :agrees | :no_coastline => Checked { stored, placement, is_confirmed: verdict is :agrees }
+    :unmoved(:agrees) => Checked { stored, placement, is_confirmed: true }
+    :unmoved(:no_coastline) => Checked { stored, placement, is_confirmed: false }
   }
 }
 

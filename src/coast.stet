@@ -23,11 +23,7 @@ const min_land_product_correlation = 0.25
 
 pub data Contradiction { described: Fit, better: Fit }
 
-// Other rows that a field belongs in, with its values at sea as it's described and once it's there.
-pub data Move { to: Placement, before: Int, after: Int, is_exact: Bool }
-
-// Only gaps.stet finds a field to be misplaced, since that takes a check at other rows.
-pub type Verdict = agrees | no_coastline | contradicts(Contradiction) | misplaced(Move)
+pub type Verdict = agrees | no_coastline | contradicts(Contradiction)
 
 // A verdict, with what it takes to choose among a field's footprints. Those parts are about the
 // best fit, so they don't depend on the description.
@@ -92,12 +88,10 @@ pub fn judge(footprint: Flags, placement: Placement, mask: Mask, is_land_product
         :contradicts(found) => wrong_points(footprint, described, land, top, surface) > 0
           and is_turned(found.better.layout, described)
           and wrong_points(footprint, found.better.layout, land, top, surface) == 0
-        :no_coastline | :misplaced(_) => false
+        :no_coastline => false
       }
     }
   }
-
-  claim result.verdict is not :misplaced(_)
 
   // The rest depends on which surface the values are taken to be on, as `weigh` claims.
   claim if result.verdict is :contradicts(_) { weigh called }

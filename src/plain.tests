@@ -1,8 +1,10 @@
 // A plain version of align.stet, which gives each point a slot and counts every orientation in
 // full.
 import ./align { covered_part, explain, explain_move }
-import ./coast { Finding, Move, Shore, Verdict, decide, surface_of }
+import ./coast { Finding, Shore, decide, surface_of }
 import ./grid { Grid, Placement }
+import ./judgment { Judgment }
+import ./latitudes { Move }
 import ./lattice { Lattice }
 import ./layout { Layout, Scan, Window, all_scans }
 import ./packing { Packing }
@@ -98,13 +100,14 @@ pub fn align(message: [u8], mask: Mask, region: Region) -> Aligned {
   placement = grid.read(field.grid, mask.lattice.columns).place_on(mask.lattice)
   layout = placement.layout
   codes = codes_of(field, layout.stored_size())
-  verdict = judge_codes(codes, field, placement, mask)
-  if verdict is :contradicts(found) {
-    fail Refusal.wrong_orientation(explain(found, placement.top, mask.lattice))
+  verdict = match judge_codes(codes, field, placement, mask) {
+    :unmoved(within_rows) => within_rows
+    :misplaced(move) =>
+      fail Refusal.wrong_orientation(explain_move(move, placement.top, mask.lattice))
   }
 
-  if verdict is :misplaced(move) {
-    fail Refusal.wrong_orientation(explain_move(move, placement.top, mask.lattice))
+  if verdict is :contradicts(found) {
+    fail Refusal.wrong_orientation(explain(found, placement.top, mask.lattice))
   }
 
   if (layout.edge_conflict(i => codes[i] else 0) else layout.edge_conflict(i => codes[i]))
@@ -196,7 +199,7 @@ fn rank(found: Finding) -> (Bool, Bool, Bool, F64) {
   (not found.is_exact, found.keeps_to != :land, not is_exact_as_described, -found.correlation)
 }
 
-fn judge_codes(codes: [u64?], field: Field, placement: Placement, mask: Mask) -> Verdict {
+fn judge_codes(codes: [u64?], field: Field, placement: Placement, mask: Mask) -> Judgment {
   (gaps, is_land_product) = (all_gaps(codes, field, placement.layout), field.discipline == 2)
   given = check(gaps, placement, mask, is_land_product)
   Finding { verdict, keeps_to, is_exact, .. } = given.finding
@@ -215,7 +218,7 @@ fn judge_codes(codes: [u64?], field: Field, placement: Placement, mask: Mask) ->
     choices.extend(moves.sorted_by(moved => rank(moved.finding)))
   }
 
-  best = choices.first() else return verdict
+  best = choices.first() else return :unmoved(verdict)
   (_, before, _) = counts(gaps[best.chosen].footprint, placement, mask)
   (_, after, wrong) = counts(gaps[best.chosen].footprint, best.placement, mask)
   :misplaced(Move { to: best.placement, before, after, is_exact: wrong == 0 })
