@@ -34,6 +34,11 @@ pub data Finding {
   is_exact: Bool = false,     // It has values on just that surface.
 }
 
+// A finding that names an orientation is exact just when that has no mismatches.
+pub spec fn Finding.is_consistent(self) -> Bool {
+  if @verdict is :contradicts(found) { @is_exact == (found.better.mismatches == 0) } else { true }
+}
+
 // How a field on land meets the shore, in the scan order that fits best.
 pub data Shore {
   // The starts that leave no value offshore, going east from the described one.
@@ -92,6 +97,8 @@ pub fn judge(footprint: Flags, placement: Placement, mask: Mask, is_land_product
       }
     }
   }
+
+  claim result.is_consistent()
 
   // The rest depends on which surface the values are taken to be on, as `weigh` claims.
   claim if result.verdict is :contradicts(_) { weigh called }

@@ -91,7 +91,6 @@ pub Fillers is Iterator {
 // An exact match comes first. Then a number that fills the sea comes before one that covers much of
 // the land. Of exact matches that tie, the description's wins.
 pub fn likelihood(found: Finding) -> (Bool, Bool, Bool, F64) {
-  (found.is_exact, found.keeps_to == :land, is_exact_as_described(found), found.correlation)
+  is_exact_as_described = found.is_exact and found.verdict is :agrees
+  (found.is_exact, found.keeps_to == :land, is_exact_as_described, found.correlation)
 }
-
-pub fn is_exact_as_described(found: Finding) -> Bool { found.is_exact and found.verdict is :agrees }
