@@ -5,7 +5,7 @@ import ./ccsds { Ccsds }
 import ./code_list { CodeList }
 import ./complex { Complex }
 import ./flags { Flags }
-import ./grib { Field }
+import ./grib { Bitmap, Field }
 import ./input { Extent }
 import ./layout { Index }
 import ./packing
@@ -51,7 +51,7 @@ pub fn expand(field: Field, points: Index) -> Expanded {
   section = field.representation.read()
   method = Method.read(field, section)
   var present: Flags? = none
-  if field.bitmap is some(bitmap) {
+  if field.bitmap?.extent() is some(bitmap) {
     stored.check_size("bitmap", bitmap, points.ceil_div(8))
     present = Flags.read(bitmap.at, points)
   }
@@ -79,7 +79,7 @@ pub fn expand(field: Field, points: Index) -> Expanded {
     product: append(edit bytes, field.product.read()),
     representation: append(edit bytes, packing.simple(section, kept, width)),
     packing_template: 0,
-    bitmap,
+    bitmap: bitmap.map(extent => Bitmap.inside(extent)),
     packed,
   }
 

@@ -19,7 +19,7 @@ fn simple_parts(message: [u8], points: Index) -> List<List<u8>?> {
     field.grid,
     field.product,
     field.representation,
-    field.bitmap,
+    field.bitmap?.extent(),
     field.packed,
   ]
   extents.map(extent => extent.map(part => copy memory.part(bytes, part)))

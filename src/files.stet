@@ -158,7 +158,7 @@ spec fn follows_posted(number: Int) -> Bool {
 }
 
 spec fn found_so_far() -> List<Field> {
-  Messages.next.calls.flat_map(call => (call.result else none) else [])
+  Messages.next.calls.flat_map(call => (call.result else none)?.all_found() else [])
 }
 
 // What a job is to do with a field.
@@ -200,10 +200,11 @@ fn Progress.plan_fields(
 
   if file_size == 0 { fail Refusal.damaged("the file is empty") }
   var messages = Messages.new(file_size)
-  while messages.next(only) is some(fields) {
+  while messages.next() is some(message) {
     invariant @posted == old @posted or follows_posted(@posted)
     invariant given_to_jobs() + duties_of(@next_job) == wanted(found_so_far(), only)
 
+    fields = message.fields(field => not is_left_out(field.parameter, only))
     if not @plan_message(fields, points, region, only) { return false }
   }
 

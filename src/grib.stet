@@ -3,7 +3,7 @@
 // A message is a header, some sections and "7777". Each section begins with its size and number.
 // Sections 2 to 7, 3 to 7 or 4 to 7 may come again, and each section 7 completes a field.
 import ./input { Extent }
-import ./parameters { Parameter, Parameters, is_left_out }
+import ./parameters { Parameter }
 import ./refusal { Refusal }
 
 must not panic
@@ -30,10 +30,39 @@ pub data Field {
   grid: Extent = Extent {},
   product: Extent = Extent {},
   representation: Extent = Extent {},
-  packing_template: u16? = none,    // It's none if section 5 is too short to say.
-  bitmap: Extent? = none,           // A bit for each point, which is set if the point has a value.
-  is_bitmap_outside: Bool = false,  // Its values can't be placed, so it can only be left out.
+  packing_template: u16? = none,  // It's none if section 5 is too short to say.
+  bitmap: Bitmap? = none,
   packed: Extent = Extent {},
+}
+
+// A bit for each point, which is set if the point has a value. A field's maker may keep it outside
+// the file, and then the values can't be placed.
+pub type Bitmap = inside(Extent) | outside
+
+pub fn Bitmap.extent(self) -> Extent {
+  match self {
+    :inside(extent) => extent
+    :outside => fail kept_outside()
+  }
+}
+
+fn kept_outside() -> Refusal { :unsupported("a bitmap that's kept outside the file") }
+
+// A message's fields, as far as any fault in its structure. A field is found with its section 6, so
+// the last one before a fault may have no data.
+pub type Message { found: List<Field>, fault: Refusal? }
+
+pub spec fn Message.all_found(self) -> List<Field> { @found }
+
+// Fails with whichever comes first in the message: a fault, or a field that's needed and whose
+// bitmap is kept outside the file.
+pub fn Message.fields(self, is_needed: fn(Field) -> Bool) -> [Field] {
+  if @found.any(field => field.bitmap is some(:outside) and is_needed(field)) {
+    fail kept_outside()
+  }
+
+  if @fault is some(refusal) { fail refusal }
+  @found
 }
 
 // The input's bytes from some offset on. Any that are beyond its end may be anything.
@@ -53,13 +82,18 @@ pub fn message_size(header: [u8]) -> Size {
 
 pub fn cut_short() -> Refusal { :damaged("a message is cut short") }
 
-// `peek` is only asked for offsets inside the message. The fields that `only` leaves out are
-// returned too, even if their bitmaps are kept outside the file.
-pub fn fields<E>(
-  message: Extent,
-  only: Parameters?,
-  peek: fn(Size) -> Glimpse fails E,
-) -> List<Field> fails E | Refusal {
+// `peek` is only asked for offsets inside the message.
+pub fn Message.read<E>(message: Extent, peek: fn(Size) -> Glimpse fails E) -> Message fails E {
+  var found = List<Field>()
+  find_fields(message, edit found, at => peek(at)) catch Refusal(fault) {
+    return Message { found, fault }
+  }
+
+  Message { found, fault: none }
+}
+
+fn find_fields<E>(message: Extent, edit found: List<Field>, peek: fn(Size) -> Glimpse fails E)
+    fails E | Refusal {
   message_end = message.end()
   header = peek(message.at)
   if message_size(header.first_items(message.size)) != message.size
@@ -67,7 +101,7 @@ pub fn fields<E>(
     fail Refusal.damaged("a message doesn't end where it says")
   }
 
-  var found = List<Field>(), field = Field { discipline: header[6] }
+  var field = Field { discipline: header[6] }
   var at: Size = message.at + header_size, previous = u8(0), last_bitmap: Bitmap? = none
   end = message_end - end_mark.size
   while previous != 7 or at < end {
@@ -101,24 +135,16 @@ pub fn fields<E>(
         body = Extent { at: at + bitmap_header_size, size: size - bitmap_header_size }
         bitmap = bitmap_of(start[5], body, last_bitmap)
         last_bitmap = bitmap else last_bitmap
-        field.is_bitmap_outside = bitmap is some(:outside)
-        field.bitmap = match bitmap {
-          some(:inside(extent)) => extent
-          some(:outside) if not is_left_out(field.parameter, only) =>
-            fail Refusal.unsupported("a bitmap that's kept outside the file")
-          some(:outside) | none => none
-        }
+        found.push(Field { ..field, bitmap })
       }
-      else => {
-        packed = Extent { at: at + section_header_size, size: size - section_header_size }
-        found.push(Field { ..field, packed })
+      // Section 7 always follows a section 6.
+      else => if edit found.last() is some(latest) {
+        latest.packed = Extent { at: at + section_header_size, size: size - section_header_size }
       }
     }
 
     (previous, at) = (number, at + size)
   }
-
-  found
 }
 
 fn may_follow(previous: u8, next: u8) -> Bool {
@@ -137,9 +163,6 @@ fn parameter_in(section: [u8], discipline: u8) -> Parameter? {
     number: try section.get(parameter_number_at),
   }
 }
-
-// Whether a bitmap is in the file, or is one that its maker keeps elsewhere.
-type Bitmap = inside(Extent) | outside
 
 fn bitmap_of(indicator: u8, body: Extent, last_bitmap: Bitmap?) -> Bitmap? {
   match indicator {

@@ -11,12 +11,13 @@ fn split(message: [u8]) -> List<List<u8>> {
       field.product,
       field.representation,
     ].flat_map(extent => copy memory.part(message, extent))
-    bitmap_size = field.bitmap?.size
+    bitmap = field.bitmap?.extent()
+    bitmap_size = bitmap?.size
     concat([
       header(field.discipline, size_with(described.size, bitmap_size, field.packed.size)),
       described,
       bitmap_header(bitmap_size),
-      memory.part(message, field.bitmap else Extent {}),
+      memory.part(message, bitmap else Extent {}),
       data_header(field.packed.size),
       memory.part(message, field.packed),
       end_mark,

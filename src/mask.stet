@@ -41,7 +41,8 @@ pub fn Mask.read(size: Size) -> Mask {
     fail Refusal.not_a_mask("it goes on after its first message")
   }
 
-  [field] = messages.fields(Extent { size }) else fail Refusal.not_a_mask("it has several fields")
+  message = messages.read(Extent { size })
+  [field] = message.fields(_ => true) else fail Refusal.not_a_mask("it has several fields")
 
   // Such a field could claim billions of points in a few bytes, so it's never unpacked.
   is_constant = field.bitmap is none and compressed.is_constant(field)

@@ -21,7 +21,11 @@ pub Collected is Output {
 pub fn fields(message: [u8]) -> List<Field> {
   with Input = InMemory { bytes: message } {
     var messages = Messages.new(message.size)
-    messages.fields(Extent { size: message.size }) catch io.Error(_) { panic("memory can't fail") }
+    found = messages.read(Extent { size: message.size }) catch io.Error(_) {
+      panic("memory can't fail")
+    }
+
+    copy found.fields(_ => true)
   }
 }
 

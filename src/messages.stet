@@ -1,7 +1,6 @@
 // Goes through the input's messages, reading only their headers.
-import ./grib { Field, Glimpse }
+import ./grib { Glimpse, Message }
 import ./input { Extent, Reader }
-import ./parameters { Parameters }
 
 // This usually covers the end of one message, and the next one as far as its bitmap or data.
 const block_size = 1024
@@ -13,14 +12,14 @@ pub fn Messages.new(size: Size) -> Messages {
   Messages { at: 0, reader: Reader.new(Extent { size }, block_size) }
 }
 
-// Returns the next message's fields, or none at the end of the input.
-pub fn Messages.next(edit self, only: Parameters?) -> List<Field>? {
+// Returns the next message, or none at the end of the input.
+pub fn Messages.next(edit self) -> Message? {
   if @at == @reader.bounds.size { return none }
   size = @next_size()
   if size > @reader.bounds.size - @at { fail grib.cut_short() }
   message = Extent { at: @at, size }
   @at += size
-  @fields(message, only)
+  @read(message)
 }
 
 // Returns the size that the next message says it has.
@@ -28,8 +27,8 @@ pub fn Messages.next_size(edit self) -> Size {
   grib.message_size(@peek(@at).first_items(@reader.bounds.size - @at))
 }
 
-pub fn Messages.fields(edit self, message: Extent, only: Parameters? = none) -> List<Field> {
-  grib.fields(message, only, at => @peek(at))
+pub fn Messages.read(edit self, message: Extent) -> Message {
+  Message.read(message, at => @peek(at))
 }
 
 fn Messages.peek(edit self, at: Size) -> Glimpse {

@@ -35,7 +35,7 @@ fn first_field(message: [u8]) -> Field {
     grid: memory.part(message, found.grid),
     product: memory.part(message, found.product),
     representation: memory.part(message, found.representation),
-    bitmap: if found.bitmap is some(bitmap) { memory.part(message, bitmap) } else { none },
+    bitmap: if found.bitmap is some(:inside(bitmap)) { memory.part(message, bitmap) } else { none },
     packed: memory.part(message, found.packed),
   }
 }

@@ -80,10 +80,11 @@ pub fn Stored.read(field: Field, points: Index) -> Stored {
     result.points == points
       and result.packed == field.packed
       and (result.present is none) == (field.bitmap is none)
+      and field.bitmap is not some(:outside)
   }
 
   claim every file: List<u8> {
-    if succeeds and input.holds(file) and field.bitmap is some(bitmap) {
+    if succeeds and input.holds(file) and field.bitmap is some(:inside(bitmap)) {
       every position in 0..points {
         result.is_present(position) == bit(file, 8 * bitmap.at + position)
       }
@@ -93,7 +94,7 @@ pub fn Stored.read(field: Field, points: Index) -> Stored {
   packing = Packing.read(field.representation.read())
   check_size("data", field.packed, packed_size(packing.count, packing.width))
   var present: Flags? = none, ranks = List<Index>(), expected = Int(points)
-  if field.bitmap is some(bitmap) {
+  if field.bitmap?.extent() is some(bitmap) {
     check_size("bitmap", bitmap, packed_size(points, 1))
     found = Flags.read(bitmap.at, points)
     ranks = ranks_of(found)

@@ -228,7 +228,6 @@ fn prepare(job: Job, mask: Mask, region: Region) -> Prepared {
 
 // A field that's left out still holds its file back, but is passed over if it would be refused.
 fn check_left_out(field: Field, mask: Mask) {
-  if field.is_bitmap_outside { return }
   {
     if is_compressed(field) {
       expanded = expand(field, mask.lattice)
