@@ -3,9 +3,10 @@ import ./angles
 import ./arrange
 import ./coast { Contradiction }
 import ./codes
-import ./compressed { Expanded }
+import ./compressed { Uncompressed }
 import ./grib { Field }
 import ./grid { Grid, Placement }
+import ./input { Input }
 import ./judgment
 import ./latitudes { Move }
 import ./lattice { Lattice }
@@ -109,10 +110,13 @@ spec fn is_described(stored_as: Layout, taken: Window) -> Bool {
     and (described.left, described.columns) == (taken.left, taken.columns)
 }
 
-// Checks a field as `align` does, as far as its coastlines, and writes nothing.
-pub fn check_coasts(field: Field, mask: Mask) {
-  described = read_grid(field, field.grid.read(), mask, output.block_size)
-  _ = read_checked(field, described, mask, output.block_size)
+// Checks any field as `align` does, as far as its coastlines, and writes nothing.
+pub fn check_coasts(given: Field, mask: Mask) {
+  Uncompressed { field, source } = uncompress(given, mask.lattice)
+  with Input = source {
+    described = read_grid(field, field.grid.read(), mask, output.block_size)
+    _ = read_checked(field, described, mask, output.block_size)
+  }
 }
 
 // Takes the field's section 3.
@@ -127,15 +131,17 @@ fn read_grid(field: Field, section: [u8], mask: Mask, block_size: BlockSize) -> 
   }
 }
 
-// Returns a compressed field in simple packing, for `align`. As there, its grid is checked first,
-// so that no field that's larger than the mask is decoded.
-pub fn expand(field: Field, lattice: Lattice) -> Expanded {
-  section = field.grid.read()
-  described = grid.read(section, lattice.columns) catch Refusal(refusal) {
-    grid.read_by_corners(section, lattice.columns) else fail refusal
-  }
+// Makes any field ready for `align`. As there, a compressed field's grid is checked first, so that
+// none that's larger than the mask is decoded.
+pub fn uncompress(field: Field, lattice: Lattice) -> Uncompressed {
+  Uncompressed.of(field, () => {
+    section = field.grid.read()
+    described = grid.read(section, lattice.columns) catch Refusal(refusal) {
+      grid.read_by_corners(section, lattice.columns) else fail refusal
+    }
 
-  compressed.expand(field, described.place_on(lattice).layout.stored_size())
+    described.place_on(lattice).layout.stored_size()
+  })
 }
 
 // Returns the size of what `align` would write, without checking coastlines or reading a value.

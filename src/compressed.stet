@@ -6,7 +6,7 @@ import ./code_list { CodeList }
 import ./complex { Complex }
 import ./flags { Flags }
 import ./grib { Bitmap, Field }
-import ./input { Extent }
+import ./input { Extent, Source }
 import ./layout { Index }
 import ./packing
 import ./refusal { Refusal, damaged_values }
@@ -44,10 +44,19 @@ pub fn is_constant(field: Field) -> Bool {
   }
 }
 
-// A field whose extents are in these bytes, and not in the input.
-pub data Expanded { field: Field, bytes: List<u8> }
+// A field that isn't compressed, and what its extents refer to.
+pub data Uncompressed { field: Field, source: Source }
 
-pub fn expand(field: Field, points: Index) -> Expanded {
+// Expands a field if it's compressed. Only then is `points` asked how many its grid has.
+pub fn Uncompressed.of<E>(field: Field, points: fn() -> Index fails E) -> Uncompressed {
+  if is_compressed(field) {
+    expand(field, points())
+  } else {
+    Uncompressed { field, source: :in_place }
+  }
+}
+
+fn expand(field: Field, points: Index) -> Uncompressed {
   section = field.representation.read()
   method = Method.read(field, section)
   var present: Flags? = none
@@ -83,7 +92,7 @@ pub fn expand(field: Field, points: Index) -> Expanded {
     packed,
   }
 
-  Expanded { field: simple, bytes }
+  Uncompressed { field: simple, source: :expanded(bytes) }
 }
 
 fn append(edit bytes: List<u8>, part: [u8]) -> Extent {

@@ -7,11 +7,8 @@ import ./samples { Sample }
 
 // Returns sections 1 to 5, the bitmap and the data, once they're in simple packing.
 fn simple_parts(message: [u8], points: Index) -> List<List<u8>?> {
-  given = memory.fields(message)[0]
-  Expanded { field, bytes } = if is_compressed(given) {
-    with Input = InMemory { bytes: message } { expand(given, points) }
-  } else {
-    Expanded { field: given, bytes: copy message }
+  Uncompressed { field, source } = with Input = InMemory { bytes: message } {
+    Uncompressed.of(memory.fields(message)[0], () => points)
   }
 
   extents: List<Extent?> = [
@@ -22,7 +19,7 @@ fn simple_parts(message: [u8], points: Index) -> List<List<u8>?> {
     field.bitmap?.extent(),
     field.packed,
   ]
-  extents.map(extent => extent.map(part => copy memory.part(bytes, part)))
+  with Input = InMemory { bytes: message }, Input = source { extents.map(extent => extent?.read()) }
 }
 
 test "a compressed field has the bytes that it would in simple packing" (_run: u16) {

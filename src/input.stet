@@ -66,6 +66,23 @@ pub InMemory is Input {
   }
 }
 
+// Where a field's bytes are: in the input that's already being read, or in memory once the field
+// has been expanded.
+pub type Source = in_place | expanded(List<u8>)
+
+pub Source is Input {
+  fn read(self, at: Size, edit into: [u8]) {
+    match self {
+      :in_place => Input.read(at, edit into)
+      :expanded(bytes) => InMemory { bytes }.read(at, edit into)
+    }
+  }
+}
+
+pub fn Source.bytes_held(self) -> Int {
+  if self is :expanded(bytes) { bytes.size } else { 0 }
+}
+
 // How many bytes of any value follow those asked for, so that a vector load may run past them.
 pub const slack = 80
 

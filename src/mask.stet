@@ -1,11 +1,11 @@
 // The reference land mask. Its points are those of every output, and its description is trusted.
 import ./blocks { Ground, LandBlocks, Reach }
 import ./chart { Chart }
-import ./compressed
+import ./compressed { Uncompressed }
 import ./footprint
 import ./grib { Field }
 import ./grid { Grid }
-import ./input { Extent, InMemory, Input }
+import ./input { Extent, Input }
 import ./lattice { Lattice }
 import ./layout { Count, Index }
 import ./messages { Messages }
@@ -49,9 +49,8 @@ pub fn Mask.read(size: Size) -> Mask {
   if is_constant { fail Refusal.not_a_mask("it has no coastline") }
 
   described = grid.read(field.grid.read())
-  if not compressed.is_compressed(field) { return Mask.of(field, described) }
-  expanded = compressed.expand(field, described.layout.stored_size())
-  with Input = InMemory { bytes: expanded.bytes } { Mask.of(expanded.field, described) }
+  simple = Uncompressed.of(field, () => described.layout.stored_size())
+  with Input = simple.source { Mask.of(simple.field, described) }
 }
 
 fn Mask.of(field: Field, described: Grid) -> Mask {

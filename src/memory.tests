@@ -1,7 +1,7 @@
 // Runs the program's parts on bytes, in place of files.
 import io
-import ./align { align, expand, output_size }
-import ./compressed { Expanded, is_compressed }
+import ./align { align, output_size, uncompress }
+import ./compressed { Uncompressed }
 import ./grib { Field }
 import ./input { Extent, InMemory, Input }
 import ./mask { Mask }
@@ -41,17 +41,12 @@ pub data Aligned { message: List<u8>, is_confirmed: Bool }
 
 // Aligns a message's first field. The blocks are small, so that even a small field takes several.
 pub fn aligned(message: [u8], land: Mask, area: Region, block_size: BlockSize = 50) -> Aligned {
-  given = fields(message)[0]
-  Expanded { field, bytes } = if is_compressed(given) {
-    with Input = InMemory { bytes: message } {
-      expand(given, land.lattice) catch io.Error(_) { panic("memory can't fail") }
-    }
-  } else {
-    Expanded { field: given, bytes: copy message }
+  Uncompressed { field, source } = with Input = InMemory { bytes: message } {
+    uncompress(fields(message)[0], land.lattice) catch io.Error(_) { panic("memory can't fail") }
   }
 
   var file = Collected {}
-  done = with Input = InMemory { bytes }, Output = edit file {
+  done = with Input = InMemory { bytes: message }, Input = source, Output = edit file {
     var out = Writer.new(0, block_size)
     {
       added = align(field, land, area, edit out)
@@ -62,7 +57,7 @@ pub fn aligned(message: [u8], land: Mask, area: Region, block_size: BlockSize = 
     }
   }
 
-  reserved = with Input = InMemory { bytes } {
+  reserved = with Input = InMemory { bytes: message }, Input = source {
     output_size(field, land.lattice, area) catch _ { panic("it was just aligned") }
   }
 

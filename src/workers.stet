@@ -6,10 +6,10 @@
 import cores
 import io
 import tasks
-import ./align { Aligned, align, check_coasts, expand, output_size }
-import ./compressed { Expanded, is_compressed }
+import ./align { Aligned, align, check_coasts, output_size, uncompress }
+import ./compressed { Uncompressed }
 import ./grib { Field }
-import ./input { Extent, InMemory, Input, OpenInput }
+import ./input { Extent, Input, OpenInput, Source }
 import ./lattice { Lattice }
 import ./mask { Mask }
 import ./output { OpenOutput, Output, Writer }
@@ -161,12 +161,11 @@ pub fn with_workers(mask: Mask, region: Region, body: concurrent fn() -> u8) -> 
 const max_held_jobs = 16
 const max_held_bytes = 4 << 20
 
-// A job that's ready to be written. Its fields are in `expanded` if it has that, and otherwise in
-// the input. One that couldn't be prepared has a problem and no fields.
+// A job that's ready to be written. One that couldn't be prepared has a problem and no fields.
 data Prepared {
   job: Job,
   fields: List<Planned> = [],
-  expanded: List<u8>? = none,
+  source: Source = :in_place,
   left_out: Int = 0,  // How many fields were checked, and aren't to be written.
   problem: Problem? = none,
 }
@@ -175,8 +174,8 @@ fn work(mask: Mask, region: Region) {
   var held = List<Prepared>()
   loop {
     ids = held.map(each => (each.job.file, each.job.number))
-    has_room = held.size < max_held_jobs
-      and held.sum(each => Int(each.expanded?.size else 0)) < max_held_bytes
+    has_room =
+      held.size < max_held_jobs and held.sum(each => each.source.bytes_held()) < max_held_bytes
     change = if has_room { job_posted } else { job_placed }
     :ok(next) = change.wait_for_item(() => Jobs.next(ids, has_room)) else return
     match take next {
@@ -215,9 +214,9 @@ fn prepare(job: Job, mask: Mask, region: Region) -> Prepared {
   match job.work {
     :planned(fields) => Prepared { job, fields }
     :compressed(given) => {
-      Expanded { field, bytes } = expand(given, mask.lattice)
-      planned = with Input = InMemory { bytes } { Planned.of(field, mask.lattice, region) }
-      Prepared { job, fields: [planned], expanded: bytes }
+      Uncompressed { field, source } = take uncompress(given, mask.lattice)
+      planned = with Input = source { Planned.of(field, mask.lattice, region) }
+      Prepared { job, fields: [planned], source }
     }
     :left_out(field) => {
       check_left_out(field, mask)
@@ -228,14 +227,7 @@ fn prepare(job: Job, mask: Mask, region: Region) -> Prepared {
 
 // A field that's left out still holds its file back, but is passed over if it would be refused.
 fn check_left_out(field: Field, mask: Mask) {
-  {
-    if is_compressed(field) {
-      expanded = expand(field, mask.lattice)
-      with Input = InMemory { bytes: expanded.bytes } { check_coasts(expanded.field, mask) }
-    } else {
-      check_coasts(field, mask)
-    }
-  } catch Refusal(refusal) {
+  check_coasts(field, mask) catch Refusal(refusal) {
     if refusal is :wrong_orientation(_) { fail refusal }
   }
 }
@@ -246,13 +238,8 @@ fn finish(ready: Prepared, part: Extent, mask: Mask, region: Region) -> JobEnd {
   var summary = Summary { left_out: ready.left_out }
   problem: Problem? = with Output = ready.job.to {
     {
-      match ready.expanded {
-        some(bytes) => with Input = InMemory { bytes } {
-          write_fields(ready, part, mask, region, edit summary)
-        }
-        none => with Input = ready.job.from {
-          write_fields(ready, part, mask, region, edit summary)
-        }
+      with Input = ready.job.from, Input = ready.source {
+        write_fields(ready, part, mask, region, edit summary)
       }
 
       ready.problem
