@@ -6,13 +6,14 @@ import system { Disk }
 import ./compressed { is_compressed }
 import ./grib { Field }
 import ./input { Input, OpenInput }
+import ./job { Job, Planned, Problem, Summary, Work, as_problem }
 import ./lattice { Lattice }
 import ./messages { Messages }
 import ./output { OpenOutput }
 import ./parameters { Parameters, is_left_out }
 import ./refusal { Refusal }
 import ./region { Region }
-import ./workers { Job, Planned, Problem, Summary, Work }
+import ./workers
 
 // How many of a file's jobs may be posted and not yet collected.
 const max_jobs = 64
@@ -117,13 +118,11 @@ fn align_fields(
 
   var progress = start, unreadable: Problem? = none, is_all_planned = false
   with Input = copy progress.from {
-    {
-      is_all_planned = progress.plan_fields(size, points, region, only)
-    } catch e {
-      unreadable = match e {
-        Refusal(refusal) => :refused(refusal)
-        io.Error(error) => :failed(error)
-      }
+    is_all_planned = as_problem(
+      () => progress.plan_fields(size, points, region, only)
+    ) catch problem {
+      unreadable = problem
+      false
     }
   }
 

@@ -79,10 +79,6 @@ pub Source is Input {
   }
 }
 
-pub fn Source.bytes_held(self) -> Int {
-  if self is :expanded(bytes) { bytes.size } else { 0 }
-}
-
 // How many bytes of any value follow those asked for, so that a vector load may run past them.
 pub const slack = 80
 

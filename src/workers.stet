@@ -1,54 +1,15 @@
-// Aligns fields on every core. Each is written straight to its own place in its file's output.
+// Runs jobs on every core. Each is written straight to its own place in its file's output.
 //
 // That place depends on the sizes of the fields before it, and a compressed field's is only known
 // once it's decoded. So a worker prepares a job and tells its size, and then holds it until its
 // place is known. Meanwhile it may prepare others.
 import cores
-import io
 import tasks
-import ./align { Aligned, align, check_coasts, output_size, uncompress }
-import ./compressed { Uncompressed }
-import ./grib { Field }
-import ./input { Extent, Input, OpenInput, Source }
-import ./lattice { Lattice }
+import ./input { Extent }
+import ./job { Job, JobEnd, Prepared, size_of }
 import ./mask { Mask }
-import ./output { OpenOutput, Output, Writer }
 import ./parts { Parts }
-import ./refusal { Refusal }
 import ./region { Region }
-
-// A field, with the size that it'll have in the output, or none if it's going to be refused.
-pub data Planned { field: Field, size: Size? }
-
-// A field that has no size is still aligned, since its coastlines may give a better reason.
-pub fn Planned.of(field: Field, points: Lattice, region: Region) -> Planned {
-  Planned { field, size: output_size(field, points, region) catch Refusal(_) { none } }
-}
-
-// Some fields that follow each other in the output, or one whose size is only known once it's
-// decoded, or one that's only to be checked.
-pub type Work = planned(List<Planned>) | compressed(Field) | left_out(Field)
-
-// Files are numbered as the command line lists them, and jobs from 0 through each file.
-pub data Job { file: Int, number: Int, work: Work, from: OpenInput, to: OpenOutput }
-
-// How much of the output they take.
-spec fn size_of(fields: [Planned]) -> Int { fields.sum(planned => planned.size else 0) }
-
-pub data Summary { fields: Size = 0, confirmed: Int = 0, left_out: Int = 0, bytes: Int = 0 }
-
-pub type Problem = refused(Refusal) | failed(io.Error)
-
-// The summary is of the fields before the problem. A job that follows a problem may be dropped, and
-// then has neither.
-pub data JobEnd { summary: Summary = Summary {}, problem: Problem? = none }
-
-pub fn Summary.add(edit self, more: Summary) {
-  @fields += more.fields
-  @confirmed += more.confirmed
-  @left_out += more.left_out
-  @bytes += more.bytes
-}
 
 type FileJobs {
   parts: Parts = Parts.new(),
@@ -161,28 +122,22 @@ pub fn with_workers(mask: Mask, region: Region, body: concurrent fn() -> u8) -> 
 const max_held_jobs = 16
 const max_held_bytes = 4 << 20
 
-// A job that's ready to be written. One that couldn't be prepared has a problem and no fields.
-data Prepared {
-  job: Job,
-  fields: List<Planned> = [],
-  source: Source = :in_place,
-  left_out: Int = 0,  // How many fields were checked, and aren't to be written.
-  problem: Problem? = none,
-}
+// A job that's waiting for its place.
+data Held { job: Job, prepared: Prepared }
 
 fn work(mask: Mask, region: Region) {
-  var held = List<Prepared>()
+  var held = List<Held>()
   loop {
     ids = held.map(each => (each.job.file, each.job.number))
     has_room =
-      held.size < max_held_jobs and held.sum(each => each.source.bytes_held()) < max_held_bytes
+      held.size < max_held_jobs and held.sum(each => each.prepared.bytes_held()) < max_held_bytes
     change = if has_room { job_posted } else { job_placed }
     :ok(next) = change.wait_for_item(() => Jobs.next(ids, has_room)) else return
     match take next {
-      :job(job) => held.push(start(job, mask, region))
+      :job(job) => held.push(Held { prepared: start(job, mask, region), job })
       :placed(index, part) => {
-        ready = held.remove(index)
-        Jobs.end(ready.job.file, ready.job.number, finish(ready, part, mask, region))
+        Held { job, prepared } = held.remove(index)
+        Jobs.end(job.file, job.number, job.finish(prepared, part, mask, region))
       }
       :closed => return
     }
@@ -192,96 +147,11 @@ fn work(mask: Mask, region: Region) {
 fn start(job: Job, mask: Mask, region: Region) -> Prepared {
   // Later jobs can't be placed without its size, so it tells that even if it has a problem.
   claim last Jobs.tell_size(file, number, size) returned _
-    and (file, number, size) == (job.file, job.number, size_of(result.fields))
+    and (file, number, size) == (job.file, job.number, size_of(result))
 
-  prepared = with Input = job.from {
-    prepare(job, mask, region) catch e {
-      Prepared {
-        job,
-        problem: match e {
-          Refusal(refusal) => :refused(refusal)
-          io.Error(error) => :failed(error)
-        },
-      }
-    }
-  }
-
-  Jobs.tell_size(job.file, job.number, prepared.fields.sum(planned => Int(planned.size else 0)))
+  prepared = job.prepare(mask, region)
+  Jobs.tell_size(job.file, job.number, prepared.size())
   prepared
-}
-
-fn prepare(job: Job, mask: Mask, region: Region) -> Prepared {
-  match job.work {
-    :planned(fields) => Prepared { job, fields }
-    :compressed(given) => {
-      Uncompressed { field, source } = take uncompress(given, mask.lattice)
-      planned = with Input = source { Planned.of(field, mask.lattice, region) }
-      Prepared { job, fields: [planned], source }
-    }
-    :left_out(field) => {
-      check_left_out(field, mask)
-      Prepared { job, left_out: 1 }
-    }
-  }
-}
-
-// A field that's left out still holds its file back, but is passed over if it would be refused.
-fn check_left_out(field: Field, mask: Mask) {
-  check_coasts(field, mask) catch Refusal(refusal) {
-    if refusal is :wrong_orientation(_) { fail refusal }
-  }
-}
-
-fn finish(ready: Prepared, part: Extent, mask: Mask, region: Region) -> JobEnd {
-  claim if result.problem is none { ready.problem is none and write_fields returned _ }
-
-  var summary = Summary { left_out: ready.left_out }
-  problem: Problem? = with Output = ready.job.to {
-    {
-      with Input = ready.job.from, Input = ready.source {
-        write_fields(ready, part, mask, region, edit summary)
-      }
-
-      ready.problem
-    } catch e {
-      match e {
-        Refusal(refusal) => :refused(refusal)
-        io.Error(error) => :failed(error)
-      }
-    }
-  }
-
-  JobEnd { summary, problem }
-}
-
-fn write_fields(ready: Prepared, part: Extent, mask: Mask, region: Region, edit summary: Summary) {
-  // It writes from the start of the job's part of the output to the very end of that part.
-  claim before Writer.new(at, _) { at == part.at }
-  claim if succeeds {
-    last Writer.finish(out) returned _ and out.at == part.at + part.size
-  }
-
-  claim if succeeds {
-    summary.fields == (old summary).fields + ready.fields.size
-      and summary.bytes == (old summary).bytes + part.size
-  }
-
-  Prepared { job, fields, .. } = ready
-  var out = Writer.new(part.at, output.block_size)
-  for done, planned in fields {
-    spec size_done = fields[..done].sum(each => each.size else 0)
-
-    invariant out.end() == part.at + size_done
-    invariant summary.fields == (old summary).fields + done
-    invariant summary.bytes == (old summary).bytes + size_done
-
-    Aligned { size, is_confirmed } = align(planned.field, mask, region, edit out)
-    if size != planned.size { fail io.Error { path: job.from.name, reason: :changed } }
-    summary.add(Summary { fields: 1, confirmed: Int(is_confirmed), bytes: size })
-  }
-
-  if out.end() != part.end() { panic("a job's part has the size that it told") }
-  out.finish()
 }
 
 // Returns false, and posts nothing, if one of the file's jobs has gone wrong.
