@@ -23,11 +23,6 @@ pub spec fn is_code(packed: [u8], at: Int, width: Int, code: u64) -> Bool {
   every k in 0..width { code_bit(code, width, k) == bit(packed, at + k) }
 }
 
-pub proof fn same_code(a: [u8], a_start: Int, b: [u8], b_start: Int, width: Int, code: u64) {
-  require is_code(a, a_start, width, code), is_code(b, b_start, width, code)
-  claim bits_of(a, a_start, width) == bits_of(b, b_start, width)
-}
-
 // Two codes are equal just when their bits are.
 pub proof fn equal_codes(packed: [u8], a_start: Int, a: u64, b_start: Int, b: u64, width: Width) {
   require is_code(packed, a_start, width, a),

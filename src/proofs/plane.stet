@@ -135,15 +135,6 @@ proof fn is_swapped(
   turns_join(first, second, third, 64 - 2 * side, side)
 }
 
-pub proof fn keeps_rows(earlier: [u64], words: [u64], across: Int, rows: Int) {
-  require across > 0, rows >= 0, every at in 0..rows * across { words.get(at) == earlier.get(at) }
-  claim every row in 0..rows {
-    every column in 0..64 * across {
-      cell(words, across, row, column) == cell(earlier, across, row, column)
-    }
-  }
-}
-
 proof fn sets_word(earlier: [u64], words: [u64], across: Int, at_row: Int, index: Int, word: u64) {
   require 0 <= index < across, 0 <= at_row, at_row * across + index < earlier.size
   require words == earlier.with_item_at(at_row * across + index, word)
