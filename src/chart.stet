@@ -105,6 +105,11 @@ inline fn fill_ring(row: [u64], columns: Count, edit ring: [u64]) {
   }
 }
 
+// How many points of some rows are land.
+pub fn Chart.land_in_rows(self, top: Int, rows: Int) -> Int {
+  @land[top..top + rows].sum(count => Int(count))
+}
+
 pub fn Chart.ring(self, row: Int) -> [u64] {
   claim 0 <= row < @rows and result.size == @ring_size
   claim every at in 0..64 * @ring_size { word_bit(result, at) == @is_land(row, at) }

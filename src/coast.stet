@@ -151,14 +151,14 @@ fn keeps_to_land(finder: Search, best: Fit) -> Bool {
 pub fn may_keep_to_land(values: Int, placement: Placement, mask: Mask) -> Bool {
   (top, rows) = (placement.top, placement.layout.rows)
   fewest = values - rows  // Some may be in a repeated edge.
-  7 * fewest <= 8 * mask.land.land[top..top + rows].sum(count => Int(count))
-    or fewest <= mask.land.widened(top, rows).land.sum(count => Int(count))
+  7 * fewest <= 8 * mask.land.land_in_rows(top, rows)
+    or fewest <= mask.land.widened(top, rows).land_in_rows(0, rows)
 }
 
 // It's false if so many values can't match the sea exactly in any orientation.
 pub fn may_match_sea(values: Int, placement: Placement, mask: Mask) -> Bool {
   Placement { top, layout } = placement
-  sea = mask.land.land[top..top + layout.rows].sum(count => layout.columns - Int(count))
+  sea = layout.rows * layout.columns - mask.land.land_in_rows(top, layout.rows)
   sea <= values <= sea + layout.rows * Int(layout.repeats_edge)
 }
 

@@ -59,7 +59,7 @@ pub fn exact_match(footprint: Flags, layout: Layout, land: Chart) -> Score? {
   for top in 0..land.rows - layout.rows + 1 {
     proof counts_wrong(strip, land, top)
     proof counts_agree(footprint, layout, land, top)
-    if land_in(land, top, layout.rows) == values and strip.misses(land, top, 0) is not none {
+    if land.land_in_rows(top, layout.rows) == values and strip.misses(land, top, 0) is not none {
       return Score { offshore: 0, at_sea: 0, wrong: 0, top }
     }
   }
@@ -211,7 +211,7 @@ fn Strip.best(self, land: Chart, near_land: Chart, most_offshore: Int) -> Score?
 
     // A field that covers the sea too has more values than there's room for near land.
     limit = best?.offshore else most_offshore
-    if values - land_in(near_land, top, rows) > limit { continue }
+    if values - near_land.land_in_rows(top, rows) > limit { continue }
 
     beyond_shore = @misses(near_land, top, limit) else continue
     most_at_sea = if best is some(tie) and tie.offshore == beyond_shore {
@@ -221,15 +221,11 @@ fn Strip.best(self, land: Chart, near_land: Chart, most_offshore: Int) -> Score?
     }
 
     in_sea = @misses(land, top, most_at_sea) else continue
-    bare_land = land_in(land, top, rows) - (values - in_sea)
+    bare_land = land.land_in_rows(top, rows) - (values - in_sea)
     score = Score { offshore: beyond_shore, at_sea: in_sea, wrong: in_sea + bare_land, top }
     best = min(best else score, score)
   }
 
   proof pigeonhole_in_range(tops, top => top, 0, tops.size)
   best
-}
-
-fn land_in(land: Chart, top: Int, rows: Int) -> Int {
-  land.land[top..top + rows].sum(count => Int(count))
 }

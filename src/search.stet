@@ -87,7 +87,7 @@ pub fn Search.new(footprint: read Flags, placement: Placement, mask: read Mask) 
     described: Fit { layout, mismatches },
     as_described,
     blocks: ValueBlocks.of(footprint, layout),
-    land_points: mask.land.land[top..top + layout.rows].sum(count => Int(count)),
+    land_points: mask.land.land_in_rows(top, layout.rows),
   }
 }
 
@@ -637,7 +637,7 @@ fn Search.inshore_starts(self, scan: Scan, map: Plane) -> List<Fit> {
     (Trial.new(map, near_land, 0, :land), Trial.new(map, @mask.land, @top, :land))
 
   // If every value is near land, the two maps differ only at the points that are left over.
-  left_over = near_land.land.sum(count => Int(count)) - @blocks.values(scan)
+  left_over = near_land.land_in_rows(0, near_land.rows) - @blocks.values(scan)
   proof fits.counts_points(near_land, 0, turned.rows)
   proof counts_plane(self, map, :land, scan)
   var starts = List<Fit>(), work = 0
