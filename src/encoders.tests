@@ -239,8 +239,9 @@ pub fn framed(sample: Sample, encoded: Encoded, count: u32? = none) -> List<u8> 
   sample.message_with(values, template, encoded.packed)
 }
 
-// Compresses a sample of up to 32 bits in any way, and also returns what the ticket says it's
-// written as. In complex packing its gaps may be the bitmap's, missing values or some of each.
+// Compresses a sample of up to 32 bits in any way, and also returns it in the simple packing that
+// NOTES.md gives for its output. In complex packing its gaps may be the bitmap's, missing values or
+// some of each.
 pub fn any_compressed(sample: Sample) -> (List<u8>, Sample) {
   present = sample.codes.filter_map(code => code.map(number => Int(number)))
   if Sim.below(3) == 0 {

@@ -346,5 +346,9 @@ pub fn Stored.edge_conflict(self, stored_as: Layout) -> Int? {
   spec by_line = copies
   if stored_as.scan.northward { copies.reverse() }
   prove every row in 0..stored_as.rows { copies[row] == by_line[stored_as.stored_row(row)] }
-  copies.find_where(((a, b)) => (a else 0) != (b else 0)) else copies.find_where(((a, b)) => a != b)
+
+  // Reports name the row where the codes differ, counting a gap as 0. That would miss a gap
+  // opposite a real 0, so the second search finds those if there's nothing else.
+  by_code = copies.find_where(((a, b)) => (a else 0) != (b else 0))
+  by_code else copies.find_where(((a, b)) => a != b)
 }
