@@ -1,6 +1,7 @@
 // Draws masks and fields of many sizes, and compares what becomes of them with the plain version.
 import random
 import sim
+import ./any
 import ./encoders { any_compressed }
 import ./layout { Layout, Scan }
 import ./plain
@@ -62,14 +63,12 @@ fn stored<T: Plain>(map: [T], layout: Layout) -> List<T> {
   })
 }
 
-fn any_scan() -> Scan { Scan.from_mode(u8(16 * Sim.below(16))) }
-
 fn World.mask(self) -> Sample {
   layout = Layout {
     rows: @rows,
     columns: @columns,
     repeats_edge: Sim.below(2) == 0,
-    scan: any_scan(),
+    scan: any.scan(),
   }
 
   (land, sea, width) = sim.one_of([(1, 0, 1), (5, 4, 7), (0x3f00_0000, 0x7fc0_0000, 32)])
@@ -109,7 +108,7 @@ fn World.any_field(self, edit rng: random.Rng) -> Sample {
     columns: @columns,
     first_column: Sim.below(@columns),
     repeats_edge: Sim.below(3) == 0,
-    scan: any_scan(),
+    scan: any.scan(),
   }
 
   is_float = Sim.below(4) == 0
@@ -129,7 +128,7 @@ fn World.any_field(self, edit rng: random.Rng) -> Sample {
   var codes = stored(map[top * @columns..], layout)
   if Sim.below(8) == 0 { codes[codes.size - 1] = sim.one_of([none, some(u64(0))]) }
   described = match Sim.below(7) {
-    0 => Layout { ..layout, scan: any_scan(), first_column: Sim.below(@columns) }
+    0 => Layout { ..layout, scan: any.scan(), first_column: Sim.below(@columns) }
     1 => Layout { ..layout, first_column: (layout.first_column + 1 + Sim.below(3)) % @columns }
     2 => Layout { ..layout, scan: Scan { ..layout.scan, northward: not layout.scan.northward } }
     else => layout
@@ -176,9 +175,7 @@ fn both_packings(sample: Sample) -> (List<u8>, List<u8>) {
   (message, simple.message())
 }
 
-test "so are those of a compressed field or mask, if the plain version has them simply" (
-  seed: u32,
-) {
+test "a compressed field or mask fares as it would simply packed in the plain version" (seed: u32) {
   set_time_limit(120s)
   var rng = random.new(seed)
   world = any_world()
