@@ -198,7 +198,7 @@ test "a damaged byte is refused or aligned, in a field or a mask" (new_byte: u8,
   expect memory.fields(output.message).size == 1
 }
 
-test "so is one in a compressed field or mask, wherever it is" (new_byte: u8) {
+test "a damaged byte anywhere in a compressed field or mask is refused or aligned" (new_byte: u8) {
   mask = memory.read_mask(Order {}.mask())
   var (message, _) = any_compressed(Sample { ..any_order().sample(land_label), discipline: 2 })
   packing = memory.fields(message)[0].representation
@@ -215,7 +215,7 @@ test "so is one in a compressed field or mask, wherever it is" (new_byte: u8) {
   expect memory.fields(output.message).size == 1
 }
 
-test "a compressed field whose mode contradicts its corners gets the same report" (has_gaps: Bool) {
+test "a mode that contradicts the corners gets one report, compressed or not" (has_gaps: Bool) {
   mask = memory.read_mask(Order {}.mask())
   header = Header { ..Order {}.header(), mode: sim.one_of([0x40, 0x80, 0xc0]) }
   field = Order {}.sample((y, x) => if has_gaps { land_label(y, x) } else { label(y, x) })

@@ -30,6 +30,9 @@ test "every offset is in one group, and beats no bound" (top: u8, surface: Surfa
   check_groups(any.grid_layout(), top % 40, surface)
 }
 
-test "the same holds for blocks of more than a word" (repeats_edge: Bool, surface: Surface) {
+test "with blocks of more than a word, every offset is in one group and beats no bound" (
+  repeats_edge: Bool,
+  surface: Surface,
+) {
   check_groups(Layout { rows: 3, columns: 4100, repeats_edge, scan: any.scan() }, 1, surface)
 }

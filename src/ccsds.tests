@@ -71,7 +71,7 @@ test "a difference that leads out of the width is damage" {
   expect decoded(preprocessed.encode([3, from, to]), 3) fails Refusal.damaged(_)
 }
 
-test "so are data that are cut anywhere" (_run: u16) {
+test "data that are cut anywhere are damage" (_run: u16) {
   codes = any_codes(1 + Sim.below(60), 9)
   encoded = any_rice(9).encode(codes)
   for size in 0..encoded.packed.size {
@@ -82,7 +82,7 @@ test "so are data that are cut anywhere" (_run: u16) {
   }
 }
 
-test "other widths, options and block sizes are refused" {
+test "unsupported widths, options and block sizes are refused" {
   (rice, feature) = each(
     (Rice { width: 33 }, "CCSDS in 33 bits"),
     (Rice { ..plain, options: 1 }, "CCSDS options mask 1"),

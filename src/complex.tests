@@ -86,7 +86,7 @@ test "data that are cut anywhere, or a count that isn't the groups', are damage"
   }
 }
 
-test "so is a code below zero or beyond 32 bits, even if the next is in range again" {
+test "a code below zero or beyond 32 bits is damage, even if the next is in range again" {
   (order, code) = each((0, 1 << 32), (1, 1 << 32), (2, 1 << 32), (1, -1), (2, -1))
   expect decoded(Grouping { order }.encode([3, 2, 1, code, 1]), 5) fails Refusal.damaged(_)
   expect decoded(Grouping { order }.encode([1 << 32, 2, 1]), 3) fails Refusal.damaged(_)
@@ -101,7 +101,7 @@ test "billions of groups that take no data take no time" {
   ) fails Refusal.damaged(_)
 }
 
-test "other splittings, kinds of missing value and orders are refused" {
+test "unsupported splittings, kinds of missing value and orders are refused" {
   (at, byte, feature) = each(
     (12, 0, "group splitting method 0"),
     (13, 3, "missing value management 3"),

@@ -245,7 +245,7 @@ test "a field that's relabeled as its report says isn't held back again" (_run: 
   expect crop.outcome(relabeled(described, report)) is not :held_back(_)
 }
 
-test "nor is one whose rows were misplaced, whatever mixture marks its gaps" (_run: u16) {
+test "a misplaced field that's relabeled isn't held back again, whatever its gaps" (_run: u16) {
   crop = if Sim.below(2) == 0 { any_partial_crop() } else { any_soil() }
   field = if Sim.below(2) == 0 {
     crop.stored(crop.order)
@@ -258,7 +258,7 @@ test "nor is one whose rows were misplaced, whatever mixture marks its gaps" (_r
   expect crop.outcome_of(field, relabeled(described, report)) is not :held_back(_)
 }
 
-test "nor is one that fits equally well in several scans" {
+test "a field that fits equally well in several scans isn't held back once it's relabeled" {
   map: List<Text> = [
     "...........................lll......",
     "...........................lll......",
@@ -289,7 +289,7 @@ test "a value isn't taken for a filler because its edge column is repeated" {
   expect crop.outcome(Order { ..crop.order, start: 200 }) == :unconfirmed
 }
 
-test "a field that matches the mask exactly is never written where it fits worse" (_run: u16) {
+test "a field that matches the land exactly is never written where it fits worse" (_run: u16) {
   drawn = any_crop()
   may_fill = is_enough_to_fill(drawn.land, Area.where_true((_, _) => true), drawn.order)
   crop = Crop { ..drawn, values: drawn.land, gaps: Gaps.all[Sim.below(2 + Int(may_fill))] }
@@ -310,7 +310,7 @@ fn any_waters() -> Crop {
   Crop { ..drawn, land, values, gaps: Gaps.all[Sim.below(2 + Int(may_fill))] }
 }
 
-test "nor is one that matches the sea, which stands unless it matches the land too" (_run: u16) {
+test "a field on just the sea stands just where it matches, or where the land does" (_run: u16) {
   set_time_limit(120s)
   crop = any_waters()
   if crop.tally(crop.order).at_sea == 0 or crop.tally(crop.order).bare_land == 0 { return }
@@ -361,7 +361,7 @@ fn Crop.shows_misplacement(self, described: Order) -> Bool {
   0 < given.at_sea and given.at_sea + given.on_land < points and given.wrong() < points
 }
 
-test "nor is it if only its rows are misplaced, and it's told rows that match" (_run: u16) {
+test "a field on just the land whose rows are misplaced is told rows that match" (_run: u16) {
   drawn = any_crop()
   may_fill = is_enough_to_fill(drawn.land, Area.where_true((_, _) => true), drawn.order)
   crop = Crop { ..drawn, values: drawn.land, gaps: Gaps.all[Sim.below(2 + Int(may_fill))] }
@@ -381,7 +381,7 @@ test "a correct field with no value offshore is only moved to an exact match" (_
   expect crop.outcome(named) is not :held_back(_)
 }
 
-test "nor is it moved from another scan that fits better, before or after it's relabeled" {
+test "a correct crop isn't moved from a scan that fits better, even once it's relabeled" {
   map: List<Text> = [
     "............lll......vvv............",
     "............lll......v#vvvvvv.......",
@@ -650,7 +650,7 @@ test "each verdict, and each start that's named, is the plain model's" (_run: u1
   check_against_model(crop, crop.any_description())
 }
 
-test "so is each move, for a field whose rows may be misplaced" (_run: u16) {
+test "each move of a field whose rows may be misplaced is the plain model's" (_run: u16) {
   set_time_limit(120s)
   crop = any_partial_crop()
   check_against_model(crop, crop.any_misplaced_description())
@@ -788,7 +788,7 @@ test "a correct crop isn't moved to fit an outline that shows no coastline" (_ru
     or Crop { ..crop, values: outline }.ruling(crop.order) is not :no_coastline
 }
 
-test "nor is this one, though its outline would fit further south" {
+test "a sparse crop isn't moved, though its outline would fit further south" {
   map: List<Text> = [
     "....................................",
     "....#...............llllllllllllllll",
@@ -863,13 +863,13 @@ test "misplaced rows of land are found, whatever mixture marks their gaps" (_run
     and report.ends_with(" to 0.")
 }
 
-test "so are those of a bitmap whose values are mostly zeros" (_run: u16) {
+test "misplaced rows of land are found by a bitmap whose values are mostly zeros" (_run: u16) {
   drawn = any_partial_crop()
   crop = Crop { ..drawn, values: drawn.land, gaps: :bitmap, is_land_product: true }
   described = crop.order.with_north(sim.one_of(crop.order.norths()))
   if not crop.shows_misplacement(described) { return }
 
-  // If its zeros leave just the land as it's described, it's the next test's case.
+  // If its zeros leave just the land as it's described, it stands, as another test shows.
   farms = any_boxes(3, 9)
   grown = Area.where_true((y, x) => crop.land.has(y, x) and farms.has(y, x))
   if Crop { ..crop, values: grown }.tally(described).wrong() == 0 { return }
@@ -882,7 +882,7 @@ test "so are those of a bitmap whose values are mostly zeros" (_run: u16) {
     and crop.tally(relabeled(described, report)).wrong() == 0
 }
 
-test "but it stands if its zeros leave just the land as it's described" {
+test "a misplaced bitmap stands if its zeros leave just the land as it's described" {
   map: List<Text> = [
     ".....#.............######...........",
     ".....#..............................",

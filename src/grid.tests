@@ -195,7 +195,7 @@ test "every good description is placed, however its angles were rounded" (_run: 
   expect drawn.place(drawn.header(more, [0; 5])) == drawn.placement
 }
 
-test "so is one whose points or spacing are out by up to the allowance" (_run: u16) {
+test "a description is placed if its points or spacing are out by up to the allowance" (_run: u16) {
   drawn = any_grid()
   most = drawn.allowance()
   [north, east] = List.filled_by(2, _ => sim.one_of([-most, most, Sim.below(2 * most) - most]))

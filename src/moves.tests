@@ -18,7 +18,7 @@ test "a move is chosen by values offshore, then at sea, then wrong points, then 
   expect best_top(rows, ["######", "######", "", "", "######", "######"]) == 0
 }
 
-test "it has to leave under an eighth as many values offshore" {
+test "a move has to leave under an eighth as many values offshore" {
   expect best_top(["#########", ""], ["#######"]) == 0
   expect best_top(["########", ""], ["######"]) is none
 }

@@ -10,7 +10,7 @@ test "codes stand for the numbers that the standard says" {
   expect packing([0, 4, 2]).number(0x3ff8 << 48) == 1.5
 }
 
-test "other packings are refused" {
+test "unsupported packings are refused" {
   expect packing([0, 40]) fails :unsupported("packing template 5.40")
   expect packing([0, 4, 3]) fails :unsupported(_)
   expect packing([0, 0, 0, 0, 0, 0, 0, 0, 0, 0, 60, 0]) fails :unsupported("packing in 60 bits")
