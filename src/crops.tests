@@ -37,10 +37,19 @@ fn any_boxes(count: Int, max_side: Int) -> Area {
 
 type Gaps = bitmap | nans | filler
 
-data Crop { land: Area, values: Area, order: Order, gaps: Gaps, is_land_product: Bool = true }
+// A mask, and a field on it, whose values may be a crop's, the sea's or any others.
+data Drawing {
+  land: Area,
+  values: Area,
+  order: Order,  // How the field is really stored, whatever a test describes it as.
+  gaps: Gaps,
+  is_land_product: Bool = true,
+}
+
+fn Drawing.with_values(self, values: Area) -> Drawing { Drawing { ..self, values } }
 
 // Its values are on some or all of the land, and on none, some or all of the points next to that.
-fn any_crop() -> Crop {
+fn any_crop() -> Drawing {
   land = if Sim.below(3) == 0 { Area.where_true(is_land) } else { any_boxes(12, 7) }
   farms = if Sim.below(3) == 0 { Area.where_true((_, _) => true) } else { any_boxes(8, 16) }
   fringe = sim.one_of([0, 1, 3, 4, 4])
@@ -52,7 +61,7 @@ fn any_crop() -> Crop {
   order = Order { ..any_order(), north, south }
 
   // A filler that most points have is recognized wherever the values are.
-  Crop { land, values, order, gaps: Gaps.all[Sim.below(2 + Int(is_mostly_gaps(values, order)))] }
+  Drawing { land, values, order, gaps: Gaps.all[Sim.below(2 + Int(is_mostly_gaps(values, order)))] }
 }
 
 fn Area.size_in(self, order: Order) -> Int {
@@ -69,7 +78,7 @@ fn is_enough_to_fill(values: Area, outline: Area, order: Order) -> Bool {
   filled > 1 + Int(order.repeats_edge) and 8 * filled > outline.size_in(order)
 }
 
-fn Crop.stored(self, order: Order) -> Sample {
+fn Drawing.stored(self, order: Order) -> Sample {
   gap: u64? = match @gaps {
     :bitmap => none
     :nans => 0x7fc0_0000
@@ -87,10 +96,10 @@ fn Crop.stored(self, order: Order) -> Sample {
 
 type Outcome = confirmed | unconfirmed | held_back(Text) | refused
 
-fn Crop.outcome(self, described: Order) -> Outcome { @outcome_of(@stored(@order), described) }
+fn Drawing.outcome(self, described: Order) -> Outcome { @outcome_of(@stored(@order), described) }
 
-// For another field on the crop's mask.
-fn Crop.outcome_of(self, field: Sample, described: Order) -> Outcome {
+// For another field on the same mask.
+fn Drawing.outcome_of(self, field: Sample, described: Order) -> Outcome {
   mask = memory.read_mask(Order {}.sample((y, x) => u64(Int(@land.has(y, x)))).message())
   message = Sample { ..field, header: described.header() }.message()
   aligned = memory.aligned(message, mask, region.world) catch Refusal(refusal) {
@@ -100,8 +109,8 @@ fn Crop.outcome_of(self, field: Sample, described: Order) -> Outcome {
   if aligned.is_confirmed { :confirmed } else { :unconfirmed }
 }
 
-// How many values each start in the crop's own scanning mode puts at sea, from its true one.
-fn Crop.values_at_sea(self, shift: Int) -> Int {
+// How many values each start in the field's own scanning mode puts at sea, from its true one.
+fn Drawing.values_at_sea(self, shift: Int) -> Int {
   Area
     .where_true((y, x) => {
       @order.south <= y <= @order.north and @values.has(y, x) and not @land.has(y, x + shift)
@@ -110,10 +119,10 @@ fn Crop.values_at_sea(self, shift: Int) -> Int {
 }
 
 // It has a few rows, which are mostly land, so that once it's turned it may be more like the sea.
-fn any_belt() -> Crop {
+fn any_belt() -> Drawing {
   (sea, farms) = (any_boxes(8, 12), any_boxes(8, 16))
   north = 90 - 10 * Sim.below(14)
-  Crop {
+  Drawing {
     land: Area.where_true((y, x) => not sea.has(y, x)),
     values: Area.where_true((y, x) => farms.has(y, x) and not sea.has(y, x)),
     order: Order { ..any_order(), north, south: north - 10 * (1 + Sim.below(4)) },
@@ -122,14 +131,14 @@ fn any_belt() -> Crop {
 }
 
 // It stops short of a pole, and some have values offshore or aren't land products.
-fn any_partial_crop() -> Crop {
+fn any_partial_crop() -> Drawing {
   crop = if Sim.below(4) == 0 { any_belt() } else { any_crop() }
   north = 90 - 10 * Sim.below(8)
   islands = any_boxes(sim.one_of([0, 0, 2]), 1)
   values = Area.where_true((y, x) => crop.values.has(y, x) or islands.has(y, x))
   order = Order { ..crop.order, north, south: north - 10 * (2 + Sim.below(9)) }
   gaps = Gaps.all[Sim.below(2 + Int(is_mostly_gaps(values, order)))]
-  Crop { ..crop, values, order, gaps, is_land_product: gaps is :filler or Sim.below(4) > 0 }
+  Drawing { ..crop, values, order, gaps, is_land_product: gaps is :filler or Sim.below(4) > 0 }
 }
 
 test "a true start with no value offshore stands, unless another has all on land" (_run: u16) {
@@ -165,10 +174,10 @@ test "a true start with no value offshore stands, unless another has all on land
 }
 
 // A # is a value on land, a v is one at sea, and an l is bare land. Its first row is the order's.
-fn mapped_crop(map: [Text], order: Order) -> Crop {
+fn from_map(map: [Text], order: Order) -> Drawing {
   sea = ".".repeat(36)
   marks = List.filled((90 - order.north) / 10, sea) + map + List.filled(19, sea)
-  Crop {
+  Drawing {
     land: Area.where_true((y, x) => marks[(90 - y) / 10][x / 10] is '#' | 'l'),
     values: Area.where_true((y, x) => marks[(90 - y) / 10][x / 10] is '#' | 'v'),
     order,
@@ -187,12 +196,12 @@ test "a land product that's more like the sea, when it's turned, is still judged
   ]
 
   // Its value at 50N 190E is offshore, unless the mask has land in the next row.
-  straying = mapped_crop(map, Order { start: 180, south: 50 })
+  straying = from_map(map, Order { start: 180, south: 50 })
   land = Area.where_true((y, x) => straying.land.has(y, x) or (y == 40 and x == 190))
-  crop = Crop { ..straying, land }
+  crop = Drawing { ..straying, land }
   expect crop.outcome(crop.order) == :confirmed
 
-  for at_sea in [straying, Crop { ..crop, is_land_product: false }] {
+  for at_sea in [straying, Drawing { ..crop, is_land_product: false }] {
     expect at_sea.outcome(crop.order) is :held_back(report)
       and report.contains("starting at 90N 0E")
       and report.contains("from 141 to 29.")
@@ -200,7 +209,7 @@ test "a land product that's more like the sea, when it's turned, is still judged
 }
 
 // The true order, or one that's a few columns out, or any other.
-fn Crop.any_description(self) -> Order {
+fn Drawing.any_description(self) -> Order {
   match Sim.below(4) {
     0 => Order { ..@order, start: (@order.start + 10 * (Sim.below(7) - 3)).floor_mod(360) }
     1 => Order { ..@order, start: 10 * Sim.below(36) }
@@ -210,7 +219,7 @@ fn Crop.any_description(self) -> Order {
 }
 
 // That, or the true order either way up, with its rows anywhere within the mask's.
-fn Crop.any_misplaced_description(self) -> Order {
+fn Drawing.any_misplaced_description(self) -> Order {
   turned = sim.one_of([@order, @order.upside_down(), @any_description(), @any_description()])
   turned.with_north(sim.one_of(turned.norths()))
 }
@@ -246,16 +255,16 @@ test "a field that's relabeled as its report says isn't held back again" (_run: 
 }
 
 test "a misplaced field that's relabeled isn't held back again, whatever its gaps" (_run: u16) {
-  crop = if Sim.below(2) == 0 { any_partial_crop() } else { any_soil() }
+  drawing = if Sim.below(2) == 0 { any_partial_crop() } else { any_soil() }
   field = if Sim.below(2) == 0 {
-    crop.stored(crop.order)
+    drawing.stored(drawing.order)
   } else {
-    crop.any_filled(crop.any_outline())
+    drawing.any_filled(drawing.any_outline())
   }
 
-  described = crop.any_misplaced_description()
-  :held_back(report) = crop.outcome_of(field, described) else return
-  expect crop.outcome_of(field, relabeled(described, report)) is not :held_back(_)
+  described = drawing.any_misplaced_description()
+  :held_back(report) = drawing.outcome_of(field, described) else return
+  expect drawing.outcome_of(field, relabeled(described, report)) is not :held_back(_)
 }
 
 test "a field that fits equally well in several scans isn't held back once it's relabeled" {
@@ -267,7 +276,7 @@ test "a field that fits equally well in several scans isn't held back once it's 
     "...........lll#v....................",
   ]
 
-  crop = mapped_crop(map, Order { mode: 0x60, start: 180, south: 50 })
+  crop = from_map(map, Order { mode: 0x60, start: 180, south: 50 })
   described = Order { ..crop.order, mode: 0xf0 }
   :held_back(report) = crop.outcome(described) else panic("it's mislabeled")
   expect crop.outcome(relabeled(described, report)) is not :held_back(_)
@@ -284,43 +293,42 @@ test "a value isn't taken for a filler because its edge column is repeated" {
     "l.......l..............v###v........",
   ]
 
-  crop =
-    mapped_crop(map, Order { mode: 0x20, start: 230, repeats_edge: true, north: 40, south: -20 })
+  crop = from_map(map, Order { mode: 0x20, start: 230, repeats_edge: true, north: 40, south: -20 })
   expect crop.outcome(Order { ..crop.order, start: 200 }) == :unconfirmed
 }
 
 test "a field that matches the land exactly is never written where it fits worse" (_run: u16) {
   drawn = any_crop()
   may_fill = is_enough_to_fill(drawn.land, Area.where_true((_, _) => true), drawn.order)
-  crop = Crop { ..drawn, values: drawn.land, gaps: Gaps.all[Sim.below(2 + Int(may_fill))] }
-  described = crop.any_description()
-  if crop.outcome(described) is :confirmed | :unconfirmed {
-    expect described.sample((y, x) => u64(Int(crop.land.has(y, x)))).codes
-      == crop.order.sample((y, x) => u64(Int(crop.land.has(y, x)))).codes
+  soil = Drawing { ..drawn, values: drawn.land, gaps: Gaps.all[Sim.below(2 + Int(may_fill))] }
+  described = soil.any_description()
+  if soil.outcome(described) is :confirmed | :unconfirmed {
+    expect described.sample((y, x) => u64(Int(soil.land.has(y, x)))).codes
+      == soil.order.sample((y, x) => u64(Int(soil.land.has(y, x)))).codes
   }
 }
 
 // It has values on just the water, often in rows that are mostly land or among many islands.
-fn any_waters() -> Crop {
+fn any_waters() -> Drawing {
   drawn = if Sim.below(2) == 0 { any_belt() } else { any_crop() }
   has_islands = Sim.below(3) == 0
   land = Area.where_true((y, x) => drawn.land.has(y, x) or (has_islands and (y + x) % 30 == 0))
   values = Area.where_true((y, x) => not land.has(y, x))
   may_fill = is_enough_to_fill(values, Area.where_true((_, _) => true), drawn.order)
-  Crop { ..drawn, land, values, gaps: Gaps.all[Sim.below(2 + Int(may_fill))] }
+  Drawing { ..drawn, land, values, gaps: Gaps.all[Sim.below(2 + Int(may_fill))] }
 }
 
 test "a field on just the sea stands just where it matches, or where the land does" (_run: u16) {
   set_time_limit(120s)
-  crop = any_waters()
-  if crop.tally(crop.order).at_sea == 0 or crop.tally(crop.order).bare_land == 0 { return }
-  described = crop.any_description()
-  given = crop.tally(described)
-  fits_land = best_on_land(crop.tallies(described)).wrong() == 0
+  waters = any_waters()
+  if waters.tally(waters.order).at_sea == 0 or waters.tally(waters.order).bare_land == 0 { return }
+  described = waters.any_description()
+  given = waters.tally(described)
+  fits_land = best_on_land(waters.tallies(described)).wrong() == 0
   is_exact = given.wrong() == if fits_land { 0 } else { 36 * described.header().rows }
-  match crop.outcome(described) {
+  match waters.outcome(described) {
     :held_back(report) => expect not is_exact and report.ends_with(" to 0.")
-    :refused => expect is_exact and has_edge_conflict(crop.stored(crop.order).codes, described)
+    :refused => expect is_exact and has_edge_conflict(waters.stored(waters.order).codes, described)
     :confirmed => expect is_exact
     :unconfirmed => panic("an exact match is a coastline")
   }
@@ -332,7 +340,7 @@ test "a correct crop that would be just the water once it's turned is judged at 
     "llllllllllllllllllllllllllllllllllll",
   ]
 
-  crop = mapped_crop(map, Order { south: 80 })
+  crop = from_map(map, Order { south: 80 })
   expect crop.outcome(crop.order) is :held_back(report) and report.ends_with("from 8 to 0.")
 }
 
@@ -344,18 +352,18 @@ test "a number on just the land is the filler, before one that only keeps the re
   ]
 
   // The other number is on all the water but for one point.
-  crop = mapped_crop(map, Order { south: 70 })
-  field = crop.order.sample((y, x) => {
-    if crop.land.has(y, x) { 999 } else { u64(Int(y == 90 and x == 120)) }
+  waters = from_map(map, Order { south: 70 })
+  field = waters.order.sample((y, x) => {
+    if waters.land.has(y, x) { 999 } else { u64(Int(y == 90 and x == 120)) }
   })
 
-  expect crop.outcome_of(Sample { ..field, discipline: 2 }, Order { ..crop.order, start: 180 })
+  expect waters.outcome_of(Sample { ..field, discipline: 2 }, Order { ..waters.order, start: 180 })
       is :held_back(report)
     and report.ends_with(" to 0.")
 }
 
 // Whether it has gaps, and values at sea as it's described, and isn't just the water there.
-fn Crop.shows_misplacement(self, described: Order) -> Bool {
+fn Drawing.shows_misplacement(self, described: Order) -> Bool {
   given = @tally(described)
   points = 36 * described.header().rows
   0 < given.at_sea and given.at_sea + given.on_land < points and given.wrong() < points
@@ -364,17 +372,17 @@ fn Crop.shows_misplacement(self, described: Order) -> Bool {
 test "a field on just the land whose rows are misplaced is told rows that match" (_run: u16) {
   drawn = any_crop()
   may_fill = is_enough_to_fill(drawn.land, Area.where_true((_, _) => true), drawn.order)
-  crop = Crop { ..drawn, values: drawn.land, gaps: Gaps.all[Sim.below(2 + Int(may_fill))] }
-  described = crop.order.with_north(sim.one_of(crop.order.norths()))
+  soil = Drawing { ..drawn, values: drawn.land, gaps: Gaps.all[Sim.below(2 + Int(may_fill))] }
+  described = soil.order.with_north(sim.one_of(soil.order.norths()))
 
-  if not crop.shows_misplacement(described) { return }
-  outcome = crop.outcome(described)
-  expect outcome is :held_back(report) and crop.tally(relabeled(described, report)).wrong() == 0
+  if not soil.shows_misplacement(described) { return }
+  outcome = soil.outcome(described)
+  expect outcome is :held_back(report) and soil.tally(relabeled(described, report)).wrong() == 0
 }
 
 test "a correct field with no value offshore is only moved to an exact match" (_run: u16) {
   drawn = if Sim.below(3) == 0 { any_belt() } else { any_crop() }
-  crop = Crop { ..drawn, is_land_product: drawn.gaps is :filler or Sim.below(4) > 0 }
+  crop = Drawing { ..drawn, is_land_product: drawn.gaps is :filler or Sim.below(4) > 0 }
   :held_back(report) = crop.outcome(crop.order) else return
   named = relabeled(crop.order, report)
   expect named.north == crop.order.north or crop.tally(named).wrong() == 0
@@ -392,7 +400,7 @@ test "a correct crop isn't moved from a scan that fits better, even once it's re
     ".....llll.............lllllllll.....",
   ]
 
-  crop = mapped_crop(map, Order { south: 70 })
+  crop = from_map(map, Order { south: 70 })
   :held_back(report) = crop.outcome(crop.order) else panic("another scan fits better")
   named = relabeled(crop.order, report)
   expect named == Order { mode: 0xa0, start: -30, south: 70 } and crop.move_from(named) is not none
@@ -410,7 +418,7 @@ test "a start that matches exactly is named before a move that doesn't" {
     "..........................lllllll...",
   ]
 
-  crop = mapped_crop(map, Order { south: 70 })
+  crop = from_map(map, Order { south: 70 })
   described = Order { ..crop.order, start: 20 }
   expect crop.move_from(described) is not none
   expect crop.outcome(described) is :held_back(report)
@@ -424,17 +432,17 @@ data Tally { mode: u8, start: Int, on_land: Int, at_sea: Int, offshore: Int, bar
 fn Tally.wrong(self) -> Int { @at_sea + @bare_land }
 
 // Returns every orientation, in the order that settles ties. The described one is first.
-fn Crop.tallies(self, described: Order) -> List<Tally> {
+fn Drawing.tallies(self, described: Order) -> List<Tally> {
   modes = List.filled_by(16, i => u8(16 * i))
   modes
     .sorted_by(mode => (mode ^ described.mode).count_ones())
     .flat_map(mode => @tallies_in(Order { ..described, mode }, 36))
 }
 
-fn Crop.tally(self, described: Order) -> Tally { @tallies_in(described, 1)[0] }
+fn Drawing.tally(self, described: Order) -> Tally { @tallies_in(described, 1)[0] }
 
 // Returns so many starts in the described mode, going east from the described one.
-fn Crop.tallies_in(self, described: Order, starts: Int) -> List<Tally> {
+fn Drawing.tallies_in(self, described: Order, starts: Int) -> List<Tally> {
   has_value = @order.sample((y, x) => u64(Int(@values.has(y, x)))).codes
   near_land = Area.where_true((y, x) => @land.is_near(y, x))
   order = Order { ..described, start: 0 }
@@ -491,7 +499,7 @@ fn keeps_to_land(tallies: [Tally]) -> Bool {
 }
 
 // Returns none if it has no coastline.
-fn Crop.surface(self, tallies: [Tally], described: Order) -> Surface? {
+fn Drawing.surface(self, tallies: [Tally], described: Order) -> Surface? {
   points = 36 * described.header().rows
   if is_more_like_sea(tallies, described) {
     if -best_at_sea(tallies).correlation(points) < 0.6 { return none }
@@ -505,7 +513,7 @@ fn Crop.surface(self, tallies: [Tally], described: Order) -> Surface? {
 
 type Ruling = stands | no_coastline | turn(before: Int, to: Tally, after: Int)
 
-fn Crop.ruling(self, described: Order) -> Ruling {
+fn Drawing.ruling(self, described: Order) -> Ruling {
   tallies = @tallies(described)
   points = 36 * described.header().rows
   is_at_sea = (@surface(tallies, described) else return :no_coastline) is :sea
@@ -538,7 +546,7 @@ fn Crop.ruling(self, described: Order) -> Ruling {
 }
 
 // Returns the best move from an order, if it meets the three conditions.
-fn Crop.move_from(self, unmoved: Order) -> Order? {
+fn Drawing.move_from(self, unmoved: Order) -> Order? {
   moves = unmoved.norths().map(north => (@tally(unmoved.with_north(north)), north))
   (best, north) = moves.min_by(((tally, at)) => (tally.offshore, tally.at_sea, tally.wrong(), -at))
     else panic("there are some")
@@ -549,7 +557,7 @@ fn Crop.move_from(self, unmoved: Order) -> Order? {
 }
 
 // Returns the northernmost rows where it has values on just the land, if that's a gain.
-fn Crop.exact_move(self, unmoved: Order, turned: Order) -> Order? {
+fn Drawing.exact_move(self, unmoved: Order, turned: Order) -> Order? {
   moves = turned.norths().map(north => turned.with_north(north))
   moved = try moves.first_where(order => @tally(order).wrong() == 0)
   if @tally(unmoved).at_sea > 0 and @tally(moved).on_land < 36 * moved.header().rows {
@@ -569,7 +577,7 @@ fn is_named_for_inshore(tallies: [Tally]) -> Bool {
   })
 }
 
-fn Crop.named_move(self, described: Order, ruling: Ruling) -> Order? {
+fn Drawing.named_move(self, described: Order, ruling: Ruling) -> Order? {
   if described.norths().size == 1 { return none }
   surface = @surface(@tallies(described), described)
   if surface is not none and @fits_exactly(described) {
@@ -609,10 +617,10 @@ fn has_edge_conflict(codes: [u64?], described: Order) -> Bool {
   false
 }
 
-fn check_against_model(crop: Crop, described: Order) {
-  (outcome, ruling) = (crop.outcome(described), crop.ruling(described))
-  if crop.named_move(described, ruling) is some(moved) {
-    (before, after) = (crop.tally(described), crop.tally(moved))
+fn check_against_model(drawing: Drawing, described: Order) {
+  (outcome, ruling) = (drawing.outcome(described), drawing.ruling(described))
+  if drawing.named_move(described, ruling) is some(moved) {
+    (before, after) = (drawing.tally(described), drawing.tally(moved))
     way = if moved.north > described.north { "north" } else { "south" }
     caveat = " The fit isn't exact, so that latitude may be a few rows out."
     ending = "). Its rows belong further {way}, where values at sea would fall from "
@@ -623,12 +631,12 @@ fn check_against_model(crop: Crop, described: Order) {
     return
   }
 
-  is_refused = has_edge_conflict(crop.stored(crop.order).codes, described)
+  is_refused = has_edge_conflict(drawing.stored(drawing.order).codes, described)
   match ruling {
     :stands => expect outcome == if is_refused { :refused } else { :confirmed }
 
     // The program next looks for a filler. If the gaps are in the majority, it finds just those.
-    :no_coastline => if is_mostly_gaps(crop.values, crop.order) {
+    :no_coastline => if is_mostly_gaps(drawing.values, drawing.order) {
       expect outcome == if is_refused { :refused } else { :unconfirmed }
     }
 
@@ -664,13 +672,13 @@ test "a field at sea gets no allowance, even among islands where nothing is offs
 
   // A land product is judged on land there, since its values keep to the land.
   is_land_product = Sim.below(2) == 0
-  crop = Crop { land, values, order: any_order(), gaps: :bitmap, is_land_product }
-  check_against_model(crop, crop.any_description())
+  waters = Drawing { land, values, order: any_order(), gaps: :bitmap, is_land_product }
+  check_against_model(waters, waters.any_description())
 }
 
-// The crop's values, with a filler between them as far as an outline. Beyond that, some points are
+// The values, with a filler between them as far as an outline. Beyond that, some points are
 // NaNs and the bitmap leaves out the rest.
-fn Crop.filled_within(self, outline: Area) -> Sample {
+fn Drawing.filled_within(self, outline: Area) -> Sample {
   fillers: List<u64> = sim.one_of([[9999], [0], [0, 0x8000_0000]])
   gaps: List<u64?> = sim.one_of([[none], [some(0x7fc0_0000)], [none, some(0xffc0_0001)]])
   sample = @order.sample((y, x) => {
@@ -682,8 +690,8 @@ fn Crop.filled_within(self, outline: Area) -> Sample {
   Sample { ..sample, width: 32, is_float: true, discipline: 2 }
 }
 
-// It has all of the crop's values, and the rest of the world, some rows or some boxes.
-fn Crop.any_outline(self) -> Area {
+// It has all of the values, and the rest of the world, some rows or some boxes.
+fn Drawing.any_outline(self) -> Area {
   (north, south) = (10 * Sim.below(10), -10 * Sim.below(10))
   more = match Sim.below(3) {
     0 => Area.where_true((_, _) => true)
@@ -695,14 +703,14 @@ fn Crop.any_outline(self) -> Area {
 }
 
 // Whether its values keep to the land, or match the sea exactly.
-fn Crop.is_plainly_coastal(self, described: Order) -> Bool {
+fn Drawing.is_plainly_coastal(self, described: Order) -> Bool {
   tallies = @tallies(described)
   is_just_water(tallies, described)
     or (@surface(tallies, described) == :land and keeps_to_land(tallies))
 }
 
 // Whether an outline's own gaps are as good a sign of coasts as those of the crop inside it.
-fn Crop.could_be_coasts(self, described: Order, crop: Tally) -> Bool {
+fn Drawing.could_be_coasts(self, described: Order, crop: Tally) -> Bool {
   (tallies, points) = (@tallies(described), 36 * described.header().rows)
   @is_plainly_coastal(described)
     or (@surface(tallies, described) == :land
@@ -710,18 +718,18 @@ fn Crop.could_be_coasts(self, described: Order, crop: Tally) -> Bool {
 }
 
 // It has values on just the land. On some masks, the sea is just the land half a turn round.
-fn any_soil() -> Crop {
+fn any_soil() -> Drawing {
   drawn = if Sim.below(2) == 0 { any_belt() } else { any_partial_crop() }
   has_twin = Sim.below(4) == 0
   land = Area.where_true((y, x) => {
     if has_twin and x >= 180 { not drawn.land.has(y, x - 180) } else { drawn.land.has(y, x) }
   })
 
-  Crop { ..drawn, land, values: land, gaps: :bitmap, is_land_product: true }
+  Drawing { ..drawn, land, values: land, gaps: :bitmap, is_land_product: true }
 }
 
 // As `filled_within`, but the values may all be one number too, above or below the filler.
-fn Crop.any_filled(self, outline: Area) -> Sample {
+fn Drawing.any_filled(self, outline: Area) -> Sample {
   if Sim.below(2) == 0 { return @filled_within(outline) }
   (value, filler) = sim.one_of([(u64(1), u64(0)), (u64(0), u64(255))])
   sample = @order.sample((y, x) => {
@@ -735,20 +743,20 @@ test "a field whose gaps and filler are just the sea stands, unless its bitmap d
   _run: u16,
 ) {
   set_time_limit(120s)
-  crop = any_soil()
-  outline = crop.any_outline()
-  if crop.values.size_in(crop.order) == 0
-      or not is_enough_to_fill(crop.values, outline, crop.order) {
+  soil = any_soil()
+  outline = soil.any_outline()
+  if soil.values.size_in(soil.order) == 0
+      or not is_enough_to_fill(soil.values, outline, soil.order) {
     return
   }
 
-  outcome = crop.outcome_of(crop.any_filled(outline), crop.order)
-  expect outcome == :confirmed or Crop { ..crop, values: outline }.is_plainly_coastal(crop.order)
+  outcome = soil.outcome_of(soil.any_filled(outline), soil.order)
+  expect outcome == :confirmed or soil.with_values(outline).is_plainly_coastal(soil.order)
 }
 
 test "a field on land has the same outcome, whatever mixture marks its gaps" (_run: u16) {
   set_time_limit(120s)
-  crop = Crop { ..any_crop(), gaps: :bitmap }
+  crop = Drawing { ..any_crop(), gaps: :bitmap }
   (outline, described) = (crop.any_outline(), crop.any_description())
 
   // The crop has to have coasts, and be on land.
@@ -758,7 +766,7 @@ test "a field on land has the same outcome, whatever mixture marks its gaps" (_r
     return
   }
 
-  region = Crop { ..crop, values: outline }
+  region = crop.with_values(outline)
   if region.could_be_coasts(described, best_on_land(tallies)) { return }
 
   // A move has to be confirmed by the same gaps, so the filler has to be found at its rows too.
@@ -785,7 +793,7 @@ test "a correct crop isn't moved to fit an outline that shows no coastline" (_ru
 
   :held_back(report) = crop.outcome_of(crop.filled_within(outline), crop.order) else return
   expect not report.ends_with("a few rows out.")
-    or Crop { ..crop, values: outline }.ruling(crop.order) is not :no_coastline
+    or crop.with_values(outline).ruling(crop.order) is not :no_coastline
 }
 
 test "a sparse crop isn't moved, though its outline would fit further south" {
@@ -800,57 +808,57 @@ test "a sparse crop isn't moved, though its outline would fit further south" {
     "..lllllll...........................",
   ]
 
-  crop = mapped_crop(map, Order { south: 70 })
+  crop = from_map(map, Order { south: 70 })
   outline = Area.where_true((y, x) => y >= 70 and 40 <= x <= 70)
-  expect Crop { ..crop, values: outline }.move_from(crop.order) is not none
+  expect crop.with_values(outline).move_from(crop.order) is not none
   expect crop.outcome_of(crop.filled_within(outline), crop.order) == :unconfirmed
 }
 
 // Whether it has values on just the land, or just the water, in some orientation.
-fn Crop.fits_exactly(self, described: Order) -> Bool {
+fn Drawing.fits_exactly(self, described: Order) -> Bool {
   tallies = @tallies(described)
   best_on_land(tallies).wrong() == 0 or is_just_water(tallies, described)
 }
 
 test "a field on just the land is sent to an exact match from any rows, either way up" (_run: u16) {
   set_time_limit(120s)
-  crop = any_soil()
-  turned = sim.one_of([crop.order, crop.order.upside_down()])
+  soil = any_soil()
+  turned = sim.one_of([soil.order, soil.order.upside_down()])
   described = turned.with_north(sim.one_of(turned.norths()))
-  outline = if Sim.below(3) == 0 { crop.values } else { crop.any_outline() }
-  if not crop.shows_misplacement(described) or crop.fits_exactly(described) { return }
+  outline = if Sim.below(3) == 0 { soil.values } else { soil.any_outline() }
+  if not soil.shows_misplacement(described) or soil.fits_exactly(described) { return }
 
   // The filler has to count in its own rows. Other gaps could match exactly in the described ones.
-  region = Crop { ..crop, values: outline }
-  filled = Area.where_true((y, x) => outline.has(y, x) and not crop.values.has(y, x))
-  if outline != crop.values
-      and (not is_enough_to_fill(crop.values, outline, crop.order)
-        or region.is_plainly_coastal(crop.order)
+  region = soil.with_values(outline)
+  filled = Area.where_true((y, x) => outline.has(y, x) and not soil.values.has(y, x))
+  if outline != soil.values
+      and (not is_enough_to_fill(soil.values, outline, soil.order)
+        or region.is_plainly_coastal(soil.order)
         or region.fits_exactly(described)
-        or Crop { ..crop, values: filled }.fits_exactly(described)) {
+        or soil.with_values(filled).fits_exactly(described)) {
     return
   }
 
-  field = crop.any_filled(outline)
-  :held_back(report) = crop.outcome_of(field, described) else panic("its rows are misplaced")
+  field = soil.any_filled(outline)
+  :held_back(report) = soil.outcome_of(field, described) else panic("its rows are misplaced")
   expect report.contains("Its rows belong") and report.ends_with(" to 0.")
-  expect crop.outcome_of(field, relabeled(described, report)) is not :held_back(_)
+  expect soil.outcome_of(field, relabeled(described, report)) is not :held_back(_)
 }
 
 test "misplaced rows of land are found, whatever mixture marks their gaps" (_run: u16) {
   set_time_limit(120s)
   drawn = any_partial_crop()
-  crop = Crop { ..drawn, values: drawn.land, is_land_product: true }
+  soil = Drawing { ..drawn, values: drawn.land, is_land_product: true }
   (outline, described) =
-    (crop.any_outline(), crop.order.with_north(sim.one_of(crop.order.norths())))
-  if not crop.shows_misplacement(described)
-      or not is_enough_to_fill(crop.values, outline, crop.order) {
+    (soil.any_outline(), soil.order.with_north(sim.one_of(soil.order.norths())))
+  if not soil.shows_misplacement(described)
+      or not is_enough_to_fill(soil.values, outline, soil.order) {
     return
   }
 
   // An outline that keeps to the land or fits the sea is judged as it is.
-  region = Crop { ..crop, values: outline }
-  for order in [described, crop.order] {
+  region = soil.with_values(outline)
+  for order in [described, soil.order] {
     tallies = region.tallies(order)
     if region.surface(tallies, order) is some(surface)
         and (surface is :sea or keeps_to_land(tallies)) {
@@ -858,28 +866,28 @@ test "misplaced rows of land are found, whatever mixture marks their gaps" (_run
     }
   }
 
-  expect crop.outcome_of(crop.filled_within(outline), described) is :held_back(report)
+  expect soil.outcome_of(soil.filled_within(outline), described) is :held_back(report)
     and report.contains("Its rows belong")
     and report.ends_with(" to 0.")
 }
 
 test "misplaced rows of land are found by a bitmap whose values are mostly zeros" (_run: u16) {
   drawn = any_partial_crop()
-  crop = Crop { ..drawn, values: drawn.land, gaps: :bitmap, is_land_product: true }
-  described = crop.order.with_north(sim.one_of(crop.order.norths()))
-  if not crop.shows_misplacement(described) { return }
+  soil = Drawing { ..drawn, values: drawn.land, gaps: :bitmap, is_land_product: true }
+  described = soil.order.with_north(sim.one_of(soil.order.norths()))
+  if not soil.shows_misplacement(described) { return }
 
   // If its zeros leave just the land as it's described, it stands, as another test shows.
   farms = any_boxes(3, 9)
-  grown = Area.where_true((y, x) => crop.land.has(y, x) and farms.has(y, x))
-  if Crop { ..crop, values: grown }.tally(described).wrong() == 0 { return }
-  zeros = crop.order.sample((y, x) => {
-    if not crop.land.has(y, x) { return none }
+  grown = Area.where_true((y, x) => soil.land.has(y, x) and farms.has(y, x))
+  if soil.with_values(grown).tally(described).wrong() == 0 { return }
+  zeros = soil.order.sample((y, x) => {
+    if not soil.land.has(y, x) { return none }
     if farms.has(y, x) { 1 + label(y, x) } else { 0 }
   })
 
-  expect crop.outcome_of(Sample { ..zeros, discipline: 2 }, described) is :held_back(report)
-    and crop.tally(relabeled(described, report)).wrong() == 0
+  expect soil.outcome_of(Sample { ..zeros, discipline: 2 }, described) is :held_back(report)
+    and soil.tally(relabeled(described, report)).wrong() == 0
 }
 
 test "a misplaced bitmap stands if its zeros leave just the land as it's described" {
@@ -889,14 +897,14 @@ test "a misplaced bitmap stands if its zeros leave just the land as it's describ
     ".....l..............................",
   ]
 
-  crop = mapped_crop(map, Order { north: 40, south: 30 })
-  zeros = crop.order.sample((y, x) => {
-    if crop.land.has(y, x) { u64(Int(y == 40 and x == 50)) } else { none }
+  soil = from_map(map, Order { north: 40, south: 30 })
+  zeros = soil.order.sample((y, x) => {
+    if soil.land.has(y, x) { u64(Int(y == 40 and x == 50)) } else { none }
   })
 
-  described = crop.order.with_north(20)
-  expect crop.outcome(described) is :held_back(_)
-  expect crop.outcome_of(Sample { ..zeros, discipline: 2 }, described) == :confirmed
+  described = soil.order.with_north(20)
+  expect soil.outcome(described) is :held_back(_)
+  expect soil.outcome_of(Sample { ..zeros, discipline: 2 }, described) == :confirmed
 }
 
 test "which gaps a field is judged by doesn't depend on its description" (_run: u16) {
