@@ -1,5 +1,9 @@
 // A plain version of align.stet, which gives each point a slot and counts every orientation in
-// full.
+// full. Its job is to show that the program's shortcuts change no output and no report.
+//
+// It can't notice a mistake in code that it shares with the program. That includes `decide` and
+// `surface_of`, which make the verdict, and also reading and describing grids and wording reports.
+// drawings/model.tests checks the verdicts' rules with no shared code.
 import ./align { covered_part, explain, explain_move }
 import ./coast { Finding, Shore, decide, surface_of }
 import ./grid { Grid, Placement }

@@ -152,6 +152,15 @@ pub fn Order.header(self) -> Header {
   }
 }
 
+pub fn Order.upside_down(self) -> Order { Order { ..self, mode: @mode ^ 0x40 } }
+
+// Every latitude that its northernmost row could have.
+pub fn Order.norths(self) -> List<Int> { List.filled_by(20 - @header().rows, top => 90 - 10 * top) }
+
+pub fn Order.with_north(self, north: Int) -> Order {
+  Order { ..self, north, south: north - @north + @south }
+}
+
 // Walks over the grid in this order, and stores the code for each latitude and longitude.
 pub fn Order.sample(self, code_at: fn(Int, Int) -> u64?) -> Sample {
   header = @header()
