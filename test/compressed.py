@@ -2,15 +2,13 @@
 """Runs the built program on a file of 700 quarter-degree fields, most of them compressed."""
 import math
 import random
-import subprocess
 import sys
 from array import array
 from itertools import compress
-from os import environ
 from pathlib import Path
 
 sys.dont_write_bytecode = True
-sys.path.insert(0, str(Path(__file__).resolve().parent.parent / "demo"))
+from harness import align
 from compress import ccsds, grouped, repacked, simple
 from make_samples import (LAND_COVER, SOIL_MOISTURE, TEMPERATURE, land_map, message, scanned,
                           world_section)
@@ -42,21 +40,10 @@ fields = [
     (simple_soil, simple_soil),
 ]
 
-
-def align(contents, *options):
-    """Returns the report and the output."""
-    with open("grid", "wb") as file:
-        file.writelines(contents)
-    command = [environ["PROGRAM"], "-m", "mask", "-o", "out", *options, "grid"]
-    result = subprocess.run(command, capture_output=True, text=True)
-    assert result.returncode == 0, result
-    return result.stdout, Path("out/grid").read_bytes()
-
-
 assert align(given for given, _ in fields) == align(plain for _, plain in fields)
 
 CUTOUT = ["-r", "50,170,30,-110"]
-cutouts = [align([plain], *CUTOUT)[1] for _, plain in fields]
+cutouts = [align([plain], *CUTOUT).output for _, plain in fields]
 chosen = random.Random(1).choices(range(len(fields)), k=700)
 report, output = align((fields[i][0] for i in chosen), *CUTOUT)
 confirmed = sum(i >= 2 for i in chosen)

@@ -1,20 +1,20 @@
 #!/usr/bin/env python3
-"""Runs the built program on quarter-degree fields that reach a point beyond the mask's coasts."""
-import subprocess
+"""Runs the built program's coastline check on quarter-degree fields of the sample Earth.
+
+They include crops, misplaced rows, fields at sea and fillers. Each test_ function is one check.
+"""
 import sys
 from array import array
-from os import environ
 from pathlib import Path
 
 sys.dont_write_bytecode = True
-sys.path.insert(0, str(Path(__file__).resolve().parent.parent / "demo"))
+from harness import HELD_BACK, align
 from make_samples import (LAND_COVER, NORTHWARD, SOIL_MOISTURE, TEMPERATURE, grid_section, land_map,
                           message, scanned, world_section)
 
 PER_DEGREE = 4
 COLUMNS = 360 * PER_DEGREE
 FARMS = [(55, 250, 28, 290), (58, 60, 8, 135), (-5, 294, -40, 326)]  # North, west, south and east.
-CONFIRMED = "grid: written: 1 field, 1 confirmed by coastlines\n"
 
 land = land_map(PER_DEGREE)
 values = [array("H", range(row, row + COLUMNS)) for row in range(len(land))]
@@ -44,33 +44,6 @@ def field(present, start, described_start):
     return message(SOIL_MOISTURE, grid, scanned(values, start=start), scanned(present, start=start))
 
 
-def align(contents):
-    """Returns the exit code, the report, and the output if there is one."""
-    output = Path("out/grid")
-    output.unlink(missing_ok=True)
-    Path("grid").write_bytes(contents)
-    command = [environ["PROGRAM"], "-m", "mask", "-o", "out", "grid"]
-    result = subprocess.run(command, capture_output=True, text=True)
-    return result.returncode, result.stdout, output.read_bytes() if output.exists() else None
-
-
-wide_land = widened(land)
-crop = within(FARMS, wide_land)
-
-for present in [crop, wide_land]:
-    code, report, output = align(field(present, 0, 0))
-    assert (code, report) == (0, CONFIRMED), report
-    assert output == field(present, 180, 180)
-
-    code, report, output = align(field(present, 0, 180))
-    assert code == 1 and "starting at 90N 0E " in report and output is None, report
-
-# README.md warns that this field is too sparse to show coasts, so its wrong start isn't noticed.
-midlatitudes = scanned(within([(50, 0, -50, 360)], land))
-weather = message(TEMPERATURE, world_section(PER_DEGREE, start=180), scanned(values), midlatitudes)
-assert align(weather)[:2] == (0, "grid: written: 1 field, 0 confirmed by coastlines\n")
-
-
 def band(present, north, south, described_north, described_start=0):
     """A land product with only some of the rows."""
     rows = slice((90 - north) * PER_DEGREE, (90 - south) * PER_DEGREE + 1)
@@ -78,32 +51,6 @@ def band(present, north, south, described_north, described_start=0):
     first = (described_north, described_start)
     grid = grid_section(COLUMNS, len(land[rows]), first, last, PER_DEGREE)
     return message(SOIL_MOISTURE, grid, scanned(values[rows]), scanned(present[rows]))
-
-
-# Turned, this crop is more like the sea than it is like the land.
-belt = within([(50, 250, 40, 290), (50, 60, 40, 135)], land)
-code, report, _ = align(band(belt, 50, 40, 50))
-assert (code, report) == (0, CONFIRMED), report
-
-# A degree north, the crop has fewer values at sea than in its own rows, so it isn't moved from there.
-for present, norths in [(land, [76, 80, 60]), (wide_land, [76, 80, 60]), (crop, [80, 60])]:
-    for north in norths:
-        code, report, output = align(band(present, 75, -56, north))
-        assert code == 1 and "starting at 75N 0E " in report and output is None, report
-        assert report.endswith(" to 0.\n" if present is land else " a few rows out.\n"), report
-
-    code, report, _ = align(band(present, 75, -56, 75))
-    assert (code, report) == (0, CONFIRMED), report
-
-# These rows are mostly land, so the water's values would keep to the land once they're turned.
-water = [array("B", (1 - flag for flag in row)) for row in land]
-for north, south in [(70, 50), (-70, -90)]:
-    code, report, _ = align(band(water, north, south, north))
-    assert (code, report) == (0, CONFIRMED), report
-
-    code, report, output = align(band(water, north, south, north, described_start=180))
-    assert code == 1 and " 0E and running" in report and output is None, report
-    assert report.endswith(" to 0.\n"), report
 
 
 def filled(north, south, in_bitmap, cover=100, start=0):
@@ -119,32 +66,91 @@ def filled(north, south, in_bitmap, cover=100, start=0):
     return message(SOIL_MOISTURE, grid, codes, present)
 
 
-# Each of these bitmaps resembles the land or the sea, but it's the zeros that show the coasts.
-for rolled in [filled(0, -90, lambda y, x, on_land: y >= -65, start=-180),
-               filled(90, -60, lambda y, x, on_land: 30 <= y <= 70, cover=25, start=-180)]:
-    code, report, output = align(rolled)
-    assert code == 1 and "N 0E and running" in report and "mode 0)" in report, report
-
-for correct in [filled(-40, -90, lambda y, x, on_land: on_land or y <= -60),
-                filled(90, -90, lambda y, x, on_land: 5 <= y <= 75 and not 180 < x < 350, cover=25)]:
-    code, report, _ = align(correct)
-    assert (code, report) == (0, CONFIRMED), report
+def confirmed(grid):
+    """Returns the output."""
+    report, output = align([grid])
+    assert report == "grid: written: 1 field, 1 confirmed by coastlines\n", report
+    return output
 
 
-def check_sent_to(north, misplaced):
-    code, report, output = align(misplaced)
-    assert code == 1 and f"starting at {north}N 0E " in report and output is None, report
-    assert "mode 0). Its rows belong further north" in report and report.endswith(" to 0.\n"), report
+def held_back(grid, *phrases, ending="\n"):
+    report = align([grid], exit_code=HELD_BACK).report
+    assert all(phrase in report for phrase in phrases) and report.endswith(ending), report
 
 
-# In these rows, the zeros of the sea look like the values of a field at sea, with 1 for a filler.
-ones = scanned(land[20 * PER_DEGREE:60 * PER_DEGREE + 1])
-too_far_south = grid_section(COLUMNS, len(ones) // COLUMNS, (62, 0), (22, 359.75), PER_DEGREE)
-check_sent_to(70, message(LAND_COVER, too_far_south, ones))
+wide_land = widened(land)
+crop = within(FARMS, wide_land)
 
-# Both latitudes have the wrong sign, so the rows are said to run north.
-for north in [90, 75]:
-    soil = scanned(land[(90 - north) * PER_DEGREE:150 * PER_DEGREE + 1])
-    rows = len(soil) // COLUMNS
-    swapped = grid_section(COLUMNS, rows, (-north, 0), (60, 359.75), PER_DEGREE, NORTHWARD)
-    check_sent_to(north, message(SOIL_MOISTURE, swapped, soil, soil))
+
+def test_values_beyond_the_coast_stand_only_at_their_own_start():
+    for present in [crop, wide_land]:
+        assert confirmed(field(present, 0, 0)) == field(present, 180, 180)
+        held_back(field(present, 0, 180), "starting at 90N 0E ")
+
+
+def test_a_sparse_weather_field_is_unconfirmed_though_its_start_is_wrong():
+    """README.md warns of this."""
+    midlatitudes = scanned(within([(50, 0, -50, 360)], land))
+    grid = world_section(PER_DEGREE, start=180)
+    report = align([message(TEMPERATURE, grid, scanned(values), midlatitudes)]).report
+    assert report == "grid: written: 1 field, 0 confirmed by coastlines\n", report
+
+
+def test_a_crop_stands_though_it_is_more_like_the_sea_once_turned():
+    belt = within([(50, 250, 40, 290), (50, 60, 40, 135)], land)
+    confirmed(band(belt, 50, 40, 50))
+
+
+def test_misplaced_rows_are_sent_to_their_own():
+    # A degree north, the crop has fewer values at sea than in its own rows, so it isn't moved from
+    # there.
+    for present, norths in [(land, [76, 80, 60]), (wide_land, [76, 80, 60]), (crop, [80, 60])]:
+        ending = " to 0.\n" if present is land else " a few rows out.\n"
+        for north in norths:
+            held_back(band(present, 75, -56, north), "starting at 75N 0E ", ending=ending)
+        confirmed(band(present, 75, -56, 75))
+
+
+def test_water_in_rows_that_are_mostly_land_is_judged_at_sea():
+    """Its values would keep to the land once they're turned."""
+    water = [array("B", (1 - flag for flag in row)) for row in land]
+    for north, south in [(70, 50), (-70, -90)]:
+        confirmed(band(water, north, south, north))
+        turned = band(water, north, south, north, described_start=180)
+        held_back(turned, " 0E and running", ending=" to 0.\n")
+
+
+def test_zeros_show_a_wrong_start_though_the_bitmap_resembles_a_coast():
+    for rolled in [filled(0, -90, lambda y, x, on_land: y >= -65, start=-180),
+                   filled(90, -60, lambda y, x, on_land: 30 <= y <= 70, cover=25, start=-180)]:
+        held_back(rolled, "N 0E and running", "mode 0)")
+
+
+def test_zeros_confirm_a_field_whose_bitmap_fits_better_elsewhere():
+    confirmed(filled(-40, -90, lambda y, x, on_land: on_land or y <= -60))
+    confirmed(filled(90, -90, lambda y, x, on_land: 5 <= y <= 75 and not 180 < x < 350, cover=25))
+
+
+def sent_north_to(north, grid):
+    move = "mode 0). Its rows belong further north"
+    held_back(grid, f"starting at {north}N 0E ", move, ending=" to 0.\n")
+
+
+def test_misplaced_rows_are_found_though_they_look_like_the_sea():
+    """In these rows, the sea's zeros look like the values of a field at sea, with 1 for a filler."""
+    ones = scanned(land[20 * PER_DEGREE:60 * PER_DEGREE + 1])
+    too_far_south = grid_section(COLUMNS, len(ones) // COLUMNS, (62, 0), (22, 359.75), PER_DEGREE)
+    sent_north_to(70, message(LAND_COVER, too_far_south, ones))
+
+
+def test_rows_whose_latitudes_both_have_the_wrong_sign_are_turned_over():
+    for north in [90, 75]:
+        soil = scanned(land[(90 - north) * PER_DEGREE:150 * PER_DEGREE + 1])
+        rows = len(soil) // COLUMNS
+        swapped = grid_section(COLUMNS, rows, (-north, 0), (60, 359.75), PER_DEGREE, NORTHWARD)
+        sent_north_to(north, message(SOIL_MOISTURE, swapped, soil, soil))
+
+
+for name, test in list(globals().items()):
+    if name.startswith("test_"):
+        test()

@@ -1,14 +1,12 @@
 #!/usr/bin/env python3
 """Runs the built program on files whose fields keep every core busy at once."""
 import random
-import subprocess
 import sys
 from array import array
-from os import environ
 from pathlib import Path
 
 sys.dont_write_bytecode = True
-sys.path.insert(0, str(Path(__file__).resolve().parent.parent / "demo"))
+from harness import HELD_BACK, run
 from make_samples import (LAND_COVER, SOIL_MOISTURE, TEMPERATURE, land_map, message, scanned,
                           world_section)
 
@@ -40,10 +38,7 @@ for name, chosen in files.items():
 mislabeled = message(SOIL_MOISTURE, world_section(PER_DEGREE), scanned(values), scanned(land, start=9))
 Path("bad").write_bytes(fields[0][0] * 80 + mislabeled + fields[1][0] * 5 + mislabeled + b"GRIB")
 
-command = [environ["PROGRAM"], "-m", "mask", "-o", "out", "bad", *files]
-result = subprocess.run(command, capture_output=True, text=True)
-assert result.returncode == 1, result
-held, *lines = result.stdout.splitlines()
+held, *lines = run("bad", *files, exit_code=HELD_BACK).splitlines()
 assert held.startswith("bad: held back: field 81: ") and "starting at 90N 9E" in held, held
 assert sorted(path.name for path in Path("out").iterdir()) == list(files)
 assert len(lines) == len(files), lines
@@ -55,7 +50,6 @@ for line, (name, chosen) in zip(lines, files.items()):
 
 # A field keeps its number when many jobs, and many fields that are left out, come before it.
 Path("bad").write_bytes((fields[0][0] + fields[1][0]) * 80 + mislabeled + fields[0][0] * 5 + b"GRIB")
-command = [environ["PROGRAM"], "-m", "mask", "-o", "out", "--only", "2.0.22", "bad"]
-result = subprocess.run(command, capture_output=True, text=True)
-assert (result.returncode, result.stdout) == (1, held.replace("field 81", "field 161") + "\n"), result
+report = run("--only", "2.0.22", "bad", exit_code=HELD_BACK)
+assert report == held.replace("field 81", "field 161") + "\n", report
 assert not Path("out/bad").exists()

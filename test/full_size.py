@@ -1,29 +1,16 @@
 #!/usr/bin/env python3
 """Runs the built program's vector code on grids of a tenth of a degree, in all sixteen orders."""
 import random
-import subprocess
 import sys
 from array import array
-from os import environ
 from pathlib import Path
 
 sys.dont_write_bytecode = True
-sys.path.insert(0, str(Path(__file__).resolve().parent.parent / "demo"))
+from harness import HELD_BACK, align
 from make_samples import (LAND_COVER, SOIL_MOISTURE, TEMPERATURE, grid_section, joined, land_map,
                           message, scanned, world_section)
 
 PER_DEGREE = 10
-
-
-def align(contents, *options, exit_code=0):
-    """Returns the report, and the output if there is one."""
-    output = Path("out/grid")
-    output.unlink(missing_ok=True)
-    Path("grid").write_bytes(contents)
-    command = [environ["PROGRAM"], "-m", "mask", "-o", "out", *options, "grid"]
-    result = subprocess.run(command, capture_output=True, text=True)
-    assert result.returncode == exit_code, result
-    return result.stdout, output.read_bytes() if output.exists() else None
 
 
 def noise(typecode):
@@ -46,17 +33,17 @@ for typecode, modes in [("H", range(0, 256, 16)), ("I", [0x90, 0x70]), ("Q", [0x
     for mode in modes:
         order = dict(mode=mode, start=mode - 100, repeats_edge=mode % 3 == 0)
         grid = message(TEMPERATURE, world_section(PER_DEGREE, **order), scanned(values, **order))
-        assert align(grid)[1] == expected, (typecode, order)
+        assert align([grid]).output == expected, (typecode, order)
 
 values = noise("B")
 order = dict(mode=0xB0, start=33)
 soil = scanned(values, **order), scanned(land, **order)
 
 report, output = align(
-    message(SOIL_MOISTURE, world_section(PER_DEGREE, **order), *soil), "-r", "70,110,-50,-120")
+    [message(SOIL_MOISTURE, world_section(PER_DEGREE, **order), *soil)], "-r", "70,110,-50,-120")
 assert "1 confirmed" in report, report
 cutout = grid_section(1301, 1201, (70, 110), (-50, 240), PER_DEGREE)
 assert output == message(SOIL_MOISTURE, cutout, pacific(values), pacific(land))
 
-report, output = align(message(SOIL_MOISTURE, world_section(PER_DEGREE), *soil), exit_code=1)
-assert "at 90N 33E" in report and "scanning mode 176" in report and output is None, report
+report, _ = align([message(SOIL_MOISTURE, world_section(PER_DEGREE), *soil)], exit_code=HELD_BACK)
+assert "at 90N 33E" in report and "scanning mode 176" in report, report

@@ -7,7 +7,7 @@ from array import array
 from pathlib import Path
 
 sys.dont_write_bytecode = True
-sys.path.insert(0, str(Path(__file__).resolve().parent.parent / "demo"))
+from harness import COMMAND, HELD_BACK, WRITTEN
 from make_samples import LAND_COVER, SOIL_MOISTURE, grid_section, land_map, message
 
 # The whole Earth is squeezed into 27 degrees of latitude, which keeps the files small.
@@ -27,10 +27,9 @@ def flags(has_value):
 def cpu_seconds(has_value):
     present = flags(has_value)
     Path("grid").write_bytes(message(SOIL_MOISTURE, GRID, present, present))
-    command = [os.environ["PROGRAM"], "-m", "mask", "-o", "out", "grid"]
-    child = subprocess.Popen(command, stdout=subprocess.DEVNULL)
+    child = subprocess.Popen([*COMMAND, "grid"], stdout=subprocess.DEVNULL)
     _, status, usage = os.wait4(child.pid, 0)
-    assert os.waitstatus_to_exitcode(status) in (0, 1), status
+    assert os.waitstatus_to_exitcode(status) in (WRITTEN, HELD_BACK), status
     return usage.ru_utime + usage.ru_stime
 
 
