@@ -6,13 +6,18 @@ import subprocess
 from os import environ
 from pathlib import Path
 
-SAMPLES = Path(__file__).resolve().parent / "compressed"
+TESTS = Path(__file__).resolve().parent
+SAMPLES = TESTS / "compressed"
 
 # Most are written, and have a job for each of several cores. The others are held back or refused.
 kinds = ["mixed", "groups", "mixed", "first-order", "mixed", "cut-short"]
 names = [f"{kinds[i % len(kinds)]}{i}" for i in range(40)]
 for i, name in enumerate(names):
     Path(name).write_bytes(8 * (SAMPLES / f"{kinds[i % len(kinds)]}.grib2").read_bytes())
+
+
+def limit_files(limit):
+    return lambda: resource.setrlimit(resource.RLIMIT_NOFILE, (limit, limit))
 
 
 def run(cores, limit=None):
@@ -28,7 +33,7 @@ def run(cores, limit=None):
             [environ["PROGRAM"], "-m", SAMPLES / "mask.grib2", "-o", "out", *names],
             capture_output=True, text=True, env={**environ, "STET_CORES": str(cores)},
             pass_fds=[first.fileno(), second.fileno()],
-            preexec_fn=limit and (lambda: resource.setrlimit(resource.RLIMIT_NOFILE, (limit, limit))))
+            preexec_fn=limit and limit_files(limit))
     outputs = {path.name: path.read_bytes() for path in Path("out").iterdir()}
     return result.returncode, result.stdout, result.stderr, outputs
 
@@ -39,3 +44,11 @@ for limit in [*range(16, 32), *range(32, 256, 16)]:
     for cores in [1, 4, 16]:
         limited = run(cores, limit)
         assert limited == usual, (limit, cores, limited[2])
+
+# Every file is written, even if there are far more than may be open.
+Path("many").mkdir()
+days = [shutil.copy(TESTS / "only/day.grib2", f"many/{i}") for i in range(100)]
+for limit in [64, 16]:
+    command = [environ["PROGRAM"], "-m", TESTS / "only/mask.grib2", "-o", f"under{limit}", *days]
+    report = subprocess.check_output(command, text=True, preexec_fn=limit_files(limit))
+    assert report.count(": written: ") == 100, (limit, report)
