@@ -83,13 +83,17 @@ fn Work.prepare(self, mask: Mask, region: Region) -> Prepared {
       :ready([planned], source)
     }
     :left_out(field) => {
-      // It still holds its file back, but is passed over if it would be refused.
-      check_coasts(field, mask) catch Refusal(refusal) {
-        if refusal is :wrong_orientation(_) { fail refusal }
-      }
-
+      check_left_out(field, mask)
       :ready([], :in_place)
     }
+  }
+}
+
+// A field that's left out still holds its file back, but is passed over if it would be refused.
+fn check_left_out(field: Field, mask: Mask) {
+  if field.bitmap is some(:outside) { return }  // That's known without reading any of it.
+  check_coasts(field, mask) catch Refusal(refusal) {
+    if refusal is :wrong_orientation(_) { fail refusal }
   }
 }
 
