@@ -1,6 +1,6 @@
 # Notes
 
-README.md explains the terms that are used here, such as *orientation*, *filler*, *offshore* and *move*.
+README.md explains the terms that are used here, such as *orientation*, *filler*, *offshore* and *move*. A *wrong point* is one on the wrong side of a coast.
 
 ## Rules that must always hold
 1. Every value comes out bit for bit as it went in, at its own latitude and longitude, and a gap stays a gap.
