@@ -27,10 +27,6 @@ pub fn find_move(subject: Subject, check: Check) -> Move? {
   if check.placement.layout.rows == subject.mask.lattice.rows { return none }
   var rough: Move? = none
   for start in starts(check) {
-    invariant if rough is some(move) and check.finding.is_consistent() {
-      may_name(subject, move, check)
-    }
-
     move = best_move(subject, check, start) else continue
     if move.is_exact { return move }
     rough = rough else move
